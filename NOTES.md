@@ -1,0 +1,21 @@
+# Notes
+
+## Open questions
+SPEC.md leaves these open. Each has the answer that the package gives today.
+- **How far is "too far"?** A reading is rejected if a sound sensor would miss by as much less than
+  once in 10,000 readings. Each sensor can set its own chance.
+- **Which prediction is a reading held against?** The one from the earlier steps alone. So the order
+  of a step's readings doesn't matter, and one of them can't get another rejected. The backward pass
+  doesn't reconsider a verdict.
+- **May a sensor have no noise?** No. Two exact readings could contradict each other, and there
+  would be no estimate. The start and the motion may be exact.
+
+## Rules that must always hold
+1. I get exactly one estimate for each step, even where every sensor is silent.
+2. Each of my readings is in its sensor's record once, marked used or rejected.
+3. A rejected reading has the same effect as a missing one.
+4. A reading is rejected if it's too far from the prediction, and not otherwise.
+5. Smoothing never increases a variance beyond rounding.
+6. Each estimate is the mean and covariance that my model gives, knowing all the used readings.
+7. I never get a NaN, an infinity or a negative variance as an estimate. If my input makes no sense,
+   I'm told where.
