@@ -30,7 +30,9 @@ pub fn Matrix.of_rows(rows: [List<F64>], width: Size) -> Matrix {
 
 pub fn Matrix.at(self, row: Int, column: Int) -> F64 { @cells.chunk(column, @height)[row] }
 
-pub fn Matrix.is_finite(self) -> Bool { @cells.all(cell => cell.is_finite()) }
+pub fn Matrix.all(self, holds: fn(F64) -> Bool) -> Bool { @cells.all(holds) }
+
+pub fn Matrix.is_finite(self) -> Bool { @all(cell => cell.is_finite()) }
 
 // Copies out the part whose first cell is at (top, left).
 pub fn Matrix.block(self, top: Size, left: Size, height: Size, width: Size) -> Matrix {
