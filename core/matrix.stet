@@ -120,3 +120,12 @@ pub fn Matrix.dot_rows(self, first: Int, second: Int) -> F64 {
   for column in 0..@width { total += @at(first, column) * @at(second, column) }
   total
 }
+
+// Returns the square, lower triangular matrix whose rows have the same dot products as this one's.
+pub fn Matrix.lower_root(take self) -> Matrix {
+  @triangularize(@height)
+  @cells.truncate(@height * @height)
+  @cells.grow_to(@height * @height, 0.0)
+  @width = @height
+  self
+}

@@ -42,3 +42,9 @@ test "a rotation keeps lengths however large or small the cleared row is" {
   matrix.triangularize(1)
   expect (matrix.dot_rows(1, 1) - 25.0).abs() < 1e-13
 }
+
+test "a lower root is square, whether the matrix was wide or tall" {
+  expect Matrix.of_rows([[3.0, 4.0]], 2).lower_root() == Matrix.of_rows([[5.0]], 1)
+  expect Matrix.of_rows([[3.0], [4.0]], 1).lower_root()
+    == Matrix.of_rows([[3.0, 0.0], [4.0, 0.0]], 2)
+}

@@ -1,0 +1,74 @@
+// Checks what the caller passed, and puts it in the form that the passes use.
+import ../kalman { Invalid }
+import ./covariance
+import ./matrix { Matrix }
+
+pub data Motion { transition: Matrix, noise_root: Matrix }
+
+// The root is square and lower triangular, with no zero on its diagonal.
+pub data Sensor { observation: Matrix, noise_root: Matrix }
+
+pub data Model {
+  start_mean: List<F64>,
+  start_root: Matrix,
+  motion: Motion,
+  sensors: Map<Text, Sensor>,
+}
+
+pub fn check_model(model: kalman.Model) -> Model fails Invalid {
+  size = model.start.mean.size
+  check_vector(model.start.mean, size, "model.start.mean")
+  start_root = check_covariance(model.start.covariance, size, "model.start.covariance")
+  motion = check_motion(model.motion, size, "model.motion")
+
+  var sensors = Map<Text, Sensor>()
+  for index, sensor in model.sensors {
+    field = "model.sensors[{index}]"
+    if sensors.has(sensor.name) {
+      fail Invalid { field: "{field}.name", fault: :repeated_name(sensor.name) }
+    }
+
+    sensors[sensor.name] = check_sensor(sensor, size, field)
+  }
+
+  Model { start_mean: model.start.mean, start_root: start_root.lower_root(), motion, sensors }
+}
+
+fn check_motion(motion: kalman.Motion, size: Size, field: Str) -> Motion {
+  Motion {
+    transition: check_matrix(motion.transition, size, size, "{field}.transition"),
+    noise_root: check_covariance(motion.noise, size, "{field}.noise"),
+  }
+}
+
+fn check_sensor(sensor: kalman.Sensor, size: Size, field: Str) -> Sensor {
+  count = sensor.observation.size
+  observation = check_matrix(sensor.observation, count, size, "{field}.observation")
+  noise_root = check_covariance(sensor.noise, count, "{field}.noise")
+
+  // Two exact readings could contradict each other, and then there would be no estimate.
+  if noise_root.width < count { fail Invalid { field: "{field}.noise", fault: :noiseless } }
+  Sensor { observation, noise_root: noise_root.lower_root() }
+}
+
+fn check_vector(vector: [F64], size: Size, field: Str) {
+  if vector.size != size { fail Invalid { field, fault: :wrong_size(size) } }
+  if not vector.all(cell => cell.is_finite()) { fail Invalid { field, fault: :not_finite } }
+}
+
+fn check_matrix(rows: [List<F64>], height: Size, width: Size, field: Str) -> Matrix {
+  if rows.size != height or not rows.all(row => row.size == width) {
+    fail Invalid { field, fault: :wrong_shape(height, width) }
+  }
+
+  matrix = Matrix.of_rows(rows, width)
+  if not matrix.is_finite() { fail Invalid { field, fault: :not_finite } }
+  matrix
+}
+
+// Returns the covariance's root.
+fn check_covariance(rows: [List<F64>], size: Size, field: Str) -> Matrix {
+  matrix = check_matrix(rows, size, size, field)
+  if not covariance.is_symmetric(matrix) { fail Invalid { field, fault: :not_symmetric } }
+  covariance.root(matrix) else fail Invalid { field, fault: :not_semidefinite }
+}

@@ -1,0 +1,63 @@
+import ../kalman { diagonal }
+
+fn cart() -> kalman.Model {
+  kalman.Model {
+    start: kalman.Estimate { mean: [0.0, 0.0], covariance: diagonal([1.0, 0.0]) },
+    motion: kalman.Motion { transition: [[1.0, 1.0], [0.0, 1.0]], noise: diagonal([0.0, 0.1]) },
+    sensors: [
+      kalman.Sensor { name: "tape", observation: [[1.0, 0.0]], noise: [[1.0]] },
+      kalman.Sensor {
+        name: "radar",
+        observation: diagonal([1.0, 1.0]),
+        noise: diagonal([4.0, 1.0]),
+      },
+    ],
+  }
+}
+
+// What the caller is told after making this change to a sound model.
+fn complaint(change: fn(edit kalman.Model)) -> Text {
+  var model = cart()
+  change(edit model)
+  _ = check_model(model) catch e { return "{e}" }
+  "accepted"
+}
+
+expect complaint((edit _) => {}) == "accepted"
+expect complaint((edit model) => model.sensors.clear()) == "accepted"
+
+test "a matrix of the wrong shape is named" {
+  expect complaint((edit model) => { model.start.covariance = [[1.0]] })
+    == "model.start.covariance must be a 2 by 2 matrix"
+  expect complaint((edit model) => model.motion.transition[1].push(0.0))
+    == "model.motion.transition must be a 2 by 2 matrix"
+  expect complaint((edit model) => { model.sensors[0].observation = [[1.0]] })
+    == "model.sensors[0].observation must be a 1 by 2 matrix"
+  expect complaint((edit model) => { model.sensors[1].noise = [[1.0]] })
+    == "model.sensors[1].noise must be a 2 by 2 matrix"
+}
+
+test "a model holds only finite numbers" {
+  bad = each(F64.nan(), F64.infinity())
+  expect complaint((edit model) => { model.start.mean[1] = bad })
+    == "model.start.mean holds a NaN or an infinity"
+  expect complaint((edit model) => { model.motion.noise[0][0] = bad })
+    == "model.motion.noise holds a NaN or an infinity"
+}
+
+test "a covariance has to be a possible one" {
+  expect complaint((edit model) => { model.sensors[1].noise[0][1] = 0.5 })
+    == "model.sensors[1].noise is a covariance, so it must be symmetric"
+  expect complaint((edit model) => { model.motion.noise[0][0] = -1.0 })
+    == "model.motion.noise is a covariance, so it must be positive semidefinite"
+}
+
+test "a sensor has noise in every direction" {
+  expect complaint((edit model) => { model.sensors[1].noise = [[4.0, 2.0], [2.0, 1.0]] })
+    == "model.sensors[1].noise must be positive definite, since no sensor is exact"
+}
+
+test "each sensor has a name of its own" {
+  expect complaint((edit model) => { model.sensors[1].name = "tape" })
+    == `model.sensors[1].name is "tape", which an earlier sensor has taken`
+}
