@@ -19,6 +19,12 @@ pub data Sensor { name: Text, observation: Rows, noise: Rows }
 // `start` is what is known of the state at the first step, before any reading.
 pub data Model { start: Estimate, motion: Motion, sensors: List<Sensor> }
 
+// One reading from the sensor that has this name, with a value for each row of its `observation`.
+pub data Reading { sensor: Text, values: List<F64> }
+
+// The readings that were taken at one step. A sensor may have none there, or several.
+pub data Step { readings: List<Reading> = [] }
+
 // The input makes no sense. `field` says where, as in "model.sensors[1].noise".
 pub data Invalid { field: Text, fault: Fault }
 
@@ -30,6 +36,7 @@ pub type Fault =
   | not_semidefinite
   | noiseless
   | repeated_name(Text)
+  | unknown_sensor(Text)
 
 pub Invalid is Shown {
   fn text(self) -> Text {
@@ -41,6 +48,7 @@ pub Invalid is Shown {
       :not_semidefinite => "is a covariance, so it must be positive semidefinite"
       :noiseless => "must be positive definite, since no sensor is exact"
       :repeated_name(name) => "is \"{name}\", which an earlier sensor has taken"
+      :unknown_sensor(name) => "is \"{name}\", which isn't one of the model's sensors"
     }
 
     "{@field} {reason}"

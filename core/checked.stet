@@ -15,6 +15,9 @@ pub data Model {
   sensors: Map<Text, Sensor>,
 }
 
+// A reading's values, with how its sensor saw them.
+pub data Reading { values: List<F64>, observation: Matrix, noise_root: Matrix }
+
 pub fn check_model(model: kalman.Model) -> Model fails Invalid {
   size = model.start.mean.size
   check_vector(model.start.mean, size, "model.start.mean")
@@ -32,6 +35,36 @@ pub fn check_model(model: kalman.Model) -> Model fails Invalid {
   }
 
   Model { start_mean: model.start.mean, start_root: start_root.lower_root(), motion, sensors }
+}
+
+// Returns the motion that leads to the step at this index. The start already describes the first.
+pub fn Model.motion_into(self, index: Int) -> Motion {
+  if index > 0 { return @motion }
+  size = @start_mean.size
+  Motion { transition: Matrix.identity(size), noise_root: Matrix.zero(size, 0) }
+}
+
+pub fn Model.check_readings(self, step: kalman.Step, index: Int) -> List<Reading> fails Invalid {
+  var readings = List<Reading>()
+  for position, reading in step.readings {
+    sensor = @sensors.get(reading.sensor) else {
+      field = "record[{index}].readings[{position}].sensor"
+      fail Invalid { field, fault: :unknown_sensor(reading.sensor) }
+    }
+
+    if reading.values.size != sensor.observation.height {
+      field = "record[{index}].readings[{position}].values"
+      fail Invalid { field, fault: :wrong_size(sensor.observation.height) }
+    }
+
+    readings.push(Reading {
+      values: reading.values,
+      observation: sensor.observation,
+      noise_root: sensor.noise_root,
+    })
+  }
+
+  readings
 }
 
 fn check_motion(motion: kalman.Motion, size: Size, field: Str) -> Motion {

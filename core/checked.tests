@@ -61,3 +61,17 @@ test "each sensor has a name of its own" {
   expect complaint((edit model) => { model.sensors[1].name = "tape" })
     == `model.sensors[1].name is "tape", which an earlier sensor has taken`
 }
+
+fn complaint_about(reading: kalman.Reading) -> Text {
+  step = kalman.Step { readings: [kalman.Reading { sensor: "tape", values: [1.0] }, reading] }
+  _ = check_model(cart()).check_readings(step, 7) catch e { return "{e}" }
+  "accepted"
+}
+
+test "a reading has to fit one of the sensors" {
+  expect complaint_about(kalman.Reading { sensor: "radar", values: [1.0, 2.0] }) == "accepted"
+  expect complaint_about(kalman.Reading { sensor: "radar", values: [1.0] })
+    == "record[7].readings[1].values must have 2 numbers"
+  expect complaint_about(kalman.Reading { sensor: "sonar", values: [1.0] })
+    == `record[7].readings[1].sensor is "sonar", which isn't one of the model's sensors`
+}

@@ -1,0 +1,100 @@
+// A slow, plain version of the package, which shares none of its arithmetic. It has no passes and
+// no roots. It keeps one Gaussian over the states of all the steps, and conditions that on each
+// reading by the textbook formula.
+import kalman { Estimate, Model, Motion, Reading, Rows, Sensor, Step }
+
+pub data Answer { filtered: List<Estimate> }
+
+pub fn solve(model: Model, record: [Step]) -> Answer {
+  size = model.start.mean.size
+  var joint = copy model.start, filtered = List<Estimate>()
+  for index, step in record {
+    if index > 0 { joint = extended(joint, model.motion) }
+    for reading in step.readings {
+      sensor = model.sensors.first_where(sensor => sensor.name == reading.sensor)
+        else panic("no such sensor")
+      joint = conditioned(joint, sensor, reading)
+    }
+
+    filtered.push(part(joint, index * size, size))
+  }
+
+  Answer { filtered }
+}
+
+// Adds the next step's state to the joint distribution.
+fn extended(joint: Estimate, motion: Motion) -> Estimate {
+  known = joint.mean.size
+  keep = table_of(known, known, (i, j) => if i == j { 1.0 } else { 0.0 })
+  map = keep + of_last_state(motion.transition, known)
+  var covariance = product(product(map, joint.covariance), transposed(map))
+  for i, row in motion.noise {
+    for j, cell in row { covariance[known + i][known + j] += cell }
+  }
+
+  Estimate { mean: applied(map, joint.mean), covariance }
+}
+
+fn conditioned(joint: Estimate, sensor: Sensor, reading: Reading) -> Estimate {
+  size = joint.mean.size
+  sight = of_last_state(sensor.observation, size)
+  seen = product(sight, joint.covariance)
+  spread = product(seen, transposed(sight))
+  total = table_of(sight.size, sight.size, (i, j) => spread[i][j] + sensor.noise[i][j])
+  expected = applied(sight, joint.mean)
+  residuals = List.filled_by(sight.size, i => reading.values[i] - expected[i])
+  gain = product(transposed(seen), inverse(total))
+  (shift, drop) = (applied(gain, residuals), product(gain, seen))
+  Estimate {
+    mean: List.filled_by(size, i => joint.mean[i] + shift[i]),
+    covariance: table_of(size, size, (i, j) => joint.covariance[i][j] - drop[i][j]),
+  }
+}
+
+// Widens a map of one state to a map of all of them, which ignores all but the last.
+fn of_last_state(rows: Rows, width: Size) -> Rows {
+  rows.map(row => List.filled(width - row.size, 0.0) + row)
+}
+
+fn part(joint: Estimate, from: Size, size: Size) -> Estimate {
+  Estimate {
+    mean: copy joint.mean[from..from + size],
+    covariance: table_of(size, size, (i, j) => joint.covariance[from + i][from + j]),
+  }
+}
+
+pub fn table_of(height: Size, width: Size, cell: fn(Int, Int) -> F64) -> Rows {
+  List.filled_by(height, i => List.filled_by(width, j => cell(i, j)))
+}
+
+pub fn transposed(rows: Rows) -> Rows { table_of(rows[0].size, rows.size, (i, j) => rows[j][i]) }
+
+pub fn product(left: Rows, right: Rows) -> Rows {
+  columns = transposed(right)
+  left.map(row => applied(columns, row))
+}
+
+fn applied(rows: Rows, vector: [F64]) -> List<F64> { rows.map(row => dot(row, vector)) }
+
+fn dot(left: [F64], right: [F64]) -> F64 {
+  var total = 0.0
+  for i, cell in left { total += cell * right[i] }
+  total
+}
+
+// Gauss-Jordan elimination, which needs no pivoting on a positive definite matrix.
+fn inverse(rows: Rows) -> Rows {
+  size = rows.size
+  var work = table_of(size, 2 * size, (i, j) => {
+    if j < size { rows[i][j] } else if j - size == i { 1.0 } else { 0.0 }
+  })
+
+  for pivot in 0..size {
+    unit = work[pivot].map(cell => cell / work[pivot][pivot])
+    work = table_of(size, 2 * size, (i, j) => {
+      if i == pivot { unit[j] } else { work[i][j] - work[i][pivot] * unit[j] }
+    })
+  }
+
+  work.map(row => copy row[size..])
+}

@@ -1,0 +1,73 @@
+// Random models and records, and a comparison of estimates.
+import kalman { Estimate, Model, Motion, Reading, Rows, Sensor, Step }
+import random { Rng }
+import ./reference { product, table_of, transposed }
+
+pub data Sample { model: Model, record: List<Step> }
+
+// The start, the transition and the motion's noise are often singular, and a sensor often has no
+// reading at a step, or two.
+pub fn sample(seed: u32) -> Sample {
+  var rng = random.new(seed)
+  size = rng.between(1, 3)
+  model = Model {
+    start: Estimate {
+      mean: List.filled_by(size, _ => rng.normal()),
+      covariance: random_covariance(edit rng, size),
+    },
+    motion: random_motion(edit rng, size),
+    sensors: List.filled_by(rng.between(1, 3), i => random_sensor(edit rng, "sensor {i}", size)),
+  }
+
+  Sample { model, record: List.filled_by(rng.between(0, 6), _ => random_step(edit rng, model)) }
+}
+
+fn random_step(edit rng: Rng, model: Model) -> Step {
+  Step {
+    readings: List.filled_by(rng.between(0, 3), _ => {
+      sensor = model.sensors[rng.below(model.sensors.size)]
+      Reading { sensor: sensor.name, values: sensor.observation.map(_ => random_value(edit rng)) }
+    }),
+  }
+}
+
+fn random_value(edit rng: Rng) -> F64 { 2.0 * rng.normal() }
+
+fn random_motion(edit rng: Rng, size: Size) -> Motion {
+  Motion { transition: random_rows(edit rng, size, size), noise: random_covariance(edit rng, size) }
+}
+
+fn random_sensor(edit rng: Rng, name: Str, size: Size) -> Sensor {
+  count = rng.between(1, 3)
+  var noise = random_covariance(edit rng, count)
+  for i in 0..count { noise[i][i] += 0.25 }
+  Sensor { name, observation: random_rows(edit rng, count, size), noise }
+}
+
+fn random_covariance(edit rng: Rng, size: Size) -> Rows {
+  sources = rng.between(1, size)
+  mix = random_rows(edit rng, size, sources)
+  product(mix, transposed(mix))
+}
+
+fn random_rows(edit rng: Rng, height: Size, width: Size) -> Rows {
+  table_of(height, width, (_, _) => if rng.chance(0.3) { 0.0 } else { 2.0 * rng.float() - 1.0 })
+}
+
+pub fn is_close(found: F64, wanted: F64) -> Bool {
+  found.is_near(wanted, 1e-9 * (1.0 + wanted.abs()))
+}
+
+pub fn are_close(found: [Estimate], wanted: [Estimate]) -> Bool {
+  (left, right) = (found.flat_map(numbers), wanted.flat_map(numbers))
+  if found.size != wanted.size or left.size != right.size { return false }
+  for i, number in left {
+    if not is_close(number, right[i]) { return false }
+  }
+
+  true
+}
+
+fn numbers(estimate: Estimate) -> List<F64> {
+  estimate.mean + estimate.covariance.flat_map(row => row)
+}
