@@ -2,11 +2,19 @@
 
 pub module
 
+import ./core/checked { check_model }
+import ./core/passes { backward, forward }
+
 // A matrix, written as a list of its rows.
 pub type Rows = List<List<F64>>
 
 // What is known of the state: its most likely value, and how uncertain that is.
 pub data Estimate { mean: List<F64>, covariance: Rows }
+
+pub fn Estimate.variance(self, component: Int) -> F64 { @covariance[component][component] }
+
+// Returns a component's standard deviation.
+pub fn Estimate.deviation(self, component: Int) -> F64 { @variance(component).sqrt() }
 
 // How the state gets from one step to the next: next = transition * state + an error whose
 // covariance is `noise`. The noise may be zero, in some directions or in all.
@@ -24,6 +32,22 @@ pub data Reading { sensor: Text, values: List<F64> }
 
 // The readings that were taken at one step. A sensor may have none there, or several.
 pub data Step { readings: List<Reading> = [] }
+
+pub data Reconstruction {
+  // The state at each step, knowing the whole record.
+  smoothed: List<Estimate>,
+  // The state at each step, knowing only the readings up to and including that step's.
+  filtered: List<Estimate>,
+}
+
+// Estimates the state at every step of a record.
+pub fn smooth(model: Model, record: [Step]) -> Reconstruction fails Invalid {
+  beliefs = forward(check_model(model), record)
+  Reconstruction {
+    smoothed: backward(beliefs),
+    filtered: beliefs.map(belief => belief.state.estimate()),
+  }
+}
 
 // The input makes no sense. `field` says where, as in "model.sensors[1].noise".
 pub data Invalid { field: Text, fault: Fault }

@@ -8,6 +8,17 @@ import ./matrix { Matrix }
 // The distribution of mean + root * z, where z is a vector of standard normal variables.
 pub data Gaussian { mean: List<F64>, root: Matrix }
 
+pub fn Gaussian.standard(size: Size) -> Gaussian {
+  Gaussian { mean: List.filled(size, 0.0), root: Matrix.identity(size) }
+}
+
+// Returns the distribution that this one has if z turns out to have the one that's given.
+pub fn Gaussian.given(self, z: Gaussian) -> Gaussian {
+  var mean = copy @mean
+  @root.add_product(z.mean, edit mean)
+  Gaussian { mean, root: @root.times(z.root) }
+}
+
 pub fn Gaussian.estimate(self) -> Estimate {
   size = @mean.size
   Estimate {
@@ -16,40 +27,73 @@ pub fn Gaussian.estimate(self) -> Estimate {
   }
 }
 
-// What the forward pass knows at a step.
-pub data Belief { state: Gaussian }
+// What the forward pass knows at a step. If the state is state.mean + state.root * z, then the
+// previous step's z is earlier.mean + earlier.root * z + forgotten * u, where u is a vector of
+// standard normal variables on which no later state or reading depends.
+pub data Belief { state: Gaussian, earlier: Gaussian, forgotten: Matrix }
 
 // Moves on to the next step. With F for the transition, S for the state's root and G for the
-// noise's, [F S  G] is rotated to [S'  0].
+// noise's,
+//
+//     next state  [F S  G]  is rotated to  [S'            0        ]
+//     this z      [I    0]                 [earlier.root  forgotten]
 pub fn predict(state: Gaussian, motion: Motion) -> Belief {
-  size = state.mean.size
-  var array = Matrix.zero(size, size + motion.noise_root.width)
+  (size, sources) = (state.mean.size, motion.noise_root.width)
+  var array = Matrix.zero(2 * size, size + sources)
   array.place(0, 0, motion.transition.times(state.root))
   array.place(0, size, motion.noise_root)
+  array.place(size, 0, Matrix.identity(size))
   array.triangularize(size)
 
   var mean = List.filled(size, 0.0)
   motion.transition.add_product(state.mean, edit mean)
-  Belief { state: Gaussian { mean, root: array.block(0, 0, size, size) } }
+  Belief {
+    state: Gaussian { mean, root: array.block(0, 0, size, size) },
+    earlier: Gaussian { mean: List.filled(size, 0.0), root: array.block(size, 0, size, size) },
+    forgotten: array.block(size, size, size, sources),
+  }
 }
 
-// Takes a reading into account. With H for the observation and N for its noise's root,
+// Takes a reading into account. With H for the observation, N for its noise's root and B for
+// earlier.root,
 //
-//     reading  [N  H S]  is rotated to  [E  0 ]
-//     state    [0  S  ]                 [K  S']
+//     reading     [N  H S]  is rotated to  [E  0 ]
+//     state       [0  S  ]                 [K  S']
+//     previous z  [0  B  ]                 [J  B']
 //
 // The reading fixes the variables of the first columns, and says nothing about the others.
 pub fn Belief.update(edit self, reading: Reading) {
   (count, size) = (reading.values.size, @state.mean.size)
-  var array = Matrix.zero(count + size, count + size)
+  var array = Matrix.zero(count + 2 * size, count + size)
   array.place(0, 0, reading.noise_root)
   array.place(0, count, reading.observation.times(@state.root))
   array.place(count, count, @state.root)
+  array.place(count + size, count, @earlier.root)
   array.triangularize(count)
 
   fixed = array.block(0, 0, count, count).solve_lower(@state.residuals(reading))
-  array.block(count, 0, size, count).add_product(fixed, edit @state.mean)
-  @state.root = array.block(count, count, size, size)
+  @state.read_from(array, count, fixed)
+  @earlier.read_from(array, count + size, fixed)
+}
+
+// Reads this variable's rows of a rotated array, given the values of the first columns' variables.
+fn Gaussian.read_from(edit self, array: Matrix, top: Size, fixed: [F64]) {
+  size = @mean.size
+  array.block(top, 0, size, fixed.size).add_product(fixed, edit @mean)
+  @root = array.block(top, fixed.size, size, size)
+}
+
+// Given what the whole record says about this step's z, returns what it says about the previous
+// step's. Nothing is inverted or subtracted, so a singular covariance needs no special care. The
+// rows [earlier.root  forgotten] only ever lose columns of a rotation, so z never has more than its
+// original variance of 1 in any direction. That's why smoothing can't increase a variance.
+pub fn Belief.look_back(self, z: Gaussian) -> Gaussian {
+  size = z.mean.size
+  known = @earlier.given(z)
+  var array = Matrix.zero(size, size + @forgotten.width)
+  array.place(0, 0, known.root)
+  array.place(0, size, @forgotten)
+  Gaussian { mean: known.mean, root: array.lower_root() }
 }
 
 // Returns each of a reading's values less the one that was expected.

@@ -1,5 +1,5 @@
 // The passes over a whole record.
-import ../kalman { Step }
+import ../kalman { Estimate, Step }
 import ./belief { Belief, Gaussian, predict }
 import ./checked { Model }
 
@@ -15,4 +15,19 @@ pub fn forward(model: Model, record: [Step]) -> List<Belief> {
   }
 
   beliefs
+}
+
+// Returns what is known at each step from all the readings.
+pub fn backward(beliefs: [Belief]) -> List<Estimate> {
+  last = beliefs.last() else return []
+
+  // No reading follows the last step, so nothing more is known about its z.
+  var z = Gaussian.standard(last.state.mean.size), estimates = List<Estimate>()
+  for belief in reverse beliefs {
+    estimates.push(belief.state.given(z).estimate())
+    z = belief.look_back(z)
+  }
+
+  estimates.reverse()
+  estimates
 }

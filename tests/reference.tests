@@ -3,7 +3,7 @@
 // reading by the textbook formula.
 import kalman { Estimate, Model, Motion, Reading, Rows, Sensor, Step }
 
-pub data Answer { filtered: List<Estimate> }
+pub data Answer { smoothed: List<Estimate>, filtered: List<Estimate> }
 
 pub fn solve(model: Model, record: [Step]) -> Answer {
   size = model.start.mean.size
@@ -19,7 +19,10 @@ pub fn solve(model: Model, record: [Step]) -> Answer {
     filtered.push(part(joint, index * size, size))
   }
 
-  Answer { filtered }
+  Answer {
+    smoothed: List.filled_by(record.size, index => part(joint, index * size, size)),
+    filtered,
+  }
 }
 
 // Adds the next step's state to the joint distribution.

@@ -1,5 +1,5 @@
 // Random models and records, and a comparison of estimates.
-import kalman { Estimate, Model, Motion, Reading, Rows, Sensor, Step }
+import kalman { Estimate, Model, Motion, Reading, Reconstruction, Rows, Sensor, Step }
 import random { Rng }
 import ./reference { product, table_of, transposed }
 
@@ -70,4 +70,17 @@ pub fn are_close(found: [Estimate], wanted: [Estimate]) -> Bool {
 
 fn numbers(estimate: Estimate) -> List<F64> {
   estimate.mean + estimate.covariance.flat_map(row => row)
+}
+
+// Whether each smoothed variance is between zero and the filtered one, give or take rounding.
+pub fn never_widens(found: Reconstruction) -> Bool {
+  for step, after in found.smoothed {
+    for i in 0..after.mean.size {
+      if not (0.0 <= after.variance(i) <= found.filtered[step].variance(i) * (1.0 + 1e-12)) {
+        return false
+      }
+    }
+  }
+
+  true
 }

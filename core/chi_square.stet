@@ -1,0 +1,17 @@
+// Returns the chance that a vector of this many standard normal variables is at least this long,
+// which is the upper tail of the chi-square distribution at the length's square.
+pub fn chance_beyond(length: F64, dimensions: Size) -> F64 {
+  half_square = length * length / 2.0
+  if half_square == 0.0 { return 1.0 }
+  if half_square == F64.infinity() { return 0.0 }
+
+  // Two more dimensions add one term to the tail. A term is worked out by its logarithm, since its
+  // factors overflow and underflow long before it does.
+  var chance = if dimensions % 2 == 1 { half_square.sqrt().erfc() } else { 0.0 }
+  for below in dimensions % 2..dimensions by 2 {
+    power = F64(below) / 2.0
+    chance += (power * half_square.ln() - half_square - (power + 1.0).ln_gamma()).exp()
+  }
+
+  min(chance, 1.0)  // Rounding can take the sum just past 1.
+}

@@ -1,0 +1,38 @@
+// A level that drifts at random, and a gauge that reads it. Every variance is 1.
+fn level() -> Model {
+  Model {
+    start: Estimate { mean: [0.0], covariance: [[1.0]] },
+    motion: Motion { transition: [[1.0]], noise: [[1.0]] },
+    sensors: [Sensor { name: "gauge", observation: [[1.0]], noise: [[1.0]] }],
+  }
+}
+
+fn gauged(values: [F64]) -> Step {
+  Step { readings: values.map(value => Reading { sensor: "gauge", values: [value] }) }
+}
+
+// Each estimate's mean and variance, to nine places.
+fn rounded(estimates: [Estimate]) -> List<(F64, F64)> {
+  estimates.map(estimate => (estimate.mean[0].round_to(9), estimate.variance(0).round_to(9)))
+}
+
+test "a later reading sharpens the steps before it, as worked out by hand" {
+  found = smooth(level(), [Step {}, Step {}, gauged([4.0])])
+  expect rounded(found.filtered) == [(0.0, 1.0), (0.0, 2.0), (3.0, 0.75)]
+  expect rounded(found.smoothed) == [(1.0, 0.75), (2.0, 1.0), (3.0, 0.75)]
+  expect found.filtered[1].deviation(0).is_near(F64(2).sqrt(), 1e-15)
+}
+
+test "where every sensor is silent, each step still has its estimate" {
+  found = smooth(level(), [Step {}, Step {}, Step {}])
+  expect rounded(found.smoothed) == [(0.0, 1.0), (0.0, 2.0), (0.0, 3.0)]
+}
+
+expect smooth(level(), []).smoothed.is_empty()
+
+test "a state that is known exactly stays exact" {
+  var model = level()
+  model.start.covariance = [[0.0]]
+  model.motion.noise = [[0.0]]
+  expect rounded(smooth(model, [gauged([1.0]), gauged([2.0])]).smoothed) == [(0.0, 0.0), (0.0, 0.0)]
+}
