@@ -3,7 +3,7 @@
 pub module
 
 import ./core/checked { check_model }
-import ./core/passes { backward, forward }
+import ./core/passes { Filtered, backward, forward }
 
 // A matrix, written as a list of its rows.
 pub type Rows = List<List<F64>>
@@ -22,7 +22,14 @@ pub data Motion { transition: Rows, noise: Rows }
 
 // How a sensor sees the state: reading = observation * state + an error whose covariance is
 // `noise`.
-pub data Sensor { name: Text, observation: Rows, noise: Rows }
+pub data Sensor {
+  name: Text,
+  observation: Rows,
+  noise: Rows,
+  // A reading is rejected if a sound sensor has less than this chance of missing the prediction by
+  // as much. So it's also the share of sound readings that are lost. With 0, any distance will do.
+  reject_below: F64 = 0.0001,
+}
 
 // `start` is what is known of the state at the first step, before any reading.
 pub data Model { start: Estimate, motion: Motion, sensors: List<Sensor> }
@@ -33,19 +40,40 @@ pub data Reading { sensor: Text, values: List<F64> }
 // The readings that were taken at one step. A sensor may have none there, or several.
 pub data Step { readings: List<Reading> = [] }
 
+pub type Verdict = used | rejected
+
+// How one reading compared with what the earlier steps predicted.
+pub data Surprise {
+  step: Int,
+  verdict: Verdict,
+  // Each value less the one that was predicted. These are also known as innovations.
+  residuals: List<F64>,
+  // The standard deviation that each residual was expected to have.
+  deviations: List<F64>,
+  // How far off the whole reading was, in standard deviations: its Mahalanobis distance. It's
+  // infinite if a value was a NaN or an infinity.
+  distance: F64,
+  // The chance that a sound sensor is at least that far off.
+  chance: F64,
+}
+
 pub data Reconstruction {
   // The state at each step, knowing the whole record.
   smoothed: List<Estimate>,
   // The state at each step, knowing only the readings up to and including that step's.
   filtered: List<Estimate>,
+  // For each sensor's name, a surprise for each of its readings, in the record's order.
+  surprises: Map<Text, List<Surprise>>,
 }
 
-// Estimates the state at every step of a record.
+// Estimates the state at every step of a record, leaving out the readings that are too far from
+// what the earlier steps predict.
 pub fn smooth(model: Model, record: [Step]) -> Reconstruction fails Invalid {
-  beliefs = forward(check_model(model), record)
+  Filtered { beliefs, surprises } = forward(check_model(model), record)
   Reconstruction {
     smoothed: backward(beliefs),
     filtered: beliefs.map(belief => belief.state.estimate()),
+    surprises,
   }
 }
 
@@ -59,6 +87,7 @@ pub type Fault =
   | not_symmetric
   | not_semidefinite
   | noiseless
+  | not_probability
   | repeated_name(Text)
   | unknown_sensor(Text)
 
@@ -71,6 +100,7 @@ pub Invalid is Shown {
       :not_symmetric => "is a covariance, so it must be symmetric"
       :not_semidefinite => "is a covariance, so it must be positive semidefinite"
       :noiseless => "must be positive definite, since no sensor is exact"
+      :not_probability => "must be from 0 to 1"
       :repeated_name(name) => "is \"{name}\", which an earlier sensor has taken"
       :unknown_sensor(name) => "is \"{name}\", which isn't one of the model's sensors"
     }

@@ -36,3 +36,32 @@ test "a state that is known exactly stays exact" {
   model.motion.noise = [[0.0]]
   expect rounded(smooth(model, [gauged([1.0]), gauged([2.0])]).smoothed) == [(0.0, 0.0), (0.0, 0.0)]
 }
+
+fn verdicts(found: Reconstruction) -> List<Verdict> {
+  found.surprises["gauge"].map(surprise => surprise.verdict)
+}
+
+// At the third step, a residual's variance is 1 + 2 + 1.
+test "a surprise says how far off its reading was" {
+  surprise = smooth(level(), [Step {}, Step {}, gauged([-4.0])]).surprises["gauge"][0]
+  expect surprise.step == 2 and surprise.residuals == [-4.0]
+  expect surprise.deviations[0].is_near(2.0, 1e-12) and surprise.distance.is_near(2.0, 1e-12)
+  expect surprise.chance.is_near(0.0455, 1e-5)
+}
+
+// A chance of 1 in 10,000 is 3.8906 standard deviations.
+test "by default, one value is rejected from 3.89 deviations on, whatever else the step has" {
+  found = smooth(level(), [Step {}, Step {}, gauged([7.78, -7.78, 7.79, -7.79])])
+  expect verdicts(found) == [:used, :used, :rejected, :rejected]
+}
+
+test "a threshold of 0 lets in any number, but not a NaN or an infinity" {
+  var model = level()
+  model.sensors[0].reject_below = 0.0
+  found = smooth(model, [gauged([each(F64.nan(), F64.infinity(), -F64.infinity()), 1e200])])
+  expect verdicts(found) == [:rejected, :used]
+  expect found.surprises["gauge"][0].distance == F64.infinity()
+  expect found.smoothed[0].mean[0].is_near(5e199, 1e187)
+}
+
+expect smooth(level(), [Step {}]).surprises["gauge"].is_empty()

@@ -2,7 +2,7 @@
 // columns are independent standard normal variables. Rotating the columns doesn't change the joint
 // distribution of the rows, and once the array is triangular the answer can be read from it.
 import ../kalman { Estimate }
-import ./checked { Motion, Reading }
+import ./checked { Motion, Reading, Sensor }
 import ./matrix { Matrix }
 
 // The distribution of mean + root * z, where z is a vector of standard normal variables.
@@ -65,8 +65,8 @@ pub fn predict(state: Gaussian, motion: Motion) -> Belief {
 pub fn Belief.update(edit self, reading: Reading) {
   (count, size) = (reading.values.size, @state.mean.size)
   var array = Matrix.zero(count + 2 * size, count + size)
-  array.place(0, 0, reading.noise_root)
-  array.place(0, count, reading.observation.times(@state.root))
+  array.place(0, 0, reading.sensor.noise_root)
+  array.place(0, count, reading.sensor.observation.times(@state.root))
   array.place(count, count, @state.root)
   array.place(count + size, count, @earlier.root)
   array.triangularize(count)
@@ -97,8 +97,17 @@ pub fn Belief.look_back(self, z: Gaussian) -> Gaussian {
 }
 
 // Returns each of a reading's values less the one that was expected.
-fn Gaussian.residuals(self, reading: Reading) -> List<F64> {
+pub fn Gaussian.residuals(self, reading: Reading) -> List<F64> {
   var expected = List.filled(reading.values.size, 0.0)
-  reading.observation.add_product(@mean, edit expected)
+  reading.sensor.observation.add_product(@mean, edit expected)
   List.filled_by(expected.size, i => reading.values[i] - expected[i])
+}
+
+// Returns the lower triangular root of the covariance that a sensor's residuals should have.
+pub fn Gaussian.residual_root(self, sensor: Sensor) -> Matrix {
+  count = sensor.observation.height
+  var array = Matrix.zero(count, count + @mean.size)
+  array.place(0, 0, sensor.noise_root)
+  array.place(0, count, sensor.observation.times(@root))
+  array.lower_root()
 }

@@ -6,7 +6,7 @@ import ./matrix { Matrix }
 pub data Motion { transition: Matrix, noise_root: Matrix }
 
 // The root is square and lower triangular, with no zero on its diagonal.
-pub data Sensor { observation: Matrix, noise_root: Matrix }
+pub data Sensor { observation: Matrix, noise_root: Matrix, reject_below: F64 }
 
 pub data Model {
   start_mean: List<F64>,
@@ -15,8 +15,8 @@ pub data Model {
   sensors: Map<Text, Sensor>,
 }
 
-// A reading's values, with how its sensor saw them.
-pub data Reading { values: List<F64>, observation: Matrix, noise_root: Matrix }
+// A reading's values, with the sensor that saw them.
+pub data Reading { name: Text, values: List<F64>, sensor: Sensor }
 
 pub fn check_model(model: kalman.Model) -> Model fails Invalid {
   size = model.start.mean.size
@@ -57,11 +57,7 @@ pub fn Model.check_readings(self, step: kalman.Step, index: Int) -> List<Reading
       fail Invalid { field, fault: :wrong_size(sensor.observation.height) }
     }
 
-    readings.push(Reading {
-      values: reading.values,
-      observation: sensor.observation,
-      noise_root: sensor.noise_root,
-    })
+    readings.push(Reading { name: reading.sensor, values: reading.values, sensor })
   }
 
   readings
@@ -81,7 +77,11 @@ fn check_sensor(sensor: kalman.Sensor, size: Size, field: Str) -> Sensor {
 
   // Two exact readings could contradict each other, and then there would be no estimate.
   if noise_root.width < count { fail Invalid { field: "{field}.noise", fault: :noiseless } }
-  Sensor { observation, noise_root: noise_root.lower_root() }
+  if not (0.0 <= sensor.reject_below <= 1.0) {
+    fail Invalid { field: "{field}.reject_below", fault: :not_probability }
+  }
+
+  Sensor { observation, noise_root: noise_root.lower_root(), reject_below: sensor.reject_below }
 }
 
 fn check_vector(vector: [F64], size: Size, field: Str) {

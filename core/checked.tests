@@ -75,3 +75,9 @@ test "a reading has to fit one of the sensors" {
   expect complaint_about(kalman.Reading { sensor: "sonar", values: [1.0] })
     == `record[7].readings[1].sensor is "sonar", which isn't one of the model's sensors`
 }
+
+test "a sensor's threshold is a probability" {
+  bad = each(-0.1, 3.0, F64.nan())
+  expect complaint((edit model) => { model.sensors[0].reject_below = bad })
+    == "model.sensors[0].reject_below must be from 0 to 1"
+}

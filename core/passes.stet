@@ -1,20 +1,41 @@
 // The passes over a whole record.
-import ../kalman { Estimate, Step }
+import ../kalman { Estimate, Step, Surprise }
 import ./belief { Belief, Gaussian, predict }
-import ./checked { Model }
+import ./checked { Model, Reading }
+import ./gate { judge }
+
+pub data Filtered { beliefs: List<Belief>, surprises: Map<Text, List<Surprise>> }
 
 // Returns what is known at each step from the readings up to and including its own.
-pub fn forward(model: Model, record: [Step]) -> List<Belief> {
+pub fn forward(model: Model, record: [Step]) -> Filtered {
   start = Gaussian { mean: model.start_mean, root: model.start_root }
-  var beliefs = List<Belief>()
+  var beliefs = List<Belief>(), surprises = Map<Text, List<Surprise>>()
+  for name, _ in model.sensors { surprises[name] = [] }
   for index, step in record {
     before = if index == 0 { start } else { beliefs[index - 1].state }
-    var current = predict(before, model.motion_into(index))
-    for reading in model.check_readings(step, index) { current.update(reading) }
-    beliefs.push(current)
+    predicted = predict(before, model.motion_into(index))
+    beliefs.push(take_in(predicted, model.check_readings(step, index), index, edit surprises))
   }
 
-  beliefs
+  Filtered { beliefs, surprises }
+}
+
+// Judges a step's readings, and updates the prediction with those that pass. Each is held against
+// the prediction itself, so that no verdict depends on the step's other readings.
+fn take_in(
+  predicted: Belief,
+  readings: [Reading],
+  step: Int,
+  edit surprises: Map<Text, List<Surprise>>,
+) -> Belief {
+  var belief = copy predicted
+  for reading in readings {
+    surprise = judge(predicted.state, reading, step)
+    if surprise.verdict == :used { belief.update(reading) }
+    surprises[reading.name].push(surprise)
+  }
+
+  belief
 }
 
 // Returns what is known at each step from all the readings.

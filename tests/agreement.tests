@@ -1,7 +1,7 @@
 // What has to hold of any model and record.
-import kalman { smooth }
+import kalman { Reconstruction, Step, Verdict, smooth }
 import ./reference
-import ./samples { Sample, are_close, never_widens, sample }
+import ./samples { Sample, are_close, is_close, never_widens, sample }
 
 test "the estimates are those of one Gaussian over the whole record" (seed: u32) {
   Sample { model, record } = sample(seed)
@@ -13,4 +13,45 @@ test "the estimates are those of one Gaussian over the whole record" (seed: u32)
 test "smoothing never increases a variance beyond rounding" (seed: u32) {
   Sample { model, record } = sample(seed)
   expect never_widens(smooth(model, record))
+}
+
+test "each reading is in its sensor's record, with the reference's verdict" (seed: u32) {
+  Sample { model, record } = sample(seed)
+  (found, wanted) = (smooth(model, record), reference.solve(model, record))
+  expect found.surprises.keys() == model.sensors.map(sensor => sensor.name)
+  for name, surprises in found.surprises {
+    misses = wanted.misses.filter(miss => miss.sensor == name)
+    expect surprises.size == misses.size
+    for at, surprise in surprises {
+      miss = misses[at]
+      expect surprise.step == miss.step
+      expect (surprise.verdict == :used) == miss.is_used
+      expect is_close(surprise.distance, miss.distance)
+      expect surprise.residuals.size == miss.residuals.size
+      for i, residual in surprise.residuals {
+        expect is_close(residual, miss.residuals[i])
+        expect is_close(surprise.deviations[i], miss.covariance[i][i].sqrt())
+      }
+    }
+  }
+}
+
+test "leaving out any of the rejected readings changes no estimate by a single bit" (
+  seed: u32,
+  picks: u32,
+) {
+  Sample { model, record } = sample(seed)
+  found = smooth(model, record)
+  var thinned = record.map(step => Step { ..step, readings: [] }), seen = Map<Text, Int>(), bit = 0
+  for index, step in record {
+    for reading in step.readings {
+      verdict = found.surprises[reading.sensor][seen.get(reading.sensor) else 0].verdict
+      if verdict == :used or (picks >> bit) % 2 == 1 { thinned[index].readings.push(reading) }
+      seen.increment(reading.sensor)
+      bit += 1
+    }
+  }
+
+  again = smooth(model, thinned)
+  expect again.filtered == found.filtered and again.smoothed == found.smoothed
 }

@@ -3,26 +3,44 @@
 // reading by the textbook formula.
 import kalman { Estimate, Model, Motion, Reading, Rows, Sensor, Step }
 
-pub data Answer { smoothed: List<Estimate>, filtered: List<Estimate> }
+pub data Answer { smoothed: List<Estimate>, filtered: List<Estimate>, misses: List<Miss> }
 
+pub data Miss {
+  sensor: Text,
+  step: Int,
+  is_used: Bool,
+  residuals: List<F64>,
+  covariance: Rows,
+  distance: F64,
+}
+
+// The distance at which a sound reading of 1, 2 or 3 values is left with a chance of 1 in 100.
+const limits = [2.5758293035489, 3.0348542587703, 3.3682141752187]
+
+// Every sensor has to reject below a chance of 1 in 100.
 pub fn solve(model: Model, record: [Step]) -> Answer {
   size = model.start.mean.size
-  var joint = copy model.start, filtered = List<Estimate>()
+  var joint = copy model.start, filtered = List<Estimate>(), misses = List<Miss>()
   for index, step in record {
     if index > 0 { joint = extended(joint, model.motion) }
+    predicted = joint
     for reading in step.readings {
       sensor = model.sensors.first_where(sensor => sensor.name == reading.sensor)
         else panic("no such sensor")
-      joint = conditioned(joint, sensor, reading)
+
+      miss = miss_of(predicted, sensor, reading, index)
+      if miss.is_used {
+        joint = conditioned(joint, sensor, miss_of(joint, sensor, reading, index))
+      }
+
+      misses.push(miss)
     }
 
     filtered.push(part(joint, index * size, size))
   }
 
-  Answer {
-    smoothed: List.filled_by(record.size, index => part(joint, index * size, size)),
-    filtered,
-  }
+  smoothed = List.filled_by(record.size, index => part(joint, index * size, size))
+  Answer { smoothed, filtered, misses }
 }
 
 // Adds the next step's state to the joint distribution.
@@ -38,16 +56,22 @@ fn extended(joint: Estimate, motion: Motion) -> Estimate {
   Estimate { mean: applied(map, joint.mean), covariance }
 }
 
-fn conditioned(joint: Estimate, sensor: Sensor, reading: Reading) -> Estimate {
-  size = joint.mean.size
-  sight = of_last_state(sensor.observation, size)
-  seen = product(sight, joint.covariance)
-  spread = product(seen, transposed(sight))
-  total = table_of(sight.size, sight.size, (i, j) => spread[i][j] + sensor.noise[i][j])
+fn miss_of(joint: Estimate, sensor: Sensor, reading: Reading, step: Int) -> Miss {
+  sight = of_last_state(sensor.observation, joint.mean.size)
+  spread = product(product(sight, joint.covariance), transposed(sight))
+  covariance = table_of(sight.size, sight.size, (i, j) => spread[i][j] + sensor.noise[i][j])
   expected = applied(sight, joint.mean)
   residuals = List.filled_by(sight.size, i => reading.values[i] - expected[i])
-  gain = product(transposed(seen), inverse(total))
-  (shift, drop) = (applied(gain, residuals), product(gain, seen))
+  distance = dot(residuals, applied(inverse(covariance), residuals)).sqrt()
+  is_used = distance <= limits[sight.size - 1]
+  Miss { sensor: sensor.name, step, is_used, residuals, covariance, distance }
+}
+
+fn conditioned(joint: Estimate, sensor: Sensor, miss: Miss) -> Estimate {
+  size = joint.mean.size
+  seen = product(of_last_state(sensor.observation, size), joint.covariance)
+  gain = product(transposed(seen), inverse(miss.covariance))
+  (shift, drop) = (applied(gain, miss.residuals), product(gain, seen))
   Estimate {
     mean: List.filled_by(size, i => joint.mean[i] + shift[i]),
     covariance: table_of(size, size, (i, j) => joint.covariance[i][j] - drop[i][j]),

@@ -6,7 +6,7 @@ import ./reference { product, table_of, transposed }
 pub data Sample { model: Model, record: List<Step> }
 
 // The start, the transition and the motion's noise are often singular, and a sensor often has no
-// reading at a step, or two.
+// reading at a step, or two. Some readings are wild.
 pub fn sample(seed: u32) -> Sample {
   var rng = random.new(seed)
   size = rng.between(1, 3)
@@ -31,7 +31,9 @@ fn random_step(edit rng: Rng, model: Model) -> Step {
   }
 }
 
-fn random_value(edit rng: Rng) -> F64 { 2.0 * rng.normal() }
+fn random_value(edit rng: Rng) -> F64 {
+  rng.normal() * if rng.chance(0.2) { 10.0 } else { 1.0 }
+}
 
 fn random_motion(edit rng: Rng, size: Size) -> Motion {
   Motion { transition: random_rows(edit rng, size, size), noise: random_covariance(edit rng, size) }
@@ -41,7 +43,7 @@ fn random_sensor(edit rng: Rng, name: Str, size: Size) -> Sensor {
   count = rng.between(1, 3)
   var noise = random_covariance(edit rng, count)
   for i in 0..count { noise[i][i] += 0.25 }
-  Sensor { name, observation: random_rows(edit rng, count, size), noise }
+  Sensor { name, observation: random_rows(edit rng, count, size), noise, reject_below: 0.01 }
 }
 
 fn random_covariance(edit rng: Rng, size: Size) -> Rows {
