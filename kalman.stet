@@ -35,7 +35,8 @@ pub data Sensor {
 pub data Model { start: Estimate, motion: Motion, sensors: List<Sensor> }
 
 // One reading from the sensor that has this name, with a value for each row of its `observation`.
-pub data Reading { sensor: Text, values: List<F64> }
+// A value that is missing is none.
+pub data Reading { sensor: Text, values: List<F64?> }
 
 // The readings that were taken at one step. A sensor may have none there, or several.
 pub data Step { readings: List<Reading> = [] }
@@ -46,10 +47,11 @@ pub type Verdict = used | rejected
 pub data Surprise {
   step: Int,
   verdict: Verdict,
-  // Each value less the one that was predicted. These are also known as innovations.
-  residuals: List<F64>,
+  // Each value less the one that was predicted. These are also known as innovations. Here and in
+  // `deviations`, a missing value has none.
+  residuals: List<F64?>,
   // The standard deviation that each residual was expected to have.
-  deviations: List<F64>,
+  deviations: List<F64?>,
   // How far off the whole reading was, in standard deviations: its Mahalanobis distance. It's
   // infinite if a value was a NaN or an infinity.
   distance: F64,

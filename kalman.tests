@@ -45,7 +45,8 @@ fn verdicts(found: Reconstruction) -> List<Verdict> {
 test "a surprise says how far off its reading was" {
   surprise = smooth(level(), [Step {}, Step {}, gauged([-4.0])]).surprises["gauge"][0]
   expect surprise.step == 2 and surprise.residuals == [-4.0]
-  expect surprise.deviations[0].is_near(2.0, 1e-12) and surprise.distance.is_near(2.0, 1e-12)
+  expect surprise.deviations[0] is some(deviation) and deviation.is_near(2.0, 1e-12)
+  expect surprise.distance.is_near(2.0, 1e-12)
   expect surprise.chance.is_near(0.0455, 1e-5)
 }
 
@@ -65,3 +66,19 @@ test "a threshold of 0 lets in any number, but not a NaN or an infinity" {
 }
 
 expect smooth(level(), [Step {}]).surprises["gauge"].is_empty()
+
+test "a reading with a value missing is judged and used by the values that it has" {
+  var model = level()
+  model.sensors = [
+    Sensor { name: "pair", observation: [[5.0], [1.0]], noise: [[9.0, 2.0], [2.0, 1.0]] },
+  ]
+  found = smooth(model, [Step { readings: [Reading { sensor: "pair", values: [none, 3.0] }] }])
+  expect rounded(found.smoothed) == [(1.5, 0.5)]
+  expect found.surprises["pair"][0].residuals == [none, 3.0]
+}
+
+test "a reading with no values at all is marked used, and changes nothing" {
+  found = smooth(level(), [Step { readings: [Reading { sensor: "gauge", values: [none] }] }])
+  expect verdicts(found) == [:used]
+  expect found.smoothed == smooth(level(), [Step {}]).smoothed
+}

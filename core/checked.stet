@@ -15,8 +15,9 @@ pub data Model {
   sensors: Map<Text, Sensor>,
 }
 
-// A reading's values, with the sensor that saw them.
-pub data Reading { name: Text, values: List<F64>, sensor: Sensor }
+// The values that a reading has, with the part of its sensor that saw them. `is_present` says which
+// of the whole sensor's values they are.
+pub data Reading { name: Text, is_present: List<Bool>, values: List<F64>, sensor: Sensor }
 
 pub fn check_model(model: kalman.Model) -> Model fails Invalid {
   size = model.start.mean.size
@@ -57,10 +58,25 @@ pub fn Model.check_readings(self, step: kalman.Step, index: Int) -> List<Reading
       fail Invalid { field, fault: :wrong_size(sensor.observation.height) }
     }
 
-    readings.push(Reading { name: reading.sensor, values: reading.values, sensor })
+    is_present = reading.values.map(value => value is not none)
+    readings.push(Reading {
+      name: reading.sensor,
+      is_present,
+      values: reading.values.filter_map(value => value),
+      sensor: sensor.narrowed(is_present),
+    })
   }
 
   readings
+}
+
+// Returns a sensor that has only some of this one's values.
+fn Sensor.narrowed(self, is_kept: [Bool]) -> Sensor {
+  Sensor {
+    observation: @observation.rows_where(is_kept),
+    noise_root: @noise_root.rows_where(is_kept).lower_root(),
+    reject_below: @reject_below,
+  }
 }
 
 fn check_motion(motion: kalman.Motion, size: Size, field: Str) -> Motion {

@@ -13,8 +13,8 @@ pub fn judge(predicted: Gaussian, reading: Reading, step: Int) -> Surprise {
   Surprise {
     step,
     verdict: if is_plausible { :used } else { :rejected },
-    residuals,
-    deviations: List.filled_by(residuals.size, i => root.dot_rows(i, i).sqrt()),
+    residuals: with_gaps(reading.is_present, i => residuals[i]),
+    deviations: with_gaps(reading.is_present, i => root.dot_rows(i, i).sqrt()),
     distance,
     chance,
   }
@@ -25,4 +25,15 @@ fn length(vector: [F64]) -> F64 {
   var total = 0.0
   for cell in vector { total = total.hypot(cell) }
   if total.is_nan() { F64.infinity() } else { total }
+}
+
+// Lines up a number for each present value with the sensor's whole list of values.
+fn with_gaps(is_present: [Bool], number: fn(Int) -> F64) -> List<F64?> {
+  var numbers = List<F64?>(), next = 0
+  for present in is_present {
+    numbers.push(if present { number(next) } else { none })
+    if present { next += 1 }
+  }
+
+  numbers
 }

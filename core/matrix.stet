@@ -39,6 +39,19 @@ pub fn Matrix.block(self, top: Size, left: Size, height: Size, width: Size) -> M
   Matrix.filled_by(height, width, (row, column) => @at(top + row, left + column))
 }
 
+pub fn Matrix.rows_where(self, is_kept: [Bool]) -> Matrix {
+  require is_kept.size == @height
+
+  var cells = List<F64>()
+  for column in 0..@width {
+    for row, cell in @cells.chunk(column, @height) {
+      if is_kept[row] { cells.push(cell) }
+    }
+  }
+
+  Matrix { height: is_kept.count(kept => kept), width: @width, cells }
+}
+
 // Overwrites the part whose first cell is at (top, left).
 pub fn Matrix.place(edit self, top: Size, left: Size, block: Matrix) {
   for column in 0..block.width {

@@ -27,10 +27,12 @@ test "each reading is in its sensor's record, with the reference's verdict" (see
       expect surprise.step == miss.step
       expect (surprise.verdict == :used) == miss.is_used
       expect is_close(surprise.distance, miss.distance)
-      expect surprise.residuals.size == miss.residuals.size
-      for i, residual in surprise.residuals {
-        expect is_close(residual, miss.residuals[i])
-        expect is_close(surprise.deviations[i], miss.covariance[i][i].sqrt())
+      expect surprise.residuals.count(residual => residual is not none) == miss.present.size
+      expect surprise.deviations.count(deviation => deviation is not none) == miss.present.size
+      for i, place in miss.present {
+        expect surprise.residuals[place] is some(residual) and is_close(residual, miss.residuals[i])
+        expect surprise.deviations[place] is some(deviation)
+          and is_close(deviation, miss.covariance[i][i].sqrt())
       }
     }
   }

@@ -9,13 +9,15 @@ pub data Miss {
   sensor: Text,
   step: Int,
   is_used: Bool,
+  // Which of the sensor's values the reading has. The rest of this record is about those alone.
+  present: List<Int>,
   residuals: List<F64>,
   covariance: Rows,
   distance: F64,
 }
 
-// The distance at which a sound reading of 1, 2 or 3 values is left with a chance of 1 in 100.
-const limits = [2.5758293035489, 3.0348542587703, 3.3682141752187]
+// The distance at which a sound reading of 0 to 3 values is left with a chance of 1 in 100.
+const limits = [0.0, 2.5758293035489, 3.0348542587703, 3.3682141752187]
 
 // Every sensor has to reject below a chance of 1 in 100.
 pub fn solve(model: Model, record: [Step]) -> Answer {
@@ -57,19 +59,30 @@ fn extended(joint: Estimate, motion: Motion) -> Estimate {
 }
 
 fn miss_of(joint: Estimate, sensor: Sensor, reading: Reading, step: Int) -> Miss {
-  sight = of_last_state(sensor.observation, joint.mean.size)
+  var present = List<Int>(), values = List<F64>()
+  for i, value in reading.values {
+    if value is some(number) {
+      present.push(i)
+      values.push(number)
+    }
+  }
+
+  count = present.size
+  sight = of_last_state(present.map(i => sensor.observation[i]), joint.mean.size)
   spread = product(product(sight, joint.covariance), transposed(sight))
-  covariance = table_of(sight.size, sight.size, (i, j) => spread[i][j] + sensor.noise[i][j])
+  covariance = table_of(count, count, (i, j) => spread[i][j] + sensor.noise[present[i]][present[j]])
   expected = applied(sight, joint.mean)
-  residuals = List.filled_by(sight.size, i => reading.values[i] - expected[i])
+  residuals = List.filled_by(count, i => values[i] - expected[i])
   distance = dot(residuals, applied(inverse(covariance), residuals)).sqrt()
-  is_used = distance <= limits[sight.size - 1]
-  Miss { sensor: sensor.name, step, is_used, residuals, covariance, distance }
+  is_used = distance <= limits[count]
+  Miss { sensor: sensor.name, step, is_used, present, residuals, covariance, distance }
 }
 
 fn conditioned(joint: Estimate, sensor: Sensor, miss: Miss) -> Estimate {
+  if miss.present.is_empty() { return joint }
   size = joint.mean.size
-  seen = product(of_last_state(sensor.observation, size), joint.covariance)
+  sight = of_last_state(miss.present.map(i => sensor.observation[i]), size)
+  seen = product(sight, joint.covariance)
   gain = product(transposed(seen), inverse(miss.covariance))
   (shift, drop) = (applied(gain, miss.residuals), product(gain, seen))
   Estimate {
@@ -94,7 +107,9 @@ pub fn table_of(height: Size, width: Size, cell: fn(Int, Int) -> F64) -> Rows {
   List.filled_by(height, i => List.filled_by(width, j => cell(i, j)))
 }
 
-pub fn transposed(rows: Rows) -> Rows { table_of(rows[0].size, rows.size, (i, j) => rows[j][i]) }
+pub fn transposed(rows: Rows) -> Rows {
+  table_of(rows.first()?.size else 0, rows.size, (i, j) => rows[j][i])
+}
 
 pub fn product(left: Rows, right: Rows) -> Rows {
   columns = transposed(right)

@@ -6,7 +6,7 @@ import ./reference { product, table_of, transposed }
 pub data Sample { model: Model, record: List<Step> }
 
 // The start, the transition and the motion's noise are often singular, and a sensor often has no
-// reading at a step, or two. Some readings are wild.
+// reading at a step, or two. Some readings are wild, and some lack values.
 pub fn sample(seed: u32) -> Sample {
   var rng = random.new(seed)
   size = rng.between(1, 3)
@@ -31,7 +31,8 @@ fn random_step(edit rng: Rng, model: Model) -> Step {
   }
 }
 
-fn random_value(edit rng: Rng) -> F64 {
+fn random_value(edit rng: Rng) -> F64? {
+  if rng.chance(0.2) { return none }
   rng.normal() * if rng.chance(0.2) { 10.0 } else { 1.0 }
 }
 
