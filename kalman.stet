@@ -16,9 +16,10 @@ pub fn Estimate.variance(self, component: Int) -> F64 { @covariance[component][c
 // Returns a component's standard deviation.
 pub fn Estimate.deviation(self, component: Int) -> F64 { @variance(component).sqrt() }
 
-// How the state gets from one step to the next: next = transition * state + an error whose
-// covariance is `noise`. The noise may be zero, in some directions or in all.
-pub data Motion { transition: Rows, noise: Rows }
+// How the state gets from one step to the next: next = transition * state + offset + an error whose
+// covariance is `noise`. The noise may be zero, in some directions or in all. The offset is a known
+// push, such as gravity or a motor's.
+pub data Motion { transition: Rows, noise: Rows, offset: List<F64>? = none }
 
 // How a sensor sees the state: reading = observation * state + an error whose covariance is
 // `noise`.
@@ -38,8 +39,13 @@ pub data Model { start: Estimate, motion: Motion, sensors: List<Sensor> }
 // A value that is missing is none.
 pub data Reading { sensor: Text, values: List<F64?> }
 
-// The readings that were taken at one step. A sensor may have none there, or several.
-pub data Step { readings: List<Reading> = [] }
+pub data Step {
+  // A sensor may have no reading at a step, or several.
+  readings: List<Reading> = [],
+  // How the state got to this step, if not by the model's motion, as when steps are uneven. On the
+  // first step, which otherwise has no motion, it leads from the model's start.
+  motion: Motion? = none,
+}
 
 pub type Verdict = used | rejected
 

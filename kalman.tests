@@ -82,3 +82,10 @@ test "a reading with no values at all is marked used, and changes nothing" {
   expect verdicts(found) == [:used]
   expect found.smoothed == smooth(level(), [Step {}]).smoothed
 }
+
+test "a step's own motion leads to that step, and to no other" {
+  leap = Step { motion: Motion { transition: [[2.0]], noise: [[3.0]], offset: [10.0] } }
+  expect rounded(smooth(level(), [Step {}, leap, Step {}]).smoothed)
+    == [(0.0, 1.0), (10.0, 7.0), (10.0, 8.0)]
+  expect rounded(smooth(level(), [leap]).smoothed) == [(10.0, 7.0)]
+}

@@ -45,7 +45,7 @@ pub fn predict(state: Gaussian, motion: Motion) -> Belief {
   array.place(size, 0, Matrix.identity(size))
   array.triangularize(size)
 
-  var mean = List.filled(size, 0.0)
+  var mean = copy motion.offset
   motion.transition.add_product(state.mean, edit mean)
   Belief {
     state: Gaussian { mean, root: array.block(0, 0, size, size) },

@@ -3,7 +3,7 @@ import ../kalman { Invalid }
 import ./covariance
 import ./matrix { Matrix }
 
-pub data Motion { transition: Matrix, noise_root: Matrix }
+pub data Motion { transition: Matrix, offset: List<F64>, noise_root: Matrix }
 
 // The root is square and lower triangular, with no zero on its diagonal.
 pub data Sensor { observation: Matrix, noise_root: Matrix, reject_below: F64 }
@@ -38,11 +38,18 @@ pub fn check_model(model: kalman.Model) -> Model fails Invalid {
   Model { start_mean: model.start.mean, start_root: start_root.lower_root(), motion, sensors }
 }
 
-// Returns the motion that leads to the step at this index. The start already describes the first.
-pub fn Model.motion_into(self, index: Int) -> Motion {
-  if index > 0 { return @motion }
+// Returns the motion that leads to the step at this index.
+pub fn Model.check_motion_into(self, step: kalman.Step, index: Int) -> Motion fails Invalid {
   size = @start_mean.size
-  Motion { transition: Matrix.identity(size), noise_root: Matrix.zero(size, 0) }
+  if step.motion is some(own) { return check_motion(own, size, "record[{index}].motion") }
+  if index > 0 { return @motion }
+
+  // The start already describes the first step.
+  Motion {
+    transition: Matrix.identity(size),
+    offset: List.filled(size, 0.0),
+    noise_root: Matrix.zero(size, 0),
+  }
 }
 
 pub fn Model.check_readings(self, step: kalman.Step, index: Int) -> List<Reading> fails Invalid {
@@ -80,8 +87,11 @@ fn Sensor.narrowed(self, is_kept: [Bool]) -> Sensor {
 }
 
 fn check_motion(motion: kalman.Motion, size: Size, field: Str) -> Motion {
+  offset = motion.offset else List.filled(size, 0.0)
+  check_vector(offset, size, "{field}.offset")
   Motion {
     transition: check_matrix(motion.transition, size, size, "{field}.transition"),
+    offset,
     noise_root: check_covariance(motion.noise, size, "{field}.noise"),
   }
 }

@@ -81,3 +81,11 @@ test "a sensor's threshold is a probability" {
   expect complaint((edit model) => { model.sensors[0].reject_below = bad })
     == "model.sensors[0].reject_below must be from 0 to 1"
 }
+
+test "a step's own motion is checked as the model's is" {
+  step = kalman.Step { motion: kalman.Motion { ..cart().motion, offset: [1.0] } }
+  expect check_model(cart()).check_motion_into(step, 4) fails Invalid {
+    field: "record[4].motion.offset",
+    fault: :wrong_size(2),
+  }
+}

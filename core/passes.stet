@@ -13,7 +13,7 @@ pub fn forward(model: Model, record: [Step]) -> Filtered {
   for name, _ in model.sensors { surprises[name] = [] }
   for index, step in record {
     before = if index == 0 { start } else { beliefs[index - 1].state }
-    predicted = predict(before, model.motion_into(index))
+    predicted = predict(before, model.check_motion_into(step, index))
     beliefs.push(take_in(predicted, model.check_readings(step, index), index, edit surprises))
   }
 

@@ -24,7 +24,12 @@ pub fn solve(model: Model, record: [Step]) -> Answer {
   size = model.start.mean.size
   var joint = copy model.start, filtered = List<Estimate>(), misses = List<Miss>()
   for index, step in record {
-    if index > 0 { joint = extended(joint, model.motion) }
+    if index > 0 {
+      joint = extended(joint, step.motion else model.motion)
+    } else if step.motion is some(motion) {
+      joint = part(extended(joint, motion), size, size)
+    }
+
     predicted = joint
     for reading in step.readings {
       sensor = model.sensors.first_where(sensor => sensor.name == reading.sensor)
@@ -55,7 +60,12 @@ fn extended(joint: Estimate, motion: Motion) -> Estimate {
     for j, cell in row { covariance[known + i][known + j] += cell }
   }
 
-  Estimate { mean: applied(map, joint.mean), covariance }
+  var mean = applied(map, joint.mean)
+  if motion.offset is some(offset) {
+    for i, push in offset { mean[known + i] += push }
+  }
+
+  Estimate { mean, covariance }
 }
 
 fn miss_of(joint: Estimate, sensor: Sensor, reading: Reading, step: Int) -> Miss {

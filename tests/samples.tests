@@ -28,6 +28,7 @@ fn random_step(edit rng: Rng, model: Model) -> Step {
       sensor = model.sensors[rng.below(model.sensors.size)]
       Reading { sensor: sensor.name, values: sensor.observation.map(_ => random_value(edit rng)) }
     }),
+    motion: if rng.chance(0.3) { random_motion(edit rng, model.start.mean.size) } else { none },
   }
 }
 
@@ -37,7 +38,11 @@ fn random_value(edit rng: Rng) -> F64? {
 }
 
 fn random_motion(edit rng: Rng, size: Size) -> Motion {
-  Motion { transition: random_rows(edit rng, size, size), noise: random_covariance(edit rng, size) }
+  Motion {
+    transition: random_rows(edit rng, size, size),
+    noise: random_covariance(edit rng, size),
+    offset: if rng.chance(0.5) { List.filled_by(size, _ => rng.normal()) } else { none },
+  }
 }
 
 fn random_sensor(edit rng: Rng, name: Str, size: Size) -> Sensor {
