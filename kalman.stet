@@ -76,13 +76,9 @@ pub data Reconstruction {
 
 // Estimates the state at every step of a record, leaving out the readings that are too far from
 // what the earlier steps predict.
-pub fn smooth(model: Model, record: [Step]) -> Reconstruction fails Invalid {
-  Filtered { beliefs, surprises } = forward(check_model(model), record)
-  Reconstruction {
-    smoothed: backward(beliefs),
-    filtered: beliefs.map(belief => belief.state.estimate()),
-    surprises,
-  }
+pub fn smooth(model: Model, record: [Step]) -> Reconstruction fails Invalid | Overflow {
+  Filtered { beliefs, estimates, surprises } = forward(check_model(model), record)
+  Reconstruction { smoothed: backward(beliefs), filtered: estimates, surprises }
 }
 
 // The input makes no sense. `field` says where, as in "model.sensors[1].noise".
@@ -115,6 +111,13 @@ pub Invalid is Shown {
 
     "{@field} {reason}"
   }
+}
+
+// A mean or a variance grew too large for an F64, as an unstable motion's do in a long silence.
+pub data Overflow { step: Int }
+
+pub Overflow is Shown {
+  fn text(self) -> Text { "a mean or a variance overflows at step {@step}" }
 }
 
 // Returns a matrix with these numbers on its diagonal, such as the covariance of independent errors

@@ -1,5 +1,5 @@
 // Decides whether a reading is plausible.
-import ../kalman { Surprise }
+import ../kalman { Overflow, Surprise }
 import ./belief { Gaussian }
 import ./checked { Reading }
 import ./chi_square { chance_beyond }
@@ -7,6 +7,9 @@ import ./chi_square { chance_beyond }
 pub fn judge(predicted: Gaussian, reading: Reading, step: Int) -> Surprise {
   residuals = predicted.residuals(reading)
   root = predicted.residual_root(reading.sensor)
+
+  // This is no fault of the reading's, so it mustn't pass for a rejection.
+  if not root.is_finite() { fail Overflow { step } }
   distance = length(root.solve_lower(residuals))
   chance = chance_beyond(distance, residuals.size)
   is_plausible = distance.is_finite() and chance >= reading.sensor.reject_below

@@ -1,23 +1,30 @@
 // The passes over a whole record.
-import ../kalman { Estimate, Step, Surprise }
+import ../kalman { Estimate, Overflow, Step, Surprise }
 import ./belief { Belief, Gaussian, predict }
 import ./checked { Model, Reading }
 import ./gate { judge }
 
-pub data Filtered { beliefs: List<Belief>, surprises: Map<Text, List<Surprise>> }
+pub data Filtered {
+  beliefs: List<Belief>,
+  estimates: List<Estimate>,
+  surprises: Map<Text, List<Surprise>>,
+}
 
 // Returns what is known at each step from the readings up to and including its own.
 pub fn forward(model: Model, record: [Step]) -> Filtered {
   start = Gaussian { mean: model.start_mean, root: model.start_root }
-  var beliefs = List<Belief>(), surprises = Map<Text, List<Surprise>>()
+  var beliefs = List<Belief>(), estimates = List<Estimate>()
+  var surprises = Map<Text, List<Surprise>>()
   for name, _ in model.sensors { surprises[name] = [] }
   for index, step in record {
     before = if index == 0 { start } else { beliefs[index - 1].state }
     predicted = predict(before, model.check_motion_into(step, index))
-    beliefs.push(take_in(predicted, model.check_readings(step, index), index, edit surprises))
+    belief = take_in(predicted, model.check_readings(step, index), index, edit surprises)
+    estimates.push(finite_estimate(belief.state, index))
+    beliefs.push(belief)
   }
 
-  Filtered { beliefs, surprises }
+  Filtered { beliefs, estimates, surprises }
 }
 
 // Judges a step's readings, and updates the prediction with those that pass. Each is held against
@@ -44,11 +51,22 @@ pub fn backward(beliefs: [Belief]) -> List<Estimate> {
 
   // No reading follows the last step, so nothing more is known about its z.
   var z = Gaussian.standard(last.state.mean.size), estimates = List<Estimate>()
-  for belief in reverse beliefs {
-    estimates.push(belief.state.given(z).estimate())
+  for index, belief in reverse beliefs {
+    estimates.push(finite_estimate(belief.state.given(z), index))
     z = belief.look_back(z)
   }
 
   estimates.reverse()
   estimates
 }
+
+fn finite_estimate(state: Gaussian, step: Int) -> Estimate {
+  estimate = state.estimate()
+  if not are_finite(estimate.mean) or not estimate.covariance.all(row => are_finite(row)) {
+    fail Overflow { step }
+  }
+
+  estimate
+}
+
+fn are_finite(numbers: [F64]) -> Bool { numbers.all(number => number.is_finite()) }
