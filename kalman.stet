@@ -77,6 +77,30 @@ pub data Reconstruction {
 // Estimates the state at every step of a record, leaving out the readings that are too far from
 // what the earlier steps predict.
 pub fn smooth(model: Model, record: [Step]) -> Reconstruction fails Invalid | Overflow {
+  // Each step has exactly one estimate of each kind, with no NaN or infinity in it.
+  claim if succeeds {
+    result.smoothed.size == record.size and result.filtered.size == record.size
+  }
+
+  claim if succeeds { all_finite(result.smoothed) and all_finite(result.filtered) }
+
+  // Each sensor has a record, with one surprise for each of its readings at each step.
+  claim if succeeds {
+    every sensor in model.sensors { result.surprises.has(sensor.name) }
+  }
+
+  claim if succeeds {
+    every step in record {
+      every reading in step.readings { result.surprises.has(reading.sensor) }
+    }
+  }
+
+  claim if succeeds {
+    every name, surprises in result.surprises {
+      surprises.map(surprise => surprise.step) == steps_read(name, record)
+    }
+  }
+
   Filtered { beliefs, estimates, surprises } = forward(check_model(model), record)
   Reconstruction { smoothed: backward(beliefs), filtered: estimates, surprises }
 }
@@ -128,4 +152,21 @@ pub fn diagonal(cells: [F64]) -> Rows {
   } else {
     0.0
   }))
+}
+
+// The claims are written in these terms.
+
+internal spec fn all_finite(estimates: [Estimate]) -> Bool {
+  every estimate in estimates {
+    (every number in estimate.mean { number.is_finite() }) and every row in estimate.covariance {
+      every number in row { number.is_finite() }
+    }
+  }
+}
+
+// The step of each of a sensor's readings, in the record's order.
+internal spec fn steps_read(name: Str, record: [Step]) -> [Int] {
+  last = record.last() else return []
+  count = last.readings.count(reading => reading.sensor == name)
+  steps_read(name, record[..record.size - 1]) + List.filled(count, record.size - 1)
 }

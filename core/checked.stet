@@ -53,6 +53,16 @@ pub fn Model.check_motion_into(self, step: kalman.Step, index: Int) -> Motion fa
 }
 
 pub fn Model.check_readings(self, step: kalman.Step, index: Int) -> List<Reading> fails Invalid {
+  claim if succeeds {
+    every reading in step.readings { @sensors.has(reading.sensor) }
+  }
+
+  claim if succeeds {
+    every name: Text {
+      result.count(each => each.name == name) == step.readings.count(each => each.sensor == name)
+    }
+  }
+
   var readings = List<Reading>()
   for position, reading in step.readings {
     sensor = @sensors.get(reading.sensor) else {

@@ -1,5 +1,5 @@
 // The passes over a whole record.
-import ../kalman { Estimate, Overflow, Step, Surprise }
+import ../kalman { Estimate, Overflow, Step, Surprise, steps_read }
 import ./belief { Belief, Gaussian, predict }
 import ./checked { Model, Reading }
 import ./gate { judge }
@@ -12,11 +12,34 @@ pub data Filtered {
 
 // Returns what is known at each step from the readings up to and including its own.
 pub fn forward(model: Model, record: [Step]) -> Filtered {
+  claim if succeeds {
+    every name: Text { result.surprises.has(name) == model.sensors.has(name) }
+  }
+
+  claim if succeeds {
+    every step in record {
+      every reading in step.readings { model.sensors.has(reading.sensor) }
+    }
+  }
+
+  claim if succeeds {
+    every name, history in result.surprises { steps_of(history) == steps_read(name, record) }
+  }
+
   start = Gaussian { mean: model.start_mean, root: model.start_root }
   var beliefs = List<Belief>(), estimates = List<Estimate>()
   var surprises = Map<Text, List<Surprise>>()
   for name, _ in model.sensors { surprises[name] = [] }
   for index, step in record {
+    invariant every name: Text { surprises.has(name) == model.sensors.has(name) }
+    invariant every done in record[..index] {
+      every reading in done.readings { model.sensors.has(reading.sensor) }
+    }
+
+    invariant every name, history in surprises {
+      steps_of(history) == steps_read(name, record[..index])
+    }
+
     before = if index == 0 { start } else { beliefs[index - 1].state }
     predicted = predict(before, model.check_motion_into(step, index))
     belief = take_in(predicted, model.check_readings(step, index), index, edit surprises)
@@ -35,8 +58,24 @@ fn take_in(
   step: Int,
   edit surprises: Map<Text, List<Surprise>>,
 ) -> Belief {
+  claim every name: Text { surprises.has(name) == (old surprises).has(name) }
+  claim if succeeds {
+    every name, history in surprises {
+      steps_of(history)
+        == steps_of((old surprises)[name])
+          + List.filled(readings.count(reading => reading.name == name), step)
+    }
+  }
+
   var belief = copy predicted
-  for reading in readings {
+  for at, reading in readings {
+    invariant every name: Text { surprises.has(name) == (old surprises).has(name) }
+    invariant every name, history in surprises {
+      steps_of(history)
+        == steps_of((old surprises)[name])
+          + List.filled(readings[..at].count(each => each.name == name), step)
+    }
+
     surprise = judge(predicted.state, reading, step)
     if surprise.verdict == :used { belief.update(reading) }
     surprises[reading.name].push(surprise)
@@ -70,3 +109,5 @@ fn finite_estimate(state: Gaussian, step: Int) -> Estimate {
 }
 
 fn are_finite(numbers: [F64]) -> Bool { numbers.all(number => number.is_finite()) }
+
+spec fn steps_of(surprises: [Surprise]) -> [Int] { surprises.map(surprise => surprise.step) }
