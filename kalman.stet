@@ -28,7 +28,8 @@ pub data Sensor {
   observation: Rows,
   noise: Rows,
   // A reading is rejected if a sound sensor has less than this chance of missing the prediction by
-  // as much. So it's also the share of sound readings that are lost. With 0, any distance will do.
+  // as much. So it's also the share of sound readings that are lost. With 0, any finite miss will
+  // do.
   reject_below: F64 = 0.0001,
 }
 
@@ -101,6 +102,13 @@ pub fn smooth(model: Model, record: [Step]) -> Reconstruction fails Invalid | Ov
     }
   }
 
+  // Each verdict in a sensor's record follows from that sensor's own threshold.
+  claim if succeeds {
+    every sensor in model.sensors {
+      every surprise in result.surprises[sensor.name] { is_fair(surprise, sensor.reject_below) }
+    }
+  }
+
   Filtered { beliefs, estimates, surprises } = forward(check_model(model), record)
   Reconstruction { smoothed: backward(beliefs), filtered: estimates, surprises }
 }
@@ -169,4 +177,8 @@ internal spec fn steps_read(name: Str, record: [Step]) -> [Int] {
   last = record.last() else return []
   count = last.readings.count(reading => reading.sensor == name)
   steps_read(name, record[..record.size - 1]) + List.filled(count, record.size - 1)
+}
+
+internal spec fn is_fair(surprise: Surprise, reject_below: F64) -> Bool {
+  (surprise.verdict == :used) == (surprise.distance.is_finite() and surprise.chance >= reject_below)
 }

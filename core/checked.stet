@@ -20,6 +20,10 @@ pub data Model {
 pub data Reading { name: Text, is_present: List<Bool>, values: List<F64>, sensor: Sensor }
 
 pub fn check_model(model: kalman.Model) -> Model fails Invalid {
+  claim if succeeds {
+    every sensor in model.sensors { result.has_threshold(sensor.name, sensor.reject_below) }
+  }
+
   size = model.start.mean.size
   check_vector(model.start.mean, size, "model.start.mean")
   start_root = check_covariance(model.start.covariance, size, "model.start.covariance")
@@ -62,6 +66,8 @@ pub fn Model.check_readings(self, step: kalman.Step, index: Int) -> List<Reading
       result.count(each => each.name == name) == step.readings.count(each => each.sensor == name)
     }
   }
+
+  claim if succeeds { @has_thresholds_of(result) }
 
   var readings = List<Reading>()
   for position, reading in step.readings {
@@ -140,4 +146,12 @@ fn check_covariance(rows: [List<F64>], size: Size, field: Str) -> Matrix {
   matrix = check_matrix(rows, size, size, field)
   if not covariance.is_symmetric(matrix) { fail Invalid { field, fault: :not_symmetric } }
   covariance.root(matrix) else fail Invalid { field, fault: :not_semidefinite }
+}
+
+pub spec fn Model.has_threshold(self, name: Str, reject_below: F64) -> Bool {
+  @sensors.get(name) is some(sensor) and identical(sensor.reject_below, reject_below)
+}
+
+pub spec fn Model.has_thresholds_of(self, readings: [Reading]) -> Bool {
+  every reading in readings { @has_threshold(reading.name, reading.sensor.reject_below) }
 }

@@ -1,10 +1,12 @@
 // Decides whether a reading is plausible.
-import ../kalman { Overflow, Surprise }
+import ../kalman { Overflow, Surprise, is_fair }
 import ./belief { Gaussian }
 import ./checked { Reading }
 import ./chi_square { chance_beyond }
 
 pub fn judge(predicted: Gaussian, reading: Reading, step: Int) -> Surprise {
+  claim if succeeds { is_fair(result, reading.sensor.reject_below) }
+
   residuals = predicted.residuals(reading)
   root = predicted.residual_root(reading.sensor)
 

@@ -1,5 +1,5 @@
 // The passes over a whole record.
-import ../kalman { Estimate, Overflow, Step, Surprise, steps_read }
+import ../kalman { Estimate, Overflow, Step, Surprise, is_fair, steps_read }
 import ./belief { Belief, Gaussian, predict }
 import ./checked { Model, Reading }
 import ./gate { judge }
@@ -12,6 +12,15 @@ pub data Filtered {
 
 // Returns what is known at each step from the readings up to and including its own.
 pub fn forward(model: Model, record: [Step]) -> Filtered {
+  // A reading updates the state if it's marked used, and not otherwise.
+  claim before Belief.update(_, taken) {
+    last judge(_, taken, _) returned Surprise { verdict: :used, .. }
+  }
+
+  claim after judge(_, judged, _) returned Surprise { verdict: :used, .. } {
+    Belief.update(_, judged) called
+  }
+
   claim if succeeds {
     every name: Text { result.surprises.has(name) == model.sensors.has(name) }
   }
@@ -26,6 +35,8 @@ pub fn forward(model: Model, record: [Step]) -> Filtered {
     every name, history in result.surprises { steps_of(history) == steps_read(name, record) }
   }
 
+  claim if succeeds { all_fair(model, result.surprises) }
+
   start = Gaussian { mean: model.start_mean, root: model.start_root }
   var beliefs = List<Belief>(), estimates = List<Estimate>()
   var surprises = Map<Text, List<Surprise>>()
@@ -39,6 +50,8 @@ pub fn forward(model: Model, record: [Step]) -> Filtered {
     invariant every name, history in surprises {
       steps_of(history) == steps_read(name, record[..index])
     }
+
+    invariant all_fair(model, surprises)
 
     before = if index == 0 { start } else { beliefs[index - 1].state }
     predicted = predict(before, model.check_motion_into(step, index))
@@ -67,6 +80,12 @@ fn take_in(
     }
   }
 
+  claim every model: Model {
+    if succeeds and all_fair(model, old surprises) and model.has_thresholds_of(readings) {
+      all_fair(model, surprises)
+    }
+  }
+
   var belief = copy predicted
   for at, reading in readings {
     invariant every name: Text { surprises.has(name) == (old surprises).has(name) }
@@ -74,6 +93,12 @@ fn take_in(
       steps_of(history)
         == steps_of((old surprises)[name])
           + List.filled(readings[..at].count(each => each.name == name), step)
+    }
+
+    invariant every model: Model {
+      if all_fair(model, old surprises) and model.has_thresholds_of(readings) {
+        all_fair(model, surprises)
+      }
     }
 
     surprise = judge(predicted.state, reading, step)
@@ -111,3 +136,10 @@ fn finite_estimate(state: Gaussian, step: Int) -> Estimate {
 fn are_finite(numbers: [F64]) -> Bool { numbers.all(number => number.is_finite()) }
 
 spec fn steps_of(surprises: [Surprise]) -> [Int] { surprises.map(surprise => surprise.step) }
+
+spec fn all_fair(model: Model, surprises: Map<Text, List<Surprise>>) -> Bool {
+  every name, history in surprises {
+    model.sensors.get(name) is some(sensor)
+      and every surprise in history { is_fair(surprise, sensor.reject_below) }
+  }
+}
