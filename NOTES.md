@@ -19,3 +19,16 @@ SPEC.md leaves these open. Each has the answer that the package gives today.
 6. Each estimate is the mean and covariance that my model gives, knowing all the used readings.
 7. I never get a NaN, an infinity or a negative variance as an estimate. If my input makes no sense,
    I'm told where.
+
+## Other rules
+- The start describes the first step, so the model's motion isn't applied before it. If the first
+  step has a motion of its own, that one is applied to the start.
+- An empty record gives no estimates, and an empty list of surprises for each sensor.
+- A sensor may have several readings at one step. They count as independent, and each gets a verdict.
+- A reading is used or rejected as a whole, judged by the values that it has. One with no values at
+  all is marked used, and changes nothing.
+- A reading that holds a NaN or an infinity is rejected, whatever `reject_below` is. A NaN doesn't
+  mean a missing value. In a model or a motion, either one is `Invalid`.
+- A covariance may be asymmetric or indefinite by 1e-9, measured in correlations, to allow for the
+  caller's rounding. Its lower triangle is the one that's used.
+- Two sensors can't have the same name.
