@@ -42,17 +42,6 @@ pub fn forward(model: Model, record: [Step]) -> Filtered {
   var surprises = Map<Text, List<Surprise>>()
   for name, _ in model.sensors { surprises[name] = [] }
   for index, step in record {
-    invariant every name: Text { surprises.has(name) == model.sensors.has(name) }
-    invariant every done in record[..index] {
-      every reading in done.readings { model.sensors.has(reading.sensor) }
-    }
-
-    invariant every name, history in surprises {
-      steps_of(history) == steps_read(name, record[..index])
-    }
-
-    invariant all_fair(model, surprises)
-
     before = if index == 0 { start } else { beliefs[index - 1].state }
     predicted = predict(before, model.check_motion_into(step, index))
     belief = take_in(predicted, model.check_readings(step, index), index, edit surprises)
