@@ -1,7 +1,8 @@
 // A slow, plain version of the package, which shares none of its arithmetic. It has no passes and
 // no roots. It keeps one Gaussian over the states of all the steps, and conditions that on each
-// reading by the textbook formula.
+// reading by the textbook formula, with so many digits that rounding plays no part.
 import kalman { Estimate, Model, Motion, Reading, Rows, Sensor, Step }
+import ./exact { Exact }
 
 pub data Answer { smoothed: List<Estimate>, filtered: List<Estimate>, misses: List<Miss> }
 
@@ -16,13 +17,21 @@ pub data Miss {
   distance: F64,
 }
 
+type Table = List<List<Exact>>
+
+data Joint { mean: List<Exact>, covariance: Table }
+
+// A reading's residuals, their covariance, and their covariance with all the states.
+data Innovation { present: List<Int>, residuals: List<Exact>, covariance: Table, seen: Table }
+
 // The distance at which a sound reading of 0 to 3 values is left with a chance of 1 in 100.
 const limits = [0.0, 2.5758293035489, 3.0348542587703, 3.3682141752187]
 
 // Every sensor has to reject below a chance of 1 in 100.
 pub fn solve(model: Model, record: [Step]) -> Answer {
   size = model.start.mean.size
-  var joint = copy model.start, filtered = List<Estimate>(), misses = List<Miss>()
+  var joint = Joint { mean: exact(model.start.mean), covariance: exact_rows(model.start.covariance) }
+  var filtered = List<Estimate>(), misses = List<Miss>()
   for index, step in record {
     if index > 0 {
       joint = extended(joint, step.motion else model.motion)
@@ -35,116 +44,131 @@ pub fn solve(model: Model, record: [Step]) -> Answer {
       sensor = model.sensors.first_where(sensor => sensor.name == reading.sensor)
         else panic("no such sensor")
 
-      miss = miss_of(predicted, sensor, reading, index)
-      if miss.is_used {
-        joint = conditioned(joint, sensor, miss_of(joint, sensor, reading, index))
-      }
-
+      miss = miss_of(innovation_of(predicted, sensor, reading), sensor, index)
+      if miss.is_used { joint = conditioned(joint, innovation_of(joint, sensor, reading)) }
       misses.push(miss)
     }
 
-    filtered.push(part(joint, index * size, size))
+    filtered.push(rounded(part(joint, index * size, size)))
   }
 
-  smoothed = List.filled_by(record.size, index => part(joint, index * size, size))
+  smoothed = List.filled_by(record.size, index => rounded(part(joint, index * size, size)))
   Answer { smoothed, filtered, misses }
 }
 
 // Adds the next step's state to the joint distribution.
-fn extended(joint: Estimate, motion: Motion) -> Estimate {
-  known = joint.mean.size
-  keep = table_of(known, known, (i, j) => if i == j { 1.0 } else { 0.0 })
-  map = keep + of_last_state(motion.transition, known)
-  var covariance = product(product(map, joint.covariance), transposed(map))
-  for i, row in motion.noise {
-    for j, cell in row { covariance[known + i][known + j] += cell }
+fn extended(joint: Joint, motion: Motion) -> Joint {
+  (known, size) = (joint.mean.size, motion.transition.size)
+  transition = exact_rows(motion.transition)
+  offset = exact(motion.offset else List.filled(size, 0.0))
+  with_earlier = transition.map(row => joint.covariance.map(column => of_last_state(row, column)))
+  Joint {
+    mean: joint.mean
+      + List.filled_by(size, i => of_last_state(transition[i], joint.mean).plus(offset[i])),
+    covariance: table_of(known + size, known + size, (i, j) => {
+      (later, earlier) = (max(i, j) - known, min(i, j))
+      if later < 0 {
+        joint.covariance[i][j]
+      } else if earlier < known {
+        with_earlier[later][earlier]
+      } else {
+        of_last_state(transition[earlier - known], with_earlier[later])
+          .plus(Exact.of(motion.noise[later][earlier - known]))
+      }
+    }),
   }
-
-  var mean = applied(map, joint.mean)
-  if motion.offset is some(offset) {
-    for i, push in offset { mean[known + i] += push }
-  }
-
-  Estimate { mean, covariance }
 }
 
-fn miss_of(joint: Estimate, sensor: Sensor, reading: Reading, step: Int) -> Miss {
-  var present = List<Int>(), values = List<F64>()
+fn innovation_of(joint: Joint, sensor: Sensor, reading: Reading) -> Innovation {
+  var present = List<Int>(), values = List<Exact>()
   for i, value in reading.values {
     if value is some(number) {
       present.push(i)
-      values.push(number)
+      values.push(Exact.of(number))
     }
   }
 
   count = present.size
-  sight = of_last_state(present.map(i => sensor.observation[i]), joint.mean.size)
-  spread = product(product(sight, joint.covariance), transposed(sight))
-  covariance = table_of(count, count, (i, j) => spread[i][j] + sensor.noise[present[i]][present[j]])
-  expected = applied(sight, joint.mean)
-  residuals = List.filled_by(count, i => values[i] - expected[i])
-  distance = dot(residuals, applied(inverse(covariance), residuals)).sqrt()
-  is_used = distance <= limits[count]
-  Miss { sensor: sensor.name, step, is_used, present, residuals, covariance, distance }
-}
-
-fn conditioned(joint: Estimate, sensor: Sensor, miss: Miss) -> Estimate {
-  if miss.present.is_empty() { return joint }
-  size = joint.mean.size
-  sight = of_last_state(miss.present.map(i => sensor.observation[i]), size)
-  seen = product(sight, joint.covariance)
-  gain = product(transposed(seen), inverse(miss.covariance))
-  (shift, drop) = (applied(gain, miss.residuals), product(gain, seen))
-  Estimate {
-    mean: List.filled_by(size, i => joint.mean[i] + shift[i]),
-    covariance: table_of(size, size, (i, j) => joint.covariance[i][j] - drop[i][j]),
+  sight = present.map(i => exact(sensor.observation[i]))
+  seen = sight.map(row => joint.covariance.map(column => of_last_state(row, column)))
+  Innovation {
+    residuals: List.filled_by(count, i => values[i].minus(of_last_state(sight[i], joint.mean))),
+    covariance: table_of(count, count, (i, j) => {
+      of_last_state(sight[i], seen[j]).plus(Exact.of(sensor.noise[present[i]][present[j]]))
+    }),
+    present,
+    seen,
   }
 }
 
-// Widens a map of one state to a map of all of them, which ignores all but the last.
-fn of_last_state(rows: Rows, width: Size) -> Rows {
-  rows.map(row => List.filled(width - row.size, 0.0) + row)
+fn miss_of(innovation: Innovation, sensor: Sensor, step: Int) -> Miss {
+  Innovation { present, residuals, covariance, .. } = innovation
+  distance = dot(residuals, applied(inverse(covariance), residuals)).float().sqrt()
+  Miss {
+    sensor: sensor.name,
+    step,
+    is_used: distance <= limits[present.size],
+    present,
+    residuals: floats(residuals),
+    covariance: covariance.map(row => floats(row)),
+    distance,
+  }
 }
 
-fn part(joint: Estimate, from: Size, size: Size) -> Estimate {
-  Estimate {
+fn conditioned(joint: Joint, innovation: Innovation) -> Joint {
+  size = joint.mean.size
+  weights = inverse(innovation.covariance)
+  seen = table_of(size, innovation.present.size, (i, j) => innovation.seen[j][i])
+  gain = seen.map(row => applied(weights, row))
+  Joint {
+    mean: List.filled_by(size, i => joint.mean[i].plus(dot(gain[i], innovation.residuals))),
+    covariance: table_of(size, size, (i, j) => joint.covariance[i][j].minus(dot(gain[i], seen[j]))),
+  }
+}
+
+// Applies one row of a map of a single state to the last of all the states.
+fn of_last_state(row: [Exact], states: [Exact]) -> Exact { dot(row, states.last_items(row.size)) }
+
+fn part(joint: Joint, from: Size, size: Size) -> Joint {
+  Joint {
     mean: copy joint.mean[from..from + size],
     covariance: table_of(size, size, (i, j) => joint.covariance[from + i][from + j]),
   }
 }
 
-pub fn table_of(height: Size, width: Size, cell: fn(Int, Int) -> F64) -> Rows {
+fn rounded(joint: Joint) -> Estimate {
+  Estimate { mean: floats(joint.mean), covariance: joint.covariance.map(row => floats(row)) }
+}
+
+fn floats(numbers: [Exact]) -> List<F64> { numbers.map(number => number.float()) }
+
+fn exact(numbers: [F64]) -> List<Exact> { numbers.map(number => Exact.of(number)) }
+
+fn exact_rows(rows: Rows) -> Table { rows.map(row => exact(row)) }
+
+pub fn table_of<T: Owned>(height: Size, width: Size, cell: fn(Int, Int) -> T) -> List<List<T>> {
   List.filled_by(height, i => List.filled_by(width, j => cell(i, j)))
 }
 
-pub fn transposed(rows: Rows) -> Rows {
-  table_of(rows.first()?.size else 0, rows.size, (i, j) => rows[j][i])
-}
+fn applied(rows: Table, vector: [Exact]) -> List<Exact> { rows.map(row => dot(row, vector)) }
 
-pub fn product(left: Rows, right: Rows) -> Rows {
-  columns = transposed(right)
-  left.map(row => applied(columns, row))
-}
-
-fn applied(rows: Rows, vector: [F64]) -> List<F64> { rows.map(row => dot(row, vector)) }
-
-fn dot(left: [F64], right: [F64]) -> F64 {
-  var total = 0.0
-  for i, cell in left { total += cell * right[i] }
+fn dot(left: [Exact], right: [Exact]) -> Exact {
+  var total = Exact.of(0.0)
+  for i, cell in left { total = total.plus(cell.times(right[i])) }
   total
 }
 
 // Gauss-Jordan elimination, which needs no pivoting on a positive definite matrix.
-fn inverse(rows: Rows) -> Rows {
+fn inverse(rows: Table) -> Table {
   size = rows.size
   var work = table_of(size, 2 * size, (i, j) => {
-    if j < size { rows[i][j] } else if j - size == i { 1.0 } else { 0.0 }
+    if j < size { rows[i][j] } else { Exact.of(if j - size == i { 1.0 } else { 0.0 }) }
   })
 
   for pivot in 0..size {
-    unit = work[pivot].map(cell => cell / work[pivot][pivot])
+    unit = work[pivot].map(cell => cell.over(work[pivot][pivot]))
     work = table_of(size, 2 * size, (i, j) => {
-      if i == pivot { unit[j] } else { work[i][j] - work[i][pivot] * unit[j] }
+      if i == pivot { unit[j] } else { work[i][j].minus(work[i][pivot].times(unit[j])) }
     })
   }
 

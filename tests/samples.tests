@@ -1,7 +1,7 @@
 // Random models and records, and a comparison of estimates.
 import kalman { Estimate, Model, Motion, Reading, Reconstruction, Rows, Sensor, Step }
 import random { Rng }
-import ./reference { product, table_of, transposed }
+import ./reference { table_of }
 
 pub data Sample { model: Model, record: List<Step> }
 
@@ -55,7 +55,7 @@ fn random_sensor(edit rng: Rng, name: Str, size: Size) -> Sensor {
 fn random_covariance(edit rng: Rng, size: Size) -> Rows {
   sources = rng.between(1, size)
   mix = random_rows(edit rng, size, sources)
-  product(mix, transposed(mix))
+  table_of(size, size, (i, j) => List.filled_by(sources, k => mix[i][k] * mix[j][k]).sum())
 }
 
 fn random_rows(edit rng: Rng, height: Size, width: Size) -> Rows {
