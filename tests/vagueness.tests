@@ -1,0 +1,146 @@
+// However little is known of the state, and however that came about, the answer is the right one.
+import kalman { Estimate, Model, Motion, Step, diagonal, smooth }
+import random { Rng }
+import ./reference { table_of }
+import ./samples { Sample, never_widens, sample }
+import ./scenes { fixed_point, moving_point, quarterly, read }
+
+type Scene = fixed | moving | seasonal
+
+// Where the doubt comes from.
+type Doubt =
+  | whole_start
+  | part_of_start
+  | correlated_start  // It's often singular, so that some directions are known exactly.
+  | wild_guess        // The start's mean is as far off as its variance allows.
+  | leap              // One step has a huge noise.
+  | stretch           // One step multiplies a modest doubt.
+
+// The doubt is a variance of 10 to this power.
+type Power = Int where 0 <= it <= 100
+
+test "everyday records are right, whatever is unknown" (seed: u32, scene: Scene, doubt: Doubt) {
+  set_time_limit(120s)
+  var rng = random.new(seed), drawn = everyday(edit rng, scene)
+  add_doubt(edit rng, edit drawn, doubt, 30)
+  check(drawn)
+}
+
+test "everyday records are right, however vague" (
+  seed: u32,
+  scene: Scene,
+  doubt: Doubt,
+  power: Power,
+) {
+  set_time_limit(120s)
+  var rng = random.new(seed), drawn = everyday(edit rng, scene)
+  add_doubt(edit rng, edit drawn, doubt, power)
+  check(drawn)
+}
+
+test "random models are right, however vague" (seed: u32, doubt: Doubt, power: Power) {
+  var rng = random.stream(seed, 1), drawn = sample(seed)
+  add_doubt(edit rng, edit drawn, doubt, power)
+  check(drawn)
+}
+
+// Draws a direction for the sensor, a true state, gaps and a few wild readings. The start is
+// modest.
+fn everyday(edit rng: Rng, scene: Scene) -> Sample {
+  angle = 6.0 * rng.float()
+  var model = match scene {
+    :fixed => fixed_point(angle.cos(), angle.sin())
+    :moving => moving_point(angle.cos(), angle.sin())
+    :seasonal => quarterly()
+  }
+
+  var state = model.start.mean.map(_ => rng.normal()), record = List<Step>()
+  model.start.covariance = diagonal(state.map(_ => 1.0))
+  for edit sensor in model.sensors { sensor.reject_below = 0.01 }
+  for _ in 0..rng.between(2, 10) {
+    var step = Step {}
+    for sensor in model.sensors {
+      if not rng.chance(if sensor.name == "a" { 0.8 } else { 0.2 }) { continue }
+      error = sensor.noise[0][0].sqrt() * rng.normal() * if rng.chance(0.1) { 20.0 } else { 1.0 }
+      step.readings.push(read(sensor.name, dot(sensor.observation[0], state) + error))
+    }
+
+    record.push(step)
+    state = model.motion.transition.map(row => dot(row, state))
+  }
+
+  Sample { model, record }
+}
+
+fn dot(left: [F64], right: [F64]) -> F64 {
+  List.filled_by(left.size, i => left[i] * right[i]).sum()
+}
+
+fn add_doubt(edit rng: Rng, edit drawn: Sample, doubt: Doubt, power: Power) {
+  (size, variance) = (drawn.model.start.mean.size, F64(10).powi(power))
+  everywhere = diagonal(List.filled(size, variance))
+  edit start = drawn.model.start
+  match doubt {
+    :whole_start => start.covariance = everywhere
+    :part_of_start => for i in 0..size {
+      if rng.chance(0.5) { start.covariance[i][i] += variance }
+    }
+    :correlated_start => {
+      // Small whole numbers times a power of 2 are exact, so the rank is too.
+      sources = rng.between(1, size)
+      mix = table_of(size, sources, (_, _) => F64(rng.between(-3, 3)))
+      start.covariance =
+        table_of(size, size, (i, j) => dot(mix[i], mix[j]).ldexp(variance.frexp().1))
+    }
+    :wild_guess => start = Estimate {
+      mean: List.filled_by(size, _ => variance.sqrt() * (rng.float() - 0.5)),
+      covariance: everywhere,
+    }
+    :leap | :stretch => {
+      var motion = copy drawn.model.motion
+      if doubt == :leap {
+        motion.noise = everywhere
+      } else {
+        motion.transition = diagonal(List.filled(size, variance.sqrt()))
+      }
+
+      drawn.record.insert(rng.between(0, drawn.record.size), Step { motion })
+    }
+  }
+}
+
+fn check(drawn: Sample) {
+  Sample { model, record } = drawn
+  (found, wanted) = (smooth(model, record), reference.solve(model, record))
+  for name, surprises in found.surprises {
+    for at, miss in wanted.misses.filter(each => each.sensor == name) {
+      surprise = surprises[at]
+      expect (surprise.verdict == :used) == miss.is_used
+      expect is_right(surprise.distance, miss.distance, max(miss.distance, 1.0))
+      for i, place in miss.present {
+        deviation = miss.covariance[i][i].sqrt()
+        expect surprise.residuals[place] is some(residual)
+          and is_right(residual, miss.residuals[i], deviation)
+        expect surprise.deviations[place] is some(stated) and is_right(stated, deviation, deviation)
+      }
+    }
+  }
+
+  estimates = found.filtered + found.smoothed
+  for at, truth in wanted.filtered + wanted.smoothed {
+    for i, mean in truth.mean {
+      // The reference's last digits can leave an exact zero just below zero.
+      deviation = truth.variance(i).abs().sqrt()
+      expect is_right(estimates[at].mean[i], mean, deviation)
+      expect is_right(estimates[at].deviation(i), deviation, deviation)
+    }
+  }
+
+  expect never_widens(found)
+}
+
+// A number is right if it's within a thousandth of the deviation. Where that's next to nothing, as
+// for a component that's known exactly, it only has to be right to rounding.
+fn is_right(found: F64, wanted: F64, deviation: F64) -> Bool {
+  found.is_near(wanted, max(deviation / 1000.0, 1e-12 * (1.0 + wanted.abs())))
+}
