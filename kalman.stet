@@ -109,7 +109,7 @@ pub fn smooth(model: Model, record: [Step]) -> Reconstruction fails Invalid | Ov
     }
   }
 
-  Filtered { beliefs, estimates, surprises } = forward(check_model(model), record)
+  Filtered { beliefs, estimates, surprises } = forward(check_model<F64>(model), record)
   Reconstruction { smoothed: backward(beliefs), filtered: estimates, surprises }
 }
 

@@ -4,16 +4,17 @@
 import ../kalman { Estimate }
 import ./checked { Motion, Reading, Sensor }
 import ./matrix { Matrix }
+import ./real { Real, floats }
 
 // The distribution of mean + root * z, where z is a vector of standard normal variables.
-pub data Gaussian { mean: List<F64>, root: Matrix }
+pub data Gaussian<T: Real> { mean: List<T>, root: Matrix<T> }
 
-pub fn Gaussian.standard(size: Size) -> Gaussian {
-  Gaussian { mean: List.filled(size, 0.0), root: Matrix.identity(size) }
+pub fn Gaussian.standard(size: Size) -> Gaussian<T> {
+  Gaussian { mean: List.filled(size, T.of(0.0)), root: Matrix<T>.identity(size) }
 }
 
 // Returns the distribution that this one has if z turns out to have the one that's given.
-pub fn Gaussian.given(self, z: Gaussian) -> Gaussian {
+pub fn Gaussian.given(self, z: Gaussian<T>) -> Gaussian<T> {
   var mean = copy @mean
   @root.add_product(z.mean, edit mean)
   Gaussian { mean, root: @root.times(z.root) }
@@ -22,7 +23,7 @@ pub fn Gaussian.given(self, z: Gaussian) -> Gaussian {
 pub fn Gaussian.estimate(self) -> Estimate {
   size = @mean.size
   Estimate {
-    mean: @mean,
+    mean: floats(@mean),
     covariance: List.filled_by(size, i => List.filled_by(size, j => @root.dot_rows(i, j))),
   }
 }
@@ -30,26 +31,29 @@ pub fn Gaussian.estimate(self) -> Estimate {
 // What the forward pass knows at a step. If the state is state.mean + state.root * z, then the
 // previous step's z is earlier.mean + earlier.root * z + forgotten * u, where u is a vector of
 // standard normal variables on which no later state or reading depends.
-pub data Belief { state: Gaussian, earlier: Gaussian, forgotten: Matrix }
+pub data Belief<T: Real> { state: Gaussian<T>, earlier: Gaussian<T>, forgotten: Matrix<T> }
 
 // Moves on to the next step. With F for the transition, S for the state's root and G for the
 // noise's,
 //
 //     next state  [F S  G]  is rotated to  [S'            0        ]
 //     this z      [I    0]                 [earlier.root  forgotten]
-pub fn predict(state: Gaussian, motion: Motion) -> Belief {
+pub fn predict<T: Real>(state: Gaussian<T>, motion: Motion<T>) -> Belief<T> {
   (size, sources) = (state.mean.size, motion.noise_root.width)
-  var array = Matrix.zero(2 * size, size + sources)
+  var array = Matrix<T>.zero(2 * size, size + sources)
   array.place(0, 0, motion.transition.times(state.root))
   array.place(0, size, motion.noise_root)
-  array.place(size, 0, Matrix.identity(size))
+  array.place(size, 0, Matrix<T>.identity(size))
   array.triangularize(size)
 
   var mean = copy motion.offset
   motion.transition.add_product(state.mean, edit mean)
   Belief {
-    state: Gaussian { mean, root: array.block(0, 0, size, size) },
-    earlier: Gaussian { mean: List.filled(size, 0.0), root: array.block(size, 0, size, size) },
+    state: Gaussian<T> { mean, root: array.block(0, 0, size, size) },
+    earlier: Gaussian<T> {
+      mean: List.filled(size, T.of(0.0)),
+      root: array.block(size, 0, size, size),
+    },
     forgotten: array.block(size, size, size, sources),
   }
 }
@@ -62,9 +66,9 @@ pub fn predict(state: Gaussian, motion: Motion) -> Belief {
 //     previous z  [0  B  ]                 [J  B']
 //
 // The reading fixes the variables of the first columns, and says nothing about the others.
-pub fn Belief.update(edit self, reading: Reading) {
+pub fn Belief.update(edit self, reading: Reading<T>) {
   (count, size) = (reading.values.size, @state.mean.size)
-  var array = Matrix.zero(count + 2 * size, count + size)
+  var array = Matrix<T>.zero(count + 2 * size, count + size)
   array.place(0, 0, reading.sensor.noise_root)
   array.place(0, count, reading.sensor.observation.times(@state.root))
   array.place(count, count, @state.root)
@@ -77,7 +81,7 @@ pub fn Belief.update(edit self, reading: Reading) {
 }
 
 // Reads this variable's rows of a rotated array, given the values of the first columns' variables.
-fn Gaussian.read_from(edit self, array: Matrix, top: Size, fixed: [F64]) {
+fn Gaussian.read_from(edit self, array: Matrix<T>, top: Size, fixed: [T]) {
   size = @mean.size
   array.block(top, 0, size, fixed.size).add_product(fixed, edit @mean)
   @root = array.block(top, fixed.size, size, size)
@@ -87,26 +91,26 @@ fn Gaussian.read_from(edit self, array: Matrix, top: Size, fixed: [F64]) {
 // step's. Nothing is inverted or subtracted, so a singular covariance needs no special care. The
 // rows [earlier.root  forgotten] only ever lose columns of a rotation, so z never has more than its
 // original variance of 1 in any direction. That's why smoothing can't increase a variance.
-pub fn Belief.look_back(self, z: Gaussian) -> Gaussian {
+pub fn Belief.look_back(self, z: Gaussian<T>) -> Gaussian<T> {
   size = z.mean.size
   known = @earlier.given(z)
-  var array = Matrix.zero(size, size + @forgotten.width)
+  var array = Matrix<T>.zero(size, size + @forgotten.width)
   array.place(0, 0, known.root)
   array.place(0, size, @forgotten)
   Gaussian { mean: known.mean, root: array.lower_root() }
 }
 
 // Returns each of a reading's values less the one that was expected.
-pub fn Gaussian.residuals(self, reading: Reading) -> List<F64> {
-  var expected = List.filled(reading.values.size, 0.0)
+pub fn Gaussian.residuals(self, reading: Reading<T>) -> List<T> {
+  var expected = List.filled(reading.values.size, T.of(0.0))
   reading.sensor.observation.add_product(@mean, edit expected)
-  List.filled_by(expected.size, i => reading.values[i] - expected[i])
+  List.filled_by(expected.size, i => T.of(reading.values[i]).minus(expected[i]))
 }
 
 // Returns the lower triangular root of the covariance that a sensor's residuals should have.
-pub fn Gaussian.residual_root(self, sensor: Sensor) -> Matrix {
+pub fn Gaussian.residual_root(self, sensor: Sensor<T>) -> Matrix<T> {
   count = sensor.observation.height
-  var array = Matrix.zero(count, count + @mean.size)
+  var array = Matrix<T>.zero(count, count + @mean.size)
   array.place(0, 0, sensor.noise_root)
   array.place(0, count, sensor.observation.times(@root))
   array.lower_root()

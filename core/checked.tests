@@ -19,7 +19,7 @@ fn cart() -> kalman.Model {
 fn complaint(change: fn(edit kalman.Model)) -> Text {
   var model = cart()
   change(edit model)
-  _ = check_model(model) catch e { return "{e}" }
+  _ = check_model<F64>(model) catch e { return "{e}" }
   "accepted"
 }
 
@@ -64,7 +64,7 @@ test "each sensor has a name of its own" {
 
 fn complaint_about(reading: kalman.Reading) -> Text {
   step = kalman.Step { readings: [kalman.Reading { sensor: "tape", values: [1.0] }, reading] }
-  _ = check_model(cart()).check_readings(step, 7) catch e { return "{e}" }
+  _ = check_model<F64>(cart()).check_readings(step, 7) catch e { return "{e}" }
   "accepted"
 }
 
@@ -84,7 +84,7 @@ test "a sensor's threshold is a probability" {
 
 test "a step's own motion is checked as the model's is" {
   step = kalman.Step { motion: kalman.Motion { ..cart().motion, offset: [1.0] } }
-  expect check_model(cart()).check_motion_into(step, 4) fails Invalid {
+  expect check_model<F64>(cart()).check_motion_into(step, 4) fails Invalid {
     field: "record[4].motion.offset",
     fault: :wrong_size(2),
   }

@@ -1,16 +1,19 @@
 // Turns a covariance into a root: a matrix that gives the covariance when it's multiplied by its
 // own transpose. The passes work on roots, so rounding can't make a variance negative.
 import ./matrix { Matrix }
+import ./real { Real }
 
 // How far a correlation may be from a possible one. A caller who computes a singular covariance
 // seldom gets one that is exactly symmetric and semidefinite.
 const slack = 1e-9
 
-pub fn is_symmetric(matrix: Matrix) -> Bool {
+pub fn is_symmetric<T: Real>(matrix: Matrix<T>) -> Bool {
   for i in 0..matrix.height {
     for j in 0..i {
-      scale = matrix.at(i, i).abs().sqrt() * matrix.at(j, j).abs().sqrt()
-      if not matrix.at(i, j).is_near(matrix.at(j, i), slack * scale) { return false }
+      scale = matrix.at(i, i).float().abs().sqrt() * matrix.at(j, j).float().abs().sqrt()
+      if not matrix.at(i, j).float().is_near(matrix.at(j, i).float(), slack * scale) {
+        return false
+      }
     }
   }
 
@@ -20,43 +23,51 @@ pub fn is_symmetric(matrix: Matrix) -> Bool {
 // Returns a root with one column for each direction that has any variance, or none if the matrix
 // isn't positive semidefinite. This is Cholesky's method with pivoting. It works on correlations,
 // so the answer doesn't depend on the unit of each component.
-pub fn root(covariance: Matrix) -> Matrix? {
+pub fn root<T: Real>(covariance: Matrix<T>) -> Matrix<T>? {
   require covariance.height == covariance.width
 
   size = covariance.height
-  deviations = List.filled_by(size, i => covariance.at(i, i).sqrt())
-  var unexplained = try correlations(covariance, deviations), columns = List<List<F64>>()
+  deviations = List.filled_by(size, i => covariance.at(i, i).square_root())
+  var unexplained = try correlations(covariance, deviations), columns = List<List<T>>()
   for _ in 0..size {
     pivot = largest_diagonal(unexplained)
     variance = unexplained.at(pivot, pivot)
-    if variance <= 4.0 * F64(size) * F64.epsilon() { break }  // What's left is rounding.
+    if variance.float() <= 4.0 * F64(size) * F64.epsilon() { break }  // What's left is rounding.
 
-    column = List.filled_by(size, i => unexplained.at(i, pivot) / variance.sqrt())
+    column = List.filled_by(size, i => unexplained.at(i, pivot).over(variance.square_root()))
     unexplained = Matrix.filled_by(size, size, (i, j) => {
-      if i == pivot or j == pivot { 0.0 } else { unexplained.at(i, j) - column[i] * column[j] }
+      if i == pivot or j == pivot {
+        T.of(0.0)
+      } else {
+        unexplained.at(i, j).minus(column[i].times(column[j]))
+      }
     })
 
     columns.push(column)
   }
 
   if not unexplained.all(cell => cell.abs() <= slack) { return none }
-  Matrix.filled_by(size, columns.size, (i, j) => deviations[i] * columns[j][i])
+  Matrix.filled_by(size, columns.size, (i, j) => deviations[i].times(columns[j][i]))
 }
 
 // Returns none if a variance is negative, or if a component with no variance has a covariance.
-fn correlations(covariance: Matrix, deviations: [F64]) -> Matrix? {
+fn correlations<T: Real>(covariance: Matrix<T>, deviations: [T]) -> Matrix<T>? {
   scaled = Matrix.filled_by(deviations.size, deviations.size, (i, j) => {
     cell = covariance.at(max(i, j), min(i, j))
-    if cell == 0.0 { 0.0 } else { cell / deviations[max(i, j)] / deviations[min(i, j)] }
+    if cell.float() == 0.0 {
+      cell
+    } else {
+      cell.over(deviations[max(i, j)]).over(deviations[min(i, j)])
+    }
   })
 
   if scaled.is_finite() { scaled } else { none }
 }
 
-fn largest_diagonal(matrix: Matrix) -> Int {
+fn largest_diagonal<T: Real>(matrix: Matrix<T>) -> Int {
   var largest = 0
   for i in 1..matrix.height {
-    if matrix.at(i, i) > matrix.at(largest, largest) { largest = i }
+    if matrix.at(i, i).float() > matrix.at(largest, largest).float() { largest = i }
   }
 
   largest

@@ -1,6 +1,6 @@
 import random
 
-fn rank(rows: [List<F64>]) -> Int? { root(Matrix.of_rows(rows, rows.size))?.width }
+fn rank(rows: [List<F64>]) -> Int? { root(Matrix<F64>.of_rows(rows, rows.size))?.width }
 
 test "a root has a column for each direction that varies" {
   expect rank([]) == 0
@@ -21,8 +21,8 @@ test "what can't be a covariance has no root" {
 }
 
 test "symmetry allows for rounding, in any unit" {
-  expect is_symmetric(Matrix.of_rows([[1.0, 0.3], [0.1 + 0.2, 1.0]], 2))
-  expect not is_symmetric(Matrix.of_rows([[1e-20, 3e-21], [0.0, 1e-20]], 2))
+  expect is_symmetric(Matrix<F64>.of_rows([[1.0, 0.3], [0.1 + 0.2, 1.0]], 2))
+  expect not is_symmetric(Matrix<F64>.of_rows([[1e-20, 3e-21], [0.0, 1e-20]], 2))
 }
 
 type Side = Int where 0 <= it <= 8

@@ -3,8 +3,9 @@ import ../kalman { Overflow, Surprise, is_fair }
 import ./belief { Gaussian }
 import ./checked { Reading }
 import ./chi_square { chance_beyond }
+import ./real { Real, floats }
 
-pub fn judge(predicted: Gaussian, reading: Reading, step: Int) -> Surprise {
+pub fn judge<T: Real>(predicted: Gaussian<T>, reading: Reading<T>, step: Int) -> Surprise {
   claim if succeeds { is_fair(result, reading.sensor.reject_below) }
 
   residuals = predicted.residuals(reading)
@@ -12,13 +13,13 @@ pub fn judge(predicted: Gaussian, reading: Reading, step: Int) -> Surprise {
 
   // This is no fault of the reading's, so it mustn't pass for a rejection.
   if not root.is_finite() { fail Overflow { step } }
-  distance = length(root.solve_lower(residuals))
+  distance = length(floats(root.solve_lower(residuals)))
   chance = chance_beyond(distance, residuals.size)
   is_plausible = distance.is_finite() and chance >= reading.sensor.reject_below
   Surprise {
     step,
     verdict: if is_plausible { :used } else { :rejected },
-    residuals: with_gaps(reading.is_present, i => residuals[i]),
+    residuals: with_gaps(reading.is_present, i => residuals[i].float()),
     deviations: with_gaps(reading.is_present, i => root.dot_rows(i, i).sqrt()),
     distance,
     chance,

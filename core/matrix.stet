@@ -1,15 +1,16 @@
 // The few operations on dense matrices that a square-root smoother needs.
+import ./real { Real }
 
 // The cells are stored a column at a time, since most of the work is rotating pairs of columns.
-pub type Matrix { pub readonly height: Size, pub readonly width: Size, cells: List<F64> }
+pub type Matrix<T: Real> { pub readonly height: Size, pub readonly width: Size, cells: List<T> }
 
-pub fn Matrix.zero(height: Size, width: Size) -> Matrix {
-  Matrix { height, width, cells: List.filled(height * width, 0.0) }
+pub fn Matrix.zero(height: Size, width: Size) -> Matrix<T> {
+  Matrix { height, width, cells: List.filled(height * width, T.of(0.0)) }
 }
 
 // Makes a matrix from a function of the row and the column.
-pub fn Matrix.filled_by(height: Size, width: Size, cell: fn(Int, Int) -> F64) -> Matrix {
-  var matrix = Matrix.zero(height, width)
+pub fn Matrix.filled_by(height: Size, width: Size, cell: fn(Int, Int) -> T) -> Matrix<T> {
+  var matrix = Matrix<T>.zero(height, width)
   for column in 0..width {
     for row in 0..height { matrix.cells[column * height + row] = cell(row, column) }
   }
@@ -17,32 +18,32 @@ pub fn Matrix.filled_by(height: Size, width: Size, cell: fn(Int, Int) -> F64) ->
   matrix
 }
 
-pub fn Matrix.identity(size: Size) -> Matrix {
-  Matrix.filled_by(size, size, (row, column) => if row == column { 1.0 } else { 0.0 })
+pub fn Matrix.identity(size: Size) -> Matrix<T> {
+  Matrix.filled_by(size, size, (row, column) => T.of(if row == column { 1.0 } else { 0.0 }))
 }
 
 // The width is given since there may be no row to take it from.
-pub fn Matrix.of_rows(rows: [List<F64>], width: Size) -> Matrix {
+pub fn Matrix.of_rows(rows: [List<F64>], width: Size) -> Matrix<T> {
   require rows.all(row => row.size == width)
 
-  Matrix.filled_by(rows.size, width, (row, column) => rows[row][column])
+  Matrix.filled_by(rows.size, width, (row, column) => T.of(rows[row][column]))
 }
 
-pub fn Matrix.at(self, row: Int, column: Int) -> F64 { @cells.chunk(column, @height)[row] }
+pub fn Matrix.at(self, row: Int, column: Int) -> T { @cells.chunk(column, @height)[row] }
 
-pub fn Matrix.all(self, holds: fn(F64) -> Bool) -> Bool { @cells.all(holds) }
+pub fn Matrix.all(self, holds: fn(F64) -> Bool) -> Bool { @cells.all(cell => holds(cell.float())) }
 
 pub fn Matrix.is_finite(self) -> Bool { @all(cell => cell.is_finite()) }
 
 // Copies out the part whose first cell is at (top, left).
-pub fn Matrix.block(self, top: Size, left: Size, height: Size, width: Size) -> Matrix {
+pub fn Matrix.block(self, top: Size, left: Size, height: Size, width: Size) -> Matrix<T> {
   Matrix.filled_by(height, width, (row, column) => @at(top + row, left + column))
 }
 
-pub fn Matrix.rows_where(self, is_kept: [Bool]) -> Matrix {
+pub fn Matrix.rows_where(self, is_kept: [Bool]) -> Matrix<T> {
   require is_kept.size == @height
 
-  var cells = List<F64>()
+  var cells = List<T>()
   for column in 0..@width {
     for row, cell in @cells.chunk(column, @height) {
       if is_kept[row] { cells.push(cell) }
@@ -53,17 +54,17 @@ pub fn Matrix.rows_where(self, is_kept: [Bool]) -> Matrix {
 }
 
 // Overwrites the part whose first cell is at (top, left).
-pub fn Matrix.place(edit self, top: Size, left: Size, block: Matrix) {
+pub fn Matrix.place(edit self, top: Size, left: Size, block: Matrix<T>) {
   for column in 0..block.width {
     edit target = @cells.chunk(left + column, @height)
     for row, cell in block.cells.chunk(column, block.height) { target[top + row] = cell }
   }
 }
 
-pub fn Matrix.times(self, other: Matrix) -> Matrix {
+pub fn Matrix.times(self, other: Matrix<T>) -> Matrix<T> {
   require @width == other.height
 
-  var product = Matrix.zero(@height, other.width)
+  var product = Matrix<T>.zero(@height, other.width)
   for column in 0..other.width {
     @add_product(other.cells.chunk(column, other.height), edit product.cells.chunk(column, @height))
   }
@@ -72,22 +73,27 @@ pub fn Matrix.times(self, other: Matrix) -> Matrix {
 }
 
 // Adds this matrix times a vector to the total.
-pub fn Matrix.add_product(self, vector: [F64], edit total: [F64]) {
+pub fn Matrix.add_product(self, vector: [T], edit total: [T]) {
   require vector.size == @width, total.size == @height
 
   for column, factor in vector {
-    for row, cell in @cells.chunk(column, @height) { total[row] += cell * factor }
+    for row, cell in @cells.chunk(column, @height) {
+      total[row] = total[row].plus(cell.times(factor))
+    }
   }
 }
 
 // Returns the x for which this matrix times x is the target. It reads only the lower triangle.
-pub fn Matrix.solve_lower(self, target: [F64]) -> List<F64> {
+pub fn Matrix.solve_lower(self, target: [T]) -> List<T> {
   require @height == target.size, @width >= target.size
 
   var solution = copy target
   for row in 0..solution.size {
-    for column in 0..row { solution[row] -= @at(row, column) * solution[column] }
-    solution[row] /= @at(row, row)
+    for column in 0..row {
+      solution[row] = solution[row].minus(@at(row, column).times(solution[column]))
+    }
+
+    solution[row] = solution[row].over(@at(row, row))
   }
 
   solution
@@ -100,7 +106,7 @@ pub fn Matrix.triangularize(edit self, row_count: Size) {
 
   for row in 0..row_count {
     for column in reverse row + 1..@width {
-      if @at(row, column) == 0.0 { continue }
+      if @at(row, column).float() == 0.0 { continue }
       diagonal = row * @height + row
       other = column * @height + row
       length = @height - row
@@ -111,34 +117,40 @@ pub fn Matrix.triangularize(edit self, row_count: Size) {
 }
 
 // Applies the Givens rotation that makes cleared[0] zero.
-fn rotate(edit kept: [F64], edit cleared: [F64]) {
+fn rotate<T: Real>(edit kept: [T], edit cleared: [T]) {
   require kept.size == cleared.size, kept.size > 0
 
   // Scaling first keeps the squares in range. It also keeps this a true rotation when both numbers
   // are subnormal, which `hypot` wouldn't, since its result would have too few digits.
-  scale = max(kept[0].abs(), cleared[0].abs())
-  (x, y) = (kept[0] / scale, cleared[0] / scale)
-  length = (x * x + y * y).sqrt()
-  (cosine, sine) = (x / length, y / length)
+  scale = T.of(max(kept[0].float().abs(), cleared[0].float().abs()))
+  (x, y) = (kept[0].over(scale), cleared[0].over(scale))
+  length = x.times(x).plus(y.times(y)).square_root()
+  (cosine, sine) = (x.over(length), y.over(length))
   for i in 0..kept.size {
-    (kept[i], cleared[i]) =
-      (cosine * kept[i] + sine * cleared[i], cosine * cleared[i] - sine * kept[i])
+    (kept[i], cleared[i]) = (
+      cosine.times(kept[i]).plus(sine.times(cleared[i])),
+      cosine.times(cleared[i]).minus(sine.times(kept[i])),
+    )
   }
 
-  cleared[0] = 0.0
+  cleared[0] = T.of(0.0)
 }
 
+// This is for reporting variances, so an F64's digits are enough.
 pub fn Matrix.dot_rows(self, first: Int, second: Int) -> F64 {
   var total = 0.0
-  for column in 0..@width { total += @at(first, column) * @at(second, column) }
+  for column in 0..@width {
+    total += @at(first, column).float() * @at(second, column).float()
+  }
+
   total
 }
 
 // Returns the square, lower triangular matrix whose rows have the same dot products as this one's.
-pub fn Matrix.lower_root(take self) -> Matrix {
+pub fn Matrix.lower_root(take self) -> Matrix<T> {
   @triangularize(@height)
   @cells.truncate(@height * @height)
-  @cells.grow_to(@height * @height, 0.0)
+  @cells.grow_to(@height * @height, T.of(0.0))
   @width = @height
   self
 }

@@ -1,17 +1,17 @@
 import random
 
 test "a product, a block and a placed block" {
-  wide = Matrix.of_rows([[1.0, 2.0, 3.0], [4.0, 5.0, 6.0]], 3)
-  tall = Matrix.of_rows([[1.0, 0.0], [0.0, 2.0], [1.0, 1.0]], 2)
-  expect wide.times(tall) == Matrix.of_rows([[4.0, 7.0], [10.0, 16.0]], 2)
-  expect wide.block(1, 1, 1, 2) == Matrix.of_rows([[5.0, 6.0]], 2)
+  wide = Matrix<F64>.of_rows([[1.0, 2.0, 3.0], [4.0, 5.0, 6.0]], 3)
+  tall = Matrix<F64>.of_rows([[1.0, 0.0], [0.0, 2.0], [1.0, 1.0]], 2)
+  expect wide.times(tall) == Matrix<F64>.of_rows([[4.0, 7.0], [10.0, 16.0]], 2)
+  expect wide.block(1, 1, 1, 2) == Matrix<F64>.of_rows([[5.0, 6.0]], 2)
 
   var patched = copy wide
-  patched.place(0, 1, Matrix.identity(2))
-  expect patched == Matrix.of_rows([[1.0, 1.0, 0.0], [4.0, 0.0, 1.0]], 3)
+  patched.place(0, 1, Matrix<F64>.identity(2))
+  expect patched == Matrix<F64>.of_rows([[1.0, 1.0, 0.0], [4.0, 0.0, 1.0]], 3)
 }
 
-expect Matrix.of_rows([[2.0, 0.0], [1.0, 4.0]], 2).solve_lower([6.0, 11.0]) == [3.0, 2.0]
+expect Matrix<F64>.of_rows([[2.0, 0.0], [1.0, 4.0]], 2).solve_lower([6.0, 11.0]) == [3.0, 2.0]
 
 type Side = Int where 0 <= it <= 6
 
@@ -38,13 +38,13 @@ test "triangularizing clears the corner and keeps every dot product" (
 
 test "a rotation keeps lengths however large or small the cleared row is" {
   size = each(5e-324, 1e-200, 1e200)
-  var matrix = Matrix.of_rows([[size, size], [3.0, 4.0]], 2)
+  var matrix = Matrix<F64>.of_rows([[size, size], [3.0, 4.0]], 2)
   matrix.triangularize(1)
   expect (matrix.dot_rows(1, 1) - 25.0).abs() < 1e-13
 }
 
 test "a lower root is square, whether the matrix was wide or tall" {
-  expect Matrix.of_rows([[3.0, 4.0]], 2).lower_root() == Matrix.of_rows([[5.0]], 1)
-  expect Matrix.of_rows([[3.0], [4.0]], 1).lower_root()
-    == Matrix.of_rows([[3.0, 0.0], [4.0, 0.0]], 2)
+  expect Matrix<F64>.of_rows([[3.0, 4.0]], 2).lower_root() == Matrix<F64>.of_rows([[5.0]], 1)
+  expect Matrix<F64>.of_rows([[3.0], [4.0]], 1).lower_root()
+    == Matrix<F64>.of_rows([[3.0, 0.0], [4.0, 0.0]], 2)
 }

@@ -3,22 +3,23 @@ import ../kalman { Estimate, Overflow, Step, Surprise, is_fair, steps_read }
 import ./belief { Belief, Gaussian, predict }
 import ./checked { Model, Reading }
 import ./gate { judge }
+import ./real { Real }
 
-pub data Filtered {
-  beliefs: List<Belief>,
+pub data Filtered<T: Real> {
+  beliefs: List<Belief<T>>,
   estimates: List<Estimate>,
   surprises: Map<Text, List<Surprise>>,
 }
 
 // Returns what is known at each step from the readings up to and including its own.
-pub fn forward(model: Model, record: [Step]) -> Filtered {
+pub fn forward<T: Real>(model: Model<T>, record: [Step]) -> Filtered<T> {
   // A reading updates the state if it's marked used, and not otherwise.
-  claim before Belief.update(_, taken) {
-    last judge(_, taken, _) returned Surprise { verdict: :used, .. }
+  claim before Belief<T>.update(_, taken) {
+    last judge<T>(_, taken, _) returned Surprise { verdict: :used, .. }
   }
 
-  claim after judge(_, judged, _) returned Surprise { verdict: :used, .. } {
-    Belief.update(_, judged) called
+  claim after judge<T>(_, judged, _) returned Surprise { verdict: :used, .. } {
+    Belief<T>.update(_, judged) called
   }
 
   claim if succeeds {
@@ -38,7 +39,7 @@ pub fn forward(model: Model, record: [Step]) -> Filtered {
   claim if succeeds { all_fair(model, result.surprises) }
 
   start = Gaussian { mean: model.start_mean, root: model.start_root }
-  var beliefs = List<Belief>(), estimates = List<Estimate>()
+  var beliefs = List<Belief<T>>(), estimates = List<Estimate>()
   var surprises = Map<Text, List<Surprise>>()
   for name, _ in model.sensors { surprises[name] = [] }
   for index, step in record {
@@ -54,12 +55,12 @@ pub fn forward(model: Model, record: [Step]) -> Filtered {
 
 // Judges a step's readings, and updates the prediction with those that pass. Each is held against
 // the prediction itself, so that no verdict depends on the step's other readings.
-fn take_in(
-  predicted: Belief,
-  readings: [Reading],
+fn take_in<T: Real>(
+  predicted: Belief<T>,
+  readings: [Reading<T>],
   step: Int,
   edit surprises: Map<Text, List<Surprise>>,
-) -> Belief {
+) -> Belief<T> {
   claim every name: Text { surprises.has(name) == (old surprises).has(name) }
   claim if succeeds {
     every name, history in surprises {
@@ -69,7 +70,7 @@ fn take_in(
     }
   }
 
-  claim every model: Model {
+  claim every model: Model<T> {
     if succeeds and all_fair(model, old surprises) and model.has_thresholds_of(readings) {
       all_fair(model, surprises)
     }
@@ -84,7 +85,7 @@ fn take_in(
           + List.filled(readings[..at].count(each => each.name == name), step)
     }
 
-    invariant every model: Model {
+    invariant every model: Model<T> {
       if all_fair(model, old surprises) and model.has_thresholds_of(readings) {
         all_fair(model, surprises)
       }
@@ -99,11 +100,11 @@ fn take_in(
 }
 
 // Returns what is known at each step from all the readings.
-pub fn backward(beliefs: [Belief]) -> List<Estimate> {
+pub fn backward<T: Real>(beliefs: [Belief<T>]) -> List<Estimate> {
   last = beliefs.last() else return []
 
   // No reading follows the last step, so nothing more is known about its z.
-  var z = Gaussian.standard(last.state.mean.size), estimates = List<Estimate>()
+  var z = Gaussian<T>.standard(last.state.mean.size), estimates = List<Estimate>()
   for index, belief in reverse beliefs {
     estimates.push(finite_estimate(belief.state.given(z), index))
     z = belief.look_back(z)
@@ -113,7 +114,7 @@ pub fn backward(beliefs: [Belief]) -> List<Estimate> {
   estimates
 }
 
-fn finite_estimate(state: Gaussian, step: Int) -> Estimate {
+fn finite_estimate<T: Real>(state: Gaussian<T>, step: Int) -> Estimate {
   estimate = state.estimate()
   if not are_finite(estimate.mean) or not estimate.covariance.all(row => are_finite(row)) {
     fail Overflow { step }
@@ -126,7 +127,7 @@ fn are_finite(numbers: [F64]) -> Bool { numbers.all(number => number.is_finite()
 
 spec fn steps_of(surprises: [Surprise]) -> [Int] { surprises.map(surprise => surprise.step) }
 
-spec fn all_fair(model: Model, surprises: Map<Text, List<Surprise>>) -> Bool {
+spec fn all_fair<T: Real>(model: Model<T>, surprises: Map<Text, List<Surprise>>) -> Bool {
   every name, history in surprises {
     model.sensors.get(name) is some(sensor)
       and every surprise in history { is_fair(surprise, sensor.reject_below) }

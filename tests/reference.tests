@@ -30,7 +30,11 @@ const limits = [0.0, 2.5758293035489, 3.0348542587703, 3.3682141752187]
 // Every sensor has to reject below a chance of 1 in 100.
 pub fn solve(model: Model, record: [Step]) -> Answer {
   size = model.start.mean.size
-  var joint = Joint { mean: exact(model.start.mean), covariance: exact_rows(model.start.covariance) }
+  var joint = Joint {
+    mean: exact(model.start.mean),
+    covariance: exact_rows(model.start.covariance),
+  }
+
   var filtered = List<Estimate>(), misses = List<Miss>()
   for index, step in record {
     if index > 0 {
@@ -45,7 +49,10 @@ pub fn solve(model: Model, record: [Step]) -> Answer {
         else panic("no such sensor")
 
       miss = miss_of(innovation_of(predicted, sensor, reading), sensor, index)
-      if miss.is_used { joint = conditioned(joint, innovation_of(joint, sensor, reading)) }
+      if miss.is_used {
+        joint = conditioned(joint, innovation_of(joint, sensor, reading))
+      }
+
       misses.push(miss)
     }
 
@@ -162,7 +169,11 @@ fn dot(left: [Exact], right: [Exact]) -> Exact {
 fn inverse(rows: Table) -> Table {
   size = rows.size
   var work = table_of(size, 2 * size, (i, j) => {
-    if j < size { rows[i][j] } else { Exact.of(if j - size == i { 1.0 } else { 0.0 }) }
+    if j < size {
+      rows[i][j]
+    } else {
+      Exact.of(if j - size == i { 1.0 } else { 0.0 })
+    }
   })
 
   for pivot in 0..size {

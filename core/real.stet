@@ -1,0 +1,27 @@
+// The arithmetic that the passes need, so that they can run with more digits than an F64 has.
+
+pub trait Real: Copy + Owned {
+  of(number: F64) -> Self uses nothing
+
+  // Returns the nearest F64.
+  float(self) -> F64 uses nothing
+  plus(self, other: Self) -> Self uses nothing
+  minus(self, other: Self) -> Self uses nothing
+  times(self, other: Self) -> Self uses nothing
+  over(self, other: Self) -> Self uses nothing
+  square_root(self) -> Self uses nothing
+}
+
+pub F64 is Real {
+  fn of(number: F64) -> F64 { number }
+  fn float(self) -> F64 { self }
+  fn plus(self, other: F64) -> F64 { self + other }
+  fn minus(self, other: F64) -> F64 { self - other }
+  fn times(self, other: F64) -> F64 { self * other }
+  fn over(self, other: F64) -> F64 { self / other }
+  fn square_root(self) -> F64 { @sqrt() }
+}
+
+pub fn widened<T: Real>(numbers: [F64]) -> List<T> { numbers.map(number => T.of(number)) }
+
+pub fn floats<T: Real>(numbers: [T]) -> List<F64> { numbers.map(number => number.float()) }
