@@ -1,6 +1,9 @@
 // The arithmetic that the passes need, so that they can run with more digits than an F64 has.
 
 pub trait Real: Copy + Owned {
+  // An operation's error is at most this share of its result, or of a sum's terms.
+  const epsilon: F64
+
   of(number: F64) -> Self uses nothing
 
   // Returns the nearest F64.
@@ -13,6 +16,8 @@ pub trait Real: Copy + Owned {
 }
 
 pub F64 is Real {
+  epsilon = F64.epsilon() / 2.0
+
   fn of(number: F64) -> F64 { number }
   fn float(self) -> F64 { self }
   fn plus(self, other: F64) -> F64 { self + other }
