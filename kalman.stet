@@ -3,7 +3,10 @@
 pub module
 
 import ./core/checked { check_model }
+import ./core/long { Long }
+import ./core/pair { Pair }
 import ./core/passes { Filtered, backward, forward }
+import ./core/real { Real }
 
 // A matrix, written as a list of its rows.
 pub type Rows = List<List<F64>>
@@ -77,7 +80,8 @@ pub data Reconstruction {
 
 // Estimates the state at every step of a record, leaving out the readings that are too far from
 // what the earlier steps predict.
-pub fn smooth(model: Model, record: [Step]) -> Reconstruction fails Invalid | Overflow {
+pub fn smooth(model: Model, record: [Step]) -> Reconstruction
+    fails Invalid | Overflow | PrecisionLost {
   // Each step has exactly one estimate of each kind, with no NaN or infinity in it.
   claim if succeeds {
     result.smoothed.size == record.size and result.filtered.size == record.size
@@ -109,7 +113,14 @@ pub fn smooth(model: Model, record: [Step]) -> Reconstruction fails Invalid | Ov
     }
   }
 
-  Filtered { beliefs, estimates, surprises } = forward(check_model<F64>(model), record)
+  // More digits are slower, so each type of number is only tried once the last has too few.
+  smooth_in<F64>(model, record) catch PrecisionLost(_) {
+    smooth_in<Pair>(model, record) catch PrecisionLost(_) { smooth_in<Long>(model, record) }
+  }
+}
+
+fn smooth_in<T: Real>(model: Model, record: [Step]) -> Reconstruction {
+  Filtered { beliefs, estimates, surprises } = forward(check_model<T>(model), record)
   Reconstruction { smoothed: backward(beliefs), filtered: estimates, surprises }
 }
 
@@ -150,6 +161,16 @@ pub data Overflow { step: Int }
 
 pub Overflow is Shown {
   fn text(self) -> Text { "a mean or a variance overflows at step {@step}" }
+}
+
+// The state's deviation or mean is so much larger than the model's finest detail, by some 300
+// powers of ten, that rounding could spoil the answer.
+pub data PrecisionLost { step: Int }
+
+pub PrecisionLost is Shown {
+  fn text(self) -> Text {
+    "precision was lost at step {@step}, as the model's scales are too far apart"
+  }
 }
 
 // Returns a matrix with these numbers on its diagonal, such as the covariance of independent errors

@@ -4,7 +4,7 @@
 import ../kalman { Estimate }
 import ./checked { Motion, Reading, Sensor }
 import ./matrix { Matrix }
-import ./real { Real, floats }
+import ./real { Real, floats, magnitude }
 
 // The distribution of mean + root * z, where z is a vector of standard normal variables.
 pub data Gaussian<T: Real> { mean: List<T>, root: Matrix<T> }
@@ -31,7 +31,14 @@ pub fn Gaussian.estimate(self) -> Estimate {
 // What the forward pass knows at a step. If the state is state.mean + state.root * z, then the
 // previous step's z is earlier.mean + earlier.root * z + forgotten * u, where u is a vector of
 // standard normal variables on which no later state or reading depends.
-pub data Belief<T: Real> { state: Gaussian<T>, earlier: Gaussian<T>, forgotten: Matrix<T> }
+pub data Belief<T: Real> {
+  state: Gaussian<T>,
+  earlier: Gaussian<T>,
+  forgotten: Matrix<T>,
+  // How much this step's updates add to its rounding. Each value rounds the state once more, and
+  // magnifies the errors by the number of deviations that it was off.
+  strain: F64 = 0.0,
+}
 
 // Moves on to the next step. With F for the transition, S for the state's root and G for the
 // noise's,
@@ -78,6 +85,7 @@ pub fn Belief.update(edit self, reading: Reading<T>) {
   fixed = array.block(0, 0, count, count).solve_lower(@state.residuals(reading))
   @state.read_from(array, count, fixed)
   @earlier.read_from(array, count + size, fixed)
+  @strain += F64(count) + magnitude(fixed)
 }
 
 // Reads this variable's rows of a rotated array, given the values of the first columns' variables.

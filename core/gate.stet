@@ -19,7 +19,10 @@ pub fn judge<T: Real>(predicted: Gaussian<T>, reading: Reading<T>, step: Int) ->
   Surprise {
     step,
     verdict: if is_plausible { :used } else { :rejected },
-    residuals: with_gaps(reading.is_present, i => residuals[i].float()),
+    residuals: with_gaps(reading.is_present, i => {
+      // Not every type of number keeps an infinity apart from a NaN.
+      if reading.values[i].is_finite() { residuals[i].float() } else { reading.values[i] }
+    }),
     deviations: with_gaps(reading.is_present, i => root.dot_rows(i, i).sqrt()),
     distance,
     chance,

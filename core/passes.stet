@@ -1,9 +1,10 @@
 // The passes over a whole record.
-import ../kalman { Estimate, Overflow, Step, Surprise, is_fair, steps_read }
+import ../kalman { Estimate, Overflow, PrecisionLost, Step, Surprise, is_fair, steps_read }
 import ./belief { Belief, Gaussian, predict }
 import ./checked { Model, Reading }
 import ./gate { judge }
 import ./real { Real }
+import ./rounding { Rounding }
 
 pub data Filtered<T: Real> {
   beliefs: List<Belief<T>>,
@@ -11,7 +12,8 @@ pub data Filtered<T: Real> {
   surprises: Map<Text, List<Surprise>>,
 }
 
-// Returns what is known at each step from the readings up to and including its own.
+// Returns what is known at each step from the readings up to and including its own. It fails
+// with PrecisionLost at the first step for which T has too few digits, in this pass or the next.
 pub fn forward<T: Real>(model: Model<T>, record: [Step]) -> Filtered<T> {
   // A reading updates the state if it's marked used, and not otherwise.
   claim before Belief<T>.update(_, taken) {
@@ -41,12 +43,21 @@ pub fn forward<T: Real>(model: Model<T>, record: [Step]) -> Filtered<T> {
   start = Gaussian { mean: model.start_mean, root: model.start_root }
   var beliefs = List<Belief<T>>(), estimates = List<Estimate>()
   var surprises = Map<Text, List<Surprise>>()
+  var rounding = Rounding.new(model)
+  start_estimate = start.estimate()
   for name, _ in model.sensors { surprises[name] = [] }
   for index, step in record {
     before = if index == 0 { start } else { beliefs[index - 1].state }
-    predicted = predict(before, model.check_motion_into(step, index))
+    motion = model.check_motion_into(step, index)
+    predicted = predict(before, motion)
     belief = take_in(predicted, model.check_readings(step, index), index, edit surprises)
-    estimates.push(finite_estimate(belief.state, index))
+    estimate = finite_estimate(belief.state, index)
+    previous = if index == 0 { start_estimate } else { estimates[index - 1] }
+    if not rounding.add_step(previous, motion, belief.strain, estimate) {
+      fail PrecisionLost { step: index }
+    }
+
+    estimates.push(estimate)
     beliefs.push(belief)
   }
 

@@ -30,3 +30,6 @@ pub F64 is Real {
 pub fn widened<T: Real>(numbers: [F64]) -> List<T> { numbers.map(number => T.of(number)) }
 
 pub fn floats<T: Real>(numbers: [T]) -> List<F64> { numbers.map(number => number.float()) }
+
+// Returns the sum of the numbers without their signs.
+pub fn magnitude<T: Real>(numbers: [T]) -> F64 { numbers.sum(number => number.float().abs()) }

@@ -1,5 +1,7 @@
 // Models that break a filter which subtracts or inverts covariances.
-import kalman { Estimate, Model, Motion, Overflow, Reading, Sensor, Step, diagonal, smooth }
+import kalman {
+  Estimate, Model, Motion, Overflow, PrecisionLost, Reading, Sensor, Step, diagonal, smooth,
+}
 import ./samples { is_close, never_widens, sample }
 
 fn reading_of(value: F64) -> Step {
@@ -83,4 +85,22 @@ fn scale(edit rows: List<List<F64>>, exponent: Int) {
   for edit row in rows {
     for edit cell in row { cell *= F64(10).powi(exponent) }
   }
+}
+
+test "the first step at which the scales are too far apart is named" {
+  var model = coasting(1.0, 1e-300)
+  leap = Step { motion: Motion { ..model.motion, noise: diagonal([1e308, 0.0]) } }
+  expect smooth(model, [Step {}, Step {}, leap, reading_of(1.0)]) fails PrecisionLost { step: 2 }
+  expect "{PrecisionLost { step: 2 }}"
+    == "precision was lost at step 2, as the model's scales are too far apart"
+}
+
+test "after a vague start, a NaN or an infinity is rejected and changes nothing" {
+  model = coasting(each(1e30, 1e100), 1.0)
+  wild = each(F64.nan(), F64.infinity(), -F64.infinity())
+  found = smooth(model, [reading_of(1.0), reading_of(wild), reading_of(3.0)])
+  surprise = found.surprises["tape"][1]
+  expect surprise.verdict == :rejected and surprise.distance == F64.infinity()
+  expect "{surprise.residuals[0] else 0.0}" == "{wild}"
+  expect found.smoothed == smooth(model, [reading_of(1.0), Step {}, reading_of(3.0)]).smoothed
 }

@@ -1,5 +1,5 @@
 // However little is known of the state, and however that came about, the answer is the right one.
-import kalman { Estimate, Model, Motion, Step, diagonal, smooth }
+import kalman { Estimate, Model, Motion, Rows, Step, diagonal, smooth }
 import random { Rng }
 import ./reference { table_of }
 import ./samples { Sample, never_widens, sample }
@@ -40,8 +40,21 @@ test "everyday records are right, however vague" (
 
 test "random models are right, however vague" (seed: u32, doubt: Doubt, power: Power) {
   var rng = random.stream(seed, 1), drawn = sample(seed)
+  loosen(edit drawn.model.start.covariance, 1e-6)
+  loosen(edit drawn.model.motion.noise, 1e-6)
+  for edit step in drawn.record {
+    if edit step.motion is some(motion) { loosen(edit motion.noise, 1e-6) }
+  }
+
   add_doubt(edit rng, edit drawn, doubt, power)
   check(drawn)
+}
+
+// A sample's singular covariance is off by rounding, and often impossible. The package takes it as
+// singular, as NOTES.md says, but the reference takes it at its word, and a huge transition would
+// magnify the difference. This leaves no doubt about the rank.
+fn loosen(edit covariance: Rows, share: F64) {
+  for i in 0..covariance.size { covariance[i][i] *= 1.0 + share }
 }
 
 // Draws a direction for the sensor, a true state, gaps and a few wild readings. The start is
