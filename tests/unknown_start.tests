@@ -75,3 +75,11 @@ test "a point that is moved to nobody knows where is found again" {
     expect has(point, 0, 3.0, 0.01) and has(point, 1, 4.0, 0.00929487)
   }
 }
+
+// The difference of x and y has a variance of 2.
+test "a start that is unknown only by a shared offset keeps what is known of the rest" {
+  var model = fixed_point(1.0, -1.0)
+  model.start.covariance = [[3e14 + 1.0, 3e14], [3e14, 3e14 + 1.0]]
+  surprise = smooth(model, ranged([1.0])).surprises["a"][0]
+  expect surprise.deviations[0] is some(deviation) and deviation.is_near(2.0001.sqrt(), 1e-3)
+}

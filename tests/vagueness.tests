@@ -12,6 +12,7 @@ type Doubt =
   | whole_start
   | part_of_start
   | correlated_start  // It's often singular, so that some directions are known exactly.
+  | shared_offset     // The components are far better known relative to each other.
   | wild_guess        // The start's mean is as far off as its variance allows.
   | leap              // One step has a huge noise.
   | stretch           // One step multiplies a modest doubt.
@@ -40,10 +41,11 @@ test "everyday records are right, however vague" (
 
 test "random models are right, however vague" (seed: u32, doubt: Doubt, power: Power) {
   var rng = random.stream(seed, 1), drawn = sample(seed)
-  loosen(edit drawn.model.start.covariance, 1e-6)
-  loosen(edit drawn.model.motion.noise, 1e-6)
+  share = F64(10).powi(rng.between(-14, -1))
+  loosen(edit drawn.model.start.covariance, share)
+  loosen(edit drawn.model.motion.noise, share)
   for edit step in drawn.record {
-    if edit step.motion is some(motion) { loosen(edit motion.noise, 1e-6) }
+    if edit step.motion is some(motion) { loosen(edit motion.noise, share) }
   }
 
   add_doubt(edit rng, edit drawn, doubt, power)
@@ -105,6 +107,9 @@ fn add_doubt(edit rng: Rng, edit drawn: Sample, doubt: Doubt, power: Power) {
       start.covariance =
         table_of(size, size, (i, j) => dot(mix[i], mix[j]).ldexp(variance.frexp().1))
     }
+    :shared_offset => start.covariance = table_of(size, size, (i, j) => {
+      variance + if i == j { max(variance / 1e14, 1.0) } else { 0.0 }
+    })
     :wild_guess => start = Estimate {
       mean: List.filled_by(size, _ => variance.sqrt() * (rng.float() - 0.5)),
       covariance: everywhere,
