@@ -1,6 +1,7 @@
 // Turns a covariance into a root: a matrix that gives the covariance when it's multiplied by its
 // own transpose. The passes work on roots, so rounding can't make a variance negative.
 import ./matrix { Matrix }
+import ./pair { Pair }
 import ./real { Real }
 
 // How far a correlation may be from a possible one. A caller who computes a singular covariance
@@ -21,9 +22,20 @@ pub fn is_symmetric<T: Real>(matrix: Matrix<T>) -> Bool {
 }
 
 // Returns a root with one column for each direction that has any variance, or none if the matrix
-// isn't positive semidefinite. This is Cholesky's method with pivoting. It works on correlations,
-// so the answer doesn't depend on the unit of each component.
+// isn't positive semidefinite. It's worked out with at least a Pair's digits, since subtracting
+// variances in F64s would spoil the small difference that a correlation near 1 leaves.
 pub fn root<T: Real>(covariance: Matrix<T>) -> Matrix<T>? {
+  if T.epsilon <= Pair.epsilon { return factor(covariance) }
+  through_floats<Pair, T>(try factor(through_floats<T, Pair>(covariance)))
+}
+
+fn through_floats<From: Real, To: Real>(matrix: Matrix<From>) -> Matrix<To> {
+  Matrix.filled_by(matrix.height, matrix.width, (i, j) => To.of(matrix.at(i, j).float()))
+}
+
+// This is Cholesky's method with pivoting. It works on correlations, so the answer doesn't depend
+// on the unit of each component.
+fn factor<T: Real>(covariance: Matrix<T>) -> Matrix<T>? {
   require covariance.height == covariance.width
 
   size = covariance.height
@@ -32,9 +44,12 @@ pub fn root<T: Real>(covariance: Matrix<T>) -> Matrix<T>? {
   for _ in 0..size {
     pivot = largest_diagonal(unexplained)
     variance = unexplained.at(pivot, pivot)
-    if variance.float() <= 4.0 * F64(size) * F64.epsilon() { break }  // What's left is rounding.
 
-    column = List.filled_by(size, i => unexplained.at(i, pivot).over(variance.square_root()))
+    // What's left is the rounding of the caller's F64s, however many digits T has.
+    if variance.float() <= 4.0 * F64(size) * F64.epsilon() { break }
+
+    deviation = variance.square_root()
+    column = List.filled_by(size, i => unexplained.at(i, pivot).over(deviation))
     unexplained = Matrix.filled_by(size, size, (i, j) => {
       if i == pivot or j == pivot {
         T.of(0.0)
