@@ -89,3 +89,39 @@ test "a step's own motion leads to that step, and to no other" {
     == [(0.0, 1.0), (10.0, 7.0), (10.0, 8.0)]
   expect rounded(smooth(level(), [leap]).smoothed) == [(10.0, 7.0)]
 }
+
+// Each component is summed into the ones before it, with no noise. The gauge never sees the first,
+// and reads the second, so that it fits a cubic.
+fn chain(start_variance: F64) -> Model {
+  Model {
+    start: Estimate {
+      mean: List.filled(5, 0.0),
+      covariance: diagonal(List.filled(5, start_variance)),
+    },
+    motion: Motion {
+      transition: [
+        [1.0, -0.2, 0.0, 0.3, 1.0],
+        [0.0, 1.0, -1.2, 1.7, 0.0],
+        [0.0, 0.0, 1.0, -1.8, 0.0],
+        [0.0, 0.0, 0.0, 1.0, 1.0],
+        [0.0, 0.0, 0.0, 0.0, 1.0],
+      ],
+      noise: diagonal(List.filled(5, 0.0)),
+    },
+    sensors: [Sensor { name: "gauge", observation: [[0.0, 1.0, 0.0, 1.0, 0.0]], noise: [[1e-5]] }],
+  }
+}
+
+// This is too long for the reference, so it's held against the package's own longest numbers.
+test "doubt that is never resolved doesn't spoil what a long record measures sharply" {
+  model = chain(F64(10).powi(each(8..=20)))
+  record = List.filled_by(150, step => gauged([2.0 + 0.003 * F64(step).sin()]))
+  found = smooth(model, record)
+  for step, truth in smooth_in<Long>(model, record).smoothed {
+    for i, mean in truth.mean {
+      expect found.smoothed[step].mean[i].is_near(mean, truth.deviation(i) / 1000.0)
+      expect found.smoothed[step].deviation(i)
+        .is_near(truth.deviation(i), truth.deviation(i) / 1000.0)
+    }
+  }
+}
