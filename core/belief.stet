@@ -32,6 +32,7 @@ pub fn Gaussian.estimate(self) -> Estimate {
 // previous step's z is earlier.mean + earlier.root * z + forgotten * u, where u is a vector of
 // standard normal variables on which no later state or reading depends.
 pub data Belief<T: Real> {
+  // Its root is lower triangular, which the order of an update's rotations preserves.
   state: Gaussian<T>,
   earlier: Gaussian<T>,
   forgotten: Matrix<T>,

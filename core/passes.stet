@@ -44,20 +44,15 @@ pub fn forward<T: Real>(model: Model<T>, record: [Step]) -> Filtered<T> {
   var beliefs = List<Belief<T>>(), estimates = List<Estimate>()
   var surprises = Map<Text, List<Surprise>>()
   var rounding = Rounding.new(model)
-  start_estimate = start.estimate()
   for name, _ in model.sensors { surprises[name] = [] }
   for index, step in record {
     before = if index == 0 { start } else { beliefs[index - 1].state }
     motion = model.check_motion_into(step, index)
     predicted = predict(before, motion)
     belief = take_in(predicted, model.check_readings(step, index), index, edit surprises)
-    estimate = finite_estimate(belief.state, index)
-    previous = if index == 0 { start_estimate } else { estimates[index - 1] }
-    if not rounding.add_step(previous, motion, belief.strain, estimate) {
-      fail PrecisionLost { step: index }
-    }
-
-    estimates.push(estimate)
+    estimates.push(finite_estimate(belief.state, index))
+    rounding.add_step(motion, belief)
+    if not rounding.is_harmless(belief) { fail PrecisionLost { step: index } }
     beliefs.push(belief)
   }
 

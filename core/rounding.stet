@@ -4,7 +4,7 @@
 // error stays when later readings shrink the deviation. Worse, it blurs a direction that has been
 // measured with one that hasn't, so a sensor seems to see what it can't. So the errors have to stay
 // far below anything that a sensor, or the estimate itself, can tell apart.
-import ../kalman { Estimate }
+import ./belief { Belief }
 import ./checked { Model, Motion }
 import ./real { Real, magnitude }
 
@@ -12,9 +12,13 @@ import ./real { Real, magnitude }
 // here are estimates and not bounds.
 const tolerance = 1e-4
 
+// How much finer than the model's finest detail a long record can measure something, as it does
+// the slope of a line.
+const sharpening = 1e6
+
 pub type Rounding {
   components: List<Component>,
-  // The finest thing that the model has described so far, as a deviation. A component's own
+  // The finest detail that the model has described so far, as a deviation. A component's own
   // deviation can decay past this or be zero, where no number of digits would keep up with it.
   finest: F64,
 }
@@ -22,62 +26,85 @@ pub type Rounding {
 data Component {
   // The change that moves some sensor by one deviation of its noise.
   resolution: F64,
-  // The sum of the deviations that it has been rounded at, and the largest such mean.
-  deviations: F64 = 0.0,
-  mean: F64 = 0.0,
+  // The latest filtered estimate.
+  mean: F64,
+  deviation: F64,
+  // The sizes that it has been rounded at.
+  total_deviation: F64 = 0.0,
+  peak_deviation: F64 = 0.0,
+  peak_mean: F64 = 0.0,
 }
 
 // Every sensor counts whether or not it has readings, so that a rejected reading is judged
 // accurately, and yet has no say in the digits that are used.
 pub fn Rounding.new<T: Real>(model: Model<T>) -> Rounding {
   var rounding = Rounding { components: [], finest: F64.infinity() }
-  for i in 0..model.start_mean.size {
+  for i, mean in model.start_mean {
     var resolution = F64.infinity()
     for _, sensor in model.sensors {
       effect = List.filled_by(sensor.observation.height, row => sensor.observation.at(row, i))
       resolution = min(resolution, 1.0 / magnitude(sensor.noise_root.solve_lower(effect)))
     }
 
-    rounding.components.push(Component { resolution })
+    deviation = model.start_root.dot_rows(i, i).sqrt()
+    rounding.components.push(Component { resolution, mean: mean.float(), deviation })
     rounding.notice(resolution)
-    rounding.notice(model.start_root.dot_rows(i, i).sqrt())
+    rounding.notice(deviation)
   }
 
   rounding
 }
 
-// Counts a step that led from one filtered estimate to the next, with a Belief's `strain`. Returns
-// whether T's digits are still enough.
-pub fn Rounding.add_step<T: Real>(
-  edit self,
-  before: Estimate,
-  motion: Motion<T>,
-  strain: F64,
-  after: Estimate,
-) -> Bool {
+// Counts the rounding of a motion, and of the updates that then led to this belief.
+pub fn Rounding.add_step<T: Real>(edit self, motion: Motion<T>, belief: Belief<T>) {
   for i in 0..@components.size {
-    // Terms that cancel are rounded at their own size, so the signs are left out.
     var deviation = motion.noise_root.dot_rows(i, i).sqrt(), mean = motion.offset[i].float().abs()
     @notice(deviation)
-    for j in 0..@components.size {
+
+    // Terms that cancel are rounded at their own size, so the signs are left out.
+    for j, source in @components {
       weight = motion.transition.at(i, j).float().abs()
-      deviation += weight * before.deviation(j)
-      mean += weight * before.mean[j].abs()
+      deviation += weight * source.deviation
+      mean += weight * source.mean.abs()
     }
 
     edit component = @components[i]
-    component.deviations += deviation * (1.0 + strain)
-    component.mean = max(component.mean, max(mean, after.mean[i].abs()))
+    component.total_deviation += deviation * (1.0 + belief.strain)
+    component.peak_deviation = max(component.peak_deviation, deviation)
+    component.peak_mean = max(component.peak_mean, mean)
+  }
+
+  for i, edit component in @components {
+    component.mean = belief.state.mean[i].float()
+    component.deviation = belief.state.root.dot_rows(i, i).sqrt()
+  }
+}
+
+// Whether T's digits have been enough for the steps up to this belief's.
+pub fn Rounding.is_harmless<T: Real>(self, belief: Belief<T>) -> Bool {
+  // The largest share of its doubt that any component still has.
+  var unresolved = 0.0
+  for component in @components {
+    unresolved = unresolved.max_ignoring_nan(component.deviation / component.peak_deviation)
   }
 
   for i, component in @components {
-    error = T.epsilon * (component.deviations + component.mean)
-    detail = min(component.resolution, max(after.deviation(i), @finest))
-    if not (error <= tolerance * detail) { return false }
+    size = component.total_deviation + max(component.peak_mean, component.mean.abs())
+    if not is_negligible<T>(size, min(component.resolution, max(component.deviation, @finest))) {
+      return false
+    }
+
+    // Doubt that stays unresolved leaks into the directions that the record measures best. The
+    // root's diagonal shows those: it has each component's deviation, given the ones before it.
+    sharpest = max(belief.state.root.at(i, i).float().abs(), @finest / sharpening)
+    if not is_negligible<T>(component.peak_deviation * unresolved, sharpest) { return false }
   }
 
   true
 }
+
+// Whether rounding a number of this size leaves this detail intact.
+fn is_negligible<T: Real>(size: F64, detail: F64) -> Bool { T.epsilon * size <= tolerance * detail }
 
 fn Rounding.notice(edit self, deviation: F64) {
   if deviation > 0.0 { @finest = min(@finest, deviation) }
