@@ -1,3 +1,5 @@
+import ./tests/scenes { fixed_point, moving_point, quarterly, read }
+
 // A level that drifts at random, and a gauge that reads it. Every variance is 1.
 fn level() -> Model {
   Model {
@@ -124,4 +126,13 @@ test "doubt that is never resolved doesn't spoil what a long record measures sha
         .is_near(truth.deviation(i), truth.deviation(i) / 1000.0)
     }
   }
+}
+
+test "a modest start stays in F64s, and one of 1e30 in Pairs, which keeps both quick" {
+  var model = each(fixed_point(0.3, 0.7), moving_point(0.6, 0.8), quarterly())
+  step = Step { readings: model.sensors.map(sensor => read(sensor.name, 4.0)) }
+  record = List.filled(2000, step)
+  expect smooth_in<Pair>(model, record) succeeds
+  model.start.covariance = diagonal(model.start.mean.map(_ => 1e12))
+  expect smooth_in<F64>(model, record) succeeds
 }

@@ -8,13 +8,18 @@ const step_count = 1_000_000
 const glitch_period = 1000
 
 // The state is a position and a speed. The noise is one push, so its covariance is singular.
-const model = Model {
-  start: Estimate { mean: [0.0, 0.0], covariance: diagonal([1e12, 1e12]) },
-  motion: Motion { transition: [[1.0, 1.0], [0.0, 1.0]], noise: [[0.0025, 0.005], [0.005, 0.01]] },
-  sensors: [
-    Sensor { name: "radar", observation: diagonal([1.0, 1.0]), noise: diagonal([4.0, 1.0]) },
-    Sensor { name: "wheel", observation: [[0.0, 1.0]], noise: [[0.25]] },
-  ],
+fn tracker(start_variance: F64) -> Model {
+  Model {
+    start: Estimate { mean: [0.0, 0.0], covariance: diagonal([start_variance, start_variance]) },
+    motion: Motion {
+      transition: [[1.0, 1.0], [0.0, 1.0]],
+      noise: [[0.0025, 0.005], [0.005, 0.01]],
+    },
+    sensors: [
+      Sensor { name: "radar", observation: diagonal([1.0, 1.0]), noise: diagonal([4.0, 1.0]) },
+      Sensor { name: "wheel", observation: [[0.0, 1.0]], noise: [[0.25]] },
+    ],
+  }
 }
 
 fn is_glitch(step: Int) -> Bool { step % glitch_period == glitch_period - 1 }
@@ -50,9 +55,15 @@ fn insist(holds: Bool, rule: Str) {
 
 fn main() {
   (positions, record) = simulate_run()
+  for start_variance in [1e12, 1e30] { check_run(start_variance, positions, record) }
+}
+
+fn check_run(start_variance: F64, positions: [F64], record: [Step]) {
   started = Clock.monotonic()
-  found = smooth(model, record)
-  Console.print("{step_count} steps took {Clock.monotonic() - started}")
+  found = smooth(tracker(start_variance), record)
+  Console.print(
+    "from a variance of {start_variance}, {step_count} steps took {Clock.monotonic() - started}"
+  )
 
   insist(found.smoothed.size == step_count, "each step has an estimate")
   var squared_errors = 0.0

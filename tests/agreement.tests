@@ -1,7 +1,7 @@
 // What has to hold of any model and record.
-import kalman { Reconstruction, Step, Verdict, smooth }
+import kalman { smooth }
 import ./reference
-import ./samples { Sample, are_close, is_close, never_widens, sample }
+import ./samples { Sample, are_close, is_close, never_widens, sample, thinned }
 
 test "the estimates are those of one Gaussian over the whole record" (seed: u32) {
   Sample { model, record } = sample(seed)
@@ -44,16 +44,6 @@ test "leaving out any of the rejected readings changes no estimate by a single b
 ) {
   Sample { model, record } = sample(seed)
   found = smooth(model, record)
-  var thinned = record.map(step => Step { ..step, readings: [] }), seen = Map<Text, Int>(), bit = 0
-  for index, step in record {
-    for reading in step.readings {
-      verdict = found.surprises[reading.sensor][seen.get(reading.sensor) else 0].verdict
-      if verdict == :used or (picks >> bit) % 2 == 1 { thinned[index].readings.push(reading) }
-      seen.increment(reading.sensor)
-      bit += 1
-    }
-  }
-
-  again = smooth(model, thinned)
+  again = smooth(model, thinned(record, found, picks))
   expect again.filtered == found.filtered and again.smoothed == found.smoothed
 }

@@ -92,3 +92,18 @@ pub fn never_widens(found: Reconstruction) -> Bool {
 
   true
 }
+
+// Leaves out each rejected reading, unless its bit in `picks` is set.
+pub fn thinned(record: [Step], found: Reconstruction, picks: u32) -> List<Step> {
+  var steps = record.map(step => Step { ..step, readings: [] }), seen = Map<Text, Int>(), bit = 0
+  for index, step in record {
+    for reading in step.readings {
+      verdict = found.surprises[reading.sensor][seen.get(reading.sensor) else 0].verdict
+      if verdict == :used or (picks >> bit) % 2 == 1 { steps[index].readings.push(reading) }
+      seen.increment(reading.sensor)
+      bit += 1
+    }
+  }
+
+  steps
+}

@@ -2,7 +2,7 @@
 import kalman { Estimate, Model, Motion, Rows, Step, diagonal, smooth }
 import random { Rng }
 import ./reference { table_of }
-import ./samples { Sample, never_widens, sample }
+import ./samples { Sample, never_widens, sample, thinned }
 import ./scenes { fixed_point, moving_point, quarterly, read }
 
 type Scene = fixed | moving | seasonal
@@ -155,6 +155,10 @@ fn check(drawn: Sample) {
   }
 
   expect never_widens(found)
+
+  // A rejected reading has no effect, not even on how many digits are used.
+  again = smooth(model, thinned(record, found, 0))
+  expect again.filtered == found.filtered and again.smoothed == found.smoothed
 }
 
 // A number is right if it's within a thousandth of the deviation. Where that's next to nothing, as
