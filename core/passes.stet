@@ -1,5 +1,7 @@
 // The passes over a whole record.
-import ../kalman { Estimate, Overflow, PrecisionLost, Step, Surprise, is_fair, steps_read }
+import ../kalman {
+  Estimate, Overflow, PrecisionLost, Step, Surprise, all_finite, is_fair, steps_read,
+}
 import ./belief { Belief, Gaussian, predict }
 import ./checked { Model, Reading }
 import ./gate { judge }
@@ -39,6 +41,11 @@ pub fn forward<T: Real>(model: Model<T>, record: [Step]) -> Filtered<T> {
   }
 
   claim if succeeds { all_fair(model, result.surprises) }
+  claim if succeeds {
+    result.beliefs.size == record.size and result.estimates.size == record.size
+  }
+
+  claim if succeeds { all_finite(result.estimates) }
 
   start = Gaussian { mean: model.start_mean, root: model.start_root }
   var beliefs = List<Belief<T>>(), estimates = List<Estimate>()
@@ -107,6 +114,8 @@ fn take_in<T: Real>(
 
 // Returns what is known at each step from all the readings.
 pub fn backward<T: Real>(beliefs: [Belief<T>]) -> List<Estimate> {
+  claim if succeeds { result.size == beliefs.size and all_finite(result) }
+
   last = beliefs.last() else return []
 
   // No reading follows the last step, so nothing more is known about its z.
