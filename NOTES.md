@@ -9,6 +9,13 @@ SPEC.md leaves these open. Each has the answer that the package gives today.
   doesn't reconsider a verdict.
 - **May a sensor have no noise?** No. Two exact readings could contradict each other, and there
   would be no estimate. The start and the motion may be exact.
+- **Can every mean be within a thousandth of its deviation?** Not where the deviation is zero, or
+  finer than an F64 of the mean's size. The call succeeds there, rather than failing with
+  `PrecisionLost`. README.md lists the rounding that's left.
+- **Are a model's numbers exact?** Yes, as F64s. So sensors that read along (0.3, 0.7) and
+  (0.9, 2.1) aren't quite parallel, and with a variance of 1e30 that says a little about the other
+  direction. The exception is a covariance that's singular to within about 1e-15 per component,
+  measured in correlations. It's taken as singular, however large its variances are.
 
 ## Rules that must always hold
 1. I get exactly one estimate for each step, even where every sensor is silent.
@@ -19,6 +26,8 @@ SPEC.md leaves these open. Each has the answer that the package gives today.
 6. Each estimate is the mean and covariance that my model gives, knowing all the used readings.
 7. I never get a NaN, an infinity or a negative variance as an estimate. If my input makes no sense,
    I'm told where.
+8. Saying that I know nothing of the start never gives me a wrong estimate, or costs me a sound
+   reading. If a model is too extreme for that, I'm told at which step precision was lost.
 
 ## Other rules
 - The start describes the first step, so the model's motion isn't applied before it. If the first

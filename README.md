@@ -61,16 +61,41 @@ demo/main.stet has two sensors and a state of two numbers. kalman.stet documents
 
 It fails with `Invalid`, which names the field, if a shape is wrong, a covariance is impossible or a
 reading names no sensor. The start's covariance and the motion's noise may be singular, but a
-sensor's noise must be positive definite. It fails with `Overflow` if an estimate outgrows an F64.
+sensor's noise must be positive definite. It fails with `Overflow` if an estimate outgrows an F64,
+and with `PrecisionLost` if the model is too extreme for an accurate answer (see below).
 
 **A long run of rejections usually means that the model is wrong,** and not the sensor. If the state
 jumps further than the motion's noise allows, or a wild reading is believed after a vague start,
 then the sound readings that follow look implausible. Raise the noise, or tighten the start.
 
-Both passes work on square roots of covariances, and never invert or subtract a state's covariance.
-Means are plain F64s, though, so one that an unstable motion blows up in a silence is only good to
-16 digits of that size afterward. Time and memory grow in step with the record. A million steps,
-with two sensors and a state of two numbers, take about 3 seconds and 1 GB.
+## Precision and speed
+Each mean and residual is meant to be within a thousandth of its true deviation, and each deviation
+within a thousandth of its true value, however vague the start is. Both passes work on square roots
+of covariances, with as many digits as the record needs. That depends on its *span*: how many times
+larger a component gets than the least change in it that a sensor or its own estimate can tell. Its
+size is its largest mean, plus its deviations added up over all the steps and used readings.
+
+| Span, roughly | Such as, with a sensor's noise of 0.0001 | Digits | Time |
+|-|-|-|-|
+| Up to 1e11 | A start variance of 1e12 | 16 | 1 |
+| Up to 1e26 | A start variance of 1e30 | 31 | 1.5 to 3.5 times as long, for 2 to 13 components |
+| Up to 1e300 | A start variance of 1e100 | 307 | 50 to 200 times as long, for 2 to 5 components |
+
+**Past a span of about 1e300, the call fails with `PrecisionLost`,** which names the step. It takes
+something like a variance of 1e308 and a sensor's noise of 1e-300. Doubt from a motion counts as the
+start's does, and all the model's sensors count, even those with no readings. A direction that's
+never seen adds to the span at every step, so a long record may need the next row.
+
+Three kinds of rounding are left, and none is reported:
+- Results are F64s, so a mean has 16 digits, however small its deviation is.
+- A deviation that's far below all the model's own (the start's, the motion's and the sensors') may
+  be smaller than the rounding in its estimate. It takes a component that's known exactly, that
+  decays, or that has next to no motion noise over a long record.
+- A covariance that's singular to within rounding is taken as singular. So a matrix with 1e30 in
+  every cell can't also say that two components differ by about 1. Make that difference a component.
+
+Time and memory grow in step with the record. A million steps, with two sensors and a state of two
+numbers, take about 2.5 seconds and 1.1 GB, or 4 seconds and 1.2 GB from a start variance of 1e30.
 
 ## What's proved
 Whenever `smooth` returns a result:
@@ -84,7 +109,9 @@ Whenever `smooth` returns a result:
 
 ## What's only tested
 - Estimates, distances and verdicts agree with a plain version that conditions one Gaussian over the
-  whole record, on random models, and sound input is accepted.
+  whole record with 450 digits, on random models, and sound input is accepted.
+- They agree to a thousandth of a deviation on short records whose start or motion has variances up
+  to 1e100. The number of digits is chosen by an estimate of the rounding, and not a proved bound.
 - Leaving out rejected readings changes no estimate by a single bit.
 - Smoothing never increases a variance by more than 1 part in 10^12, even in badly scaled models.
 - Over a million simulated steps, the stated variances and the rate of rejections are the real ones.
