@@ -78,7 +78,7 @@ size is its largest mean, plus its deviations added up over all the steps and us
 | Span, roughly | Such as, with a sensor's noise of 0.0001 | Digits | Time |
 |-|-|-|-|
 | Up to 1e11 | A start variance of 1e12 | 16 | 1 |
-| Up to 1e26 | A start variance of 1e30 | 31 | 1.5 to 3.5 times as long, for 2 to 13 components |
+| Up to 1e26 | A start variance of 1e30 | 31 | 1.5 to 4 times as long, for 2 to 13 components |
 | Up to 1e300 | A start variance of 1e100 | 307 | 50 to 200 times as long, for 2 to 5 components |
 
 **Past a span of about 1e300, the call fails with `PrecisionLost`,** which names the step. It takes
