@@ -67,6 +67,12 @@ test "a threshold of 0 lets in any number, but not a NaN or an infinity" {
   expect found.smoothed[0].mean[0].is_near(5e199, 1e187)
 }
 
+test "a threshold of 1 lets in only the value that was predicted" {
+  var model = level()
+  model.sensors[0].reject_below = 1.0
+  expect verdicts(smooth(model, [gauged([0.0, 1e-9, -1.0])])) == [:used, :rejected, :rejected]
+}
+
 expect smooth(level(), [Step {}]).surprises["gauge"].is_empty()
 
 test "a reading with a value missing is judged and used by the values that it has" {

@@ -27,6 +27,7 @@ test "each reading is in its sensor's record, with the reference's verdict" (see
       expect surprise.step == miss.step
       expect (surprise.verdict == :used) == miss.is_used
       expect is_close(surprise.distance, miss.distance)
+      expect surprise.chance.is_near(miss.chance, 1e-6 * miss.chance + 1e-300)
       expect surprise.residuals.count(residual => residual is not none) == miss.present.size
       expect surprise.deviations.count(deviation => deviation is not none) == miss.present.size
       for i, place in miss.present {

@@ -2,6 +2,7 @@
 // no roots. It keeps one Gaussian over the states of all the steps, and conditions that on each
 // reading by the textbook formula, with so many digits that rounding plays no part.
 import kalman { Estimate, Model, Motion, Reading, Rows, Sensor, Step }
+import math { pi }
 import ./exact { Exact }
 
 pub data Answer { smoothed: List<Estimate>, filtered: List<Estimate>, misses: List<Miss> }
@@ -15,6 +16,7 @@ pub data Miss {
   residuals: List<F64>,
   covariance: Rows,
   distance: F64,
+  chance: F64,
 }
 
 type Table = List<List<Exact>>
@@ -24,10 +26,6 @@ data Joint { mean: List<Exact>, covariance: Table }
 // A reading's residuals, their covariance, and their covariance with all the states.
 data Innovation { present: List<Int>, residuals: List<Exact>, covariance: Table, seen: Table }
 
-// The distance at which a sound reading of 0 to 3 values is left with a chance of 1 in 100.
-const limits = [0.0, 2.5758293035489, 3.0348542587703, 3.3682141752187]
-
-// Every sensor has to reject below a chance of 1 in 100.
 pub fn solve(model: Model, record: [Step]) -> Answer {
   size = model.start.mean.size
   var joint = Joint {
@@ -111,15 +109,23 @@ fn innovation_of(joint: Joint, sensor: Sensor, reading: Reading) -> Innovation {
 fn miss_of(innovation: Innovation, sensor: Sensor, step: Int) -> Miss {
   Innovation { present, residuals, covariance, .. } = innovation
   distance = dot(residuals, applied(inverse(covariance), residuals)).float().sqrt()
+  chance = chance_of(distance, present.size)
   Miss {
     sensor: sensor.name,
     step,
-    is_used: distance <= limits[present.size],
+    is_used: chance >= sensor.reject_below,
     present,
     residuals: floats(residuals),
     covariance: covariance.map(row => floats(row)),
     distance,
+    chance,
   }
+}
+
+// The chance that a sound reading of 0 to 3 values is at least this far off, in closed form.
+fn chance_of(distance: F64, count: Size) -> F64 {
+  (tails, bell) = ((distance / F64(2).sqrt()).erfc(), (-distance * distance / 2.0).exp())
+  [1.0, tails, bell, tails + (2.0 / pi).sqrt() * distance * bell][count]
 }
 
 fn conditioned(joint: Joint, innovation: Innovation) -> Joint {

@@ -6,7 +6,8 @@ import ./reference { table_of }
 pub data Sample { model: Model, record: List<Step> }
 
 // The start, the transition and the motion's noise are often singular, and a sensor often has no
-// reading at a step, or two. Some readings are wild, and some lack values.
+// reading at a step, or two. Some readings are wild, and some lack values. Each sensor has a
+// threshold of its own.
 pub fn sample(seed: u32) -> Sample {
   var rng = random.new(seed)
   size = rng.between(1, 3)
@@ -49,7 +50,15 @@ fn random_sensor(edit rng: Rng, name: Str, size: Size) -> Sensor {
   count = rng.between(1, 3)
   var noise = random_covariance(edit rng, count)
   for i in 0..count { noise[i][i] += 0.25 }
-  Sensor { name, observation: random_rows(edit rng, count, size), noise, reject_below: 0.01 }
+  observation = random_rows(edit rng, count, size)
+  Sensor { name, observation, noise, reject_below: random_threshold(edit rng) }
+}
+
+// A threshold of 1 has a test of its own. After a vague start, a chance is within rounding of it,
+// and the reference's F64s can't settle that tie.
+pub fn random_threshold(edit rng: Rng) -> F64 {
+  thresholds = [0.0, 1e-12, 0.0001, 0.01, 0.01, rng.float(), 0.999]
+  thresholds[rng.below(thresholds.size)]
 }
 
 fn random_covariance(edit rng: Rng, size: Size) -> Rows {

@@ -2,7 +2,7 @@
 import kalman { Estimate, Model, Motion, Rows, Step, diagonal, smooth }
 import random { Rng }
 import ./reference { table_of }
-import ./samples { Sample, never_widens, sample, thinned }
+import ./samples { Sample, never_widens, random_threshold, sample, thinned }
 import ./scenes { fixed_point, moving_point, quarterly, read }
 
 type Scene = fixed | moving | seasonal
@@ -71,7 +71,7 @@ fn everyday(edit rng: Rng, scene: Scene) -> Sample {
 
   var state = model.start.mean.map(_ => rng.normal()), record = List<Step>()
   model.start.covariance = diagonal(state.map(_ => 1.0))
-  for edit sensor in model.sensors { sensor.reject_below = 0.01 }
+  for edit sensor in model.sensors { sensor.reject_below = random_threshold(edit rng) }
   for _ in 0..rng.between(2, 10) {
     var step = Step {}
     for sensor in model.sensors {
