@@ -43,9 +43,7 @@ pub fn solve(model: Model, record: [Step]) -> Answer {
 
     predicted = joint
     for reading in step.readings {
-      sensor = model.sensors.first_where(sensor => sensor.name == reading.sensor)
-        else panic("no such sensor")
-
+      sensor = sensor_of(model, reading)
       miss = miss_of(innovation_of(predicted, sensor, reading), sensor, index)
       if miss.is_used {
         joint = conditioned(joint, innovation_of(joint, sensor, reading))
@@ -59,6 +57,96 @@ pub fn solve(model: Model, record: [Step]) -> Answer {
 
   smoothed = List.filled_by(record.size, index => rounded(part(joint, index * size, size)))
   Answer { smoothed, filtered, misses }
+}
+
+// What the backward pass of `solve_long` has to undo, in the order that it was done.
+type Event = moved(Table) | updated(Update) | ended(Joint)
+
+// With H for the rows that the sensor saw, S for the residuals' covariance and K for the gain,
+// these are H' S^-1 residuals, H' S^-1 H and I - K H.
+data Update { pull: List<Exact>, information: Table, kept: Table }
+
+// Gives the same answer in a time that grows in step with the record. It keeps only the latest
+// state, and then smooths by the Bryson-Frazier formulas, which invert no state's covariance.
+pub fn solve_long(model: Model, record: [Step]) -> Answer {
+  size = model.start.mean.size
+  var state = Joint {
+    mean: exact(model.start.mean),
+    covariance: exact_rows(model.start.covariance),
+  }
+
+  var filtered = List<Estimate>(), misses = List<Miss>(), events = List<Event>()
+  for index, step in record {
+    if index > 0 or step.motion is not none {
+      motion = step.motion else model.motion
+      state = part(extended(state, motion), size, size)
+      events.push(:moved(exact_rows(motion.transition)))
+    }
+
+    predicted = state
+    for reading in step.readings {
+      sensor = sensor_of(model, reading)
+      miss = miss_of(innovation_of(predicted, sensor, reading), sensor, index)
+      if miss.is_used and not miss.present.is_empty() {
+        innovation = innovation_of(state, sensor, reading)
+        events.push(:updated(update_of(innovation, sensor)))
+        state = conditioned(state, innovation)
+      }
+
+      misses.push(miss)
+    }
+
+    events.push(:ended(state))
+    filtered.push(rounded(state))
+  }
+
+  Answer { smoothed: in_hindsight(events, size), filtered, misses }
+}
+
+fn update_of(innovation: Innovation, sensor: Sensor) -> Update {
+  sight = innovation.present.map(i => exact(sensor.observation[i]))
+  weighted = product(inverse(innovation.covariance), sight)
+  taken = product(transposed(innovation.seen), weighted)
+  Update {
+    pull: applied(transposed(weighted), innovation.residuals),
+    information: product(transposed(sight), weighted),
+    kept: table_of(taken.size, taken.size, (i, j) => {
+      Exact.of(if i == j { 1.0 } else { 0.0 }).minus(taken[i][j])
+    }),
+  }
+}
+
+// `pull` and `information` sum up what the later readings say about the state.
+fn in_hindsight(events: [Event], size: Size) -> List<Estimate> {
+  var pull = exact(List.filled(size, 0.0)), smoothed = List<Estimate>()
+  var information = List.filled(size, pull)
+  for event in reverse events {
+    match event {
+      :moved(transition) => {
+        pull = applied(transposed(transition), pull)
+        information = around(information, transition)
+      }
+      :updated(update) => {
+        (later_pull, later) =
+          (applied(transposed(update.kept), pull), around(information, update.kept))
+        pull = List.filled_by(size, i => later_pull[i].plus(update.pull[i]))
+        information = table_of(size, size, (i, j) => later[i][j].plus(update.information[i][j]))
+      }
+      :ended(Joint { mean, covariance }) => {
+        learned = around(information, covariance)
+        smoothed.push(rounded(Joint {
+          mean: List.filled_by(size, i => mean[i].plus(dot(covariance[i], pull))),
+          covariance: table_of(size, size, (i, j) => covariance[i][j].minus(learned[i][j])),
+        }))
+      }
+    }
+  }
+
+  smoothed.reversed()
+}
+
+fn sensor_of(model: Model, reading: Reading) -> Sensor {
+  model.sensors.first_where(sensor => sensor.name == reading.sensor) else panic("no such sensor")
 }
 
 // Adds the next step's state to the joint distribution.
@@ -164,6 +252,16 @@ pub fn table_of<T: Owned>(height: Size, width: Size, cell: fn(Int, Int) -> T) ->
 }
 
 fn applied(rows: Table, vector: [Exact]) -> List<Exact> { rows.map(row => dot(row, vector)) }
+
+fn transposed(rows: Table) -> Table { table_of(rows[0].size, rows.size, (i, j) => rows[j][i]) }
+
+fn product(left: Table, right: Table) -> Table {
+  columns = transposed(right)
+  left.map(row => applied(columns, row))
+}
+
+// Returns outer' * inner * outer.
+fn around(inner: Table, outer: Table) -> Table { product(transposed(outer), product(inner, outer)) }
 
 fn dot(left: [Exact], right: [Exact]) -> Exact {
   var total = Exact.of(0.0)

@@ -1,0 +1,41 @@
+// Rounding mustn't build up, however long the record is.
+import kalman { smooth }
+import random
+import ./reference
+import ./samples { Sample, are_close, random_threshold, sample }
+import ./voyages { Hardship, Voyage, voyage, worst_miss }
+
+test "the reference for long records agrees with the plain one" (seed: u32) {
+  Sample { model, record } = sample(seed)
+  (found, wanted) = (reference.solve_long(model, record), reference.solve(model, record))
+  expect are_close(found.filtered, wanted.filtered) and are_close(found.smoothed, wanted.smoothed)
+  expect found.misses.map(miss => miss.is_used) == wanted.misses.map(miss => miss.is_used)
+}
+
+type Vagueness = Int where 0 <= it <= 60
+
+test "drawn records of up to 200 steps are right, whatever the thresholds" (
+  seed: u32,
+  vagueness: Vagueness,
+) {
+  set_time_limit(120s)
+  var rng = random.stream(seed, 1)
+  hardship = Hardship { vagueness: F64(vagueness), distance: 0.0 }
+  var drawn = voyage(seed, rng.between(20, 200), hardship)
+  for edit sensor in drawn.model.sensors { sensor.reject_below = random_threshold(edit rng) }
+  check(drawn)
+}
+
+fn check(drawn: Voyage) {
+  Voyage { model, record } = drawn
+  (found, wanted) = (smooth(model, record), reference.solve_long(model, record))
+  for name, surprises in found.surprises {
+    for at, miss in wanted.misses.filter(each => each.sensor == name) {
+      expect (surprises[at].verdict == :used) == miss.is_used
+      expect surprises[at].distance.is_near(miss.distance, max(miss.distance, 1.0) / 1000.0)
+    }
+  }
+
+  expect worst_miss(found.filtered, wanted.filtered) <= 1.0
+  expect worst_miss(found.smoothed, wanted.smoothed) <= 1.0
+}

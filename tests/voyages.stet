@@ -1,0 +1,142 @@
+// Long records, simulated from random models that have little or no motion noise, so that rounding
+// has time to build up. Both tests and scripts use them.
+import kalman { Estimate, Model, Motion, Reading, Rows, Sensor, Step, diagonal }
+import random { Rng }
+
+pub data Voyage { model: Model, record: List<Step> }
+
+// What makes a voyage hard, in powers of ten: the variance of the start's vague components, and how
+// far its distant ones are from zero. The seed alone decides everything else.
+pub data Hardship { vagueness: F64, distance: F64 }
+
+// Its sensors let in every reading.
+pub fn voyage(seed: Int, length: Size, hardship: Hardship) -> Voyage {
+  var rng = random.new(seed)
+  size = rng.between(1, 5)
+  (far, vague) = (F64(10).pow(hardship.distance), F64(10).pow(hardship.vagueness))
+  state = List.filled_by(size, _ => rng.normal() * one_of(edit rng, [far, far, 1.0, 0.0]))
+  variances = List.filled_by(size, _ => one_of(edit rng, [vague, vague, vague, 1.0, 1.0, 0.0]))
+  model = Model {
+    start: Estimate {
+      mean: List.filled_by(size, i => state[i] + rng.normal() * min(variances[i], 1.0)),
+      covariance: diagonal(variances),
+    },
+    motion: random_motion(edit rng, size, length),
+    sensors: List.filled_by(rng.between(1, 2), i => random_sensor(edit rng, "sensor {i}", size)),
+  }
+
+  Voyage { model, record: simulated(edit rng, model, state, length) }
+}
+
+// A sensor may read at every step, or hardly ever.
+fn simulated(edit rng: Rng, model: Model, start: [F64], length: Size) -> List<Step> {
+  rates = model.sensors.map(_ => if rng.chance(0.6) { 1.0 } else { slow_rate(edit rng, length) })
+  Motion { transition, noise, offset } = model.motion
+  var state = copy start, record = List<Step>()
+  for _ in 0..length {
+    var step = Step {}
+    for at, sensor in model.sensors {
+      values = List.filled_by<F64?>(sensor.observation.size, i => {
+        dot(sensor.observation[i], state) + sensor.noise[i][i].sqrt() * rng.normal()
+      })
+
+      if rng.chance(rates[at]) { step.readings.push(Reading { sensor: sensor.name, values }) }
+    }
+
+    record.push(step)
+    state = List.filled_by(state.size, i => {
+      push = if offset is some(pushes) { pushes[i] } else { 0.0 }
+      dot(transition[i], state) + push + noise[i][i].sqrt() * rng.normal()
+    })
+  }
+
+  record
+}
+
+fn random_sensor(edit rng: Rng, name: Str, size: Size) -> Sensor {
+  observation = List.filled_by(if rng.chance(0.8) { 1 } else { 2 }, _ => {
+    seen = rng.below(size)
+    List.filled_by(size, i => if i == seen or rng.chance(0.4) { weight(edit rng) } else { 0.0 })
+  })
+
+  noise = diagonal(observation.map(_ => F64(10).powi(rng.between(-6, 1))))
+  Sensor { name, observation, noise, reject_below: 0.0 }
+}
+
+fn random_motion(edit rng: Rng, size: Size, length: Size) -> Motion {
+  noisy_share = one_of(edit rng, [0.0, 0.0, 0.5])
+  noises = List.filled_by(size, _ => {
+    if rng.chance(noisy_share) { F64(10).powi(rng.between(-24, 0)) } else { 0.0 }
+  })
+
+  rows = random_transition(edit rng, size, length)
+  var order = List.filled_by(size, i => i)
+  if rng.chance(0.5) { rng.shuffle(edit order) }
+  Motion {
+    transition: order.map(i => order.map(j => rows[i][j])),
+    noise: diagonal(noises),
+    offset: List.filled_by(size, _ => if rng.chance(0.1) { rng.normal() } else { 0.0 }),
+  }
+}
+
+// Each component stays, decays, grows or turns with the next, and may be summed into earlier ones.
+fn random_transition(edit rng: Rng, size: Size, length: Size) -> Rows {
+  var rows = diagonal(List.filled(size, 1.0)), i = 0
+  pace = if rng.chance(0.5) { 1.0 } else { slow_rate(edit rng, length) }
+  changing_share = one_of(edit rng, [0.0, 0.5, 0.8])
+  while i < size {
+    for j in i + 1..size {
+      if rng.chance(0.5) { rows[i][j] = pace * weight(edit rng) }
+    }
+
+    if rng.chance(changing_share) {
+      (decay, growth) = (slow_rate(edit rng, length), 10.0 * rng.float() / F64(length))
+      rows[i][i] = one_of(edit rng, [1.0 - decay, 1.0 + growth, 1.0])
+      if i + 1 < size and rng.chance(0.4) {
+        angle = 3.0 * rng.float().powi(2)
+        (cosine, sine) = (rows[i][i] * angle.cos(), rows[i][i] * angle.sin())
+        (rows[i][i], rows[i][i + 1]) = (cosine, sine)
+        (rows[i + 1][i], rows[i + 1][i + 1]) = (-sine, cosine)
+        i += 1
+      }
+    }
+
+    i += 1
+  }
+
+  rows
+}
+
+// Anything from once a step to once a record.
+fn slow_rate(edit rng: Rng, length: Size) -> F64 { F64(length).pow(-rng.float()) }
+
+fn weight(edit rng: Rng) -> F64 {
+  if rng.chance(0.4) { 1.0 } else { 4.0 * rng.float() - 2.0 }
+}
+
+fn one_of(edit rng: Rng, choices: [F64]) -> F64 { choices[rng.below(choices.size)] }
+
+fn dot(left: [F64], right: [F64]) -> F64 {
+  List.filled_by(left.size, i => left[i] * right[i]).sum()
+}
+
+// Returns the largest error in a mean or a deviation, as a share of what README.md allows: a
+// thousandth of the true deviation, or else the mean's last digits. A deviation that has decayed
+// far below any of a voyage's own is held to less, and so is a component that's known exactly.
+pub fn worst_miss(found: [Estimate], wanted: [Estimate]) -> F64 {
+  require found.size == wanted.size
+
+  var worst = 0.0
+  for step, truth in wanted {
+    for i, mean in truth.mean {
+      // A reference's last digits can leave an exact zero just below zero.
+      deviation = truth.variance(i).abs().sqrt()
+      allowed = max(deviation / 1000.0, if deviation < 1e-150 { 1e-6 } else { 1e-19 })
+      last_digits = mean.abs() * if deviation < 1e-150 { 1e-9 } else { 2.0 * F64.epsilon() }
+      worst = max(worst, (found[step].mean[i] - mean).abs() / max(allowed, last_digits))
+      worst = max(worst, (found[step].deviation(i) - deviation).abs() / allowed)
+    }
+  }
+
+  worst
+}
