@@ -2,11 +2,9 @@
 
 pub module
 
-import ./core/checked { check_model }
 import ./core/long { Long }
 import ./core/pair { Pair }
-import ./core/passes { Filtered, backward, forward }
-import ./core/real { Real }
+import ./core/passes { smooth_in }
 
 // A matrix, written as a list of its rows.
 pub type Rows = List<List<F64>>
@@ -117,11 +115,6 @@ pub fn smooth(model: Model, record: [Step]) -> Reconstruction
   smooth_in<F64>(model, record) catch PrecisionLost(_) {
     smooth_in<Pair>(model, record) catch PrecisionLost(_) { smooth_in<Long>(model, record) }
   }
-}
-
-fn smooth_in<T: Real>(model: Model, record: [Step]) -> Reconstruction {
-  Filtered { beliefs, estimates, surprises } = forward(check_model<T>(model), record)
-  Reconstruction { smoothed: backward(beliefs), filtered: estimates, surprises }
 }
 
 // The input makes no sense. `field` says where, as in "model.sensors[1].noise".

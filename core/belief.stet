@@ -3,6 +3,7 @@
 // distribution of the rows, and once the array is triangular the answer can be read from it.
 import ../kalman { Estimate }
 import ./checked { Motion, Reading, Sensor }
+import ./drift { Drift }
 import ./matrix { Matrix }
 import ./real { Real, floats, magnitude }
 
@@ -18,6 +19,10 @@ pub fn Gaussian.given(self, z: Gaussian<T>) -> Gaussian<T> {
   var mean = copy @mean
   @root.add_product(z.mean, edit mean)
   Gaussian { mean, root: @root.times(z.root) }
+}
+
+pub fn Gaussian.deviation(self, component: Int) -> F64 {
+  @root.dot_rows(component, component).sqrt()
 }
 
 pub fn Gaussian.estimate(self) -> Estimate {
@@ -39,6 +44,7 @@ pub data Belief<T: Real> {
   // How much this step's updates add to its rounding. Each value rounds the state once more, and
   // magnifies the errors by the number of deviations that it was off.
   strain: F64 = 0.0,
+  drift: Drift<T>,
 }
 
 // Moves on to the next step. With F for the transition, S for the state's root and G for the
@@ -46,7 +52,7 @@ pub data Belief<T: Real> {
 //
 //     next state  [F S  G]  is rotated to  [S'            0        ]
 //     this z      [I    0]                 [earlier.root  forgotten]
-pub fn predict<T: Real>(state: Gaussian<T>, motion: Motion<T>) -> Belief<T> {
+pub fn predict<T: Real>(state: Gaussian<T>, drift: Drift<T>, motion: Motion<T>) -> Belief<T> {
   (size, sources) = (state.mean.size, motion.noise_root.width)
   var array = Matrix<T>.zero(2 * size, size + sources)
   array.place(0, 0, motion.transition.times(state.root))
@@ -63,6 +69,7 @@ pub fn predict<T: Real>(state: Gaussian<T>, motion: Motion<T>) -> Belief<T> {
       root: array.block(size, 0, size, size),
     },
     forgotten: array.block(size, size, size, sources),
+    drift: drift.moved(state, motion),
   }
 }
 
@@ -83,7 +90,8 @@ pub fn Belief.update(edit self, reading: Reading<T>) {
   array.place(count + size, count, @earlier.root)
   array.triangularize(count)
 
-  fixed = array.block(0, 0, count, count).solve_lower(@state.residuals(reading))
+  fixed = array.solve_lower(@state.residuals(reading))
+  @drift.update(@state, reading.sensor.observation, array, magnitude(fixed))
   @state.read_from(array, count, fixed)
   @earlier.read_from(array, count + size, fixed)
   @strain += F64(count) + magnitude(fixed)

@@ -83,9 +83,10 @@ pub fn Matrix.add_product(self, vector: [T], edit total: [T]) {
   }
 }
 
-// Returns the x for which this matrix times x is the target. It reads only the lower triangle.
+// Returns the x for which the square at this matrix's top left, times x, is the target. It reads
+// only the lower triangle.
 pub fn Matrix.solve_lower(self, target: [T]) -> List<T> {
-  require @height == target.size, @width >= target.size
+  require @height >= target.size, @width >= target.size
 
   var solution = copy target
   for row in 0..solution.size {

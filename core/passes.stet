@@ -1,14 +1,22 @@
 // The passes over a whole record.
 import ../kalman {
-  Estimate, Overflow, PrecisionLost, Step, Surprise, all_finite, is_fair, steps_read,
+  Estimate, Overflow, PrecisionLost, Reconstruction, Step, Surprise, all_finite, is_fair,
+  steps_read,
 }
 import ./belief { Belief, Gaussian, predict }
-import ./checked { Model, Reading }
+import ./checked { Model, Reading, check_model }
+import ./drift { Drift }
 import ./gate { judge }
 import ./real { Real }
 import ./rounding { Rounding }
 
-pub data Filtered<T: Real> {
+// Runs both passes with one type of number.
+pub fn smooth_in<T: Real>(model: kalman.Model, record: [Step]) -> Reconstruction {
+  Filtered { beliefs, estimates, surprises } = forward(check_model<T>(model), record)
+  Reconstruction { smoothed: backward(beliefs), filtered: estimates, surprises }
+}
+
+data Filtered<T: Real> {
   beliefs: List<Belief<T>>,
   estimates: List<Estimate>,
   surprises: Map<Text, List<Surprise>>,
@@ -16,7 +24,7 @@ pub data Filtered<T: Real> {
 
 // Returns what is known at each step from the readings up to and including its own. It fails
 // with PrecisionLost at the first step for which T has too few digits, in this pass or the next.
-pub fn forward<T: Real>(model: Model<T>, record: [Step]) -> Filtered<T> {
+fn forward<T: Real>(model: Model<T>, record: [Step]) -> Filtered<T> {
   // A reading updates the state if it's marked used, and not otherwise.
   claim before Belief<T>.update(_, taken) {
     last judge<T>(_, taken, _) returned Surprise { verdict: :used, .. }
@@ -48,14 +56,16 @@ pub fn forward<T: Real>(model: Model<T>, record: [Step]) -> Filtered<T> {
   claim if succeeds { all_finite(result.estimates) }
 
   start = Gaussian { mean: model.start_mean, root: model.start_root }
+  no_drift = Drift<T>.zero(start.mean.size)
   var beliefs = List<Belief<T>>(), estimates = List<Estimate>()
   var surprises = Map<Text, List<Surprise>>()
   var rounding = Rounding.new(model)
   for name, _ in model.sensors { surprises[name] = [] }
   for index, step in record {
     before = if index == 0 { start } else { beliefs[index - 1].state }
+    drift = if index == 0 { no_drift } else { beliefs[index - 1].drift }
     motion = model.check_motion_into(step, index)
-    predicted = predict(before, motion)
+    predicted = predict(before, drift, motion)
     belief = take_in(predicted, model.check_readings(step, index), index, edit surprises)
     estimates.push(finite_estimate(belief.state, index))
     rounding.add_step(motion, belief)
@@ -113,7 +123,7 @@ fn take_in<T: Real>(
 }
 
 // Returns what is known at each step from all the readings.
-pub fn backward<T: Real>(beliefs: [Belief<T>]) -> List<Estimate> {
+fn backward<T: Real>(beliefs: [Belief<T>]) -> List<Estimate> {
   claim if succeeds { result.size == beliefs.size and all_finite(result) }
 
   last = beliefs.last() else return []

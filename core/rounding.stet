@@ -3,9 +3,11 @@
 // Each step rounds a component to a share of its size, which is its deviation and its mean. That
 // error stays when later readings shrink the deviation. Worse, it blurs a direction that has been
 // measured with one that hasn't, so a sensor seems to see what it can't. So the errors have to stay
-// far below anything that a sensor, or the estimate itself, can tell apart.
+// far below anything that a sensor, or the estimate itself, can tell apart. So does the drift of
+// the mean, which is its errors added up over the steps.
 import ./belief { Belief }
 import ./checked { Model, Motion }
+import ./matrix { Matrix }
 import ./real { Real, magnitude }
 
 // An answer has to be right to a thousandth of its deviation. This is stricter, since the errors
@@ -76,7 +78,7 @@ pub fn Rounding.add_step<T: Real>(edit self, motion: Motion<T>, belief: Belief<T
 
   for i, edit component in @components {
     component.mean = belief.state.mean[i].float()
-    component.deviation = belief.state.root.dot_rows(i, i).sqrt()
+    component.deviation = belief.state.deviation(i)
   }
 }
 
@@ -100,7 +102,45 @@ pub fn Rounding.is_harmless<T: Real>(self, belief: Belief<T>) -> Bool {
     if not is_negligible<T>(component.peak_deviation * unresolved, sharpest) { return false }
   }
 
-  true
+  @has_harmless_drift(belief)
+}
+
+// Whether the mean's drift is small beside each component's deviation, and beside that of any mix
+// of them, which can be far sharper.
+fn Rounding.has_harmless_drift<T: Real>(self, belief: Belief<T>) -> Bool {
+  var errors = copy belief.drift.errors
+  for i, component in @components {
+    if component.deviation == 0.0 {
+      errors[i] = T.of(0.0)  // It counts once it reaches a component that has some doubt.
+    } else if not (errors[i].float().abs()
+        <= tolerance * detail(component.mean, component.deviation, @finest)) {
+      return false
+    }
+  }
+
+  if @components.all(component => component.deviation == 0.0) { return true }
+  magnitude(blurred(belief.state.root, @finest / sharpening).solve_lower(errors)) <= tolerance
+}
+
+// Returns a lower triangular root that has about this deviation, or more, in every direction.
+fn blurred<T: Real>(root: Matrix<T>, least: F64) -> Matrix<T> {
+  size = root.height
+  if every i in 0..size { root.at(i, i).float().abs() >= least } { return root }
+  Matrix
+    .filled_by(size, 2 * size, (i, j) => {
+      if j < size {
+        root.at(i, j)
+      } else {
+        T.of(if j == size + i { least } else { 0.0 })
+      }
+    })
+    .lower_root()
+}
+
+// What a mean's error is held against. That's its deviation, unless that has shrunk past the last
+// digits of the mean itself, or of the model's finest detail.
+fn detail(mean: F64, deviation: F64, finest: F64) -> F64 {
+  max(deviation, max(1e-13 * mean.abs(), 1e-16 * finest))
 }
 
 // Whether rounding a number of this size leaves this detail intact.

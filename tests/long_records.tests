@@ -1,8 +1,9 @@
 // Rounding mustn't build up, however long the record is.
-import kalman { smooth }
+import kalman { Estimate, Model, Motion, Sensor, Step, smooth }
 import random
 import ./reference
 import ./samples { Sample, are_close, random_threshold, sample }
+import ./scenes { read }
 import ./voyages { Hardship, Voyage, voyage, worst_miss }
 
 test "the reference for long records agrees with the plain one" (seed: u32) {
@@ -38,4 +39,23 @@ fn check(drawn: Voyage) {
 
   expect worst_miss(found.filtered, wanted.filtered) <= 1.0
   expect worst_miss(found.smoothed, wanted.smoothed) <= 1.0
+}
+
+// One component, which rises by this much at each step. A gauge reads it to within about 0.003.
+fn ramp(start: F64, rise: F64, length: Size) -> Voyage {
+  Voyage {
+    model: Model {
+      start: Estimate { mean: [start], covariance: [[1.0]] },
+      motion: Motion { transition: [[1.0]], noise: [[0.0]], offset: [rise] },
+      sensors: [Sensor { name: "gauge", observation: [[1.0]], noise: [[1e-5]] }],
+    },
+    record: List.filled_by(length, step => Step {
+      readings: [read("gauge", start + rise * F64(step) + 0.003 * F64(step).sin())],
+    }),
+  }
+}
+
+// Each sum is rounded the same way, and with no motion noise the readings can't put that right.
+test "a mean that is far from zero doesn't drift" {
+  check(ramp(F64(10).powi(each(6..=11)), 1.51, 2000))
 }

@@ -1,0 +1,77 @@
+// Finds the hardest version of each drawn record that a type of number is trusted with, and holds
+// its answer against the next type's. That's where an estimate of rounding that's too hopeful
+// shows. For a longer search, give it the first seed, the number of seeds and the longest record.
+import kalman { PrecisionLost }
+import random
+import ../core/long { Long }
+import ../core/pair { Pair }
+import ../core/passes { smooth_in }
+import ../core/real { Real }
+import ../tests/voyages { Hardship, Voyage, voyage, worst_miss }
+
+fn main() {
+  numbers = Env.args().map(arg => arg.to_int() else panic("not a number"))
+  if numbers is [first, count, longest] {
+    search<F64, Pair>(first, count, longest)
+    search<Pair, Long>(first, count / 10, longest)
+    return
+  }
+
+  search<F64, Pair>(0, 400, 5000)
+  search<Pair, Long>(0, 30, 1000)
+}
+
+fn search<T: Real, Finer: Real>(first: Int, count: Int, longest: Int) {
+  var misses = List<F64>()
+  for seed in first..first + count {
+    drawn = at_edge<T>(seed, longest) else continue
+    found = smooth_in<T>(drawn.model, drawn.record)
+    wanted = smooth_in<Finer>(drawn.model, drawn.record)
+    miss =
+      max(worst_miss(found.filtered, wanted.filtered), worst_miss(found.smoothed, wanted.smoothed))
+
+    if not (miss <= 1.0) {
+      Console.print("seed {seed} is off by {miss} times what's allowed")
+    }
+
+    misses.push(miss)
+  }
+
+  Console.print(
+    "{misses.size} of {count} records had an edge; the worst used {misses.max() else 0.0}"
+  )
+  if not misses.all(miss => miss <= 1.0) { panic("an answer was wrong, with no failure") }
+  if misses.size < count * 3 / 4 { panic("too many easy records were sent on to more digits") }
+}
+
+// Returns none if even the easiest version needs more digits.
+fn at_edge<T: Real>(seed: Int, longest: Int) -> Voyage? {
+  var rng = random.stream(seed, 1)
+  length = (10.0 * (F64(longest) / 10.0).pow(rng.float().sqrt())).to_int_clamped(1, longest)
+  (vagueness, distance) = match rng.below(4) {
+    0 | 1 => (70.0, 0.0)
+    2 => (0.0, 14.0)
+    else => (70.0 * rng.float(), 14.0 * rng.float())
+  }
+
+  var hardest: Voyage? = none, low = 0.0, high = 1.0, share = 0.0
+  for _ in 0..9 {
+    hardship = Hardship { vagueness: share * vagueness, distance: share * distance }
+    drawn = voyage(seed, length, hardship)
+    if is_trusted<T>(drawn) {
+      (hardest, low) = (drawn, share)
+    } else {
+      if hardest is none { break }
+      high = share
+    }
+
+    share = (low + high) / 2.0
+  }
+
+  hardest
+}
+
+fn is_trusted<T: Real>(drawn: Voyage) -> Bool {
+  _ = smooth_in<T>(drawn.model, drawn.record) catch PrecisionLost(_) { return false }
+  true
+}
