@@ -12,18 +12,19 @@ import ./rounding { Rounding }
 
 // Runs both passes with one type of number.
 pub fn smooth_in<T: Real>(model: kalman.Model, record: [Step]) -> Reconstruction {
-  Filtered { beliefs, estimates, surprises } = forward(check_model<T>(model), record)
-  Reconstruction { smoothed: backward(beliefs), filtered: estimates, surprises }
+  Filtered { beliefs, estimates, surprises, rounding } = forward(check_model<T>(model), record)
+  Reconstruction { smoothed: backward(beliefs, rounding), filtered: estimates, surprises }
 }
 
 data Filtered<T: Real> {
   beliefs: List<Belief<T>>,
   estimates: List<Estimate>,
   surprises: Map<Text, List<Surprise>>,
+  rounding: Rounding,
 }
 
 // Returns what is known at each step from the readings up to and including its own. It fails
-// with PrecisionLost at the first step for which T has too few digits, in this pass or the next.
+// with PrecisionLost at the first step for which T has too few digits.
 fn forward<T: Real>(model: Model<T>, record: [Step]) -> Filtered<T> {
   // A reading updates the state if it's marked used, and not otherwise.
   claim before Belief<T>.update(_, taken) {
@@ -73,7 +74,7 @@ fn forward<T: Real>(model: Model<T>, record: [Step]) -> Filtered<T> {
     beliefs.push(belief)
   }
 
-  Filtered { beliefs, estimates, surprises }
+  Filtered { beliefs, estimates, surprises, rounding }
 }
 
 // Judges a step's readings, and updates the prediction with those that pass. Each is held against
@@ -123,7 +124,7 @@ fn take_in<T: Real>(
 }
 
 // Returns what is known at each step from all the readings.
-fn backward<T: Real>(beliefs: [Belief<T>]) -> List<Estimate> {
+fn backward<T: Real>(beliefs: [Belief<T>], rounding: Rounding) -> List<Estimate> {
   claim if succeeds { result.size == beliefs.size and all_finite(result) }
 
   last = beliefs.last() else return []
@@ -131,7 +132,9 @@ fn backward<T: Real>(beliefs: [Belief<T>]) -> List<Estimate> {
   // No reading follows the last step, so nothing more is known about its z.
   var z = Gaussian<T>.standard(last.state.mean.size), estimates = List<Estimate>()
   for index, belief in reverse beliefs {
-    estimates.push(finite_estimate(belief.state.given(z), index))
+    smoothed = belief.state.given(z)
+    estimates.push(finite_estimate(smoothed, index))
+    if not rounding.spares(belief.state, smoothed) { fail PrecisionLost { step: index } }
     z = belief.look_back(z)
   }
 

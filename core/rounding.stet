@@ -5,7 +5,7 @@
 // measured with one that hasn't, so a sensor seems to see what it can't. So the errors have to stay
 // far below anything that a sensor, or the estimate itself, can tell apart. So does the drift of
 // the mean, which is its errors added up over the steps.
-import ./belief { Belief }
+import ./belief { Belief, Gaussian }
 import ./checked { Model, Motion }
 import ./matrix { Matrix }
 import ./real { Real, magnitude }
@@ -120,6 +120,26 @@ fn Rounding.has_harmless_drift<T: Real>(self, belief: Belief<T>) -> Bool {
 
   if @components.all(component => component.deviation == 0.0) { return true }
   magnitude(blurred(belief.state.root, @finest / sharpening).solve_lower(errors)) <= tolerance
+}
+
+// Whether T has enough digits to get from a filtered state to its smoothed one. The first is
+// rounded at its own size, and the second can be many times sharper.
+pub fn Rounding.spares<T: Real>(self, filtered: Gaussian<T>, smoothed: Gaussian<T>) -> Bool {
+  for i, mean in filtered.mean {
+    deviation = filtered.deviation(i)
+    if deviation == 0.0 { continue }
+
+    // The backward pass has rounded it at several steps by now.
+    size = 10.0 * (mean.float().abs() + deviation)
+    if not is_negligible<T>(
+      size,
+      detail(smoothed.mean[i].float(), smoothed.deviation(i), @finest),
+    ) {
+      return false
+    }
+  }
+
+  true
 }
 
 // Returns a lower triangular root that has about this deviation, or more, in every direction.

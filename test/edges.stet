@@ -1,6 +1,6 @@
 // Finds the hardest version of each drawn record that a type of number is trusted with, and holds
-// its answer against the next type's. That's where an estimate of rounding that's too hopeful
-// shows. For a longer search, give it the first seed, the number of seeds and the longest record.
+// its answer against the next type's. That's where a hopeful estimate of rounding shows. For a
+// longer search, give it the first seed, the number of seeds and the longest record.
 import kalman { PrecisionLost }
 import random
 import ../core/long { Long }
@@ -9,21 +9,24 @@ import ../core/passes { smooth_in }
 import ../core/real { Real }
 import ../tests/voyages { Hardship, Voyage, voyage, worst_miss }
 
+// A longer search found these. Each is wrong in F64s if one of Rounding's checks is left out.
+const hard_seeds = [5602]
+
 fn main() {
   numbers = Env.args().map(arg => arg.to_int() else panic("not a number"))
   if numbers is [first, count, longest] {
-    search<F64, Pair>(first, count, longest)
-    search<Pair, Long>(first, count / 10, longest)
+    search<F64, Pair>(List.filled_by(count, i => first + i), longest)
+    search<Pair, Long>(List.filled_by(count / 20, i => first + i), longest)
     return
   }
 
-  search<F64, Pair>(0, 400, 5000)
-  search<Pair, Long>(0, 30, 1000)
+  search<F64, Pair>(List.filled_by(400, i => i) + hard_seeds, 5000)
+  search<Pair, Long>(List.filled_by(30, i => i), 1000)
 }
 
-fn search<T: Real, Finer: Real>(first: Int, count: Int, longest: Int) {
+fn search<T: Real, Finer: Real>(seeds: [Int], longest: Int) {
   var misses = List<F64>()
-  for seed in first..first + count {
+  for seed in seeds {
     drawn = at_edge<T>(seed, longest) else continue
     found = smooth_in<T>(drawn.model, drawn.record)
     wanted = smooth_in<Finer>(drawn.model, drawn.record)
@@ -37,11 +40,10 @@ fn search<T: Real, Finer: Real>(first: Int, count: Int, longest: Int) {
     misses.push(miss)
   }
 
-  Console.print(
-    "{misses.size} of {count} records had an edge; the worst used {misses.max() else 0.0}"
-  )
+  Console.print("{misses.size} of {seeds.size} records had an edge")
+  Console.print("the worst error was {misses.max() else 0.0} of what's allowed")
   if not misses.all(miss => miss <= 1.0) { panic("an answer was wrong, with no failure") }
-  if misses.size < count * 3 / 4 { panic("too many easy records were sent on to more digits") }
+  if misses.size < seeds.size * 3 / 4 { panic("too many easy records were sent on to more digits") }
 }
 
 // Returns none if even the easiest version needs more digits.
