@@ -13,7 +13,11 @@ import ./rounding { Rounding }
 // Runs both passes with one type of number.
 pub fn smooth_in<T: Real>(model: kalman.Model, record: [Step]) -> Reconstruction {
   Filtered { beliefs, estimates, surprises, rounding } = forward(check_model<T>(model), record)
-  Reconstruction { smoothed: backward(beliefs, rounding), filtered: estimates, surprises }
+  Reconstruction {
+    smoothed: backward(beliefs, estimates, rounding),
+    filtered: estimates,
+    surprises,
+  }
 }
 
 data Filtered<T: Real> {
@@ -68,7 +72,7 @@ fn forward<T: Real>(model: Model<T>, record: [Step]) -> Filtered<T> {
     motion = model.check_motion_into(step, index)
     predicted = predict(before, drift, motion)
     belief = take_in(predicted, model.check_readings(step, index), index, edit surprises)
-    estimates.push(finite_estimate(belief.state, index))
+    estimates.push(finite(belief.state.estimate(), index))
     rounding.add_step(motion, belief)
     if not rounding.is_harmless(belief) { fail PrecisionLost { step: index } }
     beliefs.push(belief)
@@ -124,7 +128,11 @@ fn take_in<T: Real>(
 }
 
 // Returns what is known at each step from all the readings.
-fn backward<T: Real>(beliefs: [Belief<T>], rounding: Rounding) -> List<Estimate> {
+fn backward<T: Real>(
+  beliefs: [Belief<T>],
+  filtered: [Estimate],
+  rounding: Rounding,
+) -> List<Estimate> {
   claim if succeeds { result.size == beliefs.size and all_finite(result) }
 
   last = beliefs.last() else return []
@@ -133,7 +141,7 @@ fn backward<T: Real>(beliefs: [Belief<T>], rounding: Rounding) -> List<Estimate>
   var z = Gaussian<T>.standard(last.state.mean.size), estimates = List<Estimate>()
   for index, belief in reverse beliefs {
     smoothed = belief.state.given(z)
-    estimates.push(finite_estimate(smoothed, index))
+    estimates.push(finite(no_wider(smoothed.estimate(), filtered[index]), index))
     if not rounding.spares(belief.state, smoothed) { fail PrecisionLost { step: index } }
     z = belief.look_back(z)
   }
@@ -142,8 +150,31 @@ fn backward<T: Real>(beliefs: [Belief<T>], rounding: Rounding) -> List<Estimate>
   estimates
 }
 
-fn finite_estimate<T: Real>(state: Gaussian<T>, step: Int) -> Estimate {
-  estimate = state.estimate()
+// Where hindsight adds next to nothing, the rounding of a long record can leave a variance just
+// above the filtered one. This scales such a component back, and keeps its correlations. It hides
+// no more than rounding, since `Rounding.spares` refuses a larger excess.
+fn no_wider(take smoothed: Estimate, filtered: Estimate) -> Estimate {
+  size = smoothed.mean.size
+  if every i in 0..size { smoothed.variance(i) <= filtered.variance(i) } { return smoothed }
+
+  shares = List.filled_by(size, i => {
+    if smoothed.variance(i) <= filtered.variance(i) {
+      1.0
+    } else {
+      filtered.deviation(i) / smoothed.deviation(i)
+    }
+  })
+
+  covariance = List.filled_by(size, i => List.filled_by(size, j => if i == j {
+    min(smoothed.variance(i), filtered.variance(i))
+  } else {
+    smoothed.covariance[i][j] * (shares[i] * shares[j])
+  }))
+
+  Estimate { mean: smoothed.mean, covariance }
+}
+
+fn finite(take estimate: Estimate, step: Int) -> Estimate {
   if not are_finite(estimate.mean) or not estimate.covariance.all(row => are_finite(row)) {
     fail Overflow { step }
   }

@@ -18,6 +18,12 @@ const tolerance = 1e-4
 // the slope of a line.
 const sharpening = 1e6
 
+// The share by which rounding may seem to widen a deviation. It's about 3e-16 for each step.
+const widening = 1e-9
+
+// A deviation below this has lost digits, since its square is subnormal.
+const faintest = 1e-153
+
 pub type Rounding {
   components: List<Component>,
   // The finest detail that the model has described so far, as a deviation. A component's own
@@ -123,20 +129,16 @@ fn Rounding.has_harmless_drift<T: Real>(self, belief: Belief<T>) -> Bool {
 }
 
 // Whether T has enough digits to get from a filtered state to its smoothed one. The first is
-// rounded at its own size, and the second can be many times sharper.
+// rounded at its own size, and the second can be many times sharper, but never wider.
 pub fn Rounding.spares<T: Real>(self, filtered: Gaussian<T>, smoothed: Gaussian<T>) -> Bool {
   for i, mean in filtered.mean {
-    deviation = filtered.deviation(i)
-    if deviation == 0.0 { continue }
+    (before, after) = (filtered.deviation(i), smoothed.deviation(i))
+    if after > max(before * (1.0 + widening), faintest) { return false }
+    if before == 0.0 { continue }
 
     // The backward pass has rounded it at several steps by now.
-    size = 10.0 * (mean.float().abs() + deviation)
-    if not is_negligible<T>(
-      size,
-      detail(smoothed.mean[i].float(), smoothed.deviation(i), @finest),
-    ) {
-      return false
-    }
+    size = 10.0 * (mean.float().abs() + before)
+    if not is_negligible<T>(size, detail(smoothed.mean[i].float(), after, @finest)) { return false }
   }
 
   true

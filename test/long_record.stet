@@ -69,10 +69,7 @@ fn check_run(start_variance: F64, positions: [F64], record: [Step]) {
   var squared_errors = 0.0
   for step, estimate in found.smoothed {
     for i in 0..2 {
-      insist(
-        estimate.variance(i) <= found.filtered[step].variance(i) * (1.0 + 1e-12),
-        "no variance grows",
-      )
+      insist(estimate.variance(i) <= found.filtered[step].variance(i), "no variance grows")
     }
 
     squared_errors += (estimate.mean[0] - positions[step]).powi(2) / estimate.variance(0)

@@ -10,7 +10,7 @@ test "the estimates are those of one Gaussian over the whole record" (seed: u32)
   expect are_close(found.smoothed, wanted.smoothed)
 }
 
-test "smoothing never increases a variance beyond rounding" (seed: u32) {
+test "smoothing never increases a variance" (seed: u32) {
   Sample { model, record } = sample(seed)
   expect never_widens(smooth(model, record))
 }

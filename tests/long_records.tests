@@ -1,9 +1,9 @@
 // Rounding mustn't build up, however long the record is.
-import kalman { Estimate, Model, Motion, Sensor, Step, smooth }
+import kalman { Estimate, Model, Motion, Sensor, Step, diagonal, smooth }
 import random
 import ./reference
-import ./samples { Sample, are_close, random_threshold, sample }
-import ./scenes { read }
+import ./samples { Sample, are_close, never_widens, random_threshold, sample }
+import ./scenes { moving_point, read }
 import ./voyages { Hardship, Voyage, voyage, worst_miss }
 
 test "the reference for long records agrees with the plain one" (seed: u32) {
@@ -39,6 +39,7 @@ fn check(drawn: Voyage) {
 
   expect worst_miss(found.filtered, wanted.filtered) <= 1.0
   expect worst_miss(found.smoothed, wanted.smoothed) <= 1.0
+  expect never_widens(found)
 }
 
 // One component, which rises by this much at each step. A gauge reads it to within about 0.003.
@@ -58,4 +59,14 @@ fn ramp(start: F64, rise: F64, length: Size) -> Voyage {
 // Each sum is rounded the same way, and with no motion noise the readings can't put that right.
 test "a mean that is far from zero doesn't drift" {
   check(ramp(F64(10).powi(each(6..=11)), 1.51, 2000))
+}
+
+// Hindsight says next to nothing about the direction that the sensor never sees, so there the
+// rounding of 50,000 steps once came out on top, by 3 parts in 10^11.
+test "no variance grows in a long record that never sees one direction" {
+  set_time_limit(120s)
+  var model = moving_point(0.6, 0.8)
+  model.start.covariance = diagonal(List.filled(4, 100.0))
+  model.sensors.truncate(1)
+  expect never_widens(smooth(model, List.filled(50_000, Step { readings: [read("a", 0.0)] })))
 }

@@ -89,13 +89,11 @@ fn numbers(estimate: Estimate) -> List<F64> {
   estimate.mean + estimate.covariance.flat_map(row => row)
 }
 
-// Whether each smoothed variance is between zero and the filtered one, give or take rounding.
+// Whether each smoothed variance is between zero and the filtered one.
 pub fn never_widens(found: Reconstruction) -> Bool {
   for step, after in found.smoothed {
     for i in 0..after.mean.size {
-      if not (0.0 <= after.variance(i) <= found.filtered[step].variance(i) * (1.0 + 1e-12)) {
-        return false
-      }
+      if not (0.0 <= after.variance(i) <= found.filtered[step].variance(i)) { return false }
     }
   }
 
