@@ -1,13 +1,25 @@
 // A floating-point number with about 300 decimal digits. It's slow, and only extreme models need
 // it.
+
+must only panic explicitly
+
 import big { Integer }
 import ./real { Real }
 
 const bits = 1024
 
-// The number is digits * 2^exponent. A NaN or an infinity has no digits.
-pub type Long { digits: Integer?, exponent: Int }
+// Past this, a number overflows or becomes zero, as an F64 does past 1024.
+const exponent_limit = 1 << 40
 
+type Exponent = Int where -exponent_limit <= it <= exponent_limit
+
+// The number is digits * 2^exponent. A NaN or an infinity has no digits.
+pub type Long { digits: Integer?, exponent: Exponent }
+
+// Any sum of a few exponents and lengths in bits.
+type Shift = Int where -(1 << 56) <= it <= 1 << 56
+
+const zero = Long { digits: Integer.from_int(0), exponent: 0 }
 const not_finite = Long { digits: none, exponent: 0 }
 
 pub Long is Real {
@@ -66,13 +78,14 @@ pub Long is Real {
   }
 }
 
-fn trimmed(digits: Integer, exponent: Int) -> Long {
-  if digits.is_zero() { return Long { digits, exponent: 0 } }
+fn trimmed(digits: Integer, exponent: Shift) -> Long {
   dropped = max(digits.magnitude.bit_length() - bits, 0)
+  if digits.is_zero() or exponent + dropped < -exponent_limit { return zero }
+  if exponent + dropped > exponent_limit { return not_finite }
   Long { digits: digits.shr(dropped), exponent: exponent + dropped }
 }
 
 // Multiplies by a power of 2, rounding down.
-fn shifted(digits: Integer, power: Int) -> Integer {
+fn shifted(digits: Integer, power: Shift) -> Integer {
   if power >= 0 { digits.shl(power) } else { digits.shr(-power) }
 }

@@ -1,35 +1,60 @@
 // The few operations on dense matrices that a square-root smoother needs.
+
+must only panic explicitly
+
 import ./real { Real }
 
 // The cells are stored a column at a time, since most of the work is rotating pairs of columns.
 pub type Matrix<T: Real> { pub readonly height: Size, pub readonly width: Size, cells: List<T> }
+  where cells.size == height * width
 
-pub fn Matrix.zero(height: Size, width: Size) -> Matrix<T> {
-  Matrix { height, width, cells: List.filled(height * width, T.of(0.0)) }
+pub fn Matrix.zero(height: Int, width: Int) -> Matrix<T> {
+  require height >= 0, width >= 0
+  claim result.height == height and result.width == width
+
+  count = height.checked_mul(width) else out_of_memory()
+  if max(height, width) > Size.largest() { out_of_memory() }
+  Matrix { height, width, cells: List.filled(count, T.of(0.0)) }
 }
 
 // Makes a matrix from a function of the row and the column.
-pub fn Matrix.filled_by(height: Size, width: Size, cell: fn(Int, Int) -> T) -> Matrix<T> {
+pub inline fn Matrix.filled_by(height: Int, width: Int, cell: fn(Int, Int) -> T) -> Matrix<T> {
+  require height >= 0, width >= 0
+  claim result.height == height and result.width == width
+
   var matrix = Matrix<T>.zero(height, width)
   for column in 0..width {
-    for row in 0..height { matrix.cells[column * height + row] = cell(row, column) }
+    for row in 0..height { matrix.set(row, column, cell(row, column)) }
   }
 
   matrix
 }
 
 pub fn Matrix.identity(size: Size) -> Matrix<T> {
+  claim result.height == size and result.width == size
+
   Matrix.filled_by(size, size, (row, column) => T.of(if row == column { 1.0 } else { 0.0 }))
 }
 
 // The width is given since there may be no row to take it from.
 pub fn Matrix.of_rows(rows: [List<F64>], width: Size) -> Matrix<T> {
   require rows.all(row => row.size == width)
+  claim result.height == rows.size and result.width == width
 
   Matrix.filled_by(rows.size, width, (row, column) => T.of(rows[row][column]))
 }
 
-pub fn Matrix.at(self, row: Int, column: Int) -> T { @cells.chunk(column, @height)[row] }
+pub fn Matrix.at(self, row: Int, column: Int) -> T {
+  require 0 <= row < @height, 0 <= column < @width
+
+  @cells[column * @height + row]
+}
+
+pub fn Matrix.set(edit self, row: Int, column: Int, take cell: T) {
+  require 0 <= row < @height, 0 <= column < @width
+
+  @cells[column * @height + row] = cell
+}
 
 pub fn Matrix.all(self, holds: fn(F64) -> Bool) -> Bool { @cells.all(cell => holds(cell.float())) }
 
@@ -37,32 +62,40 @@ pub fn Matrix.is_finite(self) -> Bool { @all(cell => cell.is_finite()) }
 
 // Copies out the part whose first cell is at (top, left).
 pub fn Matrix.block(self, top: Size, left: Size, height: Size, width: Size) -> Matrix<T> {
+  require top + height <= @height, left + width <= @width
+  claim result.height == height and result.width == width
+
   Matrix.filled_by(height, width, (row, column) => @at(top + row, left + column))
 }
 
 pub fn Matrix.rows_where(self, is_kept: [Bool]) -> Matrix<T> {
   require is_kept.size == @height
+  claim result.height == is_kept.count(kept => kept) and result.width == @width
 
-  var cells = List<T>()
-  for column in 0..@width {
-    for row, cell in @cells.chunk(column, @height) {
-      if is_kept[row] { cells.push(cell) }
-    }
+  var part = Matrix<T>.zero(is_kept.count(kept => kept), @width), next = 0
+  for row in 0..@height {
+    invariant next == is_kept[..row].count(kept => kept)
+
+    if not is_kept[row] { continue }
+    for column in 0..@width { part.set(next, column, @at(row, column)) }
+    next += 1
   }
 
-  Matrix { height: is_kept.count(kept => kept), width: @width, cells }
+  part
 }
 
 // Overwrites the part whose first cell is at (top, left).
 pub fn Matrix.place(edit self, top: Size, left: Size, block: Matrix<T>) {
+  require top + block.height <= @height, left + block.width <= @width
+
   for column in 0..block.width {
-    edit target = @cells.chunk(left + column, @height)
-    for row, cell in block.cells.chunk(column, block.height) { target[top + row] = cell }
+    for row in 0..block.height { @set(top + row, left + column, block.at(row, column)) }
   }
 }
 
 pub fn Matrix.times(self, other: Matrix<T>) -> Matrix<T> {
   require @width == other.height
+  claim result.height == @height and result.width == other.width
 
   var product = Matrix<T>.zero(@height, other.width)
   for column in 0..other.width {
@@ -87,6 +120,7 @@ pub fn Matrix.add_product(self, vector: [T], edit total: [T]) {
 // only the lower triangle.
 pub fn Matrix.solve_lower(self, target: [T]) -> List<T> {
   require @height >= target.size, @width >= target.size
+  claim result.size == target.size
 
   var solution = copy target
   for row in 0..solution.size {
@@ -139,6 +173,8 @@ fn rotate<T: Real>(edit kept: [T], edit cleared: [T]) {
 
 // This is for reporting variances, so an F64's digits are enough.
 pub fn Matrix.dot_rows(self, first: Int, second: Int) -> F64 {
+  require 0 <= first < @height, 0 <= second < @height
+
   var total = 0.0
   for column in 0..@width {
     total += @at(first, column).float() * @at(second, column).float()
@@ -149,9 +185,12 @@ pub fn Matrix.dot_rows(self, first: Int, second: Int) -> F64 {
 
 // Returns the square, lower triangular matrix whose rows have the same dot products as this one's.
 pub fn Matrix.lower_root(take self) -> Matrix<T> {
+  claim result.height == old @height and result.width == old @height
+
   @triangularize(@height)
-  @cells.truncate(@height * @height)
-  @cells.grow_to(@height * @height, T.of(0.0))
-  @width = @height
-  self
+  count = @height.checked_mul(@height) else out_of_memory()
+  var cells = take @cells
+  cells.truncate(count)
+  cells.grow_to(count, T.of(0.0))
+  Matrix { height: @height, width: @height, cells }
 }

@@ -66,3 +66,10 @@ fn check_edges<T: Real>() {
     expect not wild.plus(one).times(huge).float().is_finite()
   }
 }
+
+// Each square doubles the exponent, which no Int could hold for long.
+test "a Long overflows and underflows, and doesn't panic" {
+  var huge = Long.of(1e300), tiny = Long.of(1e-300)
+  for _ in 0..100 { (huge, tiny) = (huge.times(huge), tiny.times(tiny)) }
+  expect not huge.float().is_finite() and tiny.plus(Long.of(1.0)).float() == 1.0
+}
