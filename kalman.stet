@@ -2,9 +2,13 @@
 
 pub module
 
+must only panic explicitly
+
+import ./core/checked { check_model }
 import ./core/long { Long }
 import ./core/pair { Pair }
-import ./core/passes { smooth_in }
+import ./core/passes { Filtered, backward, forward }
+import ./core/real { Real }
 
 // A matrix, written as a list of its rows.
 pub type Rows = List<List<F64>>
@@ -12,10 +16,18 @@ pub type Rows = List<List<F64>>
 // What is known of the state: its most likely value, and how uncertain that is.
 pub data Estimate { mean: List<F64>, covariance: Rows }
 
-pub fn Estimate.variance(self, component: Int) -> F64 { @covariance[component][component] }
+pub fn Estimate.variance(self, component: Int) -> F64 {
+  require 0 <= component < @covariance.size, component < @covariance[component].size
+
+  @covariance[component][component]
+}
 
 // Returns a component's standard deviation.
-pub fn Estimate.deviation(self, component: Int) -> F64 { @variance(component).sqrt() }
+pub fn Estimate.deviation(self, component: Int) -> F64 {
+  require 0 <= component < @covariance.size, component < @covariance[component].size
+
+  @variance(component).sqrt()
+}
 
 // How the state gets from one step to the next: next = transition * state + offset + an error whose
 // covariance is `noise`. The noise may be zero, in some directions or in all. The offset is a known
@@ -87,6 +99,12 @@ pub fn smooth(model: Model, record: [Step]) -> Reconstruction
 
   claim if succeeds { all_finite(result.smoothed) and all_finite(result.filtered) }
 
+  // Each estimate has a mean for each of the state's components, and a square covariance.
+  claim if succeeds {
+    all_sized(result.smoothed, model.start.mean.size)
+      and all_sized(result.filtered, model.start.mean.size)
+  }
+
   // Each sensor has a record, with one surprise for each of its readings at each step.
   claim if succeeds {
     every sensor in model.sensors { result.surprises.has(sensor.name) }
@@ -112,8 +130,29 @@ pub fn smooth(model: Model, record: [Step]) -> Reconstruction
   }
 
   // More digits are slower, so each type of number is only tried once the last has too few.
-  smooth_in<F64>(model, record) catch PrecisionLost(_) {
-    smooth_in<Pair>(model, record) catch PrecisionLost(_) { smooth_in<Long>(model, record) }
+  smooth_with(:f64, model, record) catch PrecisionLost(_) {
+    smooth_with(:pair, model, record) catch PrecisionLost(_) { smooth_with(:long, model, record) }
+  }
+}
+
+// The types of number that the passes can use.
+internal type Digits = f64 | pair | long
+
+// Runs both passes with one type of number.
+internal fn smooth_with(digits: Digits, model: Model, record: [Step]) -> Reconstruction {
+  match digits {
+    :f64 => smooth_in<F64>(model, record)
+    :pair => smooth_in<Pair>(model, record)
+    :long => smooth_in<Long>(model, record)
+  }
+}
+
+fn smooth_in<T: Real>(model: Model, record: [Step]) -> Reconstruction {
+  Filtered { beliefs, estimates, surprises, rounding } = forward(check_model<T>(model), record)
+  Reconstruction {
+    smoothed: backward(beliefs, estimates, rounding),
+    filtered: estimates,
+    surprises,
   }
 }
 
@@ -184,6 +223,18 @@ internal spec fn all_finite(estimates: [Estimate]) -> Bool {
       every number in row { number.is_finite() }
     }
   }
+}
+
+internal spec fn has_shape(rows: [List<F64>], height: Int, width: Int) -> Bool {
+  rows.size == height and every row in rows { row.size == width }
+}
+
+internal spec fn has_size(estimate: Estimate, size: Int) -> Bool {
+  estimate.mean.size == size and has_shape(estimate.covariance, size, size)
+}
+
+internal spec fn all_sized(estimates: [Estimate], size: Int) -> Bool {
+  every estimate in estimates { has_size(estimate, size) }
 }
 
 // The step of each of a sensor's readings, in the record's order.

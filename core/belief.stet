@@ -1,7 +1,7 @@
 // The arithmetic of one step. Each operation lays out some variables as the rows of an array, whose
 // columns are independent standard normal variables. Rotating the columns doesn't change the joint
 // distribution of the rows, and once the array is triangular the answer can be read from it.
-import ../kalman { Estimate }
+import ../kalman { Estimate, has_size }
 import ./checked { Motion, Reading, Sensor }
 import ./drift { Drift }
 import ./matrix { Matrix }
@@ -9,23 +9,33 @@ import ./real { Real, floats, magnitude }
 
 // The distribution of mean + root * z, where z is a vector of standard normal variables.
 pub data Gaussian<T: Real> { mean: List<T>, root: Matrix<T> }
+  where root.height == mean.size and root.width == mean.size
 
 pub fn Gaussian.standard(size: Size) -> Gaussian<T> {
+  claim result.mean.size == size
+
   Gaussian { mean: List.filled(size, T.of(0.0)), root: Matrix<T>.identity(size) }
 }
 
 // Returns the distribution that this one has if z turns out to have the one that's given.
 pub fn Gaussian.given(self, z: Gaussian<T>) -> Gaussian<T> {
+  require z.mean.size == @mean.size
+  claim result.mean.size == @mean.size
+
   var mean = copy @mean
   @root.add_product(z.mean, edit mean)
   Gaussian { mean, root: @root.times(z.root) }
 }
 
 pub fn Gaussian.deviation(self, component: Int) -> F64 {
+  require 0 <= component < @mean.size
+
   @root.dot_rows(component, component).sqrt()
 }
 
 pub fn Gaussian.estimate(self) -> Estimate {
+  claim has_size(result, @mean.size)
+
   size = @mean.size
   Estimate {
     mean: floats(@mean),
@@ -46,6 +56,9 @@ pub data Belief<T: Real> {
   strain: F64 = 0.0,
   drift: Drift<T>,
 }
+  where earlier.mean.size == state.mean.size
+    and forgotten.height == state.mean.size
+    and drift.errors.size == state.mean.size
 
 // Moves on to the next step. With F for the transition, S for the state's root and G for the
 // noise's,
@@ -53,6 +66,9 @@ pub data Belief<T: Real> {
 //     next state  [F S  G]  is rotated to  [S'            0        ]
 //     this z      [I    0]                 [earlier.root  forgotten]
 pub fn predict<T: Real>(state: Gaussian<T>, drift: Drift<T>, motion: Motion<T>) -> Belief<T> {
+  require drift.errors.size == state.mean.size, motion.offset.size == state.mean.size
+  claim result.state.mean.size == state.mean.size
+
   (size, sources) = (state.mean.size, motion.noise_root.width)
   var array = Matrix<T>.zero(2 * size, size + sources)
   array.place(0, 0, motion.transition.times(state.root))
@@ -82,6 +98,9 @@ pub fn predict<T: Real>(state: Gaussian<T>, drift: Drift<T>, motion: Motion<T>) 
 //
 // The reading fixes the variables of the first columns, and says nothing about the others.
 pub fn Belief.update(edit self, reading: Reading<T>) {
+  require reading.sensor.observation.width == @state.mean.size
+  claim @state.mean.size == old @state.mean.size
+
   (count, size) = (reading.values.size, @state.mean.size)
   var array = Matrix<T>.zero(count + 2 * size, count + size)
   array.place(0, 0, reading.sensor.noise_root)
@@ -99,6 +118,9 @@ pub fn Belief.update(edit self, reading: Reading<T>) {
 
 // Reads this variable's rows of a rotated array, given the values of the first columns' variables.
 fn Gaussian.read_from(edit self, array: Matrix<T>, top: Size, fixed: [T]) {
+  require top + @mean.size <= array.height, fixed.size + @mean.size <= array.width
+  claim @mean.size == old @mean.size
+
   size = @mean.size
   array.block(top, 0, size, fixed.size).add_product(fixed, edit @mean)
   @root = array.block(top, fixed.size, size, size)
@@ -109,6 +131,9 @@ fn Gaussian.read_from(edit self, array: Matrix<T>, top: Size, fixed: [T]) {
 // rows [earlier.root  forgotten] only ever lose columns of a rotation, so z never has more than its
 // original variance of 1 in any direction. That's why smoothing can't increase a variance.
 pub fn Belief.look_back(self, z: Gaussian<T>) -> Gaussian<T> {
+  require z.mean.size == @state.mean.size
+  claim result.mean.size == z.mean.size
+
   size = z.mean.size
   known = @earlier.given(z)
   var array = Matrix<T>.zero(size, size + @forgotten.width)
@@ -119,6 +144,9 @@ pub fn Belief.look_back(self, z: Gaussian<T>) -> Gaussian<T> {
 
 // Returns each of a reading's values less the one that was expected.
 pub fn Gaussian.residuals(self, reading: Reading<T>) -> List<T> {
+  require reading.sensor.observation.width == @mean.size
+  claim result.size == reading.values.size
+
   var expected = List.filled(reading.values.size, T.of(0.0))
   reading.sensor.observation.add_product(@mean, edit expected)
   List.filled_by(expected.size, i => T.of(reading.values[i]).minus(expected[i]))
@@ -126,6 +154,9 @@ pub fn Gaussian.residuals(self, reading: Reading<T>) -> List<T> {
 
 // Returns the lower triangular root of the covariance that a sensor's residuals should have.
 pub fn Gaussian.residual_root(self, sensor: Sensor<T>) -> Matrix<T> {
+  require sensor.observation.width == @mean.size
+  claim result.height == sensor.observation.height and result.width == result.height
+
   count = sensor.observation.height
   var array = Matrix<T>.zero(count, count + @mean.size)
   array.place(0, 0, sensor.noise_root)

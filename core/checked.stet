@@ -1,20 +1,29 @@
 // Checks what the caller passed, and puts it in the form that the passes use.
 import ../kalman { Invalid }
+import ./belief { Gaussian }
 import ./covariance
 import ./matrix { Matrix }
 import ./real { Real, widened }
 
 pub data Motion<T: Real> { transition: Matrix<T>, offset: List<T>, noise_root: Matrix<T> }
+  where transition.height == offset.size
+    and transition.width == offset.size
+    and noise_root.height == offset.size
 
 // The root is square and lower triangular, with no zero on its diagonal.
 pub data Sensor<T: Real> { observation: Matrix<T>, noise_root: Matrix<T>, reject_below: F64 }
+  where noise_root.height == observation.height and noise_root.width == observation.height
 
-pub data Model<T: Real> {
-  start_mean: List<T>,
-  start_root: Matrix<T>,
+pub type Model<T: Real> {
+  pub readonly start: Gaussian<T>,
   motion: Motion<T>,
-  sensors: Map<Text, Sensor<T>>,
+  pub readonly sensors: Map<Text, Sensor<T>>,
 }
+  claim @motion.offset.size == @start.mean.size
+  claim every _, sensor in @sensors { sensor.observation.width == @start.mean.size }
+
+// Returns how many components the state has.
+pub fn Model.size(self) -> Size { @start.mean.size }
 
 // The values that a reading has, with the part of its sensor that saw them. `is_present` says which
 // of the whole sensor's values they are.
@@ -24,8 +33,11 @@ pub data Reading<T: Real> {
   values: List<F64>,
   sensor: Sensor<T>,
 }
+  where values.size == sensor.observation.height
+    and values.size == is_present.count(present => present)
 
 pub fn check_model<T: Real>(model: kalman.Model) -> Model<T> fails Invalid {
+  claim if succeeds { result.size() == model.start.mean.size }
   claim if succeeds {
     every sensor in model.sensors { result.has_threshold(sensor.name, sensor.reject_below) }
   }
@@ -37,6 +49,12 @@ pub fn check_model<T: Real>(model: kalman.Model) -> Model<T> fails Invalid {
 
   var sensors = Map<Text, Sensor<T>>()
   for index, sensor in model.sensors {
+    invariant every _, checked in sensors { checked.observation.width == size }
+    invariant every given in model.sensors[..index] {
+      sensors.get(given.name) is some(checked)
+        and identical(checked.reject_below, given.reject_below)
+    }
+
     field = "model.sensors[{index}]"
     if sensors.has(sensor.name) {
       fail Invalid { field: "{field}.name", fault: :repeated_name(sensor.name) }
@@ -46,8 +64,7 @@ pub fn check_model<T: Real>(model: kalman.Model) -> Model<T> fails Invalid {
   }
 
   Model {
-    start_mean: widened(model.start.mean),
-    start_root: start_root.lower_root(),
+    start: Gaussian { mean: widened(model.start.mean), root: start_root.lower_root() },
     motion,
     sensors,
   }
@@ -55,7 +72,9 @@ pub fn check_model<T: Real>(model: kalman.Model) -> Model<T> fails Invalid {
 
 // Returns the motion that leads to the step at this index.
 pub fn Model.check_motion_into(self, step: kalman.Step, index: Int) -> Motion<T> fails Invalid {
-  size = @start_mean.size
+  claim if succeeds { result.offset.size == @size() }
+
+  size = @size()
   if step.motion is some(own) { return check_motion(own, size, "record[{index}].motion") }
   if index > 0 { return @motion }
 
@@ -79,6 +98,10 @@ pub fn Model.check_readings(self, step: kalman.Step, index: Int) -> List<Reading
   }
 
   claim if succeeds { @has_thresholds_of(result) }
+  claim if succeeds { all_see(result, @size()) }
+  claim if succeeds {
+    every reading in result { @sensors.has(reading.name) }
+  }
 
   var readings = List<Reading<T>>()
   for position, reading in step.readings {
@@ -106,6 +129,8 @@ pub fn Model.check_readings(self, step: kalman.Step, index: Int) -> List<Reading
 
 // Returns a sensor that has only some of this one's values.
 fn Sensor.narrowed(self, is_kept: [Bool]) -> Sensor<T> {
+  require is_kept.size == @observation.height
+
   Sensor {
     observation: @observation.rows_where(is_kept),
     noise_root: @noise_root.rows_where(is_kept).lower_root(),
@@ -114,6 +139,8 @@ fn Sensor.narrowed(self, is_kept: [Bool]) -> Sensor<T> {
 }
 
 fn check_motion<T: Real>(motion: kalman.Motion, size: Size, field: Str) -> Motion<T> {
+  claim if succeeds { result.offset.size == size }
+
   offset = motion.offset else List.filled(size, 0.0)
   check_vector(offset, size, "{field}.offset")
   Motion {
@@ -124,6 +151,9 @@ fn check_motion<T: Real>(motion: kalman.Motion, size: Size, field: Str) -> Motio
 }
 
 fn check_sensor<T: Real>(sensor: kalman.Sensor, size: Size, field: Str) -> Sensor<T> {
+  claim if succeeds { result.observation.width == size }
+  claim if succeeds { identical(result.reject_below, sensor.reject_below) }
+
   count = sensor.observation.size
   observation = check_matrix<T>(sensor.observation, count, size, "{field}.observation")
   noise_root = check_covariance<T>(sensor.noise, count, "{field}.noise")
@@ -138,11 +168,15 @@ fn check_sensor<T: Real>(sensor: kalman.Sensor, size: Size, field: Str) -> Senso
 }
 
 fn check_vector(vector: [F64], size: Size, field: Str) {
+  claim if succeeds { vector.size == size }
+
   if vector.size != size { fail Invalid { field, fault: :wrong_size(size) } }
   if not vector.all(cell => cell.is_finite()) { fail Invalid { field, fault: :not_finite } }
 }
 
 fn check_matrix<T: Real>(rows: [List<F64>], height: Size, width: Size, field: Str) -> Matrix<T> {
+  claim if succeeds { result.height == height and result.width == width }
+
   if rows.size != height or not rows.all(row => row.size == width) {
     fail Invalid { field, fault: :wrong_shape(height, width) }
   }
@@ -154,6 +188,8 @@ fn check_matrix<T: Real>(rows: [List<F64>], height: Size, width: Size, field: St
 
 // Returns the covariance's root.
 fn check_covariance<T: Real>(rows: [List<F64>], size: Size, field: Str) -> Matrix<T> {
+  claim if succeeds { result.height == size }
+
   matrix = check_matrix<T>(rows, size, size, field)
   if not covariance.is_symmetric(matrix) { fail Invalid { field, fault: :not_symmetric } }
   covariance.root(matrix) else fail Invalid { field, fault: :not_semidefinite }
@@ -165,4 +201,9 @@ pub spec fn Model.has_threshold(self, name: Str, reject_below: F64) -> Bool {
 
 pub spec fn Model.has_thresholds_of(self, readings: [Reading<T>]) -> Bool {
   every reading in readings { @has_threshold(reading.name, reading.sensor.reject_below) }
+}
+
+// Whether each reading is of a state that has this many components.
+pub spec fn all_see<T: Real>(readings: [Reading<T>], size: Int) -> Bool {
+  every reading in readings { reading.sensor.observation.width == size }
 }

@@ -9,6 +9,8 @@ import ./real { Real }
 const slack = 1e-9
 
 pub fn is_symmetric<T: Real>(matrix: Matrix<T>) -> Bool {
+  require matrix.height == matrix.width
+
   for i in 0..matrix.height {
     for j in 0..i {
       scale = matrix.at(i, i).float().abs().sqrt() * matrix.at(j, j).float().abs().sqrt()
@@ -25,6 +27,9 @@ pub fn is_symmetric<T: Real>(matrix: Matrix<T>) -> Bool {
 // isn't positive semidefinite. It's worked out with at least a Pair's digits, since subtracting
 // variances in F64s would spoil the small difference that a correlation near 1 leaves.
 pub fn root<T: Real>(covariance: Matrix<T>) -> Matrix<T>? {
+  require covariance.height == covariance.width
+  claim if result is some(found) { found.height == covariance.height }
+
   if T.epsilon <= Pair.epsilon { return factor(covariance) }
   through_floats<Pair, T>(try factor(through_floats<T, Pair>(covariance)))
 }
@@ -37,11 +42,15 @@ fn through_floats<From: Real, To: Real>(matrix: Matrix<From>) -> Matrix<To> {
 // on the unit of each component.
 fn factor<T: Real>(covariance: Matrix<T>) -> Matrix<T>? {
   require covariance.height == covariance.width
+  claim if result is some(found) { found.height == covariance.height }
 
   size = covariance.height
   deviations = List.filled_by(size, i => covariance.at(i, i).square_root())
   var unexplained = try correlations(covariance, deviations), columns = List<List<T>>()
   for _ in 0..size {
+    invariant unexplained.height == size and unexplained.width == size
+    invariant columns.all(column => column.size == size)
+
     pivot = largest_diagonal(unexplained)
     variance = unexplained.at(pivot, pivot)
 
@@ -67,6 +76,11 @@ fn factor<T: Real>(covariance: Matrix<T>) -> Matrix<T>? {
 
 // Returns none if a variance is negative, or if a component with no variance has a covariance.
 fn correlations<T: Real>(covariance: Matrix<T>, deviations: [T]) -> Matrix<T>? {
+  require covariance.height == deviations.size, covariance.width == deviations.size
+  claim if result is some(found) {
+    found.height == deviations.size and found.width == deviations.size
+  }
+
   scaled = Matrix.filled_by(deviations.size, deviations.size, (i, j) => {
     cell = covariance.at(max(i, j), min(i, j))
     if cell.float() == 0.0 {
@@ -80,6 +94,9 @@ fn correlations<T: Real>(covariance: Matrix<T>, deviations: [T]) -> Matrix<T>? {
 }
 
 fn largest_diagonal<T: Real>(matrix: Matrix<T>) -> Int {
+  require matrix.height == matrix.width, matrix.height > 0
+  claim 0 <= result < matrix.height
+
   var largest = 0
   for i in 1..matrix.height {
     if matrix.at(i, i).float() > matrix.at(largest, largest).float() { largest = i }

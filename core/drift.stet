@@ -9,10 +9,17 @@ import ./real { Real }
 // How far off each component of a mean would be, if every rounding made things worse.
 pub data Drift<T: Real> { errors: List<T> }
 
-pub fn Drift.zero(size: Size) -> Drift<T> { Drift { errors: List.filled(size, T.of(0.0)) } }
+pub fn Drift.zero(size: Size) -> Drift<T> {
+  claim result.errors.size == size
+
+  Drift { errors: List.filled(size, T.of(0.0)) }
+}
 
 // Returns the drift once this state has been moved on.
 pub fn Drift.moved(self, state: Gaussian<T>, motion: Motion<T>) -> Drift<T> {
+  require state.mean.size == @errors.size, motion.offset.size == @errors.size
+  claim result.errors.size == @errors.size
+
   var moved = Drift<T>.zero(@errors.size)
   motion.transition.add_product(@errors, edit moved.errors)
   for i, offset in motion.offset { moved.round_at(i, offset.float().abs()) }
@@ -35,6 +42,10 @@ pub fn Drift.update(
   array: Matrix<T>,
   strain: F64,
 ) {
+  require state.mean.size == @errors.size, observation.width == @errors.size
+  require array.height >= observation.height + @errors.size, array.width >= observation.height
+  claim @errors.size == old @errors.size
+
   var seen = List.filled(observation.height, T.of(0.0))
   observation.add_product(@errors, edit seen)
   shifts = array.solve_lower(seen)
@@ -49,6 +60,9 @@ pub fn Drift.update(
 
 // Adds the rounding of a number of this size to one component.
 fn Drift.round_at(edit self, i: Size, size: F64) {
+  require i < @errors.size
+  claim @errors.size == old @errors.size
+
   // Equal errors in two components would be invisible to a sensor that reads their difference.
   unevenness = 1.0 + 1.0 / (1.7 + F64(i))
   sign = if @errors[i].float() < 0.0 { -1.0 } else { 1.0 }

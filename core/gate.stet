@@ -6,6 +6,7 @@ import ./chi_square { chance_beyond }
 import ./real { Real, floats }
 
 pub fn judge<T: Real>(predicted: Gaussian<T>, reading: Reading<T>, step: Int) -> Surprise {
+  require reading.sensor.observation.width == predicted.mean.size
   claim if succeeds { is_fair(result, reading.sensor.reject_below) }
 
   residuals = predicted.residuals(reading)
@@ -37,7 +38,7 @@ fn length(vector: [F64]) -> F64 {
 }
 
 // Lines up a number for each present value with the sensor's whole list of values.
-fn with_gaps(is_present: [Bool], number: fn(Int) -> F64) -> List<F64?> {
+inline fn with_gaps(is_present: [Bool], number: fn(Int) -> F64) -> List<F64?> {
   var numbers = List<F64?>(), next = 0
   for present in is_present {
     numbers.push(if present { number(next) } else { none })

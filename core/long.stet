@@ -1,8 +1,5 @@
 // A floating-point number with about 300 decimal digits. It's slow, and only extreme models need
 // it.
-
-must only panic explicitly
-
 import big { Integer }
 import ./real { Real }
 

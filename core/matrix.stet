@@ -1,7 +1,4 @@
 // The few operations on dense matrices that a square-root smoother needs.
-
-must only panic explicitly
-
 import ./real { Real }
 
 // The cells are stored a column at a time, since most of the work is rotating pairs of columns.

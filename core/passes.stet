@@ -1,26 +1,16 @@
 // The passes over a whole record.
 import ../kalman {
-  Estimate, Overflow, PrecisionLost, Reconstruction, Step, Surprise, all_finite, is_fair,
+  Estimate, Overflow, PrecisionLost, Step, Surprise, all_finite, all_sized, has_size, is_fair,
   steps_read,
 }
 import ./belief { Belief, Gaussian, predict }
-import ./checked { Model, Reading, check_model }
+import ./checked { Model, Reading, all_see }
 import ./drift { Drift }
 import ./gate { judge }
 import ./real { Real }
 import ./rounding { Rounding }
 
-// Runs both passes with one type of number.
-pub fn smooth_in<T: Real>(model: kalman.Model, record: [Step]) -> Reconstruction {
-  Filtered { beliefs, estimates, surprises, rounding } = forward(check_model<T>(model), record)
-  Reconstruction {
-    smoothed: backward(beliefs, estimates, rounding),
-    filtered: estimates,
-    surprises,
-  }
-}
-
-data Filtered<T: Real> {
+pub data Filtered<T: Real> {
   beliefs: List<Belief<T>>,
   estimates: List<Estimate>,
   surprises: Map<Text, List<Surprise>>,
@@ -29,7 +19,7 @@ data Filtered<T: Real> {
 
 // Returns what is known at each step from the readings up to and including its own. It fails
 // with PrecisionLost at the first step for which T has too few digits.
-fn forward<T: Real>(model: Model<T>, record: [Step]) -> Filtered<T> {
+pub fn forward<T: Real>(model: Model<T>, record: [Step]) -> Filtered<T> {
   // A reading updates the state if it's marked used, and not otherwise.
   claim before Belief<T>.update(_, taken) {
     last judge<T>(_, taken, _) returned Surprise { verdict: :used, .. }
@@ -54,20 +44,34 @@ fn forward<T: Real>(model: Model<T>, record: [Step]) -> Filtered<T> {
   }
 
   claim if succeeds { all_fair(model, result.surprises) }
+  claim if succeeds { result.rounding.size() == model.size() }
   claim if succeeds {
     result.beliefs.size == record.size and result.estimates.size == record.size
   }
 
-  claim if succeeds { all_finite(result.estimates) }
+  claim if succeeds {
+    all_finite(result.estimates) and all_sized(result.estimates, model.size())
+  }
 
-  start = Gaussian { mean: model.start_mean, root: model.start_root }
-  no_drift = Drift<T>.zero(start.mean.size)
+  claim if succeeds {
+    every belief in result.beliefs { belief.state.mean.size == model.size() }
+  }
+
+  no_drift = Drift<T>.zero(model.size())
   var beliefs = List<Belief<T>>(), estimates = List<Estimate>()
-  var surprises = Map<Text, List<Surprise>>()
-  var rounding = Rounding.new(model)
-  for name, _ in model.sensors { surprises[name] = [] }
+  var surprises = no_surprises(model), rounding = Rounding.new(model)
   for index, step in record {
-    before = if index == 0 { start } else { beliefs[index - 1].state }
+    invariant beliefs.size == index and estimates.size == index and rounding.size() == model.size()
+    invariant every belief in beliefs { belief.state.mean.size == model.size() }
+    invariant all_finite(estimates) and all_sized(estimates, model.size())
+    invariant every name: Text { surprises.has(name) == model.sensors.has(name) }
+    invariant every name, history in surprises {
+      steps_of(history) == steps_read(name, record[..index])
+    }
+
+    invariant all_fair(model, surprises)
+
+    before = if index == 0 { model.start } else { beliefs[index - 1].state }
     drift = if index == 0 { no_drift } else { beliefs[index - 1].drift }
     motion = model.check_motion_into(step, index)
     predicted = predict(before, drift, motion)
@@ -81,6 +85,15 @@ fn forward<T: Real>(model: Model<T>, record: [Step]) -> Filtered<T> {
   Filtered { beliefs, estimates, surprises, rounding }
 }
 
+fn no_surprises<T: Real>(model: Model<T>) -> Map<Text, List<Surprise>> {
+  claim every name: Text { result.has(name) == model.sensors.has(name) }
+  claim every _, history in result { history.is_empty() }
+
+  var surprises = Map<Text, List<Surprise>>()
+  for name, _ in model.sensors { surprises[name] = [] }
+  surprises
+}
+
 // Judges a step's readings, and updates the prediction with those that pass. Each is held against
 // the prediction itself, so that no verdict depends on the step's other readings.
 fn take_in<T: Real>(
@@ -89,6 +102,9 @@ fn take_in<T: Real>(
   step: Int,
   edit surprises: Map<Text, List<Surprise>>,
 ) -> Belief<T> {
+  proved require all_see(readings, predicted.state.mean.size)
+  proved require every reading in readings { surprises.has(reading.name) }
+  claim if succeeds { result.state.mean.size == predicted.state.mean.size }
   claim every name: Text { surprises.has(name) == (old surprises).has(name) }
   claim if succeeds {
     every name, history in surprises {
@@ -128,12 +144,16 @@ fn take_in<T: Real>(
 }
 
 // Returns what is known at each step from all the readings.
-fn backward<T: Real>(
+pub fn backward<T: Real>(
   beliefs: [Belief<T>],
   filtered: [Estimate],
   rounding: Rounding,
 ) -> List<Estimate> {
+  require filtered.size == beliefs.size
+  proved require every belief in beliefs { belief.state.mean.size == rounding.size() }
+  proved require all_sized(filtered, rounding.size())
   claim if succeeds { result.size == beliefs.size and all_finite(result) }
+  claim if succeeds { all_sized(result, rounding.size()) }
 
   last = beliefs.last() else return []
 
@@ -154,6 +174,9 @@ fn backward<T: Real>(
 // above the filtered one. This scales such a component back, and keeps its correlations. It hides
 // no more than rounding, since `Rounding.spares` refuses a larger excess.
 fn no_wider(take smoothed: Estimate, filtered: Estimate) -> Estimate {
+  proved require has_size(smoothed, smoothed.mean.size), has_size(filtered, smoothed.mean.size)
+  claim has_size(result, filtered.mean.size)
+
   size = smoothed.mean.size
   if every i in 0..size { smoothed.variance(i) <= filtered.variance(i) } { return smoothed }
 

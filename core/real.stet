@@ -27,7 +27,11 @@ pub F64 is Real {
   fn square_root(self) -> F64 { @sqrt() }
 }
 
-pub fn widened<T: Real>(numbers: [F64]) -> List<T> { numbers.map(number => T.of(number)) }
+pub fn widened<T: Real>(numbers: [F64]) -> List<T> {
+  claim result.size == numbers.size
+
+  numbers.map(number => T.of(number))
+}
 
 pub fn floats<T: Real>(numbers: [T]) -> List<F64> { numbers.map(number => number.float()) }
 

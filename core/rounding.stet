@@ -46,15 +46,17 @@ data Component {
 // Every sensor counts whether or not it has readings, so that a rejected reading is judged
 // accurately, and yet has no say in the digits that are used.
 pub fn Rounding.new<T: Real>(model: Model<T>) -> Rounding {
+  claim result.size() == model.size()
+
   var rounding = Rounding { components: [], finest: F64.infinity() }
-  for i, mean in model.start_mean {
+  for i, mean in model.start.mean {
     var resolution = F64.infinity()
     for _, sensor in model.sensors {
       effect = List.filled_by(sensor.observation.height, row => sensor.observation.at(row, i))
       resolution = min(resolution, 1.0 / magnitude(sensor.noise_root.solve_lower(effect)))
     }
 
-    deviation = model.start_root.dot_rows(i, i).sqrt()
+    deviation = model.start.deviation(i)
     rounding.components.push(Component { resolution, mean: mean.float(), deviation })
     rounding.notice(resolution)
     rounding.notice(deviation)
@@ -63,8 +65,13 @@ pub fn Rounding.new<T: Real>(model: Model<T>) -> Rounding {
   rounding
 }
 
+pub fn Rounding.size(self) -> Size { @components.size }
+
 // Counts the rounding of a motion, and of the updates that then led to this belief.
 pub fn Rounding.add_step<T: Real>(edit self, motion: Motion<T>, belief: Belief<T>) {
+  require motion.offset.size == @size(), belief.state.mean.size == @size()
+  claim @size() == (old self).size()
+
   for i in 0..@components.size {
     var deviation = motion.noise_root.dot_rows(i, i).sqrt(), mean = motion.offset[i].float().abs()
     @notice(deviation)
@@ -90,6 +97,8 @@ pub fn Rounding.add_step<T: Real>(edit self, motion: Motion<T>, belief: Belief<T
 
 // Whether T's digits have been enough for the steps up to this belief's.
 pub fn Rounding.is_harmless<T: Real>(self, belief: Belief<T>) -> Bool {
+  require belief.state.mean.size == @size()
+
   // The largest share of its doubt that any component still has.
   var unresolved = 0.0
   for component in @components {
@@ -114,6 +123,8 @@ pub fn Rounding.is_harmless<T: Real>(self, belief: Belief<T>) -> Bool {
 // Whether the mean's drift is small beside each component's deviation, and beside that of any mix
 // of them, which can be far sharper.
 fn Rounding.has_harmless_drift<T: Real>(self, belief: Belief<T>) -> Bool {
+  require belief.state.mean.size == @size()
+
   var errors = copy belief.drift.errors
   for i, component in @components {
     if component.deviation == 0.0 {
@@ -131,6 +142,8 @@ fn Rounding.has_harmless_drift<T: Real>(self, belief: Belief<T>) -> Bool {
 // Whether T has enough digits to get from a filtered state to its smoothed one. The first is
 // rounded at its own size, and the second can be many times sharper, but never wider.
 pub fn Rounding.spares<T: Real>(self, filtered: Gaussian<T>, smoothed: Gaussian<T>) -> Bool {
+  require smoothed.mean.size == filtered.mean.size
+
   for i, mean in filtered.mean {
     (before, after) = (filtered.deviation(i), smoothed.deviation(i))
     if after > max(before * (1.0 + widening), faintest) { return false }
@@ -146,6 +159,9 @@ pub fn Rounding.spares<T: Real>(self, filtered: Gaussian<T>, smoothed: Gaussian<
 
 // Returns a lower triangular root that has about this deviation, or more, in every direction.
 fn blurred<T: Real>(root: Matrix<T>, least: F64) -> Matrix<T> {
+  require root.height == root.width
+  claim result.height == root.height and result.width == root.height
+
   size = root.height
   if every i in 0..size { root.at(i, i).float().abs() >= least } { return root }
   Matrix

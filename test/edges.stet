@@ -1,12 +1,8 @@
 // Finds the hardest version of each drawn record that a type of number is trusted with, and holds
 // its answer against the next type's. That's where a hopeful estimate of rounding shows. For a
 // longer search, give it the first seed, the number of seeds and the longest record.
-import kalman { PrecisionLost }
 import random
-import ../core/long { Long }
-import ../core/pair { Pair }
-import ../core/passes { smooth_in }
-import ../core/real { Real }
+import ../kalman { Digits, PrecisionLost, smooth_with }
 import ../tests/voyages { Hardship, Voyage, voyage, worst_miss }
 
 // A longer search found these. Each is wrong in F64s if one of Rounding's checks is left out.
@@ -15,21 +11,21 @@ const hard_seeds = [5602]
 fn main() {
   numbers = Env.args().map(arg => arg.to_int() else panic("not a number"))
   if numbers is [first, count, longest] {
-    search<F64, Pair>(List.filled_by(count, i => first + i), longest)
-    search<Pair, Long>(List.filled_by(count / 20, i => first + i), longest)
+    search(:f64, :pair, List.filled_by(count, i => first + i), longest)
+    search(:pair, :long, List.filled_by(count / 20, i => first + i), longest)
     return
   }
 
-  search<F64, Pair>(List.filled_by(400, i => i) + hard_seeds, 5000)
-  search<Pair, Long>(List.filled_by(30, i => i), 1000)
+  search(:f64, :pair, List.filled_by(400, i => i) + hard_seeds, 5000)
+  search(:pair, :long, List.filled_by(30, i => i), 1000)
 }
 
-fn search<T: Real, Finer: Real>(seeds: [Int], longest: Int) {
+fn search(digits: Digits, finer: Digits, seeds: [Int], longest: Int) {
   var misses = List<F64>()
   for seed in seeds {
-    drawn = at_edge<T>(seed, longest) else continue
-    found = smooth_in<T>(drawn.model, drawn.record)
-    wanted = smooth_in<Finer>(drawn.model, drawn.record)
+    drawn = at_edge(digits, seed, longest) else continue
+    found = smooth_with(digits, drawn.model, drawn.record)
+    wanted = smooth_with(finer, drawn.model, drawn.record)
     miss =
       max(worst_miss(found.filtered, wanted.filtered), worst_miss(found.smoothed, wanted.smoothed))
 
@@ -47,7 +43,7 @@ fn search<T: Real, Finer: Real>(seeds: [Int], longest: Int) {
 }
 
 // Returns none if even the easiest version needs more digits.
-fn at_edge<T: Real>(seed: Int, longest: Int) -> Voyage? {
+fn at_edge(digits: Digits, seed: Int, longest: Int) -> Voyage? {
   var rng = random.stream(seed, 1)
   length = (10.0 * (F64(longest) / 10.0).pow(rng.float().sqrt())).to_int_clamped(1, longest)
   (vagueness, distance) = match rng.below(4) {
@@ -60,7 +56,7 @@ fn at_edge<T: Real>(seed: Int, longest: Int) -> Voyage? {
   for _ in 0..9 {
     hardship = Hardship { vagueness: share * vagueness, distance: share * distance }
     drawn = voyage(seed, length, hardship)
-    if is_trusted<T>(drawn) {
+    if is_trusted(digits, drawn) {
       (hardest, low) = (drawn, share)
     } else {
       if hardest is none { break }
@@ -73,7 +69,7 @@ fn at_edge<T: Real>(seed: Int, longest: Int) -> Voyage? {
   hardest
 }
 
-fn is_trusted<T: Real>(drawn: Voyage) -> Bool {
-  _ = smooth_in<T>(drawn.model, drawn.record) catch PrecisionLost(_) { return false }
+fn is_trusted(digits: Digits, drawn: Voyage) -> Bool {
+  _ = smooth_with(digits, drawn.model, drawn.record) catch PrecisionLost(_) { return false }
   true
 }
