@@ -105,6 +105,9 @@ pub fn smooth(model: Model, record: [Step]) -> Reconstruction
       and all_sized(result.filtered, model.start.mean.size)
   }
 
+  // No variance is negative, and smoothing increases none, not even by rounding.
+  claim if succeeds { all_narrower(result.smoothed, result.filtered) }
+
   // Each sensor has a record, with one surprise for each of its readings at each step.
   claim if succeeds {
     every sensor in model.sensors { result.surprises.has(sensor.name) }
@@ -235,6 +238,19 @@ internal spec fn has_size(estimate: Estimate, size: Int) -> Bool {
 
 internal spec fn all_sized(estimates: [Estimate], size: Int) -> Bool {
   every estimate in estimates { has_size(estimate, size) }
+}
+
+// Whether each variance is from zero to the other estimate's.
+internal spec fn is_narrower(estimate: Estimate, other: Estimate) -> Bool {
+  size = estimate.mean.size
+  has_size(estimate, size)
+    and has_size(other, size)
+    and every i in 0..size { 0.0 <= estimate.covariance[i][i] <= other.covariance[i][i] }
+}
+
+internal spec fn all_narrower(estimates: [Estimate], others: [Estimate]) -> Bool {
+  estimates.size == others.size
+    and every step, estimate in estimates { is_narrower(estimate, others[step]) }
 }
 
 // The step of each of a sensor's readings, in the record's order.

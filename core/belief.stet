@@ -34,7 +34,7 @@ pub fn Gaussian.deviation(self, component: Int) -> F64 {
 }
 
 pub fn Gaussian.estimate(self) -> Estimate {
-  claim has_size(result, @mean.size)
+  claim has_size(result, @mean.size) and has_no_negative_variance(result)
 
   size = @mean.size
   Estimate {
@@ -162,4 +162,9 @@ pub fn Gaussian.residual_root(self, sensor: Sensor<T>) -> Matrix<T> {
   array.place(0, 0, sensor.noise_root)
   array.place(0, count, sensor.observation.times(@root))
   array.lower_root()
+}
+
+// A variance may still be a NaN.
+pub spec fn has_no_negative_variance(estimate: Estimate) -> Bool {
+  every i, row in estimate.covariance { i < row.size and not (row[i] < 0.0) }
 }

@@ -171,9 +171,12 @@ fn rotate<T: Real>(edit kept: [T], edit cleared: [T]) {
 // This is for reporting variances, so an F64's digits are enough.
 pub fn Matrix.dot_rows(self, first: Int, second: Int) -> F64 {
   require 0 <= first < @height, 0 <= second < @height
+  claim if first == second { not (result < 0.0) }
 
   var total = 0.0
   for column in 0..@width {
+    invariant if first == second { not (total < 0.0) }
+
     total += @at(first, column).float() * @at(second, column).float()
   }
 

@@ -1,9 +1,9 @@
 // The passes over a whole record.
 import ../kalman {
-  Estimate, Overflow, PrecisionLost, Step, Surprise, all_finite, all_sized, has_size, is_fair,
-  steps_read,
+  Estimate, Overflow, PrecisionLost, Step, Surprise, all_finite, all_narrower, is_narrower,
+  all_sized, has_size, is_fair, steps_read,
 }
-import ./belief { Belief, Gaussian, predict }
+import ./belief { Belief, Gaussian, has_no_negative_variance, predict }
 import ./checked { Model, Reading, all_see }
 import ./drift { Drift }
 import ./gate { judge }
@@ -44,6 +44,10 @@ pub fn forward<T: Real>(model: Model<T>, record: [Step]) -> Filtered<T> {
   }
 
   claim if succeeds { all_fair(model, result.surprises) }
+  claim if succeeds {
+    every estimate in result.estimates { has_no_negative_variance(estimate) }
+  }
+
   claim if succeeds { result.rounding.size() == model.size() }
   claim if succeeds {
     result.beliefs.size == record.size and result.estimates.size == record.size
@@ -70,6 +74,7 @@ pub fn forward<T: Real>(model: Model<T>, record: [Step]) -> Filtered<T> {
     }
 
     invariant all_fair(model, surprises)
+    invariant every estimate in estimates { has_no_negative_variance(estimate) }
 
     before = if index == 0 { model.start } else { beliefs[index - 1].state }
     drift = if index == 0 { no_drift } else { beliefs[index - 1].drift }
@@ -152,14 +157,23 @@ pub fn backward<T: Real>(
   require filtered.size == beliefs.size
   proved require every belief in beliefs { belief.state.mean.size == rounding.size() }
   proved require all_sized(filtered, rounding.size())
+  proved require every estimate in filtered { has_no_negative_variance(estimate) }
   claim if succeeds { result.size == beliefs.size and all_finite(result) }
-  claim if succeeds { all_sized(result, rounding.size()) }
+  claim if succeeds {
+    all_sized(result, rounding.size()) and all_narrower(result, filtered)
+  }
 
   last = beliefs.last() else return []
 
   // No reading follows the last step, so nothing more is known about its z.
   var z = Gaussian<T>.standard(last.state.mean.size), estimates = List<Estimate>()
   for index, belief in reverse beliefs {
+    invariant z.mean.size == rounding.size() and estimates.size == beliefs.size - index
+    invariant all_finite(estimates) and all_sized(estimates, rounding.size())
+    invariant every back, estimate in estimates {
+      is_narrower(estimate, filtered[beliefs.size - 1 - back])
+    }
+
     smoothed = belief.state.given(z)
     estimates.push(finite(no_wider(smoothed.estimate(), filtered[index]), index))
     if not rounding.spares(belief.state, smoothed) { fail PrecisionLost { step: index } }
@@ -175,7 +189,9 @@ pub fn backward<T: Real>(
 // no more than rounding, since `Rounding.spares` refuses a larger excess.
 fn no_wider(take smoothed: Estimate, filtered: Estimate) -> Estimate {
   proved require has_size(smoothed, smoothed.mean.size), has_size(filtered, smoothed.mean.size)
+  proved require has_no_negative_variance(smoothed), has_no_negative_variance(filtered)
   claim has_size(result, filtered.mean.size)
+  claim if all_finite([result]) { is_narrower(result, filtered) }
 
   size = smoothed.mean.size
   if every i in 0..size { smoothed.variance(i) <= filtered.variance(i) } { return smoothed }
@@ -198,6 +214,8 @@ fn no_wider(take smoothed: Estimate, filtered: Estimate) -> Estimate {
 }
 
 fn finite(take estimate: Estimate, step: Int) -> Estimate {
+  claim if succeeds { identical(result, old estimate) and all_finite([result]) }
+
   if not are_finite(estimate.mean) or not estimate.covariance.all(row => are_finite(row)) {
     fail Overflow { step }
   }
