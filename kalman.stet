@@ -7,7 +7,7 @@ must only panic explicitly
 import ./core/checked { check_model }
 import ./core/long { Long }
 import ./core/pair { Pair }
-import ./core/passes { Filtered, backward, forward }
+import ./core/passes { Filtered, backward, check_hindsight, forward, settled }
 import ./core/real { Real }
 
 // A matrix, written as a list of its rows.
@@ -152,11 +152,10 @@ internal fn smooth_with(digits: Digits, model: Model, record: [Step]) -> Reconst
 
 fn smooth_in<T: Real>(model: Model, record: [Step]) -> Reconstruction {
   Filtered { beliefs, estimates, surprises, rounding } = forward(check_model<T>(model), record)
-  Reconstruction {
-    smoothed: backward(beliefs, estimates, rounding),
-    filtered: estimates,
-    surprises,
-  }
+  size = model.start.mean.size
+  smoothed = backward(beliefs, size)
+  check_hindsight<T>(smoothed, estimates, rounding)
+  Reconstruction { smoothed: settled(smoothed, estimates, size), filtered: estimates, surprises }
 }
 
 // The input makes no sense. `field` says where, as in "model.sensors[1].noise".

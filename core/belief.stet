@@ -60,15 +60,29 @@ pub data Belief<T: Real> {
     and forgotten.height == state.mean.size
     and drift.errors.size == state.mean.size
 
+// What is known before the first step, which has no step to look back to.
+pub fn Belief.at_start(state: Gaussian<T>) -> Belief<T> {
+  claim result.state.mean.size == state.mean.size
+
+  size = state.mean.size
+  Belief {
+    state,
+    earlier: Gaussian.standard(size),
+    forgotten: Matrix.zero(size, 0),
+    drift: Drift.zero(size),
+  }
+}
+
 // Moves on to the next step. With F for the transition, S for the state's root and G for the
 // noise's,
 //
 //     next state  [F S  G]  is rotated to  [S'            0        ]
 //     this z      [I    0]                 [earlier.root  forgotten]
-pub fn predict<T: Real>(state: Gaussian<T>, drift: Drift<T>, motion: Motion<T>) -> Belief<T> {
-  require drift.errors.size == state.mean.size, motion.offset.size == state.mean.size
-  claim result.state.mean.size == state.mean.size
+pub fn predict<T: Real>(before: Belief<T>, motion: Motion<T>) -> Belief<T> {
+  require motion.offset.size == before.state.mean.size
+  claim result.state.mean.size == before.state.mean.size
 
+  Belief { state, drift, .. } = before
   (size, sources) = (state.mean.size, motion.noise_root.width)
   var array = Matrix<T>.zero(2 * size, size + sources)
   array.place(0, 0, motion.transition.times(state.root))

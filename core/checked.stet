@@ -27,12 +27,7 @@ pub fn Model.size(self) -> Size { @start.mean.size }
 
 // The values that a reading has, with the part of its sensor that saw them. `is_present` says which
 // of the whole sensor's values they are.
-pub data Reading<T: Real> {
-  name: Text,
-  is_present: List<Bool>,
-  values: List<F64>,
-  sensor: Sensor<T>,
-}
+pub data Reading<T: Real> { is_present: List<Bool>, values: List<F64>, sensor: Sensor<T> }
   where values.size == sensor.observation.height
     and values.size == is_present.count(present => present)
 
@@ -70,12 +65,13 @@ pub fn check_model<T: Real>(model: kalman.Model) -> Model<T> fails Invalid {
   }
 }
 
-// Returns the motion that leads to the step at this index.
-pub fn Model.check_motion_into(self, step: kalman.Step, index: Int) -> Motion<T> fails Invalid {
+// Returns the motion that leads to the step at this index, which may have one of its own.
+pub fn Model.check_motion_into(self, motion: kalman.Motion?, index: Int) -> Motion<T>
+    fails Invalid {
   claim if succeeds { result.offset.size == @size() }
 
   size = @size()
-  if step.motion is some(own) { return check_motion(own, size, "record[{index}].motion") }
+  if motion is some(own) { return check_motion(own, size, "record[{index}].motion") }
   if index > 0 { return @motion }
 
   // The start already describes the first step.
@@ -86,45 +82,35 @@ pub fn Model.check_motion_into(self, step: kalman.Step, index: Int) -> Motion<T>
   }
 }
 
-pub fn Model.check_readings(self, step: kalman.Step, index: Int) -> List<Reading<T>> fails Invalid {
+// Checks the reading at this position in the step at this index.
+pub fn Model.check_reading(self, reading: kalman.Reading, index: Int, position: Int) -> Reading<T>
+    fails Invalid {
   claim if succeeds {
-    every reading in step.readings { @sensors.has(reading.sensor) }
+    @sensors.has(reading.sensor) and result.sensor.observation.width == @size()
   }
 
-  claim if succeeds {
-    every name: Text {
-      result.count(each => each.name == name) == step.readings.count(each => each.sensor == name)
-    }
+  claim if succeeds { @has_threshold(reading.sensor, result.sensor.reject_below) }
+
+  sensor = @sensors.get(reading.sensor) else {
+    field = "record[{index}].readings[{position}].sensor"
+    fail Invalid { field, fault: :unknown_sensor(reading.sensor) }
   }
 
-  claim if succeeds { @has_thresholds_of(result) }
-  claim if succeeds { all_see(result, @size()) }
-  claim if succeeds {
-    every reading in result { @sensors.has(reading.name) }
+  if reading.values.size != sensor.observation.height {
+    field = "record[{index}].readings[{position}].values"
+    fail Invalid { field, fault: :wrong_size(sensor.observation.height) }
   }
 
-  var readings = List<Reading<T>>()
-  for position, reading in step.readings {
-    sensor = @sensors.get(reading.sensor) else {
-      field = "record[{index}].readings[{position}].sensor"
-      fail Invalid { field, fault: :unknown_sensor(reading.sensor) }
-    }
+  sensor.reading_of(reading.values)
+}
 
-    if reading.values.size != sensor.observation.height {
-      field = "record[{index}].readings[{position}].values"
-      fail Invalid { field, fault: :wrong_size(sensor.observation.height) }
-    }
+pub fn Sensor.reading_of(self, values: [F64?]) -> Reading<T> {
+  require values.size == @observation.height
+  claim result.sensor.observation.width == @observation.width
+  claim identical(result.sensor.reject_below, @reject_below)
 
-    is_present = reading.values.map(value => value is not none)
-    readings.push(Reading {
-      name: reading.sensor,
-      is_present,
-      values: reading.values.filter_map(value => value),
-      sensor: sensor.narrowed(is_present),
-    })
-  }
-
-  readings
+  is_present = values.map(value => value is not none)
+  Reading { is_present, values: values.filter_map(value => value), sensor: @narrowed(is_present) }
 }
 
 // Returns a sensor that has only some of this one's values.
@@ -197,13 +183,4 @@ fn check_covariance<T: Real>(rows: [List<F64>], size: Size, field: Str) -> Matri
 
 pub spec fn Model.has_threshold(self, name: Str, reject_below: F64) -> Bool {
   @sensors.get(name) is some(sensor) and identical(sensor.reject_below, reject_below)
-}
-
-pub spec fn Model.has_thresholds_of(self, readings: [Reading<T>]) -> Bool {
-  every reading in readings { @has_threshold(reading.name, reading.sensor.reject_below) }
-}
-
-// Whether each reading is of a state that has this many components.
-pub spec fn all_see<T: Real>(readings: [Reading<T>], size: Int) -> Bool {
-  every reading in readings { reading.sensor.observation.width == size }
 }

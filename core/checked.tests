@@ -63,8 +63,7 @@ test "each sensor has a name of its own" {
 }
 
 fn complaint_about(reading: kalman.Reading) -> Text {
-  step = kalman.Step { readings: [kalman.Reading { sensor: "tape", values: [1.0] }, reading] }
-  _ = check_model<F64>(cart()).check_readings(step, 7) catch e { return "{e}" }
+  _ = check_model<F64>(cart()).check_reading(reading, 7, 1) catch e { return "{e}" }
   "accepted"
 }
 
@@ -83,9 +82,18 @@ test "a sensor's threshold is a probability" {
 }
 
 test "a step's own motion is checked as the model's is" {
-  step = kalman.Step { motion: kalman.Motion { ..cart().motion, offset: [1.0] } }
-  expect check_model<F64>(cart()).check_motion_into(step, 4) fails Invalid {
+  motion = kalman.Motion { ..cart().motion, offset: [1.0] }
+  expect check_model<F64>(cart()).check_motion_into(motion, 4) fails Invalid {
     field: "record[4].motion.offset",
     fault: :wrong_size(2),
   }
+}
+
+test "a bad reading is named by its place in the record" {
+  (tape, sonar) = (
+    kalman.Reading { sensor: "tape", values: [1.0] },
+    kalman.Reading { sensor: "sonar", values: [1.0] },
+  )
+  record = [kalman.Step {}, kalman.Step {}, kalman.Step { readings: [tape, sonar] }]
+  expect kalman.smooth(cart(), record) fails Invalid { field: "record[2].readings[1].sensor", .. }
 }

@@ -1,11 +1,10 @@
 // The passes over a whole record.
 import ../kalman {
-  Estimate, Overflow, PrecisionLost, Step, Surprise, all_finite, all_narrower, is_narrower,
+  Estimate, Overflow, PrecisionLost, Reading, Step, Surprise, all_finite, all_narrower, is_narrower,
   all_sized, has_size, is_fair, steps_read,
 }
 import ./belief { Belief, Gaussian, has_no_negative_variance, predict }
-import ./checked { Model, Reading, all_see }
-import ./drift { Drift }
+import ./checked { Model }
 import ./gate { judge }
 import ./real { Real }
 import ./rounding { Rounding }
@@ -44,43 +43,36 @@ pub fn forward<T: Real>(model: Model<T>, record: [Step]) -> Filtered<T> {
   }
 
   claim if succeeds { all_fair(model, result.surprises) }
-  claim if succeeds {
-    every estimate in result.estimates { has_no_negative_variance(estimate) }
-  }
-
   claim if succeeds { result.rounding.size() == model.size() }
   claim if succeeds {
     result.beliefs.size == record.size and result.estimates.size == record.size
   }
 
   claim if succeeds {
-    all_finite(result.estimates) and all_sized(result.estimates, model.size())
+    all_finite(result.estimates) and are_estimates(result.estimates, model.size())
   }
 
   claim if succeeds {
     every belief in result.beliefs { belief.state.mean.size == model.size() }
   }
 
-  no_drift = Drift<T>.zero(model.size())
+  start = Belief.at_start(model.start)
   var beliefs = List<Belief<T>>(), estimates = List<Estimate>()
   var surprises = no_surprises(model), rounding = Rounding.new(model)
   for index, step in record {
     invariant beliefs.size == index and estimates.size == index and rounding.size() == model.size()
     invariant every belief in beliefs { belief.state.mean.size == model.size() }
-    invariant all_finite(estimates) and all_sized(estimates, model.size())
+    invariant all_finite(estimates) and are_estimates(estimates, model.size())
     invariant every name: Text { surprises.has(name) == model.sensors.has(name) }
     invariant every name, history in surprises {
       steps_of(history) == steps_read(name, record[..index])
     }
 
     invariant all_fair(model, surprises)
-    invariant every estimate in estimates { has_no_negative_variance(estimate) }
 
-    before = if index == 0 { model.start } else { beliefs[index - 1].state }
-    drift = if index == 0 { no_drift } else { beliefs[index - 1].drift }
-    motion = model.check_motion_into(step, index)
-    predicted = predict(before, drift, motion)
-    belief = take_in(predicted, model.check_readings(step, index), index, edit surprises)
+    before = if index == 0 { start } else { beliefs[index - 1] }
+    motion = model.check_motion_into(step.motion, index)
+    belief = take_in(model, predict(before, motion), step.readings, index, edit surprises)
     estimates.push(finite(belief.state.estimate(), index))
     rounding.add_step(motion, belief)
     if not rounding.is_harmless(belief) { fail PrecisionLost { step: index } }
@@ -102,81 +94,63 @@ fn no_surprises<T: Real>(model: Model<T>) -> Map<Text, List<Surprise>> {
 // Judges a step's readings, and updates the prediction with those that pass. Each is held against
 // the prediction itself, so that no verdict depends on the step's other readings.
 fn take_in<T: Real>(
+  model: Model<T>,
   predicted: Belief<T>,
-  readings: [Reading<T>],
+  readings: [Reading],
   step: Int,
   edit surprises: Map<Text, List<Surprise>>,
 ) -> Belief<T> {
-  proved require all_see(readings, predicted.state.mean.size)
-  proved require every reading in readings { surprises.has(reading.name) }
-  claim if succeeds { result.state.mean.size == predicted.state.mean.size }
+  require predicted.state.mean.size == model.size()
+  proved require every name: Text { surprises.has(name) == model.sensors.has(name) }
+  proved require all_fair(model, surprises)
+  claim if succeeds {
+    result.state.mean.size == model.size() and all_fair(model, surprises)
+  }
+
+  claim if succeeds {
+    every reading in readings { model.sensors.has(reading.sensor) }
+  }
+
   claim every name: Text { surprises.has(name) == (old surprises).has(name) }
   claim if succeeds {
     every name, history in surprises {
       steps_of(history)
         == steps_of((old surprises)[name])
-          + List.filled(readings.count(reading => reading.name == name), step)
-    }
-  }
-
-  claim every model: Model<T> {
-    if succeeds and all_fair(model, old surprises) and model.has_thresholds_of(readings) {
-      all_fair(model, surprises)
+          + List.filled(readings.count(reading => reading.sensor == name), step)
     }
   }
 
   var belief = copy predicted
-  for at, reading in readings {
+  for position, given in readings {
+    invariant belief.state.mean.size == model.size() and all_fair(model, surprises)
     invariant every name: Text { surprises.has(name) == (old surprises).has(name) }
     invariant every name, history in surprises {
       steps_of(history)
         == steps_of((old surprises)[name])
-          + List.filled(readings[..at].count(each => each.name == name), step)
+          + List.filled(readings[..position].count(reading => reading.sensor == name), step)
     }
 
-    invariant every model: Model<T> {
-      if all_fair(model, old surprises) and model.has_thresholds_of(readings) {
-        all_fair(model, surprises)
-      }
-    }
-
+    reading = model.check_reading(given, step, position)
     surprise = judge(predicted.state, reading, step)
     if surprise.verdict == :used { belief.update(reading) }
-    surprises[reading.name].push(surprise)
+    surprises[given.sensor].push(surprise)
   }
 
   belief
 }
 
 // Returns what is known at each step from all the readings.
-pub fn backward<T: Real>(
-  beliefs: [Belief<T>],
-  filtered: [Estimate],
-  rounding: Rounding,
-) -> List<Estimate> {
-  require filtered.size == beliefs.size
-  proved require every belief in beliefs { belief.state.mean.size == rounding.size() }
-  proved require all_sized(filtered, rounding.size())
-  proved require every estimate in filtered { has_no_negative_variance(estimate) }
-  claim if succeeds { result.size == beliefs.size and all_finite(result) }
-  claim if succeeds {
-    all_sized(result, rounding.size()) and all_narrower(result, filtered)
-  }
-
-  last = beliefs.last() else return []
+pub fn backward<T: Real>(beliefs: [Belief<T>], size: Size) -> List<Estimate> {
+  proved require every belief in beliefs { belief.state.mean.size == size }
+  claim result.size == beliefs.size and are_estimates(result, size)
 
   // No reading follows the last step, so nothing more is known about its z.
-  var z = Gaussian<T>.standard(last.state.mean.size), estimates = List<Estimate>()
+  var z = Gaussian<T>.standard(size), estimates = List<Estimate>()
   for index, belief in reverse beliefs {
-    invariant z.mean.size == rounding.size() and estimates.size == beliefs.size - index
-    invariant all_finite(estimates) and all_sized(estimates, rounding.size())
-    invariant every back, estimate in estimates {
-      is_narrower(estimate, filtered[beliefs.size - 1 - back])
-    }
+    invariant z.mean.size == size and estimates.size == beliefs.size - index
+    invariant are_estimates(estimates, size)
 
-    smoothed = belief.state.given(z)
-    estimates.push(finite(no_wider(smoothed.estimate(), filtered[index]), index))
-    if not rounding.spares(belief.state, smoothed) { fail PrecisionLost { step: index } }
+    estimates.push(belief.state.given(z).estimate())
     z = belief.look_back(z)
   }
 
@@ -184,9 +158,38 @@ pub fn backward<T: Real>(
   estimates
 }
 
+// Fails if T had too few digits for the backward pass.
+pub fn check_hindsight<T: Real>(smoothed: [Estimate], filtered: [Estimate], rounding: Rounding) {
+  proved require smoothed.size == filtered.size
+  proved require all_sized(smoothed, rounding.size()), all_sized(filtered, rounding.size())
+
+  for step, estimate in smoothed {
+    if not rounding.spares<T>(filtered[step], estimate) { fail PrecisionLost { step } }
+  }
+}
+
+// Returns the smoothed estimates as the caller gets them.
+pub fn settled(take smoothed: List<Estimate>, filtered: [Estimate], size: Size) -> List<Estimate> {
+  proved require smoothed.size == filtered.size
+  proved require are_estimates(smoothed, size), are_estimates(filtered, size)
+  claim if succeeds {
+    all_finite(result) and all_sized(result, size) and all_narrower(result, filtered)
+  }
+
+  var estimates = List<Estimate>()
+  for step, estimate in take smoothed {
+    invariant all_finite(estimates) and all_sized(estimates, size)
+    invariant all_narrower(estimates, filtered[..step])
+
+    estimates.push(finite(no_wider(estimate, filtered[step]), step))
+  }
+
+  estimates
+}
+
 // Where hindsight adds next to nothing, the rounding of a long record can leave a variance just
 // above the filtered one. This scales such a component back, and keeps its correlations. It hides
-// no more than rounding, since `Rounding.spares` refuses a larger excess.
+// no more than rounding, since `check_hindsight` refuses a larger excess.
 fn no_wider(take smoothed: Estimate, filtered: Estimate) -> Estimate {
   proved require has_size(smoothed, smoothed.mean.size), has_size(filtered, smoothed.mean.size)
   proved require has_no_negative_variance(smoothed), has_no_negative_variance(filtered)
@@ -224,6 +227,13 @@ fn finite(take estimate: Estimate, step: Int) -> Estimate {
 }
 
 fn are_finite(numbers: [F64]) -> Bool { numbers.all(number => number.is_finite()) }
+
+// Whether each has the state's shape, and no variance below zero.
+pub spec fn are_estimates(estimates: [Estimate], size: Int) -> Bool {
+  every estimate in estimates {
+    has_size(estimate, size) and has_no_negative_variance(estimate)
+  }
+}
 
 spec fn steps_of(surprises: [Surprise]) -> [Int] { surprises.map(surprise => surprise.step) }
 

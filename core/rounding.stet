@@ -5,7 +5,8 @@
 // measured with one that hasn't, so a sensor seems to see what it can't. So the errors have to stay
 // far below anything that a sensor, or the estimate itself, can tell apart. So does the drift of
 // the mean, which is its errors added up over the steps.
-import ./belief { Belief, Gaussian }
+import ../kalman { Estimate, has_size }
+import ./belief { Belief }
 import ./checked { Model, Motion }
 import ./matrix { Matrix }
 import ./real { Real, magnitude }
@@ -141,8 +142,8 @@ fn Rounding.has_harmless_drift<T: Real>(self, belief: Belief<T>) -> Bool {
 
 // Whether T has enough digits to get from a filtered state to its smoothed one. The first is
 // rounded at its own size, and the second can be many times sharper, but never wider.
-pub fn Rounding.spares<T: Real>(self, filtered: Gaussian<T>, smoothed: Gaussian<T>) -> Bool {
-  require smoothed.mean.size == filtered.mean.size
+pub fn Rounding.spares<T: Real>(self, filtered: Estimate, smoothed: Estimate) -> Bool {
+  proved require has_size(filtered, @size()), has_size(smoothed, @size())
 
   for i, mean in filtered.mean {
     (before, after) = (filtered.deviation(i), smoothed.deviation(i))
@@ -150,8 +151,8 @@ pub fn Rounding.spares<T: Real>(self, filtered: Gaussian<T>, smoothed: Gaussian<
     if before == 0.0 { continue }
 
     // The backward pass has rounded it at several steps by now.
-    size = 10.0 * (mean.float().abs() + before)
-    if not is_negligible<T>(size, detail(smoothed.mean[i].float(), after, @finest)) { return false }
+    size = 10.0 * (mean.abs() + before)
+    if not is_negligible<T>(size, detail(smoothed.mean[i], after, @finest)) { return false }
   }
 
   true
