@@ -89,22 +89,27 @@ pub fn Model.check_reading(self, reading: kalman.Reading, index: Int, position: 
     @sensors.has(reading.sensor) and result.sensor.observation.width == @size()
   }
 
+  claim if succeeds { identical(@checked(reading), result) }
   claim if succeeds { @has_threshold(reading.sensor, result.sensor.reject_below) }
 
-  sensor = @sensors.get(reading.sensor) else {
-    field = "record[{index}].readings[{position}].sensor"
-    fail Invalid { field, fault: :unknown_sensor(reading.sensor) }
-  }
+  if @checked(reading) is some(checked) { return checked }
+  field = "record[{index}].readings[{position}]"
+  sensor = @sensors.get(reading.sensor)
+    else fail Invalid { field: "{field}.sensor", fault: :unknown_sensor(reading.sensor) }
 
-  if reading.values.size != sensor.observation.height {
-    field = "record[{index}].readings[{position}].values"
-    fail Invalid { field, fault: :wrong_size(sensor.observation.height) }
-  }
+  fail Invalid { field: "{field}.values", fault: :wrong_size(sensor.observation.height) }
+}
 
+// Returns none if the reading fits no sensor.
+pub fn Model.checked(self, reading: kalman.Reading) -> Reading<T>? {
+  claim if result is some(checked) { checked.sensor.observation.width == @size() }
+
+  sensor = try @sensors.get(reading.sensor)
+  if reading.values.size != sensor.observation.height { return none }
   sensor.reading_of(reading.values)
 }
 
-pub fn Sensor.reading_of(self, values: [F64?]) -> Reading<T> {
+fn Sensor.reading_of(self, values: [F64?]) -> Reading<T> {
   require values.size == @observation.height
   claim result.sensor.observation.width == @observation.width
   claim identical(result.sensor.reject_below, @reject_below)

@@ -7,7 +7,9 @@ import ./real { Real, floats }
 
 pub fn judge<T: Real>(predicted: Gaussian<T>, reading: Reading<T>, step: Int) -> Surprise {
   require reading.sensor.observation.width == predicted.mean.size
-  claim if succeeds { is_fair(result, reading.sensor.reject_below) }
+  claim if succeeds {
+    result.step == step and is_fair(result, reading.sensor.reject_below)
+  }
 
   residuals = predicted.residuals(reading)
   root = predicted.residual_root(reading.sensor)

@@ -7,6 +7,7 @@ import ./belief { Belief, Gaussian, has_no_negative_variance, predict }
 import ./checked { Model }
 import ./gate { judge }
 import ./real { Real }
+import ./replay { absorbed, belief_after, estimated, judged, moved_on, started, updated }
 import ./rounding { Rounding }
 
 pub data Filtered<T: Real> {
@@ -56,6 +57,9 @@ pub fn forward<T: Real>(model: Model<T>, record: [Step]) -> Filtered<T> {
     every belief in result.beliefs { belief.state.mean.size == model.size() }
   }
 
+  // Each belief comes from the used readings and nothing else, and each estimate from its belief.
+  claim if succeeds { is_replay(model, record, result.beliefs, result.estimates) }
+
   start = Belief.at_start(model.start)
   var beliefs = List<Belief<T>>(), estimates = List<Estimate>()
   var surprises = no_surprises(model), rounding = Rounding.new(model)
@@ -69,6 +73,7 @@ pub fn forward<T: Real>(model: Model<T>, record: [Step]) -> Filtered<T> {
     }
 
     invariant all_fair(model, surprises)
+    invariant is_replay(model, record, beliefs, estimates)
 
     before = if index == 0 { start } else { beliefs[index - 1] }
     motion = model.check_motion_into(step.motion, index)
@@ -97,7 +102,7 @@ fn take_in<T: Real>(
   model: Model<T>,
   predicted: Belief<T>,
   readings: [Reading],
-  step: Int,
+  step: Size,
   edit surprises: Map<Text, List<Surprise>>,
 ) -> Belief<T> {
   require predicted.state.mean.size == model.size()
@@ -109,6 +114,10 @@ fn take_in<T: Real>(
 
   claim if succeeds {
     every reading in readings { model.sensors.has(reading.sensor) }
+  }
+
+  claim if succeeds {
+    identical(absorbed(model, predicted, readings, step), result)
   }
 
   claim every name: Text { surprises.has(name) == (old surprises).has(name) }
@@ -123,6 +132,7 @@ fn take_in<T: Real>(
   var belief = copy predicted
   for position, given in readings {
     invariant belief.state.mean.size == model.size() and all_fair(model, surprises)
+    invariant identical(absorbed(model, predicted, readings[..position], step), belief)
     invariant every name: Text { surprises.has(name) == (old surprises).has(name) }
     invariant every name, history in surprises {
       steps_of(history)
@@ -130,13 +140,42 @@ fn take_in<T: Real>(
           + List.filled(readings[..position].count(reading => reading.sensor == name), step)
     }
 
-    reading = model.check_reading(given, step, position)
-    surprise = judge(predicted.state, reading, step)
-    if surprise.verdict == :used { belief.update(reading) }
+    surprise = offer(model, predicted, given, step, position, edit belief)
     surprises[given.sensor].push(surprise)
   }
 
   belief
+}
+
+// Judges one reading, and updates the belief with it if it passes.
+fn offer<T: Real>(
+  model: Model<T>,
+  predicted: Belief<T>,
+  given: Reading,
+  step: Size,
+  position: Int,
+  edit belief: Belief<T>,
+) -> Surprise {
+  require predicted.state.mean.size == model.size(), belief.state.mean.size == model.size()
+  claim belief.state.mean.size == model.size()
+  claim if succeeds {
+    result.step == step and identical(judged(model, predicted, given, step), result)
+  }
+
+  claim if succeeds {
+    model.sensors.get(given.sensor) is some(sensor) and is_fair(result, sensor.reject_below)
+  }
+
+  claim if succeeds and result.verdict == :used {
+    identical(updated(model, old belief, given), belief)
+  }
+
+  claim if succeeds and result.verdict != :used { identical(belief, old belief) }
+
+  reading = model.check_reading(given, step, position)
+  surprise = judge(predicted.state, reading, step)
+  if surprise.verdict == :used { belief.update(reading) }
+  surprise
 }
 
 // Returns what is known at each step from all the readings.
@@ -241,5 +280,17 @@ spec fn all_fair<T: Real>(model: Model<T>, surprises: Map<Text, List<Surprise>>)
   every name, history in surprises {
     model.sensors.get(name) is some(sensor)
       and every surprise in history { is_fair(surprise, sensor.reject_below) }
+  }
+}
+
+pub spec fn is_replay<T: Real>(
+  model: Model<T>,
+  record: [Step],
+  beliefs: [Belief<T>],
+  estimates: [Estimate],
+) -> Bool {
+  estimates.size == beliefs.size and every index, belief in beliefs {
+    identical(belief_after(model, record, index + 1), belief)
+      and identical(estimated(belief), estimates[index])
   }
 }
