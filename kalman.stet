@@ -259,6 +259,23 @@ internal spec fn steps_read(name: Str, record: [Step]) -> [Int] {
   steps_read(name, record[..record.size - 1]) + List.filled(count, record.size - 1)
 }
 
+// The surprise that's reported for the reading at this position in the step at this index.
+internal spec fn surprise_of(
+  surprises: Map<Text, List<Surprise>>,
+  record: [Step],
+  index: Int,
+  position: Int,
+) -> Surprise? {
+  readings = (try record.get(index)).readings
+  name = (try readings.get(position)).sensor
+  earlier = steps_read(name, record[..index]).size + count_from(name, readings[..position])
+  (try surprises.get(name)).get(earlier)
+}
+
+internal spec fn count_from(name: Str, readings: [Reading]) -> Int {
+  readings.count(reading => reading.sensor == name)
+}
+
 internal spec fn is_fair(surprise: Surprise, reject_below: F64) -> Bool {
   (surprise.verdict == :used) == (surprise.distance.is_finite() and surprise.chance >= reject_below)
 }

@@ -7,7 +7,10 @@ import ./belief { Belief, Gaussian, has_no_negative_variance, predict }
 import ./checked { Model }
 import ./gate { judge }
 import ./real { Real }
-import ./replay { absorbed, belief_after, estimated, judged, moved_on, started, updated }
+import ./replay {
+  absorbed, are_added, are_reported, belief_after, estimated, judged, one_more_added,
+  one_more_reported, updated,
+}
 import ./rounding { Rounding }
 
 pub data Filtered<T: Real> {
@@ -59,6 +62,7 @@ pub fn forward<T: Real>(model: Model<T>, record: [Step]) -> Filtered<T> {
 
   // Each belief comes from the used readings and nothing else, and each estimate from its belief.
   claim if succeeds { is_replay(model, record, result.beliefs, result.estimates) }
+  claim if succeeds { are_reported(model, record, record.size, result.surprises) }
 
   start = Belief.at_start(model.start)
   var beliefs = List<Belief<T>>(), estimates = List<Estimate>()
@@ -74,10 +78,14 @@ pub fn forward<T: Real>(model: Model<T>, record: [Step]) -> Filtered<T> {
 
     invariant all_fair(model, surprises)
     invariant is_replay(model, record, beliefs, estimates)
+    invariant are_reported(model, record, index, surprises)
 
     before = if index == 0 { start } else { beliefs[index - 1] }
     motion = model.check_motion_into(step.motion, index)
-    belief = take_in(model, predict(before, motion), step.readings, index, edit surprises)
+    predicted = predict(before, motion)
+    spec earlier = surprises
+    belief = take_in(model, predicted, step.readings, index, edit surprises)
+    proof one_more_reported(model, record, index, predicted, earlier, surprises)
     estimates.push(finite(belief.state.estimate(), index))
     rounding.add_step(motion, belief)
     if not rounding.is_harmless(belief) { fail PrecisionLost { step: index } }
@@ -120,6 +128,10 @@ fn take_in<T: Real>(
     identical(absorbed(model, predicted, readings, step), result)
   }
 
+  claim if succeeds {
+    are_added(model, predicted, readings, step, old surprises, surprises)
+  }
+
   claim every name: Text { surprises.has(name) == (old surprises).has(name) }
   claim if succeeds {
     every name, history in surprises {
@@ -133,6 +145,7 @@ fn take_in<T: Real>(
   for position, given in readings {
     invariant belief.state.mean.size == model.size() and all_fair(model, surprises)
     invariant identical(absorbed(model, predicted, readings[..position], step), belief)
+    invariant are_added(model, predicted, readings[..position], step, old surprises, surprises)
     invariant every name: Text { surprises.has(name) == (old surprises).has(name) }
     invariant every name, history in surprises {
       steps_of(history)
@@ -141,7 +154,20 @@ fn take_in<T: Real>(
     }
 
     surprise = offer(model, predicted, given, step, position, edit belief)
+    spec earlier = surprises
+    spec added = surprise
     surprises[given.sensor].push(surprise)
+    proof one_more_added(
+      model,
+      predicted,
+      readings,
+      position,
+      step,
+      old surprises,
+      earlier,
+      surprises,
+      added,
+    )
   }
 
   belief
