@@ -132,6 +132,13 @@ pub fn smooth(model: Model, record: [Step]) -> Reconstruction
     }
   }
 
+  // The answer is one run's, untouched. proved.stet shows that its rejected readings had no effect.
+  claim if succeeds {
+    any digits: Digits {
+      smooth_with(digits, model, record) returns run and identical(result, run)
+    }
+  }
+
   // More digits are slower, so each type of number is only tried once the last has too few.
   smooth_with(:f64, model, record) catch PrecisionLost(_) {
     smooth_with(:pair, model, record) catch PrecisionLost(_) { smooth_with(:long, model, record) }

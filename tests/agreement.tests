@@ -47,4 +47,10 @@ test "leaving out any of the rejected readings changes no estimate by a single b
   found = smooth(model, record)
   again = smooth(model, thinned(record, found, picks))
   expect again.filtered == found.filtered and again.smoothed == found.smoothed
+
+  // Nor does it change what any used reading is told.
+  for name, surprises in found.surprises {
+    expect again.surprises[name].filter(each => each.verdict == :used)
+      == surprises.filter(each => each.verdict == :used)
+  }
 }

@@ -1,0 +1,143 @@
+// The rule that compares two calls: a rejected reading has the same effect as a missing one.
+import ./core/belief { Belief }
+import ./core/checked { Model, check_model }
+import ./core/long { Long }
+import ./core/pair { Pair }
+import ./core/passes { forward }
+import ./core/real { Real }
+import ./core/replay { absorbed, are_reported, belief_after, expected, judged, prediction }
+import ./kalman { Digits, Reading, Step, Surprise, smooth_with, surprise_of }
+
+// Leaving out any of the readings that were reported as rejected changes no estimate by a single
+// bit, in two runs that use the same digits.
+pub proof fn rejected_is_missing(
+  digits: Digits,
+  model: kalman.Model,
+  record: [Step],
+  thinned: [Step],
+  is_dropped: [List<Bool>],
+) {
+  claim if smooth_with(digits, model, record) returns whole
+      and smooth_with(digits, model, thinned) returns rest
+      and is_thinned(thinned, record, is_dropped)
+      and drops_only_rejected(record, is_dropped, whole.surprises) {
+    identical(rest.filtered, whole.filtered) and identical(rest.smoothed, whole.smoothed)
+  }
+
+  match digits {
+    :f64 => same_forward<F64>(model, record, thinned, is_dropped)
+    :pair => same_forward<Pair>(model, record, thinned, is_dropped)
+    :long => same_forward<Long>(model, record, thinned, is_dropped)
+  }
+}
+
+// Whether this is the record without the dropped readings. `is_dropped` has a flag for each reading
+// of each step.
+spec fn is_thinned(thinned: [Step], record: [Step], is_dropped: [List<Bool>]) -> Bool {
+  thinned.size == record.size and is_dropped.size == record.size and every index, step in record {
+    is_dropped[index].size == step.readings.size
+      and identical(thinned[index].motion, step.motion)
+      and identical(thinned[index].readings, kept(step.readings, is_dropped[index]))
+  }
+}
+
+spec fn kept(readings: [Reading], is_dropped: [Bool]) -> [Reading] {
+  last = readings.last() else return []
+  earlier = kept(readings[..readings.size - 1], is_dropped)
+  if is_dropped.get(readings.size - 1) == true { earlier } else { earlier + [last] }
+}
+
+spec fn drops_only_rejected(
+  record: [Step],
+  is_dropped: [List<Bool>],
+  surprises: Map<Text, List<Surprise>>,
+) -> Bool {
+  every index, flags in is_dropped {
+    every position, flag in flags {
+      if flag {
+        surprise_of(surprises, record, index, position) is some(surprise)
+          and surprise.verdict == :rejected
+      }
+    }
+  }
+}
+
+proof fn same_forward<T: Real>(
+  model: kalman.Model,
+  record: [Step],
+  thinned: [Step],
+  is_dropped: [List<Bool>],
+) {
+  claim if check_model<T>(model) returns sound
+      and forward(sound, record) returns whole
+      and forward(sound, thinned) returns rest
+      and is_thinned(thinned, record, is_dropped)
+      and drops_only_rejected(record, is_dropped, whole.surprises) {
+    identical(rest.beliefs, whole.beliefs) and identical(rest.estimates, whole.estimates)
+  }
+
+  if check_model<T>(model) returns sound
+      and forward(sound, record) returns whole
+      and is_thinned(thinned, record, is_dropped)
+      and drops_only_rejected(record, is_dropped, whole.surprises) {
+    prove every count in 0..=record.size {
+      identical(belief_after(sound, thinned, count), belief_after(sound, record, count))
+    } by {
+      same_belief(sound, record, thinned, is_dropped, whole.surprises, count)
+    }
+  }
+}
+
+proof fn same_belief<T: Real>(
+  model: Model<T>,
+  record: [Step],
+  thinned: [Step],
+  is_dropped: [List<Bool>],
+  surprises: Map<Text, List<Surprise>>,
+  count: Int,
+) {
+  require 0 <= count <= record.size <= Size.largest()
+  require is_thinned(thinned, record, is_dropped),
+    drops_only_rejected(record, is_dropped, surprises)
+  require are_reported(model, record, record.size, surprises)
+  decreases count
+  claim identical(belief_after(model, thinned, count), belief_after(model, record, count))
+
+  if count == 0 { return }
+  index = count - 1
+  same_belief(model, record, thinned, is_dropped, surprises, index)
+  if prediction(model, record, index) is some(predicted) {
+    prove every position, reading in record[index].readings {
+      if is_dropped[index][position] {
+        expected(model, record, index, reading) is some(surprise) and surprise.verdict == :rejected
+      }
+    }
+
+    same_absorbed(model, predicted, record[index].readings, is_dropped[index], index)
+  }
+}
+
+proof fn same_absorbed<T: Real>(
+  model: Model<T>,
+  predicted: Belief<T>,
+  readings: [Reading],
+  is_dropped: [Bool],
+  index: Size,
+) {
+  require readings.size <= is_dropped.size
+  require every position, reading in readings {
+    if is_dropped[position] {
+      judged(model, predicted, reading, index) is some(surprise) and surprise.verdict == :rejected
+    }
+  }
+
+  decreases readings.size
+  claim identical(
+    absorbed(model, predicted, kept(readings, is_dropped), index),
+    absorbed(model, predicted, readings, index),
+  )
+
+  if readings.size > 0 {
+    same_absorbed(model, predicted, readings[..readings.size - 1], is_dropped, index)
+  }
+}
