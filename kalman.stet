@@ -9,6 +9,7 @@ import ./core/long { Long }
 import ./core/pair { Pair }
 import ./core/passes { Filtered, backward, check_hindsight, forward, settled }
 import ./core/real { Real }
+import ./core/well_formed { is_about_covariance, is_sound_input }
 
 // A matrix, written as a list of its rows.
 pub type Rows = List<List<F64>>
@@ -92,6 +93,12 @@ pub data Reconstruction {
 // what the earlier steps predict.
 pub fn smooth(model: Model, record: [Step]) -> Reconstruction
     fails Invalid | Overflow | PrecisionLost {
+  // Unsound input gets no answer. Sound input is only called Invalid for an impossible covariance.
+  claim if succeeds { is_sound_input(model, record) }
+  claim if fails Invalid(invalid) and is_sound_input(model, record) {
+    is_about_covariance(invalid.fault)
+  }
+
   // Each step has exactly one estimate of each kind, with no NaN or infinity in it.
   claim if succeeds {
     result.smoothed.size == record.size and result.filtered.size == record.size

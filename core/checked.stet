@@ -4,6 +4,10 @@ import ./belief { Gaussian }
 import ./covariance
 import ./matrix { Matrix }
 import ./real { Real, widened }
+import ./well_formed {
+  are_sound_sensors, fits, is_about_covariance, is_matrix, is_sound_model, is_sound_motion,
+  is_sound_own_motion, is_sound_sensor, is_vector,
+}
 
 pub data Motion<T: Real> { transition: Matrix<T>, offset: List<T>, noise_root: Matrix<T> }
   where transition.height == offset.size
@@ -32,6 +36,12 @@ pub data Reading<T: Real> { is_present: List<Bool>, values: List<F64>, sensor: S
     and values.size == is_present.count(present => present)
 
 pub fn check_model<T: Real>(model: kalman.Model) -> Model<T> fails Invalid {
+  claim if succeeds { is_sound_model(model) }
+  claim if fails Invalid(invalid) and is_sound_model(model) { is_about_covariance(invalid.fault) }
+  claim if succeeds {
+    every reading: kalman.Reading { result.takes(reading) == fits(reading, model.sensors) }
+  }
+
   claim if succeeds { result.size() == model.start.mean.size }
   claim if succeeds {
     every sensor in model.sensors { result.has_threshold(sensor.name, sensor.reject_below) }
@@ -48,6 +58,16 @@ pub fn check_model<T: Real>(model: kalman.Model) -> Model<T> fails Invalid {
     invariant every given in model.sensors[..index] {
       sensors.get(given.name) is some(checked)
         and identical(checked.reject_below, given.reject_below)
+    }
+
+    invariant are_sound_sensors(model.sensors[..index], size)
+    invariant every given in model.sensors[..index] {
+      sensors.get(given.name) is some(checked)
+        and checked.observation.height == given.observation.size
+    }
+
+    invariant every name, _ in sensors {
+      any given in model.sensors[..index] { given.name == name }
     }
 
     field = "model.sensors[{index}]"
@@ -68,6 +88,11 @@ pub fn check_model<T: Real>(model: kalman.Model) -> Model<T> fails Invalid {
 // Returns the motion that leads to the step at this index, which may have one of its own.
 pub fn Model.check_motion_into(self, motion: kalman.Motion?, index: Int) -> Motion<T>
     fails Invalid {
+  claim if succeeds { is_sound_own_motion(motion, @size()) }
+  claim if fails Invalid(invalid) and is_sound_own_motion(motion, @size()) {
+    is_about_covariance(invalid.fault)
+  }
+
   claim if succeeds { result.offset.size == @size() }
 
   size = @size()
@@ -89,6 +114,7 @@ pub fn Model.check_reading(self, reading: kalman.Reading, index: Int, position: 
     @sensors.has(reading.sensor) and result.sensor.observation.width == @size()
   }
 
+  claim succeeds == @takes(reading)
   claim if succeeds { identical(@checked(reading), result) }
   claim if succeeds { @has_threshold(reading.sensor, result.sensor.reject_below) }
 
@@ -130,6 +156,11 @@ fn Sensor.narrowed(self, is_kept: [Bool]) -> Sensor<T> {
 }
 
 fn check_motion<T: Real>(motion: kalman.Motion, size: Size, field: Str) -> Motion<T> {
+  claim if succeeds { is_sound_motion(motion, size) }
+  claim if fails Invalid(invalid) and is_sound_motion(motion, size) {
+    is_about_covariance(invalid.fault)
+  }
+
   claim if succeeds { result.offset.size == size }
 
   offset = motion.offset else List.filled(size, 0.0)
@@ -142,6 +173,12 @@ fn check_motion<T: Real>(motion: kalman.Motion, size: Size, field: Str) -> Motio
 }
 
 fn check_sensor<T: Real>(sensor: kalman.Sensor, size: Size, field: Str) -> Sensor<T> {
+  claim if succeeds { is_sound_sensor(sensor, size) }
+  claim if fails Invalid(invalid) and is_sound_sensor(sensor, size) {
+    is_about_covariance(invalid.fault)
+  }
+
+  claim if succeeds { result.observation.height == sensor.observation.size }
   claim if succeeds { result.observation.width == size }
   claim if succeeds { identical(result.reject_below, sensor.reject_below) }
 
@@ -159,26 +196,31 @@ fn check_sensor<T: Real>(sensor: kalman.Sensor, size: Size, field: Str) -> Senso
 }
 
 fn check_vector(vector: [F64], size: Size, field: Str) {
-  claim if succeeds { vector.size == size }
+  claim succeeds == is_vector(vector, size)
 
   if vector.size != size { fail Invalid { field, fault: :wrong_size(size) } }
   if not vector.all(cell => cell.is_finite()) { fail Invalid { field, fault: :not_finite } }
 }
 
 fn check_matrix<T: Real>(rows: [List<F64>], height: Size, width: Size, field: Str) -> Matrix<T> {
+  claim succeeds == is_matrix(rows, height, width)
   claim if succeeds { result.height == height and result.width == width }
 
   if rows.size != height or not rows.all(row => row.size == width) {
     fail Invalid { field, fault: :wrong_shape(height, width) }
   }
 
-  matrix = Matrix<T>.of_rows(rows, width)
-  if not matrix.is_finite() { fail Invalid { field, fault: :not_finite } }
-  matrix
+  for row in rows { check_vector(row, width, field) }
+  Matrix<T>.of_rows(rows, width)
 }
 
 // Returns the covariance's root.
 fn check_covariance<T: Real>(rows: [List<F64>], size: Size, field: Str) -> Matrix<T> {
+  claim if succeeds { is_matrix(rows, size, size) }
+  claim if fails Invalid(invalid) and is_matrix(rows, size, size) {
+    is_about_covariance(invalid.fault)
+  }
+
   claim if succeeds { result.height == size }
 
   matrix = check_matrix<T>(rows, size, size, field)
@@ -188,4 +230,15 @@ fn check_covariance<T: Real>(rows: [List<F64>], size: Size, field: Str) -> Matri
 
 pub spec fn Model.has_threshold(self, name: Str, reject_below: F64) -> Bool {
   @sensors.get(name) is some(sensor) and identical(sensor.reject_below, reject_below)
+}
+
+pub spec fn Model.takes(self, reading: kalman.Reading) -> Bool {
+  @sensors.get(reading.sensor) is some(sensor) and sensor.observation.height == reading.values.size
+}
+
+pub spec fn Model.takes_all(self, record: [kalman.Step]) -> Bool {
+  every step in record {
+    is_sound_own_motion(step.motion, @start.mean.size)
+      and every reading in step.readings { @takes(reading) }
+  }
 }

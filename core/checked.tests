@@ -1,4 +1,6 @@
 import ../kalman { diagonal }
+import ./long { Long }
+import ./pair { Pair }
 
 fn cart() -> kalman.Model {
   kalman.Model {
@@ -96,4 +98,14 @@ test "a bad reading is named by its place in the record" {
   )
   record = [kalman.Step {}, kalman.Step {}, kalman.Step { readings: [tape, sonar] }]
   expect kalman.smooth(cart(), record) fails Invalid { field: "record[2].readings[1].sensor", .. }
+}
+
+test "independent errors are accepted, whatever their sizes" (drawn: [F64; 4]) {
+  sizes = drawn.map(size => if size.is_finite() { size.abs() } else { F64.max_value() })
+  var model = cart()
+  model.start.covariance = diagonal(sizes[..2])
+  model.sensors[1].noise = diagonal(sizes[2..].map(size => max(size, 5e-324)))
+  expect check_model<F64>(model) succeeds
+  expect check_model<Pair>(model) succeeds
+  expect check_model<Long>(model) succeeds
 }

@@ -1,7 +1,7 @@
 // The passes over a whole record.
 import ../kalman {
-  Estimate, Overflow, PrecisionLost, Reading, Step, Surprise, all_finite, all_narrower, is_narrower,
-  all_sized, has_size, is_fair, steps_read,
+  Estimate, Invalid, Overflow, PrecisionLost, Reading, Step, Surprise, all_finite, all_narrower,
+  is_narrower, all_sized, has_size, is_fair, steps_read,
 }
 import ./belief { Belief, Gaussian, has_no_negative_variance, predict }
 import ./checked { Model }
@@ -12,6 +12,7 @@ import ./replay {
   one_more_reported, updated,
 }
 import ./rounding { Rounding }
+import ./well_formed { is_about_covariance }
 
 pub data Filtered<T: Real> {
   beliefs: List<Belief<T>>,
@@ -36,11 +37,8 @@ pub fn forward<T: Real>(model: Model<T>, record: [Step]) -> Filtered<T> {
     every name: Text { result.surprises.has(name) == model.sensors.has(name) }
   }
 
-  claim if succeeds {
-    every step in record {
-      every reading in step.readings { model.sensors.has(reading.sensor) }
-    }
-  }
+  claim if succeeds { model.takes_all(record) }
+  claim if fails Invalid(invalid) and model.takes_all(record) { is_about_covariance(invalid.fault) }
 
   claim if succeeds {
     every name, history in result.surprises { steps_of(history) == steps_read(name, record) }
@@ -76,7 +74,7 @@ pub fn forward<T: Real>(model: Model<T>, record: [Step]) -> Filtered<T> {
       steps_of(history) == steps_read(name, record[..index])
     }
 
-    invariant all_fair(model, surprises)
+    invariant all_fair(model, surprises) and model.takes_all(record[..index])
     invariant is_replay(model, record, beliefs, estimates)
     invariant are_reported(model, record, index, surprises)
 
@@ -121,7 +119,11 @@ fn take_in<T: Real>(
   }
 
   claim if succeeds {
-    every reading in readings { model.sensors.has(reading.sensor) }
+    every reading in readings { model.takes(reading) }
+  }
+
+  claim if fails Invalid(_) {
+    any reading in readings { not model.takes(reading) }
   }
 
   claim if succeeds {
@@ -184,6 +186,7 @@ fn offer<T: Real>(
 ) -> Surprise {
   require predicted.state.mean.size == model.size(), belief.state.mean.size == model.size()
   claim belief.state.mean.size == model.size()
+  claim (fails Invalid(_)) == (not model.takes(given))
   claim if succeeds {
     result.step == step and identical(judged(model, predicted, given, step), result)
   }
