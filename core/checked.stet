@@ -31,9 +31,12 @@ pub fn Model.size(self) -> Size { @start.mean.size }
 
 // The values that a reading has, with the part of its sensor that saw them. `is_present` says which
 // of the whole sensor's values they are.
-pub data Reading<T: Real> { is_present: List<Bool>, values: List<F64>, sensor: Sensor<T> }
-  where values.size == sensor.observation.height
-    and values.size == is_present.count(present => present)
+pub type Reading<T: Real> {
+  pub readonly is_present: List<Bool>,
+  pub readonly values: List<F64>,
+  pub readonly sensor: Sensor<T>,
+} where values.size == sensor.observation.height
+  claim @values.size == @is_present.count(present => present)
 
 pub fn check_model<T: Real>(model: kalman.Model) -> Model<T> fails Invalid {
   claim if succeeds { is_sound_model(model) }
