@@ -42,7 +42,10 @@ fn length(vector: [F64]) -> F64 {
 // Lines up a number for each present value with the sensor's whole list of values.
 inline fn with_gaps(is_present: [Bool], number: fn(Int) -> F64) -> List<F64?> {
   var numbers = List<F64?>(), next = 0
-  for present in is_present {
+  for at, present in is_present {
+    // So `number` is only asked about a value that the reading has.
+    invariant next == is_present[..at].count(each => each)
+
     numbers.push(if present { number(next) } else { none })
     if present { next += 1 }
   }

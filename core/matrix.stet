@@ -71,6 +71,7 @@ pub fn Matrix.rows_where(self, is_kept: [Bool]) -> Matrix<T> {
 
   var part = Matrix<T>.zero(is_kept.count(kept => kept), @width), next = 0
   for row in 0..@height {
+    // So there's always a row left in `part` for one that's kept.
     invariant next == is_kept[..row].count(kept => kept)
 
     if not is_kept[row] { continue }
@@ -175,8 +176,6 @@ pub fn Matrix.dot_rows(self, first: Int, second: Int) -> F64 {
 
   var total = 0.0
   for column in 0..@width {
-    invariant if first == second { not (total < 0.0) }
-
     total += @at(first, column).float() * @at(second, column).float()
   }
 

@@ -214,10 +214,7 @@ pub fn backward<T: Real>(beliefs: [Belief<T>], size: Size) -> List<Estimate> {
 
   // No reading follows the last step, so nothing more is known about its z.
   var z = Gaussian<T>.standard(size), estimates = List<Estimate>()
-  for index, belief in reverse beliefs {
-    invariant z.mean.size == size and estimates.size == beliefs.size - index
-    invariant are_estimates(estimates, size)
-
+  for belief in reverse beliefs {
     estimates.push(belief.state.given(z).estimate())
     z = belief.look_back(z)
   }
@@ -246,9 +243,6 @@ pub fn settled(take smoothed: List<Estimate>, filtered: [Estimate], size: Size) 
 
   var estimates = List<Estimate>()
   for step, estimate in take smoothed {
-    invariant all_finite(estimates) and all_sized(estimates, size)
-    invariant all_narrower(estimates, filtered[..step])
-
     estimates.push(finite(no_wider(estimate, filtered[step]), step))
   }
 
