@@ -1,12 +1,34 @@
-// The rule that compares two calls: a rejected reading has the same effect as a missing one.
+// Which readings reach the estimates: the used ones do, and a rejected one has the same effect as a
+// missing one.
 import ./core/belief { Belief }
 import ./core/checked { Model, check_model }
 import ./core/long { Long }
 import ./core/pair { Pair }
 import ./core/passes { forward }
 import ./core/real { Real }
-import ./core/replay { absorbed, are_reported, belief_after, expected, judged, prediction }
-import ./kalman { Digits, Reading, Step, Surprise, smooth_with, surprise_of }
+import ./core/replay {
+  absorbed, are_reported, belief_after, estimated, expected, judged, prediction,
+}
+import ./kalman { Digits, Reading, Reconstruction, Step, Surprise, smooth_with, surprise_of }
+
+// The filtered estimates and the surprises that are returned are those of core/replay.stet.
+pub proof fn used_readings_are_used(digits: Digits, model: kalman.Model, record: [Step]) {
+  claim if smooth_with(digits, model, record) returns run {
+    match digits {
+      :f64 => check_model<F64>(model) returns sound and is_replayed(sound, record, run)
+      :pair => check_model<Pair>(model) returns sound and is_replayed(sound, record, run)
+      :long => check_model<Long>(model) returns sound and is_replayed(sound, record, run)
+    }
+  }
+}
+
+spec fn is_replayed<T: Real>(model: Model<T>, record: [Step], run: Reconstruction) -> Bool {
+  are_reported(model, record, record.size, run.surprises)
+    and every index, estimate in run.filtered {
+      belief_after(model, record, index + 1) is some(belief)
+        and identical(estimated(belief), estimate)
+    }
+}
 
 // Leaving out any of the readings that were reported as rejected changes no estimate by a single
 // bit, in two runs that use the same digits.

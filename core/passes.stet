@@ -1,7 +1,7 @@
 // The passes over a whole record.
 import ../kalman {
   Estimate, Invalid, Overflow, PrecisionLost, Reading, Step, Surprise, all_finite, all_narrower,
-  is_narrower, all_sized, has_size, is_fair, steps_read,
+  all_sized, has_size, is_fair, is_narrower, steps_read,
 }
 import ./belief { Belief, Gaussian, has_no_negative_variance, predict }
 import ./checked { Model }
