@@ -12,6 +12,10 @@ SPEC.md leaves these open. Each has the answer that the package gives today.
 - **Can every mean be within a thousandth of its deviation?** Not where the deviation is zero, or
   finer than an F64 of the mean's size. The call succeeds there, rather than failing with
   `PrecisionLost`. README.md lists the rounding that's left.
+- **Is a rejected reading's effect the same as a missing one's to the last bit?** Yes, with one
+  exception. A reading whose chance is within rounding of its threshold may be used with 16 digits,
+  and so help to call for 31, with which it's rejected. Without it, 16 might have done. Both answers
+  are within the thousandth. The same goes for 31 and 307.
 - **Are a model's numbers exact?** Yes, as F64s. So sensors that read along (0.3, 0.7) and
   (0.9, 2.1) aren't quite parallel, and with a variance of 1e30 that says a little about the other
   direction. The exception is a covariance that's singular to within about 1e-15 per component,
@@ -22,12 +26,13 @@ SPEC.md leaves these open. Each has the answer that the package gives today.
 2. Each of my readings is in its sensor's record once, marked used or rejected.
 3. A rejected reading has the same effect as a missing one.
 4. A reading is rejected if it's too far from the prediction, and not otherwise.
-5. Smoothing never increases a variance beyond rounding.
+5. Smoothing never increases a variance, not even by rounding.
 6. Each estimate is the mean and covariance that my model gives, knowing all the used readings.
-7. I never get a NaN, an infinity or a negative variance as an estimate. If my input makes no sense,
-   I'm told where.
+7. Each estimate has my state's shape, and never a NaN, an infinity or a negative variance. If my
+   input makes no sense, I'm told where, and if it does, it isn't called invalid.
 8. Saying that I know nothing of the start never gives me a wrong estimate, or costs me a sound
-   reading. If a model is too extreme for that, I'm told at which step precision was lost.
+   reading. Nor does a long record, or a state that's far from zero. If a model is too extreme for
+   that, I'm told at which step precision was lost.
 
 ## Other rules
 - The start describes the first step, so the model's motion isn't applied before it. If the first
@@ -41,3 +46,5 @@ SPEC.md leaves these open. Each has the answer that the package gives today.
 - A covariance may be asymmetric or indefinite by 1e-9, measured in correlations, to allow for the
   caller's rounding. Its lower triangle is the one that's used.
 - Two sensors can't have the same name.
+- A record is checked as it's filtered, so an `Overflow` or a `PrecisionLost` is reported before an
+  `Invalid` reading or motion that comes later.

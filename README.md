@@ -70,10 +70,11 @@ then the sound readings that follow look implausible. Raise the noise, or tighte
 
 ## Precision and speed
 Each mean and residual is meant to be within a thousandth of its true deviation, and each deviation
-within a thousandth of its true value, however vague the start is. Both passes work on square roots
-of covariances, with as many digits as the record needs. That depends on its *span*: how many times
-larger a component gets than the least change in it that a sensor or its own estimate can tell. Its
-size is its largest mean, plus its deviations added up over all the steps and used readings.
+within a thousandth of its true value, however vague the start is, and however long the record. Both
+passes work on square roots of covariances, with as many digits as the record needs. That depends on
+its *span*: how many times larger a component gets than the least change in it that a sensor or its
+own estimate, filtered or smoothed, can tell. Its size is its deviations added up over all the steps
+and used readings, plus its means added up over as many steps as the filter remembers.
 
 | Span, roughly | Such as, with a sensor's noise of 0.0001 | Digits | Time |
 |-|-|-|-|
@@ -84,37 +85,57 @@ size is its largest mean, plus its deviations added up over all the steps and us
 **Past a span of about 1e300, the call fails with `PrecisionLost`,** which names the step. It takes
 something like a variance of 1e308 and a sensor's noise of 1e-300. Doubt from a motion counts as the
 start's does, and all the model's sensors count, even those with no readings. A direction that's
-never seen adds to the span at every step, so a long record may need the next row.
+never seen, or that has no motion noise, adds to the span at every step, so a long record may need
+the next row.
 
 Three kinds of rounding are left, and none is reported:
 - Results are F64s, so a mean has 16 digits, however small its deviation is.
-- A deviation that's far below all the model's own (the start's, the motion's and the sensors') may
-  be smaller than the rounding in its estimate. It takes a component that's known exactly, that
-  decays, or that has next to no motion noise over a long record.
+- A deviation may be smaller than the rounding in its estimate if it's zero, if it's finer than an
+  F64 of its mean, or if it's 1e16 times below all the model's own (the start's, the motion's and
+  the sensors'). It takes a component that's known exactly, or one with no motion noise.
 - A covariance that's singular to within rounding is taken as singular. So a matrix with 1e30 in
   every cell can't also say that two components differ by about 1. Make that difference a component.
 
 Time and memory grow in step with the record. A million steps, with two sensors and a state of two
-numbers, take about 2.5 seconds and 1.1 GB, or 4 seconds and 1.2 GB from a start variance of 1e30.
+numbers, take about 3 seconds, or 5 from a start variance of 1e30, and up to 1.3 GB.
 
 ## What's proved
+The claims are on `smooth` in kalman.stet, and in proved.stet.
+
+Of every call:
+- No index, shape or integer inside the package can make it panic. It can run out of memory, and
+  core/long.stet assumes one thing, that 128 bits fit in an F64.
+- Input gets no answer if it has a wrong shape, a NaN or an infinity outside a reading, a threshold
+  that isn't from 0 to 1, two sensors of one name, or a reading that fits no sensor.
+- No other input is called `Invalid`, except for a covariance that's judged impossible. That
+  judgment is only tested. Sound input can still fail with `Overflow` or `PrecisionLost`, and it's
+  only tested that everyday input doesn't.
+
 Whenever `smooth` returns a result:
-- Each step has exactly one smoothed and one filtered estimate, with no NaN or infinity. (Finiteness
-  is checked on every call.)
+- Each step has exactly one smoothed and one filtered estimate. Each has a mean for every component
+  of the state, and a square covariance of that size.
+- No variance is negative, and no estimate holds a NaN or an infinity. (Finiteness is checked on
+  every call.)
+- No smoothed variance is above the filtered one, not even by rounding. That's checked on every
+  call: an excess of up to 2 parts in 10^9 is taken off, and a larger one calls for more digits.
 - Each sensor has a record, with exactly one verdict for each of its readings, in order of step.
+  Each reading is judged against the prediction from the earlier steps alone.
 - A reading is marked used exactly when its distance is finite and its chance is at least the
   sensor's `reject_below`. Working out the distance and the chance is only tested.
-- The forward pass runs its update on each reading that it judges used, and on no other. What the
-  update computes is only tested.
+- Each filtered estimate is its step's prediction, updated with each reading that's marked used and
+  with no other. What a prediction, an update and the backward pass compute is only tested.
+- Leaving out any of the readings that are marked rejected changes no estimate by a single bit, if
+  both calls succeed with the same number of digits. That they do is only tested, and NOTES.md has
+  the one known exception.
 
 ## What's only tested
-- Estimates, distances and verdicts agree with a plain version that conditions one Gaussian over the
-  whole record with 450 digits, on random models, and sound input is accepted.
+- Estimates, distances, chances and verdicts agree with a plain version that conditions one Gaussian
+  over the whole record with 450 digits, on random models with random thresholds.
 - They agree to a thousandth of a deviation on short records whose start or motion has variances up
-  to 1e100. The number of digits is chosen by an estimate of the rounding, and not a proved bound.
-- Leaving out rejected readings changes no estimate by a single bit.
-- Smoothing never increases a variance by more than 1 part in 10^12, even in badly scaled models.
+  to 1e100. So do records of up to 200 steps, against a second plain version with 450 digits.
+- **The number of digits is chosen by an estimate of the rounding, and not a proved bound.**
+  test/edges.stet makes random records of up to 5,000 steps as hard as 16 digits are trusted with,
+  and holds them against 31. It does the same for 31 against 307, up to 1,000 steps.
 - Over a million simulated steps, the stated variances and the rate of rejections are the real ones.
-- Bad input is refused, with the field's name.
-
-Indexes and matrix shapes inside the package are checked at run time.
+- Possible covariances are accepted, whatever their rank and units, and impossible ones are refused.
+- A refusal names the right field.
