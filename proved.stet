@@ -118,7 +118,7 @@ proof fn same_belief<T: Real>(
   surprises: Map<Text, List<Surprise>>,
   count: Int,
 ) {
-  require 0 <= count <= record.size <= Size.largest()
+  require 0 <= count <= record.size <= Size.max_items()
   require is_thinned(thinned, record, is_dropped),
     drops_only_rejected(record, is_dropped, surprises)
   require are_reported(model, record, record.size, surprises)
@@ -128,14 +128,50 @@ proof fn same_belief<T: Real>(
   if count == 0 { return }
   index = count - 1
   same_belief(model, record, thinned, is_dropped, surprises, index)
-  if prediction(model, record, index) is some(predicted) {
-    prove every position, reading in record[index].readings {
-      if is_dropped[index][position] {
-        expected(model, record, index, reading) is some(surprise) and surprise.verdict == :rejected
-      }
-    }
+  dropped_are_rejected(model, record, is_dropped, surprises, index)
+  same_step(model, record, thinned, is_dropped[index], index)
+}
 
-    same_absorbed(model, predicted, record[index].readings, is_dropped[index], index)
+proof fn dropped_are_rejected<T: Real>(
+  model: Model<T>,
+  record: [Step],
+  is_dropped: [List<Bool>],
+  surprises: Map<Text, List<Surprise>>,
+  index: Size,
+) {
+  require index < record.size, is_dropped.size == record.size
+  require drops_only_rejected(record, is_dropped, surprises)
+  require are_reported(model, record, record.size, surprises)
+  claim are_rejected(model, record, is_dropped[index], index)
+}
+
+// Whether each flagged reading of the step at this index is rejected by that step's prediction.
+spec fn are_rejected<T: Real>(model: Model<T>, record: [Step], flags: [Bool], index: Size) -> Bool {
+  opaque
+  record.get(index) is some(step) and every position, reading in step.readings {
+    if flags.get(position) == true {
+      expected(model, record, index, reading) is some(surprise) and surprise.verdict == :rejected
+    }
+  }
+}
+
+proof fn same_step<T: Real>(
+  model: Model<T>,
+  record: [Step],
+  thinned: [Step],
+  is_dropped: [Bool],
+  index: Size,
+) {
+  require index < record.size <= Size.largest(), thinned.size == record.size
+  require is_dropped.size == record[index].readings.size,
+    are_rejected(model, record, is_dropped, index)
+  require identical(thinned[index].motion, record[index].motion)
+  require identical(thinned[index].readings, kept(record[index].readings, is_dropped))
+  require identical(belief_after(model, thinned, index), belief_after(model, record, index))
+  claim identical(belief_after(model, thinned, index + 1), belief_after(model, record, index + 1))
+
+  if prediction(model, record, index) is some(predicted) {
+    same_absorbed(model, predicted, record[index].readings, is_dropped, index)
   }
 }
 
