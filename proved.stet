@@ -128,21 +128,7 @@ proof fn same_belief<T: Real>(
   if count == 0 { return }
   index = count - 1
   same_belief(model, record, thinned, is_dropped, surprises, index)
-  dropped_are_rejected(model, record, is_dropped, surprises, index)
   same_step(model, record, thinned, is_dropped[index], index)
-}
-
-proof fn dropped_are_rejected<T: Real>(
-  model: Model<T>,
-  record: [Step],
-  is_dropped: [List<Bool>],
-  surprises: Map<Text, List<Surprise>>,
-  index: Size,
-) {
-  require index < record.size, is_dropped.size == record.size
-  require drops_only_rejected(record, is_dropped, surprises)
-  require are_reported(model, record, record.size, surprises)
-  claim are_rejected(model, record, is_dropped[index], index)
 }
 
 // Whether each flagged reading of the step at this index is rejected by that step's prediction.
