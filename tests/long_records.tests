@@ -61,6 +61,14 @@ test "a mean that is far from zero doesn't drift" {
   check(ramp(F64(10).powi(each(6..=11)), 1.51, 2000))
 }
 
+// The gauge reads a clock that's known exactly, so no estimate has any doubt to hold the drift
+// against. The residuals do.
+test "a component that is known exactly doesn't drift away from its sensor" {
+  var drawn = ramp(F64(10).powi(each(6..=11)), 0.1, 2000)
+  drawn.model.start.covariance = [[0.0]]
+  check(drawn)
+}
+
 // Hindsight says next to nothing about the direction that the sensor never sees, so there the
 // rounding of 50,000 steps once came out on top, by 3 parts in 10^11.
 test "no variance grows in a long record that never sees one direction" {
