@@ -3,7 +3,7 @@
 // longer search, give it the first seed, the number of seeds and the longest record.
 import random
 import ../kalman { Digits, PrecisionLost, smooth_with }
-import ../tests/voyages { Hardship, Voyage, voyage, worst_miss }
+import ../tests/voyages { Hardship, Voyage, voyage, worst_miss, worst_surprise }
 
 // A longer search found these. Each is wrong in F64s if one of Rounding's checks is left out.
 const hard_seeds = [5602]
@@ -26,8 +26,12 @@ fn search(digits: Digits, finer: Digits, seeds: [Int], longest: Int) {
     drawn = at_edge(digits, seed, longest) else continue
     found = smooth_with(digits, drawn.model, drawn.record)
     wanted = smooth_with(finer, drawn.model, drawn.record)
-    miss =
+    var miss =
       max(worst_miss(found.filtered, wanted.filtered), worst_miss(found.smoothed, wanted.smoothed))
+
+    for name, surprises in wanted.surprises {
+      miss = max(miss, worst_surprise(found.surprises[name], surprises))
+    }
 
     if not (miss <= 1.0) {
       Console.print("seed {seed} is off by {miss} times what's allowed")

@@ -1,6 +1,6 @@
 // Long records, simulated from random models that have little or no motion noise, so that rounding
 // has time to build up. Both tests and scripts use them.
-import kalman { Estimate, Model, Motion, Reading, Rows, Sensor, Step, diagonal }
+import kalman { Estimate, Model, Motion, Reading, Rows, Sensor, Step, Surprise, diagonal }
 import random { Rng }
 
 pub data Voyage { model: Model, record: List<Step> }
@@ -140,3 +140,23 @@ pub fn worst_miss(found: [Estimate], wanted: [Estimate]) -> F64 {
 
   worst
 }
+
+// The same for residuals and their deviations. A wild residual is only held to its leading digits.
+pub fn worst_surprise(found: [Surprise], wanted: [Surprise]) -> F64 {
+  require found.size == wanted.size
+
+  var worst = 0.0
+  for at, truth in wanted {
+    (residuals, deviations) = (present(found[at].residuals), present(found[at].deviations))
+    for i, residual in present(truth.residuals) {
+      deviation = present(truth.deviations)[i]
+      allowed = deviation / 1000.0
+      worst = max(worst, (residuals[i] - residual).abs() / max(allowed, 1e-12 * residual.abs()))
+      worst = max(worst, (deviations[i] - deviation).abs() / allowed)
+    }
+  }
+
+  worst
+}
+
+fn present(values: [F64?]) -> List<F64> { values.filter_map(value => value) }
