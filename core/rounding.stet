@@ -129,7 +129,9 @@ fn Rounding.has_harmless_drift<T: Real>(self, belief: Belief<T>) -> Bool {
   var errors = copy belief.drift.errors
   for i, component in @components {
     if component.deviation == 0.0 {
-      errors[i] = T.of(0.0)  // It counts once it reaches a component that has some doubt.
+      // It counts where a sensor sees it, and once it reaches a component that has some doubt.
+      if errors[i].float().abs() > tolerance * component.resolution { return false }
+      errors[i] = T.of(0.0)
     } else if not (errors[i].float().abs()
         <= tolerance * detail(component.mean, component.deviation, @finest)) {
       return false
