@@ -69,6 +69,33 @@ test "a component that is known exactly doesn't drift away from its sensor" {
   check(drawn)
 }
 
+// The drift is small beside the doubt until the one reading, which corrects it at the last step and
+// carries it back to the first.
+test "a long silence doesn't spoil what a late reading says about the start" {
+  var drawn = ramp(F64(10).powi(each(6..=11)), 1.51, 2000)
+  drawn.model.start.covariance = [[1e4]]
+  for edit step in drawn.record[..1999] { step.readings.clear() }
+  check(drawn)
+}
+
+// The clock's drift only reaches the level at the last step, whose reading wipes it out again.
+test "a clock that is added in late doesn't spoil what the sum says about the rest" {
+  start = F64(10).powi(each(6..=11))
+  still = Motion { transition: diagonal([1.0, 1.0]), noise: diagonal([0.0, 0.0]) }
+  model = Model {
+    start: Estimate { mean: [start, 0.0], covariance: diagonal([0.0, 1e4]) },
+    motion: Motion { ..still, offset: [1.51, 0.0] },
+    sensors: [Sensor { name: "gauge", observation: [[0.0, 1.0]], noise: [[1e-5]] }],
+  }
+
+  added = Step {
+    readings: [read("gauge", start + 3000.0)],
+    motion: Motion { ..still, transition: [[1.0, 0.0], [1.0, 1.0]] },
+  }
+
+  check(Voyage { model, record: List.filled(2000, Step {}) + [added] })
+}
+
 // Hindsight says next to nothing about the direction that the sensor never sees, so there the
 // rounding of 50,000 steps once came out on top, by 3 parts in 10^11.
 test "no variance grows in a long record that never sees one direction" {
