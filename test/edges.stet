@@ -8,22 +8,29 @@ import ../tests/voyages { Hardship, Voyage, voyage, worst_miss, worst_surprise }
 // A longer search found these. Each is wrong in F64s if one of Rounding's checks is left out.
 const hard_seeds = [5602]
 
+// What is done to a record once it's drawn.
+type Twist = plain | silenced
+
 fn main() {
   numbers = Env.args().map(arg => arg.to_int() else panic("not a number"))
   if numbers is [first, count, longest] {
-    search(:f64, :pair, List.filled_by(count, i => first + i), longest)
-    search(:pair, :long, List.filled_by(count / 20, i => first + i), longest)
+    for twist in Twist.all {
+      search(:f64, :pair, twist, List.filled_by(count, i => first + i), longest)
+      search(:pair, :long, twist, List.filled_by(count / 20, i => first + i), longest)
+    }
+
     return
   }
 
-  search(:f64, :pair, List.filled_by(400, i => i) + hard_seeds, 5000)
-  search(:pair, :long, List.filled_by(30, i => i), 1000)
+  search(:f64, :pair, :plain, List.filled_by(400, i => i) + hard_seeds, 5000)
+  search(:pair, :long, :plain, List.filled_by(30, i => i), 1000)
+  search(:f64, :pair, :silenced, List.filled_by(300, i => i), 3000)
 }
 
-fn search(digits: Digits, finer: Digits, seeds: [Int], longest: Int) {
+fn search(digits: Digits, finer: Digits, twist: Twist, seeds: [Int], longest: Int) {
   var misses = List<F64>()
   for seed in seeds {
-    drawn = at_edge(digits, seed, longest) else continue
+    drawn = at_edge(digits, twist, seed, longest) else continue
     found = smooth_with(digits, drawn.model, drawn.record)
     wanted = smooth_with(finer, drawn.model, drawn.record)
     var miss =
@@ -40,14 +47,14 @@ fn search(digits: Digits, finer: Digits, seeds: [Int], longest: Int) {
     misses.push(miss)
   }
 
-  Console.print("{misses.size} of {seeds.size} records had an edge")
+  Console.print("{misses.size} of {seeds.size} {twist} records had an edge")
   Console.print("the worst error was {misses.max() else 0.0} of what's allowed")
   if not misses.all(miss => miss <= 1.0) { panic("an answer was wrong, with no failure") }
   if misses.size < seeds.size * 3 / 4 { panic("too many easy records were sent on to more digits") }
 }
 
 // Returns none if even the easiest version needs more digits.
-fn at_edge(digits: Digits, seed: Int, longest: Int) -> Voyage? {
+fn at_edge(digits: Digits, twist: Twist, seed: Int, longest: Int) -> Voyage? {
   var rng = random.stream(seed, 1)
   length = (10.0 * (F64(longest) / 10.0).pow(rng.float().sqrt())).to_int_clamped(1, longest)
   (vagueness, distance) = match rng.below(4) {
@@ -59,7 +66,7 @@ fn at_edge(digits: Digits, seed: Int, longest: Int) -> Voyage? {
   var hardest: Voyage? = none, low = 0.0, high = 1.0, share = 0.0
   for _ in 0..9 {
     hardship = Hardship { vagueness: share * vagueness, distance: share * distance }
-    drawn = voyage(seed, length, hardship)
+    drawn = twisted(voyage(seed, length, hardship), twist, seed)
     if is_trusted(digits, drawn) {
       (hardest, low) = (drawn, share)
     } else {
@@ -71,6 +78,16 @@ fn at_edge(digits: Digits, seed: Int, longest: Int) -> Voyage? {
   }
 
   hardest
+}
+
+fn twisted(take drawn: Voyage, twist: Twist, seed: Int) -> Voyage {
+  var rng = random.stream(seed, 2)
+  match twist {
+    :plain => {}
+    :silenced => drawn.silence(edit rng)
+  }
+
+  drawn
 }
 
 fn is_trusted(digits: Digits, drawn: Voyage) -> Bool {

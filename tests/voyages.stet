@@ -28,6 +28,15 @@ pub fn voyage(seed: Int, length: Size, hardship: Hardship) -> Voyage {
   Voyage { model, record: simulated(edit rng, model, state, length) }
 }
 
+// Keeps only the last few readings, so that all that's known of the rest comes from hindsight.
+pub fn Voyage.silence(edit self, edit rng: Rng) {
+  var left = rng.between(1, 2 * @model.start.mean.size)
+  for edit step in reverse @record {
+    step.readings.truncate(left)
+    left -= step.readings.size
+  }
+}
+
 // A sensor may read at every step, or hardly ever.
 fn simulated(edit rng: Rng, model: Model, start: [F64], length: Size) -> List<Step> {
   rates = model.sensors.map(_ => if rng.chance(0.6) { 1.0 } else { slow_rate(edit rng, length) })
