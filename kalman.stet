@@ -7,7 +7,9 @@ must only panic explicitly
 import ./core/checked { check_model }
 import ./core/long { Long }
 import ./core/pair { Pair }
-import ./core/passes { Filtered, backward, check_hindsight, forward, settled }
+import ./core/passes {
+  Filtered, backward, check_drift, check_hindsight, estimates_of, forward, settled,
+}
 import ./core/real { Real }
 import ./core/well_formed { is_about_covariance, is_sound_input }
 
@@ -167,7 +169,9 @@ internal fn smooth_with(digits: Digits, model: Model, record: [Step]) -> Reconst
 fn smooth_in<T: Real>(model: Model, record: [Step]) -> Reconstruction {
   Filtered { beliefs, estimates, surprises, rounding } = forward(check_model<T>(model), record)
   size = model.start.mean.size
-  smoothed = backward(beliefs, size)
+  states = backward(beliefs, size)
+  check_drift(states, beliefs, rounding)
+  smoothed = estimates_of(states, size)
   check_hindsight<T>(smoothed, estimates, rounding)
   Reconstruction { smoothed: settled(smoothed, estimates, size), filtered: estimates, surprises }
 }

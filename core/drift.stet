@@ -7,12 +7,16 @@ import ./matrix { Matrix }
 import ./real { Real }
 
 // How far off each component of a mean would be, if every rounding made things worse.
-pub data Drift<T: Real> { errors: List<T> }
+pub data Drift<T: Real> {
+  errors: List<T>,
+  // The errors before this step's readings corrected them.
+  predicted: List<T>,
+} where predicted.size == errors.size
 
 pub fn Drift.zero(size: Size) -> Drift<T> {
   claim result.errors.size == size
 
-  Drift { errors: List.filled(size, T.of(0.0)) }
+  Drift { errors: List.filled(size, T.of(0.0)), predicted: List.filled(size, T.of(0.0)) }
 }
 
 // Returns the drift once this state has been moved on.
@@ -30,6 +34,7 @@ pub fn Drift.moved(self, state: Gaussian<T>, motion: Motion<T>) -> Drift<T> {
     }
   }
 
+  for i, error in moved.errors { moved.predicted[i] = error }
   moved
 }
 

@@ -208,18 +208,41 @@ fn offer<T: Real>(
 }
 
 // Returns what is known at each step from all the readings.
-pub fn backward<T: Real>(beliefs: [Belief<T>], size: Size) -> List<Estimate> {
+pub fn backward<T: Real>(beliefs: [Belief<T>], size: Size) -> List<Gaussian<T>> {
   proved require every belief in beliefs { belief.state.mean.size == size }
-  claim result.size == beliefs.size and are_estimates(result, size)
+  claim result.size == beliefs.size and every state in result { state.mean.size == size }
 
   // No reading follows the last step, so nothing more is known about its z.
-  var z = Gaussian<T>.standard(size), estimates = List<Estimate>()
+  var z = Gaussian<T>.standard(size), states = List<Gaussian<T>>()
   for belief in reverse beliefs {
-    estimates.push(belief.state.given(z).estimate())
+    states.push(belief.state.given(z))
     z = belief.look_back(z)
   }
 
-  estimates.reverse()
+  states.reverse()
+  states
+}
+
+// Fails if a prediction had drifted too far for its smoothed state. A reading corrects the drift
+// at its own step, but hindsight takes it for news about the steps before.
+pub fn check_drift<T: Real>(smoothed: [Gaussian<T>], beliefs: [Belief<T>], rounding: Rounding) {
+  proved require smoothed.size == beliefs.size
+  proved require every state in smoothed { state.mean.size == rounding.size() }
+  proved require every belief in beliefs { belief.state.mean.size == rounding.size() }
+
+  for step, state in smoothed {
+    if not rounding.is_harmless_drift(beliefs[step].drift.predicted, state) {
+      fail PrecisionLost { step }
+    }
+  }
+}
+
+pub fn estimates_of<T: Real>(take states: List<Gaussian<T>>, size: Size) -> List<Estimate> {
+  proved require every state in states { state.mean.size == size }
+  claim result.size == old states.size and are_estimates(result, size)
+
+  var estimates = List<Estimate>()
+  for state in take states { estimates.push(state.estimate()) }
   estimates
 }
 

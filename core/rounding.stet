@@ -6,7 +6,7 @@
 // far below anything that a sensor, or the estimate itself, can tell apart. So does the drift of
 // the mean, which is its errors added up over the steps.
 import ../kalman { Estimate, has_size }
-import ./belief { Belief }
+import ./belief { Belief, Gaussian }
 import ./checked { Model, Motion }
 import ./matrix { Matrix }
 import ./real { Real, magnitude }
@@ -118,28 +118,32 @@ pub fn Rounding.is_harmless<T: Real>(self, belief: Belief<T>) -> Bool {
     if not is_negligible<T>(component.peak_deviation * unresolved, sharpest) { return false }
   }
 
-  @has_harmless_drift(belief)
+  @is_harmless_drift(belief.drift.errors, belief.state)
 }
 
-// Whether the mean's drift is small beside each component's deviation, and beside that of any mix
+// Whether a mean's drift is small beside each component's deviation, and beside that of any mix
 // of them, which can be far sharper.
-fn Rounding.has_harmless_drift<T: Real>(self, belief: Belief<T>) -> Bool {
-  require belief.state.mean.size == @size()
+pub fn Rounding.is_harmless_drift<T: Real>(self, drift: [T], state: Gaussian<T>) -> Bool {
+  require drift.size == @size(), state.mean.size == @size()
 
-  var errors = copy belief.drift.errors
+  var errors = copy drift, has_doubt = false
   for i, component in @components {
-    if component.deviation == 0.0 {
+    (error, deviation) = (drift[i].float().abs(), state.deviation(i))
+    if deviation == 0.0 {
       // It counts where a sensor sees it, and once it reaches a component that has some doubt.
-      if errors[i].float().abs() > tolerance * component.resolution { return false }
+      if error > tolerance * component.resolution { return false }
       errors[i] = T.of(0.0)
-    } else if not (errors[i].float().abs()
-        <= tolerance * detail(component.mean, component.deviation, @finest)) {
-      return false
+    } else {
+      if not (error <= tolerance * detail(state.mean[i].float(), deviation, @finest)) {
+        return false
+      }
+
+      has_doubt = true
     }
   }
 
-  if @components.all(component => component.deviation == 0.0) { return true }
-  magnitude(blurred(belief.state.root, @finest / sharpening).solve_lower(errors)) <= tolerance
+  if not has_doubt { return true }
+  magnitude(blurred(state.root, @finest / sharpening).solve_lower(errors)) <= tolerance
 }
 
 // Whether T has enough digits to get from a filtered state to its smoothed one. The first is

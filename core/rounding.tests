@@ -1,5 +1,4 @@
 import ../kalman { diagonal }
-import ./belief { Gaussian }
 import ./checked { check_model }
 
 fn spread(deviation: F64) -> Estimate {
@@ -25,10 +24,7 @@ test "a deviation may seem to widen by rounding, and by no more" {
 
 fn is_harmless_drift(root: [List<F64>], errors: List<F64>) -> Bool {
   state = Gaussian { mean: [0.0, 0.0], root: Matrix<F64>.of_rows(root, 2) }
-  var rounding = still(2), belief = Belief.at_start(state)
-  for i, edit component in rounding.components { component.deviation = state.deviation(i) }
-  belief.drift.errors = errors
-  rounding.has_harmless_drift(belief)
+  still(2).is_harmless_drift(errors, state)
 }
 
 test "drift is held against a difference that is far sharper than either component" {
