@@ -1,5 +1,5 @@
 // However little is known of the state, and however that came about, the answer is the right one.
-import kalman { Estimate, Model, Motion, Rows, Step, diagonal, smooth }
+import kalman { Estimate, Model, Motion, Rows, Sensor, Step, diagonal, smooth }
 import random { Rng }
 import ./reference { table_of }
 import ./samples { Sample, never_widens, random_threshold, sample, thinned }
@@ -50,6 +50,19 @@ test "random models are right, however vague" (seed: u32, doubt: Doubt, power: P
 
   add_doubt(edit rng, edit drawn, doubt, power)
   check(drawn)
+}
+
+// The first reading leaves a trace of the start's rounding, and the wild one multiplies it.
+test "a wild speed that is let in doesn't throw off a position that is never seen" {
+  model = Model {
+    start: Estimate { mean: [0.0, 0.0], covariance: diagonal([1e16, 1e16]) },
+    motion: Motion { transition: [[1.0, 0.1], [0.0, 1.0]], noise: diagonal([0.0, 0.0]) },
+    sensors: [Sensor { name: "a", observation: [[0.0, 1.0]], noise: [[1e-4]], reject_below: 0.0 }],
+  }
+
+  speeds = [1.0, 1.0, 1.0, F64(10).powi(each(2..=9))]
+  readings = speeds.map(speed => Step { readings: [read("a", speed)] })
+  check(Sample { model, record: List.filled(2, Step {}) + readings })
 }
 
 // A sample's singular covariance is off by rounding, and often impossible. The package takes it as
