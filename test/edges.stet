@@ -9,7 +9,7 @@ import ../tests/voyages { Hardship, Voyage, voyage, worst_miss, worst_surprise }
 const hard_seeds = [5602]
 
 // What is done to a record once it's drawn.
-type Twist = plain | silenced
+type Twist = plain | silenced | glitched
 
 fn main() {
   numbers = Env.args().map(arg => arg.to_int() else panic("not a number"))
@@ -25,6 +25,7 @@ fn main() {
   search(:f64, :pair, :plain, List.filled_by(400, i => i) + hard_seeds, 5000)
   search(:pair, :long, :plain, List.filled_by(30, i => i), 1000)
   search(:f64, :pair, :silenced, List.filled_by(300, i => i), 3000)
+  search(:f64, :pair, :glitched, List.filled_by(2000, i => i), 100)
 }
 
 fn search(digits: Digits, finer: Digits, twist: Twist, seeds: [Int], longest: Int) {
@@ -66,7 +67,7 @@ fn at_edge(digits: Digits, twist: Twist, seed: Int, longest: Int) -> Voyage? {
   var hardest: Voyage? = none, low = 0.0, high = 1.0, share = 0.0
   for _ in 0..9 {
     hardship = Hardship { vagueness: share * vagueness, distance: share * distance }
-    drawn = twisted(voyage(seed, length, hardship), twist, seed)
+    drawn = twisted(voyage(seed, length, hardship), twist, seed, share)
     if is_trusted(digits, drawn) {
       (hardest, low) = (drawn, share)
     } else {
@@ -80,11 +81,16 @@ fn at_edge(digits: Digits, twist: Twist, seed: Int, longest: Int) -> Voyage? {
   hardest
 }
 
-fn twisted(take drawn: Voyage, twist: Twist, seed: Int) -> Voyage {
+// Glitches grow with the share of the hardship.
+fn twisted(take drawn: Voyage, twist: Twist, seed: Int, share: F64) -> Voyage {
   var rng = random.stream(seed, 2)
   match twist {
     :plain => {}
     :silenced => drawn.silence(edit rng)
+    :glitched => {
+      size = F64(10).pow(40.0 * share * rng.float())
+      drawn.add_glitches(edit rng, size)
+    }
   }
 
   drawn

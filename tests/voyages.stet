@@ -37,6 +37,18 @@ pub fn Voyage.silence(edit self, edit rng: Rng) {
   }
 }
 
+// Throws some of the values off, each by about this much.
+pub fn Voyage.add_glitches(edit self, edit rng: Rng, size: F64) {
+  rate = slow_rate(edit rng, @record.size)
+  for edit step in @record {
+    for edit reading in step.readings {
+      if not rng.chance(rate) { continue }
+      glitch = size * rng.normal()
+      reading.values = reading.values.map(value => value.map(number => number + glitch))
+    }
+  }
+}
+
 // A sensor may read at every step, or hardly ever.
 fn simulated(edit rng: Rng, model: Model, start: [F64], length: Size) -> List<Step> {
   rates = model.sensors.map(_ => if rng.chance(0.6) { 1.0 } else { slow_rate(edit rng, length) })
