@@ -15,6 +15,9 @@ import ./real { Real, magnitude }
 // here are estimates and not bounds.
 const tolerance = 1e-4
 
+// The tolerance has room for a step with this much strain, as sound readings give it.
+const usual_strain = 10.0
+
 // How much finer than the model's finest detail a long record can measure something, as it does
 // the slope of a line.
 const sharpening = 1e6
@@ -30,6 +33,8 @@ pub type Rounding {
   // The finest detail that the model has described so far, as a deviation. A component's own
   // deviation can decay past this or be zero, where no number of digits would keep up with it.
   finest: F64,
+  // The most that a root has been rounded by, in epsilons of the detail that it had to keep.
+  blur: F64 = 0.0,
 }
 
 data Component {
@@ -94,11 +99,14 @@ pub fn Rounding.add_step<T: Real>(edit self, motion: Motion<T>, belief: Belief<T
     component.mean = belief.state.mean[i].float()
     component.deviation = belief.state.deviation(i)
   }
+
+  @add_blur(belief.state.root)
 }
 
-// Whether T's digits have been enough for the steps up to this belief's.
-pub fn Rounding.is_harmless<T: Real>(self, belief: Belief<T>) -> Bool {
-  require belief.state.mean.size == @size()
+// Counts the rounding that this root has, beside the finest things that can be told apart in it.
+fn Rounding.add_blur<T: Real>(edit self, root: Matrix<T>) {
+  require root.height == @size(), root.width == @size()
+  claim @size() == (old self).size()
 
   // The largest share of its doubt that any component still has.
   var unresolved = 0.0
@@ -107,18 +115,30 @@ pub fn Rounding.is_harmless<T: Real>(self, belief: Belief<T>) -> Bool {
   }
 
   for i, component in @components {
-    size = component.total_deviation + max(component.peak_mean, component.mean.abs())
-    if not is_negligible<T>(size, min(component.resolution, max(component.deviation, @finest))) {
-      return false
-    }
+    @blur = @blur.max_ignoring_nan(component.peak_deviation / component.least_change(@finest))
 
     // Doubt that stays unresolved leaks into the directions that the record measures best. The
     // root's diagonal shows those: it has each component's deviation, given the ones before it.
-    sharpest = max(belief.state.root.at(i, i).float().abs(), @finest / sharpening)
-    if not is_negligible<T>(component.peak_deviation * unresolved, sharpest) { return false }
+    sharpest = max(root.at(i, i).float().abs(), @finest / sharpening)
+    @blur = @blur.max_ignoring_nan(component.peak_deviation * unresolved / sharpest)
+  }
+}
+
+// The least change in it that a sensor or its own estimate can tell.
+fn Component.least_change(self, finest: F64) -> F64 { min(@resolution, max(@deviation, finest)) }
+
+// Whether T's digits have been enough for the steps up to this belief's.
+pub fn Rounding.is_harmless<T: Real>(self, belief: Belief<T>) -> Bool {
+  require belief.state.mean.size == @size()
+
+  for component in @components {
+    size = component.total_deviation + max(component.peak_mean, component.mean.abs())
+    if not is_negligible<T>(size, component.least_change(@finest)) { return false }
   }
 
-  @is_harmless_drift(belief.drift.errors, belief.state)
+  // A wild reading multiplies the errors that earlier steps left in the root.
+  is_negligible<T>(@blur, min(1.0, usual_strain / belief.strain))
+    and @is_harmless_drift(belief.drift.errors, belief.state)
 }
 
 // Whether a mean's drift is small beside each component's deviation, and beside that of any mix
