@@ -20,6 +20,11 @@ test "what can't be a covariance has no root" {
   expect rank([[1.0, 0.9, -0.9], [0.9, 1.0, 0.9], [-0.9, 0.9, 1.0]]) is none
 }
 
+test "a covariance that is indefinite by 1e-10 has a root, however little variance is left" {
+  (variance, shared) = (1.0 + each(0.0, 1e-14, 1e-12, 1e-10), 1.0 + 2e-10)
+  expect rank([[1.0, 1.0, 1.0], [1.0, variance, shared], [1.0, shared, variance]]) is not none
+}
+
 test "symmetry allows for rounding, in any unit" {
   expect is_symmetric(Matrix<F64>.of_rows([[1.0, 0.3], [0.1 + 0.2, 1.0]], 2))
   expect not is_symmetric(Matrix<F64>.of_rows([[1e-20, 3e-21], [0.0, 1e-20]], 2))
