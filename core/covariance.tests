@@ -48,3 +48,47 @@ test "a root gives back its covariance, whatever the rank and the units" (
     }
   }
 }
+
+type Rough = Int where 9 <= it <= 16
+
+test "a covariance whose correlations are off by up to 1e-9 has a root that is close to it" (
+  seed: u32,
+  size: Side,
+  sources: Side,
+  digits: Rough,
+) {
+  var rng = random.new(seed)
+  mix = Matrix.filled_by(size, sources, (_, _) => rng.normal())
+  scale = Matrix.filled_by(size, size, (i, j) => (mix.dot_rows(i, i) * mix.dot_rows(j, j)).sqrt())
+  rough = Matrix.filled_by(size, size, (i, j) => {
+    mix.dot_rows(i, j) + scale.at(i, j) * (2.0 * rng.float() - 1.0) * F64(10).powi(-digits)
+  })
+
+  found = root(rough) else panic("no root")
+  for i in 0..size {
+    for j in 0..size {
+      expect found.dot_rows(i, j).is_near(mix.dot_rows(i, j), 1e-6 * scale.at(i, j))
+    }
+  }
+}
+
+// The rows of `mix` add up to zero, so the sum of the components has a variance of exactly zero.
+test "a covariance that gives some mix a negative variance has no root" (
+  seed: u32,
+  size: Side,
+  sources: Side,
+) {
+  var rng = random.new(seed), mix = Matrix<F64>.zero(size + 2, sources + 1)
+  for column in 0..mix.width {
+    for row in 1..mix.height {
+      mix.set(row, column, rng.normal())
+      mix.set(0, column, mix.at(0, column) - mix.at(row, column))
+    }
+  }
+
+  impossible = Matrix.filled_by(mix.height, mix.height, (i, j) => {
+    mix.dot_rows(i, j) * if i == j { 1.0 - 2e-8 } else { 1.0 }
+  })
+
+  expect root(impossible) is none
+}
