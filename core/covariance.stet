@@ -38,15 +38,39 @@ fn through_floats<From: Real, To: Real>(matrix: Matrix<From>) -> Matrix<To> {
   Matrix.filled_by(matrix.height, matrix.width, (i, j) => To.of(matrix.at(i, j).float()))
 }
 
-// This is Cholesky's method with pivoting. It works on correlations, so the answer doesn't depend
-// on the unit of each component.
+// It works on correlations, so the answer doesn't depend on the unit of each component.
 fn factor<T: Real>(covariance: Matrix<T>) -> Matrix<T>? {
   require covariance.height == covariance.width
   claim if result is some(found) { found.height == covariance.height }
 
   size = covariance.height
   deviations = List.filled_by(size, i => covariance.at(i, i).square_root())
-  var unexplained = try correlations(covariance, deviations), columns = List<List<T>>()
+  scaled = try correlations(covariance, deviations)
+  columns = cholesky(scaled)
+  if columns.size < size and not is_nearly_possible(scaled) { return none }
+  Matrix.filled_by(size, columns.size, (i, j) => deviations[i].times(columns[j][i]))
+}
+
+// An error of `slack` in each correlation takes no more than size * slack from any direction.
+fn is_nearly_possible<T: Real>(take scaled: Matrix<T>) -> Bool {
+  require scaled.height == scaled.width
+
+  size = scaled.height
+  for i in 0..size {
+    scaled.set(i, i, scaled.at(i, i).plus(T.of(F64(size) * slack)))
+  }
+
+  cholesky(scaled).size == size
+}
+
+// Returns the columns of a root of some correlations, by Cholesky's method with pivoting. There's
+// one for each component only if the matrix is positive definite.
+fn cholesky<T: Real>(scaled: Matrix<T>) -> List<List<T>> {
+  require scaled.height == scaled.width
+  claim result.all(column => column.size == scaled.height)
+
+  size = scaled.height
+  var unexplained = copy scaled, columns = List<List<T>>()
   for _ in 0..size {
     invariant unexplained.height == size and unexplained.width == size
     invariant columns.all(column => column.size == size)
@@ -57,8 +81,9 @@ fn factor<T: Real>(covariance: Matrix<T>) -> Matrix<T>? {
     // What's left is the rounding of the caller's F64s, however many digits T has.
     if variance.float() <= 4.0 * F64(size) * F64.epsilon() { break }
 
+    // No possible covariance is above the largest variance. A tiny pivot would magnify the excess.
     deviation = variance.square_root()
-    column = List.filled_by(size, i => unexplained.at(i, pivot).over(deviation))
+    column = List.filled_by(size, i => limited(unexplained.at(i, pivot), variance).over(deviation))
     unexplained = Matrix.filled_by(size, size, (i, j) => {
       if i == pivot or j == pivot {
         T.of(0.0)
@@ -70,8 +95,12 @@ fn factor<T: Real>(covariance: Matrix<T>) -> Matrix<T>? {
     columns.push(column)
   }
 
-  if not unexplained.all(cell => cell.abs() <= slack) { return none }
-  Matrix.filled_by(size, columns.size, (i, j) => deviations[i].times(columns[j][i]))
+  columns
+}
+
+fn limited<T: Real>(number: T, limit: T) -> T {
+  if number.float().abs() <= limit.float() { return number }
+  if number.float() > 0.0 { limit } else { T.of(0.0).minus(limit) }
 }
 
 // Returns none if a variance is negative, or if a component with no variance has a covariance.
