@@ -61,6 +61,19 @@ test "a reading isn't blamed for a prediction that overflows" {
   expect smooth(model, [reading_of(1.0)]) fails Overflow { step: 0 }
 }
 
+test "a residual's deviation is right even where its square would overflow" {
+  var model = coasting(1e308, 1.0)
+  model.sensors[0].observation = [[3.0, 4.0]]
+  surprise = smooth(model, [reading_of(1.0)]).surprises["tape"][0]
+  expect surprise.deviations[0] is some(deviation) and is_close(deviation, 5e154)
+}
+
+test "a prediction may be vaguer than an F64 can say, if a reading then pins it down" {
+  model = coasting(1e308, 1.0)
+  found = smooth(model, [Step { ..reading_of(7.0), motion: model.motion }])
+  expect is_close(found.smoothed[0].mean[0], 7.0) and is_close(found.smoothed[0].variance(0), 1.0)
+}
+
 type Exponent = Int where -40 <= it <= 40
 
 test "no variance grows, however the start, the motion and the sensors are scaled" (
