@@ -30,7 +30,7 @@ pub fn Gaussian.given(self, z: Gaussian<T>) -> Gaussian<T> {
 pub fn Gaussian.deviation(self, component: Int) -> F64 {
   require 0 <= component < @mean.size
 
-  @root.dot_rows(component, component).sqrt()
+  @root.row_length(component)
 }
 
 pub fn Gaussian.estimate(self) -> Estimate {

@@ -26,7 +26,7 @@ pub fn judge<T: Real>(predicted: Gaussian<T>, reading: Reading<T>, step: Int) ->
       // Not every type of number keeps an infinity apart from a NaN.
       if reading.values[i].is_finite() { residuals[i].float() } else { reading.values[i] }
     }),
-    deviations: with_gaps(reading.is_present, i => root.dot_rows(i, i).sqrt()),
+    deviations: with_gaps(reading.is_present, i => root.row_length(i)),
     distance,
     chance,
   }

@@ -182,6 +182,17 @@ pub fn Matrix.dot_rows(self, first: Int, second: Int) -> F64 {
   total
 }
 
+// In a root, this is a component's deviation, which can fit in an F64 where its square doesn't.
+pub fn Matrix.row_length(self, row: Int) -> F64 {
+  require 0 <= row < @height
+
+  square = @dot_rows(row, row)
+  if square.is_finite() { return square.sqrt() }
+  var length = 0.0
+  for column in 0..@width { length = length.hypot(@at(row, column).float()) }
+  length
+}
+
 // Returns the square, lower triangular matrix whose rows have the same dot products as this one's.
 pub fn Matrix.lower_root(take self) -> Matrix<T> {
   claim result.height == old @height and result.width == old @height

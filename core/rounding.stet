@@ -79,7 +79,7 @@ pub fn Rounding.add_step<T: Real>(edit self, motion: Motion<T>, belief: Belief<T
   claim @size() == (old self).size()
 
   for i in 0..@components.size {
-    var deviation = motion.noise_root.dot_rows(i, i).sqrt(), mean = motion.offset[i].float().abs()
+    var deviation = motion.noise_root.row_length(i), mean = motion.offset[i].float().abs()
     @notice(deviation)
 
     // Terms that cancel are rounded at their own size, so the signs are left out.
