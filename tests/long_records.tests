@@ -1,5 +1,5 @@
 // Rounding mustn't build up, however long the record is.
-import kalman { Estimate, Model, Motion, Sensor, Step, diagonal, smooth }
+import kalman { Estimate, Model, Motion, Reading, Sensor, Step, diagonal, smooth }
 import random
 import ./reference
 import ./samples { Sample, are_close, never_widens, random_threshold, sample }
@@ -94,6 +94,17 @@ test "a clock that is added in late doesn't spoil what the sum says about the re
   }
 
   check(Voyage { model, record: List.filled(2000, Step {}) + [added] })
+}
+
+// Somewhere in this range, the least extra rounding calls for more digits.
+test "readings with no values change no bit, however near the record is to needing more digits" {
+  var drawn = ramp(1e5 * F64(1.25).powi(each(0..20)), 0.1, 100)
+  wanted = smooth(drawn.model, drawn.record)
+  for edit step in drawn.record {
+    step.readings.push(Reading { sensor: "gauge", values: [none] })
+  }
+
+  expect smooth(drawn.model, drawn.record).smoothed == wanted.smoothed
 }
 
 // Hindsight says next to nothing about the direction that the sensor never sees, so there the
