@@ -114,6 +114,7 @@ pub fn predict<T: Real>(before: Belief<T>, motion: Motion<T>) -> Belief<T> {
 pub fn Belief.update(edit self, reading: Reading<T>) {
   require reading.sensor.observation.width == @state.mean.size
   claim @state.mean.size == old @state.mean.size
+  claim if reading.values.is_empty() { identical(self, old self) }
 
   (count, size) = (reading.values.size, @state.mean.size)
   var array = Matrix<T>.zero(count + 2 * size, count + size)
