@@ -116,6 +116,7 @@ pub fn Belief.update(edit self, reading: Reading<T>) {
   claim @state.mean.size == old @state.mean.size
   claim if reading.values.is_empty() { identical(self, old self) }
 
+  if reading.values.is_empty() { return }
   (count, size) = (reading.values.size, @state.mean.size)
   var array = Matrix<T>.zero(count + 2 * size, count + size)
   array.place(0, 0, reading.sensor.noise_root)
