@@ -11,15 +11,22 @@ SPEC.md leaves these open. Each has the answer that the package gives today.
   would be no estimate. The start and the motion may be exact.
 - **Can every mean be within a thousandth of its deviation?** Not where the deviation is zero, or
   finer than an F64 of the mean's size. The call succeeds there, rather than failing with
-  `PrecisionLost`. README.md lists the rounding that's left.
-- **Is a rejected reading's effect the same as a missing one's to the last bit?** Yes, with one
-  exception. A reading whose chance is within rounding of its threshold may be used with 16 digits,
+  `PrecisionLost`. README.md lists the rounding that's left. An exact component that no sensor
+  sees has no limit on its error at all. The alternative is to hold it to a share of its size.
+- **Is a rejected reading's effect the same as a missing one's to the last bit?** Yes, with two
+  exceptions. A reading whose chance is within rounding of its threshold may be used with 16 digits,
   and so help to call for 31, with which it's rejected. Without it, 16 might have done. Both answers
-  are within the thousandth. The same goes for 31 and 307.
+  are within the thousandth. The same goes for 31 and 307. Closing that would take a second run
+  without the rejected readings. And if a residual's deviation would be past 1e308, the reading
+  can't be judged, so the call fails with `Overflow`, even if the reading is a NaN.
 - **Are a model's numbers exact?** Yes, as F64s. So sensors that read along (0.3, 0.7) and
   (0.9, 2.1) aren't quite parallel, and with a variance of 1e30 that says a little about the other
   direction. The exception is a covariance that's singular to within about 1e-15 per component,
-  measured in correlations. It's taken as singular, however large its variances are.
+  measured in correlations. It's taken as singular, however large its variances are. Unrelated
+  components count too: variances of 3e14 + 1 with a covariance of 3e14 leave the difference a
+  variance of 2 in a state of 4 components, and of 0 in one of 12, where sound readings of it are
+  rejected. The alternative is to take every covariance at its word. Then a caller's rounding of a
+  singular one with 1e30 in it would add a variance of about 1e14.
 
 ## Rules that must always hold
 1. I get exactly one estimate for each step, even where every sensor is silent.
@@ -43,8 +50,9 @@ SPEC.md leaves these open. Each has the answer that the package gives today.
   all is marked used, and changes nothing.
 - A reading that holds a NaN or an infinity is rejected, whatever `reject_below` is. A NaN doesn't
   mean a missing value. In a model or a motion, either one is `Invalid`.
-- A covariance may be asymmetric or indefinite by 1e-9, measured in correlations, to allow for the
+- Each of a covariance's correlations may be 1e-9 from a symmetric, possible one's, to allow for the
   caller's rounding. Its lower triangle is the one that's used.
+- A variance within rounding of the largest F64 may fail with `Overflow`.
 - Two sensors can't have the same name.
 - A record is checked as it's filtered, so an `Overflow` or a `PrecisionLost` is reported before an
   `Invalid` reading or motion that comes later.

@@ -74,7 +74,8 @@ within a thousandth of its true value, however vague the start is, and however l
 passes work on square roots of covariances, with as many digits as the record needs. That depends on
 its *span*: how many times larger a component gets than the least change in it that a sensor or its
 own estimate, filtered or smoothed, can tell. Its size is its deviations added up over all the steps
-and used readings, plus its means added up over as many steps as the filter remembers.
+and used readings, plus its means added up over as many steps as the filter remembers. A used
+reading that's more than 10 deviations off multiplies the span that the earlier steps had.
 
 | Span, roughly | Such as, with a sensor's noise of 0.0001 | Digits | Time |
 |-|-|-|-|
@@ -102,7 +103,7 @@ numbers, take about 3 seconds, or 5 from a start variance of 1e30, and up to 1.3
 ## What's proved
 The claims are on `smooth` in kalman.stet, and in proved.stet.
 
-Of every call:
+Of every call of `smooth`:
 - No index, shape or integer inside the package can make it panic. It can run out of memory, and
   core/long.stet assumes one thing, that 128 bits fit in an F64.
 - Input gets no answer if it has a wrong shape, a NaN or an infinity outside a reading, a threshold
@@ -126,7 +127,7 @@ Whenever `smooth` returns a result:
   with no other. What a prediction, an update and the backward pass compute is only tested.
 - Leaving out any of the readings that are marked rejected changes no estimate by a single bit, if
   both calls succeed with the same number of digits. That they do is only tested, and NOTES.md has
-  the one known exception.
+  the two known exceptions.
 
 ## What's only tested
 - Estimates, distances, chances and verdicts agree with a plain version that conditions one Gaussian
@@ -135,7 +136,11 @@ Whenever `smooth` returns a result:
   to 1e100. So do records of up to 200 steps, against a second plain version with 450 digits.
 - **The number of digits is chosen by an estimate of the rounding, and not a proved bound.**
   test/edges.stet makes random records of up to 5,000 steps as hard as 16 digits are trusted with,
-  and holds them against 31. It does the same for 31 against 307, up to 1,000 steps.
+  and holds their estimates and residuals against 31. It does the same for records that are silent
+  until their last few readings, for records with glitches of any size, and for 31 digits against
+  307, up to 1,000 steps.
 - Over a million simulated steps, the stated variances and the rate of rejections are the real ones.
-- Possible covariances are accepted, whatever their rank and units, and impossible ones are refused.
+- Possible covariances are accepted, whatever their rank and units, and even if each correlation is
+  off by 1e-9. Impossible ones are refused.
+- A reading that holds a NaN or an infinity is rejected.
 - A refusal names the right field.
