@@ -90,7 +90,8 @@ never seen, or that has no motion noise, adds to the span at every step, so a lo
 the next row.
 
 Three kinds of rounding are left, and none is reported:
-- Results are F64s, so a mean has 16 digits, however small its deviation is.
+- Results are F64s, so a mean has 16 digits, however small its deviation is. A variance below 1e-308
+  has fewer, and one below 5e-324 is zero.
 - A deviation may be smaller than the rounding in its estimate if it's zero, if it's finer than an
   F64 of its mean, or if it's 1e16 times below all the model's own (the start's, the motion's and
   the sensors'). It takes a component that's known exactly, or one with no motion noise.
@@ -98,7 +99,7 @@ Three kinds of rounding are left, and none is reported:
   every cell can't also say that two components differ by about 1. Make that difference a component.
 
 Time and memory grow in step with the record. A million steps, with two sensors and a state of two
-numbers, take about 3 seconds, or 5 from a start variance of 1e30, and up to 1.3 GB.
+numbers, take about 4 seconds, or 6 from a start variance of 1e30, and up to 1.4 GB.
 
 ## What's proved
 The claims are on `smooth` in kalman.stet, and in proved.stet.
