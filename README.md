@@ -137,9 +137,9 @@ Whenever `smooth` returns a result:
   to 1e100. So do records of up to 200 steps, against a second plain version with 450 digits.
 - **The number of digits is chosen by an estimate of the rounding, and not a proved bound.**
   test/edges.stet makes random records of up to 5,000 steps as hard as 16 digits are trusted with,
-  and holds their estimates and residuals against 31. It does the same for records that are silent
-  until their last few readings, for records with glitches of any size, and for 31 digits against
-  307, up to 1,000 steps.
+  and holds their estimates and residuals against 31. Other scripts do that for records that are
+  silent until their last few readings, for records with glitches of any size, and for 31 digits
+  against 307, up to 1,000 steps.
 - Over a million simulated steps, the stated variances and the rate of rejections are the real ones.
 - Possible covariances are accepted, whatever their rank and units, and even if each correlation is
   off by 1e-9. Impossible ones are refused.

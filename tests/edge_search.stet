@@ -1,0 +1,81 @@
+// Finds the hardest version of each drawn record that a type of number is trusted with, and holds
+// its answer against the next type's. That's where a hopeful estimate of rounding shows.
+import random
+import ../kalman { Digits, PrecisionLost, smooth_with }
+import ./voyages { Hardship, Voyage, voyage, worst_miss, worst_surprise }
+
+// What is done to a record once it's drawn.
+pub type Twist = plain | silenced | glitched
+
+pub fn search(digits: Digits, finer: Digits, twist: Twist, seeds: [Int], longest: Int) {
+  var misses = List<F64>()
+  for seed in seeds {
+    drawn = at_edge(digits, twist, seed, longest) else continue
+    found = smooth_with(digits, drawn.model, drawn.record)
+    wanted = smooth_with(finer, drawn.model, drawn.record)
+    var miss =
+      max(worst_miss(found.filtered, wanted.filtered), worst_miss(found.smoothed, wanted.smoothed))
+
+    for name, surprises in wanted.surprises {
+      miss = max(miss, worst_surprise(found.surprises[name], surprises))
+    }
+
+    if not (miss <= 1.0) {
+      Console.print("seed {seed} is off by {miss} times what's allowed")
+    }
+
+    misses.push(miss)
+  }
+
+  Console.print("{misses.size} of {seeds.size} {twist} records had an edge")
+  Console.print("the worst error was {misses.max() else 0.0} of what's allowed")
+  if not misses.all(miss => miss <= 1.0) { panic("an answer was wrong, with no failure") }
+  if misses.size < seeds.size * 3 / 4 { panic("too many easy records were sent on to more digits") }
+}
+
+// Returns none if even the easiest version needs more digits.
+fn at_edge(digits: Digits, twist: Twist, seed: Int, longest: Int) -> Voyage? {
+  var rng = random.stream(seed, 1)
+  length = (10.0 * (F64(longest) / 10.0).pow(rng.float().sqrt())).to_int_clamped(1, longest)
+  (vagueness, distance) = match rng.below(4) {
+    0 | 1 => (70.0, 0.0)
+    2 => (0.0, 14.0)
+    else => (70.0 * rng.float(), 14.0 * rng.float())
+  }
+
+  var hardest: Voyage? = none, low = 0.0, high = 1.0, share = 0.0
+  for _ in 0..9 {
+    hardship = Hardship { vagueness: share * vagueness, distance: share * distance }
+    drawn = twisted(voyage(seed, length, hardship), twist, seed, share)
+    if is_trusted(digits, drawn) {
+      (hardest, low) = (drawn, share)
+    } else {
+      if hardest is none { break }
+      high = share
+    }
+
+    share = (low + high) / 2.0
+  }
+
+  hardest
+}
+
+// Glitches grow with the share of the hardship.
+fn twisted(take drawn: Voyage, twist: Twist, seed: Int, share: F64) -> Voyage {
+  var rng = random.stream(seed, 2)
+  match twist {
+    :plain => {}
+    :silenced => drawn.silence(edit rng)
+    :glitched => {
+      size = F64(10).pow(40.0 * share * rng.float())
+      drawn.add_glitches(edit rng, size)
+    }
+  }
+
+  drawn
+}
+
+fn is_trusted(digits: Digits, drawn: Voyage) -> Bool {
+  _ = smooth_with(digits, drawn.model, drawn.record) catch PrecisionLost(_) { return false }
+  true
+}
