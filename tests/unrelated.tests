@@ -1,0 +1,96 @@
+// Components that have nothing to do with the rest change nothing about it.
+import kalman {
+  Estimate, Invalid, Model, Motion, Reading, Rows, Sensor, Step, Surprise, Verdict, diagonal,
+  smooth,
+}
+import ./scenes { read }
+
+// Where a pair of related components stands, among `size` in all.
+data Places { size: Size, first: Size = 0, second: Size = 1 }
+
+// Every component but the pair has a variance of 1, and no covariance.
+fn with_pair(places: Places, variance: F64, covariance: F64) -> Rows {
+  Places { size, first, second } = places
+  var rows = diagonal(List.filled(size, 1.0))
+  (rows[first][first], rows[second][second]) = (variance, variance)
+  (rows[first][second], rows[second][first]) = (covariance, covariance)
+  rows
+}
+
+// The pair shares an offset that has this variance, and its difference has a variance of 2.
+fn pair_at(places: Places, shared: F64) -> Rows { with_pair(places, shared + 1.0, shared) }
+
+fn exact(size: Size) -> Rows { diagonal(List.filled(size, 0.0)) }
+
+// A state that stands still, and a sensor that reads the pair's difference.
+fn gauges(places: Places, start: Rows) -> Model {
+  Places { size, first, second } = places
+  var sight = List.filled(size, 0.0)
+  (sight[first], sight[second]) = (1.0, -1.0)
+  Model {
+    start: Estimate { mean: List.filled(size, 0.0), covariance: start },
+    motion: Motion { transition: diagonal(List.filled(size, 1.0)), noise: exact(size) },
+    sensors: [Sensor { name: "gap", observation: [sight], noise: [[0.01]] }],
+  }
+}
+
+fn reads_two() -> Step { Step { readings: [read("gap", 2.0)] } }
+
+fn has(surprise: Surprise, verdict: Verdict, residual: F64, deviation: F64, distance: F64) -> Bool {
+  ([some(found)], [some(stated)]) = (surprise.residuals, surprise.deviations) else return false
+  surprise.verdict == verdict
+    and found.is_near(residual, deviation / 1000.0)
+    and stated.is_near(deviation, deviation / 1000.0)
+    and surprise.distance.is_near(distance, 0.001)
+}
+
+test "a difference that the start leaves open is read, beside any number of components" {
+  (places, shared) = each(
+    (Places { size: 2 }, 3e14),
+    (Places { size: 12 }, 3e14),
+    (Places { size: 40, first: 7, second: 31 }, 1e15),
+  )
+
+  found = smooth(gauges(places, pair_at(places, shared)), [reads_two(), reads_two()])
+  expect has(found.surprises["gap"][0], :used, 2.0, 1.41774, 1.41069)
+  expect has(found.surprises["gap"][1], :used, 0.00995, 0.141245, 0.0704)
+}
+
+test "so is one that a motion's noise opens, be it the model's or the step's own" {
+  places = Places { size: 12 }
+  var model = gauges(places, exact(12)), record = [Step {}, reads_two()]
+  motion = Motion { ..model.motion, noise: pair_at(places, 3e14) }
+  if each(false, true) { record[1].motion = motion } else { model.motion = motion }
+  expect has(smooth(model, record).surprises["gap"][0], :used, 2.0, 1.41774, 1.41069)
+}
+
+test "a sensor's noise isn't refused for the number of its unrelated values" {
+  places = Places { size: each(2, 12) }
+  observation = List.filled_by<List<F64>>(places.size, i => [if i == 0 { 1.0 } else { 0.0 }])
+  model = Model {
+    start: Estimate { mean: [0.0], covariance: [[1.0]] },
+    motion: Motion { transition: [[1.0]], noise: [[0.0]] },
+    sensors: [Sensor { name: "bank", observation, noise: pair_at(places, 3e14) }],
+  }
+
+  values = List.filled_by<F64?>(places.size, i => if i == 0 { 3.0 } else { 0.0 })
+  found = smooth(model, [Step { readings: [Reading { sensor: "bank", values }] }])
+  (surprise, estimate) = (found.surprises["bank"][0], found.smoothed[0])
+  expect surprise.verdict == :used and surprise.distance.is_near(1.73205, 1e-5)
+  expect estimate.mean[0].is_near(1.0, 1e-5) and estimate.variance(0).is_near(0.666667, 1e-5)
+}
+
+test "a pair that is singular stays so, and its difference is exactly zero" {
+  places = Places { size: each(2, 12) }
+  found = smooth(gauges(places, with_pair(places, 1e30, 1e30)), [reads_two(), reads_two()])
+  expect has(found.surprises["gap"][each(0, 1)], :rejected, 2.0, 0.1, 20.0)
+}
+
+test "an impossible pair is refused among others, just as it is alone" {
+  places = Places { size: each(2, 40) }
+  expect smooth(gauges(places, with_pair(places, 1.0, 1.0000000005)), [Step {}]) succeeds
+  expect smooth(gauges(places, with_pair(places, 1.0, 1.00000002)), [Step {}]) fails Invalid {
+    field: "model.start.covariance",
+    fault: :not_semidefinite,
+  }
+}
