@@ -92,3 +92,58 @@ test "a covariance that gives some mix a negative variance has no root" (
 
   expect root(impossible) is none
 }
+
+// Returns a covariance that's often near the limit of being singular, or of being impossible. Some
+// of its components may be joined only through others, or not at all.
+fn borderline(edit rng: random.Rng) -> Matrix<F64> {
+  (size, sources) = (rng.between(1, 5), rng.between(1, 4))
+  units = List.filled_by(size, _ => F64(10).powi(rng.between(-20, 20)))
+  mix = Matrix.filled_by(size, sources, (row, _) => {
+    if rng.chance(0.3) { 0.0 } else { units[row] * rng.normal() }
+  })
+
+  spread = F64(100).pow(rng.float())
+  excess = if rng.chance(0.8) { 3e-16 * spread } else { -3e-10 * spread }
+  Matrix.filled_by(
+    size,
+    size,
+    (i, j) => mix.dot_rows(i, j) * if i == j { 1.0 + excess } else { 1.0 },
+  )
+}
+
+// Shuffles unrelated parts together. For each part, it also returns where its components went.
+fn interleaved(edit rng: random.Rng, parts: [Matrix<F64>]) -> (Matrix<F64>, List<List<Int>>) {
+  size = parts.sum(part => part.height)
+  var whole = Matrix<F64>.zero(size, size), places = List<List<Int>>()
+  var free = List.filled_by(size, i => i)
+  rng.shuffle(edit free)
+  for part in parts {
+    own = free.split_off(free.size - part.height).sorted()
+    for i, row in own {
+      for j, column in own { whole.set(row, column, part.at(i, j)) }
+    }
+
+    places.push(own)
+  }
+
+  (whole, places)
+}
+
+test "unrelated parts have the roots that they have alone, and are refused only if one is" (
+  seed: u32,
+  count: Side,
+) {
+  var rng = random.new(seed)
+  parts = List.filled_by(count, _ => borderline(edit rng))
+  (whole, places) = interleaved(edit rng, parts)
+  roots = parts.filter_map(part => root(part))
+  expect (root(whole) is none) == (roots.size < count)
+
+  found = root(whole) else return
+  expect found.width == roots.sum(alone => alone.width)
+  for at, alone in roots {
+    for i, row in places[at] {
+      for j, column in places[at] { expect found.dot_rows(row, column) == alone.dot_rows(i, j) }
+    }
+  }
+}

@@ -3,7 +3,11 @@ import kalman {
   Estimate, Invalid, Model, Motion, Reading, Rows, Sensor, Step, Surprise, Verdict, diagonal,
   smooth,
 }
+import random { Rng }
+import ./crowd { Crowd }
+import ./samples { Sample, sample }
 import ./scenes { read }
+import ./voyages { worst_miss, worst_surprise }
 
 // Where a pair of related components stands, among `size` in all.
 data Places { size: Size, first: Size = 0, second: Size = 1 }
@@ -92,5 +96,37 @@ test "an impossible pair is refused among others, just as it is alone" {
   expect smooth(gauges(places, with_pair(places, 1.0, 1.00000002)), [Step {}]) fails Invalid {
     field: "model.start.covariance",
     fault: :not_semidefinite,
+  }
+}
+
+// Sometimes gives all the components a large unknown offset, which hides some or all of the rest.
+fn add_offset(edit rng: Rng, edit covariance: Rows) {
+  if rng.chance(0.5) { return }
+  shared = F64(10).pow(11.0 + 5.0 * rng.float())
+  covariance = covariance.map(row => row.map(cell => cell + shared))
+}
+
+type Others = Int where 1 <= it <= 20
+
+test "unrelated components move no estimate or residual, and change no verdict" (
+  seed: u32,
+  others: Others,
+) {
+  set_time_limit(120s)
+  var rng = random.stream(seed, 1), drawn = sample(seed)
+  add_offset(edit rng, edit drawn.model.start.covariance)
+  add_offset(edit rng, edit drawn.model.motion.noise)
+  for edit step in drawn.record {
+    if edit step.motion is some(motion) { add_offset(edit rng, edit motion.noise) }
+  }
+
+  Sample { model, record } = drawn
+  crowd = Crowd.drawn(edit rng, model.start.mean.size, others)
+  (found, alone) = (smooth(crowd.model(model), crowd.record(record)), smooth(model, record))
+  expect worst_miss(crowd.own(found.filtered), alone.filtered) <= 1.0
+  expect worst_miss(crowd.own(found.smoothed), alone.smoothed) <= 1.0
+  for name, surprises in alone.surprises {
+    expect found.surprises[name].map(each => each.verdict) == surprises.map(each => each.verdict)
+    expect worst_surprise(found.surprises[name], surprises) <= 1.0
   }
 }
