@@ -38,7 +38,8 @@ fn through_floats<From: Real, To: Real>(matrix: Matrix<From>) -> Matrix<To> {
   Matrix.filled_by(matrix.height, matrix.width, (i, j) => To.of(matrix.at(i, j).float()))
 }
 
-// It works on correlations, so the answer doesn't depend on the unit of each component.
+// It works on correlations, so the answer doesn't depend on the unit of each component. Nor does it
+// depend on unrelated components, since each allowance for rounding goes by a group's own size.
 fn factor<T: Real>(covariance: Matrix<T>) -> Matrix<T>? {
   require covariance.height == covariance.width
   claim if result is some(found) { found.height == covariance.height }
@@ -46,27 +47,50 @@ fn factor<T: Real>(covariance: Matrix<T>) -> Matrix<T>? {
   size = covariance.height
   deviations = List.filled_by(size, i => covariance.at(i, i).square_root())
   scaled = try correlations(covariance, deviations)
-  columns = cholesky(scaled)
-  if columns.size < size and not is_nearly_possible(scaled) { return none }
+  related = group_sizes(covariance)
+  columns = cholesky(scaled, related)
+  if columns.size < size and not is_nearly_possible(scaled, related) { return none }
   Matrix.filled_by(size, columns.size, (i, j) => deviations[i].times(columns[j][i]))
 }
 
-// An error of `slack` in each correlation takes no more than size * slack from any direction.
-fn is_nearly_possible<T: Real>(take scaled: Matrix<T>) -> Bool {
-  require scaled.height == scaled.width
+// Returns how many components each one's group has. Two are in the same group if a chain of
+// covariances that aren't zero joins them.
+fn group_sizes<T: Real>(covariance: Matrix<T>) -> List<Int> {
+  require covariance.height == covariance.width
+  claim result.size == covariance.height
+
+  // A group goes by the number of one of its components.
+  var groups = List.filled_by(covariance.height, i => i)
+  for i in 0..covariance.height {
+    for j in 0..i {
+      (kept, merged) = (groups[j], groups[i])
+      if kept == merged or covariance.at(i, j).float() == 0.0 { continue }
+      for edit group in groups {
+        if group == merged { group = kept }
+      }
+    }
+  }
+
+  groups.map(own => groups.count(group => group == own))
+}
+
+// An error of `slack` in each correlation takes no more from any direction than `slack` for each
+// related component.
+fn is_nearly_possible<T: Real>(take scaled: Matrix<T>, related: [Int]) -> Bool {
+  require scaled.height == related.size, scaled.width == related.size
 
   size = scaled.height
   for i in 0..size {
-    scaled.set(i, i, scaled.at(i, i).plus(T.of(F64(size) * slack)))
+    scaled.set(i, i, scaled.at(i, i).plus(T.of(F64(related[i]) * slack)))
   }
 
-  cholesky(scaled).size == size
+  cholesky(scaled, related).size == size
 }
 
 // Returns the columns of a root of some correlations, by Cholesky's method with pivoting. There's
 // one for each component only if the matrix is positive definite.
-fn cholesky<T: Real>(scaled: Matrix<T>) -> List<List<T>> {
-  require scaled.height == scaled.width
+fn cholesky<T: Real>(scaled: Matrix<T>, related: [Int]) -> List<List<T>> {
+  require scaled.height == related.size, scaled.width == related.size
   claim result.all(column => column.size == scaled.height)
 
   size = scaled.height
@@ -75,11 +99,8 @@ fn cholesky<T: Real>(scaled: Matrix<T>) -> List<List<T>> {
     invariant unexplained.height == size and unexplained.width == size
     invariant columns.all(column => column.size == size)
 
-    pivot = largest_diagonal(unexplained)
+    pivot = next_pivot(unexplained, related) else break
     variance = unexplained.at(pivot, pivot)
-
-    // What's left is the rounding of the caller's F64s, however many digits T has.
-    if variance.float() <= 4.0 * F64(size) * F64.epsilon() { break }
 
     // No possible covariance is above the largest variance. A tiny pivot would magnify the excess.
     deviation = variance.square_root()
@@ -122,14 +143,18 @@ fn correlations<T: Real>(covariance: Matrix<T>, deviations: [T]) -> Matrix<T>? {
   if scaled.is_finite() { scaled } else { none }
 }
 
-fn largest_diagonal<T: Real>(matrix: Matrix<T>) -> Int {
-  require matrix.height == matrix.width, matrix.height > 0
-  claim 0 <= result < matrix.height
+// Returns the component with the most variance left, of those that have more than rounding.
+fn next_pivot<T: Real>(unexplained: Matrix<T>, related: [Int]) -> Int? {
+  require unexplained.height == related.size, unexplained.width == related.size
+  claim if result is some(pivot) { 0 <= pivot < related.size }
 
-  var largest = 0
-  for i in 1..matrix.height {
-    if matrix.at(i, i).float() > matrix.at(largest, largest).float() { largest = i }
+  var pivot: Int? = none, largest = 0.0
+  for i, count in related {
+    // This is the rounding of the caller's F64s, however many digits T has.
+    rounding = 4.0 * F64(count) * F64.epsilon()
+    variance = unexplained.at(i, i).float()
+    if variance > max(largest, rounding) { (pivot, largest) = (i, variance) }
   }
 
-  largest
+  pivot
 }
