@@ -130,3 +130,33 @@ test "unrelated components move no estimate or residual, and change no verdict" 
     expect worst_surprise(found.surprises[name], surprises) <= 1.0
   }
 }
+
+// Two levels are far from zero, and each step rounds them differently. A sensor reads a mix of them
+// to about 0.003.
+fn ramps(level: F64, weight: F64, length: Size) -> Sample {
+  var model = gauges(Places { size: 2 }, diagonal([100.0, 100.0]))
+  model.start.mean = [level, level]
+  model.motion.offset = [0.1, 0.4]
+  model.sensors = [Sensor { name: "gap", observation: [[weight, -1.0]], noise: [[1e-5]] }]
+  record = List.filled_by(length, step => {
+    (first, second) = (level + 0.1 * F64(step), level + 0.4 * F64(step))
+    Step { readings: [read("gap", weight * first - second + 0.003 * F64(step).sin())] }
+  })
+
+  Sample { model, record }
+}
+
+fn check_residuals(drawn: Sample, crowd: Crowd) {
+  Sample { model, record } = drawn
+  (found, alone) = (smooth(crowd.model(model), record), smooth(model, record))
+  expect worst_surprise(found.surprises["gap"], alone.surprises["gap"]) <= 1.0
+}
+
+test "the difference of two levels doesn't drift when they stand behind many others" {
+  set_time_limit(120s)
+  check_residuals(ramps(2.7e8, 1.0, 200), Crowd { size: 40, places: [38, 39] })
+}
+
+test "an uneven mix of two levels is the same with one component before them" {
+  check_residuals(ramps(2.7e8, 0.8628, 500), Crowd { size: 3, places: [1, 2] })
+}
