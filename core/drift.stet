@@ -1,6 +1,7 @@
 // Follows the rounding in a mean through the filter. An error moves with the state, and a reading
 // corrects it as it would any other. So the errors fade where the motion is noisy, and add up over
 // the whole record where it isn't.
+import random
 import ./belief { Gaussian }
 import ./checked { Motion }
 import ./matrix { Matrix }
@@ -11,6 +12,7 @@ pub data Drift<T: Real> {
   errors: List<T>,
   // The errors before this step's readings corrected them.
   predicted: List<T>,
+  step_count: u64 = 0,
 } where predicted.size == errors.size
 
 pub fn Drift.zero(size: Size) -> Drift<T> {
@@ -25,6 +27,7 @@ pub fn Drift.moved(self, state: Gaussian<T>, motion: Motion<T>) -> Drift<T> {
   claim result.errors.size == @errors.size
 
   var moved = Drift<T>.zero(@errors.size)
+  moved.step_count = @step_count.saturating_add(1)
   motion.transition.add_product(@errors, edit moved.errors)
   for i, offset in motion.offset { moved.round_at(i, offset.float().abs()) }
   for j, mean in state.mean {
@@ -68,8 +71,11 @@ fn Drift.round_at(edit self, i: Size, size: F64) {
   require i < @errors.size
   claim @errors.size == old @errors.size
 
-  // Equal errors in two components would be invisible to a sensor that reads their difference.
-  unevenness = 1.0 + 1.0 / (1.7 + F64(i))
+  // Errors in fixed proportions would be invisible to a sensor that reads the mix in which they
+  // cancel. So the proportions change whenever the number of steps doubles. Changing them at every
+  // step would average them out.
+  var rng = random.stream(@step_count.bit_width(), i)
+  unevenness = 1.0 + rng.float()
   sign = if @errors[i].float() < 0.0 { -1.0 } else { 1.0 }
   @errors[i] = @errors[i].plus(T.of(size).times(T.of(sign * unevenness * T.epsilon)))
 }
