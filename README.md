@@ -94,12 +94,38 @@ Three kinds of rounding are left, and none is reported:
   has fewer, and one below 5e-324 is zero.
 - A deviation may be smaller than the rounding in its estimate if it's zero, if it's finer than an
   F64 of its mean, or if it's 1e16 times below all the model's own (the start's, the motion's and
-  the sensors'). It takes a component that's known exactly, or one with no motion noise.
+  the sensors'). It takes a component that's known exactly, or one with no motion noise. The call
+  succeeds there. **An exact component that no sensor sees has ordinary rounding, with no promised
+  limit.**
 - A covariance that's singular to within rounding is taken as singular. So a matrix with 1e30 in
   every cell can't also say that two components differ by about 1. Make that difference a component.
+  The next section gives the limit.
 
 Time and memory grow in step with the record. A million steps, with two sensors and a state of two
 numbers, take about 4 seconds, or 6 from a start variance of 1e30, and up to 1.4 GB.
+
+## When a covariance is singular, or impossible
+Two components are *related* if a chain of covariances that aren't zero joins them in that matrix.
+Each related group is judged as if it were the whole matrix, wherever its components stand. That
+holds for the start, a motion's noise and a sensor's noise.
+
+A group of n is factored a component at a time. One is taken as fixed by those before it if they
+leave no more than n × 8.9e-16 of its variance unexplained. Say that each has a variance of 1 of its
+own, on top of an offset that they all share. Then that 1 is kept if the offset's variance is up to
+about 1.1e15 / (n − 1):
+
+| Related components | The largest shared variance |
+|-|-|
+| 2 | 1.1e15 |
+| 3 | 5.6e14 |
+| 12 | 1e14 |
+| 40 | 2.8e13 |
+
+Past that, a start or a motion has a difference that's taken as exact, so sound readings of it can
+be rejected. A sensor's noise is `Invalid`.
+
+A group of n is impossible if its matrix of correlations still isn't positive definite with n × 1e-9
+added to its diagonal. For a pair, that's a correlation past 1.000000002.
 
 ## What's proved
 The claims are on `smooth` in kalman.stet, and in proved.stet.
@@ -143,5 +169,8 @@ Whenever `smooth` returns a result:
 - Over a million simulated steps, the stated variances and the rate of rejections are the real ones.
 - Possible covariances are accepted, whatever their rank and units, and even if each correlation is
   off by 1e-9. Impossible ones are refused.
+- Each related group is judged as it is alone, at the limits above. Components that are independent
+  of yours, and that your sensors don't see, change no verdict, and move no estimate or residual by
+  more than the thousandth.
 - A reading that holds a NaN or an infinity is rejected.
 - A refusal names the right field.

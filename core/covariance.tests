@@ -147,3 +147,38 @@ test "unrelated parts have the roots that they have alone, and are refused only 
     }
   }
 }
+
+// README.md gives the limits that these three tests hold.
+test "a group keeps its own variances of 1 beside a shared one of up to 1.1e15 / (size - 1)" {
+  (size, limit) = each((2, 1.1e15), (3, 5.6e14), (12, 1e14), (40, 2.8e13))
+  shared = limit * each(1.0, 1.05)
+  rows =
+    List.filled_by(size, i => List.filled_by(size, j => shared + if i == j { 1.0 } else { 0.0 }))
+  expect (rank(rows) == size) == (shared == limit)
+}
+
+test "a group is possible if adding 1e-9 of each variance for each component makes it so" {
+  size = each(2, 12)
+  excess = F64(size) * 1e-9
+  share = each(0.9, 1.1)
+  rows = List.filled_by(size, i => List.filled_by(size, j => {
+    if i == j { 1.0 } else { 1.0 + share * excess }
+  }))
+
+  expect (rank(rows) is none) == (share > 1.0)
+}
+
+// Each other component is joined only to the one before it, and the last of them to the pair.
+test "a chain of covariances makes one group, however small they are" {
+  var rows = List.filled_by(12, i => List.filled_by(12, j => {
+    if min(i, j) >= 2 and (i - j).abs() == 1 { 5e-324 } else if i == j { 1.0 } else { 0.0 }
+  }))
+
+  for i in 0..2 {
+    for j in 0..2 { rows[i][j] += 3e14 }
+  }
+
+  expect rank(rows) == 12
+  (rows[11][0], rows[0][11]) = (5e-324, 5e-324)
+  expect rank(rows) == 11
+}
