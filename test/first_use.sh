@@ -1,0 +1,24 @@
+#!/usr/bin/env bash
+# Does what a new user does first, on an empty cache, and fails if that's slow. It goes by processor
+# time, which doesn't depend on the number of cores or on what else is running.
+set -euo pipefail
+
+# It takes about 20 seconds, and about 400 if it has to prove the package's claims.
+limit=150
+
+package=$PWD
+work=$(mktemp -d)
+trap 'rm -rf "$work"' EXIT
+export STET_CACHE=$work/cache
+stet new "$work/tool" tool empty > /dev/null
+cd "$work/tool"
+
+first_use() {
+  stet add "$package" local/kalman
+}
+
+TIMEFORMAT=%0U
+{ time first_use >&3 2>&3; } 3>&1 2> "$work/seconds"
+seconds=$(< "$work/seconds")
+echo "the first use took $seconds seconds of processor time, and may take $limit"
+(( seconds <= limit ))
