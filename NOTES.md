@@ -19,6 +19,7 @@ None.
    estimates or residuals beyond the promised thousandth, and costs me no sound reading.
 10. A covariance is never called invalid because of how many unrelated components stand beside a
     group. A group is refused among others just when it's refused alone.
+11. Adding the package takes seconds, and yet an unproved guard in it fails the gate.
 
 ## Other rules
 - By default, a reading is rejected if a sound sensor would miss by as much less than once in 10,000

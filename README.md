@@ -3,7 +3,7 @@ A Stet package that reconstructs a hidden state from a whole record of noisy, pa
 readings. You describe how the state moves, how each sensor sees it, and how noisy both are. It
 filters forward, sets aside readings that are too far from the prediction, and smooths backward.
 
-Add it with `stet add PATH_TO_THIS_FOLDER local/kalman`, and then:
+Add it with `stet add PATH_TO_THIS_FOLDER local/kalman`, which takes a few seconds, and then:
 
 ```stet
 import local/kalman { Estimate, Model, Motion, Reading, Sensor, Step, smooth }
@@ -128,7 +128,9 @@ A group of n is impossible if its matrix of correlations still isn't positive de
 added to its diagonal. For a pair, that's a correlation past 1.000000002.
 
 ## What's proved
-The claims are on `smooth` in kalman.stet, and in proved.stet.
+The claims are on `smooth` in kalman.stet, and in proved.stet. `stet prove --thorough` in this
+folder proves them and every guard, in about two minutes. `stet add` doesn't repeat that, so it
+reports some 30 "unproved guards". They're among those that are proved here.
 
 Of every call of `smooth`:
 - No index, shape or integer inside the package can make it panic. It can run out of memory, and

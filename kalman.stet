@@ -2,8 +2,6 @@
 
 pub module
 
-must only panic explicitly
-
 import ./core/checked { check_model }
 import ./core/long { Long }
 import ./core/pair { Pair }

@@ -1,5 +1,10 @@
 // Which readings reach the estimates: the used ones do, and a rejected one has the same effect as a
 // missing one.
+
+// This covers the whole package, through the imports below. In kalman.stet, it would have each
+// user's `stet add` prove the guards and their claims again, which takes minutes.
+must only panic explicitly
+
 import ./core/belief { Belief }
 import ./core/checked { Model, check_model }
 import ./core/long { Long }
