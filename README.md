@@ -130,7 +130,9 @@ added to its diagonal. For a pair, that's a correlation past 1.000000002.
 ## What's proved
 The claims are on `smooth` in kalman.stet, and in proved.stet. `stet prove --thorough` in this
 folder proves them and every guard, in about two minutes. `stet add` doesn't repeat that, so it
-reports some 30 "unproved guards". They're among those that are proved here.
+reports some 30 "unproved guards". They're among those that are proved here. If your own program
+says `must only panic explicitly`, its first `stet prove` does repeat some of that work, which takes
+about a minute.
 
 Of every call of `smooth`:
 - No index, shape or integer inside the package can make it panic. It can run out of memory, and
