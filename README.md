@@ -3,7 +3,8 @@ A Stet package that reconstructs a hidden state from a whole record of noisy, pa
 readings. You describe how the state moves, how each sensor sees it, and how noisy both are. It
 filters forward, sets aside readings that are too far from the prediction, and smooths backward.
 
-Add it with `stet add PATH_TO_THIS_FOLDER local/kalman`, which takes a few seconds, and then:
+Add it with `stet add PATH_TO_THIS_FOLDER local/kalman`, which takes a few seconds. (That command
+also checks your own program, which on an empty cache can take half a minute more.) Then:
 
 ```stet
 import local/kalman { Estimate, Model, Motion, Reading, Sensor, Step, smooth }
