@@ -6,8 +6,13 @@ None.
 ## Rules that must always hold
 1. I get exactly one estimate for each step, even where every sensor is silent.
 2. Each of my readings is in its sensor's record once, marked used or rejected.
-3. A rejected reading has the same effect as a missing one, but for the two exceptions below.
-4. A reading is rejected if it's too far from the prediction, and not otherwise.
+3. A rejected reading has the same effect as a missing one, but for the two exceptions below. When I
+   judge by the whole record, that means that it has no part in any estimate. If I leave out all the
+   rejected ones and call again, all the rest are used, and I get the same estimates to the promised
+   thousandth, unless a reading stands at its gate.
+4. A reading is rejected if it's too far from the prediction, and not otherwise. When I judge by the
+   whole record, every used reading is plausible given the other used ones, and no rejected reading
+   is. One that's within a thousandth of a deviation of its gate may go either way.
 5. Smoothing never increases a variance, not even by rounding.
 6. Each estimate is the mean and covariance that my model gives, knowing all the used readings.
 7. Each estimate has my state's shape, and never a NaN, an infinity or a negative variance. If my
@@ -20,12 +25,18 @@ None.
 10. A covariance is never called invalid because of how many unrelated components stand beside a
     group. A group is refused among others just when it's refused alone.
 11. Adding the package takes seconds, and yet an unproved guard in it fails the gate.
+12. Judging by the whole record always ends. If using every finite reading agrees with rule 4,
+    that's the answer. Otherwise its misfit is never above that of the default verdicts, beyond
+    rounding. A wild value that ends up rejected doesn't make it fail.
 
 ## Other rules
 - By default, a reading is rejected if a sound sensor would miss by as much less than once in 10,000
   readings.
-- A reading is judged by the earlier steps alone. So the order of a step's readings doesn't matter,
-  and one of them can't get another rejected. The backward pass doesn't reconsider a verdict.
+- By default, a reading is judged by the earlier steps alone. So the order of a step's readings
+  doesn't matter, and one of them can't get another rejected. The backward pass doesn't reconsider a
+  verdict.
+- Judged by the whole record, a reading is also held against the others at its own step. Where
+  several sets of verdicts agree, the order of a step's readings can decide which one is found.
 - A sensor with no noise is refused, since two exact readings could contradict each other.
 - A model's numbers are exact, as F64s, except in a covariance that's singular to within rounding.
   So sensors that read along (0.3, 0.7) and (0.9, 2.1) aren't quite parallel, and with a variance of
