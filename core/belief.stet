@@ -27,6 +27,19 @@ pub fn Gaussian.given(self, z: Gaussian<T>) -> Gaussian<T> {
   Gaussian { mean, root: @root.times(z.root) }
 }
 
+// Returns the distribution after a motion, as `predict` does, but with no way to look back.
+pub fn Gaussian.moved(self, motion: Motion<T>) -> Gaussian<T> {
+  require motion.offset.size == @mean.size
+  claim result.mean.size == @mean.size
+
+  size = @mean.size
+  var array = Matrix<T>.zero(size, size + motion.noise_root.width), mean = copy motion.offset
+  array.place(0, 0, motion.transition.times(@root))
+  array.place(0, size, motion.noise_root)
+  motion.transition.add_product(@mean, edit mean)
+  Gaussian { mean, root: array.lower_root() }
+}
+
 pub fn Gaussian.deviation(self, component: Int) -> F64 {
   require 0 <= component < @mean.size
 
@@ -133,7 +146,7 @@ pub fn Belief.update(edit self, reading: Reading<T>) {
 }
 
 // Reads this variable's rows of a rotated array, given the values of the first columns' variables.
-fn Gaussian.read_from(edit self, array: Matrix<T>, top: Size, fixed: [T]) {
+pub fn Gaussian.read_from(edit self, array: Matrix<T>, top: Size, fixed: [T]) {
   require top + @mean.size <= array.height, fixed.size + @mean.size <= array.width
   claim @mean.size == old @mean.size
 

@@ -91,6 +91,15 @@ pub fn Matrix.place(edit self, top: Size, left: Size, block: Matrix<T>) {
   }
 }
 
+// The same, with the block's rows as columns.
+pub fn Matrix.place_transposed(edit self, top: Size, left: Size, block: Matrix<T>) {
+  require top + block.width <= @height, left + block.height <= @width
+
+  for column in 0..block.width {
+    for row in 0..block.height { @set(top + column, left + row, block.at(row, column)) }
+  }
+}
+
 pub fn Matrix.times(self, other: Matrix<T>) -> Matrix<T> {
   require @width == other.height
   claim result.height == @height and result.width == other.width
@@ -130,6 +139,21 @@ pub fn Matrix.solve_lower(self, target: [T]) -> List<T> {
   }
 
   solution
+}
+
+// The same for each column of a matrix.
+pub fn Matrix.solve_each(self, targets: Matrix<T>) -> Matrix<T> {
+  require @height >= targets.height, @width >= targets.height
+  claim result.height == targets.height and result.width == targets.width
+
+  var solutions = Matrix<T>.zero(targets.height, targets.width)
+  for column in 0..targets.width {
+    for row, cell in @solve_lower(targets.cells.chunk(column, targets.height)) {
+      solutions.set(row, column, cell)
+    }
+  }
+
+  solutions
 }
 
 // Rotates pairs of columns until the first few rows are zero to the right of the diagonal. The rows

@@ -1,0 +1,115 @@
+// What some readings say about the state, apart from anything else that's known of it. It can be
+// carried back through a motion, and then combined with what the earlier readings say. A reading is
+// left out by never putting it in, so nothing is subtracted, and a wild one leaves no trace.
+import ./belief { Gaussian }
+import ./checked { Motion, Reading }
+import ./matrix { Matrix }
+import ./real { Real, widened }
+
+// It says that values = sight * state + e, where e is a vector of standard normal variables. That
+// stays true when the equations are rotated into one another.
+pub data Evidence<T: Real> { sight: Matrix<T>, values: List<T> } where values.size == sight.height
+
+pub fn Evidence.empty(size: Size) -> Evidence<T> {
+  claim result.size() == size
+
+  Evidence { sight: Matrix.zero(0, size), values: [] }
+}
+
+pub fn Evidence.of(reading: Reading<T>) -> Evidence<T> {
+  claim result.size() == reading.sensor.observation.width
+
+  Evidence {
+    sight: reading.sensor.noise_root.solve_each(reading.sensor.observation),
+    values: reading.sensor.noise_root.solve_lower(widened(reading.values)),
+  }
+}
+
+// Returns how many components the state has.
+pub fn Evidence.size(self) -> Size { @sight.width }
+
+// Returns what the two say together, in no more equations than the state has components.
+pub fn Evidence.joined(self, other: Evidence<T>) -> Evidence<T> {
+  require other.size() == @size()
+  claim result.size() == @size()
+
+  var array = Matrix<T>.zero(@size() + 1, @values.size + other.values.size)
+  @write(edit array, 0, 0)
+  other.write(edit array, 0, @values.size)
+  array.triangularize(@size())
+  Evidence.read(array, 0, @size(), min(@size(), array.width))
+}
+
+// Returns what it says about the state before a motion. With A for the sight, F for the transition
+// and G for the root of the noise, whose sources are standard normal variables,
+//
+//     sources  [I  (A G)'           ]  is rotated to  [.  0      ]
+//     state    [0  (A F)'           ]                 [.  sight' ]
+//     values   [0  values - A offset]                 [.  values']
+pub fn Evidence.before(self, motion: Motion<T>) -> Evidence<T> {
+  require motion.offset.size == @size()
+  claim result.size() == @size()
+
+  (sources, count) = (motion.noise_root.width, @values.size)
+  var array = Matrix<T>.zero(sources + @size() + 1, sources + count)
+  array.place(0, 0, Matrix<T>.identity(sources))
+  array.place_transposed(0, sources, @sight.times(motion.noise_root))
+  Evidence { sight: @sight.times(motion.transition), values: @residuals(motion.offset) }.write(
+    edit array,
+    sources,
+    sources,
+  )
+
+  array.triangularize(sources)
+  Evidence.read(array, sources, @size(), count)
+}
+
+// Returns what is known of a state once this is taken into account, as `Belief.update` does. The
+// list says how many deviations off each equation was.
+pub fn Evidence.applied_to(self, state: Gaussian<T>) -> (Gaussian<T>, List<T>) {
+  require state.mean.size == @size()
+  claim result.0.mean.size == @size()
+
+  (count, size) = (@values.size, @size())
+  var array = Matrix<T>.zero(count + size, count + size)
+  array.place(0, 0, Matrix<T>.identity(count))
+  array.place(0, count, @sight.times(state.root))
+  array.place(count, count, state.root)
+  array.triangularize(count)
+
+  fixed = array.solve_lower(@residuals(state.mean))
+  var known = copy state
+  known.read_from(array, count, fixed)
+  (known, fixed)
+}
+
+// Returns each value less the one that this state would give.
+fn Evidence.residuals(self, state: [T]) -> List<T> {
+  require state.size == @size()
+  claim result.size == @values.size
+
+  var residuals = List.filled(@values.size, T.of(0.0))
+  @sight.add_product(state, edit residuals)
+  for i, value in @values { residuals[i] = value.minus(residuals[i]) }
+  residuals
+}
+
+// Lays out each equation as a column, since it's columns that a Matrix rotates.
+fn Evidence.write(self, edit array: Matrix<T>, top: Size, left: Size) {
+  require top + @size() < array.height, left + @values.size <= array.width
+  claim array.height == old array.height and array.width == old array.width
+
+  array.place_transposed(top, left, @sight)
+  for i, value in @values { array.set(top + @size(), left + i, value) }
+}
+
+// Reads the equations that begin this far along an array's diagonal.
+fn Evidence.read(array: Matrix<T>, corner: Size, size: Size, count: Size) -> Evidence<T> {
+  require corner + size < array.height, corner + count <= array.width
+  claim result.size() == size
+
+  Evidence {
+    sight: Matrix.filled_by(count, size, (i, j) => array.at(corner + j, corner + i)),
+    values: List.filled_by(count, i => array.at(corner + size, corner + i)),
+  }
+}
