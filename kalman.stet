@@ -10,6 +10,7 @@ import ./core/passes {
 }
 import ./core/real { Real }
 import ./core/well_formed { is_about_covariance, is_sound_input }
+import ./core/whole_record { reconsider }
 
 // A matrix, written as a list of its rows.
 pub type Rows = List<List<F64>>
@@ -64,7 +65,12 @@ pub data Step {
 
 pub type Verdict = used | rejected
 
-// How one reading compared with what the earlier steps predicted.
+// What predicts a reading, and so decides its verdict.
+pub type Judge =
+  | earlier_steps  // The used readings of the steps before its own.
+  | whole_record   // All the other used readings: earlier, later and at its own step.
+
+// How one reading compared with what its `Judge` predicted.
 pub data Surprise {
   step: Int,
   verdict: Verdict,
@@ -90,8 +96,9 @@ pub data Reconstruction {
 }
 
 // Estimates the state at every step of a record, leaving out the readings that are too far from
-// what the earlier steps predict.
-pub fn smooth(model: Model, record: [Step]) -> Reconstruction
+// what's predicted. Judging by the whole record is slower, but it sees through a wild reading that
+// comes when little is known.
+pub fn smooth(model: Model, record: [Step], judge_by: Judge = :earlier_steps) -> Reconstruction
     fails Invalid | Overflow | PrecisionLost {
   // Unsound input gets no answer. Sound input is only called Invalid for an impossible covariance.
   claim if succeeds { is_sound_input(model, record) }
@@ -133,20 +140,25 @@ pub fn smooth(model: Model, record: [Step]) -> Reconstruction
   }
 
   // Each verdict in a sensor's record follows from that sensor's own threshold.
-  claim if succeeds {
+  claim if succeeds and judge_by == :earlier_steps {
     every sensor in model.sensors {
       every surprise in result.surprises[sensor.name] { is_fair(surprise, sensor.reject_below) }
     }
   }
 
   // The answer is one run's, untouched. proved.stet shows that its rejected readings had no effect.
-  claim if succeeds {
+  claim if succeeds and judge_by == :earlier_steps {
     any digits: Digits {
       smooth_with(digits, model, record) returns run and identical(result, run)
     }
   }
 
-  // More digits are slower, so each type of number is only tried once the last has too few.
+  if judge_by == :whole_record { return reconsider(model, record) }
+  smooth_by_earlier_steps(model, record)
+}
+
+// More digits are slower, so each type of number is only tried once the last has too few.
+internal fn smooth_by_earlier_steps(model: Model, record: [Step]) -> Reconstruction {
   smooth_with(:f64, model, record) catch PrecisionLost(_) {
     smooth_with(:pair, model, record) catch PrecisionLost(_) { smooth_with(:long, model, record) }
   }

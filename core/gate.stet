@@ -5,6 +5,10 @@ import ./checked { Reading }
 import ./chi_square { chance_beyond }
 import ./real { Real, floats }
 
+// How far past its gate a used reading may stay, in deviations. That's more than rounding can move
+// it, and with the rounding it's still less than the thousandth that's promised.
+const leeway = 0.0005
+
 pub fn judge<T: Real>(predicted: Gaussian<T>, reading: Reading<T>, step: Int) -> Surprise {
   require reading.sensor.observation.width == predicted.mean.size
   claim if succeeds {
@@ -30,6 +34,25 @@ pub fn judge<T: Real>(predicted: Gaussian<T>, reading: Reading<T>, step: Int) ->
     distance,
     chance,
   }
+}
+
+// The same for a reading that already has a verdict. Without the leeway, rounding could have one
+// that stands at its gate used and rejected in turn, forever.
+pub fn judge_again<T: Real>(
+  others: Gaussian<T>,
+  reading: Reading<T>,
+  step: Int,
+  was_used: Bool,
+) -> Surprise {
+  require reading.sensor.observation.width == others.mean.size
+
+  var surprise = judge(others, reading, step)
+  if was_used and surprise.verdict == :rejected and surprise.distance.is_finite() {
+    chance = chance_beyond(max(surprise.distance - leeway, 0.0), reading.values.size)
+    if chance >= reading.sensor.reject_below { surprise.verdict = :used }
+  }
+
+  surprise
 }
 
 // A NaN counts as infinitely far off.

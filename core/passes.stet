@@ -93,7 +93,7 @@ pub fn forward<T: Real>(model: Model<T>, record: [Step]) -> Filtered<T> {
   Filtered { beliefs, estimates, surprises, rounding }
 }
 
-fn no_surprises<T: Real>(model: Model<T>) -> Map<Text, List<Surprise>> {
+pub fn no_surprises<T: Real>(model: Model<T>) -> Map<Text, List<Surprise>> {
   claim every name: Text { result.has(name) == model.sensors.has(name) }
   claim every _, history in result { history.is_empty() }
 

@@ -68,14 +68,20 @@ data Update { pull: List<Exact>, information: Table, kept: Table }
 
 // Gives the same answer in a time that grows in step with the record. It keeps only the latest
 // state, and then smooths by the Bryson-Frazier formulas, which invert no state's covariance.
-pub fn solve_long(model: Model, record: [Step]) -> Answer {
+pub fn solve_long(model: Model, record: [Step]) -> Answer { solution_of(model, record).answer }
+
+// `states` are the smoothed ones, with all their digits. `square` is the squared Mahalanobis
+// distance of all the used readings together.
+data Solution { answer: Answer, states: List<Joint>, square: F64 }
+
+fn solution_of(model: Model, record: [Step]) -> Solution {
   size = model.start.mean.size
   var state = Joint {
     mean: exact(model.start.mean),
     covariance: exact_rows(model.start.covariance),
   }
 
-  var filtered = List<Estimate>(), misses = List<Miss>(), events = List<Event>()
+  var filtered = List<Estimate>(), misses = List<Miss>(), events = List<Event>(), square = 0.0
   for index, step in record {
     if index > 0 or step.motion is not none {
       motion = step.motion else model.motion
@@ -90,6 +96,7 @@ pub fn solve_long(model: Model, record: [Step]) -> Answer {
       if miss.is_used and not miss.present.is_empty() {
         innovation = innovation_of(state, sensor, reading)
         events.push(:updated(update_of(innovation, sensor)))
+        square += miss_of(innovation, sensor, index).distance.powi(2)
         state = conditioned(state, innovation)
       }
 
@@ -100,7 +107,69 @@ pub fn solve_long(model: Model, record: [Step]) -> Answer {
     filtered.push(rounded(state))
   }
 
-  Answer { smoothed: in_hindsight(events, size), filtered, misses }
+  states = in_hindsight(events, size)
+  Solution {
+    answer: Answer { smoothed: states.map(each => rounded(each)), filtered, misses },
+    states,
+    square,
+  }
+}
+
+// Given a verdict for each reading, returns the estimates that the used ones give, with each
+// reading's miss from the other used ones, and then the misfit. All the values have to be finite.
+pub fn review(model: Model, record: [Step], is_used: [Bool]) -> (Answer, F64) {
+  var open = copy model, used = record.map(step => Step { ..step, readings: [] })
+  for edit sensor in open.sensors { sensor.reject_below = 0.0 }
+  var places = List<(Int, Reading)>()
+  for index, step in record {
+    for reading in step.readings {
+      if is_used[places.size] { used[index].readings.push(reading) }
+      places.push((index, reading))
+    }
+  }
+
+  Solution { answer, states, square } = solution_of(open, used)
+  var misses = List<Miss>(), misfit = square
+  for at, (index, reading) in places {
+    sensor = sensor_of(model, reading)
+    innovation = innovation_of(states[index], sensor, reading)
+    if is_used[at] {
+      misses.push(miss_of(taken_out(innovation, sensor), sensor, index))
+    } else {
+      misses.push(miss_of(innovation, sensor, index))
+      misfit += gate_of(sensor, innovation.present.size).powi(2)
+    }
+  }
+
+  (Answer { ..answer, misses }, misfit)
+}
+
+// Undoes a reading's own pull on the smoothed state. With R for its noise and P for the covariance
+// of what the state says it should be, its residuals' covariance is then R (R - P)^-1 R.
+fn taken_out(innovation: Innovation, sensor: Sensor) -> Innovation {
+  Innovation { present, residuals, covariance, .. } = innovation
+  count = present.size
+  if count == 0 { return innovation }
+  noise = table_of(count, count, (i, j) => Exact.of(sensor.noise[present[i]][present[j]]))
+  rest = table_of(count, count, (i, j) => noise[i][j].plus(noise[i][j]).minus(covariance[i][j]))
+  growth = product(noise, inverse(rest))
+  Innovation {
+    ..innovation,
+    residuals: applied(growth, residuals),
+    covariance: product(growth, noise),
+  }
+}
+
+// The distance at which a reading of this many values stops being plausible.
+pub fn gate_of(sensor: Sensor, count: Size) -> F64 {
+  if count == 0 or sensor.reject_below == 0.0 { return F64.infinity() }
+  var gate = 0.0
+  for power in reverse -50..6 {
+    further = gate + F64(2).powi(power)
+    if chance_of(further, count) >= sensor.reject_below { gate = further }
+  }
+
+  gate
 }
 
 fn update_of(innovation: Innovation, sensor: Sensor) -> Update {
@@ -117,8 +186,8 @@ fn update_of(innovation: Innovation, sensor: Sensor) -> Update {
 }
 
 // `pull` and `information` sum up what the later readings say about the state.
-fn in_hindsight(events: [Event], size: Size) -> List<Estimate> {
-  var pull = exact(List.filled(size, 0.0)), smoothed = List<Estimate>()
+fn in_hindsight(events: [Event], size: Size) -> List<Joint> {
+  var pull = exact(List.filled(size, 0.0)), smoothed = List<Joint>()
   var information = List.filled(size, pull)
   for event in reverse events {
     match event {
@@ -134,10 +203,10 @@ fn in_hindsight(events: [Event], size: Size) -> List<Estimate> {
       }
       :ended(Joint { mean, covariance }) => {
         learned = around(information, covariance)
-        smoothed.push(rounded(Joint {
+        smoothed.push(Joint {
           mean: List.filled_by(size, i => mean[i].plus(dot(covariance[i], pull))),
           covariance: table_of(size, size, (i, j) => covariance[i][j].minus(learned[i][j])),
-        }))
+        })
       }
     }
   }
@@ -145,7 +214,7 @@ fn in_hindsight(events: [Event], size: Size) -> List<Estimate> {
   smoothed.reversed()
 }
 
-fn sensor_of(model: Model, reading: Reading) -> Sensor {
+pub fn sensor_of(model: Model, reading: Reading) -> Sensor {
   model.sensors.first_where(sensor => sensor.name == reading.sensor) else panic("no such sensor")
 }
 
