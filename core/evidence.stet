@@ -4,7 +4,7 @@
 import ./belief { Gaussian }
 import ./checked { Motion, Reading }
 import ./matrix { Matrix }
-import ./real { Real, widened }
+import ./real { Real, magnitude, widened }
 
 // It says that values = sight * state + e, where e is a vector of standard normal variables. That
 // stays true when the equations are rotated into one another.
@@ -81,6 +81,43 @@ pub fn Evidence.applied_to(self, state: Gaussian<T>) -> (Gaussian<T>, List<T>) {
   var known = copy state
   known.read_from(array, count, fixed)
   (known, fixed)
+}
+
+// Returns how many deviations of its own noise the state's doubt amounts to.
+pub fn Evidence.doubt_in(self, state: Gaussian<T>) -> F64 {
+  require state.mean.size == @size()
+
+  seen = @sight.times(state.root)
+  var doubt = 0.0
+  for row in 0..seen.height { doubt += seen.row_length(row) }
+  doubt
+}
+
+// The same if no terms were to cancel, which is the size that the doubt is rounded at.
+pub fn Evidence.gross_doubt_in(self, state: Gaussian<T>) -> F64 {
+  require state.mean.size == @size()
+
+  var doubt = 0.0
+  for j in 0..@size() { doubt += @sensitivity(j) * state.deviation(j) }
+  doubt
+}
+
+// Returns the size of all the terms that are rounded when it's held against this state.
+pub fn Evidence.gross_size_in(self, state: Gaussian<T>) -> F64 {
+  require state.mean.size == @size()
+
+  var size = magnitude(@values) + @gross_doubt_in(state)
+  for j, mean in state.mean { size += @sensitivity(j) * mean.float().abs() }
+  size
+}
+
+// How many deviations a change of 1 in this component moves the equations by, in all.
+fn Evidence.sensitivity(self, component: Size) -> F64 {
+  require component < @size()
+
+  var total = 0.0
+  for row in 0..@sight.height { total += @sight.at(row, component).float().abs() }
+  total
 }
 
 // Returns each value less the one that this state would give.

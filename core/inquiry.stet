@@ -3,13 +3,14 @@
 // Using a reading adds its squared distance from the others to the misfit, and rejecting it adds
 // its gate's. So putting one verdict right lowers the misfit, and that can't go on forever. Putting
 // several right at once could raise it, so each is judged knowing of all the changes before it.
-import ../kalman { Step, Surprise }
+import ../kalman { PrecisionLost, Step, Surprise }
 import ./belief { Gaussian }
 import ./checked { Model, Motion, Reading }
 import ./evidence { Evidence }
 import ./gate { judge_again }
 import ./passes { no_surprises }
 import ./real { Real }
+import ./rounding { is_negligible }
 
 // A reading, and the motions that lead to it from the one before.
 pub data Witness<T: Real> {
@@ -49,6 +50,8 @@ pub type Inquiry<T: Real> {
   earlier: List<Gaussian<T>>,
   // What those after it say.
   later: List<Evidence<T>>,
+  // The sizes that its `later` has been rounded at, added up, in deviations.
+  rounding: List<F64>,
 }
 
 // Starts from these verdicts.
@@ -63,6 +66,7 @@ pub fn Inquiry.new(
     is_used,
     earlier: List.filled(count, model.start),
     later: List.filled(count, Evidence<T>.empty(model.size())),
+    rounding: List.filled(count, 0.0),
   }
 
   if count > 0 {
@@ -75,18 +79,27 @@ pub fn Inquiry.new(
 
 // Sweeps both ways in turn, since one change can call for a long run of others on either side.
 pub fn Inquiry.settle(edit self) {
-  while @sweep_back() { @sweep_on() }
+  var seen = copy @is_used, rounds: u64 = 0
+  while @sweep_back() is some(changed) {
+    @sweep_on()
+
+    // Only rounding beyond the gate's leeway can bring back the same verdicts. Any such cycle is
+    // noticed, since the ones that are kept for comparison are replaced ever less often.
+    if @is_used == seen { fail PrecisionLost { step: changed } }
+    rounds = rounds.saturating_add(1)
+    if rounds.count_ones() == 1 { seen = copy @is_used }
+  }
 }
 
-// Returns whether it changed a verdict.
-fn Inquiry.sweep_back(edit self) -> Bool {
-  var has_changed = false
+// Returns the first step at which it changed a verdict, if it did.
+fn Inquiry.sweep_back(edit self) -> Int? {
+  var changed: Int? = none
   for at in reverse 0..@witnesses.size {
-    if @reconsider(at) { has_changed = true }
+    if @reconsider(at) { changed = @witnesses[at].step }
     @pass_back(at)
   }
 
-  has_changed
+  changed
 }
 
 fn Inquiry.sweep_on(edit self) {
@@ -98,13 +111,15 @@ fn Inquiry.sweep_on(edit self) {
 
 // Returns whether the verdict changed.
 fn Inquiry.reconsider(edit self, at: Size) -> Bool {
-  is_used = @surprise(at).verdict == :used
+  is_used = @surprise(at, @others(at)).verdict == :used
   replace(edit @is_used[at], is_used) != is_used
 }
 
-fn Inquiry.surprise(self, at: Size) -> Surprise {
+// Returns what all the other used readings say of the state at a witness's step.
+fn Inquiry.others(self, at: Size) -> Gaussian<T> { @later[at].applied_to(@earlier[at]).0 }
+
+fn Inquiry.surprise(self, at: Size, others: Gaussian<T>) -> Surprise {
   witness = @witnesses[at]
-  others = @later[at].applied_to(@earlier[at]).0
   judge_again(others, witness.reading, witness.step, @is_used[at])
 }
 
@@ -118,12 +133,17 @@ fn Inquiry.pass_on(edit self, at: Size) {
   }
 }
 
-// Tells the previous witness what this one and those after it say.
+// Tells the previous witness what this one and those after it say. It fails with PrecisionLost if T
+// has too few digits for that.
 fn Inquiry.pass_back(edit self, at: Size) {
   if at == 0 { return }
   witness = @witnesses[at]
   var evidence = if @is_used[at] { @later[at].joined(witness.evidence) } else { copy @later[at] }
+  var size = evidence.gross_size_in(@earlier[at])
   for motion in reverse witness.motions { evidence = evidence.before(motion) }
+  size += evidence.gross_size_in(@earlier[at - 1])
+  @rounding[at - 1] = @rounding[at] + size * F64(max(witness.motions.size, 1))
+  if not is_negligible<T>(@rounding[at - 1], 1.0) { fail PrecisionLost { step: witness.step } }
   @later[at - 1] = evidence
 }
 
@@ -132,9 +152,25 @@ fn Witness.reached_from(self, take previous: Gaussian<T>) -> Gaussian<T> {
   previous
 }
 
-// Returns each sensor's record, once the verdicts have settled.
+// Returns each sensor's record, once the verdicts have settled. It fails with PrecisionLost if T
+// has too few digits to leave out a used reading. Doing that widens some doubt by as many times as
+// the reading narrowed it, and the later readings' rounding may then seem to see that doubt.
 pub fn Inquiry.surprises(self, model: Model<T>) -> Map<Text, List<Surprise>> {
-  var surprises = no_surprises(model)
-  for at, witness in @witnesses { surprises[witness.sensor].push(@surprise(at)) }
+  var surprises = no_surprises(model), widening = 0.0, blur = 0.0
+  for at, witness in @witnesses {
+    others = @others(at)
+    surprise = @surprise(at, others)
+    if @is_used[at] {
+      // A reading's own rounding counts by how hard it pulls.
+      size = @later[at].gross_doubt_in(others)
+        + witness.evidence.gross_doubt_in(others) * surprise.distance
+      blur += widening * size * F64(witness.motions.size + 1)
+      if not is_negligible<T>(blur, 1.0) { fail PrecisionLost { step: witness.step } }
+      widening = max(widening, witness.evidence.doubt_in(others))
+    }
+
+    surprises[witness.sensor].push(surprise)
+  }
+
   surprises
 }

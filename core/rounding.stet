@@ -209,7 +209,9 @@ fn detail(mean: F64, deviation: F64, finest: F64) -> F64 {
 }
 
 // Whether rounding a number of this size leaves this detail intact.
-fn is_negligible<T: Real>(size: F64, detail: F64) -> Bool { T.epsilon * size <= tolerance * detail }
+pub fn is_negligible<T: Real>(size: F64, detail: F64) -> Bool {
+  T.epsilon * size <= tolerance * detail
+}
 
 fn Rounding.notice(edit self, deviation: F64) {
   if deviation > 0.0 { @finest = min(@finest, deviation) }

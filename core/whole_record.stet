@@ -20,7 +20,7 @@ pub fn reconsider(model: Model, record: [Step]) -> Reconstruction {
 }
 
 // The estimates come from the usual passes, which never see a rejected reading.
-fn find_with(digits: Digits, model: Model, record: [Step], start: [Bool]) -> Reconstruction {
+pub fn find_with(digits: Digits, model: Model, record: [Step], start: [Bool]) -> Reconstruction {
   surprises = match digits {
     :f64 => inquire<F64>(model, record, start)
     :pair => inquire<Pair>(model, record, start)

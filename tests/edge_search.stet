@@ -1,18 +1,25 @@
 // Finds the hardest version of each drawn record that a type of number is trusted with, and holds
 // its answer against the next type's. That's where a hopeful estimate of rounding shows.
 import random
-import ../kalman { Digits, PrecisionLost, smooth_with }
+import ../core/whole_record { find_with }
+import ../kalman { Digits, Judge, PrecisionLost, Reconstruction, smooth_with }
 import ./voyages { Hardship, Voyage, voyage, worst_miss, worst_surprise }
 
 // What is done to a record once it's drawn.
-pub type Twist = plain | silenced | glitched
+pub type Twist = plain | silenced | glitched | lone_reading
 
-pub fn search(digits: Digits, finer: Digits, twist: Twist, seeds: [Int], longest: Int) {
+pub fn search(
+  digits: Digits,
+  finer: Digits,
+  twist: Twist,
+  seeds: [Int],
+  longest: Int,
+  judge: Judge = :earlier_steps,
+) {
   var misses = List<F64>()
   for seed in seeds {
-    drawn = at_edge(digits, twist, seed, longest) else continue
-    found = smooth_with(digits, drawn.model, drawn.record)
-    wanted = smooth_with(finer, drawn.model, drawn.record)
+    drawn = at_edge(digits, twist, seed, longest, judge) else continue
+    (found, wanted) = (answer(digits, drawn, judge), answer(finer, drawn, judge))
     var miss =
       max(worst_miss(found.filtered, wanted.filtered), worst_miss(found.smoothed, wanted.smoothed))
 
@@ -34,7 +41,7 @@ pub fn search(digits: Digits, finer: Digits, twist: Twist, seeds: [Int], longest
 }
 
 // Returns none if even the easiest version needs more digits.
-fn at_edge(digits: Digits, twist: Twist, seed: Int, longest: Int) -> Voyage? {
+fn at_edge(digits: Digits, twist: Twist, seed: Int, longest: Int, judge: Judge) -> Voyage? {
   var rng = random.stream(seed, 1)
   length = (10.0 * (F64(longest) / 10.0).pow(rng.float().sqrt())).to_int_clamped(1, longest)
   (vagueness, distance) = match rng.below(4) {
@@ -47,7 +54,7 @@ fn at_edge(digits: Digits, twist: Twist, seed: Int, longest: Int) -> Voyage? {
   for _ in 0..9 {
     hardship = Hardship { vagueness: share * vagueness, distance: share * distance }
     drawn = twisted(voyage(seed, length, hardship), twist, seed, share)
-    if is_trusted(digits, drawn) {
+    if is_trusted(digits, drawn, judge) {
       (hardest, low) = (drawn, share)
     } else {
       if hardest is none { break }
@@ -70,12 +77,22 @@ fn twisted(take drawn: Voyage, twist: Twist, seed: Int, share: F64) -> Voyage {
       size = F64(10).pow(40.0 * share * rng.float())
       drawn.add_glitches(edit rng, size)
     }
+    :lone_reading => drawn.add_lone_reading(edit rng)
   }
 
   drawn
 }
 
-fn is_trusted(digits: Digits, drawn: Voyage) -> Bool {
-  _ = smooth_with(digits, drawn.model, drawn.record) catch PrecisionLost(_) { return false }
+fn is_trusted(digits: Digits, drawn: Voyage, judge: Judge) -> Bool {
+  _ = answer(digits, drawn, judge) catch PrecisionLost(_) { return false }
   true
+}
+
+fn answer(digits: Digits, drawn: Voyage, judge: Judge) -> Reconstruction {
+  Voyage { model, record } = drawn
+  match judge {
+    :earlier_steps => smooth_with(digits, model, record)
+    :whole_record =>
+      find_with(digits, model, record, List.filled(record.sum(step => step.readings.size), true))
+  }
 }

@@ -4,6 +4,7 @@ import random
 import ./reference
 import ./samples { Sample, are_close, never_widens, random_threshold, sample }
 import ./scenes { moving_point, read }
+import ./verdicts { check_whole }
 import ./voyages { Hardship, Voyage, voyage, worst_miss }
 
 test "the reference for long records agrees with the plain one" (seed: u32) {
@@ -25,6 +26,27 @@ test "drawn records of up to 200 steps are right, whatever the thresholds" (
   var drawn = voyage(seed, rng.between(20, 200), hardship)
   for edit sensor in drawn.model.sensors { sensor.reject_below = random_threshold(edit rng) }
   check(drawn)
+}
+
+test "so are those of up to 60, when they're judged by the whole record" (
+  seed: u32,
+  vagueness: Vagueness,
+) {
+  set_time_limit(120s)
+  var rng = random.stream(seed, 1)
+  var drawn =
+    voyage(seed, rng.between(10, 60), Hardship { vagueness: F64(vagueness), distance: 0.0 })
+  glitch = F64(10).powi(rng.between(-2, 6))
+  if rng.chance(0.5) { drawn.add_glitches(edit rng, glitch) }
+  if rng.chance(0.3) { drawn.add_lone_reading(edit rng) }
+  for edit sensor in drawn.model.sensors { sensor.reject_below = random_threshold(edit rng) }
+  check_whole(drawn.model, drawn.record)
+}
+
+test "a mean that is far from zero doesn't drift when it's judged by the whole record" {
+  set_time_limit(120s)
+  Voyage { model, record } = ramp(F64(10).powi(each(6..=11)), 1.51, 1000)
+  check_whole(model, record)
 }
 
 fn check(drawn: Voyage) {

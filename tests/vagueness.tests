@@ -4,6 +4,7 @@ import random { Rng }
 import ./reference { table_of }
 import ./samples { Sample, never_widens, random_threshold, sample, thinned }
 import ./scenes { fixed_point, moving_point, quarterly, read }
+import ./verdicts { check_whole }
 
 type Scene = fixed | moving | seasonal
 
@@ -40,6 +41,26 @@ test "everyday records are right, however vague" (
 }
 
 test "random models are right, however vague" (seed: u32, doubt: Doubt, power: Power) {
+  check(vague_sample(seed, doubt, power))
+}
+
+test "so are both kinds, when they're judged by the whole record" (
+  seed: u32,
+  scene: Scene?,
+  doubt: Doubt,
+  power: Power,
+) {
+  set_time_limit(120s)
+  var rng = random.new(seed), drawn = vague_sample(seed, doubt, power)
+  if scene is some(chosen) {
+    drawn = everyday(edit rng, chosen)
+    add_doubt(edit rng, edit drawn, doubt, power)
+  }
+
+  check_whole(drawn.model, drawn.record)
+}
+
+fn vague_sample(seed: u32, doubt: Doubt, power: Power) -> Sample {
   var rng = random.stream(seed, 1), drawn = sample(seed)
   share = F64(10).powi(rng.between(-14, -1))
   loosen(edit drawn.model.start.covariance, share)
@@ -49,7 +70,7 @@ test "random models are right, however vague" (seed: u32, doubt: Doubt, power: P
   }
 
   add_doubt(edit rng, edit drawn, doubt, power)
-  check(drawn)
+  drawn
 }
 
 // The first reading leaves a trace of the start's rounding, and the wild one multiplies it.

@@ -37,6 +37,14 @@ pub fn Voyage.silence(edit self, edit rng: Rng) {
   }
 }
 
+// Adds a sensor that reads just once, before any other. It may be all that tells of some direction.
+pub fn Voyage.add_lone_reading(edit self, edit rng: Rng) {
+  sensor = random_sensor(edit rng, "lone", @model.start.mean.size)
+  values = sensor.observation.map<F64?>(row => dot(row, @model.start.mean) + rng.normal())
+  @record[0].readings.insert(0, Reading { sensor: sensor.name, values })
+  @model.sensors.push(sensor)
+}
+
 // Throws some of the values off, each by about this much.
 pub fn Voyage.add_glitches(edit self, edit rng: Rng, size: F64) {
   rate = slow_rate(edit rng, @record.size)
