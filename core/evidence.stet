@@ -64,6 +64,29 @@ pub fn Evidence.before(self, motion: Motion<T>) -> Evidence<T> {
   Evidence.read(array, sources, @size(), count)
 }
 
+// Returns evidence that tells this state no more than `limit` times as sharply as it's known. That
+// matters where a motion is unstable and has no noise, as the sight would grow without end.
+pub fn Evidence.dulled(take self, state: Gaussian<T>, limit: F64) -> Evidence<T> {
+  require state.mean.size == @size()
+  claim result.size() == (old self).size()
+
+  size = @size()
+  var transition = Matrix<T>.identity(size), offset = List.filled(size, T.of(0.0))
+  var is_too_sharp = @gross_doubt_in(state) > limit
+  for j in 0..size {
+    // An exact component has nothing to learn, so it's replaced by its value.
+    if @sensitivity(j) > limit and every k in 0..size { state.root.at(j, k).float() == 0.0 } {
+      transition.set(j, j, T.of(0.0))
+      offset[j] = state.mean[j]
+      is_too_sharp = true
+    }
+  }
+
+  if not is_too_sharp { return self }
+  noise_root = Matrix.filled_by(size, size, (i, j) => state.root.at(i, j).over(T.of(limit)))
+  @before(Motion { transition, offset, noise_root })
+}
+
 // Returns what is known of a state once this is taken into account, as `Belief.update` does. The
 // list says how many deviations off each equation was.
 pub fn Evidence.applied_to(self, state: Gaussian<T>) -> (Gaussian<T>, List<T>) {

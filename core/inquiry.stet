@@ -12,6 +12,9 @@ import ./passes { no_surprises }
 import ./real { Real }
 import ./rounding { is_negligible }
 
+// No reading can tell a detail that's this many times finer than its own noise.
+const finest_detail = 1e8
+
 // A reading, and the motions that lead to it from the one before.
 pub data Witness<T: Real> {
   sensor: Text,
@@ -52,6 +55,8 @@ pub type Inquiry<T: Real> {
   later: List<Evidence<T>>,
   // The sizes that its `later` has been rounded at, added up, in deviations.
   rounding: List<F64>,
+  // The most doubt that any witness has met in its `earlier`, in deviations of its own noise.
+  most_doubt: F64 = 1.0,
 }
 
 // Starts from these verdicts.
@@ -125,6 +130,7 @@ fn Inquiry.surprise(self, at: Size, others: Gaussian<T>) -> Surprise {
 
 // Tells the next witness what's known once this one has been heard.
 fn Inquiry.pass_on(edit self, at: Size) {
+  @most_doubt = max(@most_doubt, @witnesses[at].evidence.gross_doubt_in(@earlier[at]))
   next = @witnesses.get(at + 1) else return
   @earlier[at + 1] = if @is_used[at] {
     next.reached_from(@witnesses[at].evidence.applied_to(@earlier[at]).0)
@@ -139,6 +145,7 @@ fn Inquiry.pass_back(edit self, at: Size) {
   if at == 0 { return }
   witness = @witnesses[at]
   var evidence = if @is_used[at] { @later[at].joined(witness.evidence) } else { copy @later[at] }
+  evidence = evidence.dulled(@earlier[at], finest_detail * @most_doubt)
   var size = evidence.gross_size_in(@earlier[at])
   for motion in reverse witness.motions { evidence = evidence.before(motion) }
   size += evidence.gross_size_in(@earlier[at - 1])

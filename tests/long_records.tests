@@ -49,6 +49,20 @@ test "a mean that is far from zero doesn't drift when it's judged by the whole r
   check_whole(model, record)
 }
 
+// The second component is balanced at zero, and would double at each step if it weren't. So the
+// later readings tell it 2^1100 times as sharply as one does, which no F64 can hold.
+test "an unstable component with no motion noise is judged by the whole record" {
+  set_time_limit(120s)
+  model = Model {
+    start: Estimate { mean: [0.0, 0.0], covariance: diagonal([1e6, each(1.0, 0.0)]) },
+    motion: Motion { transition: diagonal([1.0, 2.0]), noise: diagonal([0.01, 0.0]) },
+    sensors: [Sensor { name: "gauge", observation: [[1.0, 1.0]], noise: [[1.0]] }],
+  }
+
+  record = List.filled_by(1100, step => Step { readings: [read("gauge", 5.0 + F64(step).sin())] })
+  check_whole(model, record)
+}
+
 fn check(drawn: Voyage) {
   Voyage { model, record } = drawn
   (found, wanted) = (smooth(model, record), reference.solve_long(model, record))
