@@ -154,13 +154,15 @@ pub fn smooth(model: Model, record: [Step], judge_by: Judge = :earlier_steps) ->
   }
 
   if judge_by == :whole_record { return reconsider(model, record) }
-  smooth_by_earlier_steps(model, record)
+  with_enough_digits(digits => smooth_with(digits, model, record))
 }
 
 // More digits are slower, so each type of number is only tried once the last has too few.
-internal fn smooth_by_earlier_steps(model: Model, record: [Step]) -> Reconstruction {
-  smooth_with(:f64, model, record) catch PrecisionLost(_) {
-    smooth_with(:pair, model, record) catch PrecisionLost(_) { smooth_with(:long, model, record) }
+internal inline fn with_enough_digits<R: Owned>(
+  attempt: fn(Digits) -> R fails Invalid | Overflow | PrecisionLost,
+) -> R {
+  attempt(:f64) catch PrecisionLost(_) {
+    attempt(:pair) catch PrecisionLost(_) { attempt(:long) }
   }
 }
 

@@ -15,3 +15,17 @@ pub fn chance_beyond(length: F64, dimensions: Size) -> F64 {
 
   min(chance, 1.0)  // Rounding can take the sum just past 1.
 }
+
+// Returns the greatest length that has at least this chance. For a chance of 0, that's infinite.
+pub fn length_with(chance: F64, dimensions: Size) -> F64 {
+  if chance == 0.0 { return F64.infinity() }
+
+  // The chance of a length that's 40 past the usual one is too small for an F64.
+  var low = 0.0, high = F64(dimensions).sqrt() + 40.0
+  for _ in 0..64 {
+    middle = (low + high) / 2.0
+    if chance_beyond(middle, dimensions) >= chance { low = middle } else { high = middle }
+  }
+
+  low
+}

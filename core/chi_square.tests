@@ -14,6 +14,7 @@ test "the tail agrees with the printed table" {
   (dimensions, chance, square) = each(critical)
   expect chance_beyond((square + 0.0005).sqrt(), dimensions) < chance
   expect chance_beyond((square - 0.0005).sqrt(), dimensions) > chance
+  expect length_with(chance, dimensions).powi(2).is_near(square, 0.0005)
 }
 
 test "the ends of the range" {
@@ -25,3 +26,10 @@ test "the ends of the range" {
 
 // The median is close to the number of dimensions less 2/3.
 expect chance_beyond((5000.0 - 2.0 / 3.0).sqrt(), 5000).is_near(0.5, 1e-5)
+
+test "a length is found for any chance, however small or large" {
+  (chance, dimensions) = (each(5e-324, 1e-300, 0.999, 1.0), each(1, 2, 50, 5000))
+  length = length_with(chance, dimensions)
+  expect chance_beyond(length, dimensions) >= chance
+  expect chance == 1.0 or chance_beyond(length + 1e-6, dimensions) < chance
+}

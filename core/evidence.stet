@@ -28,6 +28,17 @@ pub fn Evidence.of(reading: Reading<T>) -> Evidence<T> {
 // Returns how many components the state has.
 pub fn Evidence.size(self) -> Size { @sight.width }
 
+// Returns the same evidence, as if its noise were 1 / weight times as large.
+pub fn Evidence.weighted(self, weight: F64) -> Evidence<T> {
+  claim result.size() == @size()
+
+  factor = T.of(weight)
+  Evidence {
+    sight: Matrix.filled_by(@sight.height, @size(), (i, j) => @sight.at(i, j).times(factor)),
+    values: @values.map(value => value.times(factor)),
+  }
+}
+
 // Returns what the two say together, in no more equations than the state has components.
 pub fn Evidence.joined(self, other: Evidence<T>) -> Evidence<T> {
   require other.size() == @size()
@@ -144,7 +155,7 @@ fn Evidence.sensitivity(self, component: Size) -> F64 {
 }
 
 // Returns each value less the one that this state would give.
-fn Evidence.residuals(self, state: [T]) -> List<T> {
+pub fn Evidence.residuals(self, state: [T]) -> List<T> {
   require state.size == @size()
   claim result.size == @values.size
 

@@ -56,7 +56,7 @@ pub fn judge_again<T: Real>(
 }
 
 // A NaN counts as infinitely far off.
-fn length(vector: [F64]) -> F64 {
+pub fn length(vector: [F64]) -> F64 {
   var total = 0.0
   for cell in vector { total = total.hypot(cell) }
   if total.is_nan() { F64.infinity() } else { total }

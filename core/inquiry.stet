@@ -6,10 +6,11 @@
 import ../kalman { PrecisionLost, Step, Surprise }
 import ./belief { Gaussian }
 import ./checked { Model, Motion, Reading }
+import ./chi_square { length_with }
 import ./evidence { Evidence }
-import ./gate { judge_again }
+import ./gate { judge_again, length }
 import ./passes { no_surprises }
-import ./real { Real }
+import ./real { Real, floats }
 import ./rounding { is_negligible }
 
 // No reading can tell a detail that's this many times finer than its own noise.
@@ -22,20 +23,24 @@ pub data Witness<T: Real> {
   motions: List<Motion<T>>,
   reading: Reading<T>,
   evidence: Evidence<T>,
+  // The distance past which it's implausible.
+  gate: F64,
 }
 
 // Returns all the record's readings, in order.
 pub fn witnesses_of<T: Real>(model: Model<T>, record: [Step]) -> List<Witness<T>> {
-  var witnesses = List<Witness<T>>(), motions = List<Motion<T>>()
+  var witnesses = List<Witness<T>>(), motions = List<Motion<T>>(), gates = Map<(u64, Int), F64>()
   for index, step in record {
     motions.push(model.check_motion_into(step.motion, index))
     for position, given in step.readings {
       reading = model.check_reading(given, index, position)
+      (chance, count) = (reading.sensor.reject_below, reading.values.size)
       witnesses.push(Witness {
         sensor: given.sensor,
         step: index,
         motions: replace(edit motions, []),
         evidence: Evidence.of(reading),
+        gate: gates.get_or_insert_by((chance.bits(), count), () => length_with(chance, count)),
         reading,
       })
     }
@@ -48,76 +53,100 @@ pub fn witnesses_of<T: Real>(model: Model<T>, record: [Step]) -> List<Witness<T>
 // to the one that it has reached, and `later` for those from that one on.
 pub type Inquiry<T: Real> {
   witnesses: List<Witness<T>>,
-  is_used: List<Bool>,
+  // It's 1 for a used reading, and 0 for a rejected one. Only a guess has any in between.
+  weights: List<F64>,
   // What the used readings before it say of the state at its step.
   earlier: List<Gaussian<T>>,
   // What those after it say.
   later: List<Evidence<T>>,
   // The sizes that its `later` has been rounded at, added up, in deviations.
   rounding: List<F64>,
-  // The most doubt that any witness has met in its `earlier`, in deviations of its own noise.
+  // The most doubt that a witness met in the last sweep on, in deviations of its own noise.
   most_doubt: F64 = 1.0,
 }
 
-// Starts from these verdicts.
-pub fn Inquiry.new(
-  model: Model<T>,
-  take witnesses: List<Witness<T>>,
-  take is_used: List<Bool>,
-) -> Inquiry<T> {
+// What a sweep does with a reading that's far from the others.
+type Manner =
+  | capped  // It pulls the state by a few deviations, however far off it is. So a majority wins.
+  | fading  // It pulls less the further off it is.
+  | strict  // It's rejected if it's implausible.
+
+// Starts with every reading rejected.
+pub fn Inquiry.new(model: Model<T>, take witnesses: List<Witness<T>>) -> Inquiry<T> {
   count = witnesses.size
-  var inquiry = Inquiry {
+  first = if count > 0 { witnesses[0].reached_from(model.start) } else { copy model.start }
+  Inquiry {
     witnesses,
-    is_used,
-    earlier: List.filled(count, model.start),
+    weights: List.filled(count, 0.0),
+    earlier: List.filled(count, first),
     later: List.filled(count, Evidence<T>.empty(model.size())),
     rounding: List.filled(count, 0.0),
   }
+}
 
-  if count > 0 {
-    inquiry.earlier[0] = inquiry.witnesses[0].reached_from(model.start)
+// Takes up these verdicts, whether or not they agree.
+pub fn Inquiry.adopt(edit self, is_used: [Bool]) {
+  for at in 0..@witnesses.size {
+    @weights[at] = if is_used[at] { 1.0 } else { 0.0 }
+    @pass_on(at)
   }
 
-  for at in 0..count { inquiry.pass_on(at) }
-  inquiry
+  for at in reverse 0..@witnesses.size { @pass_back(at) }
+}
+
+// Looks for weights from which verdicts settle at a low misfit. A rejected reading has no say, so
+// no single change can unseat a wild one that has had all its neighbors rejected. Here a reading is
+// only weakened, and so several that agree can outvote one that doesn't.
+pub fn Inquiry.guess(edit self) {
+  @sweep_on(:capped)
+  for manner in [Manner.capped, :fading, :fading] {
+    _ = @sweep_back(manner)
+    @sweep_on(manner)
+  }
 }
 
 // Sweeps both ways in turn, since one change can call for a long run of others on either side.
 pub fn Inquiry.settle(edit self) {
-  var seen = copy @is_used, rounds: u64 = 0
-  while @sweep_back() is some(changed) {
-    @sweep_on()
+  var seen = copy @weights, rounds: u64 = 0
+  while @sweep_back(:strict) is some(changed) {
+    @sweep_on(:strict)
 
     // Only rounding beyond the gate's leeway can bring back the same verdicts. Any such cycle is
     // noticed, since the ones that are kept for comparison are replaced ever less often.
-    if @is_used == seen { fail PrecisionLost { step: changed } }
+    if @weights == seen { fail PrecisionLost { step: changed } }
     rounds = rounds.saturating_add(1)
-    if rounds.count_ones() == 1 { seen = copy @is_used }
+    if rounds.count_ones() == 1 { seen = copy @weights }
   }
 }
 
-// Returns the first step at which it changed a verdict, if it did.
-fn Inquiry.sweep_back(edit self) -> Int? {
+// Returns the first step at which it changed a weight, if it did.
+fn Inquiry.sweep_back(edit self, manner: Manner) -> Int? {
   var changed: Int? = none
   for at in reverse 0..@witnesses.size {
-    if @reconsider(at) { changed = @witnesses[at].step }
+    if @reconsider(at, manner) { changed = @witnesses[at].step }
     @pass_back(at)
   }
 
   changed
 }
 
-fn Inquiry.sweep_on(edit self) {
+fn Inquiry.sweep_on(edit self, manner: Manner) {
   for at in 0..@witnesses.size {
-    _ = @reconsider(at)
+    _ = @reconsider(at, manner)
     @pass_on(at)
   }
 }
 
-// Returns whether the verdict changed.
-fn Inquiry.reconsider(edit self, at: Size) -> Bool {
-  is_used = @surprise(at, @others(at)).verdict == :used
-  replace(edit @is_used[at], is_used) != is_used
+// Returns whether the weight changed.
+fn Inquiry.reconsider(edit self, at: Size, manner: Manner) -> Bool {
+  others = @others(at)
+  weight = if manner == :strict {
+    if @surprise(at, others).verdict == :used { 1.0 } else { 0.0 }
+  } else {
+    @witnesses[at].lenient_weight(others, manner)
+  }
+
+  replace(edit @weights[at], weight) != weight
 }
 
 // Returns what all the other used readings say of the state at a witness's step.
@@ -125,26 +154,35 @@ fn Inquiry.others(self, at: Size) -> Gaussian<T> { @later[at].applied_to(@earlie
 
 fn Inquiry.surprise(self, at: Size, others: Gaussian<T>) -> Surprise {
   witness = @witnesses[at]
-  judge_again(others, witness.reading, witness.step, @is_used[at])
+  judge_again(others, witness.reading, witness.step, @weights[at] == 1.0)
 }
 
 // Tells the next witness what's known once this one has been heard.
 fn Inquiry.pass_on(edit self, at: Size) {
-  @most_doubt = max(@most_doubt, @witnesses[at].evidence.gross_doubt_in(@earlier[at]))
+  (witness, weight) = (@witnesses[at], @weights[at])
+  if at == 0 { @most_doubt = 1.0 }
+  @most_doubt = max(@most_doubt, witness.evidence.gross_doubt_in(@earlier[at]))
   next = @witnesses.get(at + 1) else return
-  @earlier[at + 1] = if @is_used[at] {
-    next.reached_from(@witnesses[at].evidence.applied_to(@earlier[at]).0)
-  } else {
-    next.reached_from(@earlier[at])
-  }
+  @earlier[at + 1] = next.reached_from(
+    if weight > 0.0 {
+      witness.evidence.weighted(weight).applied_to(@earlier[at]).0
+    } else {
+      copy @earlier[at]
+    }
+  )
 }
 
 // Tells the previous witness what this one and those after it say. It fails with PrecisionLost if T
 // has too few digits for that.
 fn Inquiry.pass_back(edit self, at: Size) {
   if at == 0 { return }
-  witness = @witnesses[at]
-  var evidence = if @is_used[at] { @later[at].joined(witness.evidence) } else { copy @later[at] }
+  (witness, weight) = (@witnesses[at], @weights[at])
+  var evidence = if weight > 0.0 {
+    @later[at].joined(witness.evidence.weighted(weight))
+  } else {
+    copy @later[at]
+  }
+
   evidence = evidence.dulled(@earlier[at], finest_detail * @most_doubt)
   var size = evidence.gross_size_in(@earlier[at])
   for motion in reverse witness.motions { evidence = evidence.before(motion) }
@@ -159,7 +197,31 @@ fn Witness.reached_from(self, take previous: Gaussian<T>) -> Gaussian<T> {
   previous
 }
 
-// Returns each sensor's record, once the verdicts have settled. It fails with PrecisionLost if T
+// A reading has its full weight up to half way to its gate. That goes by its own noise alone, so
+// that it isn't trusted just because little else is known.
+fn Witness.lenient_weight(self, others: Gaussian<T>, manner: Manner) -> F64 {
+  (miss, limit) = (length(floats(@evidence.residuals(others.mean))), @gate / 2.0)
+  if not miss.is_finite() { return 0.0 }
+  if miss <= limit { return 1.0 }
+  distance = if manner == :capped { miss / @evidence.doubt_in(others).hypot(1.0) } else { 0.0 }
+  limit.sqrt() * distance.max_ignoring_nan(limit).sqrt() / miss
+}
+
+// Returns the square root of the misfit, which fits in an F64 where the misfit may not.
+pub fn Inquiry.root_misfit(self) -> F64 {
+  var total = 0.0
+  for at, witness in @witnesses {
+    if @weights[at] == 1.0 {
+      total = total.hypot(length(floats(witness.evidence.applied_to(@earlier[at]).1)))
+    } else if witness.gate.is_finite() and witness.reading.values.all(value => value.is_finite()) {
+      total = total.hypot(witness.gate)
+    }
+  }
+
+  total
+}
+
+// Returns each sensor's record. It fails with PrecisionLost if T
 // has too few digits to leave out a used reading. Doing that widens some doubt by as many times as
 // the reading narrowed it, and the later readings' rounding may then seem to see that doubt.
 pub fn Inquiry.surprises(self, model: Model<T>) -> Map<Text, List<Surprise>> {
@@ -167,7 +229,7 @@ pub fn Inquiry.surprises(self, model: Model<T>) -> Map<Text, List<Surprise>> {
   for at, witness in @witnesses {
     others = @others(at)
     surprise = @surprise(at, others)
-    if @is_used[at] {
+    if @weights[at] == 1.0 {
       // A reading's own rounding counts by how hard it pulls.
       size = @later[at].gross_doubt_in(others)
         + witness.evidence.gross_doubt_in(others) * surprise.distance

@@ -1,7 +1,6 @@
 // Judges each reading by the whole record, and estimates the state from those that are used.
 import ../kalman {
-  Digits, Model, PrecisionLost, Reconstruction, Sensor, Step, Surprise, smooth_by_earlier_steps,
-  smooth_with,
+  Digits, Model, Reconstruction, Sensor, Step, Surprise, with_enough_digits, smooth_with,
 }
 import ./checked { check_model }
 import ./inquiry { Inquiry, witnesses_of }
@@ -9,33 +8,72 @@ import ./long { Long }
 import ./pair { Pair }
 import ./real { Real }
 
+// One misfit only counts as lower than another if its root is below this share of the other's. So
+// rounding doesn't choose between two that are equal.
+const beyond_rounding = 1.0 - 1e-10
+
+// What an inquiry is to do. A list has a flag for each reading, which says whether it's used.
+pub type Task = guess | settle(List<Bool>) | review(List<Bool>)
+
+data Report { surprises: Map<Text, List<Surprise>>, root_misfit: F64 }
+
+// Verdicts that agree with one another, and the estimates that they give.
+pub data Finding { run: Reconstruction, root_misfit: F64 }
+
 pub fn reconsider(model: Model, record: [Step]) -> Reconstruction {
-  usual = smooth_by_earlier_steps(model, record)
-  start = used_flags(record, usual.surprises).flat_map(flags => flags)
-  find_with(:f64, model, record, start) catch PrecisionLost(_) {
-    find_with(:pair, model, record, start) catch PrecisionLost(_) {
-      find_with(:long, model, record, start)
-    }
+  // A search may fail for a wild reading that it believed, so the other still gets its turn.
+  guessed: Finding? = find(model, record, :guess) catch _ { none }
+  (usual, root_misfit) = usual_verdicts(model, record) catch failure {
+    return (guessed else fail failure).run
   }
+
+  if guessed is some(found) and not is_lower(root_misfit, found.root_misfit) { return found.run }
+  find(model, record, :settle(usual)).run
 }
 
-// The estimates come from the usual passes, which never see a rejected reading.
-pub fn find_with(digits: Digits, model: Model, record: [Step], start: [Bool]) -> Reconstruction {
-  surprises = match digits {
-    :f64 => inquire<F64>(model, record, start)
-    :pair => inquire<Pair>(model, record, start)
-    :long => inquire<Long>(model, record, start)
-  }
+fn is_lower(root_misfit: F64, other: F64) -> Bool { root_misfit < other * beyond_rounding }
 
+// Returns the verdicts of the earlier steps alone, and the root of their misfit.
+fn usual_verdicts(model: Model, record: [Step]) -> (List<Bool>, F64) {
+  surprises = with_enough_digits(digits => smooth_with(digits, model, record)).surprises
+  is_used = used_flags(record, surprises).flat_map(flags => flags)
+  (is_used, review(model, record, is_used).root_misfit)
+}
+
+fn review(model: Model, record: [Step], is_used: [Bool]) -> Report {
+  with_enough_digits(digits => report_with(digits, model, record, :review(is_used)))
+}
+
+fn find(model: Model, record: [Step], task: Task) -> Finding {
+  with_enough_digits(digits => find_with(digits, model, record, task))
+}
+
+// The estimates come from the usual passes, which never see a rejected reading. They have the same
+// digits as the inquiry, so that their checks of rounding cover it too.
+pub fn find_with(digits: Digits, model: Model, record: [Step], task: Task) -> Finding {
+  Report { surprises, root_misfit } = report_with(digits, model, record, task)
   run = smooth_with(digits, with_open_gates(model), used_only(record, surprises))
-  Reconstruction { ..run, surprises }
+  Finding { run: Reconstruction { ..run, surprises }, root_misfit }
 }
 
-fn inquire<T: Real>(model: Model, record: [Step], start: [Bool]) -> Map<Text, List<Surprise>> {
+fn report_with(digits: Digits, model: Model, record: [Step], task: Task) -> Report {
+  match digits {
+    :f64 => report_in<F64>(model, record, task)
+    :pair => report_in<Pair>(model, record, task)
+    :long => report_in<Long>(model, record, task)
+  }
+}
+
+fn report_in<T: Real>(model: Model, record: [Step], task: Task) -> Report {
   checked = check_model<T>(model)
-  var inquiry = Inquiry<T>.new(checked, witnesses_of(checked, record), start)
-  inquiry.settle()
-  inquiry.surprises(checked)
+  var inquiry = Inquiry<T>.new(checked, witnesses_of(checked, record))
+  match task {
+    :guess => inquiry.guess()
+    :settle(is_used) | :review(is_used) => inquiry.adopt(is_used)
+  }
+
+  if task is not :review(_) { inquiry.settle() }
+  Report { surprises: inquiry.surprises(checked), root_misfit: inquiry.root_misfit() }
 }
 
 fn with_open_gates(model: Model) -> Model {

@@ -48,6 +48,27 @@ pub fn quarterly() -> Model {
   }
 }
 
+// README.md's water level.
+pub fn gauge(start_variance: F64) -> Model {
+  Model {
+    start: Estimate { mean: [0.0], covariance: [[start_variance]] },
+    motion: Motion { transition: [[1.0]], noise: [[0.04]] },
+    sensors: [sensor("a", [1.0], 0.01)],
+  }
+}
+
+// A position and a speed, of which the sensor reads the position.
+pub fn track() -> Model {
+  Model {
+    start: Estimate { mean: [0.0, 0.0], covariance: diagonal([1e6, 1e6]) },
+    motion: Motion {
+      transition: [[1.0, 1.0], [0.0, 1.0]],
+      noise: [[0.01 / 3.0, 0.005], [0.005, 0.01]],
+    },
+    sensors: [sensor("a", [1.0, 0.0], 4.0)],
+  }
+}
+
 pub fn read(name: Str, value: F64) -> Reading { Reading { sensor: name, values: [value] } }
 
 fn unknown(size: Size) -> Estimate {

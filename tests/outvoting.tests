@@ -1,0 +1,157 @@
+// Records that are judged by the whole record, with answers that were worked out apart from this
+// package.
+import kalman {
+  Estimate, Model, Motion, Reading, Reconstruction, Sensor, Step, Surprise, diagonal, smooth,
+}
+import ./scenes { gauge, read, track }
+
+fn steps(values: [F64]) -> List<Step> { values.map(value => Step { readings: [read("a", value)] }) }
+
+fn rejected_steps(found: Reconstruction) -> List<Int> {
+  found.surprises["a"].filter(each => each.verdict == :rejected).map(each => each.step)
+}
+
+// Each is a mean and its deviation, and both have to be within a thousandth of that.
+fn are(estimates: [Estimate], wanted: [(F64, F64)], component: Int = 0) -> Bool {
+  estimates.size == wanted.size and every step, (mean, deviation) in wanted {
+    estimates[step].mean[component].is_near(mean, deviation / 1000.0)
+      and estimates[step].deviation(component).is_near(deviation, deviation / 1000.0)
+  }
+}
+
+fn has(surprise: Surprise, residual: F64, deviation: F64) -> Bool {
+  ([some(found)], [some(stated)]) = (surprise.residuals, surprise.deviations) else return false
+  found.is_near(residual, deviation / 1000.0) and stated.is_near(deviation, deviation / 1000.0)
+}
+
+fn are_at(found: Reconstruction, distances: [F64]) -> Bool {
+  found.surprises["a"].size == distances.size and every at, distance in distances {
+    found.surprises["a"][at].distance.is_near(distance, 0.001)
+  }
+}
+
+test "a wild first reading is outvoted by the later ones, however large it is" {
+  variance = each(1e6, 1e30, 1e300)
+  wild = each(99.0, 1e15, 1e300, F64.max_value(), -F64.infinity(), F64.nan())
+  found = smooth(gauge(variance), steps([wild, 5.0, 5.1, 5.2]), :whole_record)
+  expect rejected_steps(found) == [0]
+
+  [first, second, third, fourth] = found.surprises["a"] else panic("there are four")
+  expect wild != 99.0 or (has(first, 93.98, 0.241424) and first.distance.is_near(389.273, 0.001))
+  expect has(second, -0.116667, 0.241523) and has(third, 0.0, 0.187083)
+  expect has(fourth, 0.116667, 0.241523)
+  expect are(found.smoothed, [
+    (5.02, 0.21974),
+    (5.02, 0.0910259),
+    (5.1, 0.0845154),
+    (5.18, 0.0910259),
+  ])
+  expect are(found.filtered, [
+    (0.0, variance.sqrt()),
+    (5.0, 0.1),
+    (5.08333, 0.0912871),
+    (5.18, 0.0910259),
+  ])
+}
+
+test "a call that doesn't ask still believes the first" {
+  expect rejected_steps(smooth(gauge(1e6), steps([99.0, 5.0, 5.1, 5.2]))) == [1, 2, 3]
+}
+
+test "a wild reading is outvoted by those at its own step, in any order" {
+  var values: List<F64> = [900.0]
+  for value in [5.0, 5.1, 5.2] { values.insert(each(0..=values.size), value) }
+  record = [Step { readings: values.map(value => read("a", value)) }]
+  found = smooth(gauge(1e30), record, :whole_record)
+  for at, surprise in found.surprises["a"] {
+    if values[at] == 900.0 {
+      expect surprise.verdict == :rejected and has(surprise, 894.9, 0.11547)
+    } else {
+      expect surprise.verdict == :used and has(surprise, 1.5 * (values[at] - 5.1), 0.122474)
+    }
+  }
+
+  expect are(found.smoothed, [(5.1, 0.057735)])
+  expect rejected_steps(smooth(gauge(1e30), record)).is_empty()
+}
+
+test "a threshold of 0 lets the wild reading in, and says how far off each one then is" {
+  var model = gauge(1e6)
+  model.sensors[0].reject_below = 0.0
+  found = smooth(model, steps([99.0, 5.0, 5.1, 5.2]), :whole_record)
+  expect rejected_steps(found).is_empty() and are_at(found, [389.273, 248.795, 42.8316, 10.6392])
+  for step, mean in [82.876, 18.3799, 7.40343, 5.64069] {
+    expect found.smoothed[step].mean[0].is_near(mean, 1e-4)
+  }
+}
+
+test "the only reading is held against the start" {
+  found = smooth(gauge(1e30), [Step {}] + steps([5.0]) + [Step {}], :whole_record)
+  expect rejected_steps(found).is_empty() and are_at(found, [0.0])
+  expect has(found.surprises["a"][0], 5.0, 1e15)
+  expect are(found.smoothed, [(5.0, 0.223607), (5.0, 0.1), (5.0, 0.223607)])
+}
+
+test "an empty record has no estimates and no surprises" {
+  found = smooth(gauge(1e30), [], :whole_record)
+  expect found.smoothed.is_empty() and found.filtered.is_empty() and found.surprises["a"].is_empty()
+}
+
+test "readings with values missing outvote a whole one" {
+  model = Model {
+    start: Estimate { mean: [0.0, 0.0], covariance: diagonal([1e30, 1e30]) },
+    motion: Motion { transition: diagonal([1.0, 1.0]), noise: diagonal([0.0, 0.0]) },
+    sensors: [
+      Sensor { name: "a", observation: diagonal([1.0, 1.0]), noise: [[1.0, 0.5], [0.5, 1.0]] },
+    ],
+  }
+
+  log: List<List<F64?>> = [[50.0, 2.0], [1.0, none], [2.0, 3.0], [none, 1.0], [0.0, 2.0]]
+  record = log.map(values => Step { readings: [Reading { sensor: "a", values }] })
+  found = smooth(model, record, :whole_record)
+  expect rejected_steps(found) == [0]
+  expect are_at(found, [48.5298, 0.20702, 1.48645, 1.24212, 1.18723])
+  expect are(found.smoothed, List.filled(5, (0.828571, 0.560612)), 0)
+  expect are(found.smoothed, List.filled(5, (2.02857, 0.560612)), 1)
+}
+
+// The fixes are 2 above and 2 below these positions in turn.
+fn fixes(positions: [F64]) -> List<Step> {
+  steps(List.filled_by(positions.size, k => positions[k] + if k % 2 == 0 { 2.0 } else { -2.0 }))
+}
+
+fn stays_within(found: Reconstruction, positions: [F64], limit: F64) -> Bool {
+  every step, position in positions { found.smoothed[step].mean[0].is_near(position, limit) }
+}
+
+test "a track loses just its wild fixes: the first, one after a tunnel and a run of ten" {
+  positions = List.filled_by(300, k => 10.0 * F64(k))
+  (wild, offset) = ([0, 160] + List.filled_by(10, k => 230 + k), each(100.0, 20.0, 1e6, 1e300))
+  var seen = copy positions
+  for step in wild {
+    seen[step] += if step == 160 { 0.8 * offset } else { offset }
+  }
+
+  var record = fixes(seen)
+  for step in 100..160 { record[step] = Step {} }
+
+  found = smooth(track(), record, :whole_record)
+  expect rejected_steps(found) == wild and stays_within(found, positions, 1.0)
+  expect offset != 100.0 or rejected_steps(smooth(track(), record)).size == 238
+}
+
+test "a track is followed through a real change of speed" {
+  positions = List.filled_by(300, k => F64(10 * k + 5 * max(k - 150, 0)))
+  found = smooth(track(), fixes(positions), :whole_record)
+  expect rejected_steps(found).size <= 10 and stays_within(found, positions, 15.0)
+  expect rejected_steps(smooth(track(), fixes(positions))).size == 148
+}
+
+// Believing the first reading would have the state double at each step, until it overflowed.
+test "a wild reading that ruins the usual call is just rejected" {
+  var model = gauge(1e6)
+  model.motion.transition = [[2.0]]
+  record = steps([99.0] + List.filled(1100, 0.0))
+  expect smooth(model, record) fails _
+  expect rejected_steps(smooth(model, record, :whole_record)) == [0]
+}
