@@ -192,6 +192,8 @@ fn Inquiry.pass_back(edit self, at: Size) {
   @later[at - 1] = evidence
 }
 
+fn Witness.is_finite(self) -> Bool { @reading.values.all(value => value.is_finite()) }
+
 fn Witness.reached_from(self, take previous: Gaussian<T>) -> Gaussian<T> {
   for motion in @motions { previous = previous.moved(motion) }
   previous
@@ -207,13 +209,28 @@ fn Witness.lenient_weight(self, others: Gaussian<T>, manner: Manner) -> F64 {
   limit.sqrt() * distance.max_ignoring_nan(limit).sqrt() / miss
 }
 
+// Whether some rejected reading is so far off that it would still be implausible if all the finite
+// ones were used. If those all agreed, each could pull the others by no more than its gate, times
+// how much doubt it's held against here.
+pub fn Inquiry.has_hopeless_reading(self) -> Bool {
+  var furthest = 0.0, pull = 0.0
+  for at, witness in @witnesses {
+    if @weights[at] == 1.0 or not witness.is_finite() { continue }
+    others = @others(at)
+    furthest = max(furthest, @surprise(at, others).distance)
+    pull += (witness.gate + 1.0) * (witness.evidence.doubt_in(others) + 1.0)
+  }
+
+  furthest > 0.0 and furthest >= pull
+}
+
 // Returns the square root of the misfit, which fits in an F64 where the misfit may not.
 pub fn Inquiry.root_misfit(self) -> F64 {
   var total = 0.0
   for at, witness in @witnesses {
     if @weights[at] == 1.0 {
       total = total.hypot(length(floats(witness.evidence.applied_to(@earlier[at]).1)))
-    } else if witness.gate.is_finite() and witness.reading.values.all(value => value.is_finite()) {
+    } else if witness.gate.is_finite() and witness.is_finite() {
       total = total.hypot(witness.gate)
     }
   }

@@ -15,14 +15,22 @@ const beyond_rounding = 1.0 - 1e-10
 // What an inquiry is to do. A list has a flag for each reading, which says whether it's used.
 pub type Task = guess | settle(List<Bool>) | review(List<Bool>)
 
-data Report { surprises: Map<Text, List<Surprise>>, root_misfit: F64 }
+data Report { surprises: Map<Text, List<Surprise>>, root_misfit: F64, has_hopeless_reading: Bool }
 
 // Verdicts that agree with one another, and the estimates that they give.
-pub data Finding { run: Reconstruction, root_misfit: F64 }
+pub data Finding { run: Reconstruction, root_misfit: F64, has_hopeless_reading: Bool }
 
 pub fn reconsider(model: Model, record: [Step]) -> Reconstruction {
-  // A search may fail for a wild reading that it believed, so the other still gets its turn.
+  // A search may fail for a wild reading that it believed, so the others still get their turn.
   guessed: Finding? = find(model, record, :guess) catch _ { none }
+  finite = finite_flags(record)
+  if guessed is some(found) and verdicts(record, found.run.surprises) == finite { return found.run }
+
+  // Trying a hopeless reading would only call for more digits, to no end.
+  if guessed?.has_hopeless_reading != true {
+    if (unanimous(model, record, finite) catch _ { none }) is some(run) { return run }
+  }
+
   (usual, root_misfit) = usual_verdicts(model, record) catch failure {
     return (guessed else fail failure).run
   }
@@ -31,12 +39,19 @@ pub fn reconsider(model: Model, record: [Step]) -> Reconstruction {
   find(model, record, :settle(usual)).run
 }
 
+// Returns the answer that uses every finite reading, if those verdicts agree.
+fn unanimous(model: Model, record: [Step], finite: [Bool]) -> Reconstruction? {
+  if verdicts(record, review(model, record, finite).surprises) != finite { return none }
+  run = find(model, record, :settle(finite)).run
+  if verdicts(record, run.surprises) == finite { run } else { none }
+}
+
 fn is_lower(root_misfit: F64, other: F64) -> Bool { root_misfit < other * beyond_rounding }
 
 // Returns the verdicts of the earlier steps alone, and the root of their misfit.
 fn usual_verdicts(model: Model, record: [Step]) -> (List<Bool>, F64) {
   surprises = with_enough_digits(digits => smooth_with(digits, model, record)).surprises
-  is_used = used_flags(record, surprises).flat_map(flags => flags)
+  is_used = verdicts(record, surprises)
   (is_used, review(model, record, is_used).root_misfit)
 }
 
@@ -51,9 +66,9 @@ fn find(model: Model, record: [Step], task: Task) -> Finding {
 // The estimates come from the usual passes, which never see a rejected reading. They have the same
 // digits as the inquiry, so that their checks of rounding cover it too.
 pub fn find_with(digits: Digits, model: Model, record: [Step], task: Task) -> Finding {
-  Report { surprises, root_misfit } = report_with(digits, model, record, task)
+  Report { surprises, root_misfit, has_hopeless_reading } = report_with(digits, model, record, task)
   run = smooth_with(digits, with_open_gates(model), used_only(record, surprises))
-  Finding { run: Reconstruction { ..run, surprises }, root_misfit }
+  Finding { run: Reconstruction { ..run, surprises }, root_misfit, has_hopeless_reading }
 }
 
 fn report_with(digits: Digits, model: Model, record: [Step], task: Task) -> Report {
@@ -73,7 +88,11 @@ fn report_in<T: Real>(model: Model, record: [Step], task: Task) -> Report {
   }
 
   if task is not :review(_) { inquiry.settle() }
-  Report { surprises: inquiry.surprises(checked), root_misfit: inquiry.root_misfit() }
+  Report {
+    surprises: inquiry.surprises(checked),
+    root_misfit: inquiry.root_misfit(),
+    has_hopeless_reading: inquiry.has_hopeless_reading(),
+  }
 }
 
 fn with_open_gates(model: Model) -> Model {
@@ -92,6 +111,16 @@ fn used_only(record: [Step], surprises: Map<Text, List<Surprise>>) -> List<Step>
   }
 
   steps
+}
+
+fn finite_flags(record: [Step]) -> List<Bool> {
+  record.flat_map(
+    step => step.readings.map(reading => reading.values.all(value => value?.is_finite() != false))
+  )
+}
+
+fn verdicts(record: [Step], surprises: Map<Text, List<Surprise>>) -> List<Bool> {
+  used_flags(record, surprises).flat_map(flags => flags)
 }
 
 // Returns whether each reading of each step is marked used.

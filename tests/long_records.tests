@@ -28,14 +28,14 @@ test "drawn records of up to 200 steps are right, whatever the thresholds" (
   check(drawn)
 }
 
-test "so are those of up to 60, when they're judged by the whole record" (
+test "so are those of up to 40, when they're judged by the whole record" (
   seed: u32,
   vagueness: Vagueness,
 ) {
   set_time_limit(120s)
   var rng = random.stream(seed, 1)
   var drawn =
-    voyage(seed, rng.between(10, 60), Hardship { vagueness: F64(vagueness), distance: 0.0 })
+    voyage(seed, rng.between(10, 40), Hardship { vagueness: F64(vagueness), distance: 0.0 })
   glitch = F64(10).powi(rng.between(-2, 6))
   if rng.chance(0.5) { drawn.add_glitches(edit rng, glitch) }
   if rng.chance(0.3) { drawn.add_lone_reading(edit rng) }

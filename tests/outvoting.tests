@@ -1,7 +1,8 @@
 // Records that are judged by the whole record, with answers that were worked out apart from this
 // package.
 import kalman {
-  Estimate, Model, Motion, Reading, Reconstruction, Sensor, Step, Surprise, diagonal, smooth,
+  Estimate, Model, Motion, Reading, Reconstruction, Sensor, Step, Surprise, Verdict, diagonal,
+  smooth,
 }
 import ./scenes { gauge, read, track }
 
@@ -73,6 +74,27 @@ test "a wild reading is outvoted by those at its own step, in any order" {
 
   expect are(found.smoothed, [(5.1, 0.057735)])
   expect rejected_steps(smooth(gauge(1e30), record)).is_empty()
+}
+
+test "readings that all agree are all used, though the earlier steps alone would reject one" {
+  record = steps([5.0, 5.0, 5.98, 5.98])
+  found = smooth(gauge(1e6), record, :whole_record)
+  expect rejected_steps(found).is_empty() and are_at(found, [0.69587, 2.67982, 2.67982, 0.69587])
+  for step, mean in [5.02882, 5.14412, 5.83588, 5.95118] {
+    expect found.smoothed[step].mean[0].is_near(mean, 5e-5)
+  }
+
+  expect rejected_steps(smooth(gauge(1e6), record)) == [2]
+}
+
+// Each of the far readings is plausible beside the others. Rejecting them all would agree too, with
+// a far lower misfit.
+test "that holds even where rejecting them would fit better, and beside a NaN" {
+  (level, variance) = each((5.0, 0.04), (1e9, 1e7), (1e14, 1e12))
+  record = [Step { readings: List.filled(10, read("a", level)) + [read("a", F64.nan())] }]
+  found = smooth(gauge(variance), record, :whole_record)
+  expect found.surprises["a"].map(each => each.verdict)
+    == List.filled(10, Verdict.used) + [:rejected]
 }
 
 test "a threshold of 0 lets the wild reading in, and says how far off each one then is" {

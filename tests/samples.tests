@@ -106,7 +106,10 @@ pub fn thinned(record: [Step], found: Reconstruction, picks: u32) -> List<Step> 
   for index, step in record {
     for reading in step.readings {
       verdict = found.surprises[reading.sensor][seen.get(reading.sensor) else 0].verdict
-      if verdict == :used or (picks >> bit) % 2 == 1 { steps[index].readings.push(reading) }
+      if verdict == :used or (bit < 32 and (picks >> bit) % 2 == 1) {
+        steps[index].readings.push(reading)
+      }
+
       seen.increment(reading.sensor)
       bit += 1
     }

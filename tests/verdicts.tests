@@ -1,7 +1,7 @@
 // Holds a call that judges by the whole record against the reference.
-import kalman { Model, Reconstruction, Step, Surprise, smooth }
+import kalman { Model, Reading, Reconstruction, Step, Surprise, smooth }
 import ./reference { Miss, gate_of, review, sensor_of }
-import ./samples { never_widens }
+import ./samples { never_widens, thinned }
 import ./voyages { worst_miss }
 
 // Returns the surprises in the order of the record's readings.
@@ -36,12 +36,33 @@ pub fn check_whole(model: Model, record: [Step]) {
 
   for at, miss in wanted.misses {
     check_surprise(surprises[at], miss)
-    gate = gate_of(sensor_of(model, readings[at]), miss.present.size)
+    gate = gate_at(model, readings[at], miss)
     expect is_used[at] == miss.is_used or miss.distance.is_near(gate, 0.001)
   }
 
+  // A reading that stands at its gate leaves it open whether they all agree.
+  if is_used.all(each => each) { return }
+  misses = review(model, record, List.filled(readings.size, true)).0.misses
+  expect any at, miss in misses { miss.distance > gate_at(model, readings[at], miss) - 0.001 }
+
   usual_misfit = review(model, record, used_flags(record, smooth(model, record))).1
   expect misfit <= usual_misfit * (1.0 + 1e-9) + 1e-6
+
+  if any at, miss in wanted.misses {
+    miss.distance.is_near(gate_at(model, readings[at], miss), 0.001)
+  } {
+    return
+  }
+
+  rest = thinned(record, found, 0)
+  again = smooth(model, rest, :whole_record)
+  expect used_flags(rest, again).all(each => each)
+  expect worst_miss(again.filtered, wanted.filtered) <= 1.0
+  expect worst_miss(again.smoothed, wanted.smoothed) <= 1.0
+}
+
+fn gate_at(model: Model, reading: Reading, miss: Miss) -> F64 {
+  gate_of(sensor_of(model, reading), miss.present.size)
 }
 
 // A wild residual is only held to its leading digits.
