@@ -71,6 +71,9 @@ type Manner =
   | fading  // It pulls less the further off it is.
   | strict  // It's rejected if it's implausible.
 
+// Which reading a guess hears before the others, and so is likeliest to be misled by.
+pub type End = first | last
+
 // Starts with every reading rejected.
 pub fn Inquiry.new(model: Model<T>, take witnesses: List<Witness<T>>) -> Inquiry<T> {
   count = witnesses.size
@@ -91,13 +94,21 @@ pub fn Inquiry.adopt(edit self, is_used: [Bool]) {
     @pass_on(at)
   }
 
-  for at in reverse 0..@witnesses.size { @pass_back(at) }
+  for at in reverse 0..@witnesses.size {
+    @check_rounding(at)
+    @pass_back(at)
+  }
 }
 
 // Looks for weights from which verdicts settle at a low misfit. A rejected reading has no say, so
 // no single change can unseat a wild one that has had all its neighbors rejected. Here a reading is
 // only weakened, and so several that agree can outvote one that doesn't.
-pub fn Inquiry.guess(edit self) {
+pub fn Inquiry.guess(edit self, from: End) {
+  if from == :last {
+    for at in 0..@witnesses.size { @pass_on(at) }
+    _ = @sweep_back(:capped)
+  }
+
   @sweep_on(:capped)
   for manner in [Manner.capped, :fading, :fading] {
     _ = @sweep_back(manner)
@@ -123,6 +134,8 @@ pub fn Inquiry.settle(edit self) {
 fn Inquiry.sweep_back(edit self, manner: Manner) -> Int? {
   var changed: Int? = none
   for at in reverse 0..@witnesses.size {
+    // The first sweeps of a guess needn't be precise, and may meet far more doubt than the rest.
+    if manner != :capped { @check_rounding(at) }
     if @reconsider(at, manner) { changed = @witnesses[at].step }
     @pass_back(at)
   }
@@ -172,8 +185,7 @@ fn Inquiry.pass_on(edit self, at: Size) {
   )
 }
 
-// Tells the previous witness what this one and those after it say. It fails with PrecisionLost if T
-// has too few digits for that.
+// Tells the previous witness what this one and those after it say.
 fn Inquiry.pass_back(edit self, at: Size) {
   if at == 0 { return }
   (witness, weight) = (@witnesses[at], @weights[at])
@@ -188,8 +200,12 @@ fn Inquiry.pass_back(edit self, at: Size) {
   for motion in reverse witness.motions { evidence = evidence.before(motion) }
   size += evidence.gross_size_in(@earlier[at - 1])
   @rounding[at - 1] = @rounding[at] + size * F64(max(witness.motions.size, 1))
-  if not is_negligible<T>(@rounding[at - 1], 1.0) { fail PrecisionLost { step: witness.step } }
   @later[at - 1] = evidence
+}
+
+// Fails if T had too few digits for what the later readings tell this witness.
+fn Inquiry.check_rounding(self, at: Size) {
+  if not is_negligible<T>(@rounding[at], 1.0) { fail PrecisionLost { step: @witnesses[at].step } }
 }
 
 fn Witness.is_finite(self) -> Bool { @reading.values.all(value => value.is_finite()) }

@@ -3,7 +3,7 @@ import ../kalman {
   Digits, Model, Reconstruction, Sensor, Step, Surprise, with_enough_digits, smooth_with,
 }
 import ./checked { check_model }
-import ./inquiry { Inquiry, witnesses_of }
+import ./inquiry { End, Inquiry, witnesses_of }
 import ./long { Long }
 import ./pair { Pair }
 import ./real { Real }
@@ -13,7 +13,7 @@ import ./real { Real }
 const beyond_rounding = 1.0 - 1e-10
 
 // What an inquiry is to do. A list has a flag for each reading, which says whether it's used.
-pub type Task = guess | settle(List<Bool>) | review(List<Bool>)
+pub type Task = guess(End) | settle(List<Bool>) | review(List<Bool>)
 
 data Report { surprises: Map<Text, List<Surprise>>, root_misfit: F64, has_hopeless_reading: Bool }
 
@@ -21,8 +21,7 @@ data Report { surprises: Map<Text, List<Surprise>>, root_misfit: F64, has_hopele
 pub data Finding { run: Reconstruction, root_misfit: F64, has_hopeless_reading: Bool }
 
 pub fn reconsider(model: Model, record: [Step]) -> Reconstruction {
-  // A search may fail for a wild reading that it believed, so the others still get their turn.
-  guessed: Finding? = find(model, record, :guess) catch _ { none }
+  guessed = best_guess(model, record)
   finite = finite_flags(record)
   if guessed is some(found) and verdicts(record, found.run.surprises) == finite { return found.run }
 
@@ -38,6 +37,21 @@ pub fn reconsider(model: Model, record: [Step]) -> Reconstruction {
   if guessed is some(found) and not is_lower(root_misfit, found.root_misfit) { return found.run }
   find(model, record, :settle(usual)).run
 }
+
+// A guess may fail for a wild reading that it believed, which leaves the other searches their turn.
+fn best_guess(model: Model, record: [Step]) -> Finding? {
+  first: Finding? = find(model, record, :guess(:first)) catch _ { none }
+  if first is some(found) and not is_suspect(verdicts(record, found.run.surprises)) { return first }
+  last = find(model, record, :guess(:last)) catch _ { return first }
+  if first is some(found) and not is_lower(last.root_misfit, found.root_misfit) {
+    first
+  } else {
+    last
+  }
+}
+
+// Whether so many are rejected that a second guess is worth its time.
+fn is_suspect(is_used: [Bool]) -> Bool { is_used.count(used => not used) > is_used.size / 4 }
 
 // Returns the answer that uses every finite reading, if those verdicts agree.
 fn unanimous(model: Model, record: [Step], finite: [Bool]) -> Reconstruction? {
@@ -83,7 +97,7 @@ fn report_in<T: Real>(model: Model, record: [Step], task: Task) -> Report {
   checked = check_model<T>(model)
   var inquiry = Inquiry<T>.new(checked, witnesses_of(checked, record))
   match task {
-    :guess => inquiry.guess()
+    :guess(from) => inquiry.guess(from)
     :settle(is_used) | :review(is_used) => inquiry.adopt(is_used)
   }
 

@@ -169,6 +169,13 @@ test "a track is followed through a real change of speed" {
   expect rejected_steps(smooth(track(), fixes(positions))).size == 148
 }
 
+// The zeros agree with the start and with each other, and the rest are far too far off to pull
+// them.
+test "a sensor that reads zero until it has warmed up doesn't cost the rest of the record" {
+  record = steps(List.filled(3, 0.0) + List.filled_by(100, k => 1e7 + 0.1 * F64(k).sin()))
+  expect rejected_steps(smooth(gauge(each(1e16, 1e30)), record, :whole_record)) == [0, 1, 2]
+}
+
 // Believing the first reading would have the state double at each step, until it overflowed.
 test "a wild reading that ruins the usual call is just rejected" {
   var model = gauge(1e6)
