@@ -16,6 +16,9 @@ import ./rounding { is_negligible }
 // No reading can tell a detail that's this many times finer than its own noise.
 const finest_detail = 1e8
 
+// How many readings and steps to either side of a changed verdict are looked at again right away.
+const neighborhood = 16
+
 // A reading, and the motions that lead to it from the one before.
 pub data Witness<T: Real> {
   sensor: Text,
@@ -71,8 +74,7 @@ type Manner =
   | fading  // It pulls less the further off it is.
   | strict  // It's rejected if it's implausible.
 
-// Which reading a guess hears before the others, and so is likeliest to be misled by.
-pub type End = first | last
+pub type Way = on | back
 
 // Starts with every reading rejected.
 pub fn Inquiry.new(model: Model<T>, take witnesses: List<Witness<T>>) -> Inquiry<T> {
@@ -103,24 +105,26 @@ pub fn Inquiry.adopt(edit self, is_used: [Bool]) {
 // Looks for weights from which verdicts settle at a low misfit. A rejected reading has no say, so
 // no single change can unseat a wild one that has had all its neighbors rejected. Here a reading is
 // only weakened, and so several that agree can outvote one that doesn't.
-pub fn Inquiry.guess(edit self, from: End) {
-  if from == :last {
+//
+// It's likeliest to be misled by the readings that it hears first, which `way` decides.
+pub fn Inquiry.guess(edit self, way: Way) {
+  if way == :back {
     for at in 0..@witnesses.size { @pass_on(at) }
-    _ = @sweep_back(:capped)
+    _ = @sweep(:back, :capped)
   }
 
-  @sweep_on(:capped)
+  _ = @sweep(:on, :capped)
   for manner in [Manner.capped, :fading, :fading] {
-    _ = @sweep_back(manner)
-    @sweep_on(manner)
+    _ = @sweep(:back, manner)
+    _ = @sweep(:on, manner)
   }
 }
 
 // Sweeps both ways in turn, since one change can call for a long run of others on either side.
 pub fn Inquiry.settle(edit self) {
   var seen = copy @weights, rounds: u64 = 0
-  while @sweep_back(:strict) is some(changed) {
-    @sweep_on(:strict)
+  while @sweep(:back, :strict) is some(changed) {
+    _ = @sweep(:on, :strict)
 
     // Only rounding beyond the gate's leeway can bring back the same verdicts. Any such cycle is
     // noticed, since the ones that are kept for comparison are replaced ever less often.
@@ -130,28 +134,53 @@ pub fn Inquiry.settle(edit self) {
   }
 }
 
-// Returns the first step at which it changed a weight, if it did.
-fn Inquiry.sweep_back(edit self, manner: Manner) -> Int? {
-  var changed: Int? = none
-  for at in reverse 0..@witnesses.size {
-    // The first sweeps of a guess needn't be precise, and may meet far more doubt than the rest.
-    if manner != :capped { @check_rounding(at) }
-    if @reconsider(at, manner) { changed = @witnesses[at].step }
-    @pass_back(at)
-  }
+// Reconsiders each witness in turn, and returns a step at which it changed a weight, if it did.
+//
+// A run of changes often stalls until one just behind it is made. If that took a whole sweep each
+// time, the time would grow with the square of the run's length. So a strict sweep turns around for
+// a moment wherever a run ends.
+fn Inquiry.sweep(edit self, way: Way, manner: Manner) -> Int? {
+  count = @witnesses.size
+  if count == 0 { return none }
+  var at = if way == :on { 0 } else { count - 1 }, heading = way
+  var changed: Int? = none, latest: Size? = none, turns_left = count
+  loop {
+    if @reconsider(at, manner) { (changed, latest) = (@witnesses[at].step, at) }
+    is_last = at == if heading == :on { count - 1 } else { 0 }
+    if heading != way {
+      if is_last or (latest is some(place) and @is_past(at, place, heading)) {
+        (heading, latest) = (way, none)
+      }
+    } else if is_last {
+      return changed
+    } else if manner == :strict
+        and turns_left > 0
+        and latest is some(place)
+        and @is_past(at, place, way) {
+      heading = if way == :on { :back } else { :on }
+      turns_left -= 1
+    }
 
-  changed
+    if heading == :on {
+      @pass_on(at)
+      at += 1
+    } else {
+      @pass_back(at)
+      at -= 1
+    }
+  }
 }
 
-fn Inquiry.sweep_on(edit self, manner: Manner) {
-  for at in 0..@witnesses.size {
-    _ = @reconsider(at, manner)
-    @pass_on(at)
-  }
+// Whether this witness is beyond the other's neighborhood, going this way.
+fn Inquiry.is_past(self, at: Size, other: Size, way: Way) -> Bool {
+  (first, last) = if way == :on { (other, at) } else { (at, other) }
+  min(last - first, @witnesses[last].step - @witnesses[first].step) >= neighborhood
 }
 
 // Returns whether the weight changed.
 fn Inquiry.reconsider(edit self, at: Size, manner: Manner) -> Bool {
+  // The first sweeps of a guess needn't be precise, and may meet far more doubt than the rest.
+  if manner != :capped { @check_rounding(at) }
   others = @others(at)
   weight = if manner == :strict {
     if @surprise(at, others).verdict == :used { 1.0 } else { 0.0 }

@@ -3,7 +3,7 @@ import ../kalman {
   Digits, Model, Reconstruction, Sensor, Step, Surprise, with_enough_digits, smooth_with,
 }
 import ./checked { check_model }
-import ./inquiry { End, Inquiry, witnesses_of }
+import ./inquiry { Inquiry, Way, witnesses_of }
 import ./long { Long }
 import ./pair { Pair }
 import ./real { Real }
@@ -13,7 +13,7 @@ import ./real { Real }
 const beyond_rounding = 1.0 - 1e-10
 
 // What an inquiry is to do. A list has a flag for each reading, which says whether it's used.
-pub type Task = guess(End) | settle(List<Bool>) | review(List<Bool>)
+pub type Task = guess(Way) | settle(List<Bool>) | review(List<Bool>)
 
 data Report { surprises: Map<Text, List<Surprise>>, root_misfit: F64, has_hopeless_reading: Bool }
 
@@ -40,9 +40,9 @@ pub fn reconsider(model: Model, record: [Step]) -> Reconstruction {
 
 // A guess may fail for a wild reading that it believed, which leaves the other searches their turn.
 fn best_guess(model: Model, record: [Step]) -> Finding? {
-  first: Finding? = find(model, record, :guess(:first)) catch _ { none }
+  first: Finding? = find(model, record, :guess(:on)) catch _ { none }
   if first is some(found) and not is_suspect(verdicts(record, found.run.surprises)) { return first }
-  last = find(model, record, :guess(:last)) catch _ { return first }
+  last = find(model, record, :guess(:back)) catch _ { return first }
   if first is some(found) and not is_lower(last.root_misfit, found.root_misfit) {
     first
   } else {
@@ -97,7 +97,7 @@ fn report_in<T: Real>(model: Model, record: [Step], task: Task) -> Report {
   checked = check_model<T>(model)
   var inquiry = Inquiry<T>.new(checked, witnesses_of(checked, record))
   match task {
-    :guess(from) => inquiry.guess(from)
+    :guess(way) => inquiry.guess(way)
     :settle(is_used) | :review(is_used) => inquiry.adopt(is_used)
   }
 

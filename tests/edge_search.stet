@@ -92,6 +92,6 @@ fn answer(digits: Digits, drawn: Voyage, judge: Judge) -> Reconstruction {
   Voyage { model, record } = drawn
   match judge {
     :earlier_steps => smooth_with(digits, model, record)
-    :whole_record => find_with(digits, model, record, :guess(:first)).run
+    :whole_record => find_with(digits, model, record, :guess(:on)).run
   }
 }
