@@ -1,6 +1,6 @@
 // Models that break a filter which subtracts or inverts covariances.
 import kalman {
-  Estimate, Model, Motion, Overflow, PrecisionLost, Reading, Sensor, Step, diagonal, smooth,
+  Estimate, Judge, Model, Motion, Overflow, PrecisionLost, Reading, Sensor, Step, diagonal, smooth,
 }
 import ./samples { is_close, never_widens, sample }
 
@@ -83,6 +83,7 @@ test "no variance grows, however the start, the motion and the sensors are scale
   sensors: Exponent,
 ) {
   drawn = sample(seed)
+  judge = each(Judge.all)
   var model = copy drawn.model
   scale(edit model.start.covariance, start)
   scale(edit model.motion.noise, motion)
@@ -91,7 +92,7 @@ test "no variance grows, however the start, the motion and the sensors are scale
     sensor.reject_below = 0.0
   }
 
-  expect never_widens(smooth(model, drawn.record))
+  expect never_widens(smooth(model, drawn.record, judge))
 }
 
 fn scale(edit rows: List<List<F64>>, exponent: Int) {

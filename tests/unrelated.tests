@@ -1,6 +1,6 @@
 // Components that have nothing to do with the rest change nothing about it.
 import kalman {
-  Estimate, Invalid, Model, Motion, Reading, Rows, Sensor, Step, Surprise, Verdict, diagonal,
+  Estimate, Invalid, Judge, Model, Motion, Reading, Rows, Sensor, Step, Surprise, Verdict, diagonal,
   smooth,
 }
 import random { Rng }
@@ -114,6 +114,7 @@ test "unrelated components move no estimate or residual, and change no verdict" 
 ) {
   set_time_limit(120s)
   var rng = random.stream(seed, 1), drawn = sample(seed)
+  judge = each(Judge.all)
   add_offset(edit rng, edit drawn.model.start.covariance)
   add_offset(edit rng, edit drawn.model.motion.noise)
   for edit step in drawn.record {
@@ -122,7 +123,8 @@ test "unrelated components move no estimate or residual, and change no verdict" 
 
   Sample { model, record } = drawn
   crowd = Crowd.drawn(edit rng, model.start.mean.size, others)
-  (found, alone) = (smooth(crowd.model(model), crowd.record(record)), smooth(model, record))
+  (found, alone) =
+    (smooth(crowd.model(model), crowd.record(record), judge), smooth(model, record, judge))
   expect worst_miss(crowd.own(found.filtered), alone.filtered) <= 1.0
   expect worst_miss(crowd.own(found.smoothed), alone.smoothed) <= 1.0
   for name, surprises in alone.surprises {
