@@ -3,6 +3,7 @@
 pub module
 
 import ./core/checked { check_model }
+import ./core/chi_square { chance_beyond }
 import ./core/long { Long }
 import ./core/pair { Pair }
 import ./core/passes {
@@ -10,7 +11,7 @@ import ./core/passes {
 }
 import ./core/real { Real }
 import ./core/well_formed { is_about_covariance, is_sound_input }
-import ./core/whole_record { reconsider }
+import ./core/whole_record { is_from_used_readings, reconsider }
 
 // A matrix, written as a list of its rows.
 pub type Rows = List<List<F64>>
@@ -145,6 +146,17 @@ pub fn smooth(model: Model, record: [Step], judge_by: Judge = :earlier_steps) ->
       every surprise in result.surprises[sensor.name] { is_fair(surprise, sensor.reject_below) }
     }
   }
+
+  claim if succeeds and judge_by == :whole_record {
+    every sensor in model.sensors {
+      every surprise in result.surprises[sensor.name] {
+        is_nearly_fair(surprise, sensor.reject_below)
+      }
+    }
+  }
+
+  // The estimates are those of a run that's given only the used readings, with every gate open.
+  claim if succeeds and judge_by == :whole_record { is_from_used_readings(model, record, result) }
 
   // The answer is one run's, untouched. proved.stet shows that its rejected readings had no effect.
   claim if succeeds and judge_by == :earlier_steps {
@@ -308,4 +320,13 @@ internal spec fn count_from(name: Str, readings: [Reading]) -> Int {
 
 internal spec fn is_fair(surprise: Surprise, reject_below: F64) -> Bool {
   (surprise.verdict == :used) == (surprise.distance.is_finite() and surprise.chance >= reject_below)
+}
+
+// The same, except that a used reading may be half a thousandth of a deviation past its gate.
+internal spec fn is_nearly_fair(surprise: Surprise, reject_below: F64) -> Bool {
+  count = surprise.residuals.count(residual => residual is not none)
+  is_fair(surprise, reject_below)
+    or (surprise.verdict == :used
+      and surprise.distance.is_finite()
+      and chance_beyond(max(surprise.distance - 0.0005, 0.0), count) >= reject_below)
 }

@@ -1,5 +1,5 @@
 // Decides whether a reading is plausible.
-import ../kalman { Overflow, Surprise, is_fair }
+import ../kalman { Overflow, Surprise, is_fair, is_nearly_fair }
 import ./belief { Gaussian }
 import ./checked { Reading }
 import ./chi_square { chance_beyond }
@@ -45,10 +45,14 @@ pub fn judge_again<T: Real>(
   was_used: Bool,
 ) -> Surprise {
   require reading.sensor.observation.width == others.mean.size
+  claim if succeeds {
+    result.step == step and is_nearly_fair(result, reading.sensor.reject_below)
+  }
 
   var surprise = judge(others, reading, step)
   if was_used and surprise.verdict == :rejected and surprise.distance.is_finite() {
-    chance = chance_beyond(max(surprise.distance - leeway, 0.0), reading.values.size)
+    count = surprise.residuals.count(residual => residual is not none)
+    chance = chance_beyond(max(surprise.distance - leeway, 0.0), count)
     if chance >= reading.sensor.reject_below { surprise.verdict = :used }
   }
 

@@ -3,7 +3,7 @@
 // Using a reading adds its squared distance from the others to the misfit, and rejecting it adds
 // its gate's. So putting one verdict right lowers the misfit, and that can't go on forever. Putting
 // several right at once could raise it, so each is judged knowing of all the changes before it.
-import ../kalman { PrecisionLost, Step, Surprise }
+import ../kalman { Invalid, PrecisionLost, Step, Surprise, count_from, is_nearly_fair, steps_read }
 import ./belief { Gaussian }
 import ./checked { Model, Motion, Reading }
 import ./chi_square { length_with }
@@ -12,6 +12,7 @@ import ./gate { judge_again, length }
 import ./passes { no_surprises }
 import ./real { Real, floats }
 import ./rounding { is_negligible }
+import ./well_formed { is_about_covariance }
 
 // No reading can tell a detail that's this many times finer than its own noise.
 const finest_detail = 1e8
@@ -22,7 +23,7 @@ const neighborhood = 16
 // A reading, and the motions that lead to it from the one before.
 pub data Witness<T: Real> {
   sensor: Text,
-  step: Int,
+  step: Size,
   motions: List<Motion<T>>,
   reading: Reading<T>,
   evidence: Evidence<T>,
@@ -32,10 +33,37 @@ pub data Witness<T: Real> {
 
 // Returns all the record's readings, in order.
 pub fn witnesses_of<T: Real>(model: Model<T>, record: [Step]) -> List<Witness<T>> {
+  claim if succeeds {
+    model.takes_all(record) and result.size == reading_count(record)
+  }
+
+  claim if fails Invalid(invalid) and model.takes_all(record) { is_about_covariance(invalid.fault) }
+  claim if succeeds { all_fit(result, model.size()) and all_belong(result, model) }
+  claim if succeeds {
+    every name: Text { steps_heard(name, result) == steps_read(name, record) }
+  }
+
   var witnesses = List<Witness<T>>(), motions = List<Motion<T>>(), gates = Map<(u64, Int), F64>()
   for index, step in record {
+    invariant model.takes_all(record[..index]) and witnesses.size == reading_count(record[..index])
+    invariant all_fit(witnesses, model.size()) and all_belong(witnesses, model)
+    invariant every motion in motions { motion.offset.size == model.size() }
+    invariant every name: Text {
+      steps_heard(name, witnesses) == steps_read(name, record[..index])
+    }
+
     motions.push(model.check_motion_into(step.motion, index))
     for position, given in step.readings {
+      invariant every earlier in step.readings[..position] { model.takes(earlier) }
+      invariant witnesses.size == reading_count(record[..index]) + position
+      invariant all_fit(witnesses, model.size()) and all_belong(witnesses, model)
+      invariant every motion in motions { motion.offset.size == model.size() }
+      invariant every name: Text {
+        steps_heard(name, witnesses)
+          == steps_read(name, record[..index])
+            + List.filled(count_from(name, step.readings[..position]), index)
+      }
+
       reading = model.check_reading(given, index, position)
       (chance, count) = (reading.sensor.reject_below, reading.values.size)
       witnesses.push(Witness {
@@ -55,7 +83,9 @@ pub fn witnesses_of<T: Real>(model: Model<T>, record: [Step]) -> List<Witness<T>
 // Each list has an item for each witness. A sweep keeps `earlier` up to date for the witnesses up
 // to the one that it has reached, and `later` for those from that one on.
 pub type Inquiry<T: Real> {
-  witnesses: List<Witness<T>>,
+  // How many components the state has.
+  size: Size,
+  pub readonly witnesses: List<Witness<T>>,
   // It's 1 for a used reading, and 0 for a rejected one. Only a guess has any in between.
   weights: List<F64>,
   // What the used readings before it say of the state at its step.
@@ -67,6 +97,11 @@ pub type Inquiry<T: Real> {
   // The most doubt that a witness met in the last sweep on, in deviations of its own noise.
   most_doubt: F64 = 1.0,
 }
+  claim @weights.size == @witnesses.size and @rounding.size == @witnesses.size
+  claim @earlier.size == @witnesses.size and @later.size == @witnesses.size
+  claim all_fit(@witnesses, @size)
+  claim every state in @earlier { state.mean.size == @size }
+  claim every evidence in @later { evidence.size() == @size }
 
 // What a sweep does with a reading that's far from the others.
 type Manner =
@@ -78,9 +113,13 @@ pub type Way = on | back
 
 // Starts with every reading rejected.
 pub fn Inquiry.new(model: Model<T>, take witnesses: List<Witness<T>>) -> Inquiry<T> {
+  proved require all_fit(witnesses, model.size())
+  claim identical(result.witnesses, old witnesses)
+
   count = witnesses.size
   first = if count > 0 { witnesses[0].reached_from(model.start) } else { copy model.start }
   Inquiry {
+    size: model.size(),
     witnesses,
     weights: List.filled(count, 0.0),
     earlier: List.filled(count, first),
@@ -91,6 +130,8 @@ pub fn Inquiry.new(model: Model<T>, take witnesses: List<Witness<T>>) -> Inquiry
 
 // Takes up these verdicts, whether or not they agree.
 pub fn Inquiry.adopt(edit self, is_used: [Bool]) {
+  require is_used.size == @witnesses.size
+
   for at in 0..@witnesses.size {
     @weights[at] = if is_used[at] { 1.0 } else { 0.0 }
     @pass_on(at)
@@ -145,6 +186,9 @@ fn Inquiry.sweep(edit self, way: Way, manner: Manner) -> Int? {
   var at = if way == :on { 0 } else { count - 1 }, heading = way
   var changed: Int? = none, latest: Size? = none, turns_left = count
   loop {
+    invariant 0 <= at < count and count == @witnesses.size and (heading == way or count > 1)
+    invariant if latest is some(place) { place < count }
+
     if @reconsider(at, manner) { (changed, latest) = (@witnesses[at].step, at) }
     is_last = at == if heading == :on { count - 1 } else { 0 }
     if heading != way {
@@ -173,12 +217,19 @@ fn Inquiry.sweep(edit self, way: Way, manner: Manner) -> Int? {
 
 // Whether this witness is beyond the other's neighborhood, going this way.
 fn Inquiry.is_past(self, at: Size, other: Size, way: Way) -> Bool {
+  require at < @witnesses.size, other < @witnesses.size
+  claim if result {
+    if way == :on { at > other } else { at < other }
+  }
+
   (first, last) = if way == :on { (other, at) } else { (at, other) }
   min(last - first, @witnesses[last].step - @witnesses[first].step) >= neighborhood
 }
 
 // Returns whether the weight changed.
 fn Inquiry.reconsider(edit self, at: Size, manner: Manner) -> Bool {
+  require at < @witnesses.size
+
   // The first sweeps of a guess needn't be precise, and may meet far more doubt than the rest.
   if manner != :capped { @check_rounding(at) }
   others = @others(at)
@@ -192,15 +243,28 @@ fn Inquiry.reconsider(edit self, at: Size, manner: Manner) -> Bool {
 }
 
 // Returns what all the other used readings say of the state at a witness's step.
-fn Inquiry.others(self, at: Size) -> Gaussian<T> { @later[at].applied_to(@earlier[at]).0 }
+fn Inquiry.others(self, at: Size) -> Gaussian<T> {
+  require at < @witnesses.size
+  claim result.mean.size == @size
+
+  @later[at].applied_to(@earlier[at]).0
+}
 
 fn Inquiry.surprise(self, at: Size, others: Gaussian<T>) -> Surprise {
+  require at < @witnesses.size, others.mean.size == @size
+  claim if succeeds {
+    result.step == @witnesses[at].step
+      and is_nearly_fair(result, @witnesses[at].reading.sensor.reject_below)
+  }
+
   witness = @witnesses[at]
   judge_again(others, witness.reading, witness.step, @weights[at] == 1.0)
 }
 
 // Tells the next witness what's known once this one has been heard.
 fn Inquiry.pass_on(edit self, at: Size) {
+  require at < @witnesses.size
+
   (witness, weight) = (@witnesses[at], @weights[at])
   if at == 0 { @most_doubt = 1.0 }
   @most_doubt = max(@most_doubt, witness.evidence.gross_doubt_in(@earlier[at]))
@@ -216,6 +280,8 @@ fn Inquiry.pass_on(edit self, at: Size) {
 
 // Tells the previous witness what this one and those after it say.
 fn Inquiry.pass_back(edit self, at: Size) {
+  require at < @witnesses.size
+
   if at == 0 { return }
   (witness, weight) = (@witnesses[at], @weights[at])
   var evidence = if weight > 0.0 {
@@ -234,12 +300,17 @@ fn Inquiry.pass_back(edit self, at: Size) {
 
 // Fails if T had too few digits for what the later readings tell this witness.
 fn Inquiry.check_rounding(self, at: Size) {
+  require at < @witnesses.size
+
   if not is_negligible<T>(@rounding[at], 1.0) { fail PrecisionLost { step: @witnesses[at].step } }
 }
 
 fn Witness.is_finite(self) -> Bool { @reading.values.all(value => value.is_finite()) }
 
 fn Witness.reached_from(self, take previous: Gaussian<T>) -> Gaussian<T> {
+  proved require @fits(previous.mean.size)
+  claim result.mean.size == old previous.mean.size
+
   for motion in @motions { previous = previous.moved(motion) }
   previous
 }
@@ -247,6 +318,8 @@ fn Witness.reached_from(self, take previous: Gaussian<T>) -> Gaussian<T> {
 // A reading has its full weight up to half way to its gate. That goes by its own noise alone, so
 // that it isn't trusted just because little else is known.
 fn Witness.lenient_weight(self, others: Gaussian<T>, manner: Manner) -> F64 {
+  require others.mean.size == @evidence.size()
+
   (miss, limit) = (length(floats(@evidence.residuals(others.mean))), @gate / 2.0)
   if not miss.is_finite() { return 0.0 }
   if miss <= limit { return 1.0 }
@@ -287,8 +360,13 @@ pub fn Inquiry.root_misfit(self) -> F64 {
 // has too few digits to leave out a used reading. Doing that widens some doubt by as many times as
 // the reading narrowed it, and the later readings' rounding may then seem to see that doubt.
 pub fn Inquiry.surprises(self, model: Model<T>) -> Map<Text, List<Surprise>> {
+  proved require all_belong(@witnesses, model)
+  claim if succeeds { are_filed(model, @witnesses, result) }
+
   var surprises = no_surprises(model), widening = 0.0, blur = 0.0
   for at, witness in @witnesses {
+    invariant are_filed(model, @witnesses[..at], surprises)
+
     others = @others(at)
     surprise = @surprise(at, others)
     if @weights[at] == 1.0 {
@@ -304,4 +382,48 @@ pub fn Inquiry.surprises(self, model: Model<T>) -> Map<Text, List<Surprise>> {
   }
 
   surprises
+}
+
+// The claims are written in these terms.
+
+pub spec fn reading_count(record: [Step]) -> Int { record.sum(step => step.readings.size) }
+
+// Whether it's about a state that has this many components.
+spec fn Witness.fits(self, size: Int) -> Bool {
+  @evidence.size() == size
+    and @reading.sensor.observation.width == size
+    and every motion in @motions { motion.offset.size == size }
+}
+
+pub spec fn all_fit<T: Real>(witnesses: [Witness<T>], size: Int) -> Bool {
+  every witness in witnesses { witness.fits(size) }
+}
+
+// Whether each one's sensor is the model's, with its threshold.
+pub spec fn all_belong<T: Real>(witnesses: [Witness<T>], model: Model<T>) -> Bool {
+  every witness in witnesses {
+    model.has_threshold(witness.sensor, witness.reading.sensor.reject_below)
+  }
+}
+
+// The step of each of a sensor's witnesses.
+pub spec fn steps_heard<T: Real>(name: Str, witnesses: [Witness<T>]) -> [Int] {
+  last = witnesses.last() else return []
+  earlier = steps_heard(name, witnesses[..witnesses.size - 1])
+  if last.sensor == name { earlier + [last.step] } else { earlier }
+}
+
+// Whether each sensor's record has a surprise for each of its witnesses, whose verdict follows from
+// that sensor's threshold.
+pub spec fn are_filed<T: Real>(
+  model: Model<T>,
+  witnesses: [Witness<T>],
+  surprises: Map<Text, List<Surprise>>,
+) -> Bool {
+  (every name: Text { surprises.has(name) == model.sensors.has(name) })
+    and every name, history in surprises {
+      history.map(surprise => surprise.step) == steps_heard(name, witnesses)
+        and model.sensors.get(name) is some(sensor)
+        and every surprise in history { is_nearly_fair(surprise, sensor.reject_below) }
+    }
 }
