@@ -46,18 +46,13 @@ pub fn witnesses_of<T: Real>(model: Model<T>, record: [Step]) -> List<Witness<T>
   var witnesses = List<Witness<T>>(), motions = List<Motion<T>>(), gates = Map<(u64, Int), F64>()
   for index, step in record {
     invariant model.takes_all(record[..index]) and witnesses.size == reading_count(record[..index])
-    invariant all_fit(witnesses, model.size()) and all_belong(witnesses, model)
     invariant every motion in motions { motion.offset.size == model.size() }
-    invariant every name: Text {
-      steps_heard(name, witnesses) == steps_read(name, record[..index])
-    }
 
     motions.push(model.check_motion_into(step.motion, index))
     for position, given in step.readings {
       invariant every earlier in step.readings[..position] { model.takes(earlier) }
       invariant witnesses.size == reading_count(record[..index]) + position
       invariant all_fit(witnesses, model.size()) and all_belong(witnesses, model)
-      invariant every motion in motions { motion.offset.size == model.size() }
       invariant every name: Text {
         steps_heard(name, witnesses)
           == steps_read(name, record[..index])
