@@ -183,6 +183,11 @@ fn Inquiry.sweep(edit self, way: Way, manner: Manner) -> Int? {
   loop {
     invariant 0 <= at < count and count == @witnesses.size and (heading == way or count > 1)
     invariant if latest is some(place) { place < count }
+    decreases (
+      turns_left,
+      if heading == way { 0 } else { 1 },
+      if heading == :on { count - at } else { at },
+    )
 
     if @reconsider(at, manner) { (changed, latest) = (@witnesses[at].step, at) }
     is_last = at == if heading == :on { count - 1 } else { 0 }
