@@ -176,6 +176,15 @@ test "a sensor that reads zero until it has warmed up doesn't cost the rest of t
   expect rejected_steps(smooth(gauge(each(1e16, 1e30)), record, :whole_record)) == [0, 1, 2]
 }
 
+test "a start that is unknown, and far from the truth, costs no sound fix" {
+  var model = track()
+  (variance, far) = each((1e6, 2e3), (1e12, 2e6), (1e30, 1e12), (1e100, 1e12))
+  model.start.covariance = diagonal([variance, variance])
+  (speed, wild) = (each(0.0, far / 1000.0), each(0..6))
+  record = fixes(List.filled_by(6, k => far + speed * F64(k) + if k == wild { 100.0 } else { 0.0 }))
+  expect rejected_steps(smooth(model, record, :whole_record)) == [wild]
+}
+
 // Believing the first reading would have the state double at each step, until it overflowed.
 test "a wild reading that ruins the usual call is just rejected" {
   var model = gauge(1e6)
