@@ -37,6 +37,12 @@ None.
   verdict.
 - Judged by the whole record, a reading is also held against the others at its own step. Where
   several sets of verdicts agree, the order of a step's readings can decide which one is found.
+- Judged by the whole record, a used reading may stay up to 0.0005 deviations past its gate, so its
+  chance can be just below its threshold. A rejected one is never plausible by its own numbers.
+- If the default call fails for a wild reading that it believed, judging by the whole record can
+  still succeed. There are then no default verdicts to hold its misfit against.
+- A threshold of 0 has no gate, so a finite value that's rejected for an infinite distance adds
+  nothing to the misfit.
 - A sensor with no noise is refused, since two exact readings could contradict each other.
 - A model's numbers are exact, as F64s, except in a covariance that's singular to within rounding.
   So sensors that read along (0.3, 0.7) and (0.9, 2.1) aren't quite parallel, and with a variance of
@@ -44,7 +50,8 @@ None.
 - The start describes the first step, so the model's motion isn't applied before it. If the first
   step has a motion of its own, that one is applied to the start.
 - An empty record gives no estimates, and an empty list of surprises for each sensor.
-- A sensor may have several readings at one step. They count as independent, and each gets a verdict.
+- A sensor may have several readings at one step. They count as independent, and each gets a
+  verdict.
 - A reading is used or rejected as a whole, judged by the values that it has. One with no values at
   all is marked used, and changes nothing.
 - A reading that holds a NaN or an infinity is rejected, whatever `reject_below` is. A NaN doesn't

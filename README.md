@@ -1,7 +1,8 @@
 # kalman
 A Stet package that reconstructs a hidden state from a whole record of noisy, partly missing
 readings. You describe how the state moves, how each sensor sees it, and how noisy both are. It
-filters forward, sets aside readings that are too far from the prediction, and smooths backward.
+filters forward, sets aside readings that are too far from the prediction, and smooths backward. If
+you ask, it judges each reading by the whole record instead.
 
 Add it with `stet add PATH_TO_THIS_FOLDER local/kalman`, which takes a few seconds. (That command
 also checks your own program, which on an empty cache can take half a minute more.) Then:
@@ -67,7 +68,73 @@ and with `PrecisionLost` if the model is too extreme for an accurate answer (see
 
 **A long run of rejections usually means that the model is wrong,** and not the sensor. If the state
 jumps further than the motion's noise allows, or a wild reading is believed after a vague start,
-then the sound readings that follow look implausible. Raise the noise, or tighten the start.
+then the sound readings that follow look implausible. Raise the noise, tighten the start, or judge
+by the whole record.
+
+## Judging by the whole record
+By default a reading is judged by the earlier steps alone. With `judge_by: :whole_record`, it's held
+against the model and all the *other used* readings: earlier ones, later ones and those at its step.
+
+```stet
+import local/kalman { Estimate, Model, Motion, Reading, Sensor, Step, smooth }
+
+fn gauged(level: F64) -> Step { Step { readings: [Reading { sensor: "gauge", values: [level] }] } }
+
+fn main() {
+  model = Model {
+    start: Estimate { mean: [0.0], covariance: [[1e6]] },
+    motion: Motion { transition: [[1.0]], noise: [[0.04]] },
+    sensors: [Sensor { name: "gauge", observation: [[1.0]], noise: [[0.01]] }],
+  }
+
+  // The first reading is wrong, and nothing earlier can show that.
+  record = [gauged(99.0), gauged(5.0), gauged(5.1), gauged(5.2)]
+  usual = smooth(model, record)
+  whole = smooth(model, record, judge_by: :whole_record)
+  for run in [usual, whole] {
+    verdicts = run.surprises["gauge"].map(surprise => surprise.verdict)
+    Console.print("{verdicts}, and the level ends at {run.smoothed[3].mean[0].to_fixed(2)}")
+  }
+}
+```
+```text
+[used, rejected, rejected, rejected], and the level ends at 99.00
+[rejected, used, used, used], and the level ends at 5.18
+```
+
+**Choose it** if a wild reading may come when little is known, as at a vague start or after a long
+silence, or if the state sometimes changes faster than its noise allows. Keep the default if you
+need the speed, or the verdicts that a live filter would have given.
+
+- A reading's residuals, deviations, distance and chance come from that comparison, whether it's
+  used or rejected. It never vouches for itself.
+- It's used exactly when it's plausible there, so the verdicts agree with one another. One that's
+  within a thousandth of a deviation of its gate may go either way.
+- The estimates are those that the used readings give with every gate open. So a filtered one takes
+  in the used readings up to its step, though later ones had a say in which those are.
+- Several sets of verdicts may agree. If using every finite reading is one, that's the answer.
+  Otherwise it searches for a low *misfit*: the squared Mahalanobis distance of all the used
+  readings together, plus the squared distance of each rejected finite reading's gate. That may not
+  be the least possible, but beyond rounding it's never above the misfit of the default verdicts.
+  The same input always gives the same answer.
+
+**It costs 10 to 30 times as long as the default, and about twice the memory.** Both still grow
+about in step with the record. 100,000 fixes of a track, one in twenty of them wild, take 3 to 6
+seconds and 220 MB in an optimized build, and the million steps below take about 100 seconds and 2.8
+GB. A model that fits so badly that most readings are rejected can take tens of times as long again.
+The promises on precision below hold here too, but the next row of digits is needed sooner: in a
+long record that's far from zero, and where a reading is the only one that tells of some direction.
+
+Its limits:
+- **Wild readings that agree with each other can outvote sound ones.** A long enough run of fixes
+  that are all off by the same amount looks like a real detour. It's then followed, and the sound
+  fixes at its ends are rejected. That's easiest at either end of the record or of a silence. Of two
+  readings that contradict each other, with little else to go on, either may be the one that's used.
+- **Leaving out only some of the rejected readings may change other verdicts,** since the search may
+  then find another set that agrees. If you leave out all of them, the rest are all used and the
+  estimates stay the same, unless a reading stands at its gate.
+- A sudden change that's far beyond the motion's noise still costs the readings around it, until the
+  model can bridge the gap.
 
 ## Precision and speed
 Each mean and residual is meant to be within a thousandth of its true deviation, and each deviation
@@ -131,11 +198,12 @@ added to its diagonal. For a pair, that's a correlation past 1.000000002.
 ## What's proved
 The claims are on `smooth` in kalman.stet, and in proved.stet. `stet prove --thorough` in this
 folder proves them and every guard, in about two minutes. `stet add` doesn't repeat that, so it
-reports some 30 "unproved guards". They're among those that are proved here. If your own program
-says `must only panic explicitly`, its first `stet prove` does repeat some of that work, which takes
-about a minute.
+reports some 70 "unproved guards". They're among those that are proved here. It also reports a loop
+that may not end, which is the search for verdicts that agree (see below). If your own program says
+`must only panic explicitly`, its first `stet prove` does repeat some of that work, which takes
+a few minutes.
 
-Of every call of `smooth`:
+Of every call of `smooth`, with either judge:
 - No index, shape or integer inside the package can make it panic. It can run out of memory, and
   core/long.stet assumes one thing, that 128 bits fit in an F64.
 - Input gets no answer if it has a wrong shape, a NaN or an infinity outside a reading, a threshold
@@ -152,7 +220,9 @@ Whenever `smooth` returns a result:
 - No smoothed variance is above the filtered one, not even by rounding. That's checked on every
   call: an excess of up to 2 parts in 10^9 is taken off, and a larger one calls for more digits.
 - Each sensor has a record, with exactly one verdict for each of its readings, in order of step.
-  Each reading is judged against the prediction from the earlier steps alone.
+
+With the default judge:
+- Each reading is judged against the prediction from the earlier steps alone.
 - A reading is marked used exactly when its distance is finite and its chance is at least the
   sensor's `reject_below`. Working out the distance and the chance is only tested.
 - Each filtered estimate is its step's prediction, updated with each reading that's marked used and
@@ -160,6 +230,14 @@ Whenever `smooth` returns a result:
 - Leaving out any of the readings that are marked rejected changes no estimate by a single bit, if
   both calls succeed with the same number of digits. That they do is only tested, and NOTES.md has
   the two known exceptions.
+
+When judging by the whole record:
+- A reading whose distance is finite and whose chance is at least the sensor's `reject_below` is
+  marked used. No other is, unless it's within half a thousandth of a deviation of its gate. That
+  the distance and the chance come from the other used readings is only tested.
+- The estimates are, bit for bit, those of the default passes on just the readings that are marked
+  used, with every threshold at 0 and one of the three numbers of digits. So no rejected value is in
+  any estimate, though one may have a say in the digits.
 
 ## What's only tested
 - Estimates, distances, chances and verdicts agree with a plain version that conditions one Gaussian
@@ -179,3 +257,16 @@ Whenever `smooth` returns a result:
   more than the thousandth.
 - A reading that holds a NaN or an infinity is rejected.
 - A refusal names the right field.
+
+When judging by the whole record:
+- Each reading's residuals, deviations, distance and verdict agree with the 450-digit version, given
+  the other used readings. That's on random models, on vague starts up to 1e100, on records of up to
+  1,100 steps, and where one reading is all that tells of a direction. test/whole_edges.stet
+  searches the edges of 16 and 31 digits.
+- On those records, every finite reading is used if that agrees, and otherwise the misfit is no
+  higher than the default verdicts'. Leaving out all the rejected readings has the rest used.
+- **That the search ends is argued, and not proved.** Each changed verdict lowers the misfit. If
+  rounding ever brought back the same verdicts, the call would try more digits, and past the last
+  it would fail with `PrecisionLost`. Readings that stand right at their gates are tested.
+- A huge value is rejected, and doesn't make the call fail. Unrelated components change nothing.
+- test/whole_track.stet holds 100,000 steps to 20 seconds.
