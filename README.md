@@ -201,7 +201,7 @@ folder proves them and every guard, in about two minutes. `stet add` doesn't rep
 reports some 70 "unproved guards". They're among those that are proved here. It also reports a loop
 that may not end, which is the search for verdicts that agree (see below). If your own program says
 `must only panic explicitly`, its first `stet prove` does repeat some of that work, which takes
-a few minutes.
+a minute or two.
 
 Of every call of `smooth`, with either judge:
 - No index, shape or integer inside the package can make it panic. It can run out of memory, and

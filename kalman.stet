@@ -296,6 +296,8 @@ internal spec fn all_narrower(estimates: [Estimate], others: [Estimate]) -> Bool
 
 // The step of each of a sensor's readings, in the record's order.
 internal spec fn steps_read(name: Str, record: [Step]) -> [Int] {
+  // No real record is this long, but a caller's proof needs to know that an index fits in an Int.
+  if record.size > Size.largest() { return [] }
   last = record.last() else return []
   count = last.readings.count(reading => reading.sensor == name)
   steps_read(name, record[..record.size - 1]) + List.filled(count, record.size - 1)

@@ -240,7 +240,7 @@ fn used_flags(record: [Step], surprises: Map<Text, List<Surprise>>) -> List<List
 
 // A sensor has no more readings in the first few steps than in all of them.
 proof fn none_unread(name: Str, record: [Step], count: Int) {
-  require 0 <= count <= record.size
+  require 0 <= count <= record.size <= Size.largest()
   decreases record.size
   claim steps_read(name, record[..count]).size <= steps_read(name, record).size
 
