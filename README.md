@@ -197,7 +197,7 @@ added to its diagonal. For a pair, that's a correlation past 1.000000002.
 
 ## What's proved
 The claims are on `smooth` in kalman.stet, and in proved.stet. `stet prove --thorough` in this
-folder proves them and every guard, in about two minutes. `stet add` doesn't repeat that, so it
+folder proves them and every guard, in about four minutes. `stet add` doesn't repeat that, so it
 reports some 70 "unproved guards". They're among those that are proved here. It also reports a loop
 that may not end, which is the search for verdicts that agree (see below). If your own program says
 `must only panic explicitly`, its first `stet prove` does repeat some of that work, which takes
@@ -269,4 +269,4 @@ When judging by the whole record:
   rounding ever brought back the same verdicts, the call would try more digits, and past the last
   it would fail with `PrecisionLost`. Readings that stand right at their gates are tested.
 - A huge value is rejected, and doesn't make the call fail. Unrelated components change nothing.
-- test/whole_track.stet holds 100,000 steps to 20 seconds.
+- test/whole_track.sh holds 100,000 steps to 20 seconds of processor time.

@@ -92,6 +92,10 @@ fn answer(digits: Digits, drawn: Voyage, judge: Judge) -> Reconstruction {
   Voyage { model, record } = drawn
   match judge {
     :earlier_steps => smooth_with(digits, model, record)
-    :whole_record => find_with(digits, model, record, :guess(:on)).run
+    :whole_record => {
+      // A voyage's gates are open, so there's nothing to guess.
+      all = List.filled(record.sum(step => step.readings.size), true)
+      find_with(digits, model, record, :settle(all)).run
+    }
   }
 }

@@ -1,4 +1,5 @@
-// Judges long tracks by the whole record, and fails if that's slow or if it loses its way.
+// Judges a long track by the whole record, and fails if it loses its way. test/whole_track.sh times
+// each kind of track.
 import kalman { Estimate, Model, Motion, Reading, Sensor, Step, Surprise, diagonal, smooth }
 import random
 
@@ -11,17 +12,13 @@ const track = Model {
   sensors: [Sensor { name: "gps", observation: [[1.0, 0.0]], noise: [[4.0]] }],
 }
 
-fn timed(name: Str, fixes: [F64]) -> (List<Surprise>, Duration) {
+fn surprises_of(fixes: [F64]) -> List<Surprise> {
   record = fixes.map(fix => Step { readings: [Reading { sensor: "gps", values: [fix] }] })
-  started = Clock.monotonic()
-  found = smooth(track, record, :whole_record)
-  time = Clock.monotonic() - started
-  Console.print("{fixes.size} steps {name} took {time}")
-  (found.surprises["gps"], time)
+  smooth(track, record, :whole_record).surprises["gps"]
 }
 
 // One fix in twenty is wild, by 100 or more, up to this power of ten.
-fn check_wild_fixes(largest: F64) -> Duration {
+fn check_wild_fixes(largest: F64) {
   var rng = random.new(1), position = 0.0, speed = 10.0
   is_wild = List.filled_by(100_000, step => step == 0 or rng.chance(0.05))
   fixes = is_wild.map(wild => {
@@ -32,8 +29,7 @@ fn check_wild_fixes(largest: F64) -> Duration {
       + if wild { F64(10).pow(2.0 + (largest - 2.0) * rng.float()) } else { 0.0 }
   })
 
-  (surprises, time) = timed("with errors of up to 1e{largest}", fixes)
-  if time > 20s { panic("that's too slow") }
+  surprises = surprises_of(fixes)
   if surprises.any(each => is_wild[each.step] and each.verdict == :used) {
     panic("a wild fix was used")
   }
@@ -41,17 +37,22 @@ fn check_wild_fixes(largest: F64) -> Duration {
   // About 10 sound fixes should be lost.
   lost = surprises.count(each => not is_wild[each.step] and each.verdict == :rejected)
   if lost > 25 { panic("{lost} sound fixes were rejected") }
-  time
+}
+
+// It brakes harder than the model allows, so verdicts change in long runs that keep stalling. With
+// a sweep for each stall, this took over a minute.
+fn brake() {
+  var rng = random.new(1)
+  _ = surprises_of(
+    List.filled_by(40_000, step => 0.3 * F64(max(20_000 - step, 0)).powi(2) + 6.0 * rng.normal())
+  )
 }
 
 fn main() {
-  time = check_wild_fixes(2.0)
-  _ = check_wild_fixes(308.0)
-
-  // It brakes harder than the model allows, so verdicts change in long runs that keep stalling.
-  // With a sweep for each stall, this took twenty times as long as the track above.
-  var rng = random.new(1)
-  braking =
-    List.filled_by(40_000, step => 0.3 * F64(max(20_000 - step, 0)).powi(2) + 6.0 * rng.normal())
-  if timed("of braking", braking).1 > time * 6 { panic("time grows faster than the record") }
+  match Env.args() {
+    ["wild"] => check_wild_fixes(2.0)
+    ["huge"] => check_wild_fixes(308.0)
+    ["braking"] => brake()
+    else => panic("say wild, huge or braking")
+  }
 }
