@@ -28,6 +28,10 @@ None.
 12. Judging by the whole record always ends. If using every finite reading agrees with rule 4,
     that's the answer. Otherwise its misfit is never above that of the default verdicts, beyond
     rounding. A wild value that ends up rejected doesn't make it fail.
+13. Each sensor that I name has exactly one smoothed and one filtered estimate for each step, of its
+    observation times the state. Rules 3 and 5 to 9 hold of those estimates too, with the sensor's
+    shape in place of the state's.
+14. Naming a sensor changes no verdict and no estimate of the state, not by a single bit.
 
 ## Other rules
 - By default, a reading is rejected if a sound sensor would miss by as much less than once in 10,000
@@ -60,6 +64,7 @@ None.
   caller's rounding. Its lower triangle is the one that's used, also to say which components are
   related.
 - Two sensors can't have the same name.
+- The sensors that I name are checked first, so an unknown one is reported before any other failure.
 - A record is checked as it's filtered, so an `Overflow` or a `PrecisionLost` is reported before an
   `Invalid` reading or motion that comes later.
 
@@ -71,6 +76,9 @@ The stated limits:
 - It also differs if a residual's deviation would be past 1e308. The reading can't be judged, so the
   call fails with `Overflow`, even if the reading is a NaN.
 - A variance within rounding of the largest F64 may fail with `Overflow`.
+- A named sensor's estimates can outgrow an F64, or need over 307 digits, where the state's don't.
+  The whole call then fails with `Overflow` or `PrecisionLost`, though it would succeed without the
+  name.
 - An exact, unstable component may end in `PrecisionLost` on a long record.
 - The digits are chosen for the whole state. So an unrelated component can make a call slower, and
   one that's extreme enough can make it fail with `Overflow` or `PrecisionLost`.
