@@ -10,13 +10,14 @@ import ./core/passes {
   Filtered, backward, check_drift, check_hindsight, estimates_of, forward, settled,
 }
 import ./core/real { Real }
-import ./core/well_formed { is_about_covariance, is_sound_input }
+import ./core/signals { check_names, find_signals }
+import ./core/well_formed { are_known, is_about_covariance, is_sound_input }
 import ./core/whole_record { is_from_used_readings, reconsider }
 
 // A matrix, written as a list of its rows.
 pub type Rows = List<List<F64>>
 
-// What is known of the state: its most likely value, and how uncertain that is.
+// What is known of the state, or of a signal: its most likely value, and how uncertain that is.
 pub data Estimate { mean: List<F64>, covariance: Rows }
 
 pub fn Estimate.variance(self, component: Int) -> F64 {
@@ -87,6 +88,10 @@ pub data Surprise {
   chance: F64,
 }
 
+// What a sensor would read at each step if it had no noise: its observation times the state. Each
+// estimate has all the sensor's values, whatever it really read at that step.
+pub data Signal { smoothed: List<Estimate>, filtered: List<Estimate> }
+
 pub data Reconstruction {
   // The state at each step, knowing the whole record.
   smoothed: List<Estimate>,
@@ -94,18 +99,25 @@ pub data Reconstruction {
   filtered: List<Estimate>,
   // For each sensor's name, a surprise for each of its readings, in the record's order.
   surprises: Map<Text, List<Surprise>>,
+  // The signal of each sensor that the call named in `signals_of`, and of no other.
+  signals: Map<Text, Signal> = Map(),
 }
 
 // Estimates the state at every step of a record, leaving out the readings that are too far from
 // what's predicted. Judging by the whole record is slower, but it sees through a wild reading that
-// comes when little is known.
-pub fn smooth(model: Model, record: [Step], judge_by: Judge = :earlier_steps) -> Reconstruction
-    fails Invalid | Overflow | PrecisionLost {
+// comes when little is known. For each sensor that's named in `signals_of`, it also estimates what
+// that sensor should have read.
+pub fn smooth(
+  model: Model,
+  record: [Step],
+  judge_by: Judge = :earlier_steps,
+  signals_of: [Str] = [],
+) -> Reconstruction fails Invalid | Overflow | PrecisionLost {
   // Unsound input gets no answer. Sound input is only called Invalid for an impossible covariance.
-  claim if succeeds { is_sound_input(model, record) }
-  claim if fails Invalid(invalid) and is_sound_input(model, record) {
-    is_about_covariance(invalid.fault)
-  }
+  spec is_sound = is_sound_input(model, record) and are_known(signals_of, model.sensors)
+
+  claim if succeeds { is_sound }
+  claim if fails Invalid(invalid) and is_sound { is_about_covariance(invalid.fault) }
 
   // Each step has exactly one estimate of each kind, with no NaN or infinity in it.
   claim if succeeds {
@@ -161,10 +173,21 @@ pub fn smooth(model: Model, record: [Step], judge_by: Judge = :earlier_steps) ->
   // The answer is one run's, untouched. proved.stet shows that its rejected readings had no effect.
   claim if succeeds and judge_by == :earlier_steps {
     any digits: Digits {
-      smooth_with(digits, model, record) returns run and identical(result, run)
+      smooth_with(digits, model, record) returns run and is_same_but_for_signals(result, run)
     }
   }
 
+  check_names(model, signals_of)
+  var run = reconstruct(model, record, judge_by)
+  if not signals_of.is_empty() {
+    run.signals = find_signals(model, record, run.surprises, signals_of)
+  }
+
+  run
+}
+
+// Returns the verdicts and the state's estimates, with no signals.
+fn reconstruct(model: Model, record: [Step], judge_by: Judge) -> Reconstruction {
   if judge_by == :whole_record { return reconsider(model, record) }
   with_enough_digits(digits => smooth_with(digits, model, record))
 }
@@ -292,6 +315,12 @@ internal spec fn is_narrower(estimate: Estimate, other: Estimate) -> Bool {
 internal spec fn all_narrower(estimates: [Estimate], others: [Estimate]) -> Bool {
   estimates.size == others.size
     and every step, estimate in estimates { is_narrower(estimate, others[step]) }
+}
+
+internal spec fn is_same_but_for_signals(run: Reconstruction, other: Reconstruction) -> Bool {
+  identical(run.smoothed, other.smoothed)
+    and identical(run.filtered, other.filtered)
+    and identical(run.surprises, other.surprises)
 }
 
 // The step of each of a sensor's readings, in the record's order.

@@ -40,6 +40,16 @@ pub fn Gaussian.moved(self, motion: Motion<T>) -> Gaussian<T> {
   Gaussian { mean, root: array.lower_root() }
 }
 
+// Returns the distribution of an observation times this variable.
+pub fn Gaussian.seen_by(self, observation: Matrix<T>) -> Gaussian<T> {
+  require observation.width == @mean.size
+  claim result.mean.size == observation.height
+
+  var mean = List.filled(observation.height, T.of(0.0))
+  observation.add_product(@mean, edit mean)
+  Gaussian { mean, root: observation.times(@root).lower_root() }
+}
+
 pub fn Gaussian.deviation(self, component: Int) -> F64 {
   require 0 <= component < @mean.size
 

@@ -301,7 +301,7 @@ fn no_wider(take smoothed: Estimate, filtered: Estimate) -> Estimate {
   Estimate { mean: smoothed.mean, covariance }
 }
 
-fn finite(take estimate: Estimate, step: Int) -> Estimate {
+pub fn finite(take estimate: Estimate, step: Int) -> Estimate {
   claim if succeeds { identical(result, old estimate) and all_finite([result]) }
 
   if not are_finite(estimate.mean) or not estimate.covariance.all(row => are_finite(row)) {

@@ -47,6 +47,12 @@ pub spec fn fits(reading: Reading, sensors: [Sensor]) -> Bool {
   }
 }
 
+pub spec fn are_known(names: [Str], sensors: [Sensor]) -> Bool {
+  every name in names {
+    any sensor in sensors { sensor.name == name }
+  }
+}
+
 pub spec fn is_vector(numbers: [F64], size: Int) -> Bool {
   numbers.size == size and every number in numbers { number.is_finite() }
 }

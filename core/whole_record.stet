@@ -162,13 +162,13 @@ fn report_in<T: Real>(model: Model, record: [Step], task: Task) -> Report {
   }
 }
 
-fn with_open_gates(model: Model) -> Model {
+pub fn with_open_gates(model: Model) -> Model {
   claim is_open(result, model)
 
   Model { ..model, sensors: model.sensors.map(sensor => Sensor { ..sensor, reject_below: 0.0 }) }
 }
 
-fn used_only(record: [Step], surprises: Map<Text, List<Surprise>>) -> List<Step> {
+pub fn used_only(record: [Step], surprises: Map<Text, List<Surprise>>) -> List<Step> {
   proved require has_each_reading(record, surprises)
   claim is_used_part(result, record, surprises)
 

@@ -1,0 +1,70 @@
+// Estimates what a sensor would read if it had no noise.
+//
+// That can't be multiplied out from the state's estimates. If a sensor has measured the sum of two
+// vague components, their covariance in F64s has lost the sum's variance to rounding. So it's
+// worked out from the roots, in a run of its own that has no say in the state's.
+import ../kalman { Digits, Estimate, Invalid, Model, Signal, Step, Surprise, with_enough_digits }
+import ./belief { Gaussian }
+import ./checked { check_model }
+import ./long { Long }
+import ./pair { Pair }
+import ./passes {
+  Filtered, backward, check_drift, check_hindsight, estimates_of, finite, forward, settled,
+}
+import ./real { Real }
+import ./whole_record { used_only, with_open_gates }
+
+pub fn check_names(model: Model, names: [Str]) {
+  for index, name in names {
+    if not model.sensors.any(sensor => sensor.name == name) {
+      fail Invalid { field: "signals_of[{index}]", fault: :unknown_sensor(name) }
+    }
+  }
+}
+
+// Returns each named sensor's signal, knowing just the readings that are marked used.
+pub fn find_signals(
+  model: Model,
+  record: [Step],
+  surprises: Map<Text, List<Surprise>>,
+  names: [Str],
+) -> Map<Text, Signal> {
+  (open, used) = (with_open_gates(model), used_only(record, surprises))
+  with_enough_digits(digits => signals_with(digits, open, used, names))
+}
+
+pub fn signals_with(
+  digits: Digits,
+  model: Model,
+  record: [Step],
+  names: [Str],
+) -> Map<Text, Signal> {
+  match digits {
+    :f64 => signals_in<F64>(model, record, names)
+    :pair => signals_in<Pair>(model, record, names)
+    :long => signals_in<Long>(model, record, names)
+  }
+}
+
+fn signals_in<T: Real>(model: Model, record: [Step], names: [Str]) -> Map<Text, Signal> {
+  checked = check_model<T>(model)
+  Filtered { beliefs, estimates, rounding, .. } = forward(checked, record)
+  states = backward(beliefs, checked.size())
+  check_drift(states, beliefs, rounding)
+  check_hindsight<T>(estimates_of(states, checked.size()), estimates, rounding)
+
+  var signals = Map<Text, Signal>()
+  for name in names {
+    if signals.has(name) { continue }
+    observation = checked.sensors[name].observation
+    var smoothed = List<Estimate>(), filtered = List<Estimate>()
+    for step, belief in beliefs {
+      filtered.push(finite(belief.state.seen_by(observation).estimate(), step))
+      smoothed.push(states[step].seen_by(observation).estimate())
+    }
+
+    signals[name] = Signal { smoothed: settled(smoothed, filtered, observation.height), filtered }
+  }
+
+  signals
+}

@@ -1,0 +1,157 @@
+// What a sensor should have read, with answers that were worked out apart from this package.
+import kalman {
+  Estimate, Invalid, Judge, Model, Motion, Overflow, Reading, Sensor, Step, diagonal, smooth,
+}
+import ./scenes { gauge, read }
+
+// A sensor's step for each value, or a silent one for none.
+fn steps(name: Str, values: [F64?]) -> List<Step> {
+  values.map(value => if value is some(number) {
+    Step { readings: [read(name, number)] }
+  } else {
+    Step {}
+  })
+}
+
+// Whether a value's mean and deviation are both right to a thousandth of that deviation.
+fn has(estimate: Estimate, mean: F64, variance: F64, value: Int = 0) -> Bool {
+  allowed = variance.sqrt() / 1000.0
+  estimate.mean[value].is_near(mean, allowed)
+    and estimate.deviation(value).is_near(variance.sqrt(), allowed)
+}
+
+fn are(estimates: [Estimate], means: [F64], variances: [F64]) -> Bool {
+  estimates.size == means.size
+    and every step, estimate in estimates { has(estimate, means[step], variances[step]) }
+}
+
+// The gauge, and a sensor that never reads.
+fn tank(start_variance: F64 = 1e6) -> Model {
+  var model = gauge(start_variance)
+  model.sensors.push(Sensor { name: "volume", observation: [[20.0]], noise: [[1.0]] })
+  model
+}
+
+fn tank_record() -> List<Step> { steps("a", [5.0, none, 99.0, 5.7]) }
+
+test "a sensor with no readings gives the state in other units" {
+  found = smooth(tank(), tank_record(), signals_of: ["volume"])
+  volume = found.signals["volume"]
+  expect are(volume.smoothed, [101.0, 105.0, 109.0, 113.0], [3.71429, 12.8571, 12.8571, 3.71429])
+  expect are(volume.filtered, [100.0, 100.0, 100.0, 113.0], [4.0, 20.0, 36.0, 3.71429])
+  expect found.signals.keys() == ["volume"]
+  expect found.surprises["a"].map(each => each.verdict) == [:used, :rejected, :used]
+}
+
+expect smooth(tank(), tank_record(), each(Judge.all)).signals.is_empty()
+
+// The meter reads a level plus a swing, which changes its sign at each step.
+fn metered(start_variance: F64) -> Model {
+  Model {
+    start: Estimate { mean: [0.0, 0.0], covariance: diagonal([start_variance, start_variance]) },
+    motion: Motion { transition: diagonal([1.0, -1.0]), noise: diagonal([0.1, 0.0]) },
+    sensors: [Sensor { name: "meter", observation: [[1.0, 1.0]], noise: [[0.25]] }],
+  }
+}
+
+test "the gaps of a sensor that sees a mix of components are filled" {
+  record = steps("meter", [12.0, 8.0, none, 8.4, 12.6, none])
+  meter = smooth(metered(100.0), record, signals_of: ["meter"]).signals["meter"]
+  expect are(
+    meter.smoothed,
+    [12.1314, 8.09454, 12.2944, 8.29542, 12.4535, 8.35403],
+    [0.17568, 0.154552, 0.224909, 0.154605, 0.175807, 0.325758],
+  )
+
+  expect has(meter.filtered[2], 11.989, 0.449638)
+}
+
+test "a sensor has all its values, even where its reading lacks one" {
+  ones = diagonal([1.0, 1.0])
+  model = Model {
+    start: Estimate { mean: [10.0, 20.0], covariance: diagonal([4.0, 4.0]) },
+    motion: Motion { transition: ones, noise: ones },
+    sensors: [
+      Sensor { name: "total", observation: [[1.0, 1.0]], noise: [[1.0]] },
+      Sensor { name: "both", observation: [[1.0, 0.0], [1.0, -1.0]], noise: ones },
+    ],
+  }
+
+  partial = Step { readings: [Reading { sensor: "both", values: [13.0, none] }] }
+  found = smooth(model, steps("total", [33.0, none]) + [partial], signals_of: ["total", "both"])
+  (total, both) = (found.signals["total"], found.signals["both"])
+  expect are(total.smoothed, [32.8085, 33.1277, 33.4468], [0.851064, 2.48936, 3.74468])
+  expect has(both.smoothed[0], 12.0426, 1.2766) and has(both.smoothed[0], -8.7234, 4.93617, 1)
+  expect has(both.filtered[0], 11.3333, 2.22222) and has(both.filtered[0], -10.0, 8.0, 1)
+
+  (i, j) = each((0, 1), (1, 0))
+  expect both.smoothed[0].covariance[i][j].is_near(2.29787, 0.001)
+  expect both.filtered[0].covariance[i][j].is_near(4.0, 0.001)
+  for last in [both.smoothed[2], both.filtered[2]] {
+    expect last.mean[0].is_near(12.6809, 0.0005) and last.mean[1].is_near(-8.08511, 0.0005)
+  }
+}
+
+test "a signal follows the verdicts of the whole record" {
+  record = steps("a", [99.0, 5.0, 5.1, 5.2])
+  found = smooth(gauge(1e6), record, :whole_record, signals_of: ["a"])
+  signal = found.signals["a"]
+  expect are(
+    signal.smoothed,
+    [5.02, 5.02, 5.1, 5.18],
+    [0.0482857, 0.00828571, 0.00714286, 0.00828571],
+  )
+
+  expect are(signal.filtered, [0.0, 5.0, 5.08333, 5.18], [1e6, 0.01, 0.00833333, 0.00828571])
+  expect found.surprises["a"][0].verdict == :rejected
+  expect found.surprises == smooth(gauge(1e6), record, :whole_record).surprises
+}
+
+test "a name that is given twice counts once" {
+  expect smooth(tank(), tank_record(), signals_of: ["volume", "volume"])
+    == smooth(tank(), tank_record(), signals_of: ["volume"])
+}
+
+test "a name that isn't a sensor's is invalid, even if the record is empty" {
+  (record, judge) = (each(tank_record(), []), each(Judge.all))
+  expect smooth(tank(), record, judge, ["flow"]) fails Invalid {
+    field: "signals_of[0]",
+    fault: :unknown_sensor("flow"),
+  }
+
+  _ = smooth(tank(), record, judge, ["volume", "flow"]) catch e {
+    expect "{e}" == "signals_of[1] is \"flow\", which isn't one of the model's sensors"
+    return
+  }
+
+  panic("it was accepted")
+}
+
+test "an empty record gives a named sensor no estimates" {
+  volume = smooth(tank(), [], each(Judge.all), ["volume"]).signals["volume"]
+  expect volume.smoothed.is_empty() and volume.filtered.is_empty()
+}
+
+test "a sensor with no values has an empty estimate at each step" {
+  var model = tank()
+  model.sensors.push(Sensor { name: "blind", observation: [], noise: [] })
+  blind = smooth(model, tank_record(), signals_of: ["blind"]).signals["blind"]
+  expect blind.smoothed == List.filled(4, Estimate { mean: [], covariance: [] })
+  expect blind.filtered == blind.smoothed
+}
+
+test "a signal that outgrows an F64 is an overflow, but only if it's asked for" {
+  var model = tank()
+  model.sensors[1] = Sensor { name: "volume", observation: [[1e150]], noise: [[1e300]] }
+  model.motion.transition = [[1000.0]]
+  record = List.filled(3, Step {})
+  expect smooth(model, record, signals_of: ["a"]) succeeds
+  expect smooth(model, record, signals_of: ["volume"]) fails Overflow { step: 1 }
+}
+
+// The state's covariance has ±5e29 in every cell, so multiplying it out would give a variance of 0.
+test "a sum that has been read is known, however vague its parts are" {
+  model = metered(each(1e18, 1e30, 1e100))
+  meter = smooth(model, steps("meter", [12.0]), each(Judge.all), ["meter"]).signals["meter"]
+  expect are(meter.filtered, [12.0], [0.25]) and are(meter.smoothed, [12.0], [0.25])
+}
