@@ -1,7 +1,7 @@
 // A slow, plain version of the package, which shares none of its arithmetic. It has no passes and
 // no roots. It keeps one Gaussian over the states of all the steps, and conditions that on each
 // reading by the textbook formula, with so many digits that rounding plays no part.
-import kalman { Estimate, Model, Motion, Reading, Rows, Sensor, Step }
+import kalman { Estimate, Model, Motion, Reading, Rows, Sensor, Signal, Step }
 import math { pi }
 import ./exact { Exact }
 
@@ -70,9 +70,9 @@ data Update { pull: List<Exact>, information: Table, kept: Table }
 // state, and then smooths by the Bryson-Frazier formulas, which invert no state's covariance.
 pub fn solve_long(model: Model, record: [Step]) -> Answer { solution_of(model, record).answer }
 
-// `states` are the smoothed ones, with all their digits. `square` is the squared Mahalanobis
-// distance of all the used readings together.
-data Solution { answer: Answer, states: List<Joint>, square: F64 }
+// `states` are the smoothed ones and `filtered` the others, with all their digits. `square` is the
+// squared Mahalanobis distance of all the used readings together.
+data Solution { answer: Answer, states: List<Joint>, filtered: List<Joint>, square: F64 }
 
 fn solution_of(model: Model, record: [Step]) -> Solution {
   size = model.start.mean.size
@@ -81,7 +81,7 @@ fn solution_of(model: Model, record: [Step]) -> Solution {
     covariance: exact_rows(model.start.covariance),
   }
 
-  var filtered = List<Estimate>(), misses = List<Miss>(), events = List<Event>(), square = 0.0
+  var filtered = List<Joint>(), misses = List<Miss>(), events = List<Event>(), square = 0.0
   for index, step in record {
     if index > 0 or step.motion is not none {
       motion = step.motion else model.motion
@@ -104,33 +104,72 @@ fn solution_of(model: Model, record: [Step]) -> Solution {
     }
 
     events.push(:ended(state))
-    filtered.push(rounded(state))
+    filtered.push(state)
   }
 
   states = in_hindsight(events, size)
   Solution {
-    answer: Answer { smoothed: states.map(each => rounded(each)), filtered, misses },
+    answer: Answer {
+      smoothed: states.map(each => rounded(each)),
+      filtered: filtered.map(each => rounded(each)),
+      misses,
+    },
     states,
+    filtered,
     square,
   }
+}
+
+// Given a verdict for each reading, solves the record with just the used ones.
+fn solution_given(model: Model, record: [Step], is_used: [Bool]) -> Solution {
+  var open = copy model, used = record.map(step => Step { ..step, readings: [] })
+  for edit sensor in open.sensors { sensor.reject_below = 0.0 }
+  for at, (index, reading) in places_of(record) {
+    if is_used[at] { used[index].readings.push(reading) }
+  }
+
+  solution_of(open, used)
+}
+
+// Returns each reading, with the index of its step.
+fn places_of(record: [Step]) -> List<(Int, Reading)> {
+  var places = List<(Int, Reading)>()
+  for index, step in record {
+    for reading in step.readings { places.push((index, reading)) }
+  }
+
+  places
+}
+
+// Given a verdict for each reading, returns every sensor's observation times each state.
+pub fn signals(model: Model, record: [Step], is_used: [Bool]) -> Map<Text, Signal> {
+  Solution { states, filtered, .. } = solution_given(model, record, is_used)
+  Map.of(
+    model.sensors,
+    sensor => (
+      sensor.name,
+      Signal {
+        smoothed: states.map(state => seen_by(sensor, state)),
+        filtered: filtered.map(state => seen_by(sensor, state)),
+      },
+    ),
+  )
+}
+
+fn seen_by(sensor: Sensor, state: Joint) -> Estimate {
+  sight = exact_rows(sensor.observation)
+  rounded(Joint {
+    mean: applied(sight, state.mean),
+    covariance: around(state.covariance, transposed(sight)),
+  })
 }
 
 // Given a verdict for each reading, returns the estimates that the used ones give, with each
 // reading's miss from the other used ones, and then the misfit. All the values have to be finite.
 pub fn review(model: Model, record: [Step], is_used: [Bool]) -> (Answer, F64) {
-  var open = copy model, used = record.map(step => Step { ..step, readings: [] })
-  for edit sensor in open.sensors { sensor.reject_below = 0.0 }
-  var places = List<(Int, Reading)>()
-  for index, step in record {
-    for reading in step.readings {
-      if is_used[places.size] { used[index].readings.push(reading) }
-      places.push((index, reading))
-    }
-  }
-
-  Solution { answer, states, square } = solution_of(open, used)
+  Solution { answer, states, square, .. } = solution_given(model, record, is_used)
   var misses = List<Miss>(), misfit = square
-  for at, (index, reading) in places {
+  for at, (index, reading) in places_of(record) {
     sensor = sensor_of(model, reading)
     innovation = innovation_of(states[index], sensor, reading)
     if is_used[at] {

@@ -123,13 +123,16 @@ test "unrelated components move no estimate or residual, and change no verdict" 
 
   Sample { model, record } = drawn
   crowd = Crowd.drawn(edit rng, model.start.mean.size, others)
-  (found, alone) =
-    (smooth(crowd.model(model), crowd.record(record), judge), smooth(model, record, judge))
+  names = model.sensors.map(sensor => sensor.name)
+  found = smooth(crowd.model(model), crowd.record(record), judge, names)
+  alone = smooth(model, record, judge, names)
   expect worst_miss(crowd.own(found.filtered), alone.filtered) <= 1.0
   expect worst_miss(crowd.own(found.smoothed), alone.smoothed) <= 1.0
   for name, surprises in alone.surprises {
     expect found.surprises[name].map(each => each.verdict) == surprises.map(each => each.verdict)
     expect worst_surprise(found.surprises[name], surprises) <= 1.0
+    expect worst_miss(found.signals[name].filtered, alone.signals[name].filtered) <= 1.0
+    expect worst_miss(found.signals[name].smoothed, alone.signals[name].smoothed) <= 1.0
   }
 }
 

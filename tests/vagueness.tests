@@ -1,6 +1,7 @@
 // However little is known of the state, and however that came about, the answer is the right one.
-import kalman { Estimate, Model, Motion, Rows, Sensor, Step, diagonal, smooth }
+import kalman { Estimate, Judge, Model, Motion, Rows, Sensor, Step, diagonal, smooth }
 import random { Rng }
+import ./naming { check_signals }
 import ./reference { table_of }
 import ./samples { Sample, never_widens, random_threshold, sample, thinned }
 import ./scenes { fixed_point, moving_point, quarterly, read }
@@ -51,13 +52,28 @@ test "so are both kinds, when they're judged by the whole record" (
   power: Power,
 ) {
   set_time_limit(120s)
-  var rng = random.new(seed), drawn = vague_sample(seed, doubt, power)
-  if scene is some(chosen) {
-    drawn = everyday(edit rng, chosen)
-    add_doubt(edit rng, edit drawn, doubt, power)
-  }
+  Sample { model, record } = either_kind(seed, scene, doubt, power)
+  check_whole(model, record)
+}
 
-  check_whole(drawn.model, drawn.record)
+test "so are their sensors' signals" (
+  seed: u32,
+  scene: Scene?,
+  doubt: Doubt,
+  power: Power,
+  judge: Judge,
+) {
+  set_time_limit(120s)
+  Sample { model, record } = either_kind(seed, scene, doubt, power)
+  check_signals(model, record, judge)
+}
+
+// An everyday record if there's a scene, and otherwise a random one.
+fn either_kind(seed: u32, scene: Scene?, doubt: Doubt, power: Power) -> Sample {
+  chosen = scene else return vague_sample(seed, doubt, power)
+  var rng = random.new(seed), drawn = everyday(edit rng, chosen)
+  add_doubt(edit rng, edit drawn, doubt, power)
+  drawn
 }
 
 fn vague_sample(seed: u32, doubt: Doubt, power: Power) -> Sample {
