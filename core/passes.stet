@@ -274,7 +274,8 @@ pub fn settled(take smoothed: List<Estimate>, filtered: [Estimate], size: Size) 
 
 // Where hindsight adds next to nothing, the rounding of a long record can leave a variance just
 // above the filtered one. This scales such a component back, and keeps its correlations. It hides
-// no more than rounding, since `check_hindsight` refuses a larger excess.
+// no more than rounding, since `check_hindsight` refuses a larger excess, and a signal's deviations
+// have both been checked against their rounding.
 fn no_wider(take smoothed: Estimate, filtered: Estimate) -> Estimate {
   proved require has_size(smoothed, smoothed.mean.size), has_size(filtered, smoothed.mean.size)
   proved require has_no_negative_variance(smoothed), has_no_negative_variance(filtered)

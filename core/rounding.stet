@@ -184,6 +184,37 @@ pub fn Rounding.spares<T: Real>(self, filtered: Estimate, smoothed: Estimate) ->
   true
 }
 
+// Whether T has enough digits for a signal, filtered or smoothed, at this belief's step. It has the
+// rounding of all the components that it mixes, and can be far sharper than any of them.
+pub fn Rounding.spares_signal<T: Real>(
+  self,
+  belief: Belief<T>,
+  observation: Matrix<T>,
+  signal: Gaussian<T>,
+) -> Bool {
+  require belief.state.mean.size == @size(), observation.width == @size()
+  require signal.mean.size == observation.height
+
+  for row, mean in signal.mean {
+    var error = 0.0, finest = F64.infinity()
+    for i, component in @components {
+      weight = observation.at(row, i).float().abs()
+      if weight == 0.0 { continue }
+      size = component.total_deviation
+        + 10.0 * (belief.state.mean[i].float().abs() + belief.state.deviation(i))
+      drift = magnitude([belief.drift.errors[i], belief.drift.predicted[i]])
+      error += weight * (T.epsilon * size + drift)
+      finest = min(finest, weight * @finest)
+    }
+
+    if not (error <= tolerance * detail(mean.float(), signal.deviation(row), finest)) {
+      return false
+    }
+  }
+
+  true
+}
+
 // Returns a lower triangular root that has about this deviation, or more, in every direction.
 fn blurred<T: Real>(root: Matrix<T>, least: F64) -> Matrix<T> {
   require root.height == root.width

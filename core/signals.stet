@@ -3,15 +3,19 @@
 // That can't be multiplied out from the state's estimates. If a sensor has measured the sum of two
 // vague components, their covariance in F64s has lost the sum's variance to rounding. So it's
 // worked out from the roots, in a run of its own that has no say in the state's.
-import ../kalman { Digits, Estimate, Invalid, Model, Signal, Step, Surprise, with_enough_digits }
-import ./belief { Gaussian }
+import ../kalman {
+  Digits, Estimate, Invalid, Model, PrecisionLost, Signal, Step, Surprise, with_enough_digits,
+}
+import ./belief { Belief, Gaussian }
 import ./checked { check_model }
 import ./long { Long }
+import ./matrix { Matrix }
 import ./pair { Pair }
 import ./passes {
   Filtered, backward, check_drift, check_hindsight, estimates_of, finite, forward, settled,
 }
 import ./real { Real }
+import ./rounding { Rounding }
 import ./whole_record { used_only, with_open_gates }
 
 pub fn check_names(model: Model, names: [Str]) {
@@ -56,15 +60,30 @@ fn signals_in<T: Real>(model: Model, record: [Step], names: [Str]) -> Map<Text, 
   var signals = Map<Text, Signal>()
   for name in names {
     if signals.has(name) { continue }
-    observation = checked.sensors[name].observation
-    var smoothed = List<Estimate>(), filtered = List<Estimate>()
-    for step, belief in beliefs {
-      filtered.push(finite(belief.state.seen_by(observation).estimate(), step))
-      smoothed.push(states[step].seen_by(observation).estimate())
-    }
-
-    signals[name] = Signal { smoothed: settled(smoothed, filtered, observation.height), filtered }
+    signals[name] = signal_of(checked.sensors[name].observation, beliefs, states, rounding)
   }
 
   signals
+}
+
+// It fails with PrecisionLost at the first step for which T has too few digits.
+fn signal_of<T: Real>(
+  observation: Matrix<T>,
+  beliefs: [Belief<T>],
+  states: [Gaussian<T>],
+  rounding: Rounding,
+) -> Signal {
+  var smoothed = List<Estimate>(), filtered = List<Estimate>()
+  for step, belief in beliefs {
+    (before, after) = (belief.state.seen_by(observation), states[step].seen_by(observation))
+    if not rounding.spares_signal(belief, observation, before)
+        or not rounding.spares_signal(belief, observation, after) {
+      fail PrecisionLost { step }
+    }
+
+    filtered.push(finite(before.estimate(), step))
+    smoothed.push(after.estimate())
+  }
+
+  Signal { smoothed: settled(smoothed, filtered, observation.height), filtered }
 }
