@@ -35,6 +35,7 @@ pub type Rounding {
   finest: F64,
   // The most that a root has been rounded by, in epsilons of the detail that it had to keep.
   blur: F64 = 0.0,
+  peak_strain: F64 = 0.0,
 }
 
 data Component {
@@ -100,6 +101,7 @@ pub fn Rounding.add_step<T: Real>(edit self, motion: Motion<T>, belief: Belief<T
     component.deviation = belief.state.deviation(i)
   }
 
+  @peak_strain = max(@peak_strain, belief.strain)
   @add_blur(belief.state.root)
 }
 
@@ -195,19 +197,24 @@ pub fn Rounding.spares_signal<T: Real>(
   require belief.state.mean.size == @size(), observation.width == @size()
   require signal.mean.size == observation.height
 
+  // A wild reading multiplies the errors in the root, and a run of them adds those up.
+  if not is_negligible<T>(@blur, 1.0 / @peak_strain) { return false }
   for row, mean in signal.mean {
-    var error = 0.0, finest = F64.infinity()
+    var root_error = 0.0, mean_error = 0.0, finest = F64.infinity()
     for i, component in @components {
       weight = observation.at(row, i).float().abs()
       if weight == 0.0 { continue }
-      size = component.total_deviation
-        + 10.0 * (belief.state.mean[i].float().abs() + belief.state.deviation(i))
+      size = component.total_deviation + component.peak_deviation * (usual_strain + @peak_strain)
       drift = magnitude([belief.drift.errors[i], belief.drift.predicted[i]])
-      error += weight * (T.epsilon * size + drift)
+      root_error += weight * (T.epsilon * size)
+      mean_error += weight * (T.epsilon * 10.0 * belief.state.mean[i].float().abs() + drift)
       finest = min(finest, weight * @finest)
     }
 
-    if not (error <= tolerance * detail(mean.float(), signal.deviation(row), finest)) {
+    // The mean can't be right past its last digits, but that's no excuse for the deviation.
+    deviation = signal.deviation(row)
+    if not (root_error <= tolerance * detail(0.0, deviation, finest))
+        or not (mean_error <= tolerance * detail(mean.float(), deviation, finest)) {
       return false
     }
   }

@@ -1,7 +1,7 @@
 // Holds the hardest records that 16 digits are trusted with against 31. For a longer search, with
-// every twist, judge and edge, give it the first seed, the number of seeds and the longest record.
-import ../kalman { Judge }
-import ../tests/edge_search { Twist, search }
+// every twist, subject and edge, give it the first seed, the number of seeds and the longest
+// record.
+import ../tests/edge_search { Subject, Twist, search }
 
 // A longer search found these. Each is wrong in F64s if one of Rounding's checks is left out.
 const hard_seeds = [5602]
@@ -10,9 +10,9 @@ fn main() {
   numbers = Env.args().map(arg => arg.to_int() else panic("not a number"))
   if numbers is [first, count, longest] {
     for twist in Twist.all {
-      for judge in Judge.all {
-        search(:f64, :pair, twist, List.filled_by(count, i => first + i), longest, judge)
-        search(:pair, :long, twist, List.filled_by(count / 20, i => first + i), longest, judge)
+      for subject in Subject.all {
+        search(:f64, :pair, twist, List.filled_by(count, i => first + i), longest, subject)
+        search(:pair, :long, twist, List.filled_by(count / 20, i => first + i), longest, subject)
       }
     }
 

@@ -1,12 +1,16 @@
 // Finds the hardest version of each drawn record that a type of number is trusted with, and holds
 // its answer against the next type's. That's where a hopeful estimate of rounding shows.
 import random
+import ../core/signals { signals_with }
 import ../core/whole_record { find_with }
-import ../kalman { Digits, Judge, PrecisionLost, Reconstruction, smooth_with }
+import ../kalman { Digits, PrecisionLost, Reconstruction, smooth_with }
 import ./voyages { Hardship, Voyage, voyage, worst_miss, worst_surprise }
 
 // What is done to a record once it's drawn.
 pub type Twist = plain | silenced | glitched | lone_reading
+
+// What is worked out: the state, by either judge, or every sensor's signal.
+pub type Subject = earlier_steps | whole_record | signals
 
 pub fn search(
   digits: Digits,
@@ -14,17 +18,22 @@ pub fn search(
   twist: Twist,
   seeds: [Int],
   longest: Int,
-  judge: Judge = :earlier_steps,
+  subject: Subject = :earlier_steps,
 ) {
   var misses = List<F64>()
   for seed in seeds {
-    drawn = at_edge(digits, twist, seed, longest, judge) else continue
-    (found, wanted) = (answer(digits, drawn, judge), answer(finer, drawn, judge))
+    drawn = at_edge(digits, twist, seed, longest, subject) else continue
+    (found, wanted) = (answer(digits, drawn, subject), answer(finer, drawn, subject))
     var miss =
       max(worst_miss(found.filtered, wanted.filtered), worst_miss(found.smoothed, wanted.smoothed))
 
     for name, surprises in wanted.surprises {
       miss = max(miss, worst_surprise(found.surprises[name], surprises))
+    }
+
+    for name, signal in wanted.signals {
+      miss = max(miss, worst_miss(found.signals[name].filtered, signal.filtered))
+      miss = max(miss, worst_miss(found.signals[name].smoothed, signal.smoothed))
     }
 
     if not (miss <= 1.0) {
@@ -37,11 +46,14 @@ pub fn search(
   Console.print("{misses.size} of {seeds.size} {twist} records had an edge")
   Console.print("the worst error was {misses.max() else 0.0} of what's allowed")
   if not misses.all(miss => miss <= 1.0) { panic("an answer was wrong, with no failure") }
-  if misses.size < seeds.size * 3 / 4 { panic("too many easy records were sent on to more digits") }
+
+  // One mix in six is known exactly, and it takes 31 digits to show that.
+  needed = if subject == :signals { seeds.size * 2 / 3 } else { seeds.size * 3 / 4 }
+  if misses.size < needed { panic("too many easy records were sent on to more digits") }
 }
 
 // Returns none if even the easiest version needs more digits.
-fn at_edge(digits: Digits, twist: Twist, seed: Int, longest: Int, judge: Judge) -> Voyage? {
+fn at_edge(digits: Digits, twist: Twist, seed: Int, longest: Int, subject: Subject) -> Voyage? {
   var rng = random.stream(seed, 1)
   length = (10.0 * (F64(longest) / 10.0).pow(rng.float().sqrt())).to_int_clamped(1, longest)
   (vagueness, distance) = match rng.below(4) {
@@ -53,8 +65,13 @@ fn at_edge(digits: Digits, twist: Twist, seed: Int, longest: Int, judge: Judge) 
   var hardest: Voyage? = none, low = 0.0, high = 1.0, share = 0.0
   for _ in 0..9 {
     hardship = Hardship { vagueness: share * vagueness, distance: share * distance }
-    drawn = twisted(voyage(seed, length, hardship), twist, seed, share)
-    if is_trusted(digits, drawn, judge) {
+    var drawn = twisted(voyage(seed, length, hardship), twist, seed, share)
+    if subject == :signals {
+      var mixer = random.stream(seed, 3)
+      drawn.add_hidden_mix(edit mixer)
+    }
+
+    if is_trusted(digits, drawn, subject) {
       (hardest, low) = (drawn, share)
     } else {
       if hardest is none { break }
@@ -83,19 +100,23 @@ fn twisted(take drawn: Voyage, twist: Twist, seed: Int, share: F64) -> Voyage {
   drawn
 }
 
-fn is_trusted(digits: Digits, drawn: Voyage, judge: Judge) -> Bool {
-  _ = answer(digits, drawn, judge) catch PrecisionLost(_) { return false }
+fn is_trusted(digits: Digits, drawn: Voyage, subject: Subject) -> Bool {
+  _ = answer(digits, drawn, subject) catch PrecisionLost(_) { return false }
   true
 }
 
-fn answer(digits: Digits, drawn: Voyage, judge: Judge) -> Reconstruction {
+fn answer(digits: Digits, drawn: Voyage, subject: Subject) -> Reconstruction {
   Voyage { model, record } = drawn
-  match judge {
+  match subject {
     :earlier_steps => smooth_with(digits, model, record)
     :whole_record => {
       // A voyage's gates are open, so there's nothing to guess.
       all = List.filled(record.sum(step => step.readings.size), true)
       find_with(digits, model, record, :settle(all)).run
+    }
+    :signals => {
+      signals = signals_with(digits, model, record, model.sensors.map(sensor => sensor.name))
+      Reconstruction { smoothed: [], filtered: [], surprises: Map(), signals }
     }
   }
 }

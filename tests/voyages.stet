@@ -45,6 +45,34 @@ pub fn Voyage.add_lone_reading(edit self, edit rng: Rng) {
   @model.sensors.push(sensor)
 }
 
+// Adds a multiple of one component to another, so that what was a component is now a mix of two,
+// which may be far sharper than either. A coarse sensor that never reads stands for it.
+pub fn Voyage.add_hidden_mix(edit self, edit rng: Rng) {
+  size = @model.start.mean.size
+  (mixed, added) = (rng.below(size), rng.below(size))
+  var there = diagonal(List.filled(size, 1.0)), back = copy there
+  if mixed != added {
+    there[mixed][added] = weight(edit rng)
+    back[mixed][added] = -there[mixed][added]
+  }
+
+  Model { start, motion, .. } = @model
+  @model.start = Estimate {
+    mean: there.map(row => dot(row, start.mean)),
+    covariance: dots(there, dots(there, start.covariance)),
+  }
+
+  undone = transposed(back)
+  @model.motion = Motion {
+    transition: dots(there, dots(undone, motion.transition)),
+    noise: dots(there, dots(there, motion.noise)),
+    offset: motion.offset.map(pushes => there.map(row => dot(row, pushes))),
+  }
+
+  for edit sensor in @model.sensors { sensor.observation = dots(sensor.observation, undone) }
+  @model.sensors.push(Sensor { name: "mix", observation: [back[mixed]], noise: [[1e100]] })
+}
+
 // Throws some of the values off, each by about this much.
 pub fn Voyage.add_glitches(edit self, edit rng: Rng, size: F64) {
   rate = slow_rate(edit rng, @record.size)
@@ -148,6 +176,11 @@ fn one_of(edit rng: Rng, choices: [F64]) -> F64 { choices[rng.below(choices.size
 fn dot(left: [F64], right: [F64]) -> F64 {
   List.filled_by(left.size, i => left[i] * right[i]).sum()
 }
+
+// Returns the first matrix times the second's transpose.
+fn dots(left: Rows, right: Rows) -> Rows { left.map(row => right.map(other => dot(row, other))) }
+
+fn transposed(rows: Rows) -> Rows { List.filled_by(rows.size, i => rows.map(row => row[i])) }
 
 // Returns the largest error in a mean or a deviation, as a share of what README.md allows: a
 // thousandth of the true deviation, or else the mean's last digits. A deviation that has decayed
