@@ -10,7 +10,7 @@ import ./core/passes {
   Filtered, backward, check_drift, check_hindsight, estimates_of, forward, settled,
 }
 import ./core/real { Real }
-import ./core/signals { check_names, find_signals }
+import ./core/signals { are_from_used_readings, check_names, find_signals }
 import ./core/well_formed { are_known, is_about_covariance, is_sound_input }
 import ./core/whole_record { is_from_used_readings, reconsider }
 
@@ -177,6 +177,30 @@ pub fn smooth(
     }
   }
 
+  // A sensor has a signal just if it's named.
+  claim if succeeds {
+    every name: Text { result.signals.has(name) == signals_of.has(name) }
+  }
+
+  // Each signal has all that's claimed above of the state's estimates, in its sensor's size.
+  claim if succeeds {
+    every sensor in model.sensors {
+      if result.signals.get(sensor.name) is some(signal) {
+        is_signal(signal, record.size, sensor.observation.size)
+      }
+    }
+  }
+
+  // The signals are those of a run that's given only the used readings, with every gate open.
+  claim if succeeds and not signals_of.is_empty() {
+    are_from_used_readings(result.signals, model, record, result.surprises, signals_of)
+  }
+
+  // The names have no say in anything else.
+  claim if succeeds {
+    reconstruct(model, record, judge_by) returns run and is_same_but_for_signals(result, run)
+  }
+
   check_names(model, signals_of)
   var run = reconstruct(model, record, judge_by)
   if not signals_of.is_empty() {
@@ -315,6 +339,16 @@ internal spec fn is_narrower(estimate: Estimate, other: Estimate) -> Bool {
 internal spec fn all_narrower(estimates: [Estimate], others: [Estimate]) -> Bool {
   estimates.size == others.size
     and every step, estimate in estimates { is_narrower(estimate, others[step]) }
+}
+
+internal spec fn is_signal(signal: Signal, step_count: Int, size: Int) -> Bool {
+  signal.smoothed.size == step_count
+    and signal.filtered.size == step_count
+    and all_finite(signal.smoothed)
+    and all_finite(signal.filtered)
+    and all_sized(signal.smoothed, size)
+    and all_sized(signal.filtered, size)
+    and all_narrower(signal.smoothed, signal.filtered)
 }
 
 internal spec fn is_same_but_for_signals(run: Reconstruction, other: Reconstruction) -> Bool {

@@ -1,5 +1,5 @@
 // Which readings reach the estimates: the used ones do, and a rejected one has the same effect as a
-// missing one.
+// missing one. Naming a sensor has no effect on them.
 
 // This covers the whole package, through the imports below. In kalman.stet, it would have each
 // user's `stet add` prove the guards and their claims again, which takes minutes.
@@ -14,7 +14,23 @@ import ./core/real { Real }
 import ./core/replay {
   absorbed, are_reported, belief_after, estimated, expected, judged, prediction,
 }
-import ./kalman { Digits, Reading, Reconstruction, Step, Surprise, smooth_with, surprise_of }
+import ./kalman {
+  Digits, Judge, Reading, Reconstruction, Step, Surprise, is_same_but_for_signals, smooth,
+  smooth_with, surprise_of,
+}
+
+// A call that names sensors has the verdicts and the state's estimates of one that names none.
+pub proof fn naming_changes_nothing_else(
+  model: kalman.Model,
+  record: [Step],
+  judge_by: Judge,
+  names: [Str],
+) {
+  claim if smooth(model, record, judge_by, names) returns named
+      and smooth(model, record, judge_by) returns plain {
+    is_same_but_for_signals(named, plain)
+  }
+}
 
 // The filtered estimates and the surprises that are returned are those of core/replay.stet.
 pub proof fn used_readings_are_used(digits: Digits, model: kalman.Model, record: [Step]) {

@@ -50,6 +50,13 @@ pub fn check_model<T: Real>(model: kalman.Model) -> Model<T> fails Invalid {
     every sensor in model.sensors { result.has_threshold(sensor.name, sensor.reject_below) }
   }
 
+  claim if succeeds {
+    every sensor in model.sensors {
+      result.sensors.get(sensor.name) is some(checked)
+        and checked.observation.height == sensor.observation.size
+    }
+  }
+
   size = model.start.mean.size
   check_vector(model.start.mean, size, "model.start.mean")
   start_root = check_covariance<T>(model.start.covariance, size, "model.start.covariance")

@@ -278,7 +278,7 @@ spec fn are_judged(model: Model, record: [Step], surprises: Map<Text, List<Surpr
   }
 }
 
-spec fn has_each_reading(record: [Step], surprises: Map<Text, List<Surprise>>) -> Bool {
+pub spec fn has_each_reading(record: [Step], surprises: Map<Text, List<Surprise>>) -> Bool {
   (every step in record {
     every reading in step.readings { surprises.has(reading.sensor) }
   })
@@ -299,7 +299,7 @@ pub spec fn is_from_used_readings(model: Model, record: [Step], run: Reconstruct
 }
 
 // Whether it's the same model, but for thresholds of 0.
-spec fn is_open(open: Model, model: Model) -> Bool {
+pub spec fn is_open(open: Model, model: Model) -> Bool {
   identical(open.start, model.start)
     and identical(open.motion, model.motion)
     and open.sensors.size == model.sensors.size
@@ -309,7 +309,11 @@ spec fn is_open(open: Model, model: Model) -> Bool {
 }
 
 // Whether these are the record's steps, with just the readings that are marked used.
-spec fn is_used_part(steps: [Step], record: [Step], surprises: Map<Text, List<Surprise>>) -> Bool {
+pub spec fn is_used_part(
+  steps: [Step],
+  record: [Step],
+  surprises: Map<Text, List<Surprise>>,
+) -> Bool {
   steps.size == record.size
     and every index, step in steps { is_used_step(step, record, surprises, index) }
 }
