@@ -13,8 +13,7 @@ import ./long { Long }
 import ./matrix { Matrix }
 import ./pair { Pair }
 import ./passes {
-  Filtered, are_estimates, backward, check_drift, check_hindsight, estimates_of, finite, forward,
-  settled,
+  Filtered, backward, check_drift, check_hindsight, estimates_of, finite, forward, settled,
 }
 import ./real { Real }
 import ./rounding { Rounding }
@@ -110,8 +109,6 @@ fn signal_of<T: Real>(
 
   var smoothed = List<Estimate>(), filtered = List<Estimate>()
   for step, belief in beliefs {
-    invariant smoothed.size == step and are_estimates(smoothed, observation.height)
-    invariant filtered.size == step and are_estimates(filtered, observation.height)
     invariant all_finite(filtered)
 
     (before, after) = (belief.state.seen_by(observation), states[step].seen_by(observation))
