@@ -56,6 +56,28 @@ fn insist(holds: Bool, rule: Str) {
 fn main() {
   (positions, record) = simulate_run()
   for start_variance in [1e12, 1e30] { check_run(start_variance, positions, record) }
+  check_signal(positions, record)
+}
+
+// The radar's first value is the position.
+fn check_signal(positions: [F64], record: [Step]) {
+  started = Clock.monotonic()
+  radar = smooth(tracker(1e12), record, signals_of: ["radar"]).signals["radar"]
+  Console.print("with the radar's signal, they took {Clock.monotonic() - started}")
+  for estimates in [radar.smoothed, radar.filtered] {
+    insist(estimates.size == step_count, "each step has a signal")
+    insist(error_ratio(estimates, positions).is_near(1.0, 0.03), "its variance is the real one")
+  }
+}
+
+// Returns the mean of the position's squared error over its stated variance.
+fn error_ratio(estimates: [Estimate], positions: [F64]) -> F64 {
+  var squared_errors = 0.0
+  for step, estimate in estimates {
+    squared_errors += (estimate.mean[0] - positions[step]).powi(2) / estimate.variance(0)
+  }
+
+  squared_errors / F64(step_count)
 }
 
 fn check_run(start_variance: F64, positions: [F64], record: [Step]) {
@@ -66,16 +88,13 @@ fn check_run(start_variance: F64, positions: [F64], record: [Step]) {
   )
 
   insist(found.smoothed.size == step_count, "each step has an estimate")
-  var squared_errors = 0.0
   for step, estimate in found.smoothed {
     for i in 0..2 {
       insist(estimate.variance(i) <= found.filtered[step].variance(i), "no variance grows")
     }
-
-    squared_errors += (estimate.mean[0] - positions[step]).powi(2) / estimate.variance(0)
   }
 
-  ratio = squared_errors / F64(step_count)
+  ratio = error_ratio(found.smoothed, positions)
   Console.print("the squared error is {ratio} times the stated variance")
   insist(ratio.is_near(1.0, 0.03), "the stated variance is the real one")
 
