@@ -12,7 +12,7 @@ import ./core/passes {
 import ./core/real { Real }
 import ./core/signals { are_from_used_readings, check_names, find_signals }
 import ./core/well_formed { are_known, is_about_covariance, is_sound_input }
-import ./core/whole_record { is_from_used_readings, reconsider }
+import ./core/whole_record { has_each_reading, is_from_used_readings, reconsider }
 
 // A matrix, written as a list of its rows.
 pub type Rows = List<List<F64>>
@@ -201,6 +201,12 @@ pub fn smooth(
     reconstruct(model, record, judge_by) returns run and is_same_but_for_signals(result, run)
   }
 
+  answer(model, record, judge_by, signals_of)
+}
+
+// If this were the body of `smooth`, a caller couldn't prove the package's guards again, as
+// slow/strict_caller.sh does.
+fn answer(model: Model, record: [Step], judge_by: Judge, signals_of: [Str]) -> Reconstruction {
   check_names(model, signals_of)
   var run = reconstruct(model, record, judge_by)
   if not signals_of.is_empty() {
@@ -212,6 +218,8 @@ pub fn smooth(
 
 // Returns the verdicts and the state's estimates, with no signals.
 fn reconstruct(model: Model, record: [Step], judge_by: Judge) -> Reconstruction {
+  claim if succeeds { has_each_reading(record, result.surprises) }
+
   if judge_by == :whole_record { return reconsider(model, record) }
   with_enough_digits(digits => smooth_with(digits, model, record))
 }
