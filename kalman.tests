@@ -1,3 +1,4 @@
+import ./core/signals { signals_with }
 import ./tests/scenes { fixed_point, moving_point, quarterly, read }
 
 // A level that drifts at random, and a gauge that reads it. Every variance is 1.
@@ -138,7 +139,10 @@ test "a modest start stays in F64s, and one of 1e30 in Pairs, which keeps both q
   var model = each(fixed_point(0.3, 0.7), moving_point(0.6, 0.8), quarterly())
   step = Step { readings: model.sensors.map(sensor => read(sensor.name, 4.0)) }
   record = List.filled(2000, step)
+  names = model.sensors.map(sensor => sensor.name)
   expect smooth_in<Pair>(model, record) succeeds
+  expect signals_with(:pair, model, record, names) succeeds
   model.start.covariance = diagonal(model.start.mean.map(_ => 1e12))
   expect smooth_in<F64>(model, record) succeeds
+  expect signals_with(:f64, model, record, names) succeeds
 }

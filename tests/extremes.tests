@@ -41,7 +41,8 @@ test "with a vague start and no motion noise, smoothing fits a straight line" {
 test "a state that decays through the subnormal numbers to zero leaves its past as it was" {
   var model = coasting(1.0, 1.0)
   model.motion.transition = [[0.3, 0.2], [-0.1, 0.4]]
-  found = smooth(model, List.filled(1000, Step {}))
+  found = smooth(model, List.filled(1000, Step {}), signals_of: ["tape"])
+  expect found.signals["tape"].smoothed[999].variance(0) == 0.0
   expect found.smoothed[999].variance(0) == 0.0
   expect found.smoothed[0].variance(0).is_near(1.0, 1e-12)
   expect found.smoothed[0].variance(1).is_near(1.0, 1e-12)

@@ -1,6 +1,7 @@
 // Rounding mustn't build up, however long the record is.
-import kalman { Estimate, Model, Motion, Reading, Sensor, Step, diagonal, smooth }
+import kalman { Estimate, Judge, Model, Motion, Reading, Sensor, Step, diagonal, smooth }
 import random
+import ./naming { check_signals }
 import ./reference
 import ./samples { Sample, are_close, never_widens, random_threshold, sample }
 import ./scenes { moving_point, read }
@@ -41,6 +42,25 @@ test "so are those of up to 40, when they're judged by the whole record" (
   if rng.chance(0.3) { drawn.add_lone_reading(edit rng) }
   for edit sensor in drawn.model.sensors { sensor.reject_below = random_threshold(edit rng) }
   check_whole(drawn.model, drawn.record)
+}
+
+test "so are their signals, with one for a sum or a difference that is never read" (
+  seed: u32,
+  vagueness: Vagueness,
+  judge: Judge,
+) {
+  set_time_limit(120s)
+  var rng = random.stream(seed, 1)
+  var drawn =
+    voyage(seed, rng.between(10, 40), Hardship { vagueness: F64(vagueness), distance: 0.0 })
+  for edit sensor in drawn.model.sensors { sensor.reject_below = random_threshold(edit rng) }
+  drawn.model.sensors.push(Sensor {
+    name: "mix",
+    observation: [drawn.model.start.mean.map(_ => F64(rng.between(-1, 1)))],
+    noise: [[1e100]],
+  })
+
+  check_signals(drawn.model, drawn.record, judge)
 }
 
 test "a mean that is far from zero doesn't drift when it's judged by the whole record" {
