@@ -2,7 +2,7 @@
 A Stet package that reconstructs a hidden state from a whole record of noisy, partly missing
 readings. You describe how the state moves, how each sensor sees it, and how noisy both are. It
 filters forward, sets aside readings that are too far from the prediction, and smooths backward. If
-you ask, it judges each reading by the whole record instead.
+you ask, it judges each reading by the whole record instead, or says what a sensor should have read.
 
 Add it with `stet add PATH_TO_THIS_FOLDER local/kalman`, which takes a few seconds. (That command
 also checks your own program, which on an empty cache can take half a minute more.) Then:
@@ -60,9 +60,10 @@ demo/main.stet has two sensors and a state of two numbers. kalman.stet documents
 - `surprises`: for each sensor's name, an entry for each reading, with its step, its verdict
   (`:used` or `:rejected`), its residuals, how many standard deviations off it was, and the chance
   of that.
+- `signals`: what each sensor that you name in `signals_of` should have read (see below).
 
 It fails with `Invalid`, which names the field, if a shape is wrong, a covariance is impossible or a
-reading names no sensor. The start's covariance and the motion's noise may be singular, but a
+name isn't a sensor's. The start's covariance and the motion's noise may be singular, but a
 sensor's noise must be positive definite. It fails with `Overflow` if an estimate outgrows an F64,
 and with `PrecisionLost` if the model is too extreme for an accurate answer (see below).
 
@@ -136,6 +137,57 @@ Its limits:
 - A sudden change that's far beyond the motion's noise still costs the readings around it, until the
   model can bridge the gap.
 
+## What a sensor should have read
+A sensor's *signal* is what it would read if it had no noise: its observation times the state. Name
+sensors in `signals_of` to get their series with the gaps filled and the wild values replaced.
+
+```stet
+import local/kalman { Estimate, Model, Motion, Reading, Sensor, Step, diagonal, smooth }
+
+fn metered(value: F64) -> Step { Step { readings: [Reading { sensor: "meter", values: [value] }] } }
+
+fn main() {
+  // The meter reads a level plus a swing, which changes its sign at each step.
+  model = Model {
+    start: Estimate { mean: [0.0, 0.0], covariance: diagonal([100.0, 100.0]) },
+    motion: Motion { transition: diagonal([1.0, -1.0]), noise: diagonal([0.1, 0.0]) },
+    sensors: [Sensor { name: "meter", observation: [[1.0, 1.0]], noise: [[0.25]] }],
+  }
+
+  // It's silent at steps 2 and 5.
+  record = [metered(12.0), metered(8.0), Step {}, metered(8.4), metered(12.6), Step {}]
+  run = smooth(model, record, signals_of: ["meter"])
+  for step, meter in run.signals["meter"].smoothed {
+    Console.print("step {step}: {meter.mean[0].to_fixed(2)} ± {meter.deviation(0).to_fixed(2)}")
+  }
+}
+```
+```text
+step 0: 12.13 ± 0.42
+step 1: 8.09 ± 0.39
+step 2: 12.29 ± 0.47
+step 3: 8.30 ± 0.39
+step 4: 12.45 ± 0.42
+step 5: 8.35 ± 0.57
+```
+
+- A signal has a `smoothed` and a `filtered` estimate for each step, with a mean for each of the
+  sensor's values and a square covariance. That's so whether the sensor was silent there, or its
+  reading was used, rejected or partly missing. The sensor's own noise isn't added.
+- For a total, a difference or other units, add a sensor that has no readings, and name it. Any
+  valid noise will do, such as 1.
+- Signals follow the call's verdicts, with either judge. Naming a sensor changes no verdict and no
+  estimate of the state.
+- A name that's given twice counts once, and one that isn't a sensor's is `Invalid`, even if the
+  record is empty. A sensor that isn't named has no entry in `signals`.
+
+The promises on precision below hold of signals too. They wouldn't if you multiplied out the state's
+estimates yourself, since the variance of a well-measured sum of vague components is lost in F64s.
+So signals take a run of their own, which they all share. **With the default judge, that makes a
+call about 2.5 times as long:** the million steps below take about 8 seconds and 1.9 GB with one
+signal. A signal that's known exactly, or is far sharper than its components, needs the next row of
+digits sooner. If one outgrows an F64 or the last row, the whole call fails.
+
 ## Precision and speed
 Each mean and residual is meant to be within a thousandth of its true deviation, and each deviation
 within a thousandth of its true value, however vague the start is, and however long the record. Both
@@ -207,7 +259,8 @@ Of every call of `smooth`, with either judge:
 - No index, shape or integer inside the package can make it panic. It can run out of memory, and
   core/long.stet assumes one thing, that 128 bits fit in an F64.
 - Input gets no answer if it has a wrong shape, a NaN or an infinity outside a reading, a threshold
-  that isn't from 0 to 1, two sensors of one name, or a reading that fits no sensor.
+  that isn't from 0 to 1, two sensors of one name, a reading that fits no sensor, or a name in
+  `signals_of` that isn't a sensor's.
 - No other input is called `Invalid`, except for a covariance that's judged impossible. That
   judgment is only tested. Sound input can still fail with `Overflow` or `PrecisionLost`, and it's
   only tested that everyday input doesn't.
@@ -220,6 +273,13 @@ Whenever `smooth` returns a result:
 - No smoothed variance is above the filtered one, not even by rounding. That's checked on every
   call: an excess of up to 2 parts in 10^9 is taken off, and a larger one calls for more digits.
 - Each sensor has a record, with exactly one verdict for each of its readings, in order of step.
+- A sensor has a signal just if it's named. The first three points hold of each signal too, in its
+  sensor's size. There too, any excess of a smoothed variance is taken off on every call, once its
+  rounding has been checked.
+- Signals come from a run on just the readings that are marked used, with every threshold at 0. That
+  they're the observation times the state is only tested.
+- If the call also succeeds with no sensor named, its verdicts, surprises and estimates of the state
+  are the same, bit for bit.
 
 With the default judge:
 - Each reading is judged against the prediction from the earlier steps alone.
@@ -248,7 +308,13 @@ When judging by the whole record:
   test/edges.stet makes random records of up to 5,000 steps as hard as 16 digits are trusted with,
   and holds their estimates and residuals against 31. Other scripts do that for records that are
   silent until their last few readings, for records with glitches of any size, and for 31 digits
-  against 307, up to 1,000 steps.
+  against 307, up to 1,000 steps. A much longer search found two records, in several hundred
+  thousand, whose state is off by up to twice what's promised. In both, a threshold of 0 let in a
+  reading that was over a million deviations off.
+- Signals agree with the 450-digit version, with either judge, on random models, on vague starts up
+  to 1e100, and where a difference gets far sharper than its parts. test/signal_edges.stet searches
+  the edges of 16 and 31 digits. Leaving out rejected readings changes no signal by a bit, with the
+  default judge.
 - Over a million simulated steps, the stated variances and the rate of rejections are the real ones.
 - Possible covariances are accepted, whatever their rank and units, and even if each correlation is
   off by 1e-9. Impossible ones are refused.

@@ -21,7 +21,7 @@ block() {
 
 first_use() {
   stet add "$package" local/kalman
-  for example in 1 2; do
+  for example in 1 2 3; do
     block stet $example > src/main.stet
     stet run | diff <(block text $example) -
   done
