@@ -309,8 +309,8 @@ When judging by the whole record:
   and holds their estimates and residuals against 31. Other scripts do that for records that are
   silent until their last few readings, for records with glitches of any size, and for 31 digits
   against 307, up to 1,000 steps. A much longer search found two records, in several hundred
-  thousand, whose state is off by up to twice what's promised. In both, a threshold of 0 let in a
-  reading that was over a million deviations off.
+  thousand, whose state is off by 1.2 and 2 times what's promised. In both, a threshold of 0 let in
+  a reading that was over a million deviations off.
 - Signals agree with the 450-digit version, with either judge, on random models, on vague starts up
   to 1e100, and where a difference gets far sharper than its parts. test/signal_edges.stet searches
   the edges of 16 and 31 digits. Leaving out rejected readings changes no signal by a bit, with the
