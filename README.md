@@ -248,12 +248,9 @@ A group of n is impossible if its matrix of correlations still isn't positive de
 added to its diagonal. For a pair, that's a correlation past 1.000000002.
 
 ## What's proved
-The claims are on `smooth` in kalman.stet, and in proved.stet. `stet prove --thorough` in this
-folder proves them and every guard, in about four minutes. `stet add` doesn't repeat that, so it
-reports some 70 "unproved guards". They're among those that are proved here. It also reports a loop
-that may not end, which is the search for verdicts that agree (see below). If your own program says
-`must only panic explicitly`, its first `stet prove` does repeat some of that work, which takes
-a minute or two.
+The proofs cover the shape of a result, and which readings may reach it. **That its numbers are
+right is only tested.** That goes for every mean, covariance, residual, distance and chance, and
+for a signal being the observation times the state. REVIEWS.md has records whose means are wrong.
 
 Of every call of `smooth`, with either judge:
 - No index, shape or integer inside the package can make it panic. It can run out of memory, and
@@ -261,43 +258,46 @@ Of every call of `smooth`, with either judge:
 - Input gets no answer if it has a wrong shape, a NaN or an infinity outside a reading, a threshold
   that isn't from 0 to 1, two sensors of one name, a reading that fits no sensor, or a name in
   `signals_of` that isn't a sensor's.
-- No other input is called `Invalid`, except for a covariance that's judged impossible. That
-  judgment is only tested. Sound input can still fail with `Overflow` or `PrecisionLost`, and it's
-  only tested that everyday input doesn't.
+- Other input is only called `Invalid` for a covariance. Which covariances are refused is only
+  tested. So is that everyday input doesn't fail with `Overflow` or `PrecisionLost`.
 
 Whenever `smooth` returns a result:
-- Each step has exactly one smoothed and one filtered estimate. Each has a mean for every component
-  of the state, and a square covariance of that size.
-- No variance is negative, and no estimate holds a NaN or an infinity. (Finiteness is checked on
-  every call.)
+- Each sensor has exactly one verdict for each of its readings, in order of step.
+- A sensor has a signal if you name it, and not otherwise.
+- The state and each signal have exactly one smoothed and one filtered estimate for each step, with
+  a mean and a square covariance of the right size.
+- No estimate holds a negative variance, a NaN or an infinity. The last two are checked on every
+  call.
 - No smoothed variance is above the filtered one, not even by rounding. That's checked on every
-  call: an excess of up to 2 parts in 10^9 is taken off, and a larger one calls for more digits.
-- Each sensor has a record, with exactly one verdict for each of its readings, in order of step.
-- A sensor has a signal just if it's named. The first three points hold of each signal too, in its
-  sensor's size. There too, any excess of a smoothed variance is taken off on every call, once its
-  rounding has been checked.
-- Signals come from a run on just the readings that are marked used, with every threshold at 0. That
-  they're the observation times the state is only tested.
-- If the call also succeeds with no sensor named, its verdicts, surprises and estimates of the state
-  are the same, bit for bit.
+  call, and an excess that's put down to rounding is taken off.
+- Signals are worked out from the used readings alone.
+- Naming a sensor changes no verdict, surprise or estimate of the state by a single bit, as long as
+  the call succeeds both ways.
 
 With the default judge:
 - Each reading is judged against the prediction from the earlier steps alone.
 - A reading is marked used exactly when its distance is finite and its chance is at least the
-  sensor's `reject_below`. Working out the distance and the chance is only tested.
-- Each filtered estimate is its step's prediction, updated with each reading that's marked used and
-  with no other. What a prediction, an update and the backward pass compute is only tested.
-- Leaving out any of the readings that are marked rejected changes no estimate by a single bit, if
-  both calls succeed with the same number of digits. That they do is only tested, and NOTES.md has
-  the two known exceptions.
+  sensor's `reject_below`.
+- Each filtered estimate of the state is its step's prediction, updated with each of that step's
+  used readings and with no other.
+- Leaving out any of the rejected readings changes no estimate of the state by a single bit, if both
+  calls succeed with the same number of digits. That they do is only tested, and NOTES.md has the
+  two known exceptions. For signals, this whole rule is only tested.
 
 When judging by the whole record:
 - A reading whose distance is finite and whose chance is at least the sensor's `reject_below` is
   marked used. No other is, unless it's within half a thousandth of a deviation of its gate. That
-  the distance and the chance come from the other used readings is only tested.
-- The estimates are, bit for bit, those of the default passes on just the readings that are marked
-  used, with every threshold at 0 and one of the three numbers of digits. So no rejected value is in
-  any estimate, though one may have a say in the digits.
+  it's held against all the other used readings is only tested.
+- The state's estimates are those that the default judge gives for the used readings alone, with
+  every threshold at 0. So no rejected value is in them, though one may change how many digits
+  they're worked out with.
+
+The claims are on `smooth` in kalman.stet, and in proved.stet. `stet prove --thorough` in this
+folder proves them and every guard, in about four minutes. `stet add` doesn't repeat that, so it
+reports some 70 "unproved guards", all of which are proved here. It also reports a loop that may not
+end. That's the whole record's search for verdicts, whose end really isn't proved (see below). If
+your own program says `must only panic explicitly`, its first `stet prove` repeats some of the
+proofs, which takes a minute or two.
 
 ## What's only tested
 - Estimates, distances, chances and verdicts agree with a plain version that conditions one Gaussian
@@ -308,9 +308,9 @@ When judging by the whole record:
   test/edges.stet makes random records of up to 5,000 steps as hard as 16 digits are trusted with,
   and holds their estimates and residuals against 31. Other scripts do that for records that are
   silent until their last few readings, for records with glitches of any size, and for 31 digits
-  against 307, up to 1,000 steps. A much longer search found two records, in several hundred
-  thousand, whose state is off by 1.2 and 2 times what's promised. In both, a threshold of 0 let in
-  a reading that was over a million deviations off.
+  against 307, up to 1,000 steps. **Too few digits can be chosen once a wild reading is used,** as
+  it is with a threshold of 0. For a component that grows and has no motion noise, a smoothed mean
+  was over 300 deviations off, with no failure. REVIEWS.md has that record, and smaller misses.
 - Signals agree with the 450-digit version, with either judge, on random models, on vague starts up
   to 1e100, and where a difference gets far sharper than its parts. test/signal_edges.stet searches
   the edges of 16 and 31 digits. Leaving out rejected readings changes no signal by a bit, with the
