@@ -75,3 +75,83 @@ first model.
   named signal that overflows also costs the state's answer. Both are at least reported.
 - **An exact component that no sensor sees can be wrong, with a deviation of 0.** One that starts at
   1e17 and gains 1 a step is still 1e17 after 1,000 steps.
+
+## 2027-01-07, a second review
+The code is unchanged, so the two bugs above still stand.
+
+### What was tried
+- About 6,400 records against a plain smoother with 200 digits or more, with either judge and with
+  signals. They had seasons, ARMA terms, tanks that share a total, up to 2,500 steps, long silences,
+  resets, correlated sensors, and motions that shrink the state and then undo that. Each mean,
+  deviation, correlation, residual and distance was within the thousandth.
+- About 3,000 records of everyday models, for needless failures and for time. None failed.
+- Time, where the truth drifts slowly away from the model, with thresholds up to 1, and with
+  thousands of sensors or of values in one sensor. That found bugs 1 and 2.
+- A state that shrinks past an F64's range, which found bug 3, and 6,000 returned estimates passed
+  back as starts.
+
+### Bugs
+Times are from an optimized build.
+
+**1. Judging a slowly drifting level by the whole record takes time that grows with the square of
+the record.**
+
+```stet
+model = Model {
+  start: Estimate { mean: [0.0], covariance: [[1e6]] },
+  motion: Motion { transition: [[1.0]], noise: [[0.0]] },
+  sensors: [Sensor { name: "g", observation: [[1.0]], noise: [[1.0]] }],
+}
+
+record = List.filled_by(count, step => Step {
+  readings: [Reading { sensor: "g", values: [F64(step).sqrt() / 2.0] }],
+})
+
+run = smooth(model, record, judge_by: :whole_record)
+```
+- Right: seconds. README.md says that the time grows "about in step with the record". It allows a
+  badly fitting model, as this is, tens of times as long, but not a factor that keeps growing.
+- Seen: each doubling of `count` takes four times as long, or more.
+
+  | `count` | 12,500 | 25,000 | 50,000 | 100,000 | 200,000 |
+  |-|-|-|-|-|-|
+  | By default | 0.06 s | 0.04 s | 0.13 s | 0.19 s | 0.4 s |
+  | By the whole record | 2.3 s | 8.6 s | 35 s | 141 s | 683 s |
+- It needs neither clean readings nor an exact motion. With a normal error of variance 1 on each
+  reading and a motion noise of 1e-8, 100,000 steps took 171 s. With a motion noise of 1e-6, they
+  took 4 s. Anyone who models a settling or creeping quantity as a constant could meet it.
+
+**2. A sensor with thousands of independent values takes minutes, even for one reading.**
+
+Take the gauge's start and motion, and one sensor with `observation: List.filled(count, [1.0])` and
+`noise: diagonal(List.filled(count, 1.0))`. The record is one step, where it reads 5 in each value.
+A spectrometer or a 64 by 64 camera has that many values.
+- Right: seconds at most. The same values from 4,096 sensors of one value each give the same
+  estimate in 8 ms. README.md gives no limit or cost for a sensor's size.
+- Seen: 0.5 s for 512 values, 4.6 s for 1,024, 46 s for 2,048 and 366 s for 4,096. With 2,048
+  values and two components, an empty record took 55 s, and ten steps by the whole record 115 s.
+
+**3. A state that shrinks past an F64's range and grows back is wrong, and is called exact.**
+
+One component starts at 10, with a variance of 4. The model's transition is 0.5, and steps 1,101 to
+2,200 have a motion of their own, whose transition is 2. Neither has noise. The only reading is 11,
+at step 2,200, from a sensor with an observation and a noise of 1.
+- Right: 1,100 doublings undo 1,100 halvings, so the prediction is 10 ± 2. The reading is used, and
+  the first and last steps are both smoothed to 10.8, with a variance of 0.8. That's what it gives
+  for 1,000 of each. Or else it should fail with `PrecisionLost`, by NOTES.md's rules 6 and 8.
+- Seen, by either judge and with no failure: the reading is rejected, the last step is 0 ± 0, and
+  the first is 10 ± 2. README.md lets a tiny variance be reported as zero, but these two aren't tiny.
+  Few real models would do this.
+
+### For the owner to decide
+- **The package can refuse its own estimate as a start.** Two components start at 0, with variances
+  of 100. The transition is diagonal (1, 0.5), with no noise, and a sensor with a noise of 1 reads
+  their sum as 5 at each step. After 539 to 1,066 steps, the last estimate has a variance of 0 beside
+  a covariance that isn't, such as -1.2e-183 after 600. As a start, that's `Invalid`: "must be
+  positive semidefinite". A decay of 0.9 does it too, after 3,600 steps. README.md allows both the
+  zero and the refusal, but a program that carries on from its last estimate would stop there.
+- **With an unknown start, the whole record can cost far more than 30 times the default,** even if
+  the model fits. One drawn model had 11 components, some with start variances of 1e30, and two
+  trends that one sensor read together. Its 2,500 steps took 0.15 s by default, and 146 s by the
+  whole record. README.md says that more digits may be needed sooner, but a user can't tell when.
+  Five plain models with such starts stayed within 10 times.
