@@ -71,6 +71,12 @@ pub fn track() -> Model {
 
 pub fn read(name: Str, value: F64) -> Reading { Reading { sensor: name, values: [value] } }
 
+// Whether a component has this mean and this deviation, both to the promised thousandth.
+pub fn is_about(estimate: Estimate, component: Int, mean: F64, deviation: F64) -> Bool {
+  estimate.mean[component].is_near(mean, deviation / 1000.0)
+    and estimate.deviation(component).is_near(deviation, deviation / 1000.0)
+}
+
 fn unknown(size: Size) -> Estimate {
   Estimate { mean: List.filled(size, 0.0), covariance: diagonal(List.filled(size, 1e30)) }
 }

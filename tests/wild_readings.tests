@@ -1,0 +1,71 @@
+// A reading that's used magnifies the rounding by as many deviations as it's off.
+import kalman { Estimate, Judge, Model, Motion, Sensor, Step, diagonal, smooth }
+import ./scenes { is_about, read }
+
+fn steps(values: [F64?]) -> List<Step> {
+  values.map(value => Step {
+    readings: if value is some(number) { [read("g", number)] } else { [] },
+  })
+}
+
+fn at_zero(covariance: List<List<F64>>) -> Estimate {
+  Estimate { mean: covariance.map(_ => 0.0), covariance }
+}
+
+fn ungated(row: List<F64>, noise: F64) -> Sensor {
+  Sensor { name: "g", observation: [row], noise: [[noise]], reject_below: 0.0 }
+}
+
+test "a late wild reading doesn't spoil the start of a component that grows" {
+  model = Model {
+    start: at_zero(diagonal([1.0, 1.0])),
+    motion: Motion { transition: [[1.0, 1.0], [0.0, 3.0]], noise: diagonal([0.0, 0.0]) },
+    sensors: [ungated([1.0, 0.0], 1.0)],
+  }
+
+  record = steps(List.filled_by<F64?>(24, step => if step == 21 { 1e9 } else { 0.0 }))
+  first = smooth(model, record, each(Judge.all)).smoothed[0]
+  expect is_about(first, 1, 0.001049098121913959, 2.08819e-11)
+}
+
+test "nor do two that pass the default gates and contradict each other" {
+  model = Model {
+    start: at_zero(diagonal([100.0, 100.0, 0.0])),
+    motion: Motion {
+      transition: [[1.0, 1.0, 0.0], [0.0, 10.0, 0.0], [0.0, 0.0, 0.0]],
+      noise: diagonal([0.0, 0.0, 1e10]),
+    },
+    sensors: [
+      Sensor { name: "g", observation: [[1.0, 0.0, 0.0]], noise: [[0.01]] },
+      Sensor { name: "h", observation: [[1.0, 0.0, 1.0]], noise: [[0.01]] },
+      Sensor { name: "k", observation: [[0.0, 0.0, 1.0]], noise: [[0.01]] },
+    ],
+  }
+
+  last = Step { readings: [read("h", 1e5), read("k", -1e5)] }
+  found = smooth(model, steps(List.filled<F64?>(10, 0.0)) + [last])
+  expect found.surprises.all((_, history) => history.all(surprise => surprise.verdict == :used))
+  expect is_about(found.smoothed[0], 1, 1.78621444003539e-4, 1.3065e-10)
+}
+
+test "a wild first reading doesn't throw off a component that no sensor sees" {
+  model = Model {
+    start: at_zero([[2e9, 1e9], [1e9, 1e9]]),
+    motion: Motion { transition: [[1.0, 1.0], [0.0, 1.0]], noise: diagonal([0.0, 0.0]) },
+    sensors: [ungated([0.0, 3.6], 0.0001)],
+  }
+
+  found = smooth(model, steps([10000.0, 3.0, 3.0, 3.0, 3.0]), each(Judge.all))
+  expect is_about(found.smoothed[0], 0, 556.222, 31622.8)
+}
+
+test "nor do several later ones" {
+  model = Model {
+    start: at_zero(diagonal([3e6, 3e6])),
+    motion: Motion { transition: [[-1.0, 1.0], [0.0, 1.0]], noise: diagonal([1.0, 7.5e-9]) },
+    sensors: [ungated([0.0, 100.0], 0.25)],
+  }
+
+  found = smooth(model, steps([none, 1e6, -1e7, none, -1e7]), each(Judge.all))
+  expect is_about(found.filtered[4], 0, -10.9934, 1732.05)
+}
