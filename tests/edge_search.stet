@@ -4,10 +4,11 @@ import random
 import ../core/signals { signals_with }
 import ../core/whole_record { find_with }
 import ../kalman { Digits, PrecisionLost, Reconstruction, smooth_with }
+import ./ordeals { ordeal }
 import ./voyages { Hardship, Voyage, voyage, worst_miss, worst_surprise }
 
-// What is done to a record once it's drawn.
-pub type Twist = plain | silenced | glitched | lone_reading
+// What is done to a voyage once it's drawn. An ordeal takes its place.
+pub type Twist = plain | silenced | glitched | lone_reading | ordeal
 
 // What is worked out: the state, by either judge, or every sensor's signal.
 pub type Subject = earlier_steps | whole_record | signals
@@ -48,7 +49,10 @@ pub fn search(
   if not misses.all(miss => miss <= 1.0) { panic("an answer was wrong, with no failure") }
 
   // One mix in six is known exactly, and it takes 31 digits to show that.
-  needed = if subject == :signals { seeds.size * 2 / 3 } else { seeds.size * 3 / 4 }
+  var needed = if subject == :signals { seeds.size * 2 / 3 } else { seeds.size * 3 / 4 }
+
+  // Many an ordeal is hard with no wild reading at all.
+  if twist == :ordeal { needed = needed * 2 / 3 }
   if misses.size < needed { panic("too many easy records were sent on to more digits") }
 }
 
@@ -95,6 +99,8 @@ fn twisted(take drawn: Voyage, twist: Twist, seed: Int, share: F64) -> Voyage {
       drawn.add_glitches(edit rng, size)
     }
     :lone_reading => drawn.add_lone_reading(edit rng)
+    :ordeal =>
+      return ordeal(seed, rng.between(1, drawn.record.size), F64(10).pow(32.0 * share - 3.0))
   }
 
   drawn

@@ -167,11 +167,11 @@ fn random_transition(edit rng: Rng, size: Size, length: Size) -> Rows {
 // Anything from once a step to once a record.
 fn slow_rate(edit rng: Rng, length: Size) -> F64 { F64(length).pow(-rng.float()) }
 
-fn weight(edit rng: Rng) -> F64 {
+pub fn weight(edit rng: Rng) -> F64 {
   if rng.chance(0.4) { 1.0 } else { 4.0 * rng.float() - 2.0 }
 }
 
-fn one_of(edit rng: Rng, choices: [F64]) -> F64 { choices[rng.below(choices.size)] }
+pub fn one_of(edit rng: Rng, choices: [F64]) -> F64 { choices[rng.below(choices.size)] }
 
 fn dot(left: [F64], right: [F64]) -> F64 {
   List.filled_by(left.size, i => left[i] * right[i]).sum()

@@ -1,6 +1,9 @@
 // A reading that's used magnifies the rounding by as many deviations as it's off.
 import kalman { Estimate, Judge, Model, Motion, Sensor, Step, diagonal, smooth }
+import ./ordeals { ordeal }
+import ./reference
 import ./scenes { is_about, read }
+import ./voyages { Voyage, worst_miss }
 
 fn steps(values: [F64?]) -> List<Step> {
   values.map(value => Step {
@@ -68,4 +71,29 @@ test "nor do several later ones" {
 
   found = smooth(model, steps([none, 1e6, -1e7, none, -1e7]), each(Judge.all))
   expect is_about(found.filtered[4], 0, -10.9934, 1732.05)
+}
+
+type Length = Int where 1 <= it <= 12
+type Power = Int where 0 <= it <= 800
+
+// test/wild_edges.stet searches far more of these, but has only the package's own digits to go by.
+test "every estimate is right, however far off the used readings are" (
+  seed: u32,
+  length: Length,
+  power: Power,
+  judge: Judge,
+) {
+  set_time_limit(120s)
+  scale = F64(2).powi(power)
+  Voyage { model, record } = ordeal(seed, length, scale)
+  found = smooth(model, record, judge)
+
+  // The reference can't square such a distance, but the means are in proportion to the readings.
+  wanted = reference.solve_long(model, ordeal(seed, length, 1.0).record)
+  expect worst_miss(found.filtered, with_means_times(scale, wanted.filtered)) <= 1.0
+  expect worst_miss(found.smoothed, with_means_times(scale, wanted.smoothed)) <= 1.0
+}
+
+fn with_means_times(scale: F64, estimates: [Estimate]) -> List<Estimate> {
+  estimates.map(estimate => Estimate { ..estimate, mean: estimate.mean.map(mean => mean * scale) })
 }
