@@ -194,8 +194,8 @@ within a thousandth of its true value, however vague the start is, and however l
 passes work on square roots of covariances, with as many digits as the record needs. That depends on
 its *span*: how many times larger a component gets than the least change in it that a sensor or its
 own estimate, filtered or smoothed, can tell. Its size is its deviations added up over all the steps
-and used readings, plus its means added up over as many steps as the filter remembers. A used
-reading that's more than 10 deviations off multiplies the span that the earlier steps had.
+and used readings, plus its means added up over as many steps as the filter remembers. Wild readings
+that are used multiply its deviations by how far off they are, at earlier and later steps alike.
 
 | Span, roughly | Such as, with a sensor's noise of 0.0001 | Digits | Time |
 |-|-|-|-|
@@ -250,7 +250,7 @@ added to its diagonal. For a pair, that's a correlation past 1.000000002.
 ## What's proved
 The proofs cover the shape of a result, and which readings may reach it. **That its numbers are
 right is only tested.** That goes for every mean, covariance, residual, distance and chance, and
-for a signal being the observation times the state. REVIEWS.md has records whose means are wrong.
+for a signal being the observation times the state.
 
 Of every call of `smooth`, with either judge:
 - No index, shape or integer inside the package can make it panic. It can run out of memory, and
@@ -308,9 +308,9 @@ proofs, which takes a minute or two.
   test/edges.stet makes random records of up to 5,000 steps as hard as 16 digits are trusted with,
   and holds their estimates and residuals against 31. Other scripts do that for records that are
   silent until their last few readings, for records with glitches of any size, and for 31 digits
-  against 307, up to 1,000 steps. **Too few digits can be chosen once a wild reading is used,** as
-  it is with a threshold of 0. For a component that grows and has no motion noise, a smoothed mean
-  was over 300 deviations off, with no failure. REVIEWS.md has that record, and smaller misses.
+  against 307, up to 1,000 steps. test/wild_edges.stet finds the wildest used readings that 16 and
+  31 digits are trusted with, under fast motions and nearly singular covariances. Used readings of up
+  to 1e240 are held against the 450-digit version.
 - Signals agree with the 450-digit version, with either judge, on random models, on vague starts up
   to 1e100, and where a difference gets far sharper than its parts. test/signal_edges.stet searches
   the edges of 16 and 31 digits. Leaving out rejected readings changes no signal by a bit, with the

@@ -4,6 +4,7 @@
 import ../kalman { Estimate, has_size }
 import ./checked { Motion, Reading, Sensor }
 import ./drift { Drift }
+import ./gate { length }
 import ./matrix { Matrix }
 import ./real { Real, floats, magnitude }
 
@@ -77,11 +78,15 @@ pub data Belief<T: Real> {
   // How much this step's updates add to its rounding. Each value rounds the state once more, and
   // magnifies the errors by the number of deviations that it was off.
   strain: F64 = 0.0,
+  // How many deviations the used readings so far were off by, in all, beyond what sound ones are.
+  wildness: F64 = 0.0,
   drift: Drift<T>,
+  root_drift: Drift<T>,
 }
   where earlier.mean.size == state.mean.size
     and forgotten.height == state.mean.size
     and drift.errors.size == state.mean.size
+    and root_drift.errors.size == state.mean.size
 
 // What is known before the first step, which has no step to look back to.
 pub fn Belief.at_start(state: Gaussian<T>) -> Belief<T> {
@@ -92,7 +97,8 @@ pub fn Belief.at_start(state: Gaussian<T>) -> Belief<T> {
     state,
     earlier: Gaussian.standard(size),
     forgotten: Matrix.zero(size, 0),
-    drift: Drift.zero(size),
+    drift: Drift.zero(:mean, size),
+    root_drift: Drift.zero(:root, size),
   }
 }
 
@@ -105,7 +111,7 @@ pub fn predict<T: Real>(before: Belief<T>, motion: Motion<T>) -> Belief<T> {
   require motion.offset.size == before.state.mean.size
   claim result.state.mean.size == before.state.mean.size
 
-  Belief { state, drift, .. } = before
+  Belief { state, wildness, drift, root_drift, .. } = before
   (size, sources) = (state.mean.size, motion.noise_root.width)
   var array = Matrix<T>.zero(2 * size, size + sources)
   array.place(0, 0, motion.transition.times(state.root))
@@ -122,7 +128,9 @@ pub fn predict<T: Real>(before: Belief<T>, motion: Motion<T>) -> Belief<T> {
       root: array.block(size, 0, size, size),
     },
     forgotten: array.block(size, size, size, sources),
+    wildness,
     drift: drift.moved(state, motion),
+    root_drift: root_drift.moved(state, motion),
   }
 }
 
@@ -149,10 +157,18 @@ pub fn Belief.update(edit self, reading: Reading<T>) {
   array.triangularize(count)
 
   fixed = array.solve_lower(@state.residuals(reading))
-  @drift.update(@state, reading.sensor.observation, array, magnitude(fixed))
+  shift = magnitude(fixed)
+  @drift.update(@state, reading.sensor.observation, array, shift)
+  @root_drift.update(@state, reading.sensor.observation, array, shift)
   @state.read_from(array, count, fixed)
   @earlier.read_from(array, count + size, fixed)
-  @strain += F64(count) + magnitude(fixed)
+  @strain += F64(count) + shift
+
+  // A sound reading is seldom more than 3 deviations past the usual distance.
+  sound = F64(count).sqrt() + 3.0
+  if shift > sound {
+    @wildness = @wildness.hypot(max(length(floats(fixed)) - sound, 0.0))
+  }
 }
 
 // Reads this variable's rows of a rotated array, given the values of the first columns' variables.

@@ -1,24 +1,28 @@
-// Follows the rounding in a mean through the filter. An error moves with the state, and a reading
-// corrects it as it would any other. So the errors fade where the motion is noisy, and add up over
-// the whole record where it isn't.
+// Follows the rounding in a mean or a root through the filter. An error moves with the state, and a
+// reading corrects it as it would any other. So the errors fade where the motion is noisy, and add
+// up over the whole record where it isn't.
 import random
 import ./belief { Gaussian }
 import ./checked { Motion }
 import ./matrix { Matrix }
 import ./real { Real }
 
-// How far off each component of a mean would be, if every rounding made things worse.
+// What is rounded. The errors in a root are those of a mean that's one deviation from the estimate.
+pub type Part = mean | root
+
+// How far off each component would be, if every rounding made things worse.
 pub data Drift<T: Real> {
+  part: Part,
   errors: List<T>,
   // The errors before this step's readings corrected them.
   predicted: List<T>,
   step_count: u64 = 0,
 } where predicted.size == errors.size
 
-pub fn Drift.zero(size: Size) -> Drift<T> {
+pub fn Drift.zero(part: Part, size: Size) -> Drift<T> {
   claim result.errors.size == size
 
-  Drift { errors: List.filled(size, T.of(0.0)), predicted: List.filled(size, T.of(0.0)) }
+  Drift { part, errors: List.filled(size, T.of(0.0)), predicted: List.filled(size, T.of(0.0)) }
 }
 
 // Returns the drift once this state has been moved on.
@@ -26,15 +30,14 @@ pub fn Drift.moved(self, state: Gaussian<T>, motion: Motion<T>) -> Drift<T> {
   require state.mean.size == @errors.size, motion.offset.size == @errors.size
   claim result.errors.size == @errors.size
 
-  var moved = Drift<T>.zero(@errors.size)
+  var moved = Drift<T>.zero(@part, @errors.size)
   moved.step_count = @step_count.saturating_add(1)
   motion.transition.add_product(@errors, edit moved.errors)
-  for i, offset in motion.offset { moved.round_at(i, offset.float().abs()) }
-  for j, mean in state.mean {
-    size = mean.float().abs() + state.deviation(j)
-    for i in 0..@errors.size {
-      moved.round_at(i, motion.transition.at(i, j).float().abs() * size)
-    }
+  sizes = List.filled_by(@errors.size, j => @size_of(state, j, 0.0))
+  for i, offset in motion.offset {
+    var size = if @part == :mean { offset.float().abs() } else { motion.noise_root.row_length(i) }
+    for j, source in sizes { size += motion.transition.at(i, j).float().abs() * source }
+    moved.round_at(i, size)
   }
 
   for i, error in moved.errors { moved.predicted[i] = error }
@@ -57,12 +60,22 @@ pub fn Drift.update(
   var seen = List.filled(observation.height, T.of(0.0))
   observation.add_product(@errors, edit seen)
   shifts = array.solve_lower(seen)
-  for i, mean in state.mean {
+  for i in 0..@errors.size {
     for j, shift in shifts {
       @errors[i] = @errors[i].minus(array.at(shifts.size + i, j).times(shift))
     }
 
-    @round_at(i, mean.float().abs() + state.deviation(i) * (1.0 + strain))
+    @round_at(i, @size_of(state, i, strain))
+  }
+}
+
+// The size that a component is rounded at, when the mean moves by this many deviations.
+fn Drift.size_of(self, state: Gaussian<T>, i: Size, strain: F64) -> F64 {
+  require i < state.mean.size
+
+  match @part {
+    :mean => state.mean[i].float().abs() + state.deviation(i) * (1.0 + strain)
+    :root => state.deviation(i)
   }
 }
 

@@ -28,7 +28,7 @@ fn drifts_at_rest(size: Size, length: Size) -> List<List<F64>> {
     noise_root: Matrix<F64>.zero(size, 0),
   }
 
-  var drift = Drift<F64>.zero(size)
+  var drift = Drift<F64>.zero(:mean, size)
   List.filled_by(length, _ => {
     drift = drift.moved(state, motion)
     drift.errors

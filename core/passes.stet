@@ -223,15 +223,17 @@ pub fn backward<T: Real>(beliefs: [Belief<T>], size: Size) -> List<Gaussian<T>> 
   states
 }
 
-// Fails if a prediction had drifted too far for its smoothed state. A reading corrects the drift
-// at its own step, but hindsight takes it for news about the steps before.
+// Fails if a prediction's mean or root had drifted too far for its smoothed state. A reading
+// corrects the drift at its own step, but hindsight takes it for news about the steps before.
 pub fn check_drift<T: Real>(smoothed: [Gaussian<T>], beliefs: [Belief<T>], rounding: Rounding) {
   proved require smoothed.size == beliefs.size
   proved require every state in smoothed { state.mean.size == rounding.size() }
   proved require every belief in beliefs { belief.state.mean.size == rounding.size() }
 
   for step, state in smoothed {
-    if not rounding.is_harmless_drift(beliefs[step].drift.predicted, state) {
+    belief = beliefs[step]
+    if not rounding.is_harmless_drift(belief.drift.predicted, state)
+        or not rounding.spares_root(belief.root_drift.predicted, state) {
       fail PrecisionLost { step }
     }
   }

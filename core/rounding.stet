@@ -4,7 +4,8 @@
 // error stays when later readings shrink the deviation. Worse, it blurs a direction that has been
 // measured with one that hasn't, so a sensor seems to see what it can't. So the errors have to stay
 // far below anything that a sensor, or the estimate itself, can tell apart. So does the drift of
-// the mean, which is its errors added up over the steps.
+// the mean, which is its errors added up over the steps, and that of the root, times how many
+// deviations wild readings move the mean by.
 import ../kalman { Estimate, has_size }
 import ./belief { Belief, Gaussian }
 import ./checked { Model, Motion }
@@ -36,6 +37,10 @@ pub type Rounding {
   // The most that a root has been rounded by, in epsilons of the detail that it had to keep.
   blur: F64 = 0.0,
   peak_strain: F64 = 0.0,
+  // The most that a sensor's noise loses when it's factored, in epsilons of its sharpest direction.
+  noise_blur: F64,
+  // The latest belief's.
+  wildness: F64 = 0.0,
 }
 
 data Component {
@@ -55,7 +60,15 @@ data Component {
 pub fn Rounding.new<T: Real>(model: Model<T>) -> Rounding {
   claim result.size() == model.size()
 
-  var rounding = Rounding { components: [], finest: F64.infinity() }
+  var rounding = Rounding { components: [], finest: F64.infinity(), noise_blur: 1.0 }
+  for _, sensor in model.sensors {
+    root = sensor.noise_root
+    for i in 0..root.height {
+      blur = (root.row_length(i) / root.at(i, i).float()).powi(2)
+      rounding.noise_blur = max(rounding.noise_blur, blur)
+    }
+  }
+
   for i, mean in model.start.mean {
     var resolution = F64.infinity()
     for _, sensor in model.sensors {
@@ -102,6 +115,7 @@ pub fn Rounding.add_step<T: Real>(edit self, motion: Motion<T>, belief: Belief<T
   }
 
   @peak_strain = max(@peak_strain, belief.strain)
+  @wildness = belief.wildness
   @add_blur(belief.state.root)
 }
 
@@ -166,6 +180,16 @@ pub fn Rounding.is_harmless_drift<T: Real>(self, drift: [T], state: Gaussian<T>)
 
   if not has_doubt { return true }
   magnitude(blurred(state.root, @finest / sharpening).solve_lower(errors)) <= tolerance
+}
+
+// Whether a root's drift is small beside its step's smoothed state. The means are linear in the
+// readings, so wild ones magnify that drift at every step, earlier or later than their own.
+pub fn Rounding.spares_root<T: Real>(self, drift: [T], smoothed: Gaussian<T>) -> Bool {
+  require drift.size == @size(), smoothed.mean.size == @size()
+
+  if @wildness <= 1.0 { return true }
+  is_negligible<T>(@noise_blur, 1.0 / @wildness)
+    and @is_harmless_drift(drift.map(error => error.times(T.of(@wildness))), smoothed)
 }
 
 // Whether T has enough digits to get from a filtered state to its smoothed one. The first is

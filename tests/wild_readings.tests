@@ -1,5 +1,5 @@
 // A reading that's used magnifies the rounding by as many deviations as it's off.
-import kalman { Estimate, Judge, Model, Motion, Sensor, Step, diagonal, smooth }
+import kalman { Estimate, Judge, Model, Motion, Reading, Sensor, Step, diagonal, smooth }
 import ./ordeals { ordeal }
 import ./reference
 import ./scenes { is_about, read }
@@ -71,6 +71,27 @@ test "nor do several later ones" {
 
   found = smooth(model, steps([none, 1e6, -1e7, none, -1e7]), each(Judge.all))
   expect is_about(found.filtered[4], 0, -10.9934, 1732.05)
+}
+
+// The reading's two values all but share their noise, so a small gap between them is wild.
+test "a wild reading doesn't magnify the rounding in its sensor's noise" {
+  noise: List<List<F64>> = [
+    [0.2221535264904978, 0.22230231951163143],
+    [0.22230231951163143, 0.22245125009729033],
+  ]
+  model = Model {
+    start: at_zero([[15.0]]),
+    motion: Motion { transition: [[1.0]], noise: [[0.03]] },
+    sensors: [Sensor { name: "g", observation: [[1.0], [1.0]], noise, reject_below: 0.0 }],
+  }
+
+  wild = F64(2).powi(each(15..35))
+  record = List.filled_by(12, step => Step {
+    readings: [Reading { sensor: "g", values: [if step == 11 { wild } else { 0.0 }, 0.0] }],
+  })
+
+  expect worst_miss(smooth(model, record).smoothed, reference.solve_long(model, record).smoothed)
+    <= 1.0
 }
 
 type Length = Int where 1 <= it <= 12
