@@ -1,5 +1,7 @@
 // An estimate that's returned can be the start of another call.
-import kalman { Estimate, Model, Motion, Sensor, Step, diagonal, smooth }
+import kalman { Estimate, Judge, Model, Motion, Sensor, Step, diagonal, smooth }
+import random
+import ./samples { sample }
 import ./scenes { is_about, read }
 
 test "a call carries on from one in which a component has decayed away" {
@@ -16,4 +18,37 @@ test "a call carries on from one in which a component has decayed away" {
   found = smooth(model, [Step {}, five])
   expect found.surprises["a"][0].verdict == :used
   expect is_about(found.smoothed[1], 0, mean, deviation)
+}
+
+fn is_accepted(start: Estimate) -> Bool {
+  nothing = diagonal(start.mean.map(_ => 0.0))
+  model = Model { start, motion: Motion { transition: nothing, noise: nothing }, sensors: [] }
+  _ = smooth(model, [Step {}]) catch _ { return false }
+  true
+}
+
+// Some of the components then shrink at rates of their own, until their variances have passed
+// through the subnormal numbers. The readings after that give hindsight something to change.
+test "every estimate of the state or of a signal is accepted as a start" (seed: u32, judge: Judge) {
+  var rng = random.stream(seed, 1), drawn = sample(seed)
+  size = drawn.model.start.mean.size
+  is_shrinking = List.filled_by(size, _ => rng.chance(0.7))
+  for step in 0..40 {
+    shares = is_shrinking.map(shrinks => {
+      if not shrinks { 1.0 } else if step == 0 { 1e-150 } else { 0.1 + 0.8 * rng.float() }
+    })
+
+    motion = Motion { transition: diagonal(shares), noise: diagonal(List.filled(size, 0.0)) }
+    drawn.record.push(Step { readings: drawn.record.get(step)?.readings else [], motion })
+  }
+
+  found = smooth(drawn.model, drawn.record, judge, drawn.model.sensors.map(sensor => sensor.name))
+  for estimate in found.smoothed + found.filtered { expect is_accepted(estimate) }
+  for _, signal in found.signals {
+    for estimate in signal.smoothed + signal.filtered { expect is_accepted(estimate) }
+  }
+}
+
+test "a covariance beside a variance of 0 is still refused, if the caller wrote it" {
+  expect not is_accepted(Estimate { mean: [0.0, 0.0], covariance: [[1.0, 1e-183], [1e-183, 0.0]] })
 }
