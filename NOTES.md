@@ -33,6 +33,7 @@ None.
     observation times the state. Rules 3 and 5 to 9 hold of those estimates too, with the sensor's
     shape in place of the state's.
 14. Naming a sensor changes no verdict and no estimate of the state, not by a single bit.
+15. A covariance that the package returns is never refused as a start.
 
 ## Other rules
 - By default, a reading is rejected if a sound sensor would miss by as much less than once in 10,000

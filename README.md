@@ -188,6 +188,17 @@ call about 2.5 times as long:** the million steps below take about 8 seconds and
 signal. A signal that's known exactly, or is far sharper than its components, needs the next row of
 digits sooner. If one outgrows an F64 or the last row, the whole call fails.
 
+## Carrying on when more readings come
+Any estimate that's returned is accepted as a `start`. To carry on, start from the last one, and put
+a silent `Step {}` before the new steps, since the start describes the first step.
+
+**An estimate that's still vague can be past the limit on nearly singular covariances** (see below).
+Say that two components start with variances of 1e30, and only their sum has been read. The
+covariance's F64s can't hold that sum's variance, so the next call takes the sum as exact, and may
+reject sound readings of it. Until every vague component has been pinned down, keep the record, and
+call again from the first start with the old steps and the new. If some direction is never seen,
+give it a modest variance at the start, or make the measured mix a component of its own.
+
 ## Precision and speed
 Each mean and residual is meant to be within a thousandth of its true deviation, and each deviation
 within a thousandth of its true value, however vague the start is, and however long the record. Both
@@ -211,7 +222,7 @@ the next row.
 
 Three kinds of rounding are left, and none is reported:
 - Results are F64s, so a mean has 16 digits, however small its deviation is. A variance below 1e-308
-  has fewer, and one below 5e-324 is zero.
+  has fewer, and one below 5e-324 is zero. The covariances of such a component are given as zero.
 - A deviation may be smaller than the rounding in its estimate if it's zero, if it's finer than an
   F64 of its mean, or if it's 1e16 times below all the model's own (the start's, the motion's and
   the sensors'). It takes a component that's known exactly, or one with no motion noise. The call
@@ -317,7 +328,8 @@ proofs, which takes a minute or two.
   default judge.
 - Over a million simulated steps, the stated variances and the rate of rejections are the real ones.
 - Possible covariances are accepted, whatever their rank and units, and even if each correlation is
-  off by 1e-9. Impossible ones are refused.
+  off by 1e-9. So is each one that's returned, even as its variances underflow. Impossible ones are
+  refused.
 - Each related group is judged as it is alone, at the limits above. Components that are independent
   of yours, and that your sensors don't see, change no verdict, and move no estimate or residual by
   more than the thousandth.

@@ -3,6 +3,7 @@
 // distribution of the rows, and once the array is triangular the answer can be read from it.
 import ../kalman { Estimate, has_size }
 import ./checked { Motion, Reading, Sensor }
+import ./covariance { reported }
 import ./drift { Drift }
 import ./gate { length }
 import ./matrix { Matrix }
@@ -60,11 +61,8 @@ pub fn Gaussian.deviation(self, component: Int) -> F64 {
 pub fn Gaussian.estimate(self) -> Estimate {
   claim has_size(result, @mean.size) and has_no_negative_variance(result)
 
-  size = @mean.size
-  Estimate {
-    mean: floats(@mean),
-    covariance: List.filled_by(size, i => List.filled_by(size, j => @root.dot_rows(i, j))),
-  }
+  variances = List.filled_by(@mean.size, i => @root.dot_rows(i, i))
+  Estimate { mean: floats(@mean), covariance: reported(variances, (i, j) => @root.dot_rows(i, j)) }
 }
 
 // What the forward pass knows at a step. If the state is state.mean + state.root * z, then the

@@ -1,5 +1,6 @@
 // Turns a covariance into a root: a matrix that gives the covariance when it's multiplied by its
 // own transpose. The passes work on roots, so rounding can't make a variance negative.
+import ../kalman { Rows }
 import ./matrix { Matrix }
 import ./pair { Pair }
 import ./real { Real }
@@ -7,6 +8,21 @@ import ./real { Real }
 // How far a correlation may be from a possible one. A caller who computes a singular covariance
 // seldom gets one that is exactly symmetric and semidefinite.
 const slack = 1e-9
+
+// Returns a covariance for the caller, given its variances and the cells between them. A subnormal
+// variance may have been rounded down too far for its covariances to be possible, so its component
+// is given none.
+pub inline fn reported(variances: [F64], between: fn(Int, Int) -> F64) -> Rows {
+  List.filled_by(variances.size, i => List.filled_by(variances.size, j => {
+    if i == j {
+      variances[i]
+    } else if min(variances[i], variances[j]) < F64.smallest_normal() {
+      0.0
+    } else {
+      between(i, j)
+    }
+  }))
+}
 
 pub fn is_symmetric<T: Real>(matrix: Matrix<T>) -> Bool {
   require matrix.height == matrix.width

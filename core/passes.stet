@@ -5,6 +5,7 @@ import ../kalman {
 }
 import ./belief { Belief, Gaussian, has_no_negative_variance, predict }
 import ./checked { Model }
+import ./covariance { reported }
 import ./gate { judge }
 import ./real { Real }
 import ./replay {
@@ -295,12 +296,8 @@ fn no_wider(take smoothed: Estimate, filtered: Estimate) -> Estimate {
     }
   })
 
-  covariance = List.filled_by(size, i => List.filled_by(size, j => if i == j {
-    min(smoothed.variance(i), filtered.variance(i))
-  } else {
-    smoothed.covariance[i][j] * (shares[i] * shares[j])
-  }))
-
+  variances = List.filled_by(size, i => min(smoothed.variance(i), filtered.variance(i)))
+  covariance = reported(variances, (i, j) => smoothed.covariance[i][j] * (shares[i] * shares[j]))
   Estimate { mean: smoothed.mean, covariance }
 }
 
