@@ -19,8 +19,9 @@ None.
    input makes no sense, I'm told where, and if it does, it isn't called invalid.
 8. Saying that I know nothing of the start never gives me a wrong estimate, or costs me a sound
    reading. Nor does a long record, a state that's far from zero, or a wild reading that's used,
-   however far off it is. If a model is too extreme for that, I'm told at which step precision was
-   lost.
+   however far off it is. Nor does a state that shrinks and grows back. If a model is too extreme
+   for that, I'm told at which step precision was lost. A component that decays away and never comes
+   back is never too extreme.
 9. Adding components that are independent of mine, and that my sensors don't see, moves none of my
    estimates or residuals beyond the promised thousandth, and costs me no sound reading.
 10. A covariance is never called invalid because of how many unrelated components stand beside a

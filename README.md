@@ -220,6 +220,10 @@ start's does, and all the model's sensors count, even those with no readings. A 
 never seen, or that has no motion noise, adds to the span at every step, so a long record may need
 the next row.
 
+**A state that shrinks below about 1e-308 and grows back fails with `PrecisionLost` too,** even if it's
+exact and no sensor sees it. Nothing is known of how far below it went, so growing by some 300 powers of
+ten counts as coming back. One that decays away for good is no trouble, however long the record is.
+
 Three kinds of rounding are left, and none is reported:
 - Results are F64s, so a mean has 16 digits, however small its deviation is. A variance below 1e-308
   has fewer, and one below 5e-324 is zero. The covariances of such a component are given as zero.
@@ -322,6 +326,8 @@ proofs, which takes a minute or two.
   against 307, up to 1,000 steps. test/wild_edges.stet finds the wildest used readings that 16 and
   31 digits are trusted with, under fast motions and nearly singular covariances. Used readings of up
   to 1e240 are held against the 450-digit version.
+- A state that shrinks by up to 1e385 and grows back has the estimates that it would have had, or
+  else the call fails. It succeeds if the state shrinks by less than 1e289, or doesn't come back.
 - Signals agree with the 450-digit version, with either judge, on random models, on vague starts up
   to 1e100, and where a difference gets far sharper than its parts. test/signal_edges.stet searches
   the edges of 16 and 31 digits. Leaving out rejected readings changes no signal by a bit, with the

@@ -295,7 +295,8 @@ pub Overflow is Shown {
 }
 
 // The state's deviation or mean is so much larger than the model's finest detail, by some 300
-// powers of ten, that rounding could spoil the answer.
+// powers of ten, that rounding could spoil the answer. Or it has shrunk past an F64's range and
+// grown back.
 pub data PrecisionLost { step: Int }
 
 pub PrecisionLost is Shown {

@@ -7,6 +7,10 @@ import ./checked { Motion }
 import ./matrix { Matrix }
 import ./real { Real }
 
+// However small a number is, rounding can move it by a few of the least F64. That holds of a Long
+// too, which a rotation takes for zero where its F64 is.
+const underflow = 1e-322
+
 // What is rounded. The errors in a root are those of a mean that's one deviation from the estimate.
 pub type Part = mean | root
 
@@ -36,7 +40,14 @@ pub fn Drift.moved(self, state: Gaussian<T>, motion: Motion<T>) -> Drift<T> {
   sizes = List.filled_by(@errors.size, j => @size_of(state, j, 0.0))
   for i, offset in motion.offset {
     var size = if @part == :mean { offset.float().abs() } else { motion.noise_root.row_length(i) }
-    for j, source in sizes { size += motion.transition.at(i, j).float().abs() * source }
+    for j, source in sizes {
+      // What has underflowed to zero still has its error, which mustn't underflow with it.
+      weight = motion.transition.at(i, j).float().abs()
+      if weight > 0.0 and (source > 0.0 or @errors[j].float() != 0.0) {
+        size += max(weight * source, underflow)
+      }
+    }
+
     moved.round_at(i, size)
   }
 
@@ -84,11 +95,13 @@ fn Drift.round_at(edit self, i: Size, size: F64) {
   require i < @errors.size
   claim @errors.size == old @errors.size
 
+  if size == 0.0 { return }
+
   // Errors in fixed proportions would be invisible to a sensor that reads the mix in which they
   // cancel. So the proportions change whenever the number of steps doubles. Changing them at every
   // step would average them out.
   var rng = random.stream(@step_count.bit_width(), i)
   unevenness = 1.0 + rng.float()
   sign = if @errors[i].float() < 0.0 { -1.0 } else { 1.0 }
-  @errors[i] = @errors[i].plus(T.of(size).times(T.of(sign * unevenness * T.epsilon)))
+  @errors[i] = @errors[i].plus(T.of(sign * unevenness * max(size * T.epsilon, underflow)))
 }

@@ -283,19 +283,47 @@ fn Inquiry.pass_back(edit self, at: Size) {
   require at < @witnesses.size
 
   if at == 0 { return }
-  (witness, weight) = (@witnesses[at], @weights[at])
-  var evidence = if weight > 0.0 {
-    @later[at].joined(witness.evidence.weighted(weight))
-  } else {
-    copy @later[at]
-  }
-
-  evidence = evidence.dulled(@earlier[at], finest_detail * @most_doubt)
+  witness = @witnesses[at]
+  var evidence = @evidence_from(at)
   var size = evidence.gross_size_in(@earlier[at])
   for motion in reverse witness.motions { evidence = evidence.before(motion) }
   size += evidence.gross_size_in(@earlier[at - 1])
   @rounding[at - 1] = @rounding[at] + size * F64(max(witness.motions.size, 1))
   @later[at - 1] = evidence
+}
+
+// Returns what this witness and those after it say of the state at its step.
+fn Inquiry.evidence_from(self, at: Size) -> Evidence<T> {
+  require at < @witnesses.size
+  claim result.size() == @size
+
+  weight = @weights[at]
+  evidence = if weight > 0.0 {
+    @later[at].joined(@witnesses[at].evidence.weighted(weight))
+  } else {
+    copy @later[at]
+  }
+
+  evidence.dulled(@earlier[at], finest_detail * @most_doubt)
+}
+
+// Returns the size that this state's doubt is rounded at in the silent steps after its witness. A
+// mix that shrinks and grows back is seen far more sharply there than at either end.
+fn Inquiry.doubt_in_silence(self, at: Size, state: Gaussian<T>) -> F64 {
+  require at < @witnesses.size, state.mean.size == @size
+
+  motions = (@witnesses.get(at + 1) else return 0.0).motions
+  if motions.size < 2 { return 0.0 }
+  var states: List<Gaussian<T>> = [state]
+  for i, motion in motions[..motions.size - 1] { states.push(states[i].moved(motion)) }
+
+  var evidence = @evidence_from(at + 1), doubt = 0.0
+  for i in reverse 1..motions.size {
+    evidence = evidence.before(motions[i])
+    doubt += evidence.gross_doubt_in(states[i])
+  }
+
+  doubt
 }
 
 // Fails if T had too few digits for what the later readings tell this witness.
@@ -364,18 +392,24 @@ pub fn Inquiry.surprises(self, model: Model<T>) -> Map<Text, List<Surprise>> {
   claim if succeeds { are_filed(model, @witnesses, result) }
 
   var surprises = no_surprises(model), widening = 0.0, blur = 0.0
+  var silent_blur = 0.0, wildest = 1.0
   for at, witness in @witnesses {
     invariant are_filed(model, @witnesses[..at], surprises)
 
     others = @others(at)
     surprise = @surprise(at, others)
+    silent_blur += max(widening, 1.0) * @doubt_in_silence(at, others)
     if @weights[at] == 1.0 {
       // A reading's own rounding counts by how hard it pulls.
       size = @later[at].gross_doubt_in(others)
         + witness.evidence.gross_doubt_in(others) * surprise.distance
       blur += widening * size * F64(witness.motions.size + 1)
-      if not is_negligible<T>(blur, 1.0) { fail PrecisionLost { step: witness.step } }
       widening = max(widening, witness.evidence.doubt_in(others))
+      wildest = max(wildest, surprise.distance)
+    }
+
+    if not is_negligible<T>(blur + silent_blur * wildest, 1.0) {
+      fail PrecisionLost { step: witness.step }
     }
 
     surprises[witness.sensor].push(surprise)

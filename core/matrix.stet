@@ -211,9 +211,13 @@ pub fn Matrix.row_length(self, row: Int) -> F64 {
   require 0 <= row < @height
 
   square = @dot_rows(row, row)
-  if square.is_finite() { return square.sqrt() }
+  if square.is_finite() and square >= F64.smallest_normal() { return square.sqrt() }
   var length = 0.0
-  for column in 0..@width { length = length.hypot(@at(row, column).float()) }
+  for column in 0..@width {
+    cell = @at(row, column).float()
+    if cell != 0.0 { length = length.hypot(cell) }
+  }
+
   length
 }
 

@@ -53,6 +53,9 @@ data Component {
   total_deviation: F64 = 0.0,
   peak_deviation: F64 = 0.0,
   peak_mean: F64 = 0.0,
+  // Whether it comes from a number that underflowed. If so, a deviation of 0 may not be the true
+  // one.
+  has_faded: Bool = false,
 }
 
 // Every sensor counts whether or not it has readings, so that a rejected reading is judged
@@ -94,6 +97,7 @@ pub fn Rounding.add_step<T: Real>(edit self, motion: Motion<T>, belief: Belief<T
 
   for i in 0..@components.size {
     var deviation = motion.noise_root.row_length(i), mean = motion.offset[i].float().abs()
+    var has_faded = false
     @notice(deviation)
 
     // Terms that cancel are rounded at their own size, so the signs are left out.
@@ -101,12 +105,14 @@ pub fn Rounding.add_step<T: Real>(edit self, motion: Motion<T>, belief: Belief<T
       weight = motion.transition.at(i, j).float().abs()
       deviation += weight * source.deviation
       mean += weight * source.mean.abs()
+      if weight > 0.0 and source.fades_by(weight) { has_faded = true }
     }
 
     edit component = @components[i]
     component.total_deviation += deviation * (1.0 + belief.strain)
     component.peak_deviation = max(component.peak_deviation, deviation)
     component.peak_mean = max(component.peak_mean, mean)
+    if has_faded { component.has_faded = true }
   }
 
   for i, edit component in @components {
@@ -140,6 +146,12 @@ fn Rounding.add_blur<T: Real>(edit self, root: Matrix<T>) {
   }
 }
 
+// Whether it has faded, or would if it were multiplied by this.
+fn Component.fades_by(self, weight: F64) -> Bool {
+  @has_faded
+    or [@deviation, @mean.abs()].any(size => size > 0.0 and weight * size < F64.smallest_normal())
+}
+
 // The least change in it that a sensor or its own estimate can tell.
 fn Component.least_change(self, finest: F64) -> F64 { min(@resolution, max(@deviation, finest)) }
 
@@ -147,9 +159,15 @@ fn Component.least_change(self, finest: F64) -> F64 { min(@resolution, max(@devi
 pub fn Rounding.is_harmless<T: Real>(self, belief: Belief<T>) -> Bool {
   require belief.state.mean.size == @size()
 
-  for component in @components {
+  for i, component in @components {
     size = component.total_deviation + max(component.peak_mean, component.mean.abs())
     if not is_negligible<T>(size, component.least_change(@finest)) { return false }
+
+    // What was lost mustn't grow back, even where nothing sees it and the model has no detail.
+    if component.has_faded {
+      allowed = tolerance * detail(component.mean, component.deviation, min(@finest, 1.0))
+      if not (belief.drift.errors[i].float().abs() <= allowed) { return false }
+    }
   }
 
   // A wild reading multiplies the errors that earlier steps left in the root.

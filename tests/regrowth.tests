@@ -75,7 +75,10 @@ test "shrinking and growing back changes no other step's estimate, or else the c
     copy record[..at] + down + up + copy record[at..],
     judge,
   ) catch PrecisionLost(lost) {
-    expect depth > 120 and lost.step >= at
+    expect depth > 120
+
+    // The whole record may name an earlier reading, which it couldn't hold against the later ones.
+    expect lost.step >= at or judge == :whole_record
     return
   }
 
