@@ -1,6 +1,6 @@
 // Smooths the readings of a sensor that has thousands of independent values, and fails if the
 // answer is wrong. test/wide_sensor.sh times each kind of call.
-import kalman { Estimate, Judge, Model, Motion, Reading, Sensor, Step, diagonal, smooth }
+import kalman { Estimate, Invalid, Judge, Model, Motion, Reading, Sensor, Step, diagonal, smooth }
 
 fn camera(count: Size) -> Model {
   Model {
@@ -39,9 +39,45 @@ fn ten_steps() {
   }
 }
 
+// Each reading lacks a different few of its values, and a vague start calls for each row of digits.
+fn gaps() {
+  var model = camera(4096), record = List.filled(10, fives(4096))
+  for index, edit step in record {
+    for i in 0..96 { step.readings[0].values[40 * i + index] = none }
+  }
+
+  for variance in [1e6, 1e30, 1e100] {
+    model.start.covariance = [[variance]]
+    check(smooth(model, record).filtered[0], 1.0 / F64(4000).sqrt())
+  }
+}
+
+// A reading takes a time in step with its values, and not with the noise's cells.
+fn long_record() {
+  for judge in Judge.all {
+    check(smooth(camera(1024), List.filled(1000, fives(1024)), judge).filtered[0], 1.0 / 32.0)
+  }
+}
+
+fn signal() {
+  found = smooth(camera(2048), [fives(2048)], signals_of: ["camera"])
+  check(found.signals["camera"].smoothed[0], 1.0 / F64(2048).sqrt())
+}
+
+fn refusal() {
+  var model = camera(4096)
+  model.sensors[0].noise[4095][4095] = 0.0
+  _ = smooth(model, []) catch Invalid { fault: :noiseless, .. } { return }
+  panic("a value with no noise was accepted")
+}
+
 fn main() {
   match Env.args() {
     ["ten_steps"] => ten_steps()
-    else => panic("say ten_steps")
+    ["gaps"] => gaps()
+    ["long_record"] => long_record()
+    ["signal"] => signal()
+    ["refusal"] => refusal()
+    else => panic("say ten_steps, gaps, long_record, signal or refusal")
   }
 }

@@ -9,7 +9,7 @@ work=$(mktemp -d)
 trap 'rm -rf "$work"' EXIT
 stet build bench/wide_sensor.stet -o "$work/wide"
 
-for kind in ten_steps; do
+for kind in ten_steps gaps long_record signal refusal; do
   echo "$kind may take $limit seconds of processor time"
   ( ulimit -t $limit; "$work/wide" $kind )
 done

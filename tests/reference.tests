@@ -318,10 +318,23 @@ fn miss_of(innovation: Innovation, sensor: Sensor, step: Int) -> Miss {
   }
 }
 
-// The chance that a sound reading of 0 to 3 values is at least this far off, in closed form.
+// The chance that a sound reading of up to a few dozen values is at least this far off, in closed
+// form.
 fn chance_of(distance: F64, count: Size) -> F64 {
+  if count == 0 { return 1.0 }
   (tails, bell) = ((distance / F64(2).sqrt()).erfc(), (-distance * distance / 2.0).exp())
-  [1.0, tails, bell, tails + (2.0 / pi).sqrt() * distance * bell][count]
+  var (chance, term) = if count % 2 == 0 {
+    (0.0, bell)
+  } else {
+    (tails, (2.0 / pi).sqrt() * distance * bell)
+  }
+
+  for values in 2 + count % 2..=count by 2 {
+    chance += term
+    term = term * distance * distance / F64(values)
+  }
+
+  chance
 }
 
 fn conditioned(joint: Joint, innovation: Innovation) -> Joint {

@@ -177,7 +177,7 @@ fn add_doubt(edit rng: Rng, edit drawn: Sample, doubt: Doubt, power: Power) {
   }
 }
 
-fn check(drawn: Sample) {
+pub fn check(drawn: Sample) {
   Sample { model, record } = drawn
   (found, wanted) = (smooth(model, record), reference.solve(model, record))
   for name, surprises in found.surprises {

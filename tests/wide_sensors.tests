@@ -1,0 +1,72 @@
+// A sensor with many values gives one reading, with one verdict. test/wide_sensor.sh times far
+// wider ones.
+import kalman { Judge, Reading, Sensor, Step, diagonal, smooth }
+import random
+import ./naming { check_signals }
+import ./samples { Sample, random_threshold, sample }
+import ./scenes { gauge }
+import ./vagueness { check }
+import ./verdicts { check_whole }
+
+// Adds a sensor of 12 to 14 values to a short drawn record. They may all see the same mix, and
+// their noises may be related. Some are missing, and some are wild.
+fn widened(seed: u32) -> Sample {
+  var rng = random.stream(seed, 1), drawn = sample(seed)
+  drawn.record.truncate(3)
+  (count, is_alike) = (rng.between(12, 14), rng.chance(0.3))
+  mix = drawn.model.start.mean.map(_ => rng.normal())
+  observation =
+    List.filled_by(count, _ => mix.map(share => if is_alike { share } else { rng.normal() }))
+  var noise = diagonal(List.filled_by(count, _ => F64(10).pow(2.0 * rng.float())))
+  if rng.chance(0.2) { (noise[0][count - 1], noise[count - 1][0]) = (0.5, 0.5) }
+  reject_below = random_threshold(edit rng)
+  drawn.model.sensors.push(Sensor { name: "wide", observation, noise, reject_below })
+  if rng.chance(0.3) {
+    drawn.model.start.covariance = diagonal(mix.map(_ => F64(10).powi(rng.between(0, 60))))
+  }
+
+  for edit step in drawn.record {
+    if rng.chance(0.4) { continue }
+    missing = rng.float().powi(3)
+    values = List.filled_by<F64?>(count, i => {
+      if rng.chance(missing) { return none }
+      noise[i][i].sqrt() * rng.normal() * if rng.chance(0.02) { 1000.0 } else { 1.0 }
+    })
+
+    step.readings.push(Reading { sensor: "wide", values })
+  }
+
+  drawn
+}
+
+test "its residuals, its verdicts and the estimates are the reference's" (seed: u32) {
+  set_time_limit(120s)
+  check(widened(seed))
+}
+
+test "so they are when it's judged by the whole record" (seed: u32) {
+  set_time_limit(120s)
+  Sample { model, record } = widened(seed)
+  check_whole(model, record)
+}
+
+test "so is its signal" (seed: u32, judge: Judge) {
+  set_time_limit(120s)
+  Sample { model, record } = widened(seed)
+  check_signals(model, record, judge)
+}
+
+test "one value that is huge or isn't a number has the whole reading rejected" {
+  var model = gauge(each(1e6, 1e30, 1e100)), values = List.filled<F64?>(30, 5.0)
+  model.sensors[0].observation = List.filled(30, [1.0])
+  model.sensors[0].noise = diagonal(List.filled(30, 0.01))
+  sound = Step { readings: [Reading { sensor: "a", values }] }
+  values[each(0, 29)] = each(F64.nan(), F64.infinity(), F64.max_value(), 1e200)
+  spoiled = Step { readings: [Reading { sensor: "a", values }] }
+
+  judge = each(Judge.all)
+  found = smooth(model, [spoiled, sound], judge)
+  expect found.surprises["a"].map(surprise => surprise.verdict) == [:rejected, :used]
+  expect found.surprises["a"][0].residuals[1] is some(residual) and residual.is_finite()
+  expect found.smoothed == smooth(model, [Step {}, sound], judge).smoothed
+}
