@@ -35,6 +35,8 @@ None.
     shape in place of the state's.
 14. Naming a sensor changes no verdict and no estimate of the state, not by a single bit.
 15. A covariance that the package returns is never refused as a start.
+16. With independent noises and a small state, a sensor's time grows no faster than the number of
+    cells in its noise. However many values it has, a reading gets one verdict.
 
 ## Other rules
 - By default, a reading is rejected if a sound sensor would miss by as much less than once in 10,000

@@ -239,6 +239,15 @@ Three kinds of rounding are left, and none is reported:
 Time and memory grow in step with the record. A million steps, with two sensors and a state of two
 numbers, take about 4 seconds, or 6 from a start variance of 1e30, and up to 1.4 GB.
 
+**A sensor may have thousands of values, if their noises are independent.** A call then reads through
+the noise matrix a few times at most, which takes about 0.1 seconds for 4,096 values, and each reading
+takes a time in step with its values. Naming it in `signals_of` gives a square covariance for each
+step, as large as that matrix. **With even one covariance in its noise, a call's time grows with the
+cube of the sensor's values,** even for an empty record: about 0.6 seconds for 512, 5 for 1,024 and 40
+for 2,048, and more if it needs more digits or judges by the whole record. Each reading's then grows
+with their square, or up to their cube if it lacks many. If only small groups of values are related,
+make each group a sensor, which then gets a verdict of its own.
+
 ## When a covariance is singular, or impossible
 Two components are *related* if a chain of covariances that aren't zero joins them in that matrix.
 Each related group is judged as if it were the whole matrix, wherever its components stand. That
@@ -339,6 +348,8 @@ proofs, which takes a minute or two.
 - Each related group is judged as it is alone, at the limits above. Components that are independent
   of yours, and that your sensors don't see, change no verdict, and move no estimate or residual by
   more than the thousandth.
+- A sensor with many values agrees with the 450-digit version, with either judge. test/wide_sensor.sh
+  holds calls with up to 4,096 values to 10 seconds of processor time.
 - A reading that holds a NaN or an infinity is rejected.
 - A refusal names the right field.
 

@@ -2,10 +2,11 @@
 // columns are independent standard normal variables. Rotating the columns doesn't change the joint
 // distribution of the rows, and once the array is triangular the answer can be read from it.
 import ../kalman { Estimate, has_size }
-import ./checked { Motion, Reading, Sensor }
+import ./checked { Motion, Reading }
 import ./covariance { reported }
 import ./drift { Drift }
 import ./gate { length }
+import ./gist { Gist }
 import ./matrix { Matrix }
 import ./real { Real, floats, magnitude }
 
@@ -43,13 +44,13 @@ pub fn Gaussian.moved(self, motion: Motion<T>) -> Gaussian<T> {
 }
 
 // Returns the distribution of an observation times this variable.
-pub fn Gaussian.seen_by(self, observation: Matrix<T>) -> Gaussian<T> {
+pub fn Gaussian.seen_by(self, observation: Matrix<T>) -> View<T> {
   require observation.width == @mean.size
   claim result.mean.size == observation.height
 
   var mean = List.filled(observation.height, T.of(0.0))
   observation.add_product(@mean, edit mean)
-  Gaussian { mean, root: observation.times(@root).lower_root() }
+  View { mean, root: observation.times(@root) }
 }
 
 pub fn Gaussian.deviation(self, component: Int) -> F64 {
@@ -61,8 +62,18 @@ pub fn Gaussian.deviation(self, component: Int) -> F64 {
 pub fn Gaussian.estimate(self) -> Estimate {
   claim has_size(result, @mean.size) and has_no_negative_variance(result)
 
-  variances = List.filled_by(@mean.size, i => @root.dot_rows(i, i))
-  Estimate { mean: floats(@mean), covariance: reported(variances, (i, j) => @root.dot_rows(i, j)) }
+  estimate_of(@mean, @root)
+}
+
+// The same as a Gaussian, but its root has only as many columns as the state that it's a view of.
+pub data View<T: Real> { mean: List<T>, root: Matrix<T> } where root.height == mean.size
+
+pub fn estimate_of<T: Real>(mean: [T], root: Matrix<T>) -> Estimate {
+  require root.height == mean.size
+  claim has_size(result, mean.size) and has_no_negative_variance(result)
+
+  variances = List.filled_by(mean.size, i => root.dot_rows(i, i))
+  Estimate { mean: floats(mean), covariance: reported(variances, (i, j) => root.dot_rows(i, j)) }
 }
 
 // What the forward pass knows at a step. If the state is state.mean + state.root * z, then the
@@ -146,24 +157,25 @@ pub fn Belief.update(edit self, reading: Reading<T>) {
   claim if reading.values.is_empty() { identical(self, old self) }
 
   if reading.values.is_empty() { return }
-  (count, size) = (reading.values.size, @state.mean.size)
+  gist = reading.gist
+  (count, size) = (gist.values.size, @state.mean.size)
   var array = Matrix<T>.zero(count + 2 * size, count + size)
-  array.place(0, 0, reading.sensor.noise_root)
-  array.place(0, count, reading.sensor.observation.times(@state.root))
+  array.place(0, 0, gist.noise_root)
+  array.place(0, count, gist.observation.times(@state.root))
   array.place(count, count, @state.root)
   array.place(count + size, count, @earlier.root)
   array.triangularize(count)
 
-  fixed = array.solve_lower(@state.residuals(reading))
+  fixed = array.solve_lower(@state.residuals(gist))
   shift = magnitude(fixed)
-  @drift.update(@state, reading.sensor.observation, array, shift)
-  @root_drift.update(@state, reading.sensor.observation, array, shift)
+  @drift.update(@state, gist.observation, array, shift)
+  @root_drift.update(@state, gist.observation, array, shift)
   @state.read_from(array, count, fixed)
   @earlier.read_from(array, count + size, fixed)
   @strain += F64(count) + shift
 
   // A sound reading is seldom more than 3 deviations past the usual distance.
-  sound = F64(count).sqrt() + 3.0
+  sound = F64(reading.values.size).sqrt() + 3.0
   if shift > sound {
     @wildness = @wildness.hypot(max(length(floats(fixed)) - sound, 0.0))
   }
@@ -195,25 +207,25 @@ pub fn Belief.look_back(self, z: Gaussian<T>) -> Gaussian<T> {
   Gaussian { mean: known.mean, root: array.lower_root() }
 }
 
-// Returns each of a reading's values less the one that was expected.
-pub fn Gaussian.residuals(self, reading: Reading<T>) -> List<T> {
-  require reading.sensor.observation.width == @mean.size
-  claim result.size == reading.values.size
+// Returns each of a gist's values less the one that was expected.
+pub fn Gaussian.residuals(self, gist: Gist<T>) -> List<T> {
+  require gist.observation.width == @mean.size
+  claim result.size == gist.values.size
 
-  var expected = List.filled(reading.values.size, T.of(0.0))
-  reading.sensor.observation.add_product(@mean, edit expected)
-  List.filled_by(expected.size, i => T.of(reading.values[i]).minus(expected[i]))
+  var expected = List.filled(gist.values.size, T.of(0.0))
+  gist.observation.add_product(@mean, edit expected)
+  List.filled_by(expected.size, i => gist.values[i].minus(expected[i]))
 }
 
-// Returns the lower triangular root of the covariance that a sensor's residuals should have.
-pub fn Gaussian.residual_root(self, sensor: Sensor<T>) -> Matrix<T> {
-  require sensor.observation.width == @mean.size
-  claim result.height == sensor.observation.height and result.width == result.height
+// Returns the lower triangular root of the covariance that those residuals should have.
+pub fn Gaussian.residual_root(self, gist: Gist<T>) -> Matrix<T> {
+  require gist.observation.width == @mean.size
+  claim result.height == gist.observation.height and result.width == result.height
 
-  count = sensor.observation.height
+  count = gist.observation.height
   var array = Matrix<T>.zero(count, count + @mean.size)
-  array.place(0, 0, sensor.noise_root)
-  array.place(0, count, sensor.observation.times(@root))
+  array.place(0, 0, gist.noise_root)
+  array.place(0, count, gist.observation.times(@root))
   array.lower_root()
 }
 

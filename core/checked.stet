@@ -2,7 +2,9 @@
 import ../kalman { Invalid }
 import ./belief { Gaussian }
 import ./covariance
+import ./gist { Gist }
 import ./matrix { Matrix }
+import ./noise { Noise }
 import ./real { Real, widened }
 import ./well_formed {
   are_sound_sensors, fits, is_about_covariance, is_matrix, is_sound_model, is_sound_motion,
@@ -14,9 +16,8 @@ pub data Motion<T: Real> { transition: Matrix<T>, offset: List<T>, noise_root: M
     and transition.width == offset.size
     and noise_root.height == offset.size
 
-// The root is square and lower triangular, with no zero on its diagonal.
-pub data Sensor<T: Real> { observation: Matrix<T>, noise_root: Matrix<T>, reject_below: F64 }
-  where noise_root.height == observation.height and noise_root.width == observation.height
+pub data Sensor<T: Real> { observation: Matrix<T>, noise: Noise<T>, reject_below: F64 }
+  where noise.size() == observation.height
 
 pub type Model<T: Real> {
   pub readonly start: Gaussian<T>,
@@ -35,7 +36,10 @@ pub type Reading<T: Real> {
   pub readonly is_present: List<Bool>,
   pub readonly values: List<F64>,
   pub readonly sensor: Sensor<T>,
-} where values.size == sensor.observation.height
+  pub readonly gist: Gist<T>,
+}
+  where values.size == sensor.observation.height
+    and gist.observation.width == sensor.observation.width
   claim @values.size == @is_present.count(present => present)
 
 pub fn check_model<T: Real>(model: kalman.Model) -> Model<T> fails Invalid {
@@ -151,7 +155,9 @@ fn Sensor.reading_of(self, values: [F64?]) -> Reading<T> {
   claim identical(result.sensor.reject_below, @reject_below)
 
   is_present = values.map(value => value is not none)
-  Reading { is_present, values: values.filter_map(value => value), sensor: @narrowed(is_present) }
+  (present, sensor) = (values.filter_map(value => value), @narrowed(is_present))
+  gist = Gist.of(sensor.observation, sensor.noise, present)
+  Reading { is_present, values: present, sensor, gist }
 }
 
 // Returns a sensor that has only some of this one's values.
@@ -160,7 +166,7 @@ fn Sensor.narrowed(self, is_kept: [Bool]) -> Sensor<T> {
 
   Sensor {
     observation: @observation.rows_where(is_kept),
-    noise_root: @noise_root.rows_where(is_kept).lower_root(),
+    noise: @noise.narrowed(is_kept),
     reject_below: @reject_below,
   }
 }
@@ -194,15 +200,37 @@ fn check_sensor<T: Real>(sensor: kalman.Sensor, size: Size, field: Str) -> Senso
 
   count = sensor.observation.size
   observation = check_matrix<T>(sensor.observation, count, size, "{field}.observation")
-  noise_root = check_covariance<T>(sensor.noise, count, "{field}.noise")
-
-  // Two exact readings could contradict each other, and then there would be no estimate.
-  if noise_root.width < count { fail Invalid { field: "{field}.noise", fault: :noiseless } }
+  noise = check_noise<T>(sensor.noise, count, "{field}.noise")
   if not (0.0 <= sensor.reject_below <= 1.0) {
     fail Invalid { field: "{field}.reject_below", fault: :not_probability }
   }
 
-  Sensor { observation, noise_root: noise_root.lower_root(), reject_below: sensor.reject_below }
+  Sensor { observation, noise, reject_below: sensor.reject_below }
+}
+
+// No value may be exact. Two exact readings could contradict each other, and then there would be no
+// estimate.
+fn check_noise<T: Real>(rows: [List<F64>], size: Size, field: Str) -> Noise<T> {
+  claim if succeeds { is_matrix(rows, size, size) }
+  claim if fails Invalid(invalid) and is_matrix(rows, size, size) {
+    is_about_covariance(invalid.fault)
+  }
+
+  claim if succeeds { result.size() == size }
+
+  check_rows(rows, size, size, field)
+  if any i, row in rows {
+    any j, cell in row { cell != 0.0 and i != j }
+  } {
+    root = check_covariance<T>(rows, size, field)
+    if root.width < size { fail Invalid { field, fault: :noiseless } }
+    return :related(root.lower_root())
+  }
+
+  variances = List.filled_by(size, i => rows[i][i])
+  if variances.any(variance => variance < 0.0) { fail Invalid { field, fault: :not_semidefinite } }
+  if variances.has(0.0) { fail Invalid { field, fault: :noiseless } }
+  :independent(variances.map(variance => T.of(variance).square_root()))
 }
 
 fn check_vector(vector: [F64], size: Size, field: Str) {
@@ -212,15 +240,21 @@ fn check_vector(vector: [F64], size: Size, field: Str) {
   if not vector.all(cell => cell.is_finite()) { fail Invalid { field, fault: :not_finite } }
 }
 
-fn check_matrix<T: Real>(rows: [List<F64>], height: Size, width: Size, field: Str) -> Matrix<T> {
+fn check_rows(rows: [List<F64>], height: Size, width: Size, field: Str) {
   claim succeeds == is_matrix(rows, height, width)
-  claim if succeeds { result.height == height and result.width == width }
 
   if rows.size != height or not rows.all(row => row.size == width) {
     fail Invalid { field, fault: :wrong_shape(height, width) }
   }
 
   for row in rows { check_vector(row, width, field) }
+}
+
+fn check_matrix<T: Real>(rows: [List<F64>], height: Size, width: Size, field: Str) -> Matrix<T> {
+  claim succeeds == is_matrix(rows, height, width)
+  claim if succeeds { result.height == height and result.width == width }
+
+  check_rows(rows, height, width, field)
   Matrix<T>.of_rows(rows, width)
 }
 

@@ -3,8 +3,9 @@
 // left out by never putting it in, so nothing is subtracted, and a wild one leaves no trace.
 import ./belief { Gaussian }
 import ./checked { Motion, Reading }
+import ./gist { Gist }
 import ./matrix { Matrix }
-import ./real { Real, magnitude, widened }
+import ./real { Real, magnitude }
 
 // It says that values = sight * state + e, where e is a vector of standard normal variables. That
 // stays true when the equations are rotated into one another.
@@ -19,10 +20,8 @@ pub fn Evidence.empty(size: Size) -> Evidence<T> {
 pub fn Evidence.of(reading: Reading<T>) -> Evidence<T> {
   claim result.size() == reading.sensor.observation.width
 
-  Evidence {
-    sight: reading.sensor.noise_root.solve_each(reading.sensor.observation),
-    values: reading.sensor.noise_root.solve_lower(widened(reading.values)),
-  }
+  Gist { observation, noise_root, values } = reading.gist
+  Evidence { sight: noise_root.solve_each(observation), values: noise_root.solve_lower(values) }
 }
 
 // Returns how many components the state has.

@@ -15,22 +15,26 @@ pub fn judge<T: Real>(predicted: Gaussian<T>, reading: Reading<T>, step: Int) ->
     result.step == step and is_fair(result, reading.sensor.reject_below)
   }
 
-  residuals = predicted.residuals(reading)
-  root = predicted.residual_root(reading.sensor)
+  (root, expected) =
+    (predicted.residual_root(reading.gist), predicted.seen_by(reading.sensor.observation))
 
   // This is no fault of the reading's, so it mustn't pass for a rejection.
-  if not root.is_finite() { fail Overflow { step } }
-  distance = length(floats(root.solve_lower(residuals)))
-  chance = chance_beyond(distance, residuals.size)
+  if not root.is_finite() or not expected.root.is_finite() { fail Overflow { step } }
+  distance = length(floats(root.solve_lower(predicted.residuals(reading.gist))))
+  chance = chance_beyond(distance, reading.values.size)
   is_plausible = distance.is_finite() and chance >= reading.sensor.reject_below
   Surprise {
     step,
     verdict: if is_plausible { :used } else { :rejected },
     residuals: with_gaps(reading.is_present, i => {
       // Not every type of number keeps an infinity apart from a NaN.
-      if reading.values[i].is_finite() { residuals[i].float() } else { reading.values[i] }
+      value = reading.values[i]
+      if value.is_finite() { T.of(value).minus(expected.mean[i]).float() } else { value }
     }),
-    deviations: with_gaps(reading.is_present, i => root.row_length(i)),
+    deviations: with_gaps(
+      reading.is_present,
+      i => expected.root.row_length(i).hypot(reading.sensor.noise.deviation(i)),
+    ),
     distance,
     chance,
   }

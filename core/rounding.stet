@@ -7,7 +7,7 @@
 // the mean, which is its errors added up over the steps, and that of the root, times how many
 // deviations wild readings move the mean by.
 import ../kalman { Estimate, has_size }
-import ./belief { Belief, Gaussian }
+import ./belief { Belief, Gaussian, View }
 import ./checked { Model, Motion }
 import ./matrix { Matrix }
 import ./real { Real, magnitude }
@@ -37,7 +37,7 @@ pub type Rounding {
   // The most that a root has been rounded by, in epsilons of the detail that it had to keep.
   blur: F64 = 0.0,
   peak_strain: F64 = 0.0,
-  // The most that a sensor's noise loses when it's factored, in epsilons of its sharpest direction.
+  // The most that any sensor's noise has.
   noise_blur: F64,
   // The latest belief's.
   wildness: F64 = 0.0,
@@ -65,18 +65,14 @@ pub fn Rounding.new<T: Real>(model: Model<T>) -> Rounding {
 
   var rounding = Rounding { components: [], finest: F64.infinity(), noise_blur: 1.0 }
   for _, sensor in model.sensors {
-    root = sensor.noise_root
-    for i in 0..root.height {
-      blur = (root.row_length(i) / root.at(i, i).float()).powi(2)
-      rounding.noise_blur = max(rounding.noise_blur, blur)
-    }
+    rounding.noise_blur = max(rounding.noise_blur, sensor.noise.blur())
   }
 
   for i, mean in model.start.mean {
     var resolution = F64.infinity()
     for _, sensor in model.sensors {
       effect = List.filled_by(sensor.observation.height, row => sensor.observation.at(row, i))
-      resolution = min(resolution, 1.0 / magnitude(sensor.noise_root.solve_lower(effect)))
+      resolution = min(resolution, 1.0 / magnitude(sensor.noise.whitened(effect)))
     }
 
     deviation = model.start.deviation(i)
@@ -234,7 +230,7 @@ pub fn Rounding.spares_signal<T: Real>(
   self,
   belief: Belief<T>,
   observation: Matrix<T>,
-  signal: Gaussian<T>,
+  signal: View<T>,
 ) -> Bool {
   require belief.state.mean.size == @size(), observation.width == @size()
   require signal.mean.size == observation.height
@@ -254,7 +250,7 @@ pub fn Rounding.spares_signal<T: Real>(
     }
 
     // The mean can't be right past its last digits, but that's no excuse for the deviation.
-    deviation = signal.deviation(row)
+    deviation = signal.root.row_length(row)
     if not (root_error <= tolerance * detail(0.0, deviation, finest))
         or not (mean_error <= tolerance * detail(mean.float(), deviation, finest)) {
       return false

@@ -7,7 +7,7 @@ import ../kalman {
   Digits, Estimate, Invalid, Model, PrecisionLost, Signal, Step, Surprise, all_finite, is_signal,
   with_enough_digits,
 }
-import ./belief { Belief, Gaussian }
+import ./belief { Belief, Gaussian, estimate_of }
 import ./checked { check_model }
 import ./long { Long }
 import ./matrix { Matrix }
@@ -117,8 +117,8 @@ fn signal_of<T: Real>(
       fail PrecisionLost { step }
     }
 
-    filtered.push(finite(before.estimate(), step))
-    smoothed.push(after.estimate())
+    filtered.push(finite(estimate_of(before.mean, before.root), step))
+    smoothed.push(estimate_of(after.mean, after.root))
   }
 
   Signal { smoothed: settled(smoothed, filtered, observation.height), filtered }
