@@ -1,6 +1,6 @@
 // Judges by the whole record a truth that drifts away from its model, and fails if the verdicts
-// aren't as promised. test/creeping.sh times each kind of record.
-import kalman { Estimate, Model, Motion, Reading, Reconstruction, Sensor, Step, smooth }
+// aren't as promised. test/creeping.sh and slow/creeping.sh time each kind of record.
+import kalman { Estimate, Model, Motion, Reading, Reconstruction, Sensor, Step, diagonal, smooth }
 import random
 
 fn level(noise: F64) -> Model {
@@ -8,6 +8,15 @@ fn level(noise: F64) -> Model {
     start: Estimate { mean: [0.0], covariance: [[1e6]] },
     motion: Motion { transition: [[1.0]], noise: [[noise]] },
     sensors: [Sensor { name: "gauge", observation: [[1.0]], noise: [[1.0]] }],
+  }
+}
+
+// A level, and a slope that never changes.
+fn line() -> Model {
+  Model {
+    start: Estimate { mean: [0.0, 0.0], covariance: diagonal([1e6, 1e6]) },
+    motion: Motion { transition: [[1.0, 1.0], [0.0, 1.0]], noise: diagonal([0.0, 0.0]) },
+    sensors: [Sensor { name: "gauge", observation: [[1.0, 0.0]], noise: [[1.0]] }],
   }
 }
 
@@ -52,6 +61,11 @@ fn main() {
     ["longer"] => check(level(0.0), 200_000, 0.0, k => k.sqrt() / 2.0)
     ["noisy"] => check(level(1e-8), 100_000, 1.0, k => k.sqrt() / 2.0)
     ["noisy_longer"] => check(level(1e-8), 200_000, 1.0, k => k.sqrt() / 2.0)
+    ["steep"] => check(level(0.0), 25_000, 0.0, k => 3.0 * k.sqrt())
+    ["cooling"] => check(level(0.0), 25_000, 0.0, k => 200.0 * (-k / 8000.0).exp())
+    ["pausing"] => check(level(0.0), 25_000, 0.0, k => (k / 2500.0 - 5.0).powi(3) + k / 125.0)
+    ["outrunning"] => check(level(1e-6), 100_000, 1.0, k => 0.004 * k)
+    ["curving"] => check(line(), 25_000, 0.0, k => k.pow(1.5) / 1000.0)
     else => panic("that isn't a kind of record")
   }
 }

@@ -7,12 +7,9 @@ work=$(mktemp -d)
 trap 'rm -rf "$work"' EXIT
 stet build bench/creeping.stet -o "$work/creeping"
 
-within() {
-  echo "$2 may take $1 seconds of processor time"
-  ( ulimit -t "$1"; "$work/creeping" "$2" )
-}
-
-within 20 settling
-within 40 longer
-within 20 noisy
-within 40 noisy_longer
+# Each is a kind of record and its limit, in seconds. They take half of that or less.
+(( $# > 0 )) || set -- settling:20 noisy:20 steep:10 cooling:10 pausing:10
+for each; do
+  echo "${each%:*} may take ${each#*:} seconds of processor time"
+  ( ulimit -t "${each#*:}"; "$work/creeping" "${each%:*}" )
+done

@@ -3,7 +3,7 @@ import kalman { Invalid, Motion, Overflow, Reading, Step, smooth }
 import random
 import ./reference { review }
 import ./samples { Sample, are_close, is_close, sample }
-import ./scenes { gauge, read }
+import ./scenes { gauge, read, track }
 import ./verdicts { check_whole, in_order, used_flags }
 
 test "the verdicts agree with one another, and the estimates with the used readings" (seed: u32) {
@@ -44,6 +44,30 @@ test "a value that is huge or isn't a number is rejected, and the rest agree wit
   wanted = review(drawn.model, drawn.record, rest.map(each => each.verdict == :used)).0
   expect are_close(found.filtered, wanted.filtered) and are_close(found.smoothed, wanted.smoothed)
   for at, miss in wanted.misses { expect is_close(rest[at].distance, miss.distance) }
+}
+
+// Only a stretch of the readings can be used, and the search has to move it a long way.
+test "the same holds where the truth drifts away from the model" (seed: u32) {
+  set_time_limit(120s)
+  var rng = random.new(seed), model = if rng.chance(0.6) { gauge(1e6) } else { track() }
+  model.sensors[0].noise = [[1.0]]
+  for edit row in model.motion.noise {
+    for edit cell in row {
+      cell *= if seed % 2 == 0 { 0.0 } else { 1e-4 }
+    }
+  }
+
+  (length, error) = (rng.between(60, 160), rng.float().powi(3))
+  (height, power) = if model.start.mean.size == 1 { (60.0, 0.5) } else { (800.0, 3.0) }
+  (rise, is_reversed) = (height * (0.3 + rng.float()), rng.chance(0.5))
+  record = List.filled_by(length, step => {
+    share = F64(if is_reversed { length - step } else { step }) / F64(length)
+    wild = if rng.chance(0.02) { 1e6 } else { 0.0 }
+    value = rise * share.pow(power) + error * rng.normal() + wild
+    Step { readings: if rng.chance(0.05) { [] } else { [read("a", value)] } }
+  })
+
+  check_whole(model, record)
 }
 
 // Each threshold is some reading's own chance, and the level is far enough from zero to be rounded.
