@@ -37,6 +37,8 @@ None.
 15. A covariance that the package returns is never refused as a start.
 16. With independent noises and a small state, a sensor's time grows no faster than the number of
     cells in its noise. However many values it has, a reading gets one verdict.
+17. Judging by the whole record takes a time about in step with the record, even where the truth
+    drifts away from my model. README.md says which records may take longer.
 
 ## Other rules
 - By default, a reading is rejected if a sound sensor would miss by as much less than once in 10,000

@@ -122,9 +122,14 @@ need the speed, or the verdicts that a live filter would have given.
 **It costs 10 to 30 times as long as the default, and about twice the memory.** Both still grow
 about in step with the record. 100,000 fixes of a track, one in twenty of them wild, take 3 to 6
 seconds and 220 MB in an optimized build, and the million steps below take about 100 seconds and 2.8
-GB. A model that fits so badly that most readings are rejected can take tens of times as long again.
-The promises on precision below hold here too, but the next row of digits is needed sooner: in a
+GB. The promises on precision below hold here too, but the next row of digits is needed sooner: in a
 long record that's far from zero, and where a reading is the only one that tells of some direction.
+
+**A truth that drifts away from its model costs more, but still about in step with the record.** For a
+settling level that's modeled as a constant, 100,000 steps take 5 to 10 seconds. A curve that's
+modeled as a straight line takes up to ten times that. **The time can still grow faster, up to the
+square of the record's length,** if many separate parts of the record drift at once, such as several
+components that each curve away from their own model, at different times.
 
 Its limits:
 - **Wild readings that agree with each other can outvote sound ones.** A long enough run of fixes
@@ -360,8 +365,9 @@ When judging by the whole record:
   searches the edges of 16 and 31 digits.
 - On those records, every finite reading is used if that agrees, and otherwise the misfit is no
   higher than the default verdicts'. Leaving out all the rejected readings has the rest used.
-- **That the search ends is argued, and not proved.** Each changed verdict lowers the misfit. If
+- **That the search ends is argued, and not proved.** Each change that's kept lowers the misfit. If
   rounding ever brought back the same verdicts, the call would try more digits, and past the last
   it would fail with `PrecisionLost`. Readings that stand right at their gates are tested.
 - A huge value is rejected, and doesn't make the call fail. Unrelated components change nothing.
-- test/whole_track.sh holds 100,000 steps to 20 seconds of processor time.
+- test/whole_track.sh holds 100,000 steps to 20 seconds of processor time. test/creeping.sh does that
+  for a level that drifts away from its model, and slow/creeping.sh for longer and curved records.

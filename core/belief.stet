@@ -53,6 +53,16 @@ pub fn Gaussian.seen_by(self, observation: Matrix<T>) -> View<T> {
   View { mean, root: observation.times(@root) }
 }
 
+// Returns it with its mean moved away from the origin, by this multiple of the way between them.
+pub fn Gaussian.beyond(self, origin: [T], stride: F64) -> Gaussian<T> {
+  require origin.size == @mean.size
+  claim result.mean.size == @mean.size
+
+  mean =
+    List.filled_by(@mean.size, i => @mean[i].plus(@mean[i].minus(origin[i]).times(T.of(stride))))
+  Gaussian { mean, root: @root }
+}
+
 pub fn Gaussian.deviation(self, component: Int) -> F64 {
   require 0 <= component < @mean.size
 

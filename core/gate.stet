@@ -15,12 +15,9 @@ pub fn judge<T: Real>(predicted: Gaussian<T>, reading: Reading<T>, step: Int) ->
     result.step == step and is_fair(result, reading.sensor.reject_below)
   }
 
-  (root, expected) =
-    (predicted.residual_root(reading.gist), predicted.seen_by(reading.sensor.observation))
-
-  // This is no fault of the reading's, so it mustn't pass for a rejection.
-  if not root.is_finite() or not expected.root.is_finite() { fail Overflow { step } }
-  distance = length(floats(root.solve_lower(predicted.residuals(reading.gist))))
+  distance = distance_from(predicted, reading, step)
+  expected = predicted.seen_by(reading.sensor.observation)
+  if not expected.root.is_finite() { fail Overflow { step } }
   chance = chance_beyond(distance, reading.values.size)
   is_plausible = distance.is_finite() and chance >= reading.sensor.reject_below
   Surprise {
@@ -40,8 +37,26 @@ pub fn judge<T: Real>(predicted: Gaussian<T>, reading: Reading<T>, step: Int) ->
   }
 }
 
-// The same for a reading that already has a verdict. Without the leeway, rounding could have one
-// that stands at its gate used and rejected in turn, forever.
+// Returns how many deviations off a reading is.
+pub fn distance_from<T: Real>(predicted: Gaussian<T>, reading: Reading<T>, step: Int) -> F64 {
+  require reading.sensor.observation.width == predicted.mean.size
+
+  // This is no fault of the reading's, so it mustn't pass for a rejection.
+  root = predicted.residual_root(reading.gist)
+  if not root.is_finite() { fail Overflow { step } }
+  length(floats(root.solve_lower(predicted.residuals(reading.gist))))
+}
+
+// Whether a reading that already has a verdict is to be used. Without the leeway, rounding could
+// have one that stands at its gate used and rejected in turn, forever.
+pub fn is_let_in<T: Real>(distance: F64, reading: Reading<T>, was_used: Bool) -> Bool {
+  (count, threshold) = (reading.values.size, reading.sensor.reject_below)
+  distance.is_finite()
+    and (chance_beyond(distance, count) >= threshold
+      or (was_used and chance_beyond(max(distance - leeway, 0.0), count) >= threshold))
+}
+
+// The same as `judge`, for a reading that already has a verdict.
 pub fn judge_again<T: Real>(
   others: Gaussian<T>,
   reading: Reading<T>,
@@ -54,10 +69,8 @@ pub fn judge_again<T: Real>(
   }
 
   var surprise = judge(others, reading, step)
-  if was_used and surprise.verdict == :rejected and surprise.distance.is_finite() {
-    count = surprise.residuals.count(residual => residual is not none)
-    chance = chance_beyond(max(surprise.distance - leeway, 0.0), count)
-    if chance >= reading.sensor.reject_below { surprise.verdict = :used }
+  if surprise.verdict == :rejected and is_let_in(surprise.distance, reading, was_used) {
+    surprise.verdict = :used
   }
 
   surprise

@@ -8,7 +8,7 @@ import ./belief { Gaussian }
 import ./checked { Model, Motion, Reading }
 import ./chi_square { length_with }
 import ./evidence { Evidence }
-import ./gate { judge_again, length }
+import ./gate { distance_from, is_let_in, judge_again, length }
 import ./passes { no_surprises }
 import ./real { Real, floats }
 import ./rounding { is_negligible }
@@ -19,6 +19,16 @@ const finest_detail = 1e8
 
 // How many readings and steps to either side of a changed verdict are looked at again right away.
 const neighborhood = 16
+
+// One misfit only counts as lower than another if its root is below this share of the other's. So
+// rounding doesn't choose between two that are equal.
+const beyond_rounding = 1.0 - 1e-10
+
+// How many rounds of sweeps take in the whole record at first. Most records have settled by then.
+const patience = 3
+
+// How far a leap is tried, in turn, as a multiple of the way that the state has just come.
+const strides = [2.0, 1.0, 0.4, 0.1]
 
 // A reading, and the motions that lead to it from the one before.
 pub data Witness<T: Real> {
@@ -91,12 +101,19 @@ pub type Inquiry<T: Real> {
   rounding: List<F64>,
   // The most doubt that a witness met in the last sweep on, in deviations of its own noise.
   most_doubt: F64 = 1.0,
+  // The witnesses that are being reconsidered. That's all of them, except partway through `settle`.
+  span: Span,
 }
+  claim @span.end <= @witnesses.size
   claim @weights.size == @witnesses.size and @rounding.size == @witnesses.size
   claim @earlier.size == @witnesses.size and @later.size == @witnesses.size
   claim all_fit(@witnesses, @size)
   claim every state in @earlier { state.mean.size == @size }
   claim every evidence in @later { evidence.size() == @size }
+
+data Span { first: Size, end: Size } where first <= end
+
+fn Span.size(self) -> Size { @end - @first }
 
 // What a sweep does with a reading that's far from the others.
 type Manner =
@@ -120,19 +137,31 @@ pub fn Inquiry.new(model: Model<T>, take witnesses: List<Witness<T>>) -> Inquiry
     earlier: List.filled(count, first),
     later: List.filled(count, Evidence<T>.empty(model.size())),
     rounding: List.filled(count, 0.0),
+    span: Span { first: 0, end: count },
   }
 }
 
 // Takes up these verdicts, whether or not they agree.
 pub fn Inquiry.adopt(edit self, is_used: [Bool]) {
-  require is_used.size == @witnesses.size
+  require is_used.size == @span.size()
 
-  for at in 0..@witnesses.size {
-    @weights[at] = if is_used[at] { 1.0 } else { 0.0 }
-    @pass_on(at)
+  @reweigh(is_used.map(used => if used { 1.0 } else { 0.0 }))
+  @look_back()
+}
+
+// Gives the span these weights, and brings its `earlier` up to date.
+fn Inquiry.reweigh(edit self, weights: [F64]) {
+  require weights.size == @span.size()
+
+  for i, weight in weights {
+    @weights[@span.first + i] = weight
+    @pass_on(@span.first + i)
   }
+}
 
-  for at in reverse 0..@witnesses.size {
+// Brings the span's `later` up to date.
+fn Inquiry.look_back(edit self) {
+  for at in reverse @span.first..@span.end {
     @check_rounding(at)
     @pass_back(at)
   }
@@ -157,40 +186,136 @@ pub fn Inquiry.guess(edit self, way: Way) {
 }
 
 // Sweeps both ways in turn, since one change can call for a long run of others on either side.
+//
+// Where the truth drifts away from the model, a stretch of used readings may creep along the whole
+// record, by a few readings in each round. So a search that goes on for long keeps to where the
+// verdicts are changing, and leaps ahead in the way that they're going.
 pub fn Inquiry.settle(edit self) {
   var seen = copy @weights, rounds: u64 = 0
-  while @sweep(:back, :strict) is some(changed) {
+  var origin = copy @weights, wait: u64 = 1, next_leap: u64 = patience
+  var whole_rounds: u64 = 0, next_narrowing: u64 = patience
+  loop {
+    is_whole = @span.size() == @witnesses.size
+    changed = @sweep(:back, :strict) else {
+      if is_whole { return }
+      @focus(@span, @span.size())
+      continue
+    }
+
     _ = @sweep(:on, :strict)
 
     // Only rounding beyond the gate's leeway can bring back the same verdicts. Any such cycle is
     // noticed, since the ones that are kept for comparison are replaced ever less often.
-    if @weights == seen { fail PrecisionLost { step: changed } }
+    if @weights == seen { fail PrecisionLost { step: @witnesses[changed].step } }
     rounds = rounds.saturating_add(1)
     if rounds.count_ones() == 1 { seen = copy @weights }
+
+    if is_whole { whole_rounds = whole_rounds.saturating_add(1) }
+    if whole_rounds == next_narrowing {
+      // Changes that are far apart may have nothing to do with each other. So now and then it
+      // starts from just one, and takes in no more than that needs.
+      (origin, next_narrowing) = (copy @weights, next_narrowing.saturating_mul(4))
+      @focus(Span { first: changed, end: changed + 1 }, 0)
+    } else if rounds > next_leap and @changes_since(origin) is some((changes, count)) {
+      // A stretch that moves by one reading changes two verdicts, and its edges may be ragged.
+      @focus(changes, count + changes.size() / 8)
+      wait = if @leap(edit origin) { 1 } else { wait.saturating_mul(2) }
+      next_leap = rounds.saturating_add(wait - 1)
+    }
   }
 }
 
-// Reconsiders each witness in turn, and returns a step at which it changed a weight, if it did.
+// Returns the part of the span in which the weights are no longer these, and how many have changed.
+fn Inquiry.changes_since(self, origin: [F64]) -> (Span, Size)? {
+  require origin.size == @witnesses.size
+  claim if result is some((changes, _)) { changes.end <= @witnesses.size }
+
+  var changes: Span? = none, count = 0
+  for at in @span.first..@span.end {
+    if @weights[at] == origin[at] { continue }
+    changes = Span { first: changes?.first else at, end: at + 1 }
+    count += 1
+  }
+
+  (try changes, count)
+}
+
+// Turns to these witnesses, with a neighborhood and this many more on either side. Before and
+// after, `earlier` is up to date as far as the span's last witness, and `later` from that one on.
+fn Inquiry.focus(edit self, middle: Span, extra: Int) {
+  require middle.end <= @witnesses.size, 0 <= extra <= 2 * Size.largest()
+
+  margin = extra + neighborhood
+  end = min(middle.end + margin, @witnesses.size)
+  for at in max(@span.end, 1)..end { @pass_on(at - 1) }
+  for at in reverse end..@span.end { @pass_back(at) }
+  @span = Span { first: max(middle.first - margin, 0), end }
+}
+
+// Tries the verdicts that the state would give if it went further in the way that it has come since
+// it had the origin's weights. It keeps them if they lower the misfit, and returns whether it did.
+// Either way, the weights that it leapt from are the new origin.
+fn Inquiry.leap(edit self, edit origin: [F64]) -> Bool {
+  require origin.size == @witnesses.size
+
+  Span { first, end } = @span
+  @look_back()
+  (weights, root_misfit, most_doubt) = (copy @weights[first..end], @root_misfit(), @most_doubt)
+  states = List.filled_by(end - first, i => @others(first + i))
+  @reweigh(origin[first..end])
+  @look_back()
+  means = List.filled_by(end - first, i => @others(first + i).mean)
+  for i, weight in weights { origin[first + i] = weight }
+
+  for stride in strides {
+    // Going too far may overflow, which is no fault of the record's.
+    leapt = @misfit_beyond(states, means, stride) catch _ { F64.infinity() }
+    if is_lower(leapt, root_misfit) { return true }
+    @most_doubt = most_doubt
+  }
+
+  @reweigh(weights)
+  false
+}
+
+// Judges the span by these states, once they've gone on from these means by this stride. It takes
+// up those verdicts, and returns the root of their misfit.
+fn Inquiry.misfit_beyond(edit self, states: [Gaussian<T>], means: [List<T>], stride: F64) -> F64 {
+  require states.size == @span.size(), means.size == @span.size()
+  proved require every state in states { state.mean.size == @size }
+  proved require every mean in means { mean.size == @size }
+
+  weights = List.filled_by(states.size, i => {
+    @strict_weight(@span.first + i, states[i].beyond(means[i], stride))
+  })
+
+  @reweigh(weights)
+  @root_misfit()
+}
+
+// Reconsiders each witness of the span in turn, and returns one whose weight it changed, if there
+// is one.
 //
 // A run of changes often stalls until one just behind it is made. If that took a whole sweep each
 // time, the time would grow with the square of the run's length. So a strict sweep turns around for
 // a moment wherever a run ends.
 fn Inquiry.sweep(edit self, way: Way, manner: Manner) -> Int? {
-  count = @witnesses.size
+  Span { first, end } = @span
+  count = end - first
   if count == 0 { return none }
-  var at = if way == :on { 0 } else { count - 1 }, heading = way
+  var at = if way == :on { first } else { end - 1 }, heading = way
   var changed: Int? = none, latest: Size? = none, turns_left = count
   loop {
-    invariant 0 <= at < count and count == @witnesses.size and (heading == way or count > 1)
-    invariant if latest is some(place) { place < count }
+    invariant first <= at < end and end <= @witnesses.size and (heading == way or count > 1)
+    invariant if latest is some(place) { first <= place < end }
     decreases (
       turns_left,
       if heading == way { 0 } else { 1 },
-      if heading == :on { count - at } else { at },
+      if heading == :on { end - at } else { at },
     )
 
-    if @reconsider(at, manner) { (changed, latest) = (@witnesses[at].step, at) }
-    is_last = at == if heading == :on { count - 1 } else { 0 }
+    if @reconsider(at, manner) { (changed, latest) = (at, at) }
+    is_last = at == if heading == :on { end - 1 } else { first }
     if heading != way {
       if is_last or (latest is some(place) and @is_past(at, place, heading)) {
         (heading, latest) = (way, none)
@@ -234,7 +359,7 @@ fn Inquiry.reconsider(edit self, at: Size, manner: Manner) -> Bool {
   if manner != :capped { @check_rounding(at) }
   others = @others(at)
   weight = if manner == :strict {
-    if @surprise(at, others).verdict == :used { 1.0 } else { 0.0 }
+    @strict_weight(at, others)
   } else {
     @witnesses[at].lenient_weight(others, manner)
   }
@@ -248,6 +373,15 @@ fn Inquiry.others(self, at: Size) -> Gaussian<T> {
   claim result.mean.size == @size
 
   @later[at].applied_to(@earlier[at]).0
+}
+
+// Returns the weight that its surprise's verdict would give it.
+fn Inquiry.strict_weight(self, at: Size, others: Gaussian<T>) -> F64 {
+  require at < @witnesses.size, others.mean.size == @size
+
+  Witness { reading, step, .. } = @witnesses[at]
+  distance = distance_from(others, reading, step)
+  if is_let_in(distance, reading, @weights[at] == 1.0) { 1.0 } else { 0.0 }
 }
 
 fn Inquiry.surprise(self, at: Size, others: Gaussian<T>) -> Surprise {
@@ -265,17 +399,20 @@ fn Inquiry.surprise(self, at: Size, others: Gaussian<T>) -> Surprise {
 fn Inquiry.pass_on(edit self, at: Size) {
   require at < @witnesses.size
 
-  (witness, weight) = (@witnesses[at], @weights[at])
   if at == 0 { @most_doubt = 1.0 }
-  @most_doubt = max(@most_doubt, witness.evidence.gross_doubt_in(@earlier[at]))
+  @most_doubt = max(@most_doubt, @witnesses[at].evidence.gross_doubt_in(@earlier[at]))
   next = @witnesses.get(at + 1) else return
-  @earlier[at + 1] = next.reached_from(
-    if weight > 0.0 {
-      witness.evidence.weighted(weight).applied_to(@earlier[at]).0
-    } else {
-      copy @earlier[at]
-    }
-  )
+  @earlier[at + 1] = next.reached_from(@heard(at))
+}
+
+// Returns what this witness and those before it say of the state at its step.
+fn Inquiry.heard(self, at: Size) -> Gaussian<T> {
+  require at < @witnesses.size
+  claim result.mean.size == @size
+
+  weight = @weights[at]
+  if weight == 0.0 { return @earlier[at] }
+  @witnesses[at].evidence.weighted(weight).applied_to(@earlier[at]).0
 }
 
 // Tells the previous witness what this one and those after it say.
@@ -370,10 +507,12 @@ pub fn Inquiry.has_hopeless_reading(self) -> Bool {
   furthest > 0.0 and furthest >= pull
 }
 
-// Returns the square root of the misfit, which fits in an F64 where the misfit may not.
+// Returns the square root of the misfit, which fits in an F64 where the misfit may not. It leaves
+// out whatever the span's verdicts have no effect on.
 pub fn Inquiry.root_misfit(self) -> F64 {
   var total = 0.0
-  for at, witness in @witnesses {
+  for at in @span.first..@span.end {
+    witness = @witnesses[at]
     if @weights[at] == 1.0 {
       total = total.hypot(length(floats(witness.evidence.applied_to(@earlier[at]).1)))
     } else if witness.gate.is_finite() and witness.is_finite() {
@@ -381,8 +520,12 @@ pub fn Inquiry.root_misfit(self) -> F64 {
     }
   }
 
-  total
+  if @span.size() == 0 { return total }
+  last = @span.end - 1
+  total.hypot(length(floats(@later[last].applied_to(@heard(last)).1)))
 }
+
+pub fn is_lower(root_misfit: F64, other: F64) -> Bool { root_misfit < other * beyond_rounding }
 
 // Returns each sensor's record. It fails with PrecisionLost if T
 // has too few digits to leave out a used reading. Doing that widens some doubt by as many times as

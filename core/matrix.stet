@@ -11,7 +11,7 @@ pub fn Matrix.zero(height: Int, width: Int) -> Matrix<T> {
 
   count = height.checked_mul(width) else out_of_memory()
   if max(height, width) > Size.largest() { out_of_memory() }
-  Matrix { height, width, cells: List.filled(count, T.of(0.0)) }
+  Matrix { height, width, cells: List.filled_by(count, _ => T.of(0.0)) }
 }
 
 // Makes a matrix from a function of the row and the column.

@@ -4,15 +4,11 @@ import ../kalman {
   all_sized, count_from, is_nearly_fair, smooth_with, steps_read, surprise_of, with_enough_digits,
 }
 import ./checked { check_model }
-import ./inquiry { Inquiry, Way, reading_count, witnesses_of }
+import ./inquiry { Inquiry, Way, is_lower, reading_count, witnesses_of }
 import ./long { Long }
 import ./pair { Pair }
 import ./real { Real }
 import ./well_formed { is_about_covariance, is_sound_input }
-
-// One misfit only counts as lower than another if its root is below this share of the other's. So
-// rounding doesn't choose between two that are equal.
-const beyond_rounding = 1.0 - 1e-10
 
 // What an inquiry is to do. A list has a flag for each reading, which says whether it's used.
 pub type Task = guess(Way) | settle(List<Bool>) | review(List<Bool>)
@@ -71,8 +67,6 @@ fn unanimous(model: Model, record: [Step], finite: [Bool]) -> Reconstruction? {
   run = find(model, record, :settle(finite)).run
   if verdicts(record, run.surprises) == finite { run } else { none }
 }
-
-fn is_lower(root_misfit: F64, other: F64) -> Bool { root_misfit < other * beyond_rounding }
 
 // Returns the verdicts of the earlier steps alone, and the root of their misfit.
 fn usual_verdicts(model: Model, record: [Step]) -> (List<Bool>, F64) {
