@@ -1,6 +1,6 @@
 // A sensor with many values gives one reading, with one verdict. test/wide_sensor.sh times far
 // wider ones.
-import kalman { Judge, Reading, Sensor, Step, diagonal, smooth }
+import kalman { Fault, Invalid, Judge, Reading, Sensor, Step, diagonal, smooth }
 import random
 import ./naming { check_signals }
 import ./samples { Sample, random_threshold, sample }
@@ -69,4 +69,16 @@ test "one value that is huge or isn't a number has the whole reading rejected" {
   expect found.surprises["a"].map(surprise => surprise.verdict) == [:rejected, :used]
   expect found.surprises["a"][0].residuals[1] is some(residual) and residual.is_finite()
   expect found.smoothed == smooth(model, [Step {}, sound], judge).smoothed
+}
+
+test "an independent value can't have a negative variance, or none" {
+  var model = gauge(1.0)
+  model.sensors[0].observation = [[1.0], [1.0]]
+  (first, second, fault) = each(
+    (1.0, 0.0, Fault.noiseless),
+    (-0.0, 1.0, Fault.noiseless),
+    (0.0, -1.0, Fault.not_semidefinite),
+  )
+  model.sensors[0].noise = diagonal([first, second])
+  expect smooth(model, []) fails Invalid { field: "model.sensors[0].noise", fault }
 }
