@@ -226,7 +226,7 @@ never seen, or that has no motion noise, adds to the span at every step, so a lo
 the next row.
 
 **A state that shrinks below about 1e-308 and grows back fails with `PrecisionLost` too,** even if it's
-exact and no sensor sees it. Nothing is known of how far below it went, so growing by some 300 powers of
+exact and no sensor sees it. Nothing is known of how far below it went, so growing by some 260 powers of
 ten counts as coming back. One that decays away for good is no trouble, however long the record is.
 
 Three kinds of rounding are left, and none is reported:

@@ -100,12 +100,10 @@ pub data Belief<T: Real> {
   // How many deviations the used readings so far were off by, in all, beyond what sound ones are.
   wildness: F64 = 0.0,
   drift: Drift<T>,
-  root_drift: Drift<T>,
 }
   where earlier.mean.size == state.mean.size
     and forgotten.height == state.mean.size
-    and drift.errors.size == state.mean.size
-    and root_drift.errors.size == state.mean.size
+    and drift.errors.height == state.mean.size
 
 // What is known before the first step, which has no step to look back to.
 pub fn Belief.at_start(state: Gaussian<T>) -> Belief<T> {
@@ -116,8 +114,7 @@ pub fn Belief.at_start(state: Gaussian<T>) -> Belief<T> {
     state,
     earlier: Gaussian.standard(size),
     forgotten: Matrix.zero(size, 0),
-    drift: Drift.zero(:mean, size),
-    root_drift: Drift.zero(:root, size),
+    drift: Drift.zero(size),
   }
 }
 
@@ -130,7 +127,7 @@ pub fn predict<T: Real>(before: Belief<T>, motion: Motion<T>) -> Belief<T> {
   require motion.offset.size == before.state.mean.size
   claim result.state.mean.size == before.state.mean.size
 
-  Belief { state, wildness, drift, root_drift, .. } = before
+  Belief { state, wildness, drift, .. } = before
   (size, sources) = (state.mean.size, motion.noise_root.width)
   var array = Matrix<T>.zero(2 * size, size + sources)
   array.place(0, 0, motion.transition.times(state.root))
@@ -149,7 +146,6 @@ pub fn predict<T: Real>(before: Belief<T>, motion: Motion<T>) -> Belief<T> {
     forgotten: array.block(size, size, size, sources),
     wildness,
     drift: drift.moved(state, motion),
-    root_drift: root_drift.moved(state, motion),
   }
 }
 
@@ -179,7 +175,6 @@ pub fn Belief.update(edit self, reading: Reading<T>) {
   fixed = array.solve_lower(@state.residuals(gist))
   shift = magnitude(fixed)
   @drift.update(@state, gist.observation, array, shift)
-  @root_drift.update(@state, gist.observation, array, shift)
   @state.read_from(array, count, fixed)
   @earlier.read_from(array, count + size, fixed)
   @strain += F64(count) + shift

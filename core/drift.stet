@@ -1,6 +1,6 @@
-// Follows the rounding in a mean or a root through the filter. An error moves with the state, and a
-// reading corrects it as it would any other. So the errors fade where the motion is noisy, and add
-// up over the whole record where it isn't.
+// Follows the rounding in a mean through the filter. An error moves with the state, and a reading
+// corrects it as it would any other. So the errors fade where the motion is noisy, and add up over
+// the whole record where it isn't. The same goes for the rounding in a root.
 import random
 import ./belief { Gaussian }
 import ./checked { Motion }
@@ -9,50 +9,59 @@ import ./real { Real }
 
 // However small a number is, rounding can move it by a few of the least F64. That holds of a Long
 // too, which a rotation takes for zero where its F64 is.
-const underflow = 1e-322
+const least_error = 1e-322
 
-// What is rounded. The errors in a root are those of a mean that's one deviation from the estimate.
-pub type Part = mean | root
+// The error of a number that has underflowed. That's more than it lost, but a decayed component
+// keeps this error for good, and arithmetic on a subnormal one would be slow.
+const underflow = 1e-280
 
-// How far off each component would be, if every rounding made things worse.
+// How far off each component would be, if every rounding made things worse. Each matrix has a
+// column for the mean, and one for the root, which is how far off a shift of one deviation would
+// be.
 pub data Drift<T: Real> {
-  part: Part,
-  errors: List<T>,
+  errors: Matrix<T>,
   // The errors before this step's readings corrected them.
-  predicted: List<T>,
+  predicted: Matrix<T>,
   step_count: u64 = 0,
-} where predicted.size == errors.size
+} where errors.width == 2 and predicted.width == 2 and predicted.height == errors.height
 
-pub fn Drift.zero(part: Part, size: Size) -> Drift<T> {
-  claim result.errors.size == size
+pub const of_mean = 0
+pub const of_root = 1
 
-  Drift { part, errors: List.filled(size, T.of(0.0)), predicted: List.filled(size, T.of(0.0)) }
+pub fn Drift.zero(size: Size) -> Drift<T> {
+  claim result.errors.height == size
+
+  Drift { errors: Matrix.zero(size, 2), predicted: Matrix.zero(size, 2) }
 }
 
 // Returns the drift once this state has been moved on.
 pub fn Drift.moved(self, state: Gaussian<T>, motion: Motion<T>) -> Drift<T> {
-  require state.mean.size == @errors.size, motion.offset.size == @errors.size
-  claim result.errors.size == @errors.size
+  require state.mean.size == @errors.height, motion.offset.size == @errors.height
+  claim result.errors.height == @errors.height
 
-  var moved = Drift<T>.zero(@part, @errors.size)
-  moved.step_count = @step_count.saturating_add(1)
-  motion.transition.add_product(@errors, edit moved.errors)
-  sizes = List.filled_by(@errors.size, j => @size_of(state, j, 0.0))
+  step_count = @step_count.saturating_add(1)
+  deviations = List.filled_by(state.mean.size, j => state.deviation(j))
+  var errors = motion.transition.times(@errors)
   for i, offset in motion.offset {
-    var size = if @part == :mean { offset.float().abs() } else { motion.noise_root.row_length(i) }
-    for j, source in sizes {
-      // What has underflowed to zero still has its error, which mustn't underflow with it.
+    var mean_size = offset.float().abs(), root_size = motion.noise_root.row_length(i)
+    for j, deviation in deviations {
       weight = motion.transition.at(i, j).float().abs()
-      if weight > 0.0 and (source > 0.0 or @errors[j].float() != 0.0) {
-        size += max(weight * source, underflow)
-      }
+      mean_size += term(weight, state.mean[j].float().abs() + deviation, @errors.at(j, of_mean))
+      root_size += term(weight, deviation, @errors.at(j, of_root))
     }
 
-    moved.round_at(i, size)
+    round_at(edit errors, i, step_count, [mean_size, root_size])
   }
 
-  for i, error in moved.errors { moved.predicted[i] = error }
-  moved
+  Drift { predicted: copy errors, errors, step_count }
+}
+
+// Returns the size at which a number of this size, with this error, is rounded when it's
+// multiplied. That's only zero if the true product is, so an error never underflows along with its
+// number.
+fn term<T: Real>(weight: F64, size: F64, error: T) -> F64 {
+  if weight == 0.0 or (size == 0.0 and error.float() == 0.0) { return 0.0 }
+  max(weight * size, least_error)
 }
 
 // Follows an update of this state, whose rotated array begins with the columns [E K] that
@@ -64,44 +73,46 @@ pub fn Drift.update(
   array: Matrix<T>,
   strain: F64,
 ) {
-  require state.mean.size == @errors.size, observation.width == @errors.size
-  require array.height >= observation.height + @errors.size, array.width >= observation.height
-  claim @errors.size == old @errors.size
+  require state.mean.size == @errors.height, observation.width == @errors.height
+  require array.height >= observation.height + @errors.height, array.width >= observation.height
+  claim @errors.height == old @errors.height
 
-  var seen = List.filled(observation.height, T.of(0.0))
-  observation.add_product(@errors, edit seen)
-  shifts = array.solve_lower(seen)
-  for i in 0..@errors.size {
-    for j, shift in shifts {
-      @errors[i] = @errors[i].minus(array.at(shifts.size + i, j).times(shift))
+  shifts = array.solve_each(observation.times(@errors))
+  for i, mean in state.mean {
+    for part in 0..2 {
+      for j in 0..shifts.height {
+        correction = array.at(shifts.height + i, j).times(shifts.at(j, part))
+        @errors.set(i, part, @errors.at(i, part).minus(correction))
+      }
     }
 
-    @round_at(i, @size_of(state, i, strain))
+    deviation = state.deviation(i)
+    round_at(edit @errors, i, @step_count, [
+      mean.float().abs() + deviation * (1.0 + strain),
+      deviation,
+    ])
   }
 }
 
-// The size that a component is rounded at, when the mean moves by this many deviations.
-fn Drift.size_of(self, state: Gaussian<T>, i: Size, strain: F64) -> F64 {
-  require i < state.mean.size
-
-  match @part {
-    :mean => state.mean[i].float().abs() + state.deviation(i) * (1.0 + strain)
-    :root => state.deviation(i)
-  }
-}
-
-// Adds the rounding of a number of this size to one component.
-fn Drift.round_at(edit self, i: Size, size: F64) {
-  require i < @errors.size
-  claim @errors.size == old @errors.size
-
-  if size == 0.0 { return }
+// Adds the rounding of a mean and of a root of these sizes to one component.
+fn round_at<T: Real>(edit errors: Matrix<T>, i: Size, step_count: u64, sizes: [F64; 2]) {
+  require i < errors.height, errors.width == 2
+  claim errors.height == old errors.height and errors.width == 2
 
   // Errors in fixed proportions would be invisible to a sensor that reads the mix in which they
   // cancel. So the proportions change whenever the number of steps doubles. Changing them at every
   // step would average them out.
-  var rng = random.stream(@step_count.bit_width(), i)
+  var rng = random.stream(step_count.bit_width(), i)
   unevenness = 1.0 + rng.float()
-  sign = if @errors[i].float() < 0.0 { -1.0 } else { 1.0 }
-  @errors[i] = @errors[i].plus(T.of(sign * unevenness * max(size * T.epsilon, underflow)))
+  for part, size in sizes {
+    if size == 0.0 { continue }
+    sign = if errors.at(i, part).float() < 0.0 { -1.0 } else { 1.0 }
+    error = if size < F64.smallest_normal() {
+      underflow
+    } else {
+      max(size * T.epsilon, least_error)
+    }
+
+    errors.set(i, part, errors.at(i, part).plus(T.of(sign * unevenness * error)))
+  }
 }

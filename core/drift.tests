@@ -11,7 +11,8 @@ fn drift_after(length: Size, noise: F64) -> F64 {
   }
 
   record = List.filled(length, Step { readings: [Reading { sensor: "gauge", values: [1.0] }] })
-  forward(check_model<F64>(model), record).beliefs[length - 1].drift.errors[0] / F64.epsilon()
+  forward(check_model<F64>(model), record).beliefs[length - 1].drift.errors.at(0, of_mean)
+    / F64.epsilon()
 }
 
 test "drift grows with the record if the motion has no noise, and levels off if it has" {
@@ -28,10 +29,10 @@ fn drifts_at_rest(size: Size, length: Size) -> List<List<F64>> {
     noise_root: Matrix<F64>.zero(size, 0),
   }
 
-  var drift = Drift<F64>.zero(:mean, size)
+  var drift = Drift<F64>.zero(size)
   List.filled_by(length, _ => {
     drift = drift.moved(state, motion)
-    drift.errors
+    copy drift.errors.column(of_mean)
   })
 }
 

@@ -53,6 +53,13 @@ pub fn Matrix.set(edit self, row: Int, column: Int, take cell: T) {
   @cells[column * @height + row] = cell
 }
 
+pub fn Matrix.column(self, column: Int) -> [T] {
+  require 0 <= column < @width
+  claim result.size == @height
+
+  @cells.chunk(column, @height)
+}
+
 pub fn Matrix.all(self, holds: fn(F64) -> Bool) -> Bool { @cells.all(cell => holds(cell.float())) }
 
 pub fn Matrix.is_finite(self) -> Bool { @all(cell => cell.is_finite()) }
@@ -130,30 +137,32 @@ pub fn Matrix.solve_lower(self, target: [T]) -> List<T> {
   claim result.size == target.size
 
   var solution = copy target
-  for row in 0..solution.size {
-    for column in 0..row {
-      solution[row] = solution[row].minus(@at(row, column).times(solution[column]))
-    }
-
-    solution[row] = solution[row].over(@at(row, row))
-  }
-
+  @solve_in_place(edit solution)
   solution
 }
 
 // The same for each column of a matrix.
-pub fn Matrix.solve_each(self, targets: Matrix<T>) -> Matrix<T> {
+pub fn Matrix.solve_each(self, take targets: Matrix<T>) -> Matrix<T> {
   require @height >= targets.height, @width >= targets.height
-  claim result.height == targets.height and result.width == targets.width
+  claim result.height == old targets.height and result.width == old targets.width
 
-  var solutions = Matrix<T>.zero(targets.height, targets.width)
   for column in 0..targets.width {
-    for row, cell in @solve_lower(targets.cells.chunk(column, targets.height)) {
-      solutions.set(row, column, cell)
-    }
+    @solve_in_place(edit targets.cells.chunk(column, targets.height))
   }
 
-  solutions
+  targets
+}
+
+fn Matrix.solve_in_place(self, edit target: [T]) {
+  require @height >= target.size, @width >= target.size
+
+  for row in 0..target.size {
+    for column in 0..row {
+      target[row] = target[row].minus(@at(row, column).times(target[column]))
+    }
+
+    target[row] = target[row].over(@at(row, row))
+  }
 }
 
 // Rotates pairs of columns until the first few rows are zero to the right of the diagonal. The rows

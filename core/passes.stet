@@ -6,6 +6,7 @@ import ../kalman {
 import ./belief { Belief, Gaussian, has_no_negative_variance, predict }
 import ./checked { Model }
 import ./covariance { reported }
+import ./drift { of_mean, of_root }
 import ./gate { judge }
 import ./real { Real }
 import ./replay {
@@ -232,9 +233,9 @@ pub fn check_drift<T: Real>(smoothed: [Gaussian<T>], beliefs: [Belief<T>], round
   proved require every belief in beliefs { belief.state.mean.size == rounding.size() }
 
   for step, state in smoothed {
-    belief = beliefs[step]
-    if not rounding.is_harmless_drift(belief.drift.predicted, state)
-        or not rounding.spares_root(belief.root_drift.predicted, state) {
+    drift = beliefs[step].drift.predicted
+    if not rounding.is_harmless_drift(drift.column(of_mean), state)
+        or not rounding.spares_root(drift.column(of_root), state) {
       fail PrecisionLost { step }
     }
   }

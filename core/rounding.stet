@@ -9,6 +9,7 @@
 import ../kalman { Estimate, has_size }
 import ./belief { Belief, Gaussian, View }
 import ./checked { Model, Motion }
+import ./drift { of_mean }
 import ./matrix { Matrix }
 import ./real { Real, magnitude }
 
@@ -162,13 +163,13 @@ pub fn Rounding.is_harmless<T: Real>(self, belief: Belief<T>) -> Bool {
     // What was lost mustn't grow back, even where nothing sees it and the model has no detail.
     if component.has_faded {
       allowed = tolerance * detail(component.mean, component.deviation, min(@finest, 1.0))
-      if not (belief.drift.errors[i].float().abs() <= allowed) { return false }
+      if not (belief.drift.errors.at(i, of_mean).float().abs() <= allowed) { return false }
     }
   }
 
   // A wild reading multiplies the errors that earlier steps left in the root.
   is_negligible<T>(@blur, min(1.0, usual_strain / belief.strain))
-    and @is_harmless_drift(belief.drift.errors, belief.state)
+    and @is_harmless_drift(belief.drift.errors.column(of_mean), belief.state)
 }
 
 // Whether a mean's drift is small beside each component's deviation, and beside that of any mix
@@ -243,7 +244,7 @@ pub fn Rounding.spares_signal<T: Real>(
       weight = observation.at(row, i).float().abs()
       if weight == 0.0 { continue }
       size = component.total_deviation + component.peak_deviation * (usual_strain + @peak_strain)
-      drift = magnitude([belief.drift.errors[i], belief.drift.predicted[i]])
+      drift = magnitude([belief.drift.errors.at(i, of_mean), belief.drift.predicted.at(i, of_mean)])
       root_error += weight * (T.epsilon * size)
       mean_error += weight * (T.epsilon * 10.0 * belief.state.mean[i].float().abs() + drift)
       finest = min(finest, weight * @finest)
