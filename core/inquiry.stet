@@ -216,11 +216,11 @@ pub fn Inquiry.settle(edit self) {
       // starts from just one, and takes in no more than that needs.
       (origin, next_narrowing) = (copy @weights, next_narrowing.saturating_mul(4))
       @focus(Span { first: changed, end: changed + 1 }, 0)
-    } else if rounds > next_leap and @changes_since(origin) is some((changes, count)) {
+    } else if rounds >= next_leap and @changes_since(origin) is some((changes, count)) {
       // A stretch that moves by one reading changes two verdicts, and its edges may be ragged.
       @focus(changes, count + changes.size() / 8)
       wait = if @leap(edit origin) { 1 } else { wait.saturating_mul(2) }
-      next_leap = rounds.saturating_add(wait - 1)
+      next_leap = rounds.saturating_add(wait)
     }
   }
 }
@@ -300,6 +300,8 @@ fn Inquiry.misfit_beyond(edit self, states: [Gaussian<T>], means: [List<T>], str
 // time, the time would grow with the square of the run's length. So a strict sweep turns around for
 // a moment wherever a run ends.
 fn Inquiry.sweep(edit self, way: Way, manner: Manner) -> Int? {
+  claim if succeeds and result is some(place) { 0 <= place < @witnesses.size }
+
   Span { first, end } = @span
   count = end - first
   if count == 0 { return none }
@@ -308,6 +310,7 @@ fn Inquiry.sweep(edit self, way: Way, manner: Manner) -> Int? {
   loop {
     invariant first <= at < end and end <= @witnesses.size and (heading == way or count > 1)
     invariant if latest is some(place) { first <= place < end }
+    invariant if changed is some(place) { first <= place < end }
     decreases (
       turns_left,
       if heading == way { 0 } else { 1 },
@@ -452,10 +455,16 @@ fn Inquiry.doubt_in_silence(self, at: Size, state: Gaussian<T>) -> F64 {
   motions = (@witnesses.get(at + 1) else return 0.0).motions
   if motions.size < 2 { return 0.0 }
   var states: List<Gaussian<T>> = [state]
-  for i, motion in motions[..motions.size - 1] { states.push(states[i].moved(motion)) }
+  for i, motion in motions[..motions.size - 1] {
+    invariant states.size == i + 1 and every each in states { each.mean.size == @size }
+
+    states.push(states[i].moved(motion))
+  }
 
   var evidence = @evidence_from(at + 1), doubt = 0.0
   for i in reverse 1..motions.size {
+    invariant evidence.size() == @size
+
     evidence = evidence.before(motions[i])
     doubt += evidence.gross_doubt_in(states[i])
   }
