@@ -128,8 +128,9 @@ long record that's far from zero, and where a reading is the only one that tells
 **A truth that drifts away from its model costs more, but still about in step with the record.** For a
 settling level that's modeled as a constant, 100,000 steps take 5 to 10 seconds. A curve that's
 modeled as a straight line takes up to ten times that. **The time can still grow faster, up to the
-square of the record's length,** if many separate parts of the record drift at once, such as several
-components that each curve away from their own model, at different times.
+square of the record's length,** if separate stretches of used readings have to move at once. That
+happens where the truth swings back and forth faster than the motion's noise allows, or where several
+components each curve away from a straight line.
 
 Its limits:
 - **Wild readings that agree with each other can outvote sound ones.** A long enough run of fixes
