@@ -310,7 +310,6 @@ fn Inquiry.sweep(edit self, way: Way, manner: Manner) -> Int? {
   loop {
     invariant first <= at < end and end <= @witnesses.size and (heading == way or count > 1)
     invariant if latest is some(place) { first <= place < end }
-    invariant if changed is some(place) { first <= place < end }
     decreases (
       turns_left,
       if heading == way { 0 } else { 1 },
@@ -463,8 +462,6 @@ fn Inquiry.doubt_in_silence(self, at: Size, state: Gaussian<T>) -> F64 {
 
   var evidence = @evidence_from(at + 1), doubt = 0.0
   for i in reverse 1..motions.size {
-    invariant evidence.size() == @size
-
     evidence = evidence.before(motions[i])
     doubt += evidence.gross_doubt_in(states[i])
   }

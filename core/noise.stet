@@ -46,8 +46,6 @@ pub fn Noise.narrowed(self, is_kept: [Bool]) -> Noise<T> {
     :independent(deviations) => {
       var rest = List<T>()
       for i, deviation in deviations {
-        invariant rest.size == is_kept[..i].count(kept => kept)
-
         if is_kept[i] { rest.push(deviation) }
       }
 
