@@ -125,12 +125,12 @@ seconds and 220 MB in an optimized build, and the million steps below take about
 GB. The promises on precision below hold here too, but the next row of digits is needed sooner: in a
 long record that's far from zero, and where a reading is the only one that tells of some direction.
 
-**A truth that drifts away from its model costs more, but still about in step with the record.** For a
-settling level that's modeled as a constant, 100,000 steps take 5 to 10 seconds. A curve that's
+**A truth that drifts away from its model costs more, but still about in step with the record.** For
+a settling level that's modeled as a constant, 100,000 steps take 5 to 10 seconds. A curve that's
 modeled as a straight line takes up to ten times that. **The time can still grow faster, up to the
 square of the record's length,** if separate stretches of used readings have to move at once. That
-happens where the truth swings back and forth faster than the motion's noise allows, or where several
-components each curve away from a straight line.
+happens where the truth swings back and forth faster than the motion's noise allows, or where
+several components each curve away from a straight line.
 
 Its limits:
 - **Wild readings that agree with each other can outvote sound ones.** A long enough run of fixes
@@ -226,9 +226,10 @@ start's does, and all the model's sensors count, even those with no readings. A 
 never seen, or that has no motion noise, adds to the span at every step, so a long record may need
 the next row.
 
-**A state that shrinks below about 1e-308 and grows back fails with `PrecisionLost` too,** even if it's
-exact and no sensor sees it. Nothing is known of how far below it went, so growing by some 260 powers of
-ten counts as coming back. One that decays away for good is no trouble, however long the record is.
+**A state that shrinks below about 1e-308 and grows back fails with `PrecisionLost` too,** even if
+it's exact and no sensor sees it. Nothing is known of how far below it went, so growing by some 260
+powers of ten counts as coming back. One that decays away for good is no trouble, however long the
+record is.
 
 Three kinds of rounding are left, and none is reported:
 - Results are F64s, so a mean has 16 digits, however small its deviation is. A variance below 1e-308
@@ -245,14 +246,15 @@ Three kinds of rounding are left, and none is reported:
 Time and memory grow in step with the record. A million steps, with two sensors and a state of two
 numbers, take about 4 seconds, or 6 from a start variance of 1e30, and up to 1.4 GB.
 
-**A sensor may have thousands of values, if their noises are independent.** A call then reads through
-the noise matrix a few times at most, which takes about 0.1 seconds for 4,096 values, and each reading
-takes a time in step with its values. Naming it in `signals_of` gives a square covariance for each
-step, as large as that matrix. **With even one covariance in its noise, a call's time grows with the
-cube of the sensor's values,** even for an empty record: about 0.6 seconds for 512, 5 for 1,024 and 40
-for 2,048, and more if it needs more digits or judges by the whole record. Each reading's then grows
-with their square, or up to their cube if it lacks many. If only small groups of values are related,
-make each group a sensor, which then gets a verdict of its own.
+**A sensor may have thousands of values, if their noises are independent.** A call then reads
+through the noise matrix a few times at most, which takes about 0.1 seconds for 4,096 values, and
+each reading takes a time in step with its values. Naming it in `signals_of` gives a square
+covariance for each step, as large as that matrix. **With even one covariance in its noise, a call's
+time grows with the cube of the sensor's values,** even for an empty record: about 0.6 seconds for
+512, 5 for 1,024 and 40 for 2,048, and more if it needs more digits, names a sensor or judges by the
+whole record. Each reading's time then grows with their square, or up to their cube if it lacks
+many. If only small groups of values are related, make each group a sensor, which then gets a
+verdict of its own.
 
 ## When a covariance is singular, or impossible
 Two components are *related* if a chain of covariances that aren't zero joins them in that matrix.
@@ -339,8 +341,8 @@ proofs, which takes a minute or two.
   and holds their estimates and residuals against 31. Other scripts do that for records that are
   silent until their last few readings, for records with glitches of any size, and for 31 digits
   against 307, up to 1,000 steps. test/wild_edges.stet finds the wildest used readings that 16 and
-  31 digits are trusted with, under fast motions and nearly singular covariances. Used readings of up
-  to 1e240 are held against the 450-digit version.
+  31 digits are trusted with, under fast motions and nearly singular covariances. Used readings of
+  up to about 1e240 are held against the 450-digit version.
 - A state that shrinks by up to 1e385 and grows back has the estimates that it would have had, or
   else the call fails. It succeeds if the state shrinks by less than 1e289, or doesn't come back.
 - Signals agree with the 450-digit version, with either judge, on random models, on vague starts up
@@ -354,8 +356,8 @@ proofs, which takes a minute or two.
 - Each related group is judged as it is alone, at the limits above. Components that are independent
   of yours, and that your sensors don't see, change no verdict, and move no estimate or residual by
   more than the thousandth.
-- A sensor with many values agrees with the 450-digit version, with either judge. test/wide_sensor.sh
-  holds calls with up to 4,096 values to 10 seconds of processor time.
+- A sensor with many values agrees with the 450-digit version, with either judge.
+  test/wide_sensor.sh holds calls with up to 4,096 values to 10 seconds of processor time.
 - A reading that holds a NaN or an infinity is rejected.
 - A refusal names the right field.
 
@@ -370,5 +372,6 @@ When judging by the whole record:
   rounding ever brought back the same verdicts, the call would try more digits, and past the last
   it would fail with `PrecisionLost`. Readings that stand right at their gates are tested.
 - A huge value is rejected, and doesn't make the call fail. Unrelated components change nothing.
-- test/whole_track.sh holds 100,000 steps to 20 seconds of processor time. test/creeping.sh does that
-  for a level that drifts away from its model, and slow/creeping.sh for longer and curved records.
+- test/whole_track.sh holds 100,000 steps to 20 seconds of processor time. test/creeping.sh does
+  that for a level that drifts away from its model, and slow/creeping.sh for longer and curved
+  records.

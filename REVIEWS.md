@@ -1,4 +1,5 @@
 # Reviews
+The five bugs below have since been fixed, and so has the refusal of a returned estimate as a start.
 
 ## 2027-01-07
 Steps and components are counted from 0.

@@ -11,6 +11,8 @@ pub fn Matrix.zero(height: Int, width: Int) -> Matrix<T> {
 
   count = height.checked_mul(width) else out_of_memory()
   if max(height, width) > Size.largest() { out_of_memory() }
+
+  // For a few cells, this is quicker than `List.filled`.
   Matrix { height, width, cells: List.filled_by(count, _ => T.of(0.0)) }
 }
 

@@ -38,7 +38,7 @@ pub type Rounding {
   // The most that a root has been rounded by, in epsilons of the detail that it had to keep.
   blur: F64 = 0.0,
   peak_strain: F64 = 0.0,
-  // The most that any sensor's noise has.
+  // The most that any sensor's noise lost when it was factored, as `Noise.blur` gives it.
   noise_blur: F64,
   // The latest belief's.
   wildness: F64 = 0.0,

@@ -1,6 +1,6 @@
 #!/usr/bin/env bash
-# Fails if judging a drifting truth by the whole record is slow. It goes by processor time, since the
-# other scripts run beside it.
+# Fails if judging a drifting truth by the whole record is slow. It goes by processor time, since
+# the other scripts run beside it.
 set -euo pipefail
 
 work=$(mktemp -d)

@@ -1,6 +1,6 @@
 #!/usr/bin/env bash
-# Fails if a sensor with thousands of independent values is slow. It goes by processor time, since the
-# other scripts run beside it.
+# Fails if a sensor with thousands of independent values is slow. It goes by processor time, since
+# the other scripts run beside it.
 set -euo pipefail
 
 limit=10
