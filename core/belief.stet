@@ -132,7 +132,7 @@ pub fn predict<T: Real>(before: Belief<T>, motion: Motion<T>) -> Belief<T> {
   var array = Matrix<T>.zero(2 * size, size + sources)
   array.place(0, 0, motion.transition.times(state.root))
   array.place(0, size, motion.noise_root)
-  array.place(size, 0, Matrix<T>.identity(size))
+  for i in 0..size { array.set(size + i, i, T.of(1.0)) }
   array.triangularize(size)
 
   var mean = copy motion.offset
@@ -192,7 +192,10 @@ pub fn Gaussian.read_from(edit self, array: Matrix<T>, top: Size, fixed: [T]) {
   claim @mean.size == old @mean.size
 
   size = @mean.size
-  array.block(top, 0, size, fixed.size).add_product(fixed, edit @mean)
+  for j, value in fixed {
+    for i in 0..size { @mean[i] = @mean[i].plus(array.at(top + i, j).times(value)) }
+  }
+
   @root = array.block(top, fixed.size, size, size)
 }
 
@@ -217,9 +220,10 @@ pub fn Gaussian.residuals(self, gist: Gist<T>) -> List<T> {
   require gist.observation.width == @mean.size
   claim result.size == gist.values.size
 
-  var expected = List.filled(gist.values.size, T.of(0.0))
-  gist.observation.add_product(@mean, edit expected)
-  List.filled_by(expected.size, i => gist.values[i].minus(expected[i]))
+  var residuals = List.filled_by(gist.values.size, _ => T.of(0.0))
+  gist.observation.add_product(@mean, edit residuals)
+  for i, value in gist.values { residuals[i] = value.minus(residuals[i]) }
+  residuals
 }
 
 // Returns the lower triangular root of the covariance that those residuals should have.

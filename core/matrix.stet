@@ -134,13 +134,12 @@ pub fn Matrix.add_product(self, vector: [T], edit total: [T]) {
 
 // Returns the x for which the square at this matrix's top left, times x, is the target. It reads
 // only the lower triangle.
-pub fn Matrix.solve_lower(self, target: [T]) -> List<T> {
+pub fn Matrix.solve_lower(self, take target: List<T>) -> List<T> {
   require @height >= target.size, @width >= target.size
-  claim result.size == target.size
+  claim result.size == old target.size
 
-  var solution = copy target
-  @solve_in_place(edit solution)
-  solution
+  @solve_in_place(edit target)
+  target
 }
 
 // The same for each column of a matrix.
