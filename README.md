@@ -190,7 +190,7 @@ step 5: 8.35 ± 0.57
 The promises on precision below hold of signals too. They wouldn't if you multiplied out the state's
 estimates yourself, since the variance of a well-measured sum of vague components is lost in F64s.
 So signals take a run of their own, which they all share. **With the default judge, that makes a
-call about 2.5 times as long:** the million steps below take about 8 seconds and 1.9 GB with one
+call about 2.5 times as long:** the million steps below take about 8 seconds and 2 GB with one
 signal. A signal that's known exactly, or is far sharper than its components, needs the next row of
 digits sooner. If one outgrows an F64 or the last row, the whole call fails.
 
@@ -325,10 +325,10 @@ When judging by the whole record:
   they're worked out with.
 
 The claims are on `smooth` in kalman.stet, and in proved.stet. `stet prove --thorough` in this
-folder proves them and every guard, in about four minutes. `stet add` doesn't repeat that, so it
-reports some 70 "unproved guards", all of which are proved here. It also reports a loop that may not
-end. That's the whole record's search for verdicts, whose end really isn't proved (see below). If
-your own program says `must only panic explicitly`, its first `stet prove` repeats some of the
+folder proves them and every guard, in about five minutes. `stet add` doesn't repeat that, so it
+reports some 100 "unproved guards", all of which are proved here. It also reports a loop that may
+not end. That's the whole record's search for verdicts, whose end really isn't proved (see below).
+If your own program says `must only panic explicitly`, its first `stet prove` repeats some of the
 proofs, which takes a minute or two.
 
 ## What's only tested
