@@ -1,11 +1,11 @@
 # Notes
 
-## Open questions
-None.
-
 ## Rules that must always hold
-1. I get exactly one estimate for each step, even where every sensor is silent.
-2. Each of my readings is in its sensor's record once, marked used or rejected.
+1. I get exactly one smoothed and one filtered estimate for each step, even where every sensor is
+   silent. That goes for the state, and for the signal of each sensor that I name, which is its
+   observation times the state. Rules 3 and 5 to 8 hold of both.
+2. Each of my readings is in its sensor's record once, marked used or rejected, however many values
+   it has.
 3. A rejected reading has the same effect as a missing one, but for the two exceptions below. When I
    judge by the whole record, that means that it has no part in any estimate. If I leave out all the
    rejected ones and call again, all the rest are used, and I get the same estimates to the promised
@@ -14,31 +14,25 @@ None.
    whole record, every used reading is plausible given the other used ones, and no rejected reading
    is. One that's within a thousandth of a deviation of its gate may go either way.
 5. Smoothing never increases a variance, not even by rounding.
-6. Each estimate is the mean and covariance that my model gives, knowing all the used readings.
-7. Each estimate has my state's shape, and never a NaN, an infinity or a negative variance. If my
-   input makes no sense, I'm told where, and if it does, it isn't called invalid.
-8. Saying that I know nothing of the start never gives me a wrong estimate, or costs me a sound
-   reading. Nor does a long record, a state that's far from zero, or a wild reading that's used,
-   however far off it is. Nor does a state that shrinks and grows back. If a model is too extreme
-   for that, I'm told at which step precision was lost. A component that decays away and never comes
-   back is never too extreme.
-9. Adding components that are independent of mine, and that my sensors don't see, moves none of my
-   estimates or residuals beyond the promised thousandth, and costs me no sound reading.
-10. A covariance is never called invalid because of how many unrelated components stand beside a
-    group. A group is refused among others just when it's refused alone.
-11. Adding the package takes seconds, and yet an unproved guard in it fails the gate.
-12. Judging by the whole record always ends. If using every finite reading agrees with rule 4,
-    that's the answer. Otherwise its misfit is never above that of the default verdicts, beyond
-    rounding. A wild value that ends up rejected doesn't make it fail.
-13. Each sensor that I name has exactly one smoothed and one filtered estimate for each step, of its
-    observation times the state. Rules 3 and 5 to 9 hold of those estimates too, with the sensor's
-    shape in place of the state's.
-14. Naming a sensor changes no verdict and no estimate of the state, not by a single bit.
-15. A covariance that the package returns is never refused as a start.
-16. With independent noises and a small state, a sensor's time grows no faster than the number of
-    cells in its noise. However many values it has, a reading gets one verdict.
-17. Judging by the whole record takes a time about in step with the record, even where the truth
-    drifts away from my model. README.md says which records may take longer.
+6. Each estimate is the mean and covariance that my model gives, knowing all the used readings, or
+   else I'm told at which step precision was lost. Rounding never gives me a wrong estimate, or costs
+   me a sound reading. That's so for an unknown start, a long record, a state that's far from zero
+   or that shrinks and grows back, and a wild reading that's used, however far off it is. A component
+   that decays away for good never loses precision.
+7. Each estimate has the shape of my state or sensor, and never a NaN, an infinity or a negative
+   variance. Its covariance is never refused as a start.
+8. Components that are independent of mine, and that my sensors don't see, move none of my estimates
+   or residuals beyond the promised thousandth, and cost me no sound reading. A related group in a
+   covariance is refused among others just when it's refused alone.
+9. If my input makes no sense, I'm told where, and if it does, it isn't called invalid.
+10. Naming a sensor changes no verdict and no estimate of the state, not by a single bit.
+11. Judging by the whole record always ends, in a time about in step with the record, even where the
+    truth drifts away from my model. README.md says which records may take longer. If using every
+    finite reading agrees with rule 4, that's the answer. Otherwise its misfit is never above that of
+    the default verdicts, beyond rounding. A wild value that ends up rejected doesn't make it fail.
+12. With independent noises and a small state, a sensor's time grows no faster than the number of
+    cells in its noise.
+13. Adding the package takes seconds, and yet an unproved guard in it fails the gate.
 
 ## Other rules
 - By default, a reading is rejected if a sound sensor would miss by as much less than once in 10,000
