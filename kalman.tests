@@ -99,6 +99,53 @@ test "a step's own motion leads to that step, and to no other" {
   expect rounded(smooth(level(), [leap]).smoothed) == [(10.0, 7.0)]
 }
 
+// Returns the covariance of two components after one silent step.
+fn after_silence(start: Rows, judge: Judge) -> Rows {
+  model = Model {
+    start: Estimate { mean: [0.0, 0.0], covariance: start },
+    motion: Motion { transition: diagonal([1.0, 1.0]), noise: diagonal([0.0, 0.0]) },
+    sensors: [],
+  }
+
+  smooth(model, [Step {}], judge).smoothed[0].covariance
+}
+
+test "a covariance that is symmetric to within 1e-9 is read by its lower triangle" {
+  judge = each(Judge.all)
+  upper = after_silence([[1.0, 5e-10], [0.0, 1.0]], judge)
+  expect upper[0][1] == 0.0 and upper[1][0] == 0.0
+
+  lower = after_silence([[1.0, 0.0], [5e-10, 1.0]], judge)
+  expect lower[0][1].is_near(5e-10, 1e-20) and lower[1][0] == lower[0][1]
+
+  expect after_silence([[1.0, 2e-9], [0.0, 1.0]], judge) fails Invalid {
+    field: "model.start.covariance",
+    fault: :not_symmetric,
+  }
+}
+
+test "with no components, readings are judged by their noise, and a signal is exactly zero" {
+  nothing = Estimate { mean: [], covariance: [] }
+  model = Model {
+    start: nothing,
+    motion: Motion { transition: [], noise: [] },
+    sensors: [Sensor { name: "gauge", observation: [[]], noise: [[4.0]] }],
+  }
+
+  (record, judge) = ([gauged([6.0]), Step {}, gauged([8.0])], each(Judge.all))
+  found = smooth(model, record, judge)
+  expect found.smoothed == List.filled(3, nothing) and found.filtered == found.smoothed
+  expect verdicts(found) == [:used, :rejected]
+
+  [six, eight] = found.surprises["gauge"] else panic("there are two")
+  expect six.distance.is_near(3.0, 1e-12) and six.chance.is_near(0.0026998, 1e-7)
+  expect eight.distance.is_near(4.0, 1e-12) and eight.chance.is_near(0.000063342, 1e-9)
+
+  signal = smooth(model, record, judge, ["gauge"]).signals["gauge"]
+  expect signal.smoothed == List.filled(3, Estimate { mean: [0.0], covariance: [[0.0]] })
+  expect signal.filtered == signal.smoothed
+}
+
 // Each component is summed into the ones before it, with no noise. The gauge never sees the first,
 // and reads the second, so that it fits a cubic.
 fn chain(start_variance: F64) -> Model {

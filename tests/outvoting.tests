@@ -193,3 +193,11 @@ test "a wild reading that ruins the usual call is just rejected" {
   expect smooth(model, record) fails _
   expect rejected_steps(smooth(model, record, :whole_record)) == [0]
 }
+
+test "a settling level that is modeled as a constant keeps just its last stretch of readings" {
+  var model = gauge(1e6)
+  (model.motion.noise, model.sensors[0].noise) = ([[0.0]], [[1.0]])
+  found = smooth(model, steps(List.filled_by(2000, k => F64(k).sqrt() / 2.0)), :whole_record)
+  expect rejected_steps(found) == List.filled_by(907, k => k)
+  expect are(found.smoothed, List.filled(2000, (18.943627, 0.0302475)))
+}

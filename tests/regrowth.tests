@@ -38,6 +38,18 @@ test "one that never comes back is no trouble" {
   expect found.smoothed[100_000] == Estimate { mean: [0.0], covariance: [[0.0]] }
 }
 
+test "a state that has decayed away can be given a new value by a motion's offset and noise" {
+  renewed = Step {
+    readings: [read("a", 11.0)],
+    motion: Motion { transition: [[0.5]], noise: [[4.0]], offset: [10.0] },
+  }
+
+  found = smooth(halving, List.filled(2000, Step {}) + [renewed], each(Judge.all))
+  expect found.surprises["a"][0].verdict == :used
+  expect is_about(found.smoothed[2000], 0, 10.8, 0.894427)
+  expect is_about(found.smoothed[0], 0, 10.0, 2.0)
+}
+
 // Each of eight steps shrinks a component by this power of 2, so a total of 128 is just past the
 // normal numbers.
 type Depth = Int where 100 <= it <= 160

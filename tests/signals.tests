@@ -127,6 +127,12 @@ test "a name that isn't a sensor's is invalid, even if the record is empty" {
   panic("it was accepted")
 }
 
+test "a name that isn't a sensor's is reported before a fault in the model" {
+  (model, record, judge) = (gauge(-1.0), tank_record(), each(Judge.all))
+  expect smooth(model, record, judge, ["flow"]) fails Invalid { field: "signals_of[0]", .. }
+  expect smooth(model, record, judge) fails Invalid { field: "model.start.covariance", .. }
+}
+
 test "an empty record gives a named sensor no estimates" {
   volume = smooth(tank(), [], each(Judge.all), ["volume"]).signals["volume"]
   expect volume.smoothed.is_empty() and volume.filtered.is_empty()

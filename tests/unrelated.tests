@@ -1,12 +1,12 @@
 // Components that have nothing to do with the rest change nothing about it.
 import kalman {
-  Estimate, Invalid, Judge, Model, Motion, Reading, Rows, Sensor, Step, Surprise, Verdict, diagonal,
-  smooth,
+  Estimate, Invalid, Judge, Model, Motion, Overflow, Reading, Rows, Sensor, Step, Surprise, Verdict,
+  diagonal, smooth,
 }
 import random { Rng }
 import ./crowd { Crowd }
 import ./samples { Sample, sample }
-import ./scenes { read }
+import ./scenes { is_about, read }
 import ./voyages { worst_miss, worst_surprise }
 
 // Where a pair of related components stands, among `size` in all.
@@ -164,4 +164,18 @@ test "the difference of two levels doesn't drift when they stand behind many oth
 
 test "an uneven mix of two levels is the same with one component before them" {
   check_residuals(ramps(2.7e8, 0.8628, 500), Crowd { size: 3, places: [1, 2] })
+}
+
+// The first component is README.md's water level.
+test "an unseen component that keeps growing costs the others nothing, until it overflows" {
+  set_time_limit(120s)
+  model = Model {
+    start: Estimate { mean: [0.0, 0.0], covariance: diagonal([1e6, 1.0]) },
+    motion: Motion { transition: diagonal([1.0, 1.1]), noise: diagonal([0.04, 0.0]) },
+    sensors: [Sensor { name: "gauge", observation: [[1.0, 0.0]], noise: [[0.01]] }],
+  }
+
+  (five, judge) = (Step { readings: [read("gauge", 5.0)] }, each(Judge.all))
+  expect is_about(smooth(model, List.filled(3724, five), judge).smoothed[3723], 0, 5.0, 0.091018)
+  expect smooth(model, List.filled(3725, five), judge) fails Overflow { step: 3724 }
 }

@@ -1,10 +1,10 @@
 // A sensor with many values gives one reading, with one verdict. test/wide_sensor.sh times far
 // wider ones.
-import kalman { Fault, Invalid, Judge, Reading, Sensor, Step, diagonal, smooth }
+import kalman { Fault, Invalid, Judge, Reading, Reconstruction, Sensor, Step, diagonal, smooth }
 import random
 import ./naming { check_signals }
 import ./samples { Sample, random_threshold, sample }
-import ./scenes { gauge }
+import ./scenes { gauge, is_about }
 import ./vagueness { check }
 import ./verdicts { check_whole }
 
@@ -54,6 +54,31 @@ test "so is its signal" (seed: u32, judge: Judge) {
   set_time_limit(120s)
   Sample { model, record } = widened(seed)
   check_signals(model, record, judge)
+}
+
+// A level of 5 ± 1 is read by 30 values, which are this far above and below it in turn.
+fn scattered_by(spread: F64, judge: Judge) -> Reconstruction {
+  var model = gauge(1.0)
+  model.start.mean = [5.0]
+  model.sensors[0].observation = List.filled(30, [1.0])
+  model.sensors[0].noise = diagonal(List.filled(30, 1.0))
+  values = List.filled_by<F64?>(30, i => if i % 2 == 0 { 5.0 + spread } else { 5.0 - spread })
+  smooth(model, [Step { readings: [Reading { sensor: "a", values }] }], judge)
+}
+
+test "a wide reading whose values scatter as their noise allows is used" {
+  found = scattered_by(1.0, each(Judge.all))
+  surprise = found.surprises["a"][0]
+  expect surprise.verdict == :used and surprise.distance.is_near(5.47723, 1e-5)
+  expect surprise.chance.is_near(0.465654, 1e-6)
+  expect is_about(found.smoothed[0], 0, 5.0, 0.179605)
+}
+
+test "a wide reading whose values scatter too far is rejected, though their mean is as predicted" {
+  found = scattered_by(2.0, each(Judge.all))
+  surprise = found.surprises["a"][0]
+  expect surprise.verdict == :rejected and surprise.distance.is_near(10.9545, 1e-4)
+  expect is_about(found.smoothed[0], 0, 5.0, 1.0)
 }
 
 test "one value that is huge or isn't a number has the whole reading rejected" {
