@@ -5,10 +5,9 @@ import ../kalman { Estimate, has_size }
 import ./checked { Motion, Reading }
 import ./covariance { reported }
 import ./drift { Drift }
-import ./gate { length }
 import ./gist { Gist }
 import ./matrix { Matrix }
-import ./real { Real, floats, magnitude }
+import ./real { Real, floats, length, magnitude }
 
 // The distribution of mean + root * z, where z is a vector of standard normal variables.
 pub data Gaussian<T: Real> { mean: List<T>, root: Matrix<T> }
@@ -181,9 +180,7 @@ pub fn Belief.update(edit self, reading: Reading<T>) {
 
   // A sound reading is seldom more than 3 deviations past the usual distance.
   sound = F64(reading.values.size).sqrt() + 3.0
-  if shift > sound {
-    @wildness = @wildness.hypot(max(length(floats(fixed)) - sound, 0.0))
-  }
+  if shift > sound { @wildness = @wildness.hypot(max(length(fixed) - sound, 0.0)) }
 }
 
 // Reads this variable's rows of a rotated array, given the values of the first columns' variables.

@@ -3,11 +3,16 @@ import ../kalman { Overflow, Surprise, is_fair, is_nearly_fair }
 import ./belief { Gaussian }
 import ./checked { Reading }
 import ./chi_square { chance_beyond }
-import ./real { Real, floats }
+import ./real { Real, length }
 
 // How far past its gate a used reading may stay, in deviations. That's more than rounding can move
 // it, and with the rounding it's still less than the thousandth that's promised.
 const leeway = 0.0005
+
+// The gate itself. A threshold of 0 lets in any chance, but still no infinite distance.
+fn is_plausible(distance: F64, chance: F64, reject_below: F64) -> Bool {
+  distance.is_finite() and chance >= reject_below
+}
 
 pub fn judge<T: Real>(predicted: Gaussian<T>, reading: Reading<T>, step: Int) -> Surprise {
   require reading.sensor.observation.width == predicted.mean.size
@@ -19,10 +24,13 @@ pub fn judge<T: Real>(predicted: Gaussian<T>, reading: Reading<T>, step: Int) ->
   expected = predicted.seen_by(reading.sensor.observation)
   if not expected.root.is_finite() { fail Overflow { step } }
   chance = chance_beyond(distance, reading.values.size)
-  is_plausible = distance.is_finite() and chance >= reading.sensor.reject_below
   Surprise {
     step,
-    verdict: if is_plausible { :used } else { :rejected },
+    verdict: if is_plausible(distance, chance, reading.sensor.reject_below) {
+      :used
+    } else {
+      :rejected
+    },
     residuals: with_gaps(reading.is_present, i => {
       // Not every type of number keeps an infinity apart from a NaN.
       value = reading.values[i]
@@ -44,16 +52,15 @@ pub fn distance_from<T: Real>(predicted: Gaussian<T>, reading: Reading<T>, step:
   // This is no fault of the reading's, so it mustn't pass for a rejection.
   root = predicted.residual_root(reading.gist)
   if not root.is_finite() { fail Overflow { step } }
-  length(floats(root.solve_lower(predicted.residuals(reading.gist))))
+  length(root.solve_lower(predicted.residuals(reading.gist)))
 }
 
 // Whether a reading that already has a verdict is to be used. Without the leeway, rounding could
 // have one that stands at its gate used and rejected in turn, forever.
 pub fn is_let_in<T: Real>(distance: F64, reading: Reading<T>, was_used: Bool) -> Bool {
   (count, threshold) = (reading.values.size, reading.sensor.reject_below)
-  distance.is_finite()
-    and (chance_beyond(distance, count) >= threshold
-      or (was_used and chance_beyond(max(distance - leeway, 0.0), count) >= threshold))
+  if is_plausible(distance, chance_beyond(distance, count), threshold) { return true }
+  was_used and is_plausible(distance, chance_beyond(max(distance - leeway, 0.0), count), threshold)
 }
 
 // The same as `judge`, for a reading that already has a verdict.
@@ -74,13 +81,6 @@ pub fn judge_again<T: Real>(
   }
 
   surprise
-}
-
-// A NaN counts as infinitely far off.
-pub fn length(vector: [F64]) -> F64 {
-  var total = 0.0
-  for cell in vector { total = total.hypot(cell) }
-  if total.is_nan() { F64.infinity() } else { total }
 }
 
 // Lines up a number for each present value with the sensor's whole list of values.

@@ -8,9 +8,9 @@ import ./belief { Gaussian }
 import ./checked { Model, Motion, Reading }
 import ./chi_square { length_with }
 import ./evidence { Evidence }
-import ./gate { distance_from, is_let_in, judge_again, length }
+import ./gate { distance_from, is_let_in, judge_again }
 import ./passes { no_surprises }
-import ./real { Real, floats }
+import ./real { Real, length }
 import ./rounding { is_negligible }
 import ./well_formed { is_about_covariance }
 
@@ -491,7 +491,7 @@ fn Witness.reached_from(self, take previous: Gaussian<T>) -> Gaussian<T> {
 fn Witness.lenient_weight(self, others: Gaussian<T>, manner: Manner) -> F64 {
   require others.mean.size == @evidence.size()
 
-  (miss, limit) = (length(floats(@evidence.residuals(others.mean))), @gate / 2.0)
+  (miss, limit) = (length(@evidence.residuals(others.mean)), @gate / 2.0)
   if not miss.is_finite() { return 0.0 }
   if miss <= limit { return 1.0 }
   distance = if manner == :capped { miss / @evidence.doubt_in(others).hypot(1.0) } else { 0.0 }
@@ -520,7 +520,7 @@ pub fn Inquiry.root_misfit(self) -> F64 {
   for at in @span.first..@span.end {
     witness = @witnesses[at]
     if @weights[at] == 1.0 {
-      total = total.hypot(length(floats(witness.evidence.applied_to(@earlier[at]).1)))
+      total = total.hypot(length(witness.evidence.applied_to(@earlier[at]).1))
     } else if witness.gate.is_finite() and witness.is_finite() {
       total = total.hypot(witness.gate)
     }
@@ -528,7 +528,7 @@ pub fn Inquiry.root_misfit(self) -> F64 {
 
   if @span.size() == 0 { return total }
   last = @span.end - 1
-  total.hypot(length(floats(@later[last].applied_to(@heard(last)).1)))
+  total.hypot(length(@later[last].applied_to(@heard(last)).1))
 }
 
 pub fn is_lower(root_misfit: F64, other: F64) -> Bool { root_misfit < other * beyond_rounding }

@@ -37,3 +37,10 @@ pub fn floats<T: Real>(numbers: [T]) -> List<F64> { numbers.map(number => number
 
 // Returns the sum of the numbers without their signs.
 pub fn magnitude<T: Real>(numbers: [T]) -> F64 { numbers.sum(number => number.float().abs()) }
+
+// Returns the square root of the sum of their squares. A NaN counts as infinitely large.
+pub fn length<T: Real>(numbers: [T]) -> F64 {
+  var total = 0.0
+  for number in numbers { total = total.hypot(number.float()) }
+  if total.is_nan() { F64.infinity() } else { total }
+}
