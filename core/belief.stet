@@ -10,17 +10,19 @@ import ./matrix { Matrix }
 import ./real { Real, floats, length, magnitude }
 
 // The distribution of mean + root * z, where z is a vector of standard normal variables.
-pub data Gaussian<T: Real> { mean: List<T>, root: Matrix<T> }
-  where root.height == mean.size and root.width == mean.size
+pub data Gaussian<T: Real> { mean: List<T>, root: Matrix<T> } where root.height == mean.size
 
-pub fn Gaussian.standard(size: Size) -> Gaussian<T> {
+// A Gaussian with one source of doubt for each component, which is how the passes keep a state.
+pub type State<T: Real> = Gaussian<T> where it.root.width == it.mean.size
+
+pub fn State.standard(size: Size) -> State<T> {
   claim result.mean.size == size
 
   Gaussian { mean: List.filled(size, T.of(0.0)), root: Matrix<T>.identity(size) }
 }
 
 // Returns the distribution that this one has if z turns out to have the one that's given.
-pub fn Gaussian.given(self, z: Gaussian<T>) -> Gaussian<T> {
+pub fn State.given(self, z: State<T>) -> State<T> {
   require z.mean.size == @mean.size
   claim result.mean.size == @mean.size
 
@@ -30,7 +32,7 @@ pub fn Gaussian.given(self, z: Gaussian<T>) -> Gaussian<T> {
 }
 
 // Returns the distribution after a motion, as `predict` does, but with no way to look back.
-pub fn Gaussian.moved(self, motion: Motion<T>) -> Gaussian<T> {
+pub fn State.moved(self, motion: Motion<T>) -> State<T> {
   require motion.offset.size == @mean.size
   claim result.mean.size == @mean.size
 
@@ -42,18 +44,19 @@ pub fn Gaussian.moved(self, motion: Motion<T>) -> Gaussian<T> {
   Gaussian { mean, root: array.lower_root() }
 }
 
-// Returns the distribution of an observation times this variable.
-pub fn Gaussian.seen_by(self, observation: Matrix<T>) -> View<T> {
+// Returns the distribution of an observation times this state. Its root keeps the state's columns,
+// since making it square would add rounding, and would be slow for a wide sensor.
+pub fn State.seen_by(self, observation: Matrix<T>) -> Gaussian<T> {
   require observation.width == @mean.size
   claim result.mean.size == observation.height
 
   var mean = List.filled(observation.height, T.of(0.0))
   observation.add_product(@mean, edit mean)
-  View { mean, root: observation.times(@root) }
+  Gaussian { mean, root: observation.times(@root) }
 }
 
 // Returns it with its mean moved away from the origin, by this multiple of the way between them.
-pub fn Gaussian.beyond(self, origin: [T], stride: F64) -> Gaussian<T> {
+pub fn State.beyond(self, origin: [T], stride: F64) -> State<T> {
   require origin.size == @mean.size
   claim result.mean.size == @mean.size
 
@@ -71,18 +74,8 @@ pub fn Gaussian.deviation(self, component: Int) -> F64 {
 pub fn Gaussian.estimate(self) -> Estimate {
   claim has_size(result, @mean.size) and has_no_negative_variance(result)
 
-  estimate_of(@mean, @root)
-}
-
-// The same as a Gaussian, but its root has only as many columns as the state that it's a view of.
-pub data View<T: Real> { mean: List<T>, root: Matrix<T> } where root.height == mean.size
-
-pub fn estimate_of<T: Real>(mean: [T], root: Matrix<T>) -> Estimate {
-  require root.height == mean.size
-  claim has_size(result, mean.size) and has_no_negative_variance(result)
-
-  variances = List.filled_by(mean.size, i => root.dot_rows(i, i))
-  Estimate { mean: floats(mean), covariance: reported(variances, (i, j) => root.dot_rows(i, j)) }
+  variances = List.filled_by(@mean.size, i => @root.dot_rows(i, i))
+  Estimate { mean: floats(@mean), covariance: reported(variances, (i, j) => @root.dot_rows(i, j)) }
 }
 
 // What the forward pass knows at a step. If the state is state.mean + state.root * z, then the
@@ -90,8 +83,8 @@ pub fn estimate_of<T: Real>(mean: [T], root: Matrix<T>) -> Estimate {
 // standard normal variables on which no later state or reading depends.
 pub data Belief<T: Real> {
   // Its root is lower triangular, which the order of an update's rotations preserves.
-  state: Gaussian<T>,
-  earlier: Gaussian<T>,
+  state: State<T>,
+  earlier: State<T>,
   forgotten: Matrix<T>,
   // How much this step's updates add to its rounding. Each value rounds the state once more, and
   // magnifies the errors by the number of deviations that it was off.
@@ -105,13 +98,13 @@ pub data Belief<T: Real> {
     and drift.errors.height == state.mean.size
 
 // What is known before the first step, which has no step to look back to.
-pub fn Belief.at_start(state: Gaussian<T>) -> Belief<T> {
+pub fn Belief.at_start(state: State<T>) -> Belief<T> {
   claim result.state.mean.size == state.mean.size
 
   size = state.mean.size
   Belief {
     state,
-    earlier: Gaussian.standard(size),
+    earlier: State.standard(size),
     forgotten: Matrix.zero(size, 0),
     drift: Drift.zero(size),
   }
@@ -184,7 +177,7 @@ pub fn Belief.update(edit self, reading: Reading<T>) {
 }
 
 // Reads this variable's rows of a rotated array, given the values of the first columns' variables.
-pub fn Gaussian.read_from(edit self, array: Matrix<T>, top: Size, fixed: [T]) {
+pub fn State.read_from(edit self, array: Matrix<T>, top: Size, fixed: [T]) {
   require top + @mean.size <= array.height, fixed.size + @mean.size <= array.width
   claim @mean.size == old @mean.size
 
@@ -200,7 +193,7 @@ pub fn Gaussian.read_from(edit self, array: Matrix<T>, top: Size, fixed: [T]) {
 // step's. Nothing is inverted or subtracted, so a singular covariance needs no special care. The
 // rows [earlier.root  forgotten] only ever lose columns of a rotation, so z never has more than its
 // original variance of 1 in any direction. That's why smoothing can't increase a variance.
-pub fn Belief.look_back(self, z: Gaussian<T>) -> Gaussian<T> {
+pub fn Belief.look_back(self, z: State<T>) -> State<T> {
   require z.mean.size == @state.mean.size
   claim result.mean.size == z.mean.size
 
@@ -213,7 +206,7 @@ pub fn Belief.look_back(self, z: Gaussian<T>) -> Gaussian<T> {
 }
 
 // Returns each of a gist's values less the one that was expected.
-pub fn Gaussian.residuals(self, gist: Gist<T>) -> List<T> {
+pub fn State.residuals(self, gist: Gist<T>) -> List<T> {
   require gist.observation.width == @mean.size
   claim result.size == gist.values.size
 
@@ -224,7 +217,7 @@ pub fn Gaussian.residuals(self, gist: Gist<T>) -> List<T> {
 }
 
 // Returns the lower triangular root of the covariance that those residuals should have.
-pub fn Gaussian.residual_root(self, gist: Gist<T>) -> Matrix<T> {
+pub fn State.residual_root(self, gist: Gist<T>) -> Matrix<T> {
   require gist.observation.width == @mean.size
   claim result.height == gist.observation.height and result.width == result.height
 

@@ -1,6 +1,6 @@
 // Checks what the caller passed, and puts it in the form that the passes use.
 import ../kalman { Invalid }
-import ./belief { Gaussian }
+import ./belief { Gaussian, State }
 import ./covariance
 import ./gist { Gist }
 import ./matrix { Matrix }
@@ -20,7 +20,7 @@ pub data Sensor<T: Real> { observation: Matrix<T>, noise: Noise<T>, reject_below
   where noise.size() == observation.height
 
 pub type Model<T: Real> {
-  pub readonly start: Gaussian<T>,
+  pub readonly start: State<T>,
   motion: Motion<T>,
   pub readonly sensors: Map<Text, Sensor<T>>,
 }

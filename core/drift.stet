@@ -2,7 +2,7 @@
 // corrects it as it would any other. So the errors fade where the motion is noisy, and add up over
 // the whole record where it isn't. The same goes for the rounding in a root.
 import random
-import ./belief { Gaussian }
+import ./belief { State }
 import ./checked { Motion }
 import ./matrix { Matrix }
 import ./real { Real }
@@ -35,7 +35,7 @@ pub fn Drift.zero(size: Size) -> Drift<T> {
 }
 
 // Returns the drift once this state has been moved on.
-pub fn Drift.moved(self, state: Gaussian<T>, motion: Motion<T>) -> Drift<T> {
+pub fn Drift.moved(self, state: State<T>, motion: Motion<T>) -> Drift<T> {
   require state.mean.size == @errors.height, motion.offset.size == @errors.height
   claim result.errors.height == @errors.height
 
@@ -68,7 +68,7 @@ fn term<T: Real>(weight: F64, size: F64, error: T) -> F64 {
 // `Belief.update` describes. `strain` is how many deviations the update moves the mean by.
 pub fn Drift.update(
   edit self,
-  state: Gaussian<T>,
+  state: State<T>,
   observation: Matrix<T>,
   array: Matrix<T>,
   strain: F64,

@@ -1,4 +1,5 @@
 import ../kalman { Estimate, Model, Reading, Sensor, Step }
+import ./belief { Gaussian }
 import ./checked { check_model }
 import ./passes { forward }
 

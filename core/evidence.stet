@@ -1,7 +1,7 @@
 // What some readings say about the state, apart from anything else that's known of it. It can be
 // carried back through a motion, and then combined with what the earlier readings say. A reading is
 // left out by never putting it in, so nothing is subtracted, and a wild one leaves no trace.
-import ./belief { Gaussian }
+import ./belief { State }
 import ./checked { Motion, Reading }
 import ./gist { Gist }
 import ./matrix { Matrix }
@@ -76,7 +76,7 @@ pub fn Evidence.before(self, motion: Motion<T>) -> Evidence<T> {
 
 // Returns evidence that tells this state no more than `limit` times as sharply as it's known. That
 // matters where a motion is unstable and has no noise, as the sight would grow without end.
-pub fn Evidence.dulled(take self, state: Gaussian<T>, limit: F64) -> Evidence<T> {
+pub fn Evidence.dulled(take self, state: State<T>, limit: F64) -> Evidence<T> {
   require state.mean.size == @size()
   claim result.size() == (old self).size()
 
@@ -99,7 +99,7 @@ pub fn Evidence.dulled(take self, state: Gaussian<T>, limit: F64) -> Evidence<T>
 
 // Returns what is known of a state once this is taken into account, as `Belief.update` does. The
 // list says how many deviations off each equation was.
-pub fn Evidence.applied_to(self, state: Gaussian<T>) -> (Gaussian<T>, List<T>) {
+pub fn Evidence.applied_to(self, state: State<T>) -> (State<T>, List<T>) {
   require state.mean.size == @size()
   claim result.0.mean.size == @size()
 
@@ -111,13 +111,13 @@ pub fn Evidence.applied_to(self, state: Gaussian<T>) -> (Gaussian<T>, List<T>) {
   array.triangularize(count)
 
   fixed = array.solve_lower(@residuals(state.mean))
-  var known = copy state
+  var known: State<T> = copy state
   known.read_from(array, count, fixed)
   (known, fixed)
 }
 
 // Returns how many deviations of its own noise the state's doubt amounts to.
-pub fn Evidence.doubt_in(self, state: Gaussian<T>) -> F64 {
+pub fn Evidence.doubt_in(self, state: State<T>) -> F64 {
   require state.mean.size == @size()
 
   seen = @sight.times(state.root)
@@ -127,7 +127,7 @@ pub fn Evidence.doubt_in(self, state: Gaussian<T>) -> F64 {
 }
 
 // The same if no terms were to cancel, which is the size that the doubt is rounded at.
-pub fn Evidence.gross_doubt_in(self, state: Gaussian<T>) -> F64 {
+pub fn Evidence.gross_doubt_in(self, state: State<T>) -> F64 {
   require state.mean.size == @size()
 
   var doubt = 0.0
@@ -136,7 +136,7 @@ pub fn Evidence.gross_doubt_in(self, state: Gaussian<T>) -> F64 {
 }
 
 // Returns the size of all the terms that are rounded when it's held against this state.
-pub fn Evidence.gross_size_in(self, state: Gaussian<T>) -> F64 {
+pub fn Evidence.gross_size_in(self, state: State<T>) -> F64 {
   require state.mean.size == @size()
 
   var size = magnitude(@values) + @gross_doubt_in(state)

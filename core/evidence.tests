@@ -17,7 +17,7 @@ test "the later steps' evidence turns a filtered estimate into the smoothed one"
   for edit sensor in drawn.model.sensors { sensor.reject_below = 0.0 }
   (model, record) = (check_model<F64>(drawn.model), drawn.record)
 
-  var state = copy model.start, filtered = List<Gaussian<F64>>()
+  var state: State<F64> = copy model.start, filtered = List<State<F64>>()
   for index, step in record {
     predicted = state.moved(model.check_motion_into(step.motion, index))
     state = evidence_at(model, record, index).applied_to(predicted).0

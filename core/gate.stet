@@ -1,6 +1,6 @@
 // Decides whether a reading is plausible.
 import ../kalman { Overflow, Surprise, is_fair, is_nearly_fair }
-import ./belief { Gaussian }
+import ./belief { State }
 import ./checked { Reading }
 import ./chi_square { chance_beyond }
 import ./real { Real, length }
@@ -14,7 +14,7 @@ fn is_plausible(distance: F64, chance: F64, reject_below: F64) -> Bool {
   distance.is_finite() and chance >= reject_below
 }
 
-pub fn judge<T: Real>(predicted: Gaussian<T>, reading: Reading<T>, step: Int) -> Surprise {
+pub fn judge<T: Real>(predicted: State<T>, reading: Reading<T>, step: Int) -> Surprise {
   require reading.sensor.observation.width == predicted.mean.size
   claim if succeeds {
     result.step == step and is_fair(result, reading.sensor.reject_below)
@@ -46,7 +46,7 @@ pub fn judge<T: Real>(predicted: Gaussian<T>, reading: Reading<T>, step: Int) ->
 }
 
 // Returns how many deviations off a reading is.
-pub fn distance_from<T: Real>(predicted: Gaussian<T>, reading: Reading<T>, step: Int) -> F64 {
+pub fn distance_from<T: Real>(predicted: State<T>, reading: Reading<T>, step: Int) -> F64 {
   require reading.sensor.observation.width == predicted.mean.size
 
   // This is no fault of the reading's, so it mustn't pass for a rejection.
@@ -65,7 +65,7 @@ pub fn is_let_in<T: Real>(distance: F64, reading: Reading<T>, was_used: Bool) ->
 
 // The same as `judge`, for a reading that already has a verdict.
 pub fn judge_again<T: Real>(
-  others: Gaussian<T>,
+  others: State<T>,
   reading: Reading<T>,
   step: Int,
   was_used: Bool,

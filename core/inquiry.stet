@@ -4,7 +4,7 @@
 // its gate's. So putting one verdict right lowers the misfit, and that can't go on forever. Putting
 // several right at once could raise it, so each is judged knowing of all the changes before it.
 import ../kalman { Invalid, PrecisionLost, Step, Surprise, count_from, is_nearly_fair, steps_read }
-import ./belief { Gaussian }
+import ./belief { State }
 import ./checked { Model, Motion, Reading }
 import ./chi_square { length_with }
 import ./evidence { Evidence }
@@ -94,7 +94,7 @@ pub type Inquiry<T: Real> {
   // It's 1 for a used reading, and 0 for a rejected one. Only a guess has any in between.
   weights: List<F64>,
   // What the used readings before it say of the state at its step.
-  earlier: List<Gaussian<T>>,
+  earlier: List<State<T>>,
   // What those after it say.
   later: List<Evidence<T>>,
   // The sizes that its `later` has been rounded at, added up, in deviations.
@@ -280,7 +280,7 @@ fn Inquiry.leap(edit self, edit origin: [F64]) -> Bool {
 
 // Judges the span by these states, once they've gone on from these means by this stride. It takes
 // up those verdicts, and returns the root of their misfit.
-fn Inquiry.misfit_beyond(edit self, states: [Gaussian<T>], means: [List<T>], stride: F64) -> F64 {
+fn Inquiry.misfit_beyond(edit self, states: [State<T>], means: [List<T>], stride: F64) -> F64 {
   require states.size == @span.size(), means.size == @span.size()
   proved require every state in states { state.mean.size == @size }
   proved require every mean in means { mean.size == @size }
@@ -370,7 +370,7 @@ fn Inquiry.reconsider(edit self, at: Size, manner: Manner) -> Bool {
 }
 
 // Returns what all the other used readings say of the state at a witness's step.
-fn Inquiry.others(self, at: Size) -> Gaussian<T> {
+fn Inquiry.others(self, at: Size) -> State<T> {
   require at < @witnesses.size
   claim result.mean.size == @size
 
@@ -378,7 +378,7 @@ fn Inquiry.others(self, at: Size) -> Gaussian<T> {
 }
 
 // Returns the weight that its surprise's verdict would give it.
-fn Inquiry.strict_weight(self, at: Size, others: Gaussian<T>) -> F64 {
+fn Inquiry.strict_weight(self, at: Size, others: State<T>) -> F64 {
   require at < @witnesses.size, others.mean.size == @size
 
   Witness { reading, step, .. } = @witnesses[at]
@@ -386,7 +386,7 @@ fn Inquiry.strict_weight(self, at: Size, others: Gaussian<T>) -> F64 {
   if is_let_in(distance, reading, @weights[at] == 1.0) { 1.0 } else { 0.0 }
 }
 
-fn Inquiry.surprise(self, at: Size, others: Gaussian<T>) -> Surprise {
+fn Inquiry.surprise(self, at: Size, others: State<T>) -> Surprise {
   require at < @witnesses.size, others.mean.size == @size
   claim if succeeds {
     result.step == @witnesses[at].step
@@ -408,7 +408,7 @@ fn Inquiry.pass_on(edit self, at: Size) {
 }
 
 // Returns what this witness and those before it say of the state at its step.
-fn Inquiry.heard(self, at: Size) -> Gaussian<T> {
+fn Inquiry.heard(self, at: Size) -> State<T> {
   require at < @witnesses.size
   claim result.mean.size == @size
 
@@ -448,12 +448,12 @@ fn Inquiry.evidence_from(self, at: Size) -> Evidence<T> {
 
 // Returns the size that this state's doubt is rounded at in the silent steps after its witness. A
 // mix that shrinks and grows back is seen far more sharply there than at either end.
-fn Inquiry.doubt_in_silence(self, at: Size, state: Gaussian<T>) -> F64 {
+fn Inquiry.doubt_in_silence(self, at: Size, state: State<T>) -> F64 {
   require at < @witnesses.size, state.mean.size == @size
 
   motions = (@witnesses.get(at + 1) else return 0.0).motions
   if motions.size < 2 { return 0.0 }
-  var states: List<Gaussian<T>> = [state]
+  var states: List<State<T>> = [state]
   for i, motion in motions[..motions.size - 1] {
     invariant states.size == i + 1 and every each in states { each.mean.size == @size }
 
@@ -478,7 +478,7 @@ fn Inquiry.check_rounding(self, at: Size) {
 
 fn Witness.is_finite(self) -> Bool { @reading.values.all(value => value.is_finite()) }
 
-fn Witness.reached_from(self, take previous: Gaussian<T>) -> Gaussian<T> {
+fn Witness.reached_from(self, take previous: State<T>) -> State<T> {
   proved require @fits(previous.mean.size)
   claim result.mean.size == old previous.mean.size
 
@@ -488,7 +488,7 @@ fn Witness.reached_from(self, take previous: Gaussian<T>) -> Gaussian<T> {
 
 // A reading has its full weight up to half way to its gate. That goes by its own noise alone, so
 // that it isn't trusted just because little else is known.
-fn Witness.lenient_weight(self, others: Gaussian<T>, manner: Manner) -> F64 {
+fn Witness.lenient_weight(self, others: State<T>, manner: Manner) -> F64 {
   require others.mean.size == @evidence.size()
 
   (miss, limit) = (length(@evidence.residuals(others.mean)), @gate / 2.0)

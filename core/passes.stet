@@ -3,7 +3,7 @@ import ../kalman {
   Estimate, Invalid, Overflow, PrecisionLost, Reading, Step, Surprise, all_finite, all_narrower,
   all_sized, has_size, is_fair, is_narrower, steps_read,
 }
-import ./belief { Belief, Gaussian, has_no_negative_variance, predict }
+import ./belief { Belief, State, has_no_negative_variance, predict }
 import ./checked { Model }
 import ./covariance { reported }
 import ./drift { of_mean, of_root }
@@ -210,12 +210,12 @@ fn offer<T: Real>(
 }
 
 // Returns what is known at each step from all the readings.
-pub fn backward<T: Real>(beliefs: [Belief<T>], size: Size) -> List<Gaussian<T>> {
+pub fn backward<T: Real>(beliefs: [Belief<T>], size: Size) -> List<State<T>> {
   proved require every belief in beliefs { belief.state.mean.size == size }
   claim result.size == beliefs.size and every state in result { state.mean.size == size }
 
   // No reading follows the last step, so nothing more is known about its z.
-  var z = Gaussian<T>.standard(size), states = List<Gaussian<T>>()
+  var z: State<T> = State.standard(size), states = List<State<T>>()
   for belief in reverse beliefs {
     states.push(belief.state.given(z))
     z = belief.look_back(z)
@@ -227,7 +227,7 @@ pub fn backward<T: Real>(beliefs: [Belief<T>], size: Size) -> List<Gaussian<T>> 
 
 // Fails if a prediction's mean or root had drifted too far for its smoothed state. A reading
 // corrects the drift at its own step, but hindsight takes it for news about the steps before.
-pub fn check_drift<T: Real>(smoothed: [Gaussian<T>], beliefs: [Belief<T>], rounding: Rounding) {
+pub fn check_drift<T: Real>(smoothed: [State<T>], beliefs: [Belief<T>], rounding: Rounding) {
   proved require smoothed.size == beliefs.size
   proved require every state in smoothed { state.mean.size == rounding.size() }
   proved require every belief in beliefs { belief.state.mean.size == rounding.size() }
@@ -241,7 +241,7 @@ pub fn check_drift<T: Real>(smoothed: [Gaussian<T>], beliefs: [Belief<T>], round
   }
 }
 
-pub fn estimates_of<T: Real>(take states: List<Gaussian<T>>, size: Size) -> List<Estimate> {
+pub fn estimates_of<T: Real>(take states: List<State<T>>, size: Size) -> List<Estimate> {
   proved require every state in states { state.mean.size == size }
   claim result.size == old states.size and are_estimates(result, size)
 

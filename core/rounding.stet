@@ -7,7 +7,7 @@
 // the mean, which is its errors added up over the steps, and that of the root, times how many
 // deviations wild readings move the mean by.
 import ../kalman { Estimate, has_size }
-import ./belief { Belief, Gaussian, View }
+import ./belief { Belief, Gaussian, State }
 import ./checked { Model, Motion }
 import ./drift { of_mean }
 import ./matrix { Matrix }
@@ -174,7 +174,7 @@ pub fn Rounding.is_harmless<T: Real>(self, belief: Belief<T>) -> Bool {
 
 // Whether a mean's drift is small beside each component's deviation, and beside that of any mix
 // of them, which can be far sharper.
-pub fn Rounding.is_harmless_drift<T: Real>(self, drift: [T], state: Gaussian<T>) -> Bool {
+pub fn Rounding.is_harmless_drift<T: Real>(self, drift: [T], state: State<T>) -> Bool {
   require drift.size == @size(), state.mean.size == @size()
 
   var errors = copy drift, has_doubt = false
@@ -199,7 +199,7 @@ pub fn Rounding.is_harmless_drift<T: Real>(self, drift: [T], state: Gaussian<T>)
 
 // Whether a root's drift is small beside its step's smoothed state. The means are linear in the
 // readings, so wild ones magnify that drift at every step, earlier or later than their own.
-pub fn Rounding.spares_root<T: Real>(self, drift: [T], smoothed: Gaussian<T>) -> Bool {
+pub fn Rounding.spares_root<T: Real>(self, drift: [T], smoothed: State<T>) -> Bool {
   require drift.size == @size(), smoothed.mean.size == @size()
 
   if @wildness <= 1.0 { return true }
@@ -231,7 +231,7 @@ pub fn Rounding.spares_signal<T: Real>(
   self,
   belief: Belief<T>,
   observation: Matrix<T>,
-  signal: View<T>,
+  signal: Gaussian<T>,
 ) -> Bool {
   require belief.state.mean.size == @size(), observation.width == @size()
   require signal.mean.size == observation.height
@@ -251,7 +251,7 @@ pub fn Rounding.spares_signal<T: Real>(
     }
 
     // The mean can't be right past its last digits, but that's no excuse for the deviation.
-    deviation = signal.root.row_length(row)
+    deviation = signal.deviation(row)
     if not (root_error <= tolerance * detail(0.0, deviation, finest))
         or not (mean_error <= tolerance * detail(mean.float(), deviation, finest)) {
       return false

@@ -7,7 +7,7 @@ import ../kalman {
   Digits, Estimate, Invalid, Model, PrecisionLost, Signal, Step, Surprise, all_finite, is_signal,
   with_enough_digits,
 }
-import ./belief { Belief, Gaussian, estimate_of }
+import ./belief { Belief, State }
 import ./checked { check_model }
 import ./long { Long }
 import ./matrix { Matrix }
@@ -99,7 +99,7 @@ fn signals_in<T: Real>(model: Model, record: [Step], names: [Str]) -> Map<Text, 
 fn signal_of<T: Real>(
   observation: Matrix<T>,
   beliefs: [Belief<T>],
-  states: [Gaussian<T>],
+  states: [State<T>],
   rounding: Rounding,
 ) -> Signal {
   proved require states.size == beliefs.size, observation.width == rounding.size()
@@ -117,8 +117,8 @@ fn signal_of<T: Real>(
       fail PrecisionLost { step }
     }
 
-    filtered.push(finite(estimate_of(before.mean, before.root), step))
-    smoothed.push(estimate_of(after.mean, after.root))
+    filtered.push(finite(before.estimate(), step))
+    smoothed.push(after.estimate())
   }
 
   Signal { smoothed: settled(smoothed, filtered, observation.height), filtered }
