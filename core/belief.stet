@@ -164,7 +164,7 @@ pub fn Belief.update(edit self, reading: Reading<T>) {
   array.place(count + size, count, @earlier.root)
   array.triangularize(count)
 
-  fixed = array.solve_lower(@state.residuals(gist))
+  fixed = array.solve_lower(gist.observation.residuals(@state.mean, gist.values))
   shift = magnitude(fixed)
   @drift.update(@state, gist.observation, array, shift)
   @state.read_from(array, count, fixed)
@@ -205,18 +205,7 @@ pub fn Belief.look_back(self, z: State<T>) -> State<T> {
   Gaussian { mean: known.mean, root: array.lower_root() }
 }
 
-// Returns each of a gist's values less the one that was expected.
-pub fn State.residuals(self, gist: Gist<T>) -> List<T> {
-  require gist.observation.width == @mean.size
-  claim result.size == gist.values.size
-
-  var residuals = List.filled_by(gist.values.size, _ => T.of(0.0))
-  gist.observation.add_product(@mean, edit residuals)
-  for i, value in gist.values { residuals[i] = value.minus(residuals[i]) }
-  residuals
-}
-
-// Returns the lower triangular root of the covariance that those residuals should have.
+// Returns the lower triangular root of the covariance that a gist's residuals should have.
 pub fn State.residual_root(self, gist: Gist<T>) -> Matrix<T> {
   require gist.observation.width == @mean.size
   claim result.height == gist.observation.height and result.width == result.height

@@ -8,7 +8,8 @@ import ./matrix { Matrix }
 import ./real { Real, magnitude }
 
 // It says that values = sight * state + e, where e is a vector of standard normal variables. That
-// stays true when the equations are rotated into one another.
+// stays true when the equations are rotated into one another. So it's a `Gist` whose noise has been
+// divided out, and core/gist.stet says why the two stay apart.
 pub data Evidence<T: Real> { sight: Matrix<T>, values: List<T> } where values.size == sight.height
 
 pub fn Evidence.empty(size: Size) -> Evidence<T> {
@@ -64,12 +65,8 @@ pub fn Evidence.before(self, motion: Motion<T>) -> Evidence<T> {
   var array = Matrix<T>.zero(sources + @size() + 1, sources + count)
   array.place(0, 0, Matrix<T>.identity(sources))
   array.place_transposed(0, sources, @sight.times(motion.noise_root))
-  Evidence { sight: @sight.times(motion.transition), values: @residuals(motion.offset) }.write(
-    edit array,
-    sources,
-    sources,
-  )
-
+  values = @sight.residuals(motion.offset, @values)
+  Evidence { sight: @sight.times(motion.transition), values }.write(edit array, sources, sources)
   array.triangularize(sources)
   Evidence.read(array, sources, @size(), count)
 }
@@ -110,7 +107,7 @@ pub fn Evidence.applied_to(self, state: State<T>) -> (State<T>, List<T>) {
   array.place(count, count, state.root)
   array.triangularize(count)
 
-  fixed = array.solve_lower(@residuals(state.mean))
+  fixed = array.solve_lower(@sight.residuals(state.mean, @values))
   var known: State<T> = copy state
   known.read_from(array, count, fixed)
   (known, fixed)
@@ -151,17 +148,6 @@ fn Evidence.sensitivity(self, component: Size) -> F64 {
   var total = 0.0
   for row in 0..@sight.height { total += @sight.at(row, component).float().abs() }
   total
-}
-
-// Returns each value less the one that this state would give.
-pub fn Evidence.residuals(self, state: [T]) -> List<T> {
-  require state.size == @size()
-  claim result.size == @values.size
-
-  var residuals = List.filled(@values.size, T.of(0.0))
-  @sight.add_product(state, edit residuals)
-  for i, value in @values { residuals[i] = value.minus(residuals[i]) }
-  residuals
 }
 
 // Lays out each equation as a column, since it's columns that a Matrix rotates.

@@ -49,10 +49,12 @@ pub fn judge<T: Real>(predicted: State<T>, reading: Reading<T>, step: Int) -> Su
 pub fn distance_from<T: Real>(predicted: State<T>, reading: Reading<T>, step: Int) -> F64 {
   require reading.sensor.observation.width == predicted.mean.size
 
+  gist = reading.gist
+  root = predicted.residual_root(gist)
+
   // This is no fault of the reading's, so it mustn't pass for a rejection.
-  root = predicted.residual_root(reading.gist)
   if not root.is_finite() { fail Overflow { step } }
-  length(root.solve_lower(predicted.residuals(reading.gist)))
+  length(root.solve_lower(gist.observation.residuals(predicted.mean, gist.values)))
 }
 
 // Whether a reading that already has a verdict is to be used. Without the leeway, rounding could

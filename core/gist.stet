@@ -10,6 +10,10 @@ const spare_values = 8
 
 // It says that values = observation * state + noise_root * e, where e is a vector of standard
 // normal variables. It gives the same estimates as the reading, and is as far from any prediction.
+//
+// It stays apart from `Evidence`, which is the same with the noise divided out. An update rotates
+// the noise's root as it is, so dividing would only add time and rounding to each reading. And only
+// equations whose noise is 1 can be merged by rotating them, so evidence has no use for a root.
 pub data Gist<T: Real> { observation: Matrix<T>, noise_root: Matrix<T>, values: List<T> }
   where observation.height == values.size
     and noise_root.height == values.size

@@ -491,7 +491,8 @@ fn Witness.reached_from(self, take previous: State<T>) -> State<T> {
 fn Witness.lenient_weight(self, others: State<T>, manner: Manner) -> F64 {
   require others.mean.size == @evidence.size()
 
-  (miss, limit) = (length(@evidence.residuals(others.mean)), @gate / 2.0)
+  Evidence { sight, values } = @evidence
+  (miss, limit) = (length(sight.residuals(others.mean, values)), @gate / 2.0)
   if not miss.is_finite() { return 0.0 }
   if miss <= limit { return 1.0 }
   distance = if manner == :capped { miss / @evidence.doubt_in(others).hypot(1.0) } else { 0.0 }

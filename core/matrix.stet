@@ -132,6 +132,17 @@ pub fn Matrix.add_product(self, vector: [T], edit total: [T]) {
   }
 }
 
+// Returns each value less its row of this matrix times the vector.
+pub fn Matrix.residuals(self, vector: [T], values: [T]) -> List<T> {
+  require vector.size == @width, values.size == @height
+  claim result.size == @height
+
+  var residuals = List.filled_by(@height, _ => T.of(0.0))
+  @add_product(vector, edit residuals)
+  for row, value in values { residuals[row] = value.minus(residuals[row]) }
+  residuals
+}
+
 // Returns the x for which the square at this matrix's top left, times x, is the target. It reads
 // only the lower triangle.
 pub fn Matrix.solve_lower(self, take target: List<T>) -> List<T> {

@@ -13,6 +13,11 @@ test "a product, a block and a placed block" {
 
 expect Matrix<F64>.of_rows([[2.0, 0.0], [1.0, 4.0]], 2).solve_lower([6.0, 11.0]) == [3.0, 2.0]
 
+test "a residual is a value less its row's product" {
+  rows = Matrix<F64>.of_rows([[2.0, 0.0], [1.0, 4.0]], 2)
+  expect rows.residuals([3.0, 2.0], [7.0, 10.0]) == [1.0, -1.0]
+}
+
 type Side = Int where 0 <= it <= 6
 
 test "triangularizing clears the corner and keeps every dot product" (
