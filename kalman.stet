@@ -7,7 +7,7 @@ import ./core/chi_square { chance_beyond }
 import ./core/long { Long }
 import ./core/pair { Pair }
 import ./core/passes {
-  Filtered, backward, check_drift, check_hindsight, estimates_of, forward, settled,
+  Filtered, backward, check_drift, check_smoothed, estimates_of, forward, settled,
 }
 import ./core/real { Real }
 import ./core/signals { are_from_used_readings, check_names, find_signals }
@@ -251,7 +251,7 @@ fn smooth_in<T: Real>(model: Model, record: [Step]) -> Reconstruction {
   states = backward(beliefs, size)
   check_drift(states, beliefs, rounding)
   smoothed = estimates_of(states, size)
-  check_hindsight<T>(smoothed, estimates, rounding)
+  check_smoothed<T>(smoothed, estimates, rounding)
   Reconstruction { smoothed: settled(smoothed, estimates, size), filtered: estimates, surprises }
 }
 

@@ -15,9 +15,11 @@ const least_error = 1e-322
 // keeps this error for good, and arithmetic on a subnormal one would be slow.
 const underflow = 1e-280
 
-// How far off each component would be, if every rounding made things worse. Each matrix has a
-// column for the mean, and one for the root, which is how far off a shift of one deviation would
-// be.
+// How far off each component would be, if every rounding made things worse. For the root, that's
+// how far off a shift of one deviation would be.
+//
+// The mean's errors and the root's are two columns of one matrix, so that one product moves both
+// and one solve corrects both. Following them apart made everyday records a sixth slower.
 pub data Drift<T: Real> {
   errors: Matrix<T>,
   // The errors before this step's readings corrected them.
@@ -25,14 +27,20 @@ pub data Drift<T: Real> {
   step_count: u64 = 0,
 } where errors.width == 2 and predicted.width == 2 and predicted.height == errors.height
 
-pub const of_mean = 0
-pub const of_root = 1
+const mean_column = 0
+const root_column = 1
 
 pub fn Drift.zero(size: Size) -> Drift<T> {
   claim result.errors.height == size
 
   Drift { errors: Matrix.zero(size, 2), predicted: Matrix.zero(size, 2) }
 }
+
+pub fn Drift.of_mean(self) -> [T] { @errors.column(mean_column) }
+
+pub fn Drift.of_predicted_mean(self) -> [T] { @predicted.column(mean_column) }
+
+pub fn Drift.of_predicted_root(self) -> [T] { @predicted.column(root_column) }
 
 // Returns the drift once this state has been moved on.
 pub fn Drift.moved(self, state: State<T>, motion: Motion<T>) -> Drift<T> {
@@ -46,8 +54,8 @@ pub fn Drift.moved(self, state: State<T>, motion: Motion<T>) -> Drift<T> {
     var mean_size = offset.float().abs(), root_size = motion.noise_root.row_length(i)
     for j, deviation in deviations {
       weight = motion.transition.at(i, j).float().abs()
-      mean_size += term(weight, state.mean[j].float().abs() + deviation, @errors.at(j, of_mean))
-      root_size += term(weight, deviation, @errors.at(j, of_root))
+      mean_size += term(weight, state.mean[j].float().abs() + deviation, @errors.at(j, mean_column))
+      root_size += term(weight, deviation, @errors.at(j, root_column))
     }
 
     round_at(edit errors, i, step_count, [mean_size, root_size])
@@ -65,30 +73,30 @@ fn term<T: Real>(weight: F64, size: F64, error: T) -> F64 {
 }
 
 // Follows an update of this state, whose rotated array begins with the columns [E K] that
-// `Belief.update` describes. `strain` is how many deviations the update moves the mean by.
+// `Belief.update` describes. `shift` is how many deviations the update moves the mean by.
 pub fn Drift.update(
   edit self,
   state: State<T>,
   observation: Matrix<T>,
   array: Matrix<T>,
-  strain: F64,
+  shift: F64,
 ) {
   require state.mean.size == @errors.height, observation.width == @errors.height
   require array.height >= observation.height + @errors.height, array.width >= observation.height
   claim @errors.height == old @errors.height
 
-  shifts = array.solve_each(observation.times(@errors))
+  misses = array.solve_each(observation.times(@errors))
   for i, mean in state.mean {
-    for part in 0..2 {
-      for j in 0..shifts.height {
-        correction = array.at(shifts.height + i, j).times(shifts.at(j, part))
-        @errors.set(i, part, @errors.at(i, part).minus(correction))
+    for column in 0..2 {
+      for j in 0..misses.height {
+        correction = array.at(misses.height + i, j).times(misses.at(j, column))
+        @errors.set(i, column, @errors.at(i, column).minus(correction))
       }
     }
 
     deviation = state.deviation(i)
     round_at(edit @errors, i, @step_count, [
-      mean.float().abs() + deviation * (1.0 + strain),
+      mean.float().abs() + deviation * (1.0 + shift),
       deviation,
     ])
   }
@@ -104,15 +112,15 @@ fn round_at<T: Real>(edit errors: Matrix<T>, i: Size, step_count: u64, sizes: [F
   // step would average them out.
   var rng = random.stream(step_count.bit_width(), i)
   unevenness = 1.0 + rng.float()
-  for part, size in sizes {
+  for column, size in sizes {
     if size == 0.0 { continue }
-    sign = if errors.at(i, part).float() < 0.0 { -1.0 } else { 1.0 }
+    sign = if errors.at(i, column).float() < 0.0 { -1.0 } else { 1.0 }
     error = if size < F64.smallest_normal() {
       underflow
     } else {
       max(size * T.epsilon, least_error)
     }
 
-    errors.set(i, part, errors.at(i, part).plus(T.of(sign * unevenness * error)))
+    errors.set(i, column, errors.at(i, column).plus(T.of(sign * unevenness * error)))
   }
 }

@@ -12,8 +12,7 @@ fn drift_after(length: Size, noise: F64) -> F64 {
   }
 
   record = List.filled(length, Step { readings: [Reading { sensor: "gauge", values: [1.0] }] })
-  forward(check_model<F64>(model), record).beliefs[length - 1].drift.errors.at(0, of_mean)
-    / F64.epsilon()
+  forward(check_model<F64>(model), record).beliefs[length - 1].drift.of_mean()[0] / F64.epsilon()
 }
 
 test "drift grows with the record if the motion has no noise, and levels off if it has" {
@@ -33,7 +32,7 @@ fn drifts_at_rest(size: Size, length: Size) -> List<List<F64>> {
   var drift = Drift<F64>.zero(size)
   List.filled_by(length, _ => {
     drift = drift.moved(state, motion)
-    copy drift.errors.column(of_mean)
+    copy drift.of_mean()
   })
 }
 

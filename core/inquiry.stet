@@ -11,7 +11,7 @@ import ./evidence { Evidence }
 import ./gate { distance_from, is_let_in, judge_again }
 import ./passes { no_surprises }
 import ./real { Real, length }
-import ./rounding { is_negligible }
+import ./rounding { has_digits_for }
 import ./well_formed { is_about_covariance }
 
 // No reading can tell a detail that's this many times finer than its own noise.
@@ -473,7 +473,7 @@ fn Inquiry.doubt_in_silence(self, at: Size, state: State<T>) -> F64 {
 fn Inquiry.check_rounding(self, at: Size) {
   require at < @witnesses.size
 
-  if not is_negligible<T>(@rounding[at], 1.0) { fail PrecisionLost { step: @witnesses[at].step } }
+  if not has_digits_for<T>(@rounding[at], 1.0) { fail PrecisionLost { step: @witnesses[at].step } }
 }
 
 fn Witness.is_finite(self) -> Bool { @reading.values.all(value => value.is_finite()) }
@@ -541,24 +541,24 @@ pub fn Inquiry.surprises(self, model: Model<T>) -> Map<Text, List<Surprise>> {
   proved require all_belong(@witnesses, model)
   claim if succeeds { are_filed(model, @witnesses, result) }
 
-  var surprises = no_surprises(model), widening = 0.0, blur = 0.0
-  var silent_blur = 0.0, wildest = 1.0
+  var surprises = no_surprises(model), widening = 0.0, leak = 0.0
+  var silent_leak = 0.0, wildest = 1.0
   for at, witness in @witnesses {
     invariant are_filed(model, @witnesses[..at], surprises)
 
     others = @others(at)
     surprise = @surprise(at, others)
-    silent_blur += max(widening, 1.0) * @doubt_in_silence(at, others)
+    silent_leak += max(widening, 1.0) * @doubt_in_silence(at, others)
     if @weights[at] == 1.0 {
       // A reading's own rounding counts by how hard it pulls.
       size = @later[at].gross_doubt_in(others)
         + witness.evidence.gross_doubt_in(others) * surprise.distance
-      blur += widening * size * F64(witness.motions.size + 1)
+      leak += widening * size * F64(witness.motions.size + 1)
       widening = max(widening, witness.evidence.doubt_in(others))
       wildest = max(wildest, surprise.distance)
     }
 
-    if not is_negligible<T>(blur + silent_blur * wildest, 1.0) {
+    if not has_digits_for<T>(leak + silent_leak * wildest, 1.0) {
       fail PrecisionLost { step: witness.step }
     }
 

@@ -66,12 +66,12 @@ pub fn Noise.whitened(self, change: [T]) -> List<T> {
 }
 
 // The most that it lost when it was factored, in epsilons of its sharpest direction.
-pub fn Noise.blur(self) -> F64 {
+pub fn Noise.factoring_error(self) -> F64 {
   :related(root) = self else return 1.0
-  var blur = 1.0
+  var error = 1.0
   for i in 0..root.height {
-    blur = max(blur, (root.row_length(i) / root.at(i, i).float()).powi(2))
+    error = max(error, (root.row_length(i) / root.at(i, i).float()).powi(2))
   }
 
-  blur
+  error
 }

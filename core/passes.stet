@@ -6,7 +6,6 @@ import ../kalman {
 import ./belief { Belief, State, has_no_negative_variance, predict }
 import ./checked { Model }
 import ./covariance { reported }
-import ./drift { of_mean, of_root }
 import ./gate { judge }
 import ./real { Real }
 import ./replay {
@@ -88,11 +87,24 @@ pub fn forward<T: Real>(model: Model<T>, record: [Step]) -> Filtered<T> {
     proof one_more_reported(model, record, index, predicted, earlier, surprises)
     estimates.push(finite(belief.state.estimate(), index))
     rounding.add_step(motion, belief)
-    if not rounding.is_harmless(belief) { fail PrecisionLost { step: index } }
+    check_filtered(belief, rounding, index)
     beliefs.push(belief)
   }
 
   Filtered { beliefs, estimates, surprises, rounding }
+}
+
+// Fails if T has had too few digits for the steps up to this belief's.
+fn check_filtered<T: Real>(belief: Belief<T>, rounding: Rounding, step: Int) {
+  require belief.state.mean.size == rounding.size()
+
+  drift = belief.drift.of_mean()
+  if not rounding.is_size_error_small<T>()
+      or not rounding.is_blur_small(belief)
+      or not rounding.is_mean_drift_small(drift, belief.state)
+      or not rounding.is_underflow_error_small(drift) {
+    fail PrecisionLost { step }
+  }
 }
 
 pub fn no_surprises<T: Real>(model: Model<T>) -> Map<Text, List<Surprise>> {
@@ -233,9 +245,10 @@ pub fn check_drift<T: Real>(smoothed: [State<T>], beliefs: [Belief<T>], rounding
   proved require every belief in beliefs { belief.state.mean.size == rounding.size() }
 
   for step, state in smoothed {
-    drift = beliefs[step].drift.predicted
-    if not rounding.is_harmless_drift(drift.column(of_mean), state)
-        or not rounding.spares_root(drift.column(of_root), state) {
+    drift = beliefs[step].drift
+    if not rounding.is_mean_drift_small(drift.of_predicted_mean(), state)
+        or not rounding.is_root_drift_small(drift.of_predicted_root(), state)
+        or not rounding.is_factoring_error_small<T>() {
       fail PrecisionLost { step }
     }
   }
@@ -251,12 +264,14 @@ pub fn estimates_of<T: Real>(take states: List<State<T>>, size: Size) -> List<Es
 }
 
 // Fails if T had too few digits for the backward pass.
-pub fn check_hindsight<T: Real>(smoothed: [Estimate], filtered: [Estimate], rounding: Rounding) {
+pub fn check_smoothed<T: Real>(smoothed: [Estimate], filtered: [Estimate], rounding: Rounding) {
   proved require smoothed.size == filtered.size
   proved require all_sized(smoothed, rounding.size()), all_sized(filtered, rounding.size())
 
   for step, estimate in smoothed {
-    if not rounding.spares<T>(filtered[step], estimate) { fail PrecisionLost { step } }
+    if not rounding.is_smoothing_error_small<T>(filtered[step], estimate) {
+      fail PrecisionLost { step }
+    }
   }
 }
 
@@ -278,7 +293,7 @@ pub fn settled(take smoothed: List<Estimate>, filtered: [Estimate], size: Size) 
 
 // Where hindsight adds next to nothing, the rounding of a long record can leave a variance just
 // above the filtered one. This scales such a component back, and keeps its correlations. It hides
-// no more than rounding, since `check_hindsight` refuses a larger excess, and a signal's deviations
+// no more than rounding, since `check_smoothed` refuses a larger excess, and a signal's deviations
 // have both been checked against their rounding.
 fn no_wider(take smoothed: Estimate, filtered: Estimate) -> Estimate {
   proved require has_size(smoothed, smoothed.mean.size), has_size(filtered, smoothed.mean.size)

@@ -1,15 +1,30 @@
 // Notices when a type of number has too few digits for a record.
 //
-// Each step rounds a component to a share of its size, which is its deviation and its mean. That
-// error stays when later readings shrink the deviation. Worse, it blurs a direction that has been
-// measured with one that hasn't, so a sensor seems to see what it can't. So the errors have to stay
-// far below anything that a sensor, or the estimate itself, can tell apart. So does the drift of
-// the mean, which is its errors added up over the steps, and that of the root, times how many
-// deviations wild readings move the mean by.
+// Each error below has to stay far smaller than anything that a sensor, or the estimate itself, can
+// tell apart. If one doesn't, its check fails with PrecisionLost, and the call starts again with
+// more digits. Each has a test of its own, such as `is_blur_small` for blur.
+//
+// `check_filtered`, in core/passes.stet, checks these after each step of the forward pass:
+// - Size error. Each step rounds a component to a share of its size, which is its deviation and its
+//   mean. That error stays when later readings shrink the deviation.
+// - Blur. Rounding a root mixes a direction that has been measured with one that hasn't, so a
+//   sensor seems to see what it can't.
+// - Mean drift. It's a mean's errors, added up over the steps. core/drift.stet follows it.
+// - Underflow error. A number that shrinks past an F64's range is lost, and may then grow back.
+//
+// `check_drift`, beside it, holds the mean drift against each smoothed state, and checks these:
+// - Root drift. It's a root's errors, added up in the same way. Wild readings magnify it.
+// - Factoring error. A sensor's noise loses digits as it's turned into a root, and wild readings
+//   magnify that too.
+//
+// `check_smoothed`, also beside it, checks this:
+// - Smoothing error. The backward pass rounds at the filtered size, and its answer is far sharper.
+//
+// `signal_of`, in core/signals.stet, checks this:
+// - Signal error. A signal has the errors of all the components that it mixes.
 import ../kalman { Estimate, has_size }
 import ./belief { Belief, Gaussian, State }
 import ./checked { Model, Motion }
-import ./drift { of_mean }
 import ./matrix { Matrix }
 import ./real { Real, magnitude }
 
@@ -38,8 +53,9 @@ pub type Rounding {
   // The most that a root has been rounded by, in epsilons of the detail that it had to keep.
   blur: F64 = 0.0,
   peak_strain: F64 = 0.0,
-  // The most that any sensor's noise lost when it was factored, as `Noise.blur` gives it.
-  noise_blur: F64,
+  // The most that any sensor's noise lost when it was factored, as `Noise.factoring_error` gives
+  // it.
+  factoring_error: F64,
   // The latest belief's.
   wildness: F64 = 0.0,
 }
@@ -56,7 +72,7 @@ data Component {
   peak_mean: F64 = 0.0,
   // Whether it comes from a number that underflowed. If so, a deviation of 0 may not be the true
   // one.
-  has_faded: Bool = false,
+  has_underflowed: Bool = false,
 }
 
 // Every sensor counts whether or not it has readings, so that a rejected reading is judged
@@ -64,9 +80,9 @@ data Component {
 pub fn Rounding.new<T: Real>(model: Model<T>) -> Rounding {
   claim result.size() == model.size()
 
-  var rounding = Rounding { components: [], finest: F64.infinity(), noise_blur: 1.0 }
+  var rounding = Rounding { components: [], finest: F64.infinity(), factoring_error: 1.0 }
   for _, sensor in model.sensors {
-    rounding.noise_blur = max(rounding.noise_blur, sensor.noise.blur())
+    rounding.factoring_error = max(rounding.factoring_error, sensor.noise.factoring_error())
   }
 
   for i, mean in model.start.mean {
@@ -92,9 +108,9 @@ pub fn Rounding.add_step<T: Real>(edit self, motion: Motion<T>, belief: Belief<T
   require motion.offset.size == @size(), belief.state.mean.size == @size()
   claim @size() == (old self).size()
 
+  @follow_underflow(motion)
   for i in 0..@components.size {
     var deviation = motion.noise_root.row_length(i), mean = motion.offset[i].float().abs()
-    var has_faded = false
     @notice(deviation)
 
     // Terms that cancel are rounded at their own size, so the signs are left out.
@@ -102,14 +118,12 @@ pub fn Rounding.add_step<T: Real>(edit self, motion: Motion<T>, belief: Belief<T
       weight = motion.transition.at(i, j).float().abs()
       deviation += weight * source.deviation
       mean += weight * source.mean.abs()
-      if weight > 0.0 and source.fades_by(weight) { has_faded = true }
     }
 
     edit component = @components[i]
     component.total_deviation += deviation * (1.0 + belief.strain)
     component.peak_deviation = max(component.peak_deviation, deviation)
     component.peak_mean = max(component.peak_mean, mean)
-    if has_faded { component.has_faded = true }
   }
 
   for i, edit component in @components {
@@ -143,38 +157,60 @@ fn Rounding.add_blur<T: Real>(edit self, root: Matrix<T>) {
   }
 }
 
-// Whether it has faded, or would if it were multiplied by this.
-fn Component.fades_by(self, weight: F64) -> Bool {
-  @has_faded
-    or [@deviation, @mean.abs()].any(size => size > 0.0 and weight * size < F64.smallest_normal())
-}
-
 // The least change in it that a sensor or its own estimate can tell.
 fn Component.least_change(self, finest: F64) -> F64 { min(@resolution, max(@deviation, finest)) }
 
-// Whether T's digits have been enough for the steps up to this belief's.
-pub fn Rounding.is_harmless<T: Real>(self, belief: Belief<T>) -> Bool {
-  require belief.state.mean.size == @size()
-
-  for i, component in @components {
+pub fn Rounding.is_size_error_small<T: Real>(self) -> Bool {
+  @components.all(component => {
     size = component.total_deviation + max(component.peak_mean, component.mean.abs())
-    if not is_negligible<T>(size, component.least_change(@finest)) { return false }
+    has_digits_for<T>(size, component.least_change(@finest))
+  })
+}
 
-    // What was lost mustn't grow back, even where nothing sees it and the model has no detail.
-    if component.has_faded {
-      allowed = tolerance * detail(component.mean, component.deviation, min(@finest, 1.0))
-      if not (belief.drift.errors.at(i, of_mean).float().abs() <= allowed) { return false }
+// A wild reading multiplies the errors that earlier steps left in the root.
+pub fn Rounding.is_blur_small<T: Real>(self, belief: Belief<T>) -> Bool {
+  has_digits_for<T>(@blur, min(1.0, usual_strain / belief.strain))
+}
+
+// Marks each component that this motion works out from a product that underflows, or from a
+// component that's already marked.
+fn Rounding.follow_underflow<T: Real>(edit self, motion: Motion<T>) {
+  require motion.offset.size == @size()
+  claim @size() == (old self).size()
+
+  for i in 0..@components.size {
+    if @components[i].has_underflowed { continue }
+    @components[i].has_underflowed = any j, source in @components {
+      weight = motion.transition.at(i, j).float().abs()
+      weight > 0.0
+        and (source.has_underflowed
+          or underflows(weight, source.deviation)
+          or underflows(weight, source.mean.abs()))
     }
   }
+}
 
-  // A wild reading multiplies the errors that earlier steps left in the root.
-  is_negligible<T>(@blur, min(1.0, usual_strain / belief.strain))
-    and @is_harmless_drift(belief.drift.errors.column(of_mean), belief.state)
+fn underflows(weight: F64, size: F64) -> Bool {
+  size > 0.0 and weight * size < F64.smallest_normal()
+}
+
+// What was lost mustn't grow back, even where nothing sees it and the model has no detail. The
+// mean's drift says how far it has.
+pub fn Rounding.is_underflow_error_small<T: Real>(self, drift: [T]) -> Bool {
+  require drift.size == @size()
+
+  for i, component in @components {
+    if not component.has_underflowed { continue }
+    allowed = tolerance * detail(component.mean, component.deviation, min(@finest, 1.0))
+    if not (drift[i].float().abs() <= allowed) { return false }
+  }
+
+  true
 }
 
 // Whether a mean's drift is small beside each component's deviation, and beside that of any mix
 // of them, which can be far sharper.
-pub fn Rounding.is_harmless_drift<T: Real>(self, drift: [T], state: State<T>) -> Bool {
+pub fn Rounding.is_mean_drift_small<T: Real>(self, drift: [T], state: State<T>) -> Bool {
   require drift.size == @size(), state.mean.size == @size()
 
   var errors = copy drift, has_doubt = false
@@ -194,22 +230,29 @@ pub fn Rounding.is_harmless_drift<T: Real>(self, drift: [T], state: State<T>) ->
   }
 
   if not has_doubt { return true }
-  magnitude(blurred(state.root, @finest / sharpening).solve_lower(errors)) <= tolerance
+  magnitude(at_least(state.root, @finest / sharpening).solve_lower(errors)) <= tolerance
 }
 
 // Whether a root's drift is small beside its step's smoothed state. The means are linear in the
 // readings, so wild ones magnify that drift at every step, earlier or later than their own.
-pub fn Rounding.spares_root<T: Real>(self, drift: [T], smoothed: State<T>) -> Bool {
+pub fn Rounding.is_root_drift_small<T: Real>(self, drift: [T], smoothed: State<T>) -> Bool {
   require drift.size == @size(), smoothed.mean.size == @size()
 
-  if @wildness <= 1.0 { return true }
-  is_negligible<T>(@noise_blur, 1.0 / @wildness)
-    and @is_harmless_drift(drift.map(error => error.times(T.of(@wildness))), smoothed)
+  @wildness <= 1.0
+    or @is_mean_drift_small(drift.map(error => error.times(T.of(@wildness))), smoothed)
+}
+
+pub fn Rounding.is_factoring_error_small<T: Real>(self) -> Bool {
+  @wildness <= 1.0 or has_digits_for<T>(@factoring_error, 1.0 / @wildness)
 }
 
 // Whether T has enough digits to get from a filtered state to its smoothed one. The first is
 // rounded at its own size, and the second can be many times sharper, but never wider.
-pub fn Rounding.spares<T: Real>(self, filtered: Estimate, smoothed: Estimate) -> Bool {
+pub fn Rounding.is_smoothing_error_small<T: Real>(
+  self,
+  filtered: Estimate,
+  smoothed: Estimate,
+) -> Bool {
   proved require has_size(filtered, @size()), has_size(smoothed, @size())
 
   for i, mean in filtered.mean {
@@ -219,7 +262,7 @@ pub fn Rounding.spares<T: Real>(self, filtered: Estimate, smoothed: Estimate) ->
 
     // The backward pass has rounded it at several steps by now.
     size = 10.0 * (mean.abs() + before)
-    if not is_negligible<T>(size, detail(smoothed.mean[i], after, @finest)) { return false }
+    if not has_digits_for<T>(size, detail(smoothed.mean[i], after, @finest)) { return false }
   }
 
   true
@@ -227,7 +270,7 @@ pub fn Rounding.spares<T: Real>(self, filtered: Estimate, smoothed: Estimate) ->
 
 // Whether T has enough digits for a signal, filtered or smoothed, at this belief's step. It has the
 // rounding of all the components that it mixes, and can be far sharper than any of them.
-pub fn Rounding.spares_signal<T: Real>(
+pub fn Rounding.is_signal_error_small<T: Real>(
   self,
   belief: Belief<T>,
   observation: Matrix<T>,
@@ -237,14 +280,14 @@ pub fn Rounding.spares_signal<T: Real>(
   require signal.mean.size == observation.height
 
   // A wild reading multiplies the errors in the root, and a run of them adds those up.
-  if not is_negligible<T>(@blur, 1.0 / @peak_strain) { return false }
+  if not has_digits_for<T>(@blur, 1.0 / @peak_strain) { return false }
   for row, mean in signal.mean {
     var root_error = 0.0, mean_error = 0.0, finest = F64.infinity()
     for i, component in @components {
       weight = observation.at(row, i).float().abs()
       if weight == 0.0 { continue }
       size = component.total_deviation + component.peak_deviation * (usual_strain + @peak_strain)
-      drift = magnitude([belief.drift.errors.at(i, of_mean), belief.drift.predicted.at(i, of_mean)])
+      drift = magnitude([belief.drift.of_mean()[i], belief.drift.of_predicted_mean()[i]])
       root_error += weight * (T.epsilon * size)
       mean_error += weight * (T.epsilon * 10.0 * belief.state.mean[i].float().abs() + drift)
       finest = min(finest, weight * @finest)
@@ -262,7 +305,7 @@ pub fn Rounding.spares_signal<T: Real>(
 }
 
 // Returns a lower triangular root that has about this deviation, or more, in every direction.
-fn blurred<T: Real>(root: Matrix<T>, least: F64) -> Matrix<T> {
+fn at_least<T: Real>(root: Matrix<T>, least: F64) -> Matrix<T> {
   require root.height == root.width
   claim result.height == root.height and result.width == root.height
 
@@ -285,8 +328,8 @@ fn detail(mean: F64, deviation: F64, finest: F64) -> F64 {
   max(deviation, max(1e-13 * mean.abs(), 1e-16 * finest))
 }
 
-// Whether rounding a number of this size leaves this detail intact.
-pub fn is_negligible<T: Real>(size: F64, detail: F64) -> Bool {
+// Whether T can round a number of this size, and leave this detail intact.
+pub fn has_digits_for<T: Real>(size: F64, detail: F64) -> Bool {
   T.epsilon * size <= tolerance * detail
 }
 

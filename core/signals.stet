@@ -13,7 +13,7 @@ import ./long { Long }
 import ./matrix { Matrix }
 import ./pair { Pair }
 import ./passes {
-  Filtered, backward, check_drift, check_hindsight, estimates_of, finite, forward, settled,
+  Filtered, backward, check_drift, check_smoothed, estimates_of, finite, forward, settled,
 }
 import ./real { Real }
 import ./rounding { Rounding }
@@ -82,7 +82,7 @@ fn signals_in<T: Real>(model: Model, record: [Step], names: [Str]) -> Map<Text, 
   Filtered { beliefs, estimates, rounding, .. } = forward(checked, record)
   states = backward(beliefs, checked.size())
   check_drift(states, beliefs, rounding)
-  check_hindsight<T>(estimates_of(states, checked.size()), estimates, rounding)
+  check_smoothed<T>(estimates_of(states, checked.size()), estimates, rounding)
 
   var signals = Map<Text, Signal>()
   for index, name in names {
@@ -112,8 +112,8 @@ fn signal_of<T: Real>(
     invariant all_finite(filtered)
 
     (before, after) = (belief.state.seen_by(observation), states[step].seen_by(observation))
-    if not rounding.spares_signal(belief, observation, before)
-        or not rounding.spares_signal(belief, observation, after) {
+    if not rounding.is_signal_error_small(belief, observation, before)
+        or not rounding.is_signal_error_small(belief, observation, after) {
       fail PrecisionLost { step }
     }
 
