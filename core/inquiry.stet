@@ -3,16 +3,15 @@
 // Using a reading adds its squared distance from the others to the misfit, and rejecting it adds
 // its gate's. So putting one verdict right lowers the misfit, and that can't go on forever. Putting
 // several right at once could raise it, so each is judged knowing of all the changes before it.
-import ../kalman { Invalid, PrecisionLost, Step, Surprise, count_from, is_nearly_fair, steps_read }
+import ../kalman { PrecisionLost, Surprise, is_nearly_fair }
 import ./belief { State }
-import ./checked { Model, Motion, Reading }
-import ./chi_square { length_with }
+import ./checked { Model }
 import ./evidence { Evidence }
 import ./gate { distance_from, is_let_in, judge_again }
 import ./passes { no_surprises }
 import ./real { Real, length }
 import ./rounding { has_digits_for }
-import ./well_formed { is_about_covariance }
+import ./witness { Witness, all_belong, all_fit, steps_heard }
 
 // No reading can tell a detail that's this many times finer than its own noise.
 const finest_detail = 1e8
@@ -30,60 +29,20 @@ const patience = 3
 // How far a leap is tried, in turn, as a multiple of the way that the state has just come.
 const strides = [2.0, 1.0, 0.4, 0.1]
 
-// A reading, and the motions that lead to it from the one before.
-pub data Witness<T: Real> {
-  sensor: Text,
-  step: Size,
-  motions: List<Motion<T>>,
-  reading: Reading<T>,
-  evidence: Evidence<T>,
-  // The distance past which it's implausible.
-  gate: F64,
+// How much say a reading has. Its noise is taken as 1 / share times as large as it is. A verdict
+// gives it all or none, and only a guess gives it anything in between.
+pub data Weight { share: F64 }
+
+pub const full_weight = Weight { share: 1.0 }
+pub const no_weight = Weight { share: 0.0 }
+
+pub fn Weight.of(is_used: Bool) -> Weight {
+  if is_used { full_weight } else { no_weight }
 }
 
-// Returns all the record's readings, in order.
-pub fn witnesses_of<T: Real>(model: Model<T>, record: [Step]) -> List<Witness<T>> {
-  claim if succeeds {
-    model.takes_all(record) and result.size == reading_count(record)
-  }
+pub fn Weight.is_used(self) -> Bool { self == full_weight }
 
-  claim if fails Invalid(invalid) and model.takes_all(record) { is_about_covariance(invalid.fault) }
-  claim if succeeds { all_fit(result, model.size()) and all_belong(result, model) }
-  claim if succeeds {
-    every name: Text { steps_heard(name, result) == steps_read(name, record) }
-  }
-
-  var witnesses = List<Witness<T>>(), motions = List<Motion<T>>(), gates = Map<(u64, Int), F64>()
-  for index, step in record {
-    invariant model.takes_all(record[..index]) and witnesses.size == reading_count(record[..index])
-    invariant every motion in motions { motion.offset.size == model.size() }
-
-    motions.push(model.check_motion_into(step.motion, index))
-    for position, given in step.readings {
-      invariant every earlier in step.readings[..position] { model.takes(earlier) }
-      invariant witnesses.size == reading_count(record[..index]) + position
-      invariant all_fit(witnesses, model.size()) and all_belong(witnesses, model)
-      invariant every name: Text {
-        steps_heard(name, witnesses)
-          == steps_read(name, record[..index])
-            + List.filled(count_from(name, step.readings[..position]), index)
-      }
-
-      reading = model.check_reading(given, index, position)
-      (chance, count) = (reading.sensor.reject_below, reading.values.size)
-      witnesses.push(Witness {
-        sensor: given.sensor,
-        step: index,
-        motions: replace(edit motions, []),
-        evidence: Evidence.of(reading),
-        gate: gates.get_or_insert_by((chance.bits(), count), () => length_with(chance, count)),
-        reading,
-      })
-    }
-  }
-
-  witnesses
-}
+pub fn Weight.is_rejected(self) -> Bool { self == no_weight }
 
 // Each list has an item for each witness. A sweep keeps `earlier` up to date for the witnesses up
 // to the one that it has reached, and `later` for those from that one on.
@@ -91,8 +50,7 @@ pub type Inquiry<T: Real> {
   // How many components the state has.
   size: Size,
   pub readonly witnesses: List<Witness<T>>,
-  // It's 1 for a used reading, and 0 for a rejected one. Only a guess has any in between.
-  weights: List<F64>,
+  weights: List<Weight>,
   // What the used readings before it say of the state at its step.
   earlier: List<State<T>>,
   // What those after it say.
@@ -133,7 +91,7 @@ pub fn Inquiry.new(model: Model<T>, take witnesses: List<Witness<T>>) -> Inquiry
   Inquiry {
     size: model.size(),
     witnesses,
-    weights: List.filled(count, 0.0),
+    weights: List.filled(count, no_weight),
     earlier: List.filled(count, first),
     later: List.filled(count, Evidence<T>.empty(model.size())),
     rounding: List.filled(count, 0.0),
@@ -145,12 +103,12 @@ pub fn Inquiry.new(model: Model<T>, take witnesses: List<Witness<T>>) -> Inquiry
 pub fn Inquiry.adopt(edit self, is_used: [Bool]) {
   require is_used.size == @span.size()
 
-  @reweigh(is_used.map(used => if used { 1.0 } else { 0.0 }))
+  @reweigh(is_used.map(used => Weight.of(used)))
   @look_back()
 }
 
 // Gives the span these weights, and brings its `earlier` up to date.
-fn Inquiry.reweigh(edit self, weights: [F64]) {
+fn Inquiry.reweigh(edit self, weights: [Weight]) {
   require weights.size == @span.size()
 
   for i, weight in weights {
@@ -226,7 +184,7 @@ pub fn Inquiry.settle(edit self) {
 }
 
 // Returns the part of the span in which the weights are no longer these, and how many have changed.
-fn Inquiry.changes_since(self, origin: [F64]) -> (Span, Size)? {
+fn Inquiry.changes_since(self, origin: [Weight]) -> (Span, Size)? {
   require origin.size == @witnesses.size
   claim if result is some((changes, _)) { changes.end <= @witnesses.size }
 
@@ -255,7 +213,7 @@ fn Inquiry.focus(edit self, middle: Span, extra: Int) {
 // Tries the verdicts that the state would give if it went further in the way that it has come since
 // it had the origin's weights. It keeps them if they lower the misfit, and returns whether it did.
 // Either way, the weights that it leapt from are the new origin.
-fn Inquiry.leap(edit self, edit origin: [F64]) -> Bool {
+fn Inquiry.leap(edit self, edit origin: [Weight]) -> Bool {
   require origin.size == @witnesses.size
 
   Span { first, end } = @span
@@ -363,7 +321,7 @@ fn Inquiry.reconsider(edit self, at: Size, manner: Manner) -> Bool {
   weight = if manner == :strict {
     @strict_weight(at, others)
   } else {
-    @witnesses[at].lenient_weight(others, manner)
+    lenient_weight(@witnesses[at], others, manner)
   }
 
   replace(edit @weights[at], weight) != weight
@@ -378,12 +336,12 @@ fn Inquiry.others(self, at: Size) -> State<T> {
 }
 
 // Returns the weight that its surprise's verdict would give it.
-fn Inquiry.strict_weight(self, at: Size, others: State<T>) -> F64 {
+fn Inquiry.strict_weight(self, at: Size, others: State<T>) -> Weight {
   require at < @witnesses.size, others.mean.size == @size
 
   Witness { reading, step, .. } = @witnesses[at]
   distance = distance_from(others, reading, step)
-  if is_let_in(distance, reading, @weights[at] == 1.0) { 1.0 } else { 0.0 }
+  Weight.of(is_let_in(distance, reading, @weights[at].is_used()))
 }
 
 fn Inquiry.surprise(self, at: Size, others: State<T>) -> Surprise {
@@ -394,7 +352,7 @@ fn Inquiry.surprise(self, at: Size, others: State<T>) -> Surprise {
   }
 
   witness = @witnesses[at]
-  judge_again(others, witness.reading, witness.step, @weights[at] == 1.0)
+  judge_again(others, witness.reading, witness.step, @weights[at].is_used())
 }
 
 // Tells the next witness what's known once this one has been heard.
@@ -413,8 +371,8 @@ fn Inquiry.heard(self, at: Size) -> State<T> {
   claim result.mean.size == @size
 
   weight = @weights[at]
-  if weight == 0.0 { return @earlier[at] }
-  @witnesses[at].evidence.weighted(weight).applied_to(@earlier[at]).0
+  if weight.is_rejected() { return @earlier[at] }
+  @witnesses[at].evidence.weighted(weight.share).applied_to(@earlier[at]).0
 }
 
 // Tells the previous witness what this one and those after it say.
@@ -437,10 +395,10 @@ fn Inquiry.evidence_from(self, at: Size) -> Evidence<T> {
   claim result.size() == @size
 
   weight = @weights[at]
-  evidence = if weight > 0.0 {
-    @later[at].joined(@witnesses[at].evidence.weighted(weight))
-  } else {
+  evidence = if weight.is_rejected() {
     copy @later[at]
+  } else {
+    @later[at].joined(@witnesses[at].evidence.weighted(weight.share))
   }
 
   evidence.dulled(@earlier[at], finest_detail * @most_doubt)
@@ -476,27 +434,17 @@ fn Inquiry.check_rounding(self, at: Size) {
   if not has_digits_for<T>(@rounding[at], 1.0) { fail PrecisionLost { step: @witnesses[at].step } }
 }
 
-fn Witness.is_finite(self) -> Bool { @reading.values.all(value => value.is_finite()) }
-
-fn Witness.reached_from(self, take previous: State<T>) -> State<T> {
-  proved require @fits(previous.mean.size)
-  claim result.mean.size == old previous.mean.size
-
-  for motion in @motions { previous = previous.moved(motion) }
-  previous
-}
-
 // A reading has its full weight up to half way to its gate. That goes by its own noise alone, so
 // that it isn't trusted just because little else is known.
-fn Witness.lenient_weight(self, others: State<T>, manner: Manner) -> F64 {
-  require others.mean.size == @evidence.size()
+fn lenient_weight<T: Real>(witness: Witness<T>, others: State<T>, manner: Manner) -> Weight {
+  require others.mean.size == witness.evidence.size()
 
-  Evidence { sight, values } = @evidence
-  (miss, limit) = (length(sight.residuals(others.mean, values)), @gate / 2.0)
-  if not miss.is_finite() { return 0.0 }
-  if miss <= limit { return 1.0 }
-  distance = if manner == :capped { miss / @evidence.doubt_in(others).hypot(1.0) } else { 0.0 }
-  limit.sqrt() * distance.max_ignoring_nan(limit).sqrt() / miss
+  Witness { evidence, gate, .. } = witness
+  (miss, limit) = (length(evidence.sight.residuals(others.mean, evidence.values)), gate / 2.0)
+  if not miss.is_finite() { return no_weight }
+  if miss <= limit { return full_weight }
+  distance = if manner == :capped { miss / evidence.doubt_in(others).hypot(1.0) } else { 0.0 }
+  Weight { share: limit.sqrt() * distance.max_ignoring_nan(limit).sqrt() / miss }
 }
 
 // Whether some rejected reading is so far off that it would still be implausible if all the finite
@@ -505,7 +453,7 @@ fn Witness.lenient_weight(self, others: State<T>, manner: Manner) -> F64 {
 pub fn Inquiry.has_hopeless_reading(self) -> Bool {
   var furthest = 0.0, pull = 0.0
   for at, witness in @witnesses {
-    if @weights[at] == 1.0 or not witness.is_finite() { continue }
+    if @weights[at].is_used() or not witness.is_finite() { continue }
     others = @others(at)
     furthest = max(furthest, @surprise(at, others).distance)
     pull += (witness.gate + 1.0) * (witness.evidence.doubt_in(others) + 1.0)
@@ -520,7 +468,7 @@ pub fn Inquiry.root_misfit(self) -> F64 {
   var total = 0.0
   for at in @span.first..@span.end {
     witness = @witnesses[at]
-    if @weights[at] == 1.0 {
+    if @weights[at].is_used() {
       total = total.hypot(length(witness.evidence.applied_to(@earlier[at]).1))
     } else if witness.gate.is_finite() and witness.is_finite() {
       total = total.hypot(witness.gate)
@@ -549,7 +497,7 @@ pub fn Inquiry.surprises(self, model: Model<T>) -> Map<Text, List<Surprise>> {
     others = @others(at)
     surprise = @surprise(at, others)
     silent_leak += max(widening, 1.0) * @doubt_in_silence(at, others)
-    if @weights[at] == 1.0 {
+    if @weights[at].is_used() {
       // A reading's own rounding counts by how hard it pulls.
       size = @later[at].gross_doubt_in(others)
         + witness.evidence.gross_doubt_in(others) * surprise.distance
@@ -569,33 +517,6 @@ pub fn Inquiry.surprises(self, model: Model<T>) -> Map<Text, List<Surprise>> {
 }
 
 // The claims are written in these terms.
-
-pub spec fn reading_count(record: [Step]) -> Int { record.sum(step => step.readings.size) }
-
-// Whether it's about a state that has this many components.
-spec fn Witness.fits(self, size: Int) -> Bool {
-  @evidence.size() == size
-    and @reading.sensor.observation.width == size
-    and every motion in @motions { motion.offset.size == size }
-}
-
-pub spec fn all_fit<T: Real>(witnesses: [Witness<T>], size: Int) -> Bool {
-  every witness in witnesses { witness.fits(size) }
-}
-
-// Whether each one's sensor is the model's, with its threshold.
-pub spec fn all_belong<T: Real>(witnesses: [Witness<T>], model: Model<T>) -> Bool {
-  every witness in witnesses {
-    model.has_threshold(witness.sensor, witness.reading.sensor.reject_below)
-  }
-}
-
-// The step of each of a sensor's witnesses.
-pub spec fn steps_heard<T: Real>(name: Str, witnesses: [Witness<T>]) -> [Int] {
-  last = witnesses.last() else return []
-  earlier = steps_heard(name, witnesses[..witnesses.size - 1])
-  if last.sensor == name { earlier + [last.step] } else { earlier }
-}
 
 // Whether each sensor's record has a surprise for each of its witnesses, whose verdict follows from
 // that sensor's threshold.

@@ -4,11 +4,12 @@ import ../kalman {
   all_sized, count_from, is_nearly_fair, smooth_with, steps_read, surprise_of, with_enough_digits,
 }
 import ./checked { check_model }
-import ./inquiry { Inquiry, Way, is_lower, reading_count, witnesses_of }
+import ./inquiry { Inquiry, Way, is_lower }
 import ./long { Long }
 import ./pair { Pair }
 import ./real { Real }
 import ./well_formed { is_about_covariance, is_sound_input }
+import ./witness { reading_count, witnesses_of }
 
 // What an inquiry is to do. A list has a flag for each reading, which says whether it's used.
 pub type Task = guess(Way) | settle(List<Bool>) | review(List<Bool>)
