@@ -4,15 +4,16 @@ import ../kalman {
   all_sized, count_from, is_nearly_fair, smooth_with, steps_read, surprise_of, with_enough_digits,
 }
 import ./checked { check_model }
-import ./inquiry { Inquiry, Way, is_lower }
+import ./inquiry { Inquiry }
 import ./long { Long }
 import ./pair { Pair }
 import ./real { Real }
+import ./search { Way, guess, is_lower, reconcile }
 import ./well_formed { is_about_covariance, is_sound_input }
 import ./witness { reading_count, witnesses_of }
 
 // What an inquiry is to do. A list has a flag for each reading, which says whether it's used.
-pub type Task = guess(Way) | settle(List<Bool>) | review(List<Bool>)
+pub type Task = guess(Way) | reconcile(List<Bool>) | review(List<Bool>)
 
 data Report { surprises: Map<Text, List<Surprise>>, root_misfit: F64, has_hopeless_reading: Bool }
 
@@ -39,7 +40,7 @@ pub fn reconsider(model: Model, record: [Step]) -> Reconstruction {
   }
 
   if guessed is some(found) and not is_lower(root_misfit, found.root_misfit) { return found.run }
-  find(model, record, :settle(usual)).run
+  find(model, record, :reconcile(usual)).run
 }
 
 // A guess may fail for a wild reading that it believed, which leaves the other searches their turn.
@@ -65,7 +66,7 @@ fn unanimous(model: Model, record: [Step], finite: [Bool]) -> Reconstruction? {
   claim if succeeds and result is some(run) { is_answer(model, record, run) }
 
   if verdicts(record, review(model, record, finite).surprises) != finite { return none }
-  run = find(model, record, :settle(finite)).run
+  run = find(model, record, :reconcile(finite)).run
   if verdicts(record, run.surprises) == finite { run } else { none }
 }
 
@@ -145,11 +146,11 @@ fn report_in<T: Real>(model: Model, record: [Step], task: Task) -> Report {
   checked = check_model<T>(model)
   var inquiry = Inquiry<T>.new(checked, witnesses_of(checked, record))
   match task {
-    :guess(way) => inquiry.guess(way)
-    :settle(is_used) | :review(is_used) => inquiry.adopt(is_used)
+    :guess(way) => guess(edit inquiry, way)
+    :reconcile(is_used) | :review(is_used) => inquiry.adopt(is_used)
   }
 
-  if task is not :review(_) { inquiry.settle() }
+  if task is not :review(_) { reconcile(edit inquiry) }
   Report {
     surprises: inquiry.surprises(checked),
     root_misfit: inquiry.root_misfit(),
@@ -247,7 +248,7 @@ proof fn none_unread(name: Str, record: [Step], count: Int) {
 spec fn is_task_for(task: Task, record: [Step]) -> Bool {
   match task {
     :guess(_) => true
-    :settle(is_used) | :review(is_used) => is_used.size == reading_count(record)
+    :reconcile(is_used) | :review(is_used) => is_used.size == reading_count(record)
   }
 }
 
