@@ -5,9 +5,9 @@ import ./belief { State }
 import ./checked { Model }
 import ./evidence { Evidence }
 import ./gate { judge_again }
+import ./inquiry_rounding { CarryingError, Leak }
 import ./passes { no_surprises }
 import ./real { Real, length }
-import ./rounding { has_digits_for }
 import ./witness { Witness, all_belong, all_fit, steps_heard }
 
 // No reading can tell a detail that's this many times finer than its own noise.
@@ -38,16 +38,16 @@ pub type Inquiry<T: Real> {
   // What the used readings before it say of the state at its step.
   earlier: List<State<T>>,
   // What those after it say.
-  later: List<Evidence<T>>,
-  // The sizes that its `later` has been rounded at, added up, in deviations.
-  rounding: List<F64>,
+  pub readonly later: List<Evidence<T>>,
+  // The error in its `later`.
+  errors: List<CarryingError>,
   // The most doubt that a witness met in the last sweep on, in deviations of its own noise.
   pub most_doubt: F64 = 1.0,
   // The witnesses whose weights may change. That's all of them, except partway through a search.
   pub readonly span: Span,
 }
   claim @span.end <= @witnesses.size
-  claim @weights.size == @witnesses.size and @rounding.size == @witnesses.size
+  claim @weights.size == @witnesses.size and @errors.size == @witnesses.size
   claim @earlier.size == @witnesses.size and @later.size == @witnesses.size
   claim all_fit(@witnesses, @size)
   claim every state in @earlier { state.mean.size == @size }
@@ -70,7 +70,7 @@ pub fn Inquiry.new(model: Model<T>, take witnesses: List<Witness<T>>) -> Inquiry
     weights: List.filled(count, no_weight),
     earlier: List.filled(count, first),
     later: List.filled(count, Evidence<T>.empty(model.size())),
-    rounding: List.filled(count, 0.0),
+    errors: List.filled(count, CarryingError {}),
     span: Span { first: 0, end: count },
   }
 }
@@ -96,7 +96,7 @@ pub fn Inquiry.reweigh(edit self, weights: [Weight]) {
 // Brings the span's `later` up to date.
 pub fn Inquiry.look_back(edit self) {
   for at in reverse @span.first..@span.end {
-    @check_rounding(at)
+    @check_later(at)
     @pass_back(at)
   }
 }
@@ -168,12 +168,12 @@ pub fn Inquiry.pass_back(edit self, at: Size) {
   var size = evidence.gross_size_in(@earlier[at])
   for motion in reverse witness.motions { evidence = evidence.before(motion) }
   size += evidence.gross_size_in(@earlier[at - 1])
-  @rounding[at - 1] = @rounding[at] + size * F64(max(witness.motions.size, 1))
+  @errors[at - 1] = @errors[at].after(size, witness.motions.size)
   @later[at - 1] = evidence
 }
 
 // Returns what this witness and those after it say of the state at its step.
-fn Inquiry.evidence_from(self, at: Size) -> Evidence<T> {
+pub fn Inquiry.evidence_from(self, at: Size) -> Evidence<T> {
   require at < @witnesses.size
   claim result.size() == @size
 
@@ -187,34 +187,11 @@ fn Inquiry.evidence_from(self, at: Size) -> Evidence<T> {
   evidence.dulled(@earlier[at], finest_detail * @most_doubt)
 }
 
-// Returns the size that this state's doubt is rounded at in the silent steps after its witness. A
-// mix that shrinks and grows back is seen far more sharply there than at either end.
-fn Inquiry.doubt_in_silence(self, at: Size, state: State<T>) -> F64 {
-  require at < @witnesses.size, state.mean.size == @size
-
-  motions = (@witnesses.get(at + 1) else return 0.0).motions
-  if motions.size < 2 { return 0.0 }
-  var states: List<State<T>> = [state]
-  for i, motion in motions[..motions.size - 1] {
-    invariant states.size == i + 1 and every each in states { each.mean.size == @size }
-
-    states.push(states[i].moved(motion))
-  }
-
-  var evidence = @evidence_from(at + 1), doubt = 0.0
-  for i in reverse 1..motions.size {
-    evidence = evidence.before(motions[i])
-    doubt += evidence.gross_doubt_in(states[i])
-  }
-
-  doubt
-}
-
 // Fails if T had too few digits for what the later readings tell this witness.
-pub fn Inquiry.check_rounding(self, at: Size) {
+pub fn Inquiry.check_later(self, at: Size) {
   require at < @witnesses.size
 
-  if not has_digits_for<T>(@rounding[at], 1.0) { fail PrecisionLost { step: @witnesses[at].step } }
+  if not @errors[at].is_small<T>() { fail PrecisionLost { step: @witnesses[at].step } }
 }
 
 // Whether some rejected reading is so far off that it would still be implausible if all the finite
@@ -250,34 +227,20 @@ pub fn Inquiry.root_misfit(self) -> F64 {
   total.hypot(length(@later[last].applied_to(@heard(last)).1))
 }
 
-// Returns each sensor's record. It fails with PrecisionLost if T
-// has too few digits to leave out a used reading. Doing that widens some doubt by as many times as
-// the reading narrowed it, and the later readings' rounding may then seem to see that doubt.
+// Returns each sensor's record. It fails with PrecisionLost if T has too few digits to leave out a
+// used reading.
 pub fn Inquiry.surprises(self, model: Model<T>) -> Map<Text, List<Surprise>> {
   proved require all_belong(@witnesses, model)
   claim if succeeds { are_filed(model, @witnesses, result) }
 
-  var surprises = no_surprises(model), widening = 0.0, leak = 0.0
-  var silent_leak = 0.0, wildest = 1.0
+  var surprises = no_surprises(model), leak = Leak {}
   for at, witness in @witnesses {
     invariant are_filed(model, @witnesses[..at], surprises)
 
     others = @others(at)
     surprise = @surprise(at, others)
-    silent_leak += max(widening, 1.0) * @doubt_in_silence(at, others)
-    if @weights[at].is_used() {
-      // A reading's own rounding counts by how hard it pulls.
-      size = @later[at].gross_doubt_in(others)
-        + witness.evidence.gross_doubt_in(others) * surprise.distance
-      leak += widening * size * F64(witness.motions.size + 1)
-      widening = max(widening, witness.evidence.doubt_in(others))
-      wildest = max(wildest, surprise.distance)
-    }
-
-    if not has_digits_for<T>(leak + silent_leak * wildest, 1.0) {
-      fail PrecisionLost { step: witness.step }
-    }
-
+    leak.add(self, at, others, surprise.distance)
+    if not leak.is_small<T>() { fail PrecisionLost { step: witness.step } }
     surprises[witness.sensor].push(surprise)
   }
 

@@ -22,6 +22,12 @@
 //
 // `signal_of`, in core/signals.stet, checks this:
 // - Signal error. A signal has the errors of all the components that it mixes.
+//
+// Judging by the whole record adds two more, which core/inquiry_rounding.stet follows:
+// - Carrying error. What the later readings say is rounded each time that it's carried back.
+//   `Inquiry.check_later` checks it.
+// - Leak. Leaving a used reading out widens some doubt, which that rounding may then seem to see.
+//   `Inquiry.surprises` checks it.
 import ../kalman { Estimate, has_size }
 import ./belief { Belief, Gaussian, State }
 import ./checked { Model, Motion }

@@ -261,7 +261,7 @@ fn weigh_again<T: Real>(edit inquiry: Inquiry<T>, at: Size, manner: Manner) -> B
   require at < inquiry.witnesses.size
 
   // The first sweeps of a guess needn't be precise, and may meet far more doubt than the rest.
-  if manner != :capped { inquiry.check_rounding(at) }
+  if manner != :capped { inquiry.check_later(at) }
   others = inquiry.others(at)
   weight = if manner == :strict {
     strict_weight(inquiry, at, others)
