@@ -11,8 +11,9 @@ import ./core/passes {
 }
 import ./core/real { Real }
 import ./core/signals { are_from_used_readings, check_names, find_signals }
+import ./core/used_readings { has_each_reading }
 import ./core/well_formed { are_known, is_about_covariance, is_sound_input }
-import ./core/whole_record { has_each_reading, is_from_used_readings, reconsider }
+import ./core/whole_record { is_from_used_readings, reconsider }
 
 // A matrix, written as a list of its rows.
 pub type Rows = List<List<F64>>

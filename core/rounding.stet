@@ -2,7 +2,7 @@
 //
 // Each error below has to stay far smaller than anything that a sensor, or the estimate itself, can
 // tell apart. If one doesn't, its check fails with PrecisionLost, and the call starts again with
-// more digits. Each has a test of its own, such as `is_blur_small` for blur.
+// more digits. Each has a function that measures it, such as `is_blur_small` for blur.
 //
 // `check_filtered`, in core/passes.stet, checks these after each step of the forward pass:
 // - Size error. Each step rounds a component to a share of its size, which is its deviation and its

@@ -17,8 +17,8 @@ import ./passes {
 }
 import ./real { Real }
 import ./rounding { Rounding }
+import ./used_readings { has_each_reading, is_open, is_used_part, used_only, with_open_gates }
 import ./well_formed { are_known, is_about_covariance, is_sound_input }
-import ./whole_record { has_each_reading, is_open, is_used_part, used_only, with_open_gates }
 
 pub fn check_names(model: Model, names: [Str]) {
   claim succeeds == are_known(names, model.sensors)

@@ -1,7 +1,7 @@
 // Judges each reading by the whole record, and estimates the state from those that are used.
 import ../kalman {
-  Digits, Invalid, Model, Reading, Reconstruction, Sensor, Step, Surprise, all_finite, all_narrower,
-  all_sized, count_from, is_nearly_fair, smooth_with, steps_read, surprise_of, with_enough_digits,
+  Digits, Invalid, Model, Reconstruction, Step, Surprise, all_finite, all_narrower, all_sized,
+  is_nearly_fair, smooth_with, with_enough_digits,
 }
 import ./checked { check_model }
 import ./inquiry { Inquiry }
@@ -9,6 +9,9 @@ import ./long { Long }
 import ./pair { Pair }
 import ./real { Real }
 import ./search { Way, guess, is_lower, reconcile }
+import ./used_readings {
+  has_each_reading, is_open, is_used_part, used_flags, used_only, with_open_gates,
+}
 import ./well_formed { is_about_covariance, is_sound_input }
 import ./witness { reading_count, witnesses_of }
 
@@ -158,34 +161,6 @@ fn report_in<T: Real>(model: Model, record: [Step], task: Task) -> Report {
   }
 }
 
-pub fn with_open_gates(model: Model) -> Model {
-  claim is_open(result, model)
-
-  Model { ..model, sensors: model.sensors.map(sensor => Sensor { ..sensor, reject_below: 0.0 }) }
-}
-
-pub fn used_only(record: [Step], surprises: Map<Text, List<Surprise>>) -> List<Step> {
-  proved require has_each_reading(record, surprises)
-  claim is_used_part(result, record, surprises)
-
-  var steps = List<Step>()
-  for index, flags in used_flags(record, surprises) {
-    invariant steps.size == index
-      and every at, step in steps { is_used_step(step, record, surprises, at) }
-
-    var readings = List<Reading>()
-    for position, reading in record[index].readings {
-      invariant identical(readings[..], used_readings(record, surprises, index, position))
-
-      if flags[position] { readings.push(reading) }
-    }
-
-    steps.push(Step { readings, motion: record[index].motion })
-  }
-
-  steps
-}
-
 fn finite_flags(record: [Step]) -> List<Bool> {
   claim result.size == reading_count(record)
 
@@ -199,48 +174,6 @@ fn verdicts(record: [Step], surprises: Map<Text, List<Surprise>>) -> List<Bool> 
   claim result.size == reading_count(record)
 
   used_flags(record, surprises).flat_map(flags => flags)
-}
-
-// Returns whether each reading of each step is marked used.
-fn used_flags(record: [Step], surprises: Map<Text, List<Surprise>>) -> List<List<Bool>> {
-  proved require has_each_reading(record, surprises)
-  claim result.size == record.size and are_flags(result, record, surprises)
-
-  var flags = List<List<Bool>>(), counts = Map<Text, Int>()
-  for index, step in record {
-    invariant flags.size == index and are_flags(flags, record, surprises)
-    invariant every name: Text {
-      (counts.get(name) else 0) == steps_read(name, record[..index]).size
-    }
-
-    var own = List<Bool>()
-    for position, reading in step.readings {
-      invariant own.size == position
-        and every at, flag in own { flag == is_marked_used(record, surprises, index, at) }
-      invariant every name: Text {
-        (counts.get(name) else 0)
-          == steps_read(name, record[..index]).size + count_from(name, step.readings[..position])
-      }
-
-      proof none_unread(reading.sensor, record, index + 1)
-      seen = counts.get(reading.sensor) else 0
-      own.push(surprises[reading.sensor][seen].verdict == :used)
-      counts[reading.sensor] = seen + 1
-    }
-
-    flags.push(own)
-  }
-
-  flags
-}
-
-// A sensor has no more readings in the first few steps than in all of them.
-proof fn none_unread(name: Str, record: [Step], count: Int) {
-  require 0 <= count <= record.size <= Size.largest()
-  decreases record.size
-  claim steps_read(name, record[..count]).size <= steps_read(name, record).size
-
-  if count < record.size { none_unread(name, record[..record.size - 1], count) }
 }
 
 // The claims are written in these terms.
@@ -274,15 +207,6 @@ spec fn are_judged(model: Model, record: [Step], surprises: Map<Text, List<Surpr
   }
 }
 
-pub spec fn has_each_reading(record: [Step], surprises: Map<Text, List<Surprise>>) -> Bool {
-  (every step in record {
-    every reading in step.readings { surprises.has(reading.sensor) }
-  })
-    and every name, history in surprises {
-      history.map(surprise => surprise.step) == steps_read(name, record)
-    }
-}
-
 pub spec fn is_from_used_readings(model: Model, record: [Step], run: Reconstruction) -> Bool {
   opaque
   any digits: Digits, open: Model, steps: List<Step> {
@@ -292,74 +216,4 @@ pub spec fn is_from_used_readings(model: Model, record: [Step], run: Reconstruct
       and identical(plain.smoothed, run.smoothed)
       and identical(plain.filtered, run.filtered)
   }
-}
-
-// Whether it's the same model, but for thresholds of 0.
-pub spec fn is_open(open: Model, model: Model) -> Bool {
-  identical(open.start, model.start)
-    and identical(open.motion, model.motion)
-    and open.sensors.size == model.sensors.size
-    and every at, sensor in model.sensors {
-      identical(open.sensors[at], Sensor { ..sensor, reject_below: 0.0 })
-    }
-}
-
-// Whether these are the record's steps, with just the readings that are marked used.
-pub spec fn is_used_part(
-  steps: [Step],
-  record: [Step],
-  surprises: Map<Text, List<Surprise>>,
-) -> Bool {
-  steps.size == record.size
-    and every index, step in steps { is_used_step(step, record, surprises, index) }
-}
-
-spec fn is_used_step(
-  step: Step,
-  record: [Step],
-  surprises: Map<Text, List<Surprise>>,
-  index: Int,
-) -> Bool {
-  record.get(index) is some(whole)
-    and identical(step.motion, whole.motion)
-    and identical(step.readings[..], used_readings(record, surprises, index, whole.readings.size))
-}
-
-// Those that are marked used, of the first few readings of the step at this index.
-spec fn used_readings(
-  record: [Step],
-  surprises: Map<Text, List<Surprise>>,
-  index: Int,
-  count: Int,
-) -> [Reading] {
-  decreases max(count, 0)
-  claim every kept in result {
-    record.get(index) is some(step) and any reading in step.readings { identical(reading, kept) }
-  }
-
-  whole = record.get(index) else return []
-  last = whole.readings.get(count - 1) else return []
-  earlier = used_readings(record, surprises, index, count - 1)
-  if is_marked_used(record, surprises, index, count - 1) { earlier + [last] } else { earlier }
-}
-
-spec fn are_flags(
-  flags: [List<Bool>],
-  record: [Step],
-  surprises: Map<Text, List<Surprise>>,
-) -> Bool {
-  every index, own in flags {
-    record.get(index) is some(step)
-      and own.size == step.readings.size
-      and every position, flag in own { flag == is_marked_used(record, surprises, index, position) }
-  }
-}
-
-spec fn is_marked_used(
-  record: [Step],
-  surprises: Map<Text, List<Surprise>>,
-  index: Int,
-  position: Int,
-) -> Bool {
-  surprise_of(surprises, record, index, position) is some(surprise) and surprise.verdict == :used
 }
