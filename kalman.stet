@@ -6,9 +6,7 @@ import ./core/checked { check_model }
 import ./core/chi_square { chance_beyond }
 import ./core/long { Long }
 import ./core/pair { Pair }
-import ./core/passes {
-  Filtered, backward, check_drift, check_smoothed, estimates_of, forward, settled,
-}
+import ./core/passes { Passes, all_no_wider, both_passes }
 import ./core/real { Real }
 import ./core/signals { are_from_used_readings, check_names, find_signals }
 import ./core/used_readings { has_each_reading }
@@ -247,13 +245,10 @@ internal fn smooth_with(digits: Digits, model: Model, record: [Step]) -> Reconst
 }
 
 fn smooth_in<T: Real>(model: Model, record: [Step]) -> Reconstruction {
-  Filtered { beliefs, estimates, surprises, rounding } = forward(check_model<T>(model), record)
+  Passes { filtered, smoothed, surprises, .. } =
+    both_passes(check_model<T>(model), record, :surprises)
   size = model.start.mean.size
-  states = backward(beliefs, size)
-  check_drift(states, beliefs, rounding)
-  smoothed = estimates_of(states, size)
-  check_smoothed<T>(smoothed, estimates, rounding)
-  Reconstruction { smoothed: settled(smoothed, estimates, size), filtered: estimates, surprises }
+  Reconstruction { smoothed: all_no_wider(smoothed, filtered, size), filtered, surprises }
 }
 
 // The input makes no sense. `field` says where, as in "model.sensors[1].noise".

@@ -15,6 +15,36 @@ import ./replay {
 import ./rounding { Rounding }
 import ./well_formed { is_about_covariance }
 
+pub data Passes<T: Real> {
+  filtered: List<Estimate>,
+  smoothed: List<Estimate>,
+  rounding: Rounding,
+  // The rest are empty unless they're `Kept`.
+  surprises: Map<Text, List<Surprise>>,
+  beliefs: List<Belief<T>>,
+  states: List<State<T>>,
+}
+
+// What a caller needs beside the estimates. The other is freed early, since both take a lot of
+// memory.
+pub type Kept =
+  | surprises
+  | roots  // The beliefs and the smoothed states, which the estimates are made from.
+
+// Runs both passes, with every check of rounding that they need. It fails with PrecisionLost if T
+// has too few digits.
+pub inline fn both_passes<T: Real>(model: Model<T>, record: [Step], kept: Kept) -> Passes<T> {
+  var Filtered { beliefs, estimates, surprises, rounding } = forward(model, record)
+  if kept != :surprises { surprises = Map() }
+  var states = backward(beliefs, model.size())
+  check_drift(states, beliefs, rounding)
+  if kept != :roots { beliefs = [] }
+  spent = if kept == :roots { copy states } else { replace(edit states, []) }
+  smoothed = estimates_of(spent, model.size())
+  check_smoothed<T>(smoothed, estimates, rounding)
+  Passes { filtered: estimates, smoothed, rounding, surprises, beliefs, states }
+}
+
 pub data Filtered<T: Real> {
   beliefs: List<Belief<T>>,
   estimates: List<Estimate>,
@@ -222,7 +252,7 @@ fn offer<T: Real>(
 }
 
 // Returns what is known at each step from all the readings.
-pub fn backward<T: Real>(beliefs: [Belief<T>], size: Size) -> List<State<T>> {
+fn backward<T: Real>(beliefs: [Belief<T>], size: Size) -> List<State<T>> {
   proved require every belief in beliefs { belief.state.mean.size == size }
   claim result.size == beliefs.size and every state in result { state.mean.size == size }
 
@@ -239,7 +269,7 @@ pub fn backward<T: Real>(beliefs: [Belief<T>], size: Size) -> List<State<T>> {
 
 // Fails if a prediction's mean or root had drifted too far for its smoothed state. A reading
 // corrects the drift at its own step, but hindsight takes it for news about the steps before.
-pub fn check_drift<T: Real>(smoothed: [State<T>], beliefs: [Belief<T>], rounding: Rounding) {
+fn check_drift<T: Real>(smoothed: [State<T>], beliefs: [Belief<T>], rounding: Rounding) {
   proved require smoothed.size == beliefs.size
   proved require every state in smoothed { state.mean.size == rounding.size() }
   proved require every belief in beliefs { belief.state.mean.size == rounding.size() }
@@ -254,7 +284,7 @@ pub fn check_drift<T: Real>(smoothed: [State<T>], beliefs: [Belief<T>], rounding
   }
 }
 
-pub fn estimates_of<T: Real>(take states: List<State<T>>, size: Size) -> List<Estimate> {
+fn estimates_of<T: Real>(take states: List<State<T>>, size: Size) -> List<Estimate> {
   proved require every state in states { state.mean.size == size }
   claim result.size == old states.size and are_estimates(result, size)
 
@@ -264,7 +294,7 @@ pub fn estimates_of<T: Real>(take states: List<State<T>>, size: Size) -> List<Es
 }
 
 // Fails if T had too few digits for the backward pass.
-pub fn check_smoothed<T: Real>(smoothed: [Estimate], filtered: [Estimate], rounding: Rounding) {
+fn check_smoothed<T: Real>(smoothed: [Estimate], filtered: [Estimate], rounding: Rounding) {
   proved require smoothed.size == filtered.size
   proved require all_sized(smoothed, rounding.size()), all_sized(filtered, rounding.size())
 
@@ -275,8 +305,13 @@ pub fn check_smoothed<T: Real>(smoothed: [Estimate], filtered: [Estimate], round
   }
 }
 
-// Returns the smoothed estimates as the caller gets them.
-pub fn settled(take smoothed: List<Estimate>, filtered: [Estimate], size: Size) -> List<Estimate> {
+// Returns the smoothed estimates as the caller gets them: finite, and no wider than the filtered
+// ones.
+pub fn all_no_wider(
+  take smoothed: List<Estimate>,
+  filtered: [Estimate],
+  size: Size,
+) -> List<Estimate> {
   proved require smoothed.size == filtered.size
   proved require are_estimates(smoothed, size), are_estimates(filtered, size)
   claim if succeeds {

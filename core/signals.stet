@@ -12,9 +12,7 @@ import ./checked { check_model }
 import ./long { Long }
 import ./matrix { Matrix }
 import ./pair { Pair }
-import ./passes {
-  Filtered, backward, check_drift, check_smoothed, estimates_of, finite, forward, settled,
-}
+import ./passes { Passes, all_no_wider, both_passes, finite }
 import ./real { Real }
 import ./rounding { Rounding }
 import ./used_readings { has_each_reading, is_open, is_used_part, used_only, with_open_gates }
@@ -79,10 +77,7 @@ fn signals_in<T: Real>(model: Model, record: [Step], names: [Str]) -> Map<Text, 
   }
 
   checked = check_model<T>(model)
-  Filtered { beliefs, estimates, rounding, .. } = forward(checked, record)
-  states = backward(beliefs, checked.size())
-  check_drift(states, beliefs, rounding)
-  check_smoothed<T>(estimates_of(states, checked.size()), estimates, rounding)
+  Passes { beliefs, states, rounding, .. } = both_passes(checked, record, :roots)
 
   var signals = Map<Text, Signal>()
   for index, name in names {
@@ -121,7 +116,7 @@ fn signal_of<T: Real>(
     smoothed.push(after.estimate())
   }
 
-  Signal { smoothed: settled(smoothed, filtered, observation.height), filtered }
+  Signal { smoothed: all_no_wider(smoothed, filtered, observation.height), filtered }
 }
 
 // Whether there's a signal for just these names, each in its sensor's size.
