@@ -11,7 +11,7 @@ import ./core/real { Real }
 import ./core/signals { are_from_used_readings, check_names, find_signals }
 import ./core/used_readings { has_each_reading }
 import ./core/well_formed { are_known, is_about_covariance, is_sound_input }
-import ./core/whole_record { is_from_used_readings, reconsider }
+import ./core/whole_record { is_from_used_readings, smooth_by_whole_record }
 
 // A matrix, written as a list of its rows.
 pub type Rows = List<List<F64>>
@@ -219,7 +219,7 @@ fn answer(model: Model, record: [Step], judge_by: Judge, signals_of: [Str]) -> R
 fn reconstruct(model: Model, record: [Step], judge_by: Judge) -> Reconstruction {
   claim if succeeds { has_each_reading(record, result.surprises) }
 
-  if judge_by == :whole_record { return reconsider(model, record) }
+  if judge_by == :whole_record { return smooth_by_whole_record(model, record) }
   with_enough_digits(digits => smooth_with(digits, model, record))
 }
 

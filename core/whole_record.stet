@@ -1,7 +1,7 @@
 // Judges each reading by the whole record, and estimates the state from those that are used.
 import ../kalman {
-  Digits, Invalid, Model, Reconstruction, Step, Surprise, all_finite, all_narrower, all_sized,
-  is_nearly_fair, smooth_with, with_enough_digits,
+  Digits, Estimate, Invalid, Model, Reconstruction, Step, Surprise, all_finite, all_narrower,
+  all_sized, is_nearly_fair, smooth_with, with_enough_digits,
 }
 import ./checked { check_model }
 import ./inquiry { Inquiry }
@@ -18,42 +18,63 @@ import ./witness { reading_count, witnesses_of }
 // What an inquiry is to do. A list has a flag for each reading, which says whether it's used.
 pub type Task = guess(Way) | reconcile(List<Bool>) | review(List<Bool>)
 
-data Report { surprises: Map<Text, List<Surprise>>, root_misfit: F64, has_hopeless_reading: Bool }
+// What an inquiry says of the verdicts that it ended with.
+pub data Report {
+  surprises: Map<Text, List<Surprise>>,
+  root_misfit: F64,
+  has_hopeless_reading: Bool,
+}
 
-// Verdicts that agree with one another, and the estimates that they give.
-pub data Finding { run: Reconstruction, root_misfit: F64, has_hopeless_reading: Bool }
+// A report on verdicts that agree with one another, and the estimates that they give.
+pub data Finding { report: Report, smoothed: List<Estimate>, filtered: List<Estimate> }
 
-pub fn reconsider(model: Model, record: [Step]) -> Reconstruction {
-  claim if succeeds { is_answer(model, record, result) }
+pub fn Finding.run(take self) -> Reconstruction {
+  Reconstruction {
+    smoothed: take @smoothed,
+    filtered: take @filtered,
+    surprises: take @report.surprises,
+  }
+}
+
+pub fn smooth_by_whole_record(model: Model, record: [Step]) -> Reconstruction {
+  claim if succeeds { is_judged_run(model, record, result) }
   claim if fails Invalid(invalid) and is_sound_input(model, record) {
     is_about_covariance(invalid.fault)
   }
 
   guessed = best_guess(model, record)
   finite = finite_flags(record)
-  if guessed is some(found) and verdicts(record, found.run.surprises) == finite { return found.run }
+  if guessed is some(found) and verdicts(record, found.report.surprises) == finite {
+    return found.run()
+  }
 
   // Trying a hopeless reading would only call for more digits, to no end.
-  if guessed?.has_hopeless_reading != true {
+  if guessed?.report.has_hopeless_reading != true {
     if (unanimous(model, record, finite) catch _ { none }) is some(run) { return run }
   }
 
   (usual, root_misfit) = usual_verdicts(model, record) catch failure {
-    return (guessed else fail failure).run
+    return (guessed else fail failure).run()
   }
 
-  if guessed is some(found) and not is_lower(root_misfit, found.root_misfit) { return found.run }
-  find(model, record, :reconcile(usual)).run
+  if guessed is some(found) and not is_lower(root_misfit, found.report.root_misfit) {
+    return found.run()
+  }
+
+  find(model, record, :reconcile(usual)).run()
 }
 
 // A guess may fail for a wild reading that it believed, which leaves the other searches their turn.
 fn best_guess(model: Model, record: [Step]) -> Finding? {
-  claim if result is some(found) { is_answer(model, record, found.run) }
+  claim if result is some(found) { is_judged_run(model, record, found.run()) }
 
   first: Finding? = find(model, record, :guess(:on)) catch _ { none }
-  if first is some(found) and not is_suspect(verdicts(record, found.run.surprises)) { return first }
+  if first is some(found) and not is_suspect(verdicts(record, found.report.surprises)) {
+    return first
+  }
+
   last = find(model, record, :guess(:back)) catch _ { return first }
-  if first is some(found) and not is_lower(last.root_misfit, found.root_misfit) {
+  if first is some(found) and not is_lower(last.report.root_misfit, found.report.root_misfit) {
     first
   } else {
     last
@@ -66,10 +87,10 @@ fn is_suspect(is_used: [Bool]) -> Bool { is_used.count(used => not used) > is_us
 // Returns the answer that uses every finite reading, if those verdicts agree.
 fn unanimous(model: Model, record: [Step], finite: [Bool]) -> Reconstruction? {
   proved require finite.size == reading_count(record)
-  claim if succeeds and result is some(run) { is_answer(model, record, run) }
+  claim if succeeds and result is some(run) { is_judged_run(model, record, run) }
 
   if verdicts(record, review(model, record, finite).surprises) != finite { return none }
-  run = find(model, record, :reconcile(finite)).run
+  run = find(model, record, :reconcile(finite)).run()
   if verdicts(record, run.surprises) == finite { run } else { none }
 }
 
@@ -97,7 +118,7 @@ fn review(model: Model, record: [Step], is_used: [Bool]) -> Report {
 
 fn find(model: Model, record: [Step], task: Task) -> Finding {
   proved require is_task_for(task, record)
-  claim if succeeds { is_answer(model, record, result.run) }
+  claim if succeeds { is_judged_run(model, record, result.run()) }
   claim if fails Invalid(invalid) and is_sound_input(model, record) {
     is_about_covariance(invalid.fault)
   }
@@ -109,14 +130,15 @@ fn find(model: Model, record: [Step], task: Task) -> Finding {
 // digits as the inquiry, so that their checks of rounding cover it too.
 pub fn find_with(digits: Digits, model: Model, record: [Step], task: Task) -> Finding {
   proved require is_task_for(task, record)
-  claim if succeeds { is_answer(model, record, result.run) }
+  claim if succeeds { is_judged_run(model, record, result.run()) }
   claim if fails Invalid(invalid) and is_sound_input(model, record) {
     is_about_covariance(invalid.fault)
   }
 
-  Report { surprises, root_misfit, has_hopeless_reading } = report_with(digits, model, record, task)
-  run = smooth_with(digits, with_open_gates(model), used_only(record, surprises))
-  Finding { run: Reconstruction { ..run, surprises }, root_misfit, has_hopeless_reading }
+  report = report_with(digits, model, record, task)
+  Reconstruction { smoothed, filtered, .. } =
+    smooth_with(digits, with_open_gates(model), used_only(record, report.surprises))
+  Finding { report, smoothed, filtered }
 }
 
 fn report_with(digits: Digits, model: Model, record: [Step], task: Task) -> Report {
@@ -185,8 +207,9 @@ spec fn is_task_for(task: Task, record: [Step]) -> Bool {
   }
 }
 
-// All that `smooth` claims of a result.
-pub spec fn is_answer(model: Model, record: [Step], run: Reconstruction) -> Bool {
+// What `smooth` claims of the verdicts and the state's estimates, when it judges by the whole
+// record. Signals are added later, and have claims of their own.
+pub spec fn is_judged_run(model: Model, record: [Step], run: Reconstruction) -> Bool {
   size = model.start.mean.size
   is_sound_input(model, record)
     and run.smoothed.size == record.size

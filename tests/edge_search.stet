@@ -118,7 +118,7 @@ fn answer(digits: Digits, drawn: Voyage, subject: Subject) -> Reconstruction {
     :whole_record => {
       // A voyage's gates are open, so there's nothing to guess.
       all = List.filled(record.sum(step => step.readings.size), true)
-      find_with(digits, model, record, :reconcile(all)).run
+      find_with(digits, model, record, :reconcile(all)).run()
     }
     :signals => {
       signals = signals_with(digits, model, record, model.sensors.map(sensor => sensor.name))
