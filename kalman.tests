@@ -1,5 +1,5 @@
 import ./core/signals { signals_with }
-import ./tests/scenes { fixed_point, moving_point, quarterly, read }
+import ./tests/helpers/scenes { fixed_point, moving_point, quarterly, read }
 
 // A level that drifts at random, and a gauge that reads it. Every variance is 1.
 fn level() -> Model {

@@ -1,7 +1,7 @@
 // Holds the hardest records that 16 digits are trusted with against 31. For a longer search, with
 // every twist, subject and edge, give it the first seed, the number of seeds and the longest
 // record.
-import ../tests/edge_search { Subject, Twist, search }
+import ../tests/helpers/edge_search { Subject, Twist, search }
 
 // A longer search found these. Each is wrong in F64s if one of Rounding's checks is left out.
 const hard_seeds = [5602]

@@ -1,5 +1,5 @@
 // Holds the hardest records that 31 digits are trusted with against 307.
-import ../tests/edge_search { search }
+import ../tests/helpers/edge_search { search }
 
 fn main() {
   search(:pair, :long, :plain, List.filled_by(30, i => i), 1000)

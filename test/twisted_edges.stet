@@ -1,5 +1,5 @@
 // Searches the edge of 16 digits in records that are mostly silent, or that have glitches.
-import ../tests/edge_search { search }
+import ../tests/helpers/edge_search { search }
 
 fn main() {
   search(:f64, :pair, :silenced, List.filled_by(300, i => i), 3000)

@@ -1,5 +1,5 @@
 // Searches the edges of 16 and of 31 digits, in calls that judge by the whole record.
-import ../tests/edge_search { Twist, search }
+import ../tests/helpers/edge_search { Twist, search }
 
 fn main() {
   for twist in Twist.all {

@@ -1,5 +1,5 @@
 // Searches for the wildest readings that 16 and 31 digits are trusted with.
-import ../tests/edge_search { Subject, search }
+import ../tests/helpers/edge_search { Subject, search }
 
 fn main() {
   for subject in Subject.all {

@@ -1,7 +1,7 @@
 // What has to hold of any model and record.
 import kalman { smooth }
 import ./reference
-import ./samples { Sample, are_close, is_close, never_widens, sample, thinned }
+import ./helpers/samples { Sample, are_close, is_close, never_widens, sample, thinned }
 
 test "the estimates are those of one Gaussian over the whole record" (seed: u32) {
   Sample { model, record } = sample(seed)

@@ -1,8 +1,8 @@
 // An estimate that's returned can be the start of another call.
 import kalman { Estimate, Judge, Model, Motion, Sensor, Step, diagonal, smooth }
 import random
-import ./samples { sample }
-import ./scenes { is_about, read }
+import ./helpers/samples { sample }
+import ./helpers/scenes { is_about, read }
 
 test "a call carries on from one in which a component has decayed away" {
   (decay, length, mean, deviation) =

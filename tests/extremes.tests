@@ -2,7 +2,7 @@
 import kalman {
   Estimate, Judge, Model, Motion, Overflow, PrecisionLost, Reading, Sensor, Step, diagonal, smooth,
 }
-import ./samples { is_close, never_widens, sample }
+import ./helpers/samples { is_close, never_widens, sample }
 
 fn reading_of(value: F64) -> Step {
   Step { readings: [Reading { sensor: "tape", values: [value] }] }

@@ -3,10 +3,10 @@ import kalman { Estimate, Judge, Model, Motion, Reading, Sensor, Step, diagonal,
 import random
 import ./naming { check_signals }
 import ./reference
-import ./samples { Sample, are_close, never_widens, random_threshold, sample }
-import ./scenes { moving_point, read }
-import ./verdicts { check_whole }
-import ./voyages { Hardship, Voyage, voyage, worst_miss }
+import ./helpers/samples { Sample, are_close, never_widens, random_threshold, sample }
+import ./helpers/scenes { moving_point, read }
+import ./helpers/verdicts { check_whole }
+import ./helpers/voyages { Hardship, Voyage, voyage, worst_miss }
 
 test "the reference for long records agrees with the plain one" (seed: u32) {
   Sample { model, record } = sample(seed)

@@ -4,10 +4,10 @@ import kalman {
 }
 import random
 import ./reference
-import ./samples { Sample, are_close, sample, thinned }
-import ./scenes { read }
-import ./verdicts { used_flags }
-import ./voyages { worst_miss }
+import ./helpers/samples { Sample, are_close, sample, thinned }
+import ./helpers/scenes { read }
+import ./helpers/verdicts { used_flags }
+import ./helpers/voyages { worst_miss }
 
 fn all_names(model: Model) -> List<Text> { model.sensors.map(sensor => sensor.name) }
 

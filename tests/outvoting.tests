@@ -4,7 +4,7 @@ import kalman {
   Estimate, Model, Motion, Reading, Reconstruction, Sensor, Step, Surprise, Verdict, diagonal,
   smooth,
 }
-import ./scenes { gauge, read, track }
+import ./helpers/scenes { gauge, read, track }
 
 fn steps(values: [F64]) -> List<Step> { values.map(value => Step { readings: [read("a", value)] }) }
 

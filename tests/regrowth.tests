@@ -2,10 +2,10 @@
 import kalman { Estimate, Judge, Model, Motion, PrecisionLost, Sensor, Step, diagonal, smooth }
 import random
 import ./reference
-import ./samples { sample }
-import ./scenes { is_about, read }
-import ./verdicts { check_whole }
-import ./voyages { worst_miss }
+import ./helpers/samples { sample }
+import ./helpers/scenes { is_about, read }
+import ./helpers/verdicts { check_whole }
+import ./helpers/voyages { worst_miss }
 
 const halving = Model {
   start: Estimate { mean: [10.0], covariance: [[4.0]] },

@@ -2,7 +2,7 @@
 import kalman {
   Estimate, Invalid, Judge, Model, Motion, Overflow, Reading, Sensor, Step, diagonal, smooth,
 }
-import ./scenes { gauge, read }
+import ./helpers/scenes { gauge, read }
 
 // A sensor's step for each value, or a silent one for none.
 fn steps(name: Str, values: [F64?]) -> List<Step> {

@@ -1,6 +1,6 @@
 // Records whose start is unknown, with answers that were worked out apart from this package.
 import kalman { Estimate, Model, Motion, Reading, Reconstruction, Sensor, Step, diagonal, smooth }
-import ./scenes { fixed_point, moving_point, quarterly, read }
+import ./helpers/scenes { fixed_point, moving_point, quarterly, read }
 
 // A mean has to be within a thousandth of its deviation, and so does the deviation.
 fn has(estimate: Estimate, component: Int, mean: F64, deviation: F64) -> Bool {

@@ -4,10 +4,10 @@ import kalman {
   diagonal, smooth,
 }
 import random { Rng }
-import ./crowd { Crowd }
-import ./samples { Sample, sample }
-import ./scenes { is_about, read }
-import ./voyages { worst_miss, worst_surprise }
+import ./helpers/crowd { Crowd }
+import ./helpers/samples { Sample, sample }
+import ./helpers/scenes { is_about, read }
+import ./helpers/voyages { worst_miss, worst_surprise }
 
 // Where a pair of related components stands, among `size` in all.
 data Places { size: Size, first: Size = 0, second: Size = 1 }

@@ -3,9 +3,9 @@ import kalman { Estimate, Judge, Model, Motion, Rows, Sensor, Step, diagonal, sm
 import random { Rng }
 import ./naming { check_signals }
 import ./reference { table_of }
-import ./samples { Sample, never_widens, random_threshold, sample, thinned }
-import ./scenes { fixed_point, moving_point, quarterly, read }
-import ./verdicts { check_whole }
+import ./helpers/samples { Sample, never_widens, random_threshold, sample, thinned }
+import ./helpers/scenes { fixed_point, moving_point, quarterly, read }
+import ./helpers/verdicts { check_whole }
 
 type Scene = fixed | moving | seasonal
 

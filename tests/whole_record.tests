@@ -2,9 +2,9 @@
 import kalman { Invalid, Motion, Overflow, Reading, Step, smooth }
 import random
 import ./reference { review }
-import ./samples { Sample, are_close, is_close, sample }
-import ./scenes { gauge, read, track }
-import ./verdicts { check_whole, in_order, used_flags }
+import ./helpers/samples { Sample, are_close, is_close, sample }
+import ./helpers/scenes { gauge, read, track }
+import ./helpers/verdicts { check_whole, in_order, used_flags }
 
 test "the verdicts agree with one another, and the estimates with the used readings" (seed: u32) {
   Sample { model, record } = sample(seed)

@@ -3,10 +3,10 @@
 import kalman { Fault, Invalid, Judge, Reading, Reconstruction, Sensor, Step, diagonal, smooth }
 import random
 import ./naming { check_signals }
-import ./samples { Sample, random_threshold, sample }
-import ./scenes { gauge, is_about }
+import ./helpers/samples { Sample, random_threshold, sample }
+import ./helpers/scenes { gauge, is_about }
 import ./vagueness { check }
-import ./verdicts { check_whole }
+import ./helpers/verdicts { check_whole }
 
 // Adds a sensor of 12 to 14 values to a short drawn record. They may all see the same mix, and
 // their noises may be related. Some are missing, and some are wild.

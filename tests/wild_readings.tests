@@ -1,9 +1,9 @@
 // A reading that's used magnifies the rounding by as many deviations as it's off.
 import kalman { Estimate, Judge, Model, Motion, Reading, Sensor, Step, diagonal, smooth }
-import ./ordeals { ordeal }
+import ./helpers/ordeals { ordeal }
 import ./reference
-import ./scenes { is_about, read }
-import ./voyages { Voyage, worst_miss }
+import ./helpers/scenes { is_about, read }
+import ./helpers/voyages { Voyage, worst_miss }
 
 fn steps(values: [F64?]) -> List<Step> {
   values.map(value => Step {

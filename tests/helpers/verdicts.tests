@@ -1,6 +1,6 @@
 // Holds a call that judges by the whole record against the reference.
 import kalman { Model, Reading, Reconstruction, Step, Surprise, smooth }
-import ./reference { Miss, gate_of, review, sensor_of }
+import ../reference { Miss, gate_of, review, sensor_of }
 import ./samples { never_widens, thinned }
 import ./voyages { worst_miss }
 

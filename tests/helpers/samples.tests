@@ -1,7 +1,7 @@
 // Random models and records, and a comparison of estimates.
 import kalman { Estimate, Model, Motion, Reading, Reconstruction, Rows, Sensor, Step }
 import random { Rng }
-import ./reference { table_of }
+import ../reference { table_of }
 
 pub data Sample { model: Model, record: List<Step> }
 

@@ -1,9 +1,9 @@
 // Finds the hardest version of each drawn record that a type of number is trusted with, and holds
 // its answer against the next type's. That's where a hopeful estimate of rounding shows.
 import random
-import ../core/signals { signals_with }
-import ../core/whole_record { find_with }
-import ../kalman { Digits, PrecisionLost, Reconstruction, smooth_with }
+import ../../core/signals { signals_with }
+import ../../core/whole_record { find_with }
+import ../../kalman { Digits, PrecisionLost, Reconstruction, smooth_with }
 import ./ordeals { ordeal }
 import ./voyages { Hardship, Voyage, voyage, worst_miss, worst_surprise }
 
