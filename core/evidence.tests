@@ -1,6 +1,6 @@
 import ../kalman { Estimate }
+import ../tests/helpers/samples { are_close, sample }
 import ../tests/reference
-import ../tests/helpers/samples { Sample, are_close, sample }
 import ./checked { Model, check_model }
 
 fn evidence_at(model: Model<F64>, record: [kalman.Step], index: Size) -> Evidence<F64> {

@@ -1,22 +1,23 @@
 // What has to hold of any model and record.
 import kalman { smooth }
+import ./helpers/samples { are_close, is_close, never_widens, sample, thinned }
+import ./helpers/trial { Trial }
 import ./reference
-import ./helpers/samples { Sample, are_close, is_close, never_widens, sample, thinned }
 
 test "the estimates are those of one Gaussian over the whole record" (seed: u32) {
-  Sample { model, record } = sample(seed)
+  Trial { model, record } = sample(seed)
   (found, wanted) = (smooth(model, record), reference.solve(model, record))
   expect are_close(found.filtered, wanted.filtered)
   expect are_close(found.smoothed, wanted.smoothed)
 }
 
 test "smoothing never increases a variance" (seed: u32) {
-  Sample { model, record } = sample(seed)
+  Trial { model, record } = sample(seed)
   expect never_widens(smooth(model, record))
 }
 
 test "each reading is in its sensor's record, with the reference's verdict" (seed: u32) {
-  Sample { model, record } = sample(seed)
+  Trial { model, record } = sample(seed)
   (found, wanted) = (smooth(model, record), reference.solve(model, record))
   expect found.surprises.keys() == model.sensors.map(sensor => sensor.name)
   for name, surprises in found.surprises {
@@ -43,7 +44,7 @@ test "leaving out any of the rejected readings changes no estimate by a single b
   seed: u32,
   picks: u32,
 ) {
-  Sample { model, record } = sample(seed)
+  Trial { model, record } = sample(seed)
   found = smooth(model, record)
   again = smooth(model, thinned(record, found, picks))
   expect again.filtered == found.filtered and again.smoothed == found.smoothed

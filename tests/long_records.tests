@@ -1,15 +1,16 @@
 // Rounding mustn't build up, however long the record is.
 import kalman { Estimate, Judge, Model, Motion, Reading, Sensor, Step, diagonal, smooth }
 import random
+import ./helpers/samples { are_close, never_widens, random_threshold, sample }
+import ./helpers/scenes { moving_point, read }
+import ./helpers/trial { Trial }
+import ./helpers/verdicts { check_whole }
+import ./helpers/voyages { Hardship, add_glitches, add_lone_reading, voyage, worst_miss }
 import ./naming { check_signals }
 import ./reference
-import ./helpers/samples { Sample, are_close, never_widens, random_threshold, sample }
-import ./helpers/scenes { moving_point, read }
-import ./helpers/verdicts { check_whole }
-import ./helpers/voyages { Hardship, Voyage, voyage, worst_miss }
 
 test "the reference for long records agrees with the plain one" (seed: u32) {
-  Sample { model, record } = sample(seed)
+  Trial { model, record } = sample(seed)
   (found, wanted) = (reference.solve_long(model, record), reference.solve(model, record))
   expect are_close(found.filtered, wanted.filtered) and are_close(found.smoothed, wanted.smoothed)
   expect found.misses.map(miss => miss.is_used) == wanted.misses.map(miss => miss.is_used)
@@ -38,8 +39,8 @@ test "so are those of up to 40, when they're judged by the whole record" (
   var drawn =
     voyage(seed, rng.between(10, 40), Hardship { vagueness: F64(vagueness), distance: 0.0 })
   glitch = F64(10).powi(rng.between(-2, 6))
-  if rng.chance(0.5) { drawn.add_glitches(edit rng, glitch) }
-  if rng.chance(0.3) { drawn.add_lone_reading(edit rng) }
+  if rng.chance(0.5) { add_glitches(edit drawn, edit rng, glitch) }
+  if rng.chance(0.3) { add_lone_reading(edit drawn, edit rng) }
   for edit sensor in drawn.model.sensors { sensor.reject_below = random_threshold(edit rng) }
   check_whole(drawn.model, drawn.record)
 }
@@ -65,7 +66,7 @@ test "so are their signals, with one for a sum or a difference that is never rea
 
 test "a mean that is far from zero doesn't drift when it's judged by the whole record" {
   set_time_limit(120s)
-  Voyage { model, record } = ramp(F64(10).powi(each(6..=11)), 1.51, 1000)
+  Trial { model, record } = ramp(F64(10).powi(each(6..=11)), 1.51, 1000)
   check_whole(model, record)
 }
 
@@ -83,8 +84,8 @@ test "an unstable component with no motion noise is judged by the whole record" 
   check_whole(model, record)
 }
 
-fn check(drawn: Voyage) {
-  Voyage { model, record } = drawn
+fn check(drawn: Trial) {
+  Trial { model, record } = drawn
   (found, wanted) = (smooth(model, record), reference.solve_long(model, record))
   for name, surprises in found.surprises {
     for at, miss in wanted.misses.filter(each => each.sensor == name) {
@@ -99,8 +100,8 @@ fn check(drawn: Voyage) {
 }
 
 // One component, which rises by this much at each step. A gauge reads it to within about 0.003.
-fn ramp(start: F64, rise: F64, length: Size) -> Voyage {
-  Voyage {
+fn ramp(start: F64, rise: F64, length: Size) -> Trial {
+  Trial {
     model: Model {
       start: Estimate { mean: [start], covariance: [[1.0]] },
       motion: Motion { transition: [[1.0]], noise: [[0.0]], offset: [rise] },
@@ -149,7 +150,7 @@ test "a clock that is added in late doesn't spoil what the sum says about the re
     motion: Motion { ..still, transition: [[1.0, 0.0], [1.0, 1.0]] },
   }
 
-  check(Voyage { model, record: List.filled(2000, Step {}) + [added] })
+  check(Trial { model, record: List.filled(2000, Step {}) + [added] })
 }
 
 // Somewhere in this range, the least extra rounding calls for more digits.

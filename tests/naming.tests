@@ -3,11 +3,12 @@ import kalman {
   Estimate, Judge, Model, Motion, PrecisionLost, Reconstruction, Sensor, Step, diagonal, smooth,
 }
 import random
-import ./reference
-import ./helpers/samples { Sample, are_close, sample, thinned }
+import ./helpers/samples { are_close, sample, thinned }
 import ./helpers/scenes { read }
+import ./helpers/trial { Trial }
 import ./helpers/verdicts { used_flags }
 import ./helpers/voyages { worst_miss }
+import ./reference
 
 fn all_names(model: Model) -> List<Text> { model.sensors.map(sensor => sensor.name) }
 
@@ -31,7 +32,7 @@ test "each named sensor has the reference's signal, and nothing else changes" (
   seed: u32,
   judge: Judge,
 ) {
-  Sample { model, record } = sample(seed)
+  Trial { model, record } = sample(seed)
   var rng = random.stream(seed, 1)
   names = List.filled_by(rng.between(0, 4), _ => all_names(model)[rng.below(model.sensors.size)])
   found = smooth(model, record, judge, names)
@@ -49,7 +50,7 @@ test "leaving out any of the rejected readings changes no signal by a single bit
   seed: u32,
   picks: u32,
 ) {
-  Sample { model, record } = sample(seed)
+  Trial { model, record } = sample(seed)
   found = smooth(model, record, signals_of: all_names(model))
   again = smooth(model, thinned(record, found, picks), signals_of: all_names(model))
   expect again.signals == found.signals

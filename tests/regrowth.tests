@@ -1,11 +1,11 @@
 // A state may shrink past an F64's range, and may then grow back.
 import kalman { Estimate, Judge, Model, Motion, PrecisionLost, Sensor, Step, diagonal, smooth }
 import random
-import ./reference
 import ./helpers/samples { sample }
 import ./helpers/scenes { is_about, read }
 import ./helpers/verdicts { check_whole }
 import ./helpers/voyages { worst_miss }
+import ./reference
 
 const halving = Model {
   start: Estimate { mean: [10.0], covariance: [[4.0]] },

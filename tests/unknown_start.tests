@@ -1,5 +1,5 @@
 // Records whose start is unknown, with answers that were worked out apart from this package.
-import kalman { Estimate, Model, Motion, Reading, Reconstruction, Sensor, Step, diagonal, smooth }
+import kalman { Estimate, Motion, Reconstruction, Step, diagonal, smooth }
 import ./helpers/scenes { fixed_point, moving_point, quarterly, read }
 
 // A mean has to be within a thousandth of its deviation, and so does the deviation.

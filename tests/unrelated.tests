@@ -5,8 +5,9 @@ import kalman {
 }
 import random { Rng }
 import ./helpers/crowd { Crowd }
-import ./helpers/samples { Sample, sample }
+import ./helpers/samples { sample }
 import ./helpers/scenes { is_about, read }
+import ./helpers/trial { Trial }
 import ./helpers/voyages { worst_miss, worst_surprise }
 
 // Where a pair of related components stands, among `size` in all.
@@ -121,7 +122,7 @@ test "unrelated components move no estimate or residual, and change no verdict" 
     if edit step.motion is some(motion) { add_offset(edit rng, edit motion.noise) }
   }
 
-  Sample { model, record } = drawn
+  Trial { model, record } = drawn
   crowd = Crowd.drawn(edit rng, model.start.mean.size, others)
   names = model.sensors.map(sensor => sensor.name)
   found = smooth(crowd.model(model), crowd.record(record), judge, names)
@@ -138,7 +139,7 @@ test "unrelated components move no estimate or residual, and change no verdict" 
 
 // Two levels are far from zero, and each step rounds them differently. A sensor reads a mix of them
 // to about 0.003.
-fn ramps(level: F64, weight: F64, length: Size) -> Sample {
+fn ramps(level: F64, weight: F64, length: Size) -> Trial {
   var model = gauges(Places { size: 2 }, diagonal([100.0, 100.0]))
   model.start.mean = [level, level]
   model.motion.offset = [0.1, 0.4]
@@ -148,11 +149,11 @@ fn ramps(level: F64, weight: F64, length: Size) -> Sample {
     Step { readings: [read("gap", weight * first - second + 0.003 * F64(step).sin())] }
   })
 
-  Sample { model, record }
+  Trial { model, record }
 }
 
-fn check_residuals(drawn: Sample, crowd: Crowd) {
-  Sample { model, record } = drawn
+fn check_residuals(drawn: Trial, crowd: Crowd) {
+  Trial { model, record } = drawn
   (found, alone) = (smooth(crowd.model(model), record), smooth(model, record))
   expect worst_surprise(found.surprises["gap"], alone.surprises["gap"]) <= 1.0
 }

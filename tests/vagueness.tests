@@ -1,11 +1,12 @@
 // However little is known of the state, and however that came about, the answer is the right one.
 import kalman { Estimate, Judge, Model, Motion, Rows, Sensor, Step, diagonal, smooth }
 import random { Rng }
+import ./helpers/samples { never_widens, random_threshold, sample, thinned }
+import ./helpers/scenes { fixed_point, moving_point, quarterly, read }
+import ./helpers/trial { Trial, dot }
+import ./helpers/verdicts { check_whole }
 import ./naming { check_signals }
 import ./reference { table_of }
-import ./helpers/samples { Sample, never_widens, random_threshold, sample, thinned }
-import ./helpers/scenes { fixed_point, moving_point, quarterly, read }
-import ./helpers/verdicts { check_whole }
 
 type Scene = fixed | moving | seasonal
 
@@ -52,7 +53,7 @@ test "so are both kinds, when they're judged by the whole record" (
   power: Power,
 ) {
   set_time_limit(120s)
-  Sample { model, record } = either_kind(seed, scene, doubt, power)
+  Trial { model, record } = either_kind(seed, scene, doubt, power)
   check_whole(model, record)
 }
 
@@ -64,19 +65,19 @@ test "so are their sensors' signals" (
   judge: Judge,
 ) {
   set_time_limit(120s)
-  Sample { model, record } = either_kind(seed, scene, doubt, power)
+  Trial { model, record } = either_kind(seed, scene, doubt, power)
   check_signals(model, record, judge)
 }
 
 // An everyday record if there's a scene, and otherwise a random one.
-fn either_kind(seed: u32, scene: Scene?, doubt: Doubt, power: Power) -> Sample {
+fn either_kind(seed: u32, scene: Scene?, doubt: Doubt, power: Power) -> Trial {
   chosen = scene else return vague_sample(seed, doubt, power)
   var rng = random.new(seed), drawn = everyday(edit rng, chosen)
   add_doubt(edit rng, edit drawn, doubt, power)
   drawn
 }
 
-fn vague_sample(seed: u32, doubt: Doubt, power: Power) -> Sample {
+fn vague_sample(seed: u32, doubt: Doubt, power: Power) -> Trial {
   var rng = random.stream(seed, 1), drawn = sample(seed)
   share = F64(10).powi(rng.between(-14, -1))
   loosen(edit drawn.model.start.covariance, share)
@@ -99,7 +100,7 @@ test "a wild speed that is let in doesn't throw off a position that is never see
 
   speeds = [1.0, 1.0, 1.0, F64(10).powi(each(2..=9))]
   readings = speeds.map(speed => Step { readings: [read("a", speed)] })
-  check(Sample { model, record: List.filled(2, Step {}) + readings })
+  check(Trial { model, record: List.filled(2, Step {}) + readings })
 }
 
 // A sample's singular covariance is off by rounding, and often impossible. The package takes it as
@@ -111,7 +112,7 @@ fn loosen(edit covariance: Rows, share: F64) {
 
 // Draws a direction for the sensor, a true state, gaps and a few wild readings. The start is
 // modest.
-fn everyday(edit rng: Rng, scene: Scene) -> Sample {
+fn everyday(edit rng: Rng, scene: Scene) -> Trial {
   angle = 6.0 * rng.float()
   var model = match scene {
     :fixed => fixed_point(angle.cos(), angle.sin())
@@ -134,14 +135,10 @@ fn everyday(edit rng: Rng, scene: Scene) -> Sample {
     state = model.motion.transition.map(row => dot(row, state))
   }
 
-  Sample { model, record }
+  Trial { model, record }
 }
 
-fn dot(left: [F64], right: [F64]) -> F64 {
-  List.filled_by(left.size, i => left[i] * right[i]).sum()
-}
-
-fn add_doubt(edit rng: Rng, edit drawn: Sample, doubt: Doubt, power: Power) {
+fn add_doubt(edit rng: Rng, edit drawn: Trial, doubt: Doubt, power: Power) {
   (size, variance) = (drawn.model.start.mean.size, F64(10).powi(power))
   everywhere = diagonal(List.filled(size, variance))
   edit start = drawn.model.start
@@ -177,8 +174,8 @@ fn add_doubt(edit rng: Rng, edit drawn: Sample, doubt: Doubt, power: Power) {
   }
 }
 
-pub fn check(drawn: Sample) {
-  Sample { model, record } = drawn
+pub fn check(drawn: Trial) {
+  Trial { model, record } = drawn
   (found, wanted) = (smooth(model, record), reference.solve(model, record))
   for name, surprises in found.surprises {
     for at, miss in wanted.misses.filter(each => each.sensor == name) {

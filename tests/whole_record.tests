@@ -1,19 +1,20 @@
 // What has to hold of any model and record, when each reading is judged by all the others.
 import kalman { Invalid, Motion, Overflow, Reading, Step, smooth }
 import random
-import ./reference { review }
-import ./helpers/samples { Sample, are_close, is_close, sample }
+import ./helpers/samples { are_close, is_close, sample }
 import ./helpers/scenes { gauge, read, track }
+import ./helpers/trial { Trial }
 import ./helpers/verdicts { check_whole, in_order, used_flags }
+import ./reference { review }
 
 test "the verdicts agree with one another, and the estimates with the used readings" (seed: u32) {
-  Sample { model, record } = sample(seed)
+  Trial { model, record } = sample(seed)
   check_whole(model, record)
 }
 
 // The reference takes a used reading out by a formula. Here it's never put in.
 test "a reading's surprise is the one that it would get if it were rejected" (seed: u32) {
-  Sample { model, record } = sample(seed)
+  Trial { model, record } = sample(seed)
   found = smooth(model, record, :whole_record)
   for at, surprise in in_order(record, found) {
     var is_used = used_flags(record, found)

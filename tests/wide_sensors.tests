@@ -2,15 +2,16 @@
 // wider ones.
 import kalman { Fault, Invalid, Judge, Reading, Reconstruction, Sensor, Step, diagonal, smooth }
 import random
-import ./naming { check_signals }
-import ./helpers/samples { Sample, random_threshold, sample }
+import ./helpers/samples { random_threshold, sample }
 import ./helpers/scenes { gauge, is_about }
-import ./vagueness { check }
+import ./helpers/trial { Trial }
 import ./helpers/verdicts { check_whole }
+import ./naming { check_signals }
+import ./vagueness { check }
 
 // Adds a sensor of 12 to 14 values to a short drawn record. They may all see the same mix, and
 // their noises may be related. Some are missing, and some are wild.
-fn widened(seed: u32) -> Sample {
+fn widened(seed: u32) -> Trial {
   var rng = random.stream(seed, 1), drawn = sample(seed)
   drawn.record.truncate(3)
   (count, is_alike) = (rng.between(12, 14), rng.chance(0.3))
@@ -46,13 +47,13 @@ test "its residuals, its verdicts and the estimates are the reference's" (seed: 
 
 test "so they are when it's judged by the whole record" (seed: u32) {
   set_time_limit(120s)
-  Sample { model, record } = widened(seed)
+  Trial { model, record } = widened(seed)
   check_whole(model, record)
 }
 
 test "so is its signal" (seed: u32, judge: Judge) {
   set_time_limit(120s)
-  Sample { model, record } = widened(seed)
+  Trial { model, record } = widened(seed)
   check_signals(model, record, judge)
 }
 

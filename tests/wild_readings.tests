@@ -1,9 +1,10 @@
 // A reading that's used magnifies the rounding by as many deviations as it's off.
 import kalman { Estimate, Judge, Model, Motion, Reading, Sensor, Step, diagonal, smooth }
 import ./helpers/ordeals { ordeal }
-import ./reference
 import ./helpers/scenes { is_about, read }
-import ./helpers/voyages { Voyage, worst_miss }
+import ./helpers/trial { Trial }
+import ./helpers/voyages { worst_miss }
+import ./reference
 
 fn steps(values: [F64?]) -> List<Step> {
   values.map(value => Step {
@@ -106,7 +107,7 @@ test "every estimate is right, however far off the used readings are" (
 ) {
   set_time_limit(120s)
   scale = F64(2).powi(power)
-  Voyage { model, record } = ordeal(seed, length, scale)
+  Trial { model, record } = ordeal(seed, length, scale)
   found = smooth(model, record, judge)
 
   // The reference can't square such a distance, but the means are in proportion to the readings.

@@ -5,7 +5,11 @@ import ../../core/signals { signals_with }
 import ../../core/whole_record { find_with }
 import ../../kalman { Digits, PrecisionLost, Reconstruction, smooth_with }
 import ./ordeals { ordeal }
-import ./voyages { Hardship, Voyage, voyage, worst_miss, worst_surprise }
+import ./trial { Trial }
+import ./voyages {
+  Hardship, add_glitches, add_hidden_mix, add_lone_reading, silence, voyage, worst_miss,
+  worst_surprise,
+}
 
 // What is done to a voyage once it's drawn. An ordeal takes its place.
 pub type Twist = plain | silenced | glitched | lone_reading | ordeal
@@ -57,7 +61,7 @@ pub fn search(
 }
 
 // Returns none if even the easiest version needs more digits.
-fn at_edge(digits: Digits, twist: Twist, seed: Int, longest: Int, subject: Subject) -> Voyage? {
+fn at_edge(digits: Digits, twist: Twist, seed: Int, longest: Int, subject: Subject) -> Trial? {
   var rng = random.stream(seed, 1)
   length = (10.0 * (F64(longest) / 10.0).pow(rng.float().sqrt())).to_int_clamped(1, longest)
   (vagueness, distance) = match rng.below(4) {
@@ -66,13 +70,13 @@ fn at_edge(digits: Digits, twist: Twist, seed: Int, longest: Int, subject: Subje
     else => (70.0 * rng.float(), 14.0 * rng.float())
   }
 
-  var hardest: Voyage? = none, low = 0.0, high = 1.0, share = 0.0
+  var hardest: Trial? = none, low = 0.0, high = 1.0, share = 0.0
   for _ in 0..9 {
     hardship = Hardship { vagueness: share * vagueness, distance: share * distance }
     var drawn = twisted(voyage(seed, length, hardship), twist, seed, share)
     if subject == :signals {
       var mixer = random.stream(seed, 3)
-      drawn.add_hidden_mix(edit mixer)
+      add_hidden_mix(edit drawn, edit mixer)
     }
 
     if is_trusted(digits, drawn, subject) {
@@ -89,16 +93,16 @@ fn at_edge(digits: Digits, twist: Twist, seed: Int, longest: Int, subject: Subje
 }
 
 // Glitches grow with the share of the hardship.
-fn twisted(take drawn: Voyage, twist: Twist, seed: Int, share: F64) -> Voyage {
+fn twisted(take drawn: Trial, twist: Twist, seed: Int, share: F64) -> Trial {
   var rng = random.stream(seed, 2)
   match twist {
     :plain => {}
-    :silenced => drawn.silence(edit rng)
+    :silenced => silence(edit drawn, edit rng)
     :glitched => {
       size = F64(10).pow(40.0 * share * rng.float())
-      drawn.add_glitches(edit rng, size)
+      add_glitches(edit drawn, edit rng, size)
     }
-    :lone_reading => drawn.add_lone_reading(edit rng)
+    :lone_reading => add_lone_reading(edit drawn, edit rng)
     :ordeal =>
       return ordeal(seed, rng.between(1, drawn.record.size), F64(10).pow(32.0 * share - 3.0))
   }
@@ -106,13 +110,13 @@ fn twisted(take drawn: Voyage, twist: Twist, seed: Int, share: F64) -> Voyage {
   drawn
 }
 
-fn is_trusted(digits: Digits, drawn: Voyage, subject: Subject) -> Bool {
+fn is_trusted(digits: Digits, drawn: Trial, subject: Subject) -> Bool {
   _ = answer(digits, drawn, subject) catch PrecisionLost(_) { return false }
   true
 }
 
-fn answer(digits: Digits, drawn: Voyage, subject: Subject) -> Reconstruction {
-  Voyage { model, record } = drawn
+fn answer(digits: Digits, drawn: Trial, subject: Subject) -> Reconstruction {
+  Trial { model, record } = drawn
   match subject {
     :earlier_steps => smooth_with(digits, model, record)
     :whole_record => {

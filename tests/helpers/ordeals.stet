@@ -2,11 +2,11 @@
 // shrink fast, their covariances are nearly singular, and some components are never seen.
 import kalman { Estimate, Model, Motion, Reading, Rows, Sensor, Step, diagonal }
 import random { Rng }
-import ./voyages { Voyage, one_of, weight }
+import ./trial { Trial, one_of, weight }
 
 // Its sensors let in every reading, and the wild ones are about this large. The seed alone decides
 // everything else.
-pub fn ordeal(seed: Int, length: Size, wild: F64) -> Voyage {
+pub fn ordeal(seed: Int, length: Size, wild: F64) -> Trial {
   var rng = random.new(seed)
   size = rng.between(1, 4)
   model = Model {
@@ -32,7 +32,7 @@ pub fn ordeal(seed: Int, length: Size, wild: F64) -> Voyage {
     record += squeeze(edit rng, size) + later
   }
 
-  Voyage { model, record }
+  Trial { model, record }
 }
 
 fn random_motion(edit rng: Rng, size: Size, length: Size) -> Motion {

@@ -2,13 +2,12 @@
 import kalman { Estimate, Model, Motion, Reading, Reconstruction, Rows, Sensor, Step }
 import random { Rng }
 import ../reference { table_of }
-
-pub data Sample { model: Model, record: List<Step> }
+import ./trial { Trial }
 
 // The start, the transition and the motion's noise are often singular, and a sensor often has no
 // reading at a step, or two. Some readings are wild, and some lack values. Each sensor has a
 // threshold of its own.
-pub fn sample(seed: u32) -> Sample {
+pub fn sample(seed: u32) -> Trial {
   var rng = random.new(seed)
   size = rng.between(1, 3)
   model = Model {
@@ -20,7 +19,7 @@ pub fn sample(seed: u32) -> Sample {
     sensors: List.filled_by(rng.between(1, 3), i => random_sensor(edit rng, "sensor {i}", size)),
   }
 
-  Sample { model, record: List.filled_by(rng.between(0, 6), _ => random_step(edit rng, model)) }
+  Trial { model, record: List.filled_by(rng.between(0, 6), _ => random_step(edit rng, model)) }
 }
 
 fn random_step(edit rng: Rng, model: Model) -> Step {

@@ -2,15 +2,14 @@
 // has time to build up. Both tests and scripts use them.
 import kalman { Estimate, Model, Motion, Reading, Rows, Sensor, Step, Surprise, diagonal }
 import random { Rng }
-
-pub data Voyage { model: Model, record: List<Step> }
+import ./trial { Trial, dot, one_of, weight }
 
 // What makes a voyage hard, in powers of ten: the variance of the start's vague components, and how
 // far its distant ones are from zero. The seed alone decides everything else.
 pub data Hardship { vagueness: F64, distance: F64 }
 
 // Its sensors let in every reading.
-pub fn voyage(seed: Int, length: Size, hardship: Hardship) -> Voyage {
+pub fn voyage(seed: Int, length: Size, hardship: Hardship) -> Trial {
   var rng = random.new(seed)
   size = rng.between(1, 5)
   (far, vague) = (F64(10).pow(hardship.distance), F64(10).pow(hardship.vagueness))
@@ -25,30 +24,30 @@ pub fn voyage(seed: Int, length: Size, hardship: Hardship) -> Voyage {
     sensors: List.filled_by(rng.between(1, 2), i => random_sensor(edit rng, "sensor {i}", size)),
   }
 
-  Voyage { model, record: simulated(edit rng, model, state, length) }
+  Trial { model, record: simulated(edit rng, model, state, length) }
 }
 
 // Keeps only the last few readings, so that all that's known of the rest comes from hindsight.
-pub fn Voyage.silence(edit self, edit rng: Rng) {
-  var left = rng.between(1, 2 * @model.start.mean.size)
-  for edit step in reverse @record {
+pub fn silence(edit drawn: Trial, edit rng: Rng) {
+  var left = rng.between(1, 2 * drawn.model.start.mean.size)
+  for edit step in reverse drawn.record {
     step.readings.truncate(left)
     left -= step.readings.size
   }
 }
 
 // Adds a sensor that reads just once, before any other. It may be all that tells of some direction.
-pub fn Voyage.add_lone_reading(edit self, edit rng: Rng) {
-  sensor = random_sensor(edit rng, "lone", @model.start.mean.size)
-  values = sensor.observation.map<F64?>(row => dot(row, @model.start.mean) + rng.normal())
-  @record[0].readings.insert(0, Reading { sensor: sensor.name, values })
-  @model.sensors.push(sensor)
+pub fn add_lone_reading(edit drawn: Trial, edit rng: Rng) {
+  sensor = random_sensor(edit rng, "lone", drawn.model.start.mean.size)
+  values = sensor.observation.map<F64?>(row => dot(row, drawn.model.start.mean) + rng.normal())
+  drawn.record[0].readings.insert(0, Reading { sensor: sensor.name, values })
+  drawn.model.sensors.push(sensor)
 }
 
 // Adds a multiple of one component to another, so that what was a component is now a mix of two,
 // which may be far sharper than either. A coarse sensor that never reads stands for it.
-pub fn Voyage.add_hidden_mix(edit self, edit rng: Rng) {
-  size = @model.start.mean.size
+pub fn add_hidden_mix(edit drawn: Trial, edit rng: Rng) {
+  size = drawn.model.start.mean.size
   (mixed, added) = (rng.below(size), rng.below(size))
   var there = diagonal(List.filled(size, 1.0)), back = copy there
   if mixed != added {
@@ -56,27 +55,27 @@ pub fn Voyage.add_hidden_mix(edit self, edit rng: Rng) {
     back[mixed][added] = -there[mixed][added]
   }
 
-  Model { start, motion, .. } = @model
-  @model.start = Estimate {
+  Model { start, motion, .. } = drawn.model
+  drawn.model.start = Estimate {
     mean: there.map(row => dot(row, start.mean)),
     covariance: dots(there, dots(there, start.covariance)),
   }
 
   undone = transposed(back)
-  @model.motion = Motion {
+  drawn.model.motion = Motion {
     transition: dots(there, dots(undone, motion.transition)),
     noise: dots(there, dots(there, motion.noise)),
     offset: motion.offset.map(pushes => there.map(row => dot(row, pushes))),
   }
 
-  for edit sensor in @model.sensors { sensor.observation = dots(sensor.observation, undone) }
-  @model.sensors.push(Sensor { name: "mix", observation: [back[mixed]], noise: [[1e100]] })
+  for edit sensor in drawn.model.sensors { sensor.observation = dots(sensor.observation, undone) }
+  drawn.model.sensors.push(Sensor { name: "mix", observation: [back[mixed]], noise: [[1e100]] })
 }
 
 // Throws some of the values off, each by about this much.
-pub fn Voyage.add_glitches(edit self, edit rng: Rng, size: F64) {
-  rate = slow_rate(edit rng, @record.size)
-  for edit step in @record {
+pub fn add_glitches(edit drawn: Trial, edit rng: Rng, size: F64) {
+  rate = slow_rate(edit rng, drawn.record.size)
+  for edit step in drawn.record {
     for edit reading in step.readings {
       if not rng.chance(rate) { continue }
       glitch = size * rng.normal()
@@ -166,16 +165,6 @@ fn random_transition(edit rng: Rng, size: Size, length: Size) -> Rows {
 
 // Anything from once a step to once a record.
 fn slow_rate(edit rng: Rng, length: Size) -> F64 { F64(length).pow(-rng.float()) }
-
-pub fn weight(edit rng: Rng) -> F64 {
-  if rng.chance(0.4) { 1.0 } else { 4.0 * rng.float() - 2.0 }
-}
-
-pub fn one_of(edit rng: Rng, choices: [F64]) -> F64 { choices[rng.below(choices.size)] }
-
-fn dot(left: [F64], right: [F64]) -> F64 {
-  List.filled_by(left.size, i => left[i] * right[i]).sum()
-}
 
 // Returns the first matrix times the second's transpose.
 fn dots(left: Rows, right: Rows) -> Rows { left.map(row => right.map(other => dot(row, other))) }
