@@ -1,4 +1,5 @@
 import ./core/signals { signals_with }
+import ./tests/helpers/accuracy { is_about }
 import ./tests/helpers/scenes { fixed_point, moving_point, quarterly, read }
 
 // A level that drifts at random, and a gauge that reads it. Every variance is 1.
@@ -175,9 +176,7 @@ test "doubt that is never resolved doesn't spoil what a long record measures sha
   found = smooth(model, record)
   for step, truth in smooth_in<Long>(model, record).smoothed {
     for i, mean in truth.mean {
-      expect found.smoothed[step].mean[i].is_near(mean, truth.deviation(i) / 1000.0)
-      expect found.smoothed[step].deviation(i)
-        .is_near(truth.deviation(i), truth.deviation(i) / 1000.0)
+      expect is_about(found.smoothed[step], mean, truth.deviation(i), i)
     }
   }
 }

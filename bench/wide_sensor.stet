@@ -1,6 +1,7 @@
 // Smooths the readings of a sensor that has thousands of independent values, and fails if the
 // answer is wrong. test/wide_sensor.sh times each kind of call.
 import kalman { Estimate, Invalid, Judge, Model, Motion, Reading, Sensor, Step, diagonal, smooth }
+import ../tests/helpers/accuracy { is_about }
 
 fn camera(count: Size) -> Model {
   Model {
@@ -21,10 +22,7 @@ fn fives(count: Size) -> Step {
 }
 
 fn check(estimate: Estimate, deviation: F64) {
-  if not estimate.mean[0].is_near(5.0, deviation / 1000.0)
-      or not estimate.deviation(0).is_near(deviation, deviation / 1000.0) {
-    panic("{estimate} should be 5 ± {deviation}")
-  }
+  if not is_about(estimate, 5.0, deviation) { panic("{estimate} should be 5 ± {deviation}") }
 }
 
 fn ten_steps() {

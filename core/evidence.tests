@@ -1,5 +1,6 @@
 import ../kalman { Estimate }
-import ../tests/helpers/samples { are_close, sample }
+import ../tests/helpers/accuracy { are_close }
+import ../tests/helpers/samples { sample }
 import ../tests/reference
 import ./checked { Model, check_model }
 

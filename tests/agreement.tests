@@ -1,6 +1,7 @@
 // What has to hold of any model and record.
 import kalman { smooth }
-import ./helpers/samples { are_close, is_close, never_widens, sample, thinned }
+import ./helpers/accuracy { are_close, is_close, never_widens }
+import ./helpers/samples { sample, thinned }
 import ./helpers/trial { Trial }
 import ./reference
 

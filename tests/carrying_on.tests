@@ -1,8 +1,9 @@
 // An estimate that's returned can be the start of another call.
 import kalman { Estimate, Judge, Model, Motion, Sensor, Step, diagonal, smooth }
 import random
+import ./helpers/accuracy { is_about }
 import ./helpers/samples { sample }
-import ./helpers/scenes { is_about, read }
+import ./helpers/scenes { read }
 
 test "a call carries on from one in which a component has decayed away" {
   (decay, length, mean, deviation) =
@@ -17,7 +18,7 @@ test "a call carries on from one in which a component has decayed away" {
   model.start = smooth(model, List.filled(length, five)).smoothed[length - 1]
   found = smooth(model, [Step {}, five])
   expect found.surprises["a"][0].verdict == :used
-  expect is_about(found.smoothed[1], 0, mean, deviation)
+  expect is_about(found.smoothed[1], mean, deviation)
 }
 
 fn is_accepted(start: Estimate) -> Bool {

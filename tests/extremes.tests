@@ -2,7 +2,8 @@
 import kalman {
   Estimate, Judge, Model, Motion, Overflow, PrecisionLost, Reading, Sensor, Step, diagonal, smooth,
 }
-import ./helpers/samples { is_close, never_widens, sample }
+import ./helpers/accuracy { is_close, never_widens }
+import ./helpers/samples { sample }
 
 fn reading_of(value: F64) -> Step {
   Step { readings: [Reading { sensor: "tape", values: [value] }] }

@@ -1,11 +1,12 @@
 // Rounding mustn't build up, however long the record is.
 import kalman { Estimate, Judge, Model, Motion, Reading, Sensor, Step, diagonal, smooth }
 import random
-import ./helpers/samples { are_close, never_widens, random_threshold, sample }
+import ./helpers/accuracy { are_close, never_widens, worst_miss }
+import ./helpers/samples { random_threshold, sample }
 import ./helpers/scenes { moving_point, read }
 import ./helpers/trial { Trial }
 import ./helpers/verdicts { check_whole }
-import ./helpers/voyages { Hardship, add_glitches, add_lone_reading, voyage, worst_miss }
+import ./helpers/voyages { Hardship, add_glitches, add_lone_reading, voyage }
 import ./naming { check_signals }
 import ./reference
 

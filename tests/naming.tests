@@ -3,11 +3,11 @@ import kalman {
   Estimate, Judge, Model, Motion, PrecisionLost, Reconstruction, Sensor, Step, diagonal, smooth,
 }
 import random
-import ./helpers/samples { are_close, sample, thinned }
+import ./helpers/accuracy { are_close, worst_miss }
+import ./helpers/samples { sample, thinned }
 import ./helpers/scenes { read }
 import ./helpers/trial { Trial }
 import ./helpers/verdicts { used_flags }
-import ./helpers/voyages { worst_miss }
 import ./reference
 
 fn all_names(model: Model) -> List<Text> { model.sensors.map(sensor => sensor.name) }

@@ -1,29 +1,10 @@
 // Records that are judged by the whole record, with answers that were worked out apart from this
 // package.
 import kalman {
-  Estimate, Model, Motion, Reading, Reconstruction, Sensor, Step, Surprise, Verdict, diagonal,
-  smooth,
+  Estimate, Model, Motion, Reading, Reconstruction, Sensor, Step, Verdict, diagonal, smooth,
 }
-import ./helpers/scenes { gauge, read, track }
-
-fn steps(values: [F64]) -> List<Step> { values.map(value => Step { readings: [read("a", value)] }) }
-
-fn rejected_steps(found: Reconstruction) -> List<Int> {
-  found.surprises["a"].filter(each => each.verdict == :rejected).map(each => each.step)
-}
-
-// Each is a mean and its deviation, and both have to be within a thousandth of that.
-fn are(estimates: [Estimate], wanted: [(F64, F64)], component: Int = 0) -> Bool {
-  estimates.size == wanted.size and every step, (mean, deviation) in wanted {
-    estimates[step].mean[component].is_near(mean, deviation / 1000.0)
-      and estimates[step].deviation(component).is_near(deviation, deviation / 1000.0)
-  }
-}
-
-fn has(surprise: Surprise, residual: F64, deviation: F64) -> Bool {
-  ([some(found)], [some(stated)]) = (surprise.residuals, surprise.deviations) else return false
-  found.is_near(residual, deviation / 1000.0) and stated.is_near(deviation, deviation / 1000.0)
-}
+import ./helpers/accuracy { are_about, is_off_by }
+import ./helpers/scenes { gauge, read, rejected_steps, steps, track }
 
 fn are_at(found: Reconstruction, distances: [F64]) -> Bool {
   found.surprises["a"].size == distances.size and every at, distance in distances {
@@ -38,16 +19,17 @@ test "a wild first reading is outvoted by the later ones, however large it is" {
   expect rejected_steps(found) == [0]
 
   [first, second, third, fourth] = found.surprises["a"] else panic("there are four")
-  expect wild != 99.0 or (has(first, 93.98, 0.241424) and first.distance.is_near(389.273, 0.001))
-  expect has(second, -0.116667, 0.241523) and has(third, 0.0, 0.187083)
-  expect has(fourth, 0.116667, 0.241523)
-  expect are(found.smoothed, [
+  expect wild != 99.0
+    or (is_off_by(first, 93.98, 0.241424) and first.distance.is_near(389.273, 0.001))
+  expect is_off_by(second, -0.116667, 0.241523) and is_off_by(third, 0.0, 0.187083)
+  expect is_off_by(fourth, 0.116667, 0.241523)
+  expect are_about(found.smoothed, [
     (5.02, 0.21974),
     (5.02, 0.0910259),
     (5.1, 0.0845154),
     (5.18, 0.0910259),
   ])
-  expect are(found.filtered, [
+  expect are_about(found.filtered, [
     (0.0, variance.sqrt()),
     (5.0, 0.1),
     (5.08333, 0.0912871),
@@ -66,13 +48,13 @@ test "a wild reading is outvoted by those at its own step, in any order" {
   found = smooth(gauge(1e30), record, :whole_record)
   for at, surprise in found.surprises["a"] {
     if values[at] == 900.0 {
-      expect surprise.verdict == :rejected and has(surprise, 894.9, 0.11547)
+      expect surprise.verdict == :rejected and is_off_by(surprise, 894.9, 0.11547)
     } else {
-      expect surprise.verdict == :used and has(surprise, 1.5 * (values[at] - 5.1), 0.122474)
+      expect surprise.verdict == :used and is_off_by(surprise, 1.5 * (values[at] - 5.1), 0.122474)
     }
   }
 
-  expect are(found.smoothed, [(5.1, 0.057735)])
+  expect are_about(found.smoothed, [(5.1, 0.057735)])
   expect rejected_steps(smooth(gauge(1e30), record)).is_empty()
 }
 
@@ -110,8 +92,8 @@ test "a threshold of 0 lets the wild reading in, and says how far off each one t
 test "the only reading is held against the start" {
   found = smooth(gauge(1e30), [Step {}] + steps([5.0]) + [Step {}], :whole_record)
   expect rejected_steps(found).is_empty() and are_at(found, [0.0])
-  expect has(found.surprises["a"][0], 5.0, 1e15)
-  expect are(found.smoothed, [(5.0, 0.223607), (5.0, 0.1), (5.0, 0.223607)])
+  expect is_off_by(found.surprises["a"][0], 5.0, 1e15)
+  expect are_about(found.smoothed, [(5.0, 0.223607), (5.0, 0.1), (5.0, 0.223607)])
 }
 
 test "an empty record has no estimates and no surprises" {
@@ -133,13 +115,15 @@ test "readings with values missing outvote a whole one" {
   found = smooth(model, record, :whole_record)
   expect rejected_steps(found) == [0]
   expect are_at(found, [48.5298, 0.20702, 1.48645, 1.24212, 1.18723])
-  expect are(found.smoothed, List.filled(5, (0.828571, 0.560612)), 0)
-  expect are(found.smoothed, List.filled(5, (2.02857, 0.560612)), 1)
+  expect are_about(found.smoothed, List.filled(5, (0.828571, 0.560612)))
+  expect are_about(found.smoothed, List.filled(5, (2.02857, 0.560612)), component: 1)
 }
 
 // The fixes are 2 above and 2 below these positions in turn.
 fn fixes(positions: [F64]) -> List<Step> {
-  steps(List.filled_by(positions.size, k => positions[k] + if k % 2 == 0 { 2.0 } else { -2.0 }))
+  steps(
+    List.filled_by<F64?>(positions.size, k => positions[k] + if k % 2 == 0 { 2.0 } else { -2.0 })
+  )
 }
 
 fn stays_within(found: Reconstruction, positions: [F64], limit: F64) -> Bool {
@@ -172,7 +156,7 @@ test "a track is followed through a real change of speed" {
 // The zeros agree with the start and with each other, and the rest are far too far off to pull
 // them.
 test "a sensor that reads zero until it has warmed up doesn't cost the rest of the record" {
-  record = steps(List.filled(3, 0.0) + List.filled_by(100, k => 1e7 + 0.1 * F64(k).sin()))
+  record = steps([0.0, 0.0, 0.0]) + steps(List.filled_by<F64?>(100, k => 1e7 + 0.1 * F64(k).sin()))
   expect rejected_steps(smooth(gauge(each(1e16, 1e30)), record, :whole_record)) == [0, 1, 2]
 }
 
@@ -189,7 +173,7 @@ test "a start that is unknown, and far from the truth, costs no sound fix" {
 test "a wild reading that ruins the usual call is just rejected" {
   var model = gauge(1e6)
   model.motion.transition = [[2.0]]
-  record = steps([99.0] + List.filled(1100, 0.0))
+  record = steps([99.0]) + steps(List.filled<F64?>(1100, 0.0))
   expect smooth(model, record) fails _
   expect rejected_steps(smooth(model, record, :whole_record)) == [0]
 }
@@ -197,7 +181,7 @@ test "a wild reading that ruins the usual call is just rejected" {
 test "a settling level that is modeled as a constant keeps just its last stretch of readings" {
   var model = gauge(1e6)
   (model.motion.noise, model.sensors[0].noise) = ([[0.0]], [[1.0]])
-  found = smooth(model, steps(List.filled_by(2000, k => F64(k).sqrt() / 2.0)), :whole_record)
+  found = smooth(model, steps(List.filled_by<F64?>(2000, k => F64(k).sqrt() / 2.0)), :whole_record)
   expect rejected_steps(found) == List.filled_by(907, k => k)
-  expect are(found.smoothed, List.filled(2000, (18.943627, 0.0302475)))
+  expect are_about(found.smoothed, List.filled(2000, (18.943627, 0.0302475)))
 }

@@ -1,10 +1,10 @@
 // A state may shrink past an F64's range, and may then grow back.
 import kalman { Estimate, Judge, Model, Motion, PrecisionLost, Sensor, Step, diagonal, smooth }
 import random
+import ./helpers/accuracy { is_about, worst_miss }
 import ./helpers/samples { sample }
-import ./helpers/scenes { is_about, read }
+import ./helpers/scenes { read }
 import ./helpers/verdicts { check_whole }
-import ./helpers/voyages { worst_miss }
 import ./reference
 
 const halving = Model {
@@ -24,7 +24,7 @@ fn there_and_back(count: Size) -> List<Step> {
 test "a state that stays within an F64's range comes back whole" {
   found = smooth(halving, there_and_back(1000), each(Judge.all))
   expect found.surprises["a"][0].verdict == :used
-  expect is_about(found.smoothed[each(0, 2000)], 0, 10.8, F64(0.8).sqrt())
+  expect is_about(found.smoothed[each(0, 2000)], 10.8, F64(0.8).sqrt())
 }
 
 test "one that comes back from beyond that range isn't called exact" {
@@ -34,7 +34,7 @@ test "one that comes back from beyond that range isn't called exact" {
 test "one that never comes back is no trouble" {
   set_time_limit(120s)
   found = smooth(halving, List.filled(100_001, Step {}), each(Judge.all))
-  expect is_about(found.smoothed[0], 0, 10.0, 2.0)
+  expect is_about(found.smoothed[0], 10.0, 2.0)
   expect found.smoothed[100_000] == Estimate { mean: [0.0], covariance: [[0.0]] }
 }
 
@@ -46,8 +46,8 @@ test "a state that has decayed away can be given a new value by a motion's offse
 
   found = smooth(halving, List.filled(2000, Step {}) + [renewed], each(Judge.all))
   expect found.surprises["a"][0].verdict == :used
-  expect is_about(found.smoothed[2000], 0, 10.8, 0.894427)
-  expect is_about(found.smoothed[0], 0, 10.0, 2.0)
+  expect is_about(found.smoothed[2000], 10.8, 0.894427)
+  expect is_about(found.smoothed[0], 10.0, 2.0)
 }
 
 // Each of eight steps shrinks a component by this power of 2, so a total of 128 is just past the

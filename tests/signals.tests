@@ -2,28 +2,8 @@
 import kalman {
   Estimate, Invalid, Judge, Model, Motion, Overflow, Reading, Sensor, Step, diagonal, smooth,
 }
-import ./helpers/scenes { gauge, read }
-
-// A sensor's step for each value, or a silent one for none.
-fn steps(name: Str, values: [F64?]) -> List<Step> {
-  values.map(value => if value is some(number) {
-    Step { readings: [read(name, number)] }
-  } else {
-    Step {}
-  })
-}
-
-// Whether a value's mean and deviation are both right to a thousandth of that deviation.
-fn has(estimate: Estimate, mean: F64, variance: F64, value: Int = 0) -> Bool {
-  allowed = variance.sqrt() / 1000.0
-  estimate.mean[value].is_near(mean, allowed)
-    and estimate.deviation(value).is_near(variance.sqrt(), allowed)
-}
-
-fn are(estimates: [Estimate], means: [F64], variances: [F64]) -> Bool {
-  estimates.size == means.size
-    and every step, estimate in estimates { has(estimate, means[step], variances[step]) }
-}
+import ./helpers/accuracy { are_about, is_about }
+import ./helpers/scenes { gauge, steps }
 
 // The gauge, and a sensor that never reads.
 fn tank(start_variance: F64 = 1e6) -> Model {
@@ -32,13 +12,23 @@ fn tank(start_variance: F64 = 1e6) -> Model {
   model
 }
 
-fn tank_record() -> List<Step> { steps("a", [5.0, none, 99.0, 5.7]) }
+fn tank_record() -> List<Step> { steps([5.0, none, 99.0, 5.7]) }
 
 test "a sensor with no readings gives the state in other units" {
   found = smooth(tank(), tank_record(), signals_of: ["volume"])
   volume = found.signals["volume"]
-  expect are(volume.smoothed, [101.0, 105.0, 109.0, 113.0], [3.71429, 12.8571, 12.8571, 3.71429])
-  expect are(volume.filtered, [100.0, 100.0, 100.0, 113.0], [4.0, 20.0, 36.0, 3.71429])
+  expect are_about(volume.smoothed, [
+    (101.0, 3.71429.sqrt()),
+    (105.0, 12.8571.sqrt()),
+    (109.0, 12.8571.sqrt()),
+    (113.0, 3.71429.sqrt()),
+  ])
+  expect are_about(volume.filtered, [
+    (100.0, 4.0.sqrt()),
+    (100.0, 20.0.sqrt()),
+    (100.0, 36.0.sqrt()),
+    (113.0, 3.71429.sqrt()),
+  ])
   expect found.signals.keys() == ["volume"]
   expect found.surprises["a"].map(each => each.verdict) == [:used, :rejected, :used]
 }
@@ -55,15 +45,18 @@ fn metered(start_variance: F64) -> Model {
 }
 
 test "the gaps of a sensor that sees a mix of components are filled" {
-  record = steps("meter", [12.0, 8.0, none, 8.4, 12.6, none])
+  record = steps([12.0, 8.0, none, 8.4, 12.6, none], "meter")
   meter = smooth(metered(100.0), record, signals_of: ["meter"]).signals["meter"]
-  expect are(
-    meter.smoothed,
-    [12.1314, 8.09454, 12.2944, 8.29542, 12.4535, 8.35403],
-    [0.17568, 0.154552, 0.224909, 0.154605, 0.175807, 0.325758],
-  )
+  expect are_about(meter.smoothed, [
+    (12.1314, 0.17568.sqrt()),
+    (8.09454, 0.154552.sqrt()),
+    (12.2944, 0.224909.sqrt()),
+    (8.29542, 0.154605.sqrt()),
+    (12.4535, 0.175807.sqrt()),
+    (8.35403, 0.325758.sqrt()),
+  ])
 
-  expect has(meter.filtered[2], 11.989, 0.449638)
+  expect is_about(meter.filtered[2], 11.989, 0.449638.sqrt())
 }
 
 test "a sensor has all its values, even where its reading lacks one" {
@@ -78,11 +71,17 @@ test "a sensor has all its values, even where its reading lacks one" {
   }
 
   partial = Step { readings: [Reading { sensor: "both", values: [13.0, none] }] }
-  found = smooth(model, steps("total", [33.0, none]) + [partial], signals_of: ["total", "both"])
+  found = smooth(model, steps([33.0, none], "total") + [partial], signals_of: ["total", "both"])
   (total, both) = (found.signals["total"], found.signals["both"])
-  expect are(total.smoothed, [32.8085, 33.1277, 33.4468], [0.851064, 2.48936, 3.74468])
-  expect has(both.smoothed[0], 12.0426, 1.2766) and has(both.smoothed[0], -8.7234, 4.93617, 1)
-  expect has(both.filtered[0], 11.3333, 2.22222) and has(both.filtered[0], -10.0, 8.0, 1)
+  expect are_about(total.smoothed, [
+    (32.8085, 0.851064.sqrt()),
+    (33.1277, 2.48936.sqrt()),
+    (33.4468, 3.74468.sqrt()),
+  ])
+  expect is_about(both.smoothed[0], 12.0426, 1.2766.sqrt())
+    and is_about(both.smoothed[0], -8.7234, 4.93617.sqrt(), component: 1)
+  expect is_about(both.filtered[0], 11.3333, 2.22222.sqrt())
+    and is_about(both.filtered[0], -10.0, 8.0.sqrt(), component: 1)
 
   (i, j) = each((0, 1), (1, 0))
   expect both.smoothed[0].covariance[i][j].is_near(2.29787, 0.001)
@@ -93,16 +92,22 @@ test "a sensor has all its values, even where its reading lacks one" {
 }
 
 test "a signal follows the verdicts of the whole record" {
-  record = steps("a", [99.0, 5.0, 5.1, 5.2])
+  record = steps([99.0, 5.0, 5.1, 5.2])
   found = smooth(gauge(1e6), record, :whole_record, signals_of: ["a"])
   signal = found.signals["a"]
-  expect are(
-    signal.smoothed,
-    [5.02, 5.02, 5.1, 5.18],
-    [0.0482857, 0.00828571, 0.00714286, 0.00828571],
-  )
+  expect are_about(signal.smoothed, [
+    (5.02, 0.0482857.sqrt()),
+    (5.02, 0.00828571.sqrt()),
+    (5.1, 0.00714286.sqrt()),
+    (5.18, 0.00828571.sqrt()),
+  ])
 
-  expect are(signal.filtered, [0.0, 5.0, 5.08333, 5.18], [1e6, 0.01, 0.00833333, 0.00828571])
+  expect are_about(signal.filtered, [
+    (0.0, 1000.0),
+    (5.0, 0.01.sqrt()),
+    (5.08333, 0.00833333.sqrt()),
+    (5.18, 0.00828571.sqrt()),
+  ])
   expect found.surprises["a"][0].verdict == :rejected
   expect found.surprises == smooth(gauge(1e6), record, :whole_record).surprises
 }
@@ -158,6 +163,6 @@ test "a signal that outgrows an F64 is an overflow, but only if it's asked for" 
 // The state's covariance has ±5e29 in every cell, so multiplying it out would give a variance of 0.
 test "a sum that has been read is known, however vague its parts are" {
   model = metered(each(1e18, 1e30, 1e100))
-  meter = smooth(model, steps("meter", [12.0]), each(Judge.all), ["meter"]).signals["meter"]
-  expect are(meter.filtered, [12.0], [0.25]) and are(meter.smoothed, [12.0], [0.25])
+  meter = smooth(model, steps([12.0], "meter"), each(Judge.all), ["meter"]).signals["meter"]
+  expect are_about(meter.filtered, [(12.0, 0.5)]) and are_about(meter.smoothed, [(12.0, 0.5)])
 }

@@ -1,27 +1,15 @@
 // Records whose start is unknown, with answers that were worked out apart from this package.
-import kalman { Estimate, Motion, Reconstruction, Step, diagonal, smooth }
-import ./helpers/scenes { fixed_point, moving_point, quarterly, read }
+import kalman { Motion, Step, diagonal, smooth }
+import ./helpers/accuracy { is_about }
+import ./helpers/scenes { fixed_point, moving_point, quarterly, read, rejected_steps, steps }
 
-// A mean has to be within a thousandth of its deviation, and so does the deviation.
-fn has(estimate: Estimate, component: Int, mean: F64, deviation: F64) -> Bool {
-  estimate.mean[component].is_near(mean, deviation / 1000.0)
-    and estimate.deviation(component).is_near(deviation, deviation / 1000.0)
-}
-
-fn rejected_steps(found: Reconstruction) -> List<Int> {
-  found.surprises.values()
-    .flat_map(history => history.filter(each => each.verdict == :rejected).map(each => each.step))
-}
-
-fn ranged(values: [F64]) -> List<Step> {
-  values.map(value => Step { readings: [read("a", value)] })
-}
-
-fn located(values: [F64]) -> List<Step> { ranged(values) + [Step { readings: [read("b", 3.0)] }] }
+fn located(values: [F64?]) -> List<Step> { steps(values) + [Step { readings: [read("b", 3.0)] }] }
 
 test "a fixed point is ranged three times, and then located" {
   found = smooth(fixed_point(0.3, 0.7), located([3.71, 3.69, 3.70]))
-  expect found.smoothed.all(point => has(point, 0, 3.0, 0.01) and has(point, 1, 4.0, 0.00929487))
+  expect found.smoothed.all(
+    point => is_about(point, 3.0, 0.01) and is_about(point, 4.0, 0.00929487, component: 1)
+  )
   expect rejected_steps(found).is_empty()
 
   second = found.surprises["a"][1]
@@ -34,36 +22,39 @@ test "a wild reading is rejected while another direction is still unknown" {
   found = smooth(fixed_point(0.3, 0.7), located([3.71, 3.90, 3.69]))
   expect rejected_steps(found) == [1]
   expect found.surprises["a"][1].distance.is_near(13.4350, 1e-3)
-  expect found.smoothed.all(point => has(point, 0, 3.0, 0.01) and has(point, 1, 4.0, 0.0109731))
+  expect found.smoothed.all(
+    point => is_about(point, 3.0, 0.01) and is_about(point, 4.0, 0.0109731, component: 1)
+  )
 }
 
 test "a direction that is never seen stays unknown" {
-  for point in smooth(fixed_point(0.3, 0.7), ranged([3.71, 3.69, 3.70])).smoothed {
-    expect has(point, 0, 1.91379, 9.19145e14) and has(point, 1, 4.46552, 3.93919e14)
+  for point in smooth(fixed_point(0.3, 0.7), steps([3.71, 3.69, 3.70])).smoothed {
+    expect is_about(point, 1.91379, 9.19145e14)
+      and is_about(point, 4.46552, 3.93919e14, component: 1)
   }
 }
 
 test "a moving point loses no sound reading" {
-  var record = ranged([1.7, 2.1, 2.8, 3.5, 3.9, 4.6, 5.3, 5.7])
+  var record = steps([1.7, 2.1, 2.8, 3.5, 3.9, 4.6, 5.3, 5.7])
   for step in 5..=7 { record[step].readings.push(read("b", F64(step))) }
   found = smooth(moving_point(0.6, 0.8), record)
   expect rejected_steps(found).is_empty()
 
   (first, last) = (found.smoothed[0], found.smoothed[7])
-  expect has(first, 0, -0.010606, 0.486214) and has(first, 1, 2.043895, 0.368497)
-  expect has(last, 0, 6.999299, 0.0914343) and has(last, 1, 1.964612, 0.115350)
+  expect is_about(first, -0.010606, 0.486214) and is_about(first, 2.043895, 0.368497, component: 1)
+  expect is_about(last, 6.999299, 0.0914343) and is_about(last, 1.964612, 0.115350, component: 1)
 }
 
 test "a quarterly series with two gaps has its level and trend" {
   var model = quarterly()
   model.start.covariance = diagonal(List.filled(5, each(1e30, 1e100)))
-  var record = ranged([4.12, 3.80, 0.0, 3.85, 4.13, 3.87, 0.0, 3.86, 4.19, 3.88, 4.40, 3.92])
+  var record = steps([4.12, 3.80, 0.0, 3.85, 4.13, 3.87, 0.0, 3.86, 4.19, 3.88, 4.40, 3.92])
   for gap in [2, 6] { record[gap] = Step {} }
   found = smooth(model, record)
   expect rejected_steps(found).is_empty()
-  expect has(found.smoothed[0], 0, 4.009646, 0.0173267)
-  expect has(found.smoothed[11], 0, 4.111453, 0.0148107)
-  expect has(found.smoothed[11], 1, 0.00934424, 0.00434759)
+  expect is_about(found.smoothed[0], 4.009646, 0.0173267)
+  expect is_about(found.smoothed[11], 4.111453, 0.0148107)
+  expect is_about(found.smoothed[11], 0.00934424, 0.00434759, component: 1)
 }
 
 test "a point that is moved to nobody knows where is found again" {
@@ -72,7 +63,7 @@ test "a point that is moved to nobody knows where is found again" {
   var record = [Step {}] + located([3.71, 3.69, 3.70])
   record[1].motion = Motion { transition: diagonal([1.0, 1.0]), noise: diagonal([1e30, 1e30]) }
   for point in smooth(model, record).smoothed[1..] {
-    expect has(point, 0, 3.0, 0.01) and has(point, 1, 4.0, 0.00929487)
+    expect is_about(point, 3.0, 0.01) and is_about(point, 4.0, 0.00929487, component: 1)
   }
 }
 
@@ -80,6 +71,6 @@ test "a point that is moved to nobody knows where is found again" {
 test "a start that is unknown only by a shared offset keeps what is known of the rest" {
   var model = fixed_point(1.0, -1.0)
   model.start.covariance = [[3e14 + 1.0, 3e14], [3e14, 3e14 + 1.0]]
-  surprise = smooth(model, ranged([1.0])).surprises["a"][0]
+  surprise = smooth(model, steps([1.0])).surprises["a"][0]
   expect surprise.deviations[0] is some(deviation) and deviation.is_near(2.0001.sqrt(), 1e-3)
 }

@@ -4,11 +4,11 @@ import kalman {
   diagonal, smooth,
 }
 import random { Rng }
+import ./helpers/accuracy { is_about, is_off_by, worst_miss, worst_surprise }
 import ./helpers/crowd { Crowd }
 import ./helpers/samples { sample }
-import ./helpers/scenes { is_about, read }
+import ./helpers/scenes { read }
 import ./helpers/trial { Trial }
-import ./helpers/voyages { worst_miss, worst_surprise }
 
 // Where a pair of related components stands, among `size` in all.
 data Places { size: Size, first: Size = 0, second: Size = 1 }
@@ -41,12 +41,8 @@ fn gauges(places: Places, start: Rows) -> Model {
 
 fn reads_two() -> Step { Step { readings: [read("gap", 2.0)] } }
 
-fn has(surprise: Surprise, verdict: Verdict, residual: F64, deviation: F64, distance: F64) -> Bool {
-  ([some(found)], [some(stated)]) = (surprise.residuals, surprise.deviations) else return false
-  surprise.verdict == verdict
-    and found.is_near(residual, deviation / 1000.0)
-    and stated.is_near(deviation, deviation / 1000.0)
-    and surprise.distance.is_near(distance, 0.001)
+fn is_judged(surprise: Surprise, verdict: Verdict, distance: F64) -> Bool {
+  surprise.verdict == verdict and surprise.distance.is_near(distance, 0.001)
 }
 
 test "a difference that the start leaves open is read, beside any number of components" {
@@ -57,8 +53,9 @@ test "a difference that the start leaves open is read, beside any number of comp
   )
 
   found = smooth(gauges(places, pair_at(places, shared)), [reads_two(), reads_two()])
-  expect has(found.surprises["gap"][0], :used, 2.0, 1.41774, 1.41069)
-  expect has(found.surprises["gap"][1], :used, 0.00995, 0.141245, 0.0704)
+  [first, second] = found.surprises["gap"] else panic("there are two")
+  expect is_off_by(first, 2.0, 1.41774) and is_judged(first, :used, 1.41069)
+  expect is_off_by(second, 0.00995, 0.141245) and is_judged(second, :used, 0.0704)
 }
 
 test "so is one that a motion's noise opens, be it the model's or the step's own" {
@@ -66,7 +63,8 @@ test "so is one that a motion's noise opens, be it the model's or the step's own
   var model = gauges(places, exact(12)), record = [Step {}, reads_two()]
   motion = Motion { ..model.motion, noise: pair_at(places, 3e14) }
   if each(false, true) { record[1].motion = motion } else { model.motion = motion }
-  expect has(smooth(model, record).surprises["gap"][0], :used, 2.0, 1.41774, 1.41069)
+  surprise = smooth(model, record).surprises["gap"][0]
+  expect is_off_by(surprise, 2.0, 1.41774) and is_judged(surprise, :used, 1.41069)
 }
 
 test "a sensor's noise isn't refused for the number of its unrelated values" {
@@ -88,7 +86,8 @@ test "a sensor's noise isn't refused for the number of its unrelated values" {
 test "a pair that is singular stays so, and its difference is exactly zero" {
   places = Places { size: each(2, 12) }
   found = smooth(gauges(places, with_pair(places, 1e30, 1e30)), [reads_two(), reads_two()])
-  expect has(found.surprises["gap"][each(0, 1)], :rejected, 2.0, 0.1, 20.0)
+  surprise = found.surprises["gap"][each(0, 1)]
+  expect is_off_by(surprise, 2.0, 0.1) and is_judged(surprise, :rejected, 20.0)
 }
 
 test "an impossible pair is refused among others, just as it is alone" {
@@ -177,6 +176,6 @@ test "an unseen component that keeps growing costs the others nothing, until it 
   }
 
   (five, judge) = (Step { readings: [read("gauge", 5.0)] }, each(Judge.all))
-  expect is_about(smooth(model, List.filled(3724, five), judge).smoothed[3723], 0, 5.0, 0.091018)
+  expect is_about(smooth(model, List.filled(3724, five), judge).smoothed[3723], 5.0, 0.091018)
   expect smooth(model, List.filled(3725, five), judge) fails Overflow { step: 3724 }
 }

@@ -1,7 +1,8 @@
 // However little is known of the state, and however that came about, the answer is the right one.
 import kalman { Estimate, Judge, Model, Motion, Rows, Sensor, Step, diagonal, smooth }
 import random { Rng }
-import ./helpers/samples { never_widens, random_threshold, sample, thinned }
+import ./helpers/accuracy { never_widens }
+import ./helpers/samples { random_threshold, sample, thinned }
 import ./helpers/scenes { fixed_point, moving_point, quarterly, read }
 import ./helpers/trial { Trial, dot }
 import ./helpers/verdicts { check_whole }

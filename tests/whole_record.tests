@@ -1,7 +1,8 @@
 // What has to hold of any model and record, when each reading is judged by all the others.
 import kalman { Invalid, Motion, Overflow, Reading, Step, smooth }
 import random
-import ./helpers/samples { are_close, is_close, sample }
+import ./helpers/accuracy { are_close, is_close }
+import ./helpers/samples { sample }
 import ./helpers/scenes { gauge, read, track }
 import ./helpers/trial { Trial }
 import ./helpers/verdicts { check_whole, in_order, used_flags }

@@ -2,8 +2,9 @@
 // wider ones.
 import kalman { Fault, Invalid, Judge, Reading, Reconstruction, Sensor, Step, diagonal, smooth }
 import random
+import ./helpers/accuracy { is_about }
 import ./helpers/samples { random_threshold, sample }
-import ./helpers/scenes { gauge, is_about }
+import ./helpers/scenes { gauge }
 import ./helpers/trial { Trial }
 import ./helpers/verdicts { check_whole }
 import ./naming { check_signals }
@@ -72,14 +73,14 @@ test "a wide reading whose values scatter as their noise allows is used" {
   surprise = found.surprises["a"][0]
   expect surprise.verdict == :used and surprise.distance.is_near(5.47723, 1e-5)
   expect surprise.chance.is_near(0.465654, 1e-6)
-  expect is_about(found.smoothed[0], 0, 5.0, 0.179605)
+  expect is_about(found.smoothed[0], 5.0, 0.179605)
 }
 
 test "a wide reading whose values scatter too far is rejected, though their mean is as predicted" {
   found = scattered_by(2.0, each(Judge.all))
   surprise = found.surprises["a"][0]
   expect surprise.verdict == :rejected and surprise.distance.is_near(10.9545, 1e-4)
-  expect is_about(found.smoothed[0], 0, 5.0, 1.0)
+  expect is_about(found.smoothed[0], 5.0, 1.0)
 }
 
 test "one value that is huge or isn't a number has the whole reading rejected" {

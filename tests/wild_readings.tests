@@ -1,23 +1,17 @@
 // A reading that's used magnifies the rounding by as many deviations as it's off.
 import kalman { Estimate, Judge, Model, Motion, Reading, Sensor, Step, diagonal, smooth }
+import ./helpers/accuracy { is_about, worst_miss }
 import ./helpers/ordeals { ordeal }
-import ./helpers/scenes { is_about, read }
+import ./helpers/scenes { read, steps }
 import ./helpers/trial { Trial }
-import ./helpers/voyages { worst_miss }
 import ./reference
-
-fn steps(values: [F64?]) -> List<Step> {
-  values.map(value => Step {
-    readings: if value is some(number) { [read("g", number)] } else { [] },
-  })
-}
 
 fn at_zero(covariance: List<List<F64>>) -> Estimate {
   Estimate { mean: covariance.map(_ => 0.0), covariance }
 }
 
 fn ungated(row: List<F64>, noise: F64) -> Sensor {
-  Sensor { name: "g", observation: [row], noise: [[noise]], reject_below: 0.0 }
+  Sensor { name: "a", observation: [row], noise: [[noise]], reject_below: 0.0 }
 }
 
 test "a late wild reading doesn't spoil the start of a component that grows" {
@@ -29,7 +23,7 @@ test "a late wild reading doesn't spoil the start of a component that grows" {
 
   record = steps(List.filled_by<F64?>(24, step => if step == 21 { 1e9 } else { 0.0 }))
   first = smooth(model, record, each(Judge.all)).smoothed[0]
-  expect is_about(first, 1, 0.001049098121913959, 2.08819e-11)
+  expect is_about(first, 0.001049098121913959, 2.08819e-11, component: 1)
 }
 
 test "nor do two that pass the default gates and contradict each other" {
@@ -40,16 +34,16 @@ test "nor do two that pass the default gates and contradict each other" {
       noise: diagonal([0.0, 0.0, 1e10]),
     },
     sensors: [
-      Sensor { name: "g", observation: [[1.0, 0.0, 0.0]], noise: [[0.01]] },
-      Sensor { name: "h", observation: [[1.0, 0.0, 1.0]], noise: [[0.01]] },
-      Sensor { name: "k", observation: [[0.0, 0.0, 1.0]], noise: [[0.01]] },
+      Sensor { name: "a", observation: [[1.0, 0.0, 0.0]], noise: [[0.01]] },
+      Sensor { name: "b", observation: [[1.0, 0.0, 1.0]], noise: [[0.01]] },
+      Sensor { name: "c", observation: [[0.0, 0.0, 1.0]], noise: [[0.01]] },
     ],
   }
 
-  last = Step { readings: [read("h", 1e5), read("k", -1e5)] }
+  last = Step { readings: [read("b", 1e5), read("c", -1e5)] }
   found = smooth(model, steps(List.filled<F64?>(10, 0.0)) + [last])
   expect found.surprises.all((_, history) => history.all(surprise => surprise.verdict == :used))
-  expect is_about(found.smoothed[0], 1, 1.78621444003539e-4, 1.3065e-10)
+  expect is_about(found.smoothed[0], 1.78621444003539e-4, 1.3065e-10, component: 1)
 }
 
 test "a wild first reading doesn't throw off a component that no sensor sees" {
@@ -60,7 +54,7 @@ test "a wild first reading doesn't throw off a component that no sensor sees" {
   }
 
   found = smooth(model, steps([10000.0, 3.0, 3.0, 3.0, 3.0]), each(Judge.all))
-  expect is_about(found.smoothed[0], 0, 556.222, 31622.8)
+  expect is_about(found.smoothed[0], 556.222, 31622.8)
 }
 
 test "nor do several later ones" {
@@ -71,7 +65,7 @@ test "nor do several later ones" {
   }
 
   found = smooth(model, steps([none, 1e6, -1e7, none, -1e7]), each(Judge.all))
-  expect is_about(found.filtered[4], 0, -10.9934, 1732.05)
+  expect is_about(found.filtered[4], -10.9934, 1732.05)
 }
 
 // The reading's two values all but share their noise, so a small gap between them is wild.
@@ -83,12 +77,12 @@ test "a wild reading doesn't magnify the rounding in its sensor's noise" {
   model = Model {
     start: at_zero([[15.0]]),
     motion: Motion { transition: [[1.0]], noise: [[0.03]] },
-    sensors: [Sensor { name: "g", observation: [[1.0], [1.0]], noise, reject_below: 0.0 }],
+    sensors: [Sensor { name: "a", observation: [[1.0], [1.0]], noise, reject_below: 0.0 }],
   }
 
   wild = F64(2).powi(each(15..35))
   record = List.filled_by(12, step => Step {
-    readings: [Reading { sensor: "g", values: [if step == 11 { wild } else { 0.0 }, 0.0] }],
+    readings: [Reading { sensor: "a", values: [if step == 11 { wild } else { 0.0 }, 0.0] }],
   })
 
   expect worst_miss(smooth(model, record).smoothed, reference.solve_long(model, record).smoothed)

@@ -4,12 +4,10 @@ import random
 import ../../core/signals { signals_with }
 import ../../core/whole_record { find_with }
 import ../../kalman { Digits, PrecisionLost, Reconstruction, smooth_with }
+import ./accuracy { worst_miss, worst_surprise }
 import ./ordeals { ordeal }
 import ./trial { Trial }
-import ./voyages {
-  Hardship, add_glitches, add_hidden_mix, add_lone_reading, silence, voyage, worst_miss,
-  worst_surprise,
-}
+import ./voyages { Hardship, add_glitches, add_hidden_mix, add_lone_reading, silence, voyage }
 
 // What is done to a voyage once it's drawn. An ordeal takes its place.
 pub type Twist = plain | silenced | glitched | lone_reading | ordeal

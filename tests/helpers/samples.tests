@@ -70,35 +70,6 @@ fn random_rows(edit rng: Rng, height: Size, width: Size) -> Rows {
   table_of(height, width, (_, _) => if rng.chance(0.3) { 0.0 } else { 2.0 * rng.float() - 1.0 })
 }
 
-pub fn is_close(found: F64, wanted: F64) -> Bool {
-  found.is_near(wanted, 1e-9 * (1.0 + wanted.abs()))
-}
-
-pub fn are_close(found: [Estimate], wanted: [Estimate]) -> Bool {
-  (left, right) = (found.flat_map(numbers), wanted.flat_map(numbers))
-  if found.size != wanted.size or left.size != right.size { return false }
-  for i, number in left {
-    if not is_close(number, right[i]) { return false }
-  }
-
-  true
-}
-
-fn numbers(estimate: Estimate) -> List<F64> {
-  estimate.mean + estimate.covariance.flat_map(row => row)
-}
-
-// Whether each smoothed variance is between zero and the filtered one.
-pub fn never_widens(found: Reconstruction) -> Bool {
-  for step, after in found.smoothed {
-    for i in 0..after.mean.size {
-      if not (0.0 <= after.variance(i) <= found.filtered[step].variance(i)) { return false }
-    }
-  }
-
-  true
-}
-
 // Leaves out each rejected reading, unless its bit in `picks` is set.
 pub fn thinned(record: [Step], found: Reconstruction, picks: u32) -> List<Step> {
   var steps = record.map(step => Step { ..step, readings: [] }), seen = Map<Text, Int>(), bit = 0

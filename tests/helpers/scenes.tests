@@ -1,5 +1,6 @@
-// Everyday models whose start is unknown, and which take several readings to pin it down.
-import kalman { Estimate, Model, Motion, Reading, Sensor, diagonal }
+// Everyday models, and short ways to write a record for one. Each model's main sensor is named "a".
+// The first three have an unknown start, which takes several readings to pin down.
+import kalman { Estimate, Model, Motion, Reading, Reconstruction, Sensor, Step, diagonal }
 
 // The state is (x, y). Sensor a reads along the direction that's given, and b reads x.
 pub fn fixed_point(along_x: F64, along_y: F64) -> Model {
@@ -71,10 +72,17 @@ pub fn track() -> Model {
 
 pub fn read(name: Str, value: F64) -> Reading { Reading { sensor: name, values: [value] } }
 
-// Whether a component has this mean and this deviation, both to the promised thousandth.
-pub fn is_about(estimate: Estimate, component: Int, mean: F64, deviation: F64) -> Bool {
-  estimate.mean[component].is_near(mean, deviation / 1000.0)
-    and estimate.deviation(component).is_near(deviation, deviation / 1000.0)
+// A step for each value, in which one sensor reads it. For none, the step is silent.
+pub fn steps(values: [F64?], sensor: Str = "a") -> List<Step> {
+  values.map(value => Step {
+    readings: if value is some(number) { [read(sensor, number)] } else { [] },
+  })
+}
+
+// The step of each rejected reading, a sensor at a time.
+pub fn rejected_steps(found: Reconstruction) -> List<Int> {
+  found.surprises.values()
+    .flat_map(history => history.filter(each => each.verdict == :rejected).map(each => each.step))
 }
 
 fn unknown(size: Size) -> Estimate {

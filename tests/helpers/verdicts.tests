@@ -1,8 +1,8 @@
 // Holds a call that judges by the whole record against the reference.
 import kalman { Model, Reading, Reconstruction, Step, Surprise, smooth }
 import ../reference { Miss, gate_of, review, sensor_of }
-import ./samples { never_widens, thinned }
-import ./voyages { worst_miss }
+import ./accuracy { never_widens, worst_miss }
+import ./samples { thinned }
 
 // Returns the surprises in the order of the record's readings.
 pub fn in_order(record: [Step], found: Reconstruction) -> List<Surprise> {

@@ -1,6 +1,6 @@
 // Long records, simulated from random models that have little or no motion noise, so that rounding
 // has time to build up. Both tests and scripts use them.
-import kalman { Estimate, Model, Motion, Reading, Rows, Sensor, Step, Surprise, diagonal }
+import kalman { Estimate, Model, Motion, Reading, Rows, Sensor, Step, diagonal }
 import random { Rng }
 import ./trial { Trial, dot, one_of, weight }
 
@@ -170,44 +170,3 @@ fn slow_rate(edit rng: Rng, length: Size) -> F64 { F64(length).pow(-rng.float())
 fn dots(left: Rows, right: Rows) -> Rows { left.map(row => right.map(other => dot(row, other))) }
 
 fn transposed(rows: Rows) -> Rows { List.filled_by(rows.size, i => rows.map(row => row[i])) }
-
-// Returns the largest error in a mean or a deviation, as a share of what README.md allows: a
-// thousandth of the true deviation, or else the mean's last digits. A deviation that has decayed
-// far below any of a voyage's own is held to less, and so is a component that's known exactly.
-pub fn worst_miss(found: [Estimate], wanted: [Estimate]) -> F64 {
-  require found.size == wanted.size
-
-  var worst = 0.0
-  for step, truth in wanted {
-    for i, mean in truth.mean {
-      // A reference's last digits can leave an exact zero just below zero.
-      deviation = truth.variance(i).abs().sqrt()
-      allowed = max(deviation / 1000.0, if deviation < 1e-150 { 1e-6 } else { 1e-19 })
-      last_digits = mean.abs() * if deviation < 1e-150 { 1e-9 } else { 2.0 * F64.epsilon() }
-      worst = max(worst, (found[step].mean[i] - mean).abs() / max(allowed, last_digits))
-      worst = max(worst, (found[step].deviation(i) - deviation).abs() / allowed)
-    }
-  }
-
-  worst
-}
-
-// The same for residuals and their deviations. A wild residual is only held to its leading digits.
-pub fn worst_surprise(found: [Surprise], wanted: [Surprise]) -> F64 {
-  require found.size == wanted.size
-
-  var worst = 0.0
-  for at, truth in wanted {
-    (residuals, deviations) = (present(found[at].residuals), present(found[at].deviations))
-    for i, residual in present(truth.residuals) {
-      deviation = present(truth.deviations)[i]
-      allowed = deviation / 1000.0
-      worst = max(worst, (residuals[i] - residual).abs() / max(allowed, 1e-12 * residual.abs()))
-      worst = max(worst, (deviations[i] - deviation).abs() / allowed)
-    }
-  }
-
-  worst
-}
-
-fn present(values: [F64?]) -> List<F64> { values.filter_map(value => value) }
