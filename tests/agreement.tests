@@ -1,7 +1,8 @@
 // What has to hold of any model and record.
 import kalman { smooth }
 import ./helpers/accuracy { are_close, is_close, never_widens }
-import ./helpers/samples { sample, thinned }
+import ./helpers/checks { thinned }
+import ./helpers/samples { sample }
 import ./helpers/trial { Trial }
 import ./reference
 

@@ -1,7 +1,7 @@
 // A reading may be all that tells of some direction, which is unknown again once it's left out.
 import kalman { Step, diagonal }
+import ./helpers/checks { check_whole }
 import ./helpers/scenes { fixed_point, read }
-import ./helpers/verdicts { check_whole }
 
 // Sensor b reads once. Without it, the doubt that a never sees would grow far past any that the
 // estimates have. Some of a's readings are wild, and let in.

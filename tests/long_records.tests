@@ -1,13 +1,12 @@
 // Rounding mustn't build up, however long the record is.
 import kalman { Estimate, Judge, Model, Motion, Reading, Sensor, Step, diagonal, smooth }
 import random
-import ./helpers/accuracy { are_close, never_widens, worst_miss }
+import ./helpers/accuracy { are_close, never_widens }
+import ./helpers/checks { check_long, check_signals, check_whole }
 import ./helpers/samples { random_threshold, sample }
 import ./helpers/scenes { moving_point, read }
 import ./helpers/trial { Trial }
-import ./helpers/verdicts { check_whole }
 import ./helpers/voyages { Hardship, add_glitches, add_lone_reading, voyage }
-import ./naming { check_signals }
 import ./reference
 
 test "the reference for long records agrees with the plain one" (seed: u32) {
@@ -28,7 +27,7 @@ test "drawn records of up to 200 steps are right, whatever the thresholds" (
   hardship = Hardship { vagueness: F64(vagueness), distance: 0.0 }
   var drawn = voyage(seed, rng.between(20, 200), hardship)
   for edit sensor in drawn.model.sensors { sensor.reject_below = random_threshold(edit rng) }
-  check(drawn)
+  check_long(drawn)
 }
 
 test "so are those of up to 40, when they're judged by the whole record" (
@@ -85,21 +84,6 @@ test "an unstable component with no motion noise is judged by the whole record" 
   check_whole(model, record)
 }
 
-fn check(drawn: Trial) {
-  Trial { model, record } = drawn
-  (found, wanted) = (smooth(model, record), reference.solve_long(model, record))
-  for name, surprises in found.surprises {
-    for at, miss in wanted.misses.filter(each => each.sensor == name) {
-      expect (surprises[at].verdict == :used) == miss.is_used
-      expect surprises[at].distance.is_near(miss.distance, max(miss.distance, 1.0) / 1000.0)
-    }
-  }
-
-  expect worst_miss(found.filtered, wanted.filtered) <= 1.0
-  expect worst_miss(found.smoothed, wanted.smoothed) <= 1.0
-  expect never_widens(found)
-}
-
 // One component, which rises by this much at each step. A gauge reads it to within about 0.003.
 fn ramp(start: F64, rise: F64, length: Size) -> Trial {
   Trial {
@@ -116,7 +100,7 @@ fn ramp(start: F64, rise: F64, length: Size) -> Trial {
 
 // Each sum is rounded the same way, and with no motion noise the readings can't put that right.
 test "a mean that is far from zero doesn't drift" {
-  check(ramp(F64(10).powi(each(6..=11)), 1.51, 2000))
+  check_long(ramp(F64(10).powi(each(6..=11)), 1.51, 2000))
 }
 
 // The gauge reads a clock that's known exactly, so no estimate has any doubt to hold the drift
@@ -124,7 +108,7 @@ test "a mean that is far from zero doesn't drift" {
 test "a component that is known exactly doesn't drift away from its sensor" {
   var drawn = ramp(F64(10).powi(each(6..=11)), 0.1, 2000)
   drawn.model.start.covariance = [[0.0]]
-  check(drawn)
+  check_long(drawn)
 }
 
 // The drift is small beside the doubt until the one reading, which corrects it at the last step and
@@ -133,7 +117,7 @@ test "a long silence doesn't spoil what a late reading says about the start" {
   var drawn = ramp(F64(10).powi(each(6..=11)), 1.51, 2000)
   drawn.model.start.covariance = [[1e4]]
   for edit step in drawn.record[..1999] { step.readings.clear() }
-  check(drawn)
+  check_long(drawn)
 }
 
 // The clock's drift only reaches the level at the last step, whose reading wipes it out again.
@@ -151,7 +135,7 @@ test "a clock that is added in late doesn't spoil what the sum says about the re
     motion: Motion { ..still, transition: [[1.0, 0.0], [1.0, 1.0]] },
   }
 
-  check(Trial { model, record: List.filled(2000, Step {}) + [added] })
+  check_long(Trial { model, record: List.filled(2000, Step {}) + [added] })
 }
 
 // Somewhere in this range, the least extra rounding calls for more digits.

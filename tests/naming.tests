@@ -3,30 +3,12 @@ import kalman {
   Estimate, Judge, Model, Motion, PrecisionLost, Reconstruction, Sensor, Step, diagonal, smooth,
 }
 import random
-import ./helpers/accuracy { are_close, worst_miss }
-import ./helpers/samples { sample, thinned }
+import ./helpers/accuracy { are_close }
+import ./helpers/checks { all_names, check_signals, thinned, used_flags }
+import ./helpers/samples { sample }
 import ./helpers/scenes { read }
 import ./helpers/trial { Trial }
-import ./helpers/verdicts { used_flags }
 import ./reference
-
-fn all_names(model: Model) -> List<Text> { model.sensors.map(sensor => sensor.name) }
-
-// Names every sensor, and checks all that's promised of the answer.
-pub fn check_signals(model: Model, record: [Step], judge: Judge) {
-  found = smooth(model, record, judge, all_names(model))
-  expect Reconstruction { ..found, signals: Map() } == smooth(model, record, judge)
-  for name, wanted in reference.signals(model, record, used_flags(record, found)) {
-    signal = found.signals[name]
-    expect worst_miss(signal.filtered, wanted.filtered) <= 1.0
-    expect worst_miss(signal.smoothed, wanted.smoothed) <= 1.0
-    expect every step, after in signal.smoothed {
-      every i in 0..after.mean.size {
-        0.0 <= after.variance(i) <= signal.filtered[step].variance(i)
-      }
-    }
-  }
-}
 
 test "each named sensor has the reference's signal, and nothing else changes" (
   seed: u32,

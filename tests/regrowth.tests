@@ -2,9 +2,9 @@
 import kalman { Estimate, Judge, Model, Motion, PrecisionLost, Sensor, Step, diagonal, smooth }
 import random
 import ./helpers/accuracy { is_about, worst_miss }
+import ./helpers/checks { check_whole }
 import ./helpers/samples { sample }
 import ./helpers/scenes { read }
-import ./helpers/verdicts { check_whole }
 import ./reference
 
 const halving = Model {

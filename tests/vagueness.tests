@@ -1,12 +1,10 @@
 // However little is known of the state, and however that came about, the answer is the right one.
-import kalman { Estimate, Judge, Model, Motion, Rows, Sensor, Step, diagonal, smooth }
+import kalman { Estimate, Judge, Model, Motion, Rows, Sensor, Step, diagonal }
 import random { Rng }
-import ./helpers/accuracy { never_widens }
-import ./helpers/samples { random_threshold, sample, thinned }
+import ./helpers/checks { check_short, check_signals, check_whole }
+import ./helpers/samples { random_threshold, sample }
 import ./helpers/scenes { fixed_point, moving_point, quarterly, read }
 import ./helpers/trial { Trial, dot }
-import ./helpers/verdicts { check_whole }
-import ./naming { check_signals }
 import ./reference { table_of }
 
 type Scene = fixed | moving | seasonal
@@ -28,7 +26,7 @@ test "everyday records are right, whatever is unknown" (seed: u32, scene: Scene,
   set_time_limit(120s)
   var rng = random.new(seed), drawn = everyday(edit rng, scene)
   add_doubt(edit rng, edit drawn, doubt, 30)
-  check(drawn)
+  check_short(drawn)
 }
 
 test "everyday records are right, however vague" (
@@ -40,11 +38,11 @@ test "everyday records are right, however vague" (
   set_time_limit(120s)
   var rng = random.new(seed), drawn = everyday(edit rng, scene)
   add_doubt(edit rng, edit drawn, doubt, power)
-  check(drawn)
+  check_short(drawn)
 }
 
 test "random models are right, however vague" (seed: u32, doubt: Doubt, power: Power) {
-  check(vague_sample(seed, doubt, power))
+  check_short(vague_sample(seed, doubt, power))
 }
 
 test "so are both kinds, when they're judged by the whole record" (
@@ -101,7 +99,7 @@ test "a wild speed that is let in doesn't throw off a position that is never see
 
   speeds = [1.0, 1.0, 1.0, F64(10).powi(each(2..=9))]
   readings = speeds.map(speed => Step { readings: [read("a", speed)] })
-  check(Trial { model, record: List.filled(2, Step {}) + readings })
+  check_short(Trial { model, record: List.filled(2, Step {}) + readings })
 }
 
 // A sample's singular covariance is off by rounding, and often impossible. The package takes it as
@@ -173,44 +171,4 @@ fn add_doubt(edit rng: Rng, edit drawn: Trial, doubt: Doubt, power: Power) {
       drawn.record.insert(rng.between(0, drawn.record.size), Step { motion })
     }
   }
-}
-
-pub fn check(drawn: Trial) {
-  Trial { model, record } = drawn
-  (found, wanted) = (smooth(model, record), reference.solve(model, record))
-  for name, surprises in found.surprises {
-    for at, miss in wanted.misses.filter(each => each.sensor == name) {
-      surprise = surprises[at]
-      expect (surprise.verdict == :used) == miss.is_used
-      expect is_right(surprise.distance, miss.distance, max(miss.distance, 1.0))
-      for i, place in miss.present {
-        deviation = miss.covariance[i][i].sqrt()
-        expect surprise.residuals[place] is some(residual)
-          and is_right(residual, miss.residuals[i], deviation)
-        expect surprise.deviations[place] is some(stated) and is_right(stated, deviation, deviation)
-      }
-    }
-  }
-
-  estimates = found.filtered + found.smoothed
-  for at, truth in wanted.filtered + wanted.smoothed {
-    for i, mean in truth.mean {
-      // The reference's last digits can leave an exact zero just below zero.
-      deviation = truth.variance(i).abs().sqrt()
-      expect is_right(estimates[at].mean[i], mean, deviation)
-      expect is_right(estimates[at].deviation(i), deviation, deviation)
-    }
-  }
-
-  expect never_widens(found)
-
-  // A rejected reading has no effect, not even on how many digits are used.
-  again = smooth(model, thinned(record, found, 0))
-  expect again.filtered == found.filtered and again.smoothed == found.smoothed
-}
-
-// A number is right if it's within a thousandth of the deviation. Where that's next to nothing, as
-// for a component that's known exactly, it only has to be right to rounding.
-fn is_right(found: F64, wanted: F64, deviation: F64) -> Bool {
-  found.is_near(wanted, max(deviation / 1000.0, 1e-12 * (1.0 + wanted.abs())))
 }

@@ -2,10 +2,10 @@
 import kalman { Invalid, Motion, Overflow, Reading, Step, smooth }
 import random
 import ./helpers/accuracy { are_close, is_close }
+import ./helpers/checks { check_whole, in_order, used_flags }
 import ./helpers/samples { sample }
 import ./helpers/scenes { gauge, read, track }
 import ./helpers/trial { Trial }
-import ./helpers/verdicts { check_whole, in_order, used_flags }
 import ./reference { review }
 
 test "the verdicts agree with one another, and the estimates with the used readings" (seed: u32) {

@@ -3,12 +3,10 @@
 import kalman { Fault, Invalid, Judge, Reading, Reconstruction, Sensor, Step, diagonal, smooth }
 import random
 import ./helpers/accuracy { is_about }
+import ./helpers/checks { check_short, check_signals, check_whole }
 import ./helpers/samples { random_threshold, sample }
 import ./helpers/scenes { gauge }
 import ./helpers/trial { Trial }
-import ./helpers/verdicts { check_whole }
-import ./naming { check_signals }
-import ./vagueness { check }
 
 // Adds a sensor of 12 to 14 values to a short drawn record. They may all see the same mix, and
 // their noises may be related. Some are missing, and some are wild.
@@ -43,7 +41,7 @@ fn widened(seed: u32) -> Trial {
 
 test "its residuals, its verdicts and the estimates are the reference's" (seed: u32) {
   set_time_limit(120s)
-  check(widened(seed))
+  check_short(widened(seed))
 }
 
 test "so they are when it's judged by the whole record" (seed: u32) {

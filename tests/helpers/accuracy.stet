@@ -3,6 +3,9 @@
 // that against another run's. `is_close` and `are_close` ask for nine digits, which suits a sample.
 import kalman { Estimate, Reconstruction, Surprise }
 
+// A component with less of a deviation than this counts as known exactly.
+const least_deviation = 1e-150
+
 // Whether a component has this mean and this deviation.
 pub fn is_about(estimate: Estimate, mean: F64, deviation: F64, component: Int = 0) -> Bool {
   is_within_thousandth((estimate.mean[component], estimate.deviation(component)), mean, deviation)
@@ -36,8 +39,9 @@ pub fn worst_miss(found: [Estimate], wanted: [Estimate]) -> F64 {
     for i, mean in truth.mean {
       // A reference's last digits can leave an exact zero just below zero.
       deviation = truth.variance(i).abs().sqrt()
-      allowed = max(deviation / 1000.0, if deviation < 1e-150 { 1e-6 } else { 1e-19 })
-      last_digits = mean.abs() * if deviation < 1e-150 { 1e-9 } else { 2.0 * F64.epsilon() }
+      allowed = max(deviation / 1000.0, if deviation < least_deviation { 1e-6 } else { 1e-19 })
+      last_digits = mean.abs()
+        * if deviation < least_deviation { 1e-9 } else { 2.0 * F64.epsilon() }
       worst = max(worst, (found[step].mean[i] - mean).abs() / max(allowed, last_digits))
       worst = max(worst, (found[step].deviation(i) - deviation).abs() / allowed)
     }
@@ -46,7 +50,19 @@ pub fn worst_miss(found: [Estimate], wanted: [Estimate]) -> F64 {
   worst
 }
 
-// The same for residuals and their deviations. A wild residual is only held to its leading digits.
+// Whether each component that's known exactly is right to 12 digits. That's more than `worst_miss`
+// asks of it, and more than a long record can give.
+pub fn keeps_exact(found: [Estimate], wanted: [Estimate]) -> Bool {
+  every step, truth in wanted {
+    every i, mean in truth.mean {
+      truth.variance(i).abs().sqrt() >= least_deviation
+        or (found[step].mean[i].is_near(mean, 1e-12 * (1.0 + mean.abs()))
+          and found[step].deviation(i) <= 1e-12)
+    }
+  }
+}
+
+// The same as `worst_miss`, for residuals and their deviations.
 pub fn worst_surprise(found: [Surprise], wanted: [Surprise]) -> F64 {
   require found.size == wanted.size
 
@@ -54,14 +70,21 @@ pub fn worst_surprise(found: [Surprise], wanted: [Surprise]) -> F64 {
   for at, truth in wanted {
     (residuals, deviations) = (present(found[at].residuals), present(found[at].deviations))
     for i, residual in present(truth.residuals) {
-      deviation = present(truth.deviations)[i]
-      allowed = deviation / 1000.0
-      worst = max(worst, (residuals[i] - residual).abs() / max(allowed, 1e-12 * residual.abs()))
-      worst = max(worst, (deviations[i] - deviation).abs() / allowed)
+      miss = residual_miss((residuals[i], deviations[i]), residual, present(truth.deviations)[i])
+      worst = max(worst, miss)
     }
   }
 
   worst
+}
+
+// The same for one residual and its deviation. A wild residual is only held to its leading digits.
+pub fn residual_miss(found: (F64, F64), residual: F64, deviation: F64) -> F64 {
+  allowed = deviation / 1000.0
+  max(
+    (found.0 - residual).abs() / max(allowed, 1e-12 * residual.abs()),
+    (found.1 - deviation).abs() / allowed,
+  )
 }
 
 fn present(values: [F64?]) -> List<F64> { values.filter_map(value => value) }

@@ -1,5 +1,6 @@
-// Random models and records, and a comparison of estimates.
-import kalman { Estimate, Model, Motion, Reading, Reconstruction, Rows, Sensor, Step }
+// Tiny records of random models, with every feature of the input and nothing hard about their
+// numbers.
+import kalman { Estimate, Model, Motion, Reading, Rows, Sensor, Step }
 import random { Rng }
 import ../reference { table_of }
 import ./trial { Trial }
@@ -68,22 +69,4 @@ fn random_covariance(edit rng: Rng, size: Size) -> Rows {
 
 fn random_rows(edit rng: Rng, height: Size, width: Size) -> Rows {
   table_of(height, width, (_, _) => if rng.chance(0.3) { 0.0 } else { 2.0 * rng.float() - 1.0 })
-}
-
-// Leaves out each rejected reading, unless its bit in `picks` is set.
-pub fn thinned(record: [Step], found: Reconstruction, picks: u32) -> List<Step> {
-  var steps = record.map(step => Step { ..step, readings: [] }), seen = Map<Text, Int>(), bit = 0
-  for index, step in record {
-    for reading in step.readings {
-      verdict = found.surprises[reading.sensor][seen.get(reading.sensor) else 0].verdict
-      if verdict == :used or (bit < 32 and (picks >> bit) % 2 == 1) {
-        steps[index].readings.push(reading)
-      }
-
-      seen.increment(reading.sensor)
-      bit += 1
-    }
-  }
-
-  steps
 }
