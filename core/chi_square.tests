@@ -17,7 +17,7 @@ test "the tail agrees with the printed table" {
   expect length_with(chance, dimensions).powi(2).is_near(square, 0.0005)
 }
 
-test "the ends of the range" {
+test "a tiny length has a chance of 1, and a huge one a chance of 0" {
   dimensions = each(1, 2, 3, 50)
   expect chance_beyond(0.0, dimensions) == 1.0
   expect chance_beyond(1e-100, dimensions) == 1.0

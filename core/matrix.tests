@@ -1,6 +1,6 @@
 import random
 
-test "a product, a block and a placed block" {
+test "a product, a block and a placed block have the right cells" {
   wide = Matrix<F64>.of_rows([[1.0, 2.0, 3.0], [4.0, 5.0, 6.0]], 3)
   tall = Matrix<F64>.of_rows([[1.0, 0.0], [0.0, 2.0], [1.0, 1.0]], 2)
   expect wide.times(tall) == Matrix<F64>.of_rows([[4.0, 7.0], [10.0, 16.0]], 2)

@@ -5,7 +5,7 @@ test "a variance that has grown is scaled back, with its correlations" {
     == Estimate { mean: [1.0, 2.0], covariance: [[4.0, 2.0], [2.0, 1.0]] }
 }
 
-test "one that is scaled back to a subnormal number keeps no covariance" {
+test "a variance that is scaled back to a subnormal number keeps no covariance" {
   smoothed = Estimate { mean: [0.0, 0.0], covariance: [[1e-307, 1e-307], [1e-307, 1e-307]] }
   filtered = Estimate { mean: [0.0, 0.0], covariance: [[5e-324, 0.0], [0.0, 1e-323]] }
   expect no_wider(smoothed, filtered) == filtered

@@ -30,7 +30,7 @@ test "drawn records of up to 200 steps are right, whatever the thresholds" (
   check_long(drawn)
 }
 
-test "so are those of up to 40, when they're judged by the whole record" (
+test "drawn records of up to 40 steps are right when they're judged by the whole record" (
   seed: u32,
   vagueness: Vagueness,
 ) {
@@ -45,7 +45,7 @@ test "so are those of up to 40, when they're judged by the whole record" (
   check_whole(drawn.model, drawn.record)
 }
 
-test "so are their signals, with one for a sum or a difference that is never read" (
+test "signals of up to 40 steps are right, even for a mix that is never read" (
   seed: u32,
   vagueness: Vagueness,
   judge: Judge,

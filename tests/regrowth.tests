@@ -27,11 +27,11 @@ test "a state that stays within an F64's range comes back whole" {
   expect is_about(found.smoothed[each(0, 2000)], 10.8, F64(0.8).sqrt())
 }
 
-test "one that comes back from beyond that range isn't called exact" {
+test "a state that comes back from beyond an F64's range isn't called exact" {
   expect smooth(halving, there_and_back(1100), each(Judge.all)) fails PrecisionLost { .. }
 }
 
-test "one that never comes back is no trouble" {
+test "a state that decays away and never comes back is no trouble" {
   set_time_limit(120s)
   found = smooth(halving, List.filled(100_001, Step {}), each(Judge.all))
   expect is_about(found.smoothed[0], 10.0, 2.0)

@@ -119,7 +119,7 @@ test "a signal follows the verdicts of the whole record" {
   expect found.surprises == smooth(gauge(1e6), record, :whole_record).surprises
 }
 
-test "a name that is given twice counts once" {
+test "a sensor that is named twice has one signal" {
   expect smooth(tank(), tank_record(), signals_of: ["volume", "volume"])
     == smooth(tank(), tank_record(), signals_of: ["volume"])
 }
@@ -220,12 +220,12 @@ fn gauged_around(level: F64, length: Size) -> List<Step> {
 }
 
 // The state's own estimates need only 16 digits, and they have to stay as those give them.
-test "a difference that gets far sharper than its parts is right" {
+test "the signal of a difference that gets far sharper than its parts is right" {
   level = each(0.0, 1000.0)
   check_signals(linked_tanks(level, 1.0), gauged_around(level, 50), each(Judge.all))
 }
 
-test "a total that is known exactly stays so" {
+test "the signal of a total that is known exactly stays exact" {
   var model = linked_tanks(1000.0, 1.0)
   model.start.covariance = [[3.0, -3.0], [-3.0, 3.0]]
   model.motion.noise = [[0.3, -0.3], [-0.3, 0.3]]

@@ -58,7 +58,7 @@ test "a difference that the start leaves open is read, beside any number of comp
   expect is_off_by(second, 0.00995, 0.141245) and is_judged(second, :used, 0.0704)
 }
 
-test "so is one that a motion's noise opens, be it the model's or the step's own" {
+test "a difference that a motion's noise opens is read, be it the model's or the step's own" {
   places = Places { size: 12 }
   var model = gauges(places, exact(12)), record = [Step {}, reads_two()]
   motion = Motion { ..model.motion, noise: pair_at(places, 3e14) }

@@ -45,7 +45,7 @@ test "random models are right, however vague" (seed: u32, doubt: Doubt, power: P
   check_short(vague_sample(seed, doubt, power))
 }
 
-test "so are both kinds, when they're judged by the whole record" (
+test "vague records are right when they're judged by the whole record" (
   seed: u32,
   scene: Scene?,
   doubt: Doubt,
@@ -56,7 +56,7 @@ test "so are both kinds, when they're judged by the whole record" (
   check_whole(model, record)
 }
 
-test "so are their sensors' signals" (
+test "the signals of vague records are right" (
   seed: u32,
   scene: Scene?,
   doubt: Doubt,

@@ -43,7 +43,7 @@ test "a wild first reading is outvoted by the later ones, however large it is" {
   ])
 }
 
-test "a call that doesn't ask still believes the first" {
+test "the default judge believes a wild first reading, and rejects the sound ones" {
   expect rejected_steps(smooth(gauge(1e6), steps([99.0, 5.0, 5.1, 5.2]))) == [1, 2, 3]
 }
 
@@ -77,7 +77,7 @@ test "readings that all agree are all used, though the earlier steps alone would
 
 // Each of the far readings is plausible beside the others. Rejecting them all would agree too, with
 // a far lower misfit.
-test "that holds even where rejecting them would fit better, and beside a NaN" {
+test "finite readings that agree are all used, even where rejecting them would fit better" {
   (level, variance) = each((5.0, 0.04), (1e9, 1e7), (1e14, 1e12))
   record = [Step { readings: List.filled(10, read("a", level)) + [read("a", F64.nan())] }]
   found = smooth(gauge(variance), record, :whole_record)
@@ -85,7 +85,7 @@ test "that holds even where rejecting them would fit better, and beside a NaN" {
     == List.filled(10, Verdict.used) + [:rejected]
 }
 
-test "a threshold of 0 lets the wild reading in, and says how far off each one then is" {
+test "a threshold of 0 lets a wild reading in, and each is held against all the others" {
   var model = gauge(1e6)
   model.sensors[0].reject_below = 0.0
   found = smooth(model, steps([99.0, 5.0, 5.1, 5.2]), :whole_record)
@@ -95,14 +95,14 @@ test "a threshold of 0 lets the wild reading in, and says how far off each one t
   }
 }
 
-test "the only reading is held against the start" {
+test "a record's only reading is held against the start" {
   found = smooth(gauge(1e30), [Step {}] + steps([5.0]) + [Step {}], :whole_record)
   expect rejected_steps(found).is_empty() and are_at(found, [0.0])
   expect is_off_by(found.surprises["a"][0], 5.0, 1e15)
   expect are_about(found.smoothed, [(5.0, 0.223607), (5.0, 0.1), (5.0, 0.223607)])
 }
 
-test "an empty record has no estimates and no surprises" {
+test "judged as a whole, an empty record has no estimates and no surprises" {
   found = smooth(gauge(1e30), [], :whole_record)
   expect found.smoothed.is_empty() and found.filtered.is_empty() and found.surprises["a"].is_empty()
 }
@@ -233,7 +233,7 @@ test "a value that is huge or isn't a number is rejected, and the rest agree wit
 }
 
 // Only a stretch of the readings can be used, and the search has to move it a long way.
-test "the same holds where the truth drifts away from the model" (seed: u32) {
+test "the verdicts agree with one another where the truth drifts away from the model" (seed: u32) {
   set_time_limit(120s)
   var rng = random.new(seed), model = if rng.chance(0.6) { gauge(1e6) } else { track() }
   model.sensors[0].noise = [[1.0]]
@@ -257,7 +257,7 @@ test "the same holds where the truth drifts away from the model" (seed: u32) {
 }
 
 // Each threshold is some reading's own chance, and the level is far enough from zero to be rounded.
-test "the call ends where readings stand at their gates" (seed: u32) {
+test "the search for verdicts ends where readings stand at their gates" (seed: u32) {
   var rng = random.new(seed), model = gauge(1e16)
   level = F64(10).powi(rng.between(0, 9))
   record = List.filled_by(12, _ => Step { readings: [read("a", level + 0.3 * F64(rng.below(3)))] })
@@ -268,7 +268,7 @@ test "the call ends where readings stand at their gates" (seed: u32) {
   }
 }
 
-test "a reading with no values is used and changes nothing, even with a threshold of 1" {
+test "the whole record uses a reading with no values, even with a threshold of 1" {
   var model = gauge(1.0)
   model.sensors[0].reject_below = each(0.0, 0.0001, 1.0)
   found =
@@ -279,7 +279,7 @@ test "a reading with no values is used and changes nothing, even with a threshol
     and found.smoothed == smooth(model, [Step {}]).smoothed
 }
 
-test "a threshold of 0 lets in any number, but not a NaN or an infinity" {
+test "with a threshold of 0, the whole record lets in any number, but no NaN or infinity" {
   var model = gauge(0.01)
   model.sensors[0].reject_below = 0.0
   readings = [read("a", each(F64.nan(), F64.infinity(), F64.max_value())), read("a", 1e200)]
@@ -288,7 +288,7 @@ test "a threshold of 0 lets in any number, but not a NaN or an infinity" {
   expect found.smoothed[0].mean[0].is_near(5e199, 1e187)
 }
 
-test "bad input and an overflow are reported as they are by default" {
+test "the whole record reports bad input and an overflow as the default judge does" {
   var model = gauge(1.0)
   stray = Step { readings: [read("b", 1.0)] }
   expect smooth(model, [Step {}, stray], :whole_record) fails Invalid {

@@ -39,18 +39,18 @@ fn widened(seed: u32) -> Trial {
   drawn
 }
 
-test "its residuals, its verdicts and the estimates are the reference's" (seed: u32) {
+test "a wide sensor's residuals, verdicts and estimates are the reference's" (seed: u32) {
   set_time_limit(120s)
   check_short(widened(seed))
 }
 
-test "so they are when it's judged by the whole record" (seed: u32) {
+test "a wide sensor agrees with the reference when it's judged by the whole record" (seed: u32) {
   set_time_limit(120s)
   Trial { model, record } = widened(seed)
   check_whole(model, record)
 }
 
-test "so is its signal" (seed: u32, judge: Judge) {
+test "a wide sensor's signal is the reference's" (seed: u32, judge: Judge) {
   set_time_limit(120s)
   Trial { model, record } = widened(seed)
   check_signals(model, record, judge)

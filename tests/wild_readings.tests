@@ -26,7 +26,7 @@ test "a late wild reading doesn't spoil the start of a component that grows" {
   expect is_about(first, 0.001049098121913959, 2.08819e-11, component: 1)
 }
 
-test "nor do two that pass the default gates and contradict each other" {
+test "two used readings that contradict each other don't spoil a growing component's start" {
   model = Model {
     start: at_zero(diagonal([100.0, 100.0, 0.0])),
     motion: Motion {
@@ -57,7 +57,7 @@ test "a wild first reading doesn't throw off a component that no sensor sees" {
   expect is_about(found.smoothed[0], 556.222, 31622.8)
 }
 
-test "nor do several later ones" {
+test "several wild later readings don't throw off a component that no sensor sees" {
   model = Model {
     start: at_zero(diagonal([3e6, 3e6])),
     motion: Motion { transition: [[-1.0, 1.0], [0.0, 1.0]], noise: diagonal([1.0, 7.5e-9]) },
