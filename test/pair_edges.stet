@@ -2,5 +2,5 @@
 import ../tests/helpers/edge_search { search }
 
 fn main() {
-  search(:pair, :long, :plain, List.filled_by(30, i => i), 1000)
+  search(:pair, :long, :voyage(:plain), List.filled_by(30, i => i), 1000)
 }

@@ -9,8 +9,13 @@ import ./ordeals { ordeal }
 import ./trial { Trial }
 import ./voyages { Hardship, add_glitches, add_hidden_mix, add_lone_reading, silence, voyage }
 
-// What is done to a voyage once it's drawn. An ordeal takes its place.
-pub type Twist = plain | silenced | glitched | lone_reading | ordeal
+// Where the records are drawn from.
+pub type Source = voyage(Twist) | ordeal
+
+// What is done to a voyage once it's drawn.
+pub type Twist = plain | silenced | glitched | lone_reading
+
+pub fn all_sources() -> List<Source> { Twist.all.map(twist => Source.voyage(twist)) + [:ordeal] }
 
 // What is worked out: the state, by either judge, or every sensor's signal.
 pub type Subject = earlier_steps | whole_record | signals
@@ -18,14 +23,14 @@ pub type Subject = earlier_steps | whole_record | signals
 pub fn search(
   digits: Digits,
   finer: Digits,
-  twist: Twist,
+  source: Source,
   seeds: [Int],
   longest: Int,
   subject: Subject = :earlier_steps,
 ) {
   var misses = List<F64>()
   for seed in seeds {
-    drawn = at_edge(digits, twist, seed, longest, subject) else continue
+    drawn = at_edge(digits, source, seed, longest, subject) else continue
     (found, wanted) = (answer(digits, drawn, subject), answer(finer, drawn, subject))
     var miss =
       max(worst_miss(found.filtered, wanted.filtered), worst_miss(found.smoothed, wanted.smoothed))
@@ -46,7 +51,7 @@ pub fn search(
     misses.push(miss)
   }
 
-  Console.print("{misses.size} of {seeds.size} {twist} records had an edge")
+  Console.print("{misses.size} of {seeds.size} records from {source} had an edge")
   Console.print("the worst error was {misses.max() else 0.0} of what's allowed")
   if not misses.all(miss => miss <= 1.0) { panic("an answer was wrong, with no failure") }
 
@@ -54,12 +59,12 @@ pub fn search(
   var needed = if subject == :signals { seeds.size * 2 / 3 } else { seeds.size * 3 / 4 }
 
   // Many an ordeal is hard with no wild reading at all.
-  if twist == :ordeal { needed = needed * 2 / 3 }
+  if source == :ordeal { needed = needed * 2 / 3 }
   if misses.size < needed { panic("too many easy records were sent on to more digits") }
 }
 
 // Returns none if even the easiest version needs more digits.
-fn at_edge(digits: Digits, twist: Twist, seed: Int, longest: Int, subject: Subject) -> Trial? {
+fn at_edge(digits: Digits, source: Source, seed: Int, longest: Int, subject: Subject) -> Trial? {
   var rng = random.stream(seed, 1)
   length = (10.0 * (F64(longest) / 10.0).pow(rng.float().sqrt())).to_int_clamped(1, longest)
   (vagueness, distance) = match rng.below(4) {
@@ -71,7 +76,11 @@ fn at_edge(digits: Digits, twist: Twist, seed: Int, longest: Int, subject: Subje
   var hardest: Trial? = none, low = 0.0, high = 1.0, share = 0.0
   for _ in 0..9 {
     hardship = Hardship { vagueness: share * vagueness, distance: share * distance }
-    var drawn = twisted(voyage(seed, length, hardship), twist, seed, share)
+    var drawn = match source {
+      :voyage(twist) => twisted(voyage(seed, length, hardship), twist, seed, share)
+      :ordeal => ordeal_of(seed, length, share)
+    }
+
     if subject == :signals {
       var mixer = random.stream(seed, 3)
       add_hidden_mix(edit drawn, edit mixer)
@@ -101,11 +110,15 @@ fn twisted(take drawn: Trial, twist: Twist, seed: Int, share: F64) -> Trial {
       add_glitches(edit drawn, edit rng, size)
     }
     :lone_reading => add_lone_reading(edit drawn, edit rng)
-    :ordeal =>
-      return ordeal(seed, rng.between(1, drawn.record.size), F64(10).pow(32.0 * share - 3.0))
   }
 
   drawn
+}
+
+// Its wild readings grow with the share of the hardship.
+fn ordeal_of(seed: Int, longest: Size, share: F64) -> Trial {
+  var rng = random.stream(seed, 2)
+  ordeal(seed, rng.between(1, longest), F64(10).pow(32.0 * share - 3.0))
 }
 
 fn is_trusted(digits: Digits, drawn: Trial, subject: Subject) -> Bool {
