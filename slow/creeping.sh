@@ -1,3 +1,3 @@
 #!/usr/bin/env bash
 # Times the longer records of a drifting truth. Run it from the package's folder. It takes a minute.
-exec test/creeping.sh longer:40 noisy_longer:40 outrunning:30 curving:30
+exec bench/timed.sh creeping longer:40 noisy_longer:40 outrunning:30 curving:30
