@@ -6,10 +6,10 @@
    observation times the state. Rules 3 and 5 to 8 hold of both.
 2. Each of my readings is in its sensor's record once, marked used or rejected, however many values
    it has.
-3. A rejected reading has the same effect as a missing one, but for the two exceptions below. When I
-   judge by the whole record, that means that it has no part in any estimate. If I leave out all the
-   rejected ones and call again, all the rest are used, and I get the same estimates to the promised
-   thousandth, unless a reading stands at its gate.
+3. A rejected reading has the same effect as a missing one, but for README.md's two exceptions. When
+   I judge by the whole record, that means that it has no part in any estimate. If I leave out all
+   the rejected ones and call again, all the rest are used, and I get the same estimates to the
+   promised thousandth, unless a reading stands at its gate.
 4. A reading is rejected if it's too far from the prediction, and not otherwise. When I judge by the
    whole record, every used reading is plausible given the other used ones, and no rejected reading
    is. One that's within a thousandth of a deviation of its gate may go either way.
@@ -35,51 +35,23 @@
 13. Adding the package takes seconds, and yet an unproved guard in it fails the gate.
 
 ## Other rules
-- By default, a reading is rejected if a sound sensor would miss by as much less than once in 10,000
-  readings.
-- By default, a reading is judged by the earlier steps alone. So the order of a step's readings
-  doesn't matter, and one of them can't get another rejected. The backward pass doesn't reconsider a
+- A sensor may have several readings at one step. They count as independent, and each gets a
   verdict.
-- Judged by the whole record, a reading is also held against the others at its own step. Where
-  several sets of verdicts agree, the order of a step's readings can decide which one is found.
-- Judged by the whole record, a used reading may stay up to 0.0005 deviations past its gate, so its
-  chance can be just below its threshold. A rejected one is never plausible by its own numbers.
+- By default, the order of a step's readings doesn't matter, and one of them can't get another
+  rejected. Judged by the whole record, that order can decide which of several agreeing sets of
+  verdicts is found.
+- A reading is judged by the values that it has. One with no values at all is marked used, and
+  changes nothing.
+- An empty record gives an empty list of surprises for each sensor.
 - If the default call fails for a wild reading that it believed, judging by the whole record can
   still succeed. There are then no default verdicts to hold its misfit against.
 - A threshold of 0 has no gate, so a finite value that's rejected for an infinite distance adds
   nothing to the misfit.
-- A sensor with no noise is refused, since two exact readings could contradict each other.
 - A model's numbers are exact, as F64s, except in a covariance that's singular to within rounding.
   So sensors that read along (0.3, 0.7) and (0.9, 2.1) aren't quite parallel, and with a variance of
   1e30 that says a little about the other direction.
-- The start describes the first step, so the model's motion isn't applied before it. If the first
-  step has a motion of its own, that one is applied to the start.
-- An empty record gives no estimates, and an empty list of surprises for each sensor.
-- A sensor may have several readings at one step. They count as independent, and each gets a
-  verdict.
-- A reading is used or rejected as a whole, judged by the values that it has. One with no values at
-  all is marked used, and changes nothing.
-- A reading that holds a NaN or an infinity is rejected, whatever `reject_below` is. A NaN doesn't
-  mean a missing value. In a model or a motion, either one is `Invalid`.
-- Each of a covariance's correlations may be 1e-9 from a symmetric, possible one's, to allow for the
-  caller's rounding. Its lower triangle is the one that's used, also to say which components are
-  related.
-- Two sensors can't have the same name.
-- The sensors that I name are checked first, so an unknown one is reported before any other failure.
-- A record is checked as it's filtered, so an `Overflow` or a `PrecisionLost` is reported before an
-  `Invalid` reading or motion that comes later.
-
-The stated limits:
-- A rejected reading may differ from a missing one at a tie. If its chance is within rounding of its
-  threshold, it may be used with 16 digits, and so help to call for 31, with which it's rejected.
-  Without it, 16 might have done. The same goes for 31 and 307. Both answers are within the
-  thousandth, and no second run is made.
-- It also differs if a residual's deviation would be past 1e308. The reading can't be judged, so the
-  call fails with `Overflow`, even if the reading is a NaN.
-- A variance within rounding of the largest F64 may fail with `Overflow`.
-- A named sensor's estimates can outgrow an F64, or need over 307 digits, where the state's don't.
-  The whole call then fails with `Overflow` or `PrecisionLost`, though it would succeed without the
-  name.
-- An exact, unstable component may end in `PrecisionLost` on a long record.
-- The digits are chosen for the whole state. So an unrelated component can make a call slower, and
-  one that's extreme enough can make it fail with `Overflow` or `PrecisionLost`.
+- A covariance's two triangles may differ by 1e-9 of a correlation. The lower one is used, also to
+  say which components are related.
+- An unknown name in `signals_of` is reported before any other failure. A record is checked as it's
+  filtered, so an `Overflow` or a `PrecisionLost` is reported before an `Invalid` reading or motion
+  that comes later.

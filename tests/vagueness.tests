@@ -103,7 +103,7 @@ test "a wild speed that is let in doesn't throw off a position that is never see
 }
 
 // A sample's singular covariance is off by rounding, and often impossible. The package takes it as
-// singular, as NOTES.md says, but the reference takes it at its word, and a huge transition would
+// singular, as README.md says, but the reference takes it at its word, and a huge transition would
 // magnify the difference. This leaves no doubt about the rank.
 fn loosen(edit covariance: Rows, share: F64) {
   for i in 0..covariance.size { covariance[i][i] *= 1.0 + share }
