@@ -14,11 +14,11 @@
    whole record, every used reading is plausible given the other used ones, and no rejected reading
    is. One that's within a thousandth of a deviation of its gate may go either way.
 5. Smoothing never increases a variance, not even by rounding.
-6. Each estimate is the mean and covariance that my model gives, knowing all the used readings, or
-   else I'm told at which step precision was lost. Rounding never gives me a wrong estimate, or costs
-   me a sound reading. That's so for an unknown start, a long record, a state that's far from zero
-   or that shrinks and grows back, and a wild reading that's used, however far off it is. A component
-   that decays away for good never loses precision.
+6. Each estimate is the mean and covariance that my model gives, knowing all the used readings.
+   Rounding never gives me a wrong estimate, or costs me a sound reading. That's so for an unknown
+   start, a long record, a state that's far from zero or that shrinks and grows back, and a wild
+   reading that's used, however far off it is. If a model is too extreme for that, I'm told at which
+   step precision was lost. A component that decays away for good is never too extreme.
 7. Each estimate has the shape of my state or sensor, and never a NaN, an infinity or a negative
    variance. Its covariance is never refused as a start.
 8. Components that are independent of mine, and that my sensors don't see, move none of my estimates
@@ -28,8 +28,9 @@
 10. Naming a sensor changes no verdict and no estimate of the state, not by a single bit.
 11. Judging by the whole record always ends, in a time about in step with the record, even where the
     truth drifts away from my model. README.md says which records may take longer. If using every
-    finite reading agrees with rule 4, that's the answer. Otherwise its misfit is never above that of
-    the default verdicts, beyond rounding. A wild value that ends up rejected doesn't make it fail.
+    finite reading agrees with rule 4, that's the answer. Otherwise its misfit is never above that
+    of the default verdicts, beyond rounding. A wild value that ends up rejected doesn't make it
+    fail.
 12. With independent noises and a small state, a sensor's time grows no faster than the number of
     cells in its noise.
 13. Adding the package takes seconds, and yet an unproved guard in it fails the gate.
