@@ -1,4 +1,4 @@
-// What every drawer of records returns, and the arithmetic that they share.
+// What samples, voyages and ordeals have in common.
 import kalman { Model, Step }
 import random { Rng }
 
