@@ -384,6 +384,6 @@ each group a sensor, which then gets a verdict of its own.
 
 ## Changing the package
 The claims are on `smooth` in kalman.stet, and in proved.stet. `stet prove --thorough` proves them
-and every guard, in five to ten minutes, and `stet test --thorough --scripts` runs all the tests.
+and every guard, in several minutes, and `stet test --thorough --scripts` runs all the tests.
 NOTES.md has the rules that must always hold, and tests/README.md says where each test is and how to
 add one.
